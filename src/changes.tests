@@ -1,0 +1,58 @@
+import ./samples { march, park, school_rules, with_detail }
+
+fn changes_to_park(planned: Activity) -> List<Change> {
+  needing_consent(school_rules(), park(), planned)
+}
+
+fn needs_consent(name: Str, value: Str) -> Bool {
+  not changes_to_park(with_detail(park(), name, value)).is_empty()
+}
+
+test "an unchanged activity needs no fresh consent" (rules: Rules, activity: Activity) {
+  expect needing_consent(rules, activity, activity).is_empty()
+}
+
+test "a detail with no leeway can't be changed, added or dropped" {
+  expect changes_to_park(with_detail(park(), "place", "Oak Wood"))
+    == [:detail(ChangedDetail { name: "place", was: "Elm Park", now: "Oak Wood" })]
+
+  by_boat = with_detail(park(), "travel", "boat")
+  expect changes_to_park(by_boat)
+    == [:detail(ChangedDetail { name: "travel", was: none, now: "boat" })]
+  expect needing_consent(school_rules(), by_boat, park())
+    == [:detail(ChangedDetail { name: "travel", was: "boat", now: none })]
+}
+
+test "a detail that the school lets change needs nothing" {
+  expect not needs_consent("teacher", "Mr Hill")
+}
+
+test "an amount may fall, or rise as far as its limit" {
+  expect not needs_consent("cost", each("0", "5", "7.00"))
+  expect needs_consent("cost", "7.01")
+}
+
+test "a time may move either way as far as its limit" {
+  expect not needs_consent("back", each("14:30", "15:30"))
+  expect needs_consent("back", each("14:29", "15:31", "15:30:01"))
+}
+
+test "a change that can't be measured needs fresh consent" {
+  expect needs_consent(each("cost", "back"), each("", "ask us", "$5.50", "1e30"))
+}
+
+test "a date may move only as far as the school allows" {
+  moved = Activity { ..park(), date: march(22) }
+  expect changes_to_park(moved) == [:moved(Moved { was: march(20), now: march(22) })]
+
+  days = each(1, 2)
+  rules = Rules { ..school_rules(), date_leeway_days: days }
+  expect needing_consent(rules, park(), moved).is_empty() == (days == 2)
+  expect needing_consent(rules, moved, park()).is_empty() == (days == 2)
+}
+
+test "gaining a kind needs fresh consent, and losing one doesn't" {
+  paddling = Activity { ..park(), kinds: ["walk", "swimming"] }
+  expect changes_to_park(paddling) == [:new_kind(NewKind { kind: "swimming" })]
+  expect needing_consent(school_rules(), paddling, park()).is_empty()
+}

@@ -1,0 +1,48 @@
+// What the school has told families about a trip, and its rules on consent.
+import json { Json }
+import time { Date }
+
+pub type Name = Text where not it.is_blank(), "can't be blank"
+pub type Names = List<Name> where not it.is_empty(), "can't be empty"
+
+// One part of an outing, on one day.
+pub data Activity is Json {
+  // This stays the same from plan to plan, and is how papers name the activity.
+  id: Name,
+  // What it involves, such as "walk" or "swimming". Consent has to cover every one of these, while
+  // a refusal of any one is enough.
+  kinds: Names,
+  date: Date,
+  // Whatever else families were told, such as the place, the cost and the time of return.
+  details: Map<Text, Text> = Map(),
+}
+
+// The trip as one letter home described it.
+pub data Plan is Json { id: Name, issued: Date, activities: List<Activity> }
+
+pub fn Plan.activity(self, id: Str) -> read Activity? {
+  @activities.first_where(activity => activity.id == id)
+}
+
+// The least that a kind of activity needs. A slip will always do.
+pub type Needs = yearly | slip
+
+pub type Amount = Decimal(2)
+pub type Rise = Amount where it >= 0, "can't be negative"
+pub type Span = Int where it >= 0, "can't be negative"
+
+// How far a detail may change before a slip needs signing again.
+pub type Leeway =
+  | no_change
+  | any_change
+  | rise(Rise)     // An amount may fall, or rise by this much.
+  | minutes(Span)  // A time of day may move this far, either way.
+
+pub data Rules is Json {
+  // Every kind of activity that the school knows.
+  kinds: Map<Text, Needs>,
+  // The leeway for each detail. One that isn't listed has none.
+  leeway: Map<Text, Leeway> = Map(),
+  // How many days an activity may move, either way.
+  date_leeway_days: Span = 0,
+}
