@@ -46,3 +46,16 @@ pub data Rules is Json {
   // How many days an activity may move, either way.
   date_leeway_days: Span = 0,
 }
+
+pub data Trip is Json {
+  name: Name,
+  rules: Rules,
+  // The plans that the current one has replaced, which slips may still answer.
+  earlier: List<Plan> = [],
+  current: Plan,
+}
+
+pub fn Trip.plan(self, id: Str) -> read Plan? {
+  if @current.id == id { return @current }
+  @earlier.first_where(plan => plan.id == id)
+}

@@ -1,6 +1,7 @@
 // A small school and trip that the tests share.
 import time { Date }
-import ./plans { Activity, Rules }
+import ./plans { Activity, Name, Names, Plan, Rules, Trip }
+import ./pupils { Authority, Paper, Pupil, Signer, Slip, Statement, Yearly }
 
 // Returns a day in March 2027.
 pub fn march(day: Int) -> Date { Date.of(2027, 3, day) else panic("March has 31 days") }
@@ -24,4 +25,47 @@ pub fn park() -> Activity {
 pub fn with_detail(take activity: Activity, name: Str, value: Str) -> Activity {
   activity.details[name] = value
   activity
+}
+
+pub fn pool() -> Activity {
+  Activity { id: "pool", kinds: ["coach", "swimming"], date: march(20) }
+}
+
+// The plan "first" has the park and the pool. The current plan, "second", has these activities.
+pub fn trip_with(take activities: List<Activity>) -> Trip {
+  Trip {
+    name: "Spring outing",
+    rules: school_rules(),
+    earlier: [Plan { id: "first", issued: march(1), activities: [park(), pool()] }],
+    current: Plan { id: "second", issued: march(10), activities },
+  }
+}
+
+// Ann and Bob may always sign. Cat may from the 5th to the 12th, Dan only for walks, and Eve never.
+pub fn pupil_with(take papers: List<Paper>) -> Pupil {
+  Pupil {
+    id: "Kim",
+    family: "Lee",
+    signers: [
+      Signer { name: "Ann", authority: [Authority { from: march(1) }] },
+      Signer { name: "Bob", authority: [Authority { from: march(1) }] },
+      Signer { name: "Cat", authority: [Authority { from: march(5), until: march(12) }] },
+      Signer { name: "Dan", authority: [Authority { from: march(1), only: ["walk"] }] },
+      Signer { name: "Eve", authority: [] },
+    ],
+    papers,
+  }
+}
+
+// A paper's id is its signer and its day, such as Ann3.
+pub fn paper(take signer: Name, day: Int, take says: Statement) -> Paper {
+  Paper { id: "{signer}{day}", signer, signed: march(day), says }
+}
+
+pub fn yes(take plan: Name, take activities: List<Name>) -> Statement {
+  :slip(Slip { plan, yes: activities })
+}
+
+pub fn yearly(take kinds: Names, from: Int = 1, until: Int = 31) -> Statement {
+  :yearly(Yearly { kinds, from: march(from), until: march(until) })
 }

@@ -1,0 +1,54 @@
+// A pupil, who may sign for them, and the papers that have come back from home.
+import json { Json }
+import time { Date }
+import ./plans { Activity, Name, Names }
+
+pub data Pupil is Json {
+  id: Name,
+  // Pupils with the same family share one request.
+  family: Name,
+  signers: List<Signer>,
+  papers: List<Paper> = [],
+}
+
+// An adult on the pupil's record. One with no authority is known to the school, but can't sign.
+pub data Signer is Json { name: Name, authority: List<Authority> }
+
+// A spell in which someone may sign, including its first and last days.
+pub data Authority is Json {
+  from: Date,
+  until: Date? = none,
+  // Limits their consent to these kinds of activity, as for a carer who can't agree to swimming.
+  only: Names? = none,
+} where is_in_order(from, until), "ends before it begins"
+
+pub data Paper is Json { id: Name, signer: Name, signed: Date, says: Statement }
+
+pub type Statement = slip(Slip) | yearly(Yearly)
+
+pub Statement is Json { tag = :member("type") }
+
+// An answer to one plan, activity by activity. A note that gives permission is entered as one too.
+pub data Slip { plan: Name, yes: List<Name> = [] }
+
+// A general consent to activities of these kinds, between these days.
+pub data Yearly { kinds: Names, from: Date, until: Date }
+  where from <= until, "ends before it begins"
+
+fn is_in_order(from: Date, until: Date?) -> Bool {
+  if until is some(last) { from <= last } else { true }
+}
+
+fn Authority.holds_on(self, day: Date) -> Bool { @from <= day and is_in_order(day, @until) }
+
+fn Authority.extends_to(self, activity: Activity) -> Bool {
+  if @only is some(kinds) { activity.kinds.all(kind => kinds.has(kind)) } else { true }
+}
+
+pub fn Pupil.may_consent(self, name: Str, day: Date, activity: Activity) -> Bool {
+  @has_authority(name, authority => authority.holds_on(day) and authority.extends_to(activity))
+}
+
+fn Pupil.has_authority(self, name: Str, suits: fn(Authority) -> Bool) -> Bool {
+  @signers.any(signer => signer.name == name and signer.authority.any(spell => suits(spell)))
+}
