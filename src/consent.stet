@@ -18,12 +18,13 @@ pub data Outdated { changes: List<Change> }
 
 pub Shortfall is Json { tag = :member("type") }
 
-pub type Weight = valid | short(Shortfall)
+pub type Weight = valid | short(Shortfall) | not_a_consent
 
 pub fn weigh(trip: Trip, pupil: Pupil, paper: Paper, activity: Activity) -> Weight {
   shortfall = match paper.says {
     :slip(slip) => slip_shortfall(trip, slip, activity)
     :yearly(yearly) => yearly_shortfall(trip.rules, yearly, activity)
+    :refusal(_) | :withdrawal(_) => return :not_a_consent
   }
 
   if not pupil.may_consent(paper.signer, paper.signed, activity) { return :short(:not_authorized) }

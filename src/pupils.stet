@@ -24,18 +24,26 @@ pub data Authority is Json {
 
 pub data Paper is Json { id: Name, signer: Name, signed: Date, says: Statement }
 
-pub type Statement = slip(Slip) | yearly(Yearly)
+pub type Statement = slip(Slip) | yearly(Yearly) | refusal(Refusal) | withdrawal(Withdrawal)
 
 pub Statement is Json { tag = :member("type") }
 
 // An answer to one plan, activity by activity. A note that gives permission is entered as one too.
-pub data Slip { plan: Name, yes: List<Name> = [] }
+pub data Slip { plan: Name, yes: List<Name> = [], no: List<Name> = [] }
 
 // A general consent to activities of these kinds, between these days.
 pub data Yearly { kinds: Names, from: Date, until: Date }
   where from <= until, "ends before it begins"
 
-fn is_in_order(from: Date, until: Date?) -> Bool {
+// A note that says no. With `until`, it leaves out activities after that day.
+pub data Refusal { of: Scope, until: Date? = none }
+
+pub type Scope = everything | kinds(Names) | activities(Names)
+
+// A note that takes back its signer's own refusal, which it names by the paper's id.
+pub data Withdrawal { refusal: Name }
+
+pub fn is_in_order(from: Date, until: Date?) -> Bool {
   if until is some(last) { from <= last } else { true }
 }
 
@@ -47,6 +55,23 @@ fn Authority.extends_to(self, activity: Activity) -> Bool {
 
 pub fn Pupil.may_consent(self, name: Str, day: Date, activity: Activity) -> Bool {
   @has_authority(name, authority => authority.holds_on(day) and authority.extends_to(activity))
+}
+
+pub fn Pupil.may_sign(self, name: Str, day: Date) -> Bool {
+  @has_authority(name, authority => authority.holds_on(day))
+}
+
+// A refusal also counts from someone who gains authority between signing it and the activity, or
+// else a child could go against the wishes of the person who is responsible for them that day.
+pub fn Pupil.may_refuse(self, name: Str, day: Date, activity: Activity) -> Bool {
+  @has_authority(name, authority => {
+    (authority.from <= day or authority.from <= activity.date) and is_in_order(day, authority.until)
+  })
+}
+
+// Whether this person has no authority on this day or any later one.
+pub fn Pupil.has_lost(self, name: Str, day: Date) -> Bool {
+  not @has_authority(name, authority => is_in_order(day, authority.until))
 }
 
 fn Pupil.has_authority(self, name: Str, suits: fn(Authority) -> Bool) -> Bool {

@@ -1,7 +1,9 @@
 // A small school and trip that the tests share.
 import time { Date }
 import ./plans { Activity, Name, Names, Plan, Rules, Trip }
-import ./pupils { Authority, Paper, Pupil, Signer, Slip, Statement, Yearly }
+import ./pupils {
+  Authority, Paper, Pupil, Refusal, Scope, Signer, Slip, Statement, Withdrawal, Yearly,
+}
 
 // Returns a day in March 2027.
 pub fn march(day: Int) -> Date { Date.of(2027, 3, day) else panic("March has 31 days") }
@@ -69,3 +71,11 @@ pub fn yes(take plan: Name, take activities: List<Name>) -> Statement {
 pub fn yearly(take kinds: Names, from: Int = 1, until: Int = 31) -> Statement {
   :yearly(Yearly { kinds, from: march(from), until: march(until) })
 }
+
+pub fn no(take plan: Name, take activities: List<Name>) -> Statement {
+  :slip(Slip { plan, no: activities })
+}
+
+pub fn refusal(take of: Scope) -> Statement { :refusal(Refusal { of }) }
+
+pub fn withdrawal(take id: Name) -> Statement { :withdrawal(Withdrawal { refusal: id }) }

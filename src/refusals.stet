@@ -1,0 +1,52 @@
+// Which refusals apply to an activity, and what can end one.
+import ./consent
+import ./plans { Activity, Trip }
+import ./pupils { Paper, Pupil, Scope }
+
+// Returns the papers whose no to this activity still stands.
+pub fn standing(trip: Trip, pupil: Pupil, activity: Activity) -> List<Paper> {
+  pupil.papers.filter(paper => stands(trip, pupil, paper, activity))
+}
+
+fn stands(trip: Trip, pupil: Pupil, paper: Paper, activity: Activity) -> Bool {
+  says_no(paper, activity)
+    and pupil.may_refuse(paper.signer, paper.signed, activity)
+    and not pupil.papers.any(later => withdraws(pupil, later, paper))
+    and not pupil.papers.any(later => {
+      can_overrule(pupil, later, paper) and consent.weigh(trip, pupil, later, activity) is :valid
+    })
+}
+
+// Unlike a yes, a no holds however the plan has changed.
+fn says_no(paper: Paper, activity: Activity) -> Bool {
+  match paper.says {
+    :slip(slip) => slip.no.has(activity.id)
+    :refusal(note) => includes(note.of, activity) and pupils.is_in_order(activity.date, note.until)
+    :yearly(_) | :withdrawal(_) => false
+  }
+}
+
+fn includes(scope: Scope, activity: Activity) -> Bool {
+  match scope {
+    :everything => true
+    :kinds(kinds) => activity.kinds.any(kind => kinds.has(kind))
+    :activities(ids) => ids.has(activity.id)
+  }
+}
+
+pub fn withdraws(pupil: Pupil, later: Paper, refusal: Paper) -> Bool {
+  later.says is :withdrawal(withdrawal)
+    and withdrawal.refusal == refusal.id
+    and refusal.says is :refusal(_)
+    and later.signer == refusal.signer
+    and later.signed >= refusal.signed
+    and pupil.may_sign(later.signer, later.signed)
+}
+
+// Whether a valid yes on `later` would make an exception to this refusal. Papers of the same day
+// could have been signed in either order, so the no wins.
+pub fn can_overrule(pupil: Pupil, later: Paper, refusal: Paper) -> Bool {
+  later.says is :slip(_)
+    and later.signed > refusal.signed
+    and (later.signer == refusal.signer or pupil.has_lost(refusal.signer, later.signed))
+}
