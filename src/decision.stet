@@ -1,0 +1,74 @@
+// Decides one pupil's status for one activity.
+import json { Json }
+import time { Date }
+import ./consent { Shortfall }
+import ./plans { Activity, Trip }
+import ./pupils { Paper, Pupil }
+import ./refusals
+
+pub type Status = cleared(Cleared) | refused(Refused) | awaiting(Awaiting)
+
+pub Status is Json { tag = :member("type") }
+
+// Points the secretary to a paper in the pile.
+pub data Source { paper: Text, signer: Text, signed: Date }
+
+pub data Cleared { by: List<Source> }
+
+// `despite` has the consents that would have cleared the pupil if nobody had refused.
+pub data Refused { by: List<Source>, despite: List<Source> }
+
+pub data Awaiting { ask: Ask, not_enough: List<NotEnough> }
+
+// Whose slip would clear the pupil, if it were signed today. `any_of` is empty if nobody may sign.
+pub type Ask = any_of(List<Text>) | each_of(List<Text>)
+
+pub data NotEnough { source: Source, why: Shortfall }
+
+pub fn decide(trip: Trip, pupil: Pupil, activity: Activity, today: Date) -> Status {
+  consents = pupil.papers.filter(paper => consent.weigh(trip, pupil, paper, activity) is :valid)
+  standing = refusals.standing(trip, pupil, activity)
+  if standing.is_empty() {
+    if not consents.is_empty() { return :cleared(Cleared { by: consents.map(source) }) }
+
+    signers = pupil.signers.filter(signer => pupil.may_consent(signer.name, today, activity))
+    return awaiting(trip, pupil, activity, :any_of(signers.map(signer => signer.name)))
+  }
+
+  // A no that had been overruled until the plan changed is a question again, but only for whoever
+  // overruled it. Nobody else's yes would clear the pupil.
+  var names = List<Text>()
+  for refusal in standing {
+    slip = pupil.papers.first_where(later => reopens(trip, pupil, later, refusal, activity, today))
+      else return :refused(Refused { by: standing.map(source), despite: consents.map(source) })
+    names.push_unique(slip.signer)
+  }
+
+  awaiting(trip, pupil, activity, :each_of(names))
+}
+
+fn reopens(
+  trip: Trip,
+  pupil: Pupil,
+  later: Paper,
+  refusal: Paper,
+  activity: Activity,
+  today: Date,
+) -> Bool {
+  refusals.can_overrule(pupil, later, refusal)
+    and consent.weigh(trip, pupil, later, activity) is :short(:outdated(_))
+    and pupil.may_consent(later.signer, today, activity)
+}
+
+fn awaiting(trip: Trip, pupil: Pupil, activity: Activity, take ask: Ask) -> Status {
+  not_enough = pupil.papers.filter_map(paper => {
+    :short(why) = consent.weigh(trip, pupil, paper, activity) else return none
+    NotEnough { source: source(paper), why }
+  })
+
+  :awaiting(Awaiting { ask, not_enough })
+}
+
+pub fn source(paper: Paper) -> Source {
+  Source { paper: paper.id, signer: paper.signer, signed: paper.signed }
+}

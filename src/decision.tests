@@ -1,0 +1,82 @@
+import ./pupils { Slip }
+import ./samples {
+  march, no, paper, park, pool, pupil_with, refusal, trip_with, with_detail, withdrawal, yearly,
+  yes,
+}
+
+fn status(planned: Activity, take papers: List<Paper>, today: Int = 19) -> Status {
+  decide(trip_with([planned]), pupil_with(papers), planned, march(today))
+}
+
+fn from(signer: Str, day: Int) -> Source {
+  Source { paper: "{signer}{day}", signer, signed: march(day) }
+}
+
+fn moved_park() -> Activity { with_detail(park(), "place", "Oak Wood") }
+
+test "one guardian's yes is enough" {
+  papers = [paper("Ann", 2, each(yearly(["walk"]), yes("first", ["park"])))]
+  expect status(park(), papers) == :cleared(Cleared { by: [from("Ann", 2)] })
+}
+
+test "with no papers, anyone who may consent today is asked" {
+  expect status(park(), [])
+    == :awaiting(Awaiting { ask: :any_of(["Ann", "Bob", "Dan"]), not_enough: [] })
+  expect status(pool(), [], today: 12)
+    == :awaiting(Awaiting { ask: :any_of(["Ann", "Bob", "Cat"]), not_enough: [] })
+}
+
+test "an awaited answer says why each paper isn't enough" {
+  papers = [paper("Eve", 2, yes("first", ["pool"])), paper("Ann", 3, yearly(["walk"]))]
+  not_enough = [
+    NotEnough { source: from("Eve", 2), why: :not_authorized },
+    NotEnough { source: from("Ann", 3), why: :needs_slip },
+  ]
+
+  expect status(pool(), papers) == :awaiting(Awaiting { ask: :any_of(["Ann", "Bob"]), not_enough })
+}
+
+test "a refusal shows the consents that it outweighs" {
+  papers = [paper("Bob", 2, refusal(:kinds(["walk"]))), paper("Ann", 3, yearly(["walk"]))]
+  expect status(park(), papers)
+    == :refused(Refused { by: [from("Bob", 2)], despite: [from("Ann", 3)] })
+}
+
+test "a slip with both boxes ticked is a refusal" {
+  both = paper("Ann", 2, :slip(Slip { plan: "first", yes: ["park"], no: ["park"] }))
+  expect status(each(park(), moved_park()), [both]) is :refused(_)
+}
+
+test "withdrawing a refusal isn't a yes, but lets one count" {
+  papers: List<Paper> = [paper("Bob", 3, refusal(:everything)), paper("Bob", 4, withdrawal("Bob3"))]
+  expect status(park(), papers) is :awaiting(_)
+  expect status(park(), papers + [paper("Ann", 2, yearly(["walk"]))]) is :cleared(_)
+}
+
+test "a yearly consent still clears a pupil whose slip is outdated" {
+  papers = [paper("Ann", 2, yes("first", ["park"])), paper("Ann", 3, yearly(["walk"]))]
+  expect status(moved_park(), papers) == :cleared(Cleared { by: [from("Ann", 3)] })
+}
+
+test "a guardian who said no and then yes is asked again when the plan changes" {
+  papers = [
+    paper("Bob", 2, no("first", ["park"])),
+    paper("Bob", 3, yes("first", ["park"])),
+    paper("Ann", 11, each(yearly(["walk"]), yes("second", ["park"]))),
+  ]
+
+  expect status(park(), papers) is :cleared(_)
+  expect status(moved_park(), papers) is :awaiting(waiting) and waiting.ask == :each_of(["Bob"])
+}
+
+test "a question isn't reopened while another refusal stands, or for someone who has left" {
+  changed_mind: List<Paper> = [
+    paper("Cat", 6, no("first", ["park"])),
+    paper("Cat", 7, yes("first", ["park"])),
+  ]
+
+  expect status(moved_park(), changed_mind, today: 12) is :awaiting(_)
+  expect status(moved_park(), changed_mind, today: 13) is :refused(_)
+  expect status(moved_park(), changed_mind + [paper("Ann", 2, refusal(:everything))], today: 12)
+    is :refused(_)
+}
