@@ -59,3 +59,7 @@ pub fn Trip.plan(self, id: Str) -> read Plan? {
   if @current.id == id { return @current }
   @earlier.first_where(plan => plan.id == id)
 }
+
+pub fn Trip.has_ever_planned(self, id: Str) -> Bool {
+  @current.activity(id) is not none or @earlier.any(plan => plan.activity(id) is not none)
+}

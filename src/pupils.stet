@@ -43,6 +43,18 @@ pub type Scope = everything | kinds(Names) | activities(Names)
 // A note that takes back its signer's own refusal, which it names by the paper's id.
 pub data Withdrawal { refusal: Name }
 
+pub fn Paper.has_a_no(self) -> Bool {
+  match @says {
+    :slip(slip) => not slip.no.is_empty()
+    :refusal(_) => true
+    :yearly(_) | :withdrawal(_) => false
+  }
+}
+
+pub fn Pupil.refusal_note(self, id: Str) -> read Paper? {
+  @papers.first_where(paper => paper.id == id and paper.says is :refusal(_))
+}
+
 pub fn is_in_order(from: Date, until: Date?) -> Bool {
   if until is some(last) { from <= last } else { true }
 }

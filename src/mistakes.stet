@@ -1,0 +1,142 @@
+// Finds mistakes in the records. Guessing past one could clear a child whose parent said no, as
+// with a refusal of "swiming", so nothing is decided until they're mended.
+import time { Date }
+import ./plans { Name, Plan, Trip }
+import ./pupils { Paper, Pupil }
+
+pub data Mistake { place: Place, fault: Fault }
+
+pub type Place = trip | plan(id: Text) | pupil(id: Text) | paper(pupil: Text, id: Text)
+
+pub type Fault =
+  | repeated(Text)
+  | unknown_kind(Text)
+  | unknown_plan(Text)
+  | unknown_activity(Text)
+  | unknown_refuser(Text)
+  | unknown_refusal(Text)
+  | after_today
+  | after_current_plan
+  | before_its_plan
+  | before_its_refusal
+  | ends_before_signing
+
+pub fn Mistake.message(self) -> Text {
+  place = match @place {
+    :trip => "the trip"
+    :plan(id) => "plan {id}"
+    :pupil(id) => "pupil {id}"
+    :paper(pupil, id) => "pupil {pupil}, paper {id}"
+  }
+
+  fault = match @fault {
+    :repeated(id) => "\"{id}\" is listed more than once"
+    :unknown_kind(kind) => "the school's rules have no kind \"{kind}\""
+    :unknown_plan(id) => "there's no plan \"{id}\""
+    :unknown_activity(id) => "\"{id}\" isn't an activity in a plan that it could answer"
+    :unknown_refuser(name) => "it says no, but \"{name}\" isn't among the pupil's signers"
+    :unknown_refusal(id) => "the pupil has no refusal note \"{id}\""
+    :after_today => "it's dated after today"
+    :after_current_plan => "it was issued after the current plan"
+    :before_its_plan => "it was signed before its plan was issued"
+    :before_its_refusal => "it was signed before the refusal that it withdraws"
+    :ends_before_signing => "it ends before it was signed"
+  }
+
+  "{place}: {fault}"
+}
+
+pub fn find(trip: Trip, roll: [Pupil], today: Date) -> List<Mistake> {
+  all_plans = trip.earlier + [trip.current]
+  var found = at(:trip, repeats(all_plans.map(plan => plan.id)))
+  for plan in all_plans { found += at(:plan(plan.id), plan_faults(trip, plan, today)) }
+
+  found += at(:trip, repeats(roll.map(pupil => pupil.id)))
+  for pupil in roll {
+    found += at(:pupil(pupil.id), pupil_faults(trip, pupil))
+    for paper in pupil.papers {
+      found += at(:paper(pupil.id, paper.id), paper_faults(trip, pupil, paper, today))
+    }
+  }
+
+  found
+}
+
+fn at(place: Place, faults: [Fault]) -> List<Mistake> {
+  faults.map(fault => Mistake { place, fault })
+}
+
+fn repeats(ids: [Name]) -> List<Fault> {
+  var seen = Set<Text>(), faults = List<Fault>()
+  for id in ids {
+    if seen.has(id) { faults.push(:repeated(id)) }
+    seen.add(id)
+  }
+
+  faults
+}
+
+fn unknown_kinds(trip: Trip, kinds: [Name]) -> List<Fault> {
+  kinds.filter(kind => not trip.rules.kinds.has(kind)).map(kind => Fault.unknown_kind(kind))
+}
+
+fn unknown_activities(ids: [Name], is_known: fn(Str) -> Bool) -> List<Fault> {
+  ids.filter(id => not is_known(id)).map(id => Fault.unknown_activity(id))
+}
+
+fn plan_faults(trip: Trip, plan: Plan, today: Date) -> List<Fault> {
+  var faults = repeats(plan.activities.map(activity => activity.id))
+  if plan.issued > today { faults.push(:after_today) }
+  if plan.issued > trip.current.issued { faults.push(:after_current_plan) }
+  for activity in plan.activities { faults += unknown_kinds(trip, activity.kinds) }
+  faults
+}
+
+fn pupil_faults(trip: Trip, pupil: Pupil) -> List<Fault> {
+  var faults = repeats(pupil.signers.map(signer => signer.name))
+  faults += repeats(pupil.papers.map(paper => paper.id))
+  for signer in pupil.signers {
+    for authority in signer.authority {
+      if authority.only is some(kinds) { faults += unknown_kinds(trip, kinds) }
+    }
+  }
+
+  faults
+}
+
+fn paper_faults(trip: Trip, pupil: Pupil, paper: Paper, today: Date) -> List<Fault> {
+  var faults = List<Fault>()
+  if paper.signed > today { faults.push(:after_today) }
+
+  // A stranger's yes just doesn't count. But a stranger's no may be a guardian's, misspelled.
+  if paper.has_a_no() and not pupil.signers.any(signer => signer.name == paper.signer) {
+    faults.push(:unknown_refuser(paper.signer))
+  }
+
+  match paper.says {
+    :slip(slip) => {
+      plan = trip.plan(slip.plan) else return faults + [:unknown_plan(slip.plan)]
+      if paper.signed < plan.issued { faults.push(:before_its_plan) }
+      faults += unknown_activities(slip.yes + slip.no, id => plan.activity(id) is not none)
+    }
+    :yearly(yearly) => {
+      if yearly.until < paper.signed { faults.push(:ends_before_signing) }
+      faults += unknown_kinds(trip, yearly.kinds)
+    }
+    :refusal(note) => {
+      if not pupils.is_in_order(paper.signed, note.until) { faults.push(:ends_before_signing) }
+      match note.of {
+        :everything => {}
+        :kinds(kinds) => faults += unknown_kinds(trip, kinds)
+        :activities(ids) => faults += unknown_activities(ids, id => trip.has_ever_planned(id))
+      }
+    }
+    :withdrawal(withdrawal) => {
+      note = pupil.refusal_note(withdrawal.refusal)
+        else return faults + [:unknown_refusal(withdrawal.refusal)]
+      if paper.signed < note.signed { faults.push(:before_its_refusal) }
+    }
+  }
+
+  faults
+}
