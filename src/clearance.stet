@@ -1,0 +1,58 @@
+// The library's entry point: `clear` takes a trip's records, and says who may do what.
+import json { Json }
+import time { Date }
+import ./decision { Status }
+import ./mistakes { Mistake }
+import ./plans { Activity, Trip }
+import ./pupils { Pupil }
+
+pub data Records is Json { trip: Trip, pupils: List<Pupil> }
+
+pub data Outcome is Json { rosters: List<Roster>, alternatives: List<Alternative> }
+
+// A roster has one entry for each pupil, in the order of the records.
+pub data Roster { activity: Activity, entries: List<Entry> }
+pub data Entry { pupil: Text, status: Status }
+
+// A pupil needs something else to do during the `refused` activities, and during the `awaiting`
+// ones unless an answer comes.
+pub data Alternative { pupil: Text, refused: List<Text>, awaiting: List<Text> }
+
+pub data BadRecords { mistakes: List<Mistake> }
+
+// `today` says who can be asked for an answer. No paper may be dated after it.
+pub fn clear(records: Records, today: Date) -> Outcome {
+  found = mistakes.find(records.trip, records.pupils, today)
+  if not found.is_empty() { fail BadRecords { mistakes: found } }
+
+  rosters = records.trip.current.activities.map(activity => roster(records, activity, today))
+  Outcome { rosters, alternatives: alternatives(records.pupils, rosters) }
+}
+
+fn roster(records: Records, activity: Activity, today: Date) -> Roster {
+  entries = records.pupils.map(pupil => {
+    Entry { pupil: pupil.id, status: decision.decide(records.trip, pupil, activity, today) }
+  })
+
+  Roster { activity, entries }
+}
+
+fn alternatives(roll: [Pupil], rosters: [Roster]) -> List<Alternative> {
+  var needed = List<Alternative>()
+  for at, pupil in roll {
+    refused = activities_where(rosters, at, status => status is :refused(_))
+    awaiting = activities_where(rosters, at, status => status is :awaiting(_))
+    if not refused.is_empty() or not awaiting.is_empty() {
+      needed.push(Alternative { pupil: pupil.id, refused, awaiting })
+    }
+  }
+
+  needed
+}
+
+// Returns the activities in which the pupil at this position has a matching status.
+fn activities_where(rosters: [Roster], at: Size, matches: fn(Status) -> Bool) -> List<Text> {
+  rosters.filter_map(roster => {
+    if matches(roster.entries[at].status) { Text(roster.activity.id) } else { none }
+  })
+}
