@@ -1,14 +1,18 @@
 // The library's entry point: `clear` takes a trip's records, and says who may do what.
 import json { Json }
 import time { Date }
-import ./decision { Status }
+import ./decision { Ask, NotEnough, Status }
 import ./mistakes { Mistake }
 import ./plans { Activity, Trip }
 import ./pupils { Pupil }
 
 pub data Records is Json { trip: Trip, pupils: List<Pupil> }
 
-pub data Outcome is Json { rosters: List<Roster>, alternatives: List<Alternative> }
+pub data Outcome is Json {
+  rosters: List<Roster>,
+  alternatives: List<Alternative>,
+  requests: List<Request>,
+}
 
 // A roster has one entry for each pupil, in the order of the records.
 pub data Roster { activity: Activity, entries: List<Entry> }
@@ -18,6 +22,10 @@ pub data Entry { pupil: Text, status: Status }
 // ones unless an answer comes.
 pub data Alternative { pupil: Text, refused: List<Text>, awaiting: List<Text> }
 
+// All that the school still needs from one family, for all of its children.
+pub data Request { family: Text, questions: List<Question> }
+pub data Question { pupil: Text, activity: Text, ask: Ask, not_enough: List<NotEnough> }
+
 pub data BadRecords { mistakes: List<Mistake> }
 
 // `today` says who can be asked for an answer. No paper may be dated after it.
@@ -26,7 +34,11 @@ pub fn clear(records: Records, today: Date) -> Outcome {
   if not found.is_empty() { fail BadRecords { mistakes: found } }
 
   rosters = records.trip.current.activities.map(activity => roster(records, activity, today))
-  Outcome { rosters, alternatives: alternatives(records.pupils, rosters) }
+  Outcome {
+    rosters,
+    alternatives: alternatives(records.pupils, rosters),
+    requests: requests(records.pupils, rosters),
+  }
 }
 
 fn roster(records: Records, activity: Activity, today: Date) -> Roster {
@@ -54,5 +66,29 @@ fn alternatives(roll: [Pupil], rosters: [Roster]) -> List<Alternative> {
 fn activities_where(rosters: [Roster], at: Size, matches: fn(Status) -> Bool) -> List<Text> {
   rosters.filter_map(roster => {
     if matches(roster.entries[at].status) { Text(roster.activity.id) } else { none }
+  })
+}
+
+fn requests(roll: [Pupil], rosters: [Roster]) -> List<Request> {
+  var by_family = Map<Text, List<Question>>()
+  for at, pupil in roll {
+    asked = questions(rosters, at)
+    if not asked.is_empty() { by_family.get_or_insert(pupil.family, []).append(asked) }
+  }
+
+  by_family.map((family, asked) => Request { family, questions: asked })
+}
+
+// Returns a question for each answer that's awaited for the pupil at this position.
+fn questions(rosters: [Roster], at: Size) -> List<Question> {
+  rosters.filter_map(roster => {
+    entry = roster.entries[at]
+    :awaiting(waiting) = entry.status else return none
+    Question {
+      pupil: entry.pupil,
+      activity: roster.activity.id,
+      ask: waiting.ask,
+      not_enough: waiting.not_enough,
+    }
   })
 }

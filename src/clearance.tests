@@ -60,3 +60,21 @@ test "nothing is decided from records with a mistake" {
     mistakes: [Mistake { place: :trip, fault: :repeated("Kim") }],
   }
 }
+
+test "siblings share one request, and a family with nothing to answer gets none" {
+  asked = clear(small_class(), march(19)).requests.map(request => {
+    "{request.family}: {request.questions.map(q => "{q.pupil} {q.activity}").join(", ")}"
+  })
+
+  expect asked == ["Lee: Kim park, Ola pool", "Day: Pip park"]
+}
+
+test "a question says who may answer it, and why the papers on file aren't enough" {
+  source = decision.Source { paper: "Ann2", signer: "Ann", signed: march(2) }
+  expect clear(small_class(), march(19)).requests[0].questions[1] == Question {
+    pupil: "Ola",
+    activity: "pool",
+    ask: :any_of(["Ann", "Bob"]),
+    not_enough: [NotEnough { source, why: :needs_slip }],
+  }
+}
