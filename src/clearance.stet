@@ -3,6 +3,7 @@ import json { Json }
 import time { Date }
 import ./decision { Ask, NotEnough, Status }
 import ./mistakes { Mistake }
+import ./notices { Notice }
 import ./plans { Activity, Trip }
 import ./pupils { Pupil }
 
@@ -12,6 +13,7 @@ pub data Outcome is Json {
   rosters: List<Roster>,
   alternatives: List<Alternative>,
   requests: List<Request>,
+  notices: List<Notice>,
 }
 
 // A roster has one entry for each pupil, in the order of the records.
@@ -38,6 +40,7 @@ pub fn clear(records: Records, today: Date) -> Outcome {
     rosters,
     alternatives: alternatives(records.pupils, rosters),
     requests: requests(records.pupils, rosters),
+    notices: records.pupils.flat_map(pupil => notices.about(records.trip, pupil)),
   }
 }
 

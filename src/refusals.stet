@@ -11,14 +11,14 @@ pub fn standing(trip: Trip, pupil: Pupil, activity: Activity) -> List<Paper> {
 fn stands(trip: Trip, pupil: Pupil, paper: Paper, activity: Activity) -> Bool {
   says_no(paper, activity)
     and pupil.may_refuse(paper.signer, paper.signed, activity)
-    and not pupil.papers.any(later => withdraws(pupil, later, paper))
+    and not is_withdrawn(pupil, paper)
     and not pupil.papers.any(later => {
       can_overrule(pupil, later, paper) and consent.weigh(trip, pupil, later, activity) is :valid
     })
 }
 
 // Unlike a yes, a no holds however the plan has changed.
-fn says_no(paper: Paper, activity: Activity) -> Bool {
+pub fn says_no(paper: Paper, activity: Activity) -> Bool {
   match paper.says {
     :slip(slip) => slip.no.has(activity.id)
     :refusal(note) => includes(note.of, activity) and pupils.is_in_order(activity.date, note.until)
@@ -32,6 +32,10 @@ fn includes(scope: Scope, activity: Activity) -> Bool {
     :kinds(kinds) => activity.kinds.any(kind => kinds.has(kind))
     :activities(ids) => ids.has(activity.id)
   }
+}
+
+pub fn is_withdrawn(pupil: Pupil, paper: Paper) -> Bool {
+  paper.says is :refusal(_) and pupil.papers.any(later => withdraws(pupil, later, paper))
 }
 
 pub fn withdraws(pupil: Pupil, later: Paper, refusal: Paper) -> Bool {

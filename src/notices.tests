@@ -1,0 +1,27 @@
+import ./samples { no, paper, park, pupil_with, refusal, trip_with, withdrawal, yes }
+
+fn noticed(take papers: List<Paper>) -> List<Reason> {
+  about(trip_with([park()]), pupil_with(papers)).map(notice => notice.why)
+}
+
+test "a refusal without authority is pointed out" {
+  says = each(refusal(:everything), no("first", ["park"]))
+  expect noticed([paper("Eve", 2, says)]) == [:refused_without_authority]
+  expect noticed([paper("Bob", 2, says)]).is_empty()
+}
+
+test "a no to an activity that has left the plan is pointed out, and a yes isn't" {
+  expect noticed([paper("Bob", 2, each(refusal(:activities(["pool"])), no("first", ["pool"])))])
+    == [:refused_dropped_activity(Dropped { activity: "pool" })]
+  expect noticed([paper("Bob", 2, yes("first", ["pool"]))]).is_empty()
+}
+
+test "a withdrawal that doesn't count is pointed out" {
+  expect noticed([paper("Bob", 2, refusal(:everything)), paper("Ann", 3, withdrawal("Bob2"))])
+    == [:withdrew_without_right]
+}
+
+test "a refusal that has been withdrawn needs no notice" {
+  note = paper("Bob", 2, refusal(:activities(["pool"])))
+  expect noticed([note, paper("Bob", 3, withdrawal("Bob2"))]).is_empty()
+}
