@@ -6,14 +6,16 @@ import system
 import time { Date }
 import zone
 import ./clearance { BadRecords, Records }
+import ./report
 
 // Decides which pupils have permission for each part of a school trip.
 data Options {
   file: cli.File?,  // the trip's records, as JSON. Without it, they're read from standard input
   today: Date?,     // the day to decide on, such as 2026-11-19, in place of the clock's
+  as_json: Bool,    // print JSON in place of a report
 }
 
-Options is cli.Cli { file as "FILE", today as "--today DATE" }
+Options is cli.Cli { file as "FILE", today as "--today DATE", as_json as "--json" }
 
 type Failure = bad_records(messages: List<Text>) | cannot_start(Text) | output_lost(Text)
 
@@ -35,7 +37,12 @@ fn run(options: Options) {
     fail Failure.bad_records(bad.mistakes.map(mistake => mistake.message()))
   }
 
-  output = json.pretty(json.encode(outcome)) + "\n"
+  output = if options.as_json {
+    json.pretty(json.encode(outcome)) + "\n"
+  } else {
+    report.text(records.trip, outcome)
+  }
+
   io.write_stdout(output) catch e { fail Failure.output_lost("the output is incomplete: {e}") }
 }
 

@@ -2,6 +2,7 @@
 import server/scenarios { CommandResult, run_command, start_command }
 
 const harbor: [u8] = embed "../example/harbor.json"
+const harbor_report: [u8] = embed "../example/harbor.txt"
 
 fn with_tool(scene: fn()) {
   scenarios.run(main, autostart: false, files: [("in", harbor)], scene)
@@ -16,9 +17,16 @@ fn rejection(message: Str) -> CommandResult {
   CommandResult { exit_code: 1, stderr: "cleared: {message}\n" }
 }
 
+test "the example's report is printed" with scenarios {
+  with_tool(() => {
+    expect run_command("in --today 2026-11-19")
+      == CommandResult { stdout: harbor_report.utf8_lossy() }
+  })
+}
+
 test "the example's outcome is printed as JSON" with scenarios {
   with_tool(() => {
-    result = run_command("in --today 2026-11-19")
+    result = run_command("in --json --today 2026-11-19")
     expect result.exit_code == 0
 
     outcome = json.parse(result.stdout)

@@ -4,6 +4,7 @@ set -eu
 example=$(dirname "$0")/../example
 
 "$PROGRAM" "$example/harbor.json" > by_clock
-"$PROGRAM" --today 2026-11-19 < "$example/harbor.json" > by_option
-diff by_clock by_option
-grep -q '"family": "Okafor"' by_clock
+diff "$example/harbor.txt" by_clock
+
+"$PROGRAM" --json --today 2026-11-19 < "$example/harbor.json" > as_json
+grep -q '"family": "Okafor"' as_json

@@ -1,0 +1,132 @@
+// Writes an outcome for people to read: first the secretary's pages, then each family's request.
+import printf
+import ./changes { Change }
+import ./clearance { Alternative, Outcome, Request, Roster }
+import ./consent { Shortfall }
+import ./decision { Ask, Source, Status }
+import ./notices { Notice }
+import ./plans { Activity, Trip }
+
+// `outcome` has to be the one for this trip.
+pub fn text(trip: Trip, outcome: Outcome) -> Text {
+  var page = Page {}
+  page.line("{trip.name}, as planned in {trip.current.id} of {trip.current.issued}")
+  for roster in outcome.rosters { page.add_roster(roster) }
+  page.add_alternatives(outcome.alternatives)
+  page.add_notices(outcome.notices)
+  for request in outcome.requests { page.add_request(trip, request) }
+  page.text
+}
+
+type Page { text: Text = "" }
+
+// Control characters are replaced, or else a name with a line break could forge a roster's line.
+fn Page.line(edit self, line: Str) { @text.add("{printf.replace_control_chars(line)}\n") }
+
+fn Page.heading(edit self, title: Str) {
+  @line("")
+  @line(title)
+}
+
+fn Page.add_roster(edit self, roster: Roster) {
+  cleared = roster.entries.count(entry => entry.status is :cleared(_))
+  @heading("ROSTER for {describe(roster.activity)}")
+  @line("  {cleared} of {roster.entries.size} cleared")
+  for entry in roster.entries {
+    (label, reason) = explain(entry.status)
+    @line("  {label.pad_end(8)}  {entry.pupil}: {reason}")
+  }
+}
+
+fn Page.add_alternatives(edit self, alternatives: [Alternative]) {
+  @heading("NEEDING AN ALTERNATIVE")
+  if alternatives.is_empty() { @line("  nobody") }
+  for needed in alternatives {
+    var parts = List<Text>()
+    if not needed.refused.is_empty() { parts.push(needed.refused.join(", ")) }
+    if not needed.awaiting.is_empty() {
+      parts.push("{needed.awaiting.join(", ")} unless an answer comes")
+    }
+
+    @line("  {needed.pupil}: {parts.join("; ")}")
+  }
+}
+
+fn Page.add_notices(edit self, all: [Notice]) {
+  if not all.is_empty() { @heading("PAPERS THAT HAD NO EFFECT") }
+  for notice in all {
+    why = match notice.why {
+      :refused_without_authority => "says no, but its signer had no authority"
+      :refused_dropped_activity(gone) => "says no to {gone.activity}, which has left the plan"
+      :withdrew_without_right => "withdraws a refusal, which only its signer may do, with authority"
+    }
+
+    @line("  {notice.pupil}: {cite(notice.source)} {why}")
+  }
+}
+
+// This goes home, so it names only those who may sign now, and never a former carer.
+fn Page.add_request(edit self, trip: Trip, request: Request) {
+  @heading("REQUEST to family {request.family}")
+  @line("  Please answer yes or no for {trip.name}, as planned in {trip.current.id}.")
+  for question in request.questions {
+    activity = trip.current.activity(question.activity)
+      else panic("a question is about an activity in the current plan")
+    @line("  May {question.pupil} take part in {describe(activity)}?")
+    for paper in question.not_enough {
+      @line("    The paper signed on {paper.source.signed} {fault(paper.why)}.")
+    }
+
+    @line("    This {needs(question.ask)}.")
+  }
+}
+
+fn describe(activity: Activity) -> Text {
+  details = activity.details.map((name, value) => "; {name}: {value}").join("")
+  "{activity.id} on {activity.date} ({activity.kinds.join(", ")}{details})"
+}
+
+fn explain(status: Status) -> (Text, Text) {
+  match status {
+    :cleared(cleared) => ("cleared", cite_all(cleared.by))
+    :refused(refused) if refused.despite.is_empty() => ("REFUSED", cite_all(refused.by))
+    :refused(refused) => ("REFUSED", "{cite_all(refused.by)}, despite {cite_all(refused.despite)}")
+    :awaiting(waiting) => ("AWAITING", needs(waiting.ask))
+  }
+}
+
+fn cite(source: Source) -> Text { "{source.paper} ({source.signer}, {source.signed})" }
+
+fn cite_all(sources: [Source]) -> Text { sources.map(cite).join(" and ") }
+
+fn needs(ask: Ask) -> Text {
+  match ask {
+    :any_of([]) => "needs an authorized signer, and the school has none on record"
+    :any_of(names) => "needs an answer from {names.join(" or ")}"
+    :each_of(names) => "needs an answer from {names.join(" and ")}"
+  }
+}
+
+fn fault(shortfall: Shortfall) -> Text {
+  match shortfall {
+    :not_authorized => "isn't from someone who could consent to this"
+    :not_told => "was for a plan that didn't include this"
+    :left_blank => "doesn't say yes to this"
+    :outdated(since) => "was for an earlier plan: {since.changes.map(describe_change).join("; ")}"
+    :needs_slip => "is a yearly consent, and the school needs a slip for this"
+    :other_kinds => "is a yearly consent that doesn't cover all that this involves"
+    :other_dates => "is a yearly consent that doesn't cover this date"
+  }
+}
+
+fn describe_change(change: Change) -> Text {
+  match change {
+    :moved(date) => "the date was {date.was} and is now {date.now}"
+    :new_kind(added) => "it now involves {added.kind}"
+    :detail(detail) => "{detail.name} was {stated(detail.was)} and is now {stated(detail.now)}"
+  }
+}
+
+fn stated(value: Str?) -> Text {
+  if value is some(given) { "\"{given}\"" } else { "not stated" }
+}

@@ -1,0 +1,75 @@
+import ./clearance { Records }
+import ./pupils { Paper, Pupil }
+import ./samples {
+  march, no, paper, park, pool, pupil_with, refusal, trip_with, with_detail, withdrawal, yearly,
+  yes,
+}
+
+fn lines(planned: Activity, take pupil: Pupil) -> List<Text> {
+  records = Records { trip: trip_with([planned]), pupils: [pupil] }
+  text(records.trip, clearance.clear(records, march(19))).lines().map(line => Text(line.trim()))
+}
+
+fn has_line(planned: Activity, take papers: List<Paper>, line: Str) -> Bool {
+  lines(planned, pupil_with(papers)).has(line)
+}
+
+test "a request spells out each change that needs consent" {
+  var planned = Activity { ..park(), kinds: ["walk", "coach"], date: march(21) }
+  planned = with_detail(with_detail(planned, "lunch", "cafe"), "cost", "6.00")
+  expect has_line(
+    planned,
+    [paper("Ann", 2, yes("first", ["park"]))],
+    "The paper signed on 2027-03-02 was for an earlier plan: "
+      + "the date was 2027-03-20 and is now 2027-03-21; it now involves coach; "
+      + `lunch was not stated and is now "cafe".`,
+  )
+}
+
+test "a request says why any other paper falls short" {
+  (planned, says, why) = each(
+    (Activity { ..park(), id: "zoo" }, yes("first", []), "was for a plan that didn't include this"),
+    (park(), yes("first", ["pool"]), "doesn't say yes to this"),
+    (pool(), yearly(["coach"]), "is a yearly consent, and the school needs a slip for this"),
+    (park(), yearly(["coach"]), "is a yearly consent that doesn't cover all that this involves"),
+    (park(), yearly(["walk"], 1, 19), "is a yearly consent that doesn't cover this date"),
+  )
+
+  expect has_line(planned, [paper("Ann", 2, says)], "The paper signed on 2027-03-02 {why}.")
+}
+
+test "a request says whether one answer will do, or each is needed, or nobody can give one" {
+  expect has_line(pool(), [], "This needs an answer from Ann or Bob.")
+
+  papers: List<Paper> = [
+    paper("Ann", 2, no("first", ["pool"])),
+    paper("Bob", 2, no("first", ["pool"])),
+    paper("Ann", 3, yes("first", ["pool"])),
+    paper("Bob", 3, yes("first", ["pool"])),
+  ]
+
+  expect has_line(
+    with_detail(pool(), "depth", "3m"),
+    papers,
+    "This needs an answer from Ann and Bob.",
+  )
+  expect lines(pool(), Pupil { ..pupil_with([]), signers: [] })
+    .has("This needs an authorized signer, and the school has none on record.")
+}
+
+test "papers that had no effect are explained" {
+  papers = [paper("Bob", 2, refusal(:activities(["pool"]))), paper("Ann", 3, withdrawal("Bob2"))]
+  expect has_line(
+    park(),
+    papers,
+    each(
+      "Kim: Bob2 (Bob, 2027-03-02) says no to pool, which has left the plan",
+      "Kim: Ann3 (Ann, 2027-03-03) withdraws a refusal, which only its signer may do, with authority",
+    ),
+  )
+}
+
+test "a name can't forge a line" {
+  forger = Pupil { ..pupil_with([]), id: "Kim\n  cleared   Max" }
+  expect not lines(park(), forger).any(line => line.starts_with("cleared"))
+}
