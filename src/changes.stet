@@ -1,6 +1,7 @@
 // Compares what a signer was told about an activity with what's planned now.
 import json { Json }
 import time { Date, TimeOfDay }
+import ./meaning
 import ./plans { Activity, Amount, Leeway, Rules }
 
 // A difference that needs fresh consent.
@@ -16,42 +17,51 @@ pub Change is Json { tag = :member("type") }
 
 // Returns the differences that need fresh consent. If there are none, the signer's yes still holds.
 pub fn needing_consent(rules: Rules, told: Activity, planned: Activity) -> List<Change> {
-  var changes = List<Change>()
-  if time.days_between(told.date, planned.date).abs() > rules.date_leeway_days {
-    changes.push(:moved(Moved { was: told.date, now: planned.date }))
-  }
+  claim result.is_empty() == meaning.is_as_told(rules, told, planned)
 
-  for kind in planned.kinds {
-    if not told.kinds.has(kind) { changes.push(:new_kind(NewKind { kind })) }
-  }
+  moves(rules, told, planned) + new_kinds(told, planned) + changed_details(rules, told, planned)
+}
+
+fn moves(rules: Rules, told: Activity, planned: Activity) -> List<Change> {
+  if time.days_between(told.date, planned.date).abs() <= rules.date_leeway_days { return [] }
+  [:moved(Moved { was: told.date, now: planned.date })]
+}
+
+fn new_kinds(told: Activity, planned: Activity) -> List<Change> {
+  planned.kinds
+    .filter(kind => not told.kinds.has(kind))
+    .map(kind => Change.new_kind(NewKind { kind }))
+}
+
+fn changed_details(rules: Rules, told: Activity, planned: Activity) -> List<Change> {
+  claim result.is_empty() == meaning.details_hold(rules, told, planned)
 
   dropped = told.details.keys().filter(name => not planned.details.has(name))
-  for name in planned.details.keys() + dropped {
+  (planned.details.keys() + dropped).filter_map(name => {
     was = told.details.get(name)
     now = planned.details.get(name)
-    if not is_within(rules.leeway.get(name) else :no_change, was, now) {
-      changes.push(:detail(ChangedDetail { name, was, now }))
-    }
-  }
-
-  changes
+    if is_within(rules.leeway.get(name), was, now) { return none }
+    Change.detail(ChangedDetail { name, was, now })
+  })
 }
 
 // A change that can't be measured, such as from "free" to "1.00", is never within a limit.
-fn is_within(leeway: Leeway, was: Str?, now: Str?) -> Bool {
+fn is_within(leeway: Leeway?, was: Str?, now: Str?) -> Bool {
+  claim result == meaning.is_allowed_change(leeway, was, now)
+
   if was == now { return true }
-  match leeway {
+  match leeway else :no_change {
     :no_change => false
     :any_change => true
-    :rise(limit) => rise(was, now) is some(amount) and amount <= limit
+    :rise(limit) => hundredths_risen(was, now) is some(risen) and risen <= limit.units
     :minutes(limit) => minutes_apart(was, now) is some(minutes) and minutes <= limit
   }
 }
 
-fn rise(was: Str?, now: Str?) -> Amount? {
+fn hundredths_risen(was: Str?, now: Str?) -> i128? {
   before = try Amount.read(try was)
   after = try Amount.read(try now)
-  after.checked_sub(before)
+  i128(after.units) - i128(before.units)
 }
 
 // Part of a minute counts as a whole one.

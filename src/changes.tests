@@ -32,6 +32,11 @@ test "an amount may fall, or rise as far as its limit" {
   expect needs_consent("cost", "7.01")
 }
 
+test "the largest rise and fall are measured exactly" {
+  (high, low) = ("92233720368547758.07", "-92233720368547758.07")
+  expect is_within(:rise(2.00), high, low) and not is_within(:rise(2.00), low, high)
+}
+
 test "a time may move either way as far as its limit" {
   expect not needs_consent("back", each("14:30", "15:30"))
   expect needs_consent("back", each("14:29", "15:31", "15:30:01"))

@@ -1,6 +1,7 @@
 // Whether one paper, taken by itself, is a valid yes to one activity as it's now planned.
 import json { Json }
 import ./changes { Change }
+import ./meaning
 import ./plans { Activity, Rules, Trip }
 import ./pupils { Paper, Pupil, Slip, Yearly }
 
@@ -21,6 +22,8 @@ pub Shortfall is Json { tag = :member("type") }
 pub type Weight = valid | short(Shortfall) | not_a_consent
 
 pub fn weigh(trip: Trip, pupil: Pupil, paper: Paper, activity: Activity) -> Weight {
+  claim (result is :valid) == meaning.is_valid_yes(trip, pupil, paper, activity)
+
   shortfall = match paper.says {
     :slip(slip) => slip_shortfall(trip, slip, activity)
     :yearly(yearly) => yearly_shortfall(trip.rules, yearly, activity)
@@ -33,6 +36,8 @@ pub fn weigh(trip: Trip, pupil: Pupil, paper: Paper, activity: Activity) -> Weig
 
 // The comparison is with the plan that the slip answers, so that small changes add up.
 fn slip_shortfall(trip: Trip, slip: Slip, activity: Activity) -> Shortfall? {
+  claim (result is none) == meaning.slip_covers(trip, slip, activity)
+
   plan = trip.plan(slip.plan) else return :not_told
   told = plan.activity(activity.id) else return :not_told
   if not slip.yes.has(activity.id) { return :left_blank }

@@ -1,6 +1,7 @@
 // A pupil, who may sign for them, and the papers that have come back from home.
 import json { Json }
 import time { Date }
+import ./meaning
 import ./plans { Activity, Name, Names }
 
 pub data Pupil is Json {
@@ -66,6 +67,8 @@ fn Authority.extends_to(self, activity: Activity) -> Bool {
 }
 
 pub fn Pupil.may_consent(self, name: Str, day: Date, activity: Activity) -> Bool {
+  claim result == meaning.is_authorized(self, name, day, activity)
+
   @has_authority(name, authority => authority.holds_on(day) and authority.extends_to(activity))
 }
 
