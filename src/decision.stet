@@ -2,6 +2,7 @@
 import json { Json }
 import time { Date }
 import ./consent { Shortfall }
+import ./meaning
 import ./plans { Activity, Trip }
 import ./pupils { Paper, Pupil }
 import ./refusals
@@ -26,6 +27,10 @@ pub type Ask = any_of(List<Text>) | each_of(List<Text>)
 pub data NotEnough { source: Source, why: Shortfall }
 
 pub fn decide(trip: Trip, pupil: Pupil, activity: Activity, today: Date) -> Status {
+  claim (result is :cleared(_)) == meaning.may_go(trip, pupil, activity)
+  claim if result is :refused(_) { meaning.has_standing_no(trip, pupil, activity) }
+  claim if meaning.has_final_no(trip, pupil, activity) { result is :refused(_) }
+
   consents = pupil.papers.filter(paper => consent.weigh(trip, pupil, paper, activity) is :valid)
   standing = refusals.standing(trip, pupil, activity)
   if standing.is_empty() {

@@ -1,5 +1,5 @@
-// What a valid yes means, for the claims to use. This is written apart from the code that it
-// judges, and calls none of it, so that one slip can't change both.
+// What a valid yes and a standing no mean, for the claims to use. This is written apart from the
+// code that it judges, and calls none of it, so that one slip can't change both.
 import time { Date, TimeOfDay }
 import ./plans { Activity, Amount, Leeway, Rules, Trip }
 import ./pupils { Authority, Paper, Pupil, Slip, Yearly }
@@ -67,4 +67,81 @@ pub spec fn is_valid_yes(trip: Trip, pupil: Pupil, paper: Paper, activity: Activ
     :yearly(yearly) => yearly_covers(trip.rules, yearly, activity)
     :refusal(_) | :withdrawal(_) => false
   }
+}
+
+// Whether the paper says no to this activity, and its signer has authority at some time between
+// the signing and the activity.
+pub spec fn is_valid_no(pupil: Pupil, paper: Paper, activity: Activity) -> Bool {
+  objects_to(paper, activity) and any signer in pupil.signers {
+    signer.name == paper.signer and any spell in signer.authority {
+      lasts_to(spell.until, paper.signed)
+        and not (spell.from > paper.signed and spell.from > activity.date)
+    }
+  }
+}
+
+spec fn objects_to(paper: Paper, activity: Activity) -> Bool {
+  if paper.says is :slip(slip) { return slip.no.has(activity.id) }
+  paper.says is :refusal(note) and lasts_to(note.until, activity.date) and match note.of {
+    :everything => true
+    :kinds(kinds) => any kind in activity.kinds { kinds.has(kind) }
+    :activities(ids) => ids.has(activity.id)
+  }
+}
+
+pub spec fn takes_back(pupil: Pupil, later: Paper, refusal: Paper) -> Bool {
+  refusal.says is :refusal(_)
+    and later.says is :withdrawal(note)
+    and note.refusal == refusal.id
+    and later.signer == refusal.signer
+    and refusal.signed <= later.signed
+    and any signer in pupil.signers {
+      signer.name == later.signer and any spell in signer.authority {
+        spell.from <= later.signed and lasts_to(spell.until, later.signed)
+      }
+    }
+}
+
+// Whether this person has authority on this day or a later one.
+pub spec fn is_still_a_signer(pupil: Pupil, name: Str, day: Date) -> Bool {
+  any signer in pupil.signers {
+    signer.name == name and any spell in signer.authority { lasts_to(spell.until, day) }
+  }
+}
+
+pub spec fn is_slip_that_outranks(pupil: Pupil, later: Paper, refusal: Paper) -> Bool {
+  later.says is :slip(_)
+    and refusal.signed < later.signed
+    and (later.signer == refusal.signer
+      or not is_still_a_signer(pupil, refusal.signer, later.signed))
+}
+
+pub spec fn is_standing_no(trip: Trip, pupil: Pupil, paper: Paper, activity: Activity) -> Bool {
+  is_valid_no(pupil, paper, activity) and every later in pupil.papers {
+    not takes_back(pupil, later, paper)
+      and not (is_slip_that_outranks(pupil, later, paper)
+        and is_valid_yes(trip, pupil, later, activity))
+  }
+}
+
+pub spec fn may_go(trip: Trip, pupil: Pupil, activity: Activity) -> Bool {
+  (any paper in pupil.papers { is_valid_yes(trip, pupil, paper, activity) })
+    and every paper in pupil.papers { not is_standing_no(trip, pupil, paper, activity) }
+}
+
+pub spec fn has_standing_no(trip: Trip, pupil: Pupil, activity: Activity) -> Bool {
+  any paper in pupil.papers { is_standing_no(trip, pupil, paper, activity) }
+}
+
+// Whether a no stands that no later slip has even tried to overrule.
+pub spec fn has_final_no(trip: Trip, pupil: Pupil, activity: Activity) -> Bool {
+  any paper in pupil.papers {
+    is_standing_no(trip, pupil, paper, activity) and every later in pupil.papers {
+      not (is_slip_that_outranks(pupil, later, paper) and says_yes(later, activity))
+    }
+  }
+}
+
+pub spec fn says_yes(paper: Paper, activity: Activity) -> Bool {
+  paper.says is :slip(slip) and slip.yes.has(activity.id)
 }

@@ -1,5 +1,6 @@
 // Which refusals apply to an activity, and what can end one.
 import ./consent
+import ./meaning
 import ./plans { Activity, Trip }
 import ./pupils { Paper, Pupil, Scope }
 
@@ -9,6 +10,8 @@ pub fn standing(trip: Trip, pupil: Pupil, activity: Activity) -> List<Paper> {
 }
 
 fn stands(trip: Trip, pupil: Pupil, paper: Paper, activity: Activity) -> Bool {
+  claim result == meaning.is_standing_no(trip, pupil, paper, activity)
+
   says_no(paper, activity)
     and pupil.may_refuse(paper.signer, paper.signed, activity)
     and not is_withdrawn(pupil, paper)
@@ -39,6 +42,8 @@ pub fn is_withdrawn(pupil: Pupil, paper: Paper) -> Bool {
 }
 
 pub fn withdraws(pupil: Pupil, later: Paper, refusal: Paper) -> Bool {
+  claim result == meaning.takes_back(pupil, later, refusal)
+
   later.says is :withdrawal(withdrawal)
     and withdrawal.refusal == refusal.id
     and refusal.says is :refusal(_)
@@ -50,6 +55,8 @@ pub fn withdraws(pupil: Pupil, later: Paper, refusal: Paper) -> Bool {
 // Whether a valid yes on `later` would make an exception to this refusal. Papers of the same day
 // could have been signed in either order, so the no wins.
 pub fn can_overrule(pupil: Pupil, later: Paper, refusal: Paper) -> Bool {
+  claim result == meaning.is_slip_that_outranks(pupil, later, refusal)
+
   later.says is :slip(_)
     and later.signed > refusal.signed
     and (later.signer == refusal.signer or pupil.has_lost(refusal.signer, later.signed))
