@@ -2,6 +2,7 @@
 import json { Json }
 import time { Date }
 import ./decision { Ask, NotEnough, Status }
+import ./meaning
 import ./mistakes { Mistake }
 import ./notices { Notice }
 import ./plans { Activity, Trip }
@@ -32,6 +33,19 @@ pub data BadRecords { mistakes: List<Mistake> }
 
 // `today` says who can be asked for an answer. No paper may be dated after it.
 pub fn clear(records: Records, today: Date) -> Outcome {
+  spec activities = records.trip.current.activities
+
+  claim fails == not mistakes.find(records.trip, records.pupils, today).is_empty()
+  claim if succeeds {
+    result.rosters.size == activities.size
+      and every at, activity in activities { is_roster_for(records, activity, result.rosters[at]) }
+  }
+
+  // No pupil is on a roster twice.
+  claim if succeeds {
+    every listed in result.rosters { listed.entries.all_distinct(entry => entry.pupil) }
+  }
+
   found = mistakes.find(records.trip, records.pupils, today)
   if not found.is_empty() { fail BadRecords { mistakes: found } }
 
@@ -45,6 +59,8 @@ pub fn clear(records: Records, today: Date) -> Outcome {
 }
 
 fn roster(records: Records, activity: Activity, today: Date) -> Roster {
+  claim is_roster_for(records, activity, result)
+
   entries = records.pupils.map(pupil => {
     Entry { pupil: pupil.id, status: decision.decide(records.trip, pupil, activity, today) }
   })
@@ -94,4 +110,20 @@ fn questions(rosters: [Roster], at: Size) -> List<Question> {
       not_enough: waiting.not_enough,
     }
   })
+}
+
+// Whether the roster is this activity's, and gives each pupil in turn the status that's due.
+spec fn is_roster_for(records: Records, activity: Activity, roster: Roster) -> Bool {
+  identical(roster.activity, activity)
+    and roster.entries.size == records.pupils.size
+    and every at, pupil in records.pupils {
+      roster.entries[at].pupil == pupil.id
+        and is_due(records.trip, pupil, activity, roster.entries[at].status)
+    }
+}
+
+spec fn is_due(trip: Trip, pupil: Pupil, activity: Activity, status: Status) -> Bool {
+  (status is :cleared(_)) == meaning.may_go(trip, pupil, activity)
+    and (if status is :refused(_) { meaning.has_standing_no(trip, pupil, activity) })
+    and (if meaning.has_final_no(trip, pupil, activity) { status is :refused(_) })
 }

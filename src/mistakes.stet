@@ -47,6 +47,8 @@ pub fn Mistake.message(self) -> Text {
 }
 
 pub fn find(trip: Trip, roll: [Pupil], today: Date) -> List<Mistake> {
+  claim if result.is_empty() { roll.all_distinct(pupil => pupil.id) }
+
   all_plans = trip.earlier + [trip.current]
   var found = at(:trip, repeats(all_plans.map(plan => plan.id)))
   for plan in all_plans { found += at(:plan(plan.id), plan_faults(trip, plan, today)) }
@@ -67,6 +69,8 @@ fn at(place: Place, faults: [Fault]) -> List<Mistake> {
 }
 
 fn repeats(ids: [Name]) -> List<Fault> {
+  claim if result.is_empty() { ids.all_distinct(id => id) }
+
   var seen = Set<Text>(), faults = List<Fault>()
   for id in ids {
     if seen.has(id) { faults.push(:repeated(id)) }
