@@ -46,6 +46,15 @@ pub fn clear(records: Records, today: Date) -> Outcome {
     every listed in result.rosters { listed.entries.all_distinct(entry => entry.pupil) }
   }
 
+  claim if succeeds {
+    provides_for(result.alternatives, records.pupils, result.rosters)
+  }
+
+  claim if succeeds { result.requests.all_distinct(request => request.family) }
+  claim if succeeds {
+    asks_for_all(result.requests, records.pupils, result.rosters)
+  }
+
   found = mistakes.find(records.trip, records.pupils, today)
   if not found.is_empty() { fail BadRecords { mistakes: found } }
 
@@ -69,8 +78,13 @@ fn roster(records: Records, activity: Activity, today: Date) -> Roster {
 }
 
 fn alternatives(roll: [Pupil], rosters: [Roster]) -> List<Alternative> {
+  require every roster in rosters { roster.entries.size == roll.size }
+  claim provides_for(result, roll, rosters)
+
   var needed = List<Alternative>()
   for at, pupil in roll {
+    invariant provides_for(needed, roll[..at], rosters)
+
     refused = activities_where(rosters, at, status => status is :refused(_))
     awaiting = activities_where(rosters, at, status => status is :awaiting(_))
     if not refused.is_empty() or not awaiting.is_empty() {
@@ -89,8 +103,21 @@ fn activities_where(rosters: [Roster], at: Size, matches: fn(Status) -> Bool) ->
 }
 
 fn requests(roll: [Pupil], rosters: [Roster]) -> List<Request> {
+  require every roster in rosters { roster.entries.size == roll.size }
+  claim result.all_distinct(request => request.family)
+  claim asks_for_all(result, roll, rosters)
+
   var by_family = Map<Text, List<Question>>()
   for at, pupil in roll {
+    invariant every done in 0..at {
+      every roster in rosters {
+        if roster.entries[done].status is :awaiting(_) {
+          by_family.get(roll[done].family) is some(so_far)
+            and asks_about(so_far, roster.entries[done].pupil, roster.activity.id)
+        }
+      }
+    }
+
     asked = questions(rosters, at)
     if not asked.is_empty() { by_family.get_or_insert(pupil.family, []).append(asked) }
   }
@@ -100,6 +127,13 @@ fn requests(roll: [Pupil], rosters: [Roster]) -> List<Request> {
 
 // Returns a question for each answer that's awaited for the pupil at this position.
 fn questions(rosters: [Roster], at: Size) -> List<Question> {
+  require every roster in rosters { at < roster.entries.size }
+  claim every roster in rosters {
+    if roster.entries[at].status is :awaiting(_) {
+      asks_about(result, roster.entries[at].pupil, roster.activity.id)
+    }
+  }
+
   rosters.filter_map(roster => {
     entry = roster.entries[at]
     :awaiting(waiting) = entry.status else return none
@@ -126,4 +160,41 @@ spec fn is_due(trip: Trip, pupil: Pupil, activity: Activity, status: Status) -> 
   (status is :cleared(_)) == meaning.may_go(trip, pupil, activity)
     and (if status is :refused(_) { meaning.has_standing_no(trip, pupil, activity) })
     and (if meaning.has_final_no(trip, pupil, activity) { status is :refused(_) })
+}
+
+spec fn is_provided_for(needed: [Alternative], pupil: Str, activity: Str, status: Status) -> Bool {
+  match status {
+    :cleared(_) => true
+    :refused(_) => any each in needed { each.pupil == pupil and each.refused.has(activity) }
+    :awaiting(_) => any each in needed { each.pupil == pupil and each.awaiting.has(activity) }
+  }
+}
+
+// Whether every pupil is listed for each activity that they aren't cleared for.
+spec fn provides_for(needed: [Alternative], roll: [Pupil], rosters: [Roster]) -> Bool {
+  every at, pupil in roll {
+    every roster in rosters {
+      at < roster.entries.size
+        and is_provided_for(needed, pupil.id, roster.activity.id, roster.entries[at].status)
+    }
+  }
+}
+
+spec fn asks_about(asked: [Question], pupil: Str, activity: Str) -> Bool {
+  any question in asked { question.pupil == pupil and question.activity == activity }
+}
+
+// Whether each awaited answer is asked for in a request to the pupil's own family.
+spec fn asks_for_all(sent: [Request], roll: [Pupil], rosters: [Roster]) -> Bool {
+  every at, pupil in roll {
+    every roster in rosters {
+      at < roster.entries.size
+        and if roster.entries[at].status is :awaiting(_) {
+          any request in sent {
+            request.family == pupil.family
+              and asks_about(request.questions, roster.entries[at].pupil, roster.activity.id)
+          }
+        }
+    }
+  }
 }
