@@ -40,8 +40,7 @@ pub fn weigh(trip: Trip, pupil: Pupil, paper: Paper, activity: Activity) -> Weig
 fn slip_shortfall(trip: Trip, slip: Slip, activity: Activity) -> Shortfall? {
   claim (result is none) == meaning.slip_covers(trip, slip, activity)
 
-  plan = trip.plan(slip.plan) else return :not_told
-  told = plan.activity(activity.id) else return :not_told
+  told = trip.as_told(slip.plan, activity.id) else return :not_told
   if not slip.yes.has(activity.id) { return :left_blank }
 
   differences = changes.needing_consent(trip.rules, told, activity)

@@ -60,7 +60,7 @@ fn reopens(
   activity: Activity,
   today: Date,
 ) -> Bool {
-  refusals.can_overrule(pupil, later, refusal)
+  refusals.can_overrule(trip, pupil, later, refusal, activity)
     and consent.weigh(trip, pupil, later, activity) is :short(:outdated(_))
     and pupil.may_consent(later.signer, today, activity)
 }

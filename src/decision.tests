@@ -1,4 +1,4 @@
-import ./pupils { Slip }
+import ./pupils { Refusal, Slip }
 import ./samples {
   march, no, paper, park, pool, pupil_with, refusal, trip_with, with_detail, withdrawal, yearly,
   yes,
@@ -79,4 +79,18 @@ test "a question isn't reopened while another refusal stands, or for someone who
   expect status(moved_park(), changed_mind, today: 13) is :refused(_)
   expect status(moved_park(), changed_mind + [paper("Ann", 2, refusal(:everything))], today: 12)
     is :refused(_)
+}
+
+test "a yes to something that the refusal didn't cover doesn't reopen it" {
+  papers = [paper("Bob", 2, refusal(:kinds(["swimming"]))), paper("Bob", 3, yes("first", ["park"]))]
+  expect status(Activity { ..park(), kinds: ["walk", "swimming"] }, papers) is :refused(_)
+}
+
+test "an activity that moves onto a refused day is refused, even within the school's leeway" {
+  away = pupils.Statement.refusal(Refusal { of: :everything, until: march(19) })
+  pupil = pupil_with([paper("Bob", 2, away), paper("Bob", 3, yes("first", ["park"]))])
+  earlier = Activity { ..park(), date: march(19) }
+  var trip = trip_with([earlier])
+  trip.rules.date_leeway_days = 1
+  expect decide(trip, pupil, earlier, march(18)) is :refused(_)
 }

@@ -49,10 +49,14 @@ pub spec fn is_as_told(rules: Rules, told: Activity, planned: Activity) -> Bool 
     and details_hold(rules, told, planned)
 }
 
+spec fn described_to(trip: Trip, slip: Slip, activity: Activity) -> Activity? {
+  answered = try ([trip.current] + trip.earlier).first_where(plan => plan.id == slip.plan)
+  answered.activities.first_where(each => each.id == activity.id)
+}
+
 pub spec fn slip_covers(trip: Trip, slip: Slip, activity: Activity) -> Bool {
   slip.yes.has(activity.id)
-    and ([trip.current] + trip.earlier).first_where(plan => plan.id == slip.plan) is some(answered)
-    and answered.activities.first_where(each => each.id == activity.id) is some(told)
+    and described_to(trip, slip, activity) is some(told)
     and is_as_told(trip.rules, told, activity)
 }
 
@@ -109,8 +113,16 @@ pub spec fn is_still_a_signer(pupil: Pupil, name: Str, day: Date) -> Bool {
   }
 }
 
-pub spec fn is_slip_that_outranks(pupil: Pupil, later: Paper, refusal: Paper) -> Bool {
-  later.says is :slip(_)
+pub spec fn is_slip_that_outranks(
+  trip: Trip,
+  pupil: Pupil,
+  later: Paper,
+  refusal: Paper,
+  activity: Activity,
+) -> Bool {
+  later.says is :slip(slip)
+    and described_to(trip, slip, activity) is some(told)
+    and objects_to(refusal, told)
     and refusal.signed < later.signed
     and (later.signer == refusal.signer
       or not is_still_a_signer(pupil, refusal.signer, later.signed))
@@ -119,7 +131,7 @@ pub spec fn is_slip_that_outranks(pupil: Pupil, later: Paper, refusal: Paper) ->
 pub spec fn is_standing_no(trip: Trip, pupil: Pupil, paper: Paper, activity: Activity) -> Bool {
   is_valid_no(pupil, paper, activity) and every later in pupil.papers {
     not takes_back(pupil, later, paper)
-      and not (is_slip_that_outranks(pupil, later, paper)
+      and not (is_slip_that_outranks(trip, pupil, later, paper, activity)
         and is_valid_yes(trip, pupil, later, activity))
   }
 }
@@ -137,7 +149,7 @@ pub spec fn has_standing_no(trip: Trip, pupil: Pupil, activity: Activity) -> Boo
 pub spec fn has_final_no(trip: Trip, pupil: Pupil, activity: Activity) -> Bool {
   any paper in pupil.papers {
     is_standing_no(trip, pupil, paper, activity) and every later in pupil.papers {
-      not (is_slip_that_outranks(pupil, later, paper) and says_yes(later, activity))
+      not (is_slip_that_outranks(trip, pupil, later, paper, activity) and says_yes(later, activity))
     }
   }
 }

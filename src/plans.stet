@@ -60,6 +60,11 @@ pub fn Trip.plan(self, id: Str) -> read Plan? {
   @earlier.first_where(plan => plan.id == id)
 }
 
+// Returns an activity as one of the plans described it.
+pub fn Trip.as_told(self, plan: Str, activity: Str) -> read Activity? {
+  (try @plan(plan)).activity(activity)
+}
+
 pub fn Trip.has_ever_planned(self, id: Str) -> Bool {
   @current.activity(id) is not none or @earlier.any(plan => plan.activity(id) is not none)
 }

@@ -16,7 +16,8 @@ fn stands(trip: Trip, pupil: Pupil, paper: Paper, activity: Activity) -> Bool {
     and pupil.may_refuse(paper.signer, paper.signed, activity)
     and not is_withdrawn(pupil, paper)
     and not pupil.papers.any(later => {
-      can_overrule(pupil, later, paper) and consent.weigh(trip, pupil, later, activity) is :valid
+      can_overrule(trip, pupil, later, paper, activity)
+        and consent.weigh(trip, pupil, later, activity) is :valid
     })
 }
 
@@ -53,11 +54,20 @@ pub fn withdraws(pupil: Pupil, later: Paper, refusal: Paper) -> Bool {
 }
 
 // Whether a valid yes on `later` would make an exception to this refusal. Papers of the same day
-// could have been signed in either order, so the no wins.
-pub fn can_overrule(pupil: Pupil, later: Paper, refusal: Paper) -> Bool {
-  claim result == meaning.is_slip_that_outranks(pupil, later, refusal)
+// could have been signed in either order, so the no wins. And a yes to something that the refusal
+// didn't cover at the time is no change of mind, whatever the activity has since become.
+pub fn can_overrule(
+  trip: Trip,
+  pupil: Pupil,
+  later: Paper,
+  refusal: Paper,
+  activity: Activity,
+) -> Bool {
+  claim result == meaning.is_slip_that_outranks(trip, pupil, later, refusal, activity)
 
-  later.says is :slip(_)
+  later.says is :slip(slip)
     and later.signed > refusal.signed
     and (later.signer == refusal.signer or pupil.has_lost(refusal.signer, later.signed))
+    and trip.as_told(slip.plan, activity.id) is some(told)
+    and says_no(refusal, told)
 }
