@@ -21,3 +21,28 @@ SPEC.md is silent on these. Each has the answer that the program gives today.
 5. A child with a valid yes, and no refusal that stands, isn't left behind.
 6. Every child who isn't cleared for something is on the list of those who need an alternative.
 7. My family gets at most one request. It asks for every answer that's missing, and nothing else.
+
+## Other rules
+- A slip is compared with the plan that it answers, so small changes add up, and signing an old
+  letter late doesn't make it current.
+- Adding or dropping a detail is a change. So is a value that can't be measured against its leeway,
+  such as "free" to "1.00". Gaining a kind always needs fresh consent, and losing one never does.
+- One paper has to cover all of an activity's kinds, and so does one spell of its signer's authority.
+- A refusal counts if its signer has any authority, however limited, at some time from its signing
+  to the activity. It holds however the plan changes.
+- A signer's later slip makes an exception to their own refusal, for the activities that it says yes
+  to, if the refusal covered them as that slip's plan described them. Their yearly consent doesn't.
+- If such a slip becomes outdated, the pupil is awaiting an answer from its signer, and nobody
+  else's will do. If that signer can no longer consent, the pupil is refused.
+- A yes and a no from the same day, or on the same slip, are a no.
+- Only a refusal note can be withdrawn, by its own signer, while they have authority. That isn't a
+  yes, but it lets one count, even an earlier one. A yes is taken back by a refusal.
+- A family isn't asked about an activity that's refused. It still gets a request if nobody may
+  sign, which says so.
+- The printed request names only those who may sign today.
+- These are mistakes in the records: a repeated id or signer; a kind, plan, activity or refusal that
+  doesn't exist; a no from someone who isn't among the pupil's signers; a paper or plan dated after
+  today; an earlier plan issued after the current one; a slip older than its plan; a withdrawal
+  older than its refusal; and a paper that ends before it was signed.
+- Names and ids have to match exactly, including their case.
+- Activities are decided separately, and one whose day has passed is treated like any other.
