@@ -76,7 +76,7 @@ These are only **tested**:
   clears the child.
 - Whether a pupil is refused or awaiting when the slip that said yes over a refusal isn't valid.
 - The papers, reasons and changes that are given for each status, and the notices.
-- Which records are rejected as mistakes, apart from a repeated pupil.
+- Which records are rejected as mistakes, apart from a repeated pupil or a paper dated after today.
 - Reading JSON, and printing the report or JSON.
 
 The tests run 10,000 pupils with ten activities. By hand, 100,000 took 3 seconds and 0.8 GB.

@@ -48,6 +48,11 @@ pub fn Mistake.message(self) -> Text {
 
 pub fn find(trip: Trip, roll: [Pupil], today: Date) -> List<Mistake> {
   claim if result.is_empty() { roll.all_distinct(pupil => pupil.id) }
+  claim if result.is_empty() {
+    every pupil in roll {
+      every paper in pupil.papers { paper.signed <= today }
+    }
+  }
 
   all_plans = trip.earlier + [trip.current]
   var found = at(:trip, repeats(all_plans.map(plan => plan.id)))
