@@ -34,6 +34,8 @@ SPEC.md is silent on these. Each has the answer that the program gives today.
   to, if the refusal covered them as that slip's plan described them. Their yearly consent doesn't.
 - If such a slip becomes outdated, the pupil is awaiting an answer from its signer, and nobody
   else's will do. If that signer can no longer consent, the pupil is refused.
+- It's the same when the outdated slip overruled a former carer's refusal, except that any
+  guardian's new slip will do. So one such signer is asked, and only if nobody else has to answer.
 - A yes and a no from the same day, or on the same slip, are a no.
 - Only a refusal note can be withdrawn, by its own signer, while they have authority. That isn't a
   yes, but it lets one count, even an earlier one. A yes is taken back by a refusal.

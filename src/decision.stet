@@ -40,15 +40,21 @@ pub fn decide(trip: Trip, pupil: Pupil, activity: Activity, today: Date) -> Stat
     return awaiting(trip, pupil, activity, :any_of(signers.map(signer => signer.name)))
   }
 
-  // A no that had been overruled until the plan changed is a question again, but only for whoever
-  // overruled it. Nobody else's yes would clear the pupil.
-  var names = List<Text>()
+  // A no that had been overruled until the plan changed is a question again, for whoever overruled
+  // it. If they overruled their own no, nobody else's yes would clear the pupil.
+  var names = List<Text>(), successor: Text? = none
   for refusal in standing {
     slip = pupil.papers.first_where(later => reopens(trip, pupil, later, refusal, activity, today))
       else return :refused(Refused { by: standing.map(source), despite: consents.map(source) })
-    names.push_unique(slip.signer)
+    if slip.signer == refusal.signer {
+      names.push_unique(slip.signer)
+    } else {
+      successor = slip.signer
+    }
   }
 
+  // Any guardian's slip settles a former carer's no, so one who must answer anyway is enough.
+  if names.is_empty() and successor is some(name) { names.push(name) }
   awaiting(trip, pupil, activity, :each_of(names))
 }
 

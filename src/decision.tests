@@ -94,3 +94,21 @@ test "an activity that moves onto a refused day is refused, even within the scho
   trip.rules.date_leeway_days = 1
   expect decide(trip, pupil, earlier, march(18)) is :refused(_)
 }
+
+test "a former carer's no is reopened by asking whoever overruled it, and not the carer" {
+  papers = [paper("Cat", 6, refusal(:everything)), paper("Ann", 13, yes("first", ["park"]))]
+  expect status(moved_park(), papers) is :awaiting(waiting) and waiting.ask == :each_of(["Ann"])
+}
+
+test "nobody is asked to answer a former carer's no if another's answer will settle it too" {
+  papers: List<Paper> = [
+    paper("Cat", 6, refusal(:everything)),
+    paper("Bob", 2, no("first", ["park"])),
+    paper("Ann", 13, yes("first", ["park"])),
+    paper("Bob", 14, yes("first", ["park"])),
+  ]
+
+  expect status(moved_park(), papers + [paper("Bob", 19, yes("second", ["park"]))]) is :cleared(_)
+  expect status(moved_park(), each(papers, papers.reversed())) is :awaiting(waiting)
+    and waiting.ask == :each_of(["Bob"])
+}
