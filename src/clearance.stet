@@ -2,7 +2,7 @@
 import json { Json }
 import time { Date }
 import ./decision { Ask, NotEnough, Status }
-import ./meaning
+import ./due
 import ./mistakes { Mistake }
 import ./notices { Notice }
 import ./plans { Activity, Trip }
@@ -37,8 +37,9 @@ pub fn clear(records: Records, today: Date) -> Outcome {
 
   claim fails == not mistakes.find(records.trip, records.pupils, today).is_empty()
   claim if succeeds {
-    result.rosters.size == activities.size
-      and every at, activity in activities { is_roster_for(records, activity, result.rosters[at]) }
+    result.rosters.size == activities.size and every at, activity in activities {
+      is_roster_for(records, activity, today, result.rosters[at])
+    }
   }
 
   // No pupil is on a roster twice.
@@ -68,7 +69,7 @@ pub fn clear(records: Records, today: Date) -> Outcome {
 }
 
 fn roster(records: Records, activity: Activity, today: Date) -> Roster {
-  claim is_roster_for(records, activity, result)
+  claim is_roster_for(records, activity, today, result)
 
   entries = records.pupils.map(pupil => {
     Entry { pupil: pupil.id, status: decision.decide(records.trip, pupil, activity, today) }
@@ -147,19 +148,13 @@ fn questions(rosters: [Roster], at: Size) -> List<Question> {
 }
 
 // Whether the roster is this activity's, and gives each pupil in turn the status that's due.
-spec fn is_roster_for(records: Records, activity: Activity, roster: Roster) -> Bool {
+spec fn is_roster_for(records: Records, activity: Activity, today: Date, roster: Roster) -> Bool {
   identical(roster.activity, activity)
     and roster.entries.size == records.pupils.size
     and every at, pupil in records.pupils {
       roster.entries[at].pupil == pupil.id
-        and is_due(records.trip, pupil, activity, roster.entries[at].status)
+        and due.is_status(records.trip, pupil, activity, today, roster.entries[at].status)
     }
-}
-
-spec fn is_due(trip: Trip, pupil: Pupil, activity: Activity, status: Status) -> Bool {
-  (status is :cleared(_)) == meaning.may_go(trip, pupil, activity)
-    and (if status is :refused(_) { meaning.has_standing_no(trip, pupil, activity) })
-    and (if meaning.has_final_no(trip, pupil, activity) { status is :refused(_) })
 }
 
 spec fn is_provided_for(needed: [Alternative], pupil: Str, activity: Str, status: Status) -> Bool {

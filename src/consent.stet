@@ -22,9 +22,8 @@ pub Shortfall is Json { tag = :member("type") }
 pub type Weight = valid | short(Shortfall) | not_a_consent
 
 pub fn weigh(trip: Trip, pupil: Pupil, paper: Paper, activity: Activity) -> Weight {
-  claim if result is :short(:outdated(_)) { meaning.says_yes(paper, activity) }
-
   claim (result is :valid) == meaning.is_valid_yes(trip, pupil, paper, activity)
+  claim (result is :short(:outdated(_))) == meaning.is_outdated_yes(trip, pupil, paper, activity)
 
   shortfall = match paper.says {
     :slip(slip) => slip_shortfall(trip, slip, activity)

@@ -2,6 +2,7 @@
 import json { Json }
 import time { Date }
 import ./consent { Shortfall }
+import ./due
 import ./meaning
 import ./plans { Activity, Trip }
 import ./pupils { Paper, Pupil }
@@ -28,8 +29,8 @@ pub data NotEnough { source: Source, why: Shortfall }
 
 pub fn decide(trip: Trip, pupil: Pupil, activity: Activity, today: Date) -> Status {
   claim (result is :cleared(_)) == meaning.may_go(trip, pupil, activity)
-  claim if result is :refused(_) { meaning.has_standing_no(trip, pupil, activity) }
-  claim if meaning.has_final_no(trip, pupil, activity) { result is :refused(_) }
+  claim (result is :refused(_)) == meaning.is_refused(trip, pupil, activity, today)
+  claim due.cites_its_papers(trip, pupil, activity, result)
 
   consents = pupil.papers.filter(paper => consent.weigh(trip, pupil, paper, activity) is :valid)
   standing = refusals.standing(trip, pupil, activity)
@@ -66,6 +67,8 @@ fn reopens(
   activity: Activity,
   today: Date,
 ) -> Bool {
+  claim result == meaning.reopens(trip, pupil, later, refusal, activity, today)
+
   refusals.can_overrule(trip, pupil, later, refusal, activity)
     and consent.weigh(trip, pupil, later, activity) is :short(:outdated(_))
     and pupil.may_consent(later.signer, today, activity)

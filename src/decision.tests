@@ -42,6 +42,18 @@ test "a refusal shows the consents that it outweighs" {
     == :refused(Refused { by: [from("Bob", 2)], despite: [from("Ann", 3)] })
 }
 
+test "a refusal cites every no that stands, even one that's open to question" {
+  papers = [
+    paper("Bob", 2, no("first", ["park"])),
+    paper("Bob", 3, yes("first", ["park"])),
+    paper("Eve", 4, refusal(:everything)),
+    paper("Ann", 5, refusal(:everything)),
+  ]
+
+  expect status(moved_park(), papers)
+    == :refused(Refused { by: [from("Bob", 2), from("Ann", 5)], despite: [] })
+}
+
 test "a slip with both boxes ticked is a refusal" {
   both = paper("Ann", 2, :slip(Slip { plan: "first", yes: ["park"], no: ["park"] }))
   expect status(each(park(), moved_park()), [both]) is :refused(_)

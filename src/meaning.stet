@@ -157,3 +157,33 @@ pub spec fn has_final_no(trip: Trip, pupil: Pupil, activity: Activity) -> Bool {
 pub spec fn says_yes(paper: Paper, activity: Activity) -> Bool {
   paper.says is :slip(slip) and slip.yes.has(activity.id)
 }
+
+// Whether this slip would be a valid yes, if only the activity hadn't changed.
+pub spec fn is_outdated_yes(trip: Trip, pupil: Pupil, paper: Paper, activity: Activity) -> Bool {
+  is_authorized(pupil, paper.signer, paper.signed, activity)
+    and paper.says is :slip(slip)
+    and slip.yes.has(activity.id)
+    and described_to(trip, slip, activity) is some(told)
+    and not is_as_told(trip.rules, told, activity)
+}
+
+// Whether `later` overruled the refusal until the plan changed, and its signer could do so again.
+pub spec fn reopens(
+  trip: Trip,
+  pupil: Pupil,
+  later: Paper,
+  refusal: Paper,
+  activity: Activity,
+  today: Date,
+) -> Bool {
+  is_slip_that_outranks(trip, pupil, later, refusal, activity)
+    and is_outdated_yes(trip, pupil, later, activity)
+    and is_authorized(pupil, later.signer, today, activity)
+}
+
+pub spec fn is_refused(trip: Trip, pupil: Pupil, activity: Activity, today: Date) -> Bool {
+  any paper in pupil.papers {
+    is_standing_no(trip, pupil, paper, activity)
+      and every later in pupil.papers { not reopens(trip, pupil, later, paper, activity, today) }
+  }
+}

@@ -55,3 +55,16 @@ pub proof fn a_guardians_last_no_is_final(
 
   claim decide(trip, pupil, activity, today) is :refused(_)
 }
+
+// Only a slip that said yes over my no can turn it back into a question.
+pub proof fn a_refusal_is_neither_invented_nor_forgotten(
+  trip: Trip,
+  pupil: Pupil,
+  activity: Activity,
+  today: Date,
+) {
+  spec status = decide(trip, pupil, activity, today)
+
+  claim if status is :refused(_) { meaning.has_standing_no(trip, pupil, activity) }
+  claim if meaning.has_final_no(trip, pupil, activity) { status is :refused(_) }
+}
