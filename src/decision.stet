@@ -31,6 +31,7 @@ pub fn decide(trip: Trip, pupil: Pupil, activity: Activity, today: Date) -> Stat
   claim (result is :cleared(_)) == meaning.may_go(trip, pupil, activity)
   claim (result is :refused(_)) == meaning.is_refused(trip, pupil, activity, today)
   claim due.cites_its_papers(trip, pupil, activity, result)
+  claim if result is :awaiting(waiting) { due.is_ask(trip, pupil, activity, today, waiting.ask) }
 
   consents = pupil.papers.filter(paper => consent.weigh(trip, pupil, paper, activity) is :valid)
   standing = refusals.standing(trip, pupil, activity)
@@ -41,12 +42,45 @@ pub fn decide(trip: Trip, pupil: Pupil, activity: Activity, today: Date) -> Stat
     return awaiting(trip, pupil, activity, :any_of(signers.map(signer => signer.name)))
   }
 
-  // A no that had been overruled until the plan changed is a question again, for whoever overruled
-  // it. If they overruled their own no, nobody else's yes would clear the pupil.
+  names = asked_again(trip, pupil, standing, activity, today)
+    else return :refused(Refused { by: standing.map(source), despite: consents.map(source) })
+  awaiting(trip, pupil, activity, :each_of(names))
+}
+
+// A no that had been overruled until the plan changed is a question again, for whoever overruled
+// it. Returns who has to answer, or none if some refusal isn't open to question.
+fn asked_again(
+  trip: Trip,
+  pupil: Pupil,
+  standing: [Paper],
+  activity: Activity,
+  today: Date,
+) -> List<Text>? {
+  proved require not standing.is_empty()
+  proved require standing
+    == pupil.papers.filter(paper => meaning.is_standing_no(trip, pupil, paper, activity))
+  claim (result is none) == meaning.is_refused(trip, pupil, activity, today)
+  claim if result is some(asked) { due.settle_every_no(trip, pupil, activity, today, asked) }
+
   var names = List<Text>(), successor: Text? = none
-  for refusal in standing {
-    slip = pupil.papers.first_where(later => reopens(trip, pupil, later, refusal, activity, today))
-      else return :refused(Refused { by: standing.map(source), despite: consents.map(source) })
+  for at, refusal in standing {
+    invariant names.all_distinct(name => name)
+    invariant every name in names { due.has_reopened_own_no(trip, pupil, activity, today, name) }
+    invariant if successor is some(name) {
+      due.has_reopened_a_no(trip, pupil, activity, today, name)
+    }
+
+    invariant at == 0 or not names.is_empty() or successor is not none
+    invariant every no in standing[..at] {
+      any later in pupil.papers { meaning.reopens(trip, pupil, later, no, activity, today) }
+    }
+
+    invariant every no in standing[..at] {
+      names.has(no.signer) or due.is_reopened_by_another(trip, pupil, no, activity, today)
+    }
+
+    slip =
+      try pupil.papers.first_where(later => reopens(trip, pupil, later, refusal, activity, today))
     if slip.signer == refusal.signer {
       names.push_unique(slip.signer)
     } else {
@@ -56,7 +90,7 @@ pub fn decide(trip: Trip, pupil: Pupil, activity: Activity, today: Date) -> Stat
 
   // Any guardian's slip settles a former carer's no, so one who must answer anyway is enough.
   if names.is_empty() and successor is some(name) { names.push(name) }
-  awaiting(trip, pupil, activity, :each_of(names))
+  names
 }
 
 fn reopens(

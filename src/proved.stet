@@ -1,6 +1,6 @@
 // Harms that must never happen, worded from a parent's side and not from the program's rules.
 import time { Date }
-import ./decision { decide }
+import ./decision { Ask, decide }
 import ./meaning
 import ./plans { Activity, Trip }
 import ./pupils { Paper, Pupil }
@@ -67,4 +67,22 @@ pub proof fn a_refusal_is_neither_invented_nor_forgotten(
 
   claim if status is :refused(_) { meaning.has_standing_no(trip, pupil, activity) }
   claim if meaning.has_final_no(trip, pupil, activity) { status is :refused(_) }
+}
+
+// A former carer, or anyone else whose answer couldn't count, is never asked for one.
+pub proof fn only_those_who_may_consent_are_asked(
+  trip: Trip,
+  pupil: Pupil,
+  activity: Activity,
+  today: Date,
+) {
+  claim if decide(trip, pupil, activity, today) is :awaiting(waiting) {
+    every name in named(waiting.ask) { meaning.is_authorized(pupil, name, today, activity) }
+  }
+}
+
+spec fn named(ask: Ask) -> [Text] {
+  match ask {
+    :any_of(names) | :each_of(names) => names
+  }
 }
