@@ -1,6 +1,7 @@
 // Harms that must never happen, worded from a parent's side and not from the program's rules.
 import time { Date }
 import ./decision { Ask, decide }
+import ./due
 import ./meaning
 import ./plans { Activity, Trip }
 import ./pupils { Paper, Pupil }
@@ -85,4 +86,128 @@ spec fn named(ask: Ask) -> [Text] {
   match ask {
     :any_of(names) | :each_of(names) => names
   }
+}
+
+// If we send back the slips that the request asks for, my child goes. `answered` is the same
+// pupil, once those slips are on file.
+pub proof fn answering_as_asked_clears_the_child(
+  trip: Trip,
+  pupil: Pupil,
+  activity: Activity,
+  today: Date,
+  slips: [Paper],
+  answered: Pupil,
+) {
+  require is_planned(trip, activity)
+  require every paper in pupil.papers { paper.signed <= today }
+  require answered.signers == pupil.signers, answered.papers == pupil.papers + slips
+  require every paper in slips { is_fresh_yes(trip, paper, activity, today) }
+
+  claim if decide(trip, pupil, activity, today) is :awaiting(waiting)
+      and is_met(waiting.ask, slips) {
+    decide(trip, answered, activity, today) is :cleared(_)
+  }
+
+  :awaiting(asked) = decide(trip, pupil, activity, today) else return
+  if not is_met(asked.ask, slips) { return }
+
+  prove every name in named(asked.ask) { meaning.is_authorized(pupil, name, today, activity) }
+  answer = slips.first_where(paper => named(asked.ask).has(paper.signer)) else {
+    prove false
+    return
+  }
+
+  fresh_yes_is_valid(trip, answered, answer, activity, today)
+  prove answered.papers.has(answer)
+  prove every no in answered.papers {
+    not meaning.is_standing_no(trip, answered, no, activity)
+  } by {
+    if meaning.is_standing_no(trip, answered, no, activity) {
+      prove pupil.papers.has(no)
+      prove meaning.is_standing_no(trip, pupil, no, activity)
+      prove asked.ask is :each_of(_)
+      own = slips.first_where(
+        paper => paper.signer == no.signer and named(asked.ask).has(paper.signer)
+      )
+      fresh_yes_is_valid(trip, answered, own else answer, activity, today)
+      prove answered.papers.has(own else answer)
+      prove not meaning.is_refused(trip, pupil, activity, today)
+      prove no.signed < today
+      prove meaning.is_slip_that_outranks(trip, answered, own else answer, no, activity)
+    }
+  }
+
+  prove meaning.may_go(trip, answered, activity)
+}
+
+// If the request needs an answer from two of us, then neither could have been spared it.
+pub proof fn no_signature_is_asked_for_in_vain(
+  trip: Trip,
+  pupil: Pupil,
+  activity: Activity,
+  today: Date,
+  more: [Paper],
+  answered: Pupil,
+) {
+  require answered.signers == pupil.signers, answered.papers == pupil.papers + more
+  require every paper in more { paper.signed <= today }
+
+  claim if decide(trip, pupil, activity, today) is :awaiting(waiting)
+      and waiting.ask is :each_of(names)
+      and names.size > 1
+      and not is_met(waiting.ask, more) {
+    decide(trip, answered, activity, today) is not :cleared(_)
+  }
+
+  :awaiting(asked) = decide(trip, pupil, activity, today) else return
+  :each_of(needed) = asked.ask else return
+  if needed.size <= 1 { return }
+  silent = needed.first_where(name => every paper in more { paper.signer != name }) else return
+  prove due.has_reopened_own_no(trip, pupil, activity, today, silent)
+  prove meaning.is_authorized(pupil, silent, today, activity)
+  no = pupil.papers.first_where(
+    paper => paper.signer == silent and meaning.is_standing_no(trip, pupil, paper, activity)
+  ) else {
+    prove false
+    return
+  }
+
+  prove every later in more { meaning.is_still_a_signer(answered, silent, later.signed) }
+  prove meaning.is_standing_no(trip, answered, no, activity)
+  prove answered.papers.has(no)
+}
+
+spec fn is_met(ask: Ask, answers: [Paper]) -> Bool {
+  match ask {
+    :any_of(names) => any paper in answers { names.has(paper.signer) }
+    :each_of(names) => every name in names {
+      any paper in answers { paper.signer == name }
+    }
+  }
+}
+
+spec fn is_planned(trip: Trip, activity: Activity) -> Bool {
+  trip.current.activities.first_where(each => each.id == activity.id) is some(planned)
+    and identical(planned, activity)
+}
+
+// Whether this is a slip for the current plan, signed today, that says yes to the activity.
+spec fn is_fresh_yes(trip: Trip, paper: Paper, activity: Activity, today: Date) -> Bool {
+  paper.signed == today
+    and paper.says is :slip(slip)
+    and slip.plan == trip.current.id
+    and slip.yes.has(activity.id)
+    and not slip.no.has(activity.id)
+}
+
+proof fn fresh_yes_is_valid(
+  trip: Trip,
+  pupil: Pupil,
+  paper: Paper,
+  activity: Activity,
+  today: Date,
+) {
+  require is_planned(trip, activity), is_fresh_yes(trip, paper, activity, today)
+  require meaning.is_authorized(pupil, paper.signer, today, activity)
+  claim meaning.is_valid_yes(trip, pupil, paper, activity)
 }
