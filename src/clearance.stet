@@ -7,6 +7,7 @@ import ./mistakes { Mistake }
 import ./notices { Notice }
 import ./plans { Activity, Trip }
 import ./pupils { Pupil }
+import ./soundness
 
 pub data Records is Json { trip: Trip, pupils: List<Pupil> }
 
@@ -35,7 +36,7 @@ pub data BadRecords { mistakes: List<Mistake> }
 pub fn clear(records: Records, today: Date) -> Outcome {
   spec activities = records.trip.current.activities
 
-  claim fails == not mistakes.find(records.trip, records.pupils, today).is_empty()
+  claim succeeds == soundness.is_sound(records.trip, records.pupils, today)
   claim if succeeds {
     result.rosters.size == activities.size and every at, activity in activities {
       is_roster_for(records, activity, today, result.rosters[at])

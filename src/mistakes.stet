@@ -3,6 +3,7 @@
 import time { Date }
 import ./plans { Name, Plan, Trip }
 import ./pupils { Paper, Pupil }
+import ./soundness
 
 pub data Mistake { place: Place, fault: Fault }
 
@@ -47,12 +48,7 @@ pub fn Mistake.message(self) -> Text {
 }
 
 pub fn find(trip: Trip, roll: [Pupil], today: Date) -> List<Mistake> {
-  claim if result.is_empty() { roll.all_distinct(pupil => pupil.id) }
-  claim if result.is_empty() {
-    every pupil in roll {
-      every paper in pupil.papers { paper.signed <= today }
-    }
-  }
+  claim result.is_empty() == soundness.is_sound(trip, roll, today)
 
   all_plans = trip.earlier + [trip.current]
   var found = at(:trip, repeats(all_plans.map(plan => plan.id)))
@@ -74,10 +70,13 @@ fn at(place: Place, faults: [Fault]) -> List<Mistake> {
 }
 
 fn repeats(ids: [Name]) -> List<Fault> {
-  claim if result.is_empty() { ids.all_distinct(id => id) }
+  claim result.is_empty() == ids.all_distinct(id => id)
 
   var seen = Set<Text>(), faults = List<Fault>()
-  for id in ids {
+  for done, id in ids {
+    invariant faults.is_empty() == ids[..done].all_distinct(each => each)
+    invariant every name: Text { seen.has(name) == ids[..done].any(each => each == name) }
+
     if seen.has(id) { faults.push(:repeated(id)) }
     seen.add(id)
   }
@@ -86,6 +85,8 @@ fn repeats(ids: [Name]) -> List<Fault> {
 }
 
 fn unknown_kinds(trip: Trip, kinds: [Name]) -> List<Fault> {
+  claim result.is_empty() == soundness.are_known_kinds(trip, kinds)
+
   kinds.filter(kind => not trip.rules.kinds.has(kind)).map(kind => Fault.unknown_kind(kind))
 }
 
@@ -94,6 +95,8 @@ fn unknown_activities(ids: [Name], is_known: fn(Str) -> Bool) -> List<Fault> {
 }
 
 fn plan_faults(trip: Trip, plan: Plan, today: Date) -> List<Fault> {
+  claim result.is_empty() == soundness.is_sound_plan(trip, plan, today)
+
   var faults = repeats(plan.activities.map(activity => activity.id))
   if plan.issued > today { faults.push(:after_today) }
   if plan.issued > trip.current.issued { faults.push(:after_current_plan) }
@@ -102,6 +105,8 @@ fn plan_faults(trip: Trip, plan: Plan, today: Date) -> List<Fault> {
 }
 
 fn pupil_faults(trip: Trip, pupil: Pupil) -> List<Fault> {
+  claim result.is_empty() == soundness.is_sound_pupil(trip, pupil)
+
   var faults = repeats(pupil.signers.map(signer => signer.name))
   faults += repeats(pupil.papers.map(paper => paper.id))
   for signer in pupil.signers {
@@ -114,6 +119,8 @@ fn pupil_faults(trip: Trip, pupil: Pupil) -> List<Fault> {
 }
 
 fn paper_faults(trip: Trip, pupil: Pupil, paper: Paper, today: Date) -> List<Fault> {
+  claim result.is_empty() == soundness.is_sound_paper(trip, pupil, paper, today)
+
   var faults = List<Fault>()
   if paper.signed > today { faults.push(:after_today) }
 

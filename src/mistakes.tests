@@ -69,3 +69,23 @@ test "every mistake is reported, with its place" {
     `pupil Kim, paper Ann2: there's no plan "third"`,
   ]
 }
+
+test "each mistake in a paper is explained" {
+  papers = [
+    paper("Ann", 2, no("first", ["zoo"])),
+    paper("Zed", 3, refusal(:everything)),
+    paper("Ann", 4, withdrawal("Ann2")),
+    paper("Ann", 9, yes("second", ["park"])),
+    paper("Bob", 2, withdrawal("Zed3")),
+    paper("Bob", 5, yearly(["walk"], 1, 4)),
+  ]
+
+  expect messages(trip_with([park()]), [pupil_with(papers)]) == [
+    `pupil Kim, paper Ann2: "zoo" isn't an activity in a plan that it could answer`,
+    `pupil Kim, paper Zed3: it says no, but "Zed" isn't among the pupil's signers`,
+    `pupil Kim, paper Ann4: the pupil has no refusal note "Ann2"`,
+    "pupil Kim, paper Ann9: it was signed before its plan was issued",
+    "pupil Kim, paper Bob2: it was signed before the refusal that it withdraws",
+    "pupil Kim, paper Bob5: it ends before it was signed",
+  ]
+}

@@ -1,5 +1,6 @@
 // Harms that must never happen, worded from a parent's side and not from the program's rules.
 import time { Date }
+import ./clearance { Records, clear }
 import ./decision { Ask, decide }
 import ./due
 import ./meaning
@@ -68,6 +69,35 @@ pub proof fn a_refusal_is_neither_invented_nor_forgotten(
 
   claim if status is :refused(_) { meaning.has_standing_no(trip, pupil, activity) }
   claim if meaning.has_final_no(trip, pupil, activity) { status is :refused(_) }
+}
+
+// A slip of the pen in my no is sent back to the secretary, and never just fails to apply.
+pub proof fn a_misspelled_no_is_rejected(
+  records: Records,
+  today: Date,
+  pupil: Pupil,
+  no: Paper,
+  word: Text,
+) {
+  spec trip = records.trip
+  spec is_no_activity = every plan in trip.earlier + [trip.current] {
+    every activity in plan.activities { activity.id != word }
+  }
+
+  spec is_no_signer = every signer in pupil.signers { signer.name != no.signer }
+
+  require records.pupils.has(pupil), pupil.papers.has(no)
+  require match no.says {
+    :slip(slip) => slip.no.has(word) and (is_no_activity or is_no_signer)
+    :refusal(note) => is_no_signer or match note.of {
+      :everything => false
+      :kinds(kinds) => kinds.has(word) and not trip.rules.kinds.has(word)
+      :activities(ids) => ids.has(word) and is_no_activity
+    }
+    :yearly(_) | :withdrawal(_) => false
+  }
+
+  claim clear(records, today) fails _
 }
 
 // A former carer, or anyone else whose answer couldn't count, is never asked for one.
