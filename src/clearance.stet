@@ -52,9 +52,27 @@ pub fn clear(records: Records, today: Date) -> Outcome {
     provides_for(result.alternatives, records.pupils, result.rosters)
   }
 
+  claim if succeeds {
+    lists_only_needs(result.alternatives, records.pupils, result.rosters)
+  }
+
+  claim if succeeds { result.alternatives.all_distinct(needed => needed.pupil) }
+
   claim if succeeds { result.requests.all_distinct(request => request.family) }
   claim if succeeds {
     asks_for_all(result.requests, records.pupils, result.rosters)
+  }
+
+  claim if succeeds {
+    every request in result.requests {
+      not request.questions.is_empty()
+        and asks_only_the_awaited(request.questions, request.family, records.pupils, result.rosters)
+    }
+  }
+
+  // Nothing is asked twice.
+  claim if succeeds {
+    every request in result.requests { has_no_repeats(request.questions) }
   }
 
   found = mistakes.find(records.trip, records.pupils, today)
@@ -82,10 +100,14 @@ fn roster(records: Records, activity: Activity, today: Date) -> Roster {
 fn alternatives(roll: [Pupil], rosters: [Roster]) -> List<Alternative> {
   require every roster in rosters { roster.entries.size == roll.size }
   claim provides_for(result, roll, rosters)
+  claim lists_only_needs(result, roll, rosters)
+  claim if roll.all_distinct(pupil => pupil.id) { result.all_distinct(each => each.pupil) }
 
   var needed = List<Alternative>()
   for at, pupil in roll {
     invariant provides_for(needed, roll[..at], rosters)
+    invariant lists_only_needs(needed, roll[..at], rosters)
+    invariant if roll.all_distinct(each => each.id) { needed.all_distinct(each => each.pupil) }
 
     refused = activities_where(rosters, at, status => status is :refused(_))
     awaiting = activities_where(rosters, at, status => status is :awaiting(_))
@@ -107,7 +129,19 @@ fn activities_where(rosters: [Roster], at: Size, matches: fn(Status) -> Bool) ->
 fn requests(roll: [Pupil], rosters: [Roster]) -> List<Request> {
   require every roster in rosters { roster.entries.size == roll.size }
   claim result.all_distinct(request => request.family)
+  proved require roll.all_distinct(pupil => pupil.id),
+    rosters.all_distinct(roster => roster.activity.id)
+  proved require every roster in rosters {
+    every at, pupil in roll { roster.entries[at].pupil == pupil.id }
+  }
+
   claim asks_for_all(result, roll, rosters)
+  claim every request in result {
+    not request.questions.is_empty()
+      and asks_only_the_awaited(request.questions, request.family, roll, rosters)
+  }
+
+  claim every request in result { has_no_repeats(request.questions) }
 
   var by_family = Map<Text, List<Question>>()
   for at, pupil in roll {
@@ -119,6 +153,12 @@ fn requests(roll: [Pupil], rosters: [Roster]) -> List<Request> {
         }
       }
     }
+
+    invariant every family, so_far in by_family {
+      not so_far.is_empty() and asks_only_the_awaited(so_far, family, roll[..at], rosters)
+    }
+
+    invariant every _, so_far in by_family { has_no_repeats(so_far) }
 
     asked = questions(rosters, at)
     if not asked.is_empty() { by_family.get_or_insert(pupil.family, []).append(asked) }
@@ -134,6 +174,14 @@ fn questions(rosters: [Roster], at: Size) -> List<Question> {
     if roster.entries[at].status is :awaiting(_) {
       asks_about(result, roster.entries[at].pupil, roster.activity.id)
     }
+  }
+
+  claim every question in result {
+    any roster in rosters { is_question_for(question, roster, at) }
+  }
+
+  claim if rosters.all_distinct(roster => roster.activity.id) {
+    result.all_distinct(question => question.activity)
   }
 
   rosters.filter_map(roster => {
@@ -176,6 +224,27 @@ spec fn provides_for(needed: [Alternative], roll: [Pupil], rosters: [Roster]) ->
   }
 }
 
+// Whether each item is some pupil's, with just the activities that they aren't cleared for.
+spec fn lists_only_needs(needed: [Alternative], roll: [Pupil], rosters: [Roster]) -> Bool {
+  every each in needed {
+    any at, pupil in roll { each.pupil == pupil.id and is_need_of(each, rosters, at) }
+  }
+}
+
+spec fn is_need_of(needed: Alternative, rosters: [Roster], at: Int) -> Bool {
+  needed.refused.size + needed.awaiting.size > 0
+    and (every id in needed.refused {
+      any roster in rosters {
+        roster.activity.id == id and roster.entries.get(at)?.status is some(:refused(_))
+      }
+    })
+    and every id in needed.awaiting {
+      any roster in rosters {
+        roster.activity.id == id and roster.entries.get(at)?.status is some(:awaiting(_))
+      }
+    }
+}
+
 spec fn asks_about(asked: [Question], pupil: Str, activity: Str) -> Bool {
   any question in asked { question.pupil == pupil and question.activity == activity }
 }
@@ -193,4 +262,32 @@ spec fn asks_for_all(sent: [Request], roll: [Pupil], rosters: [Roster]) -> Bool 
         }
     }
   }
+}
+
+// Whether each question is about an answer that's awaited for one of this family's own children.
+spec fn asks_only_the_awaited(
+  asked: [Question],
+  family: Str,
+  roll: [Pupil],
+  rosters: [Roster],
+) -> Bool {
+  every question in asked {
+    any at, pupil in roll {
+      pupil.family == family and any roster in rosters { is_question_for(question, roster, at) }
+    }
+  }
+}
+
+// Whether the roster awaits this answer, from the same people and for the same reasons.
+spec fn is_question_for(question: Question, roster: Roster, at: Int) -> Bool {
+  roster.entries.get(at) is some(entry)
+    and entry.status is :awaiting(waiting)
+    and question.pupil == entry.pupil
+    and question.activity == roster.activity.id
+    and question.ask == waiting.ask
+    and question.not_enough == waiting.not_enough
+}
+
+spec fn has_no_repeats(asked: [Question]) -> Bool {
+  asked.all_distinct(question => (question.pupil, question.activity))
 }
