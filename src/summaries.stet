@@ -1,0 +1,126 @@
+// What the rosters, the alternatives and the requests have to hold, for the claims to use.
+import time { Date }
+import ./clearance { Alternative, Question, Records, Request, Roster }
+import ./decision { Status }
+import ./due
+import ./plans { Activity }
+import ./pupils { Pupil }
+
+// Whether the roster is this activity's, and gives each pupil in turn the status that's due.
+pub spec fn is_roster_for(
+  records: Records,
+  activity: Activity,
+  today: Date,
+  roster: Roster,
+) -> Bool {
+  identical(roster.activity, activity)
+    and roster.entries.size == records.pupils.size
+    and every at, pupil in records.pupils {
+      roster.entries[at].pupil == pupil.id
+        and due.is_status(records.trip, pupil, activity, today, roster.entries[at].status)
+    }
+}
+
+// Each pupil who needs an alternative is listed once, for all that they need one for and no more.
+pub spec fn are_alternatives(needed: [Alternative], roll: [Pupil], rosters: [Roster]) -> Bool {
+  needed.all_distinct(each => each.pupil)
+    and provides_for(needed, roll, rosters)
+    and lists_only_needs(needed, roll, rosters)
+}
+
+spec fn is_provided_for(needed: [Alternative], pupil: Str, activity: Str, status: Status) -> Bool {
+  match status {
+    :cleared(_) => true
+    :refused(_) => any each in needed { each.pupil == pupil and each.refused.has(activity) }
+    :awaiting(_) => any each in needed { each.pupil == pupil and each.awaiting.has(activity) }
+  }
+}
+
+// Whether every pupil is listed for each activity that they aren't cleared for.
+pub spec fn provides_for(needed: [Alternative], roll: [Pupil], rosters: [Roster]) -> Bool {
+  every at, pupil in roll {
+    every roster in rosters {
+      at < roster.entries.size
+        and is_provided_for(needed, pupil.id, roster.activity.id, roster.entries[at].status)
+    }
+  }
+}
+
+// Whether each item is some pupil's, with just the activities that they aren't cleared for.
+pub spec fn lists_only_needs(needed: [Alternative], roll: [Pupil], rosters: [Roster]) -> Bool {
+  every each in needed {
+    any at, pupil in roll { each.pupil == pupil.id and is_need_of(each, rosters, at) }
+  }
+}
+
+spec fn is_need_of(needed: Alternative, rosters: [Roster], at: Int) -> Bool {
+  needed.refused.size + needed.awaiting.size > 0
+    and (every id in needed.refused {
+      any roster in rosters {
+        roster.activity.id == id and roster.entries.get(at)?.status is some(:refused(_))
+      }
+    })
+    and every id in needed.awaiting {
+      any roster in rosters {
+        roster.activity.id == id and roster.entries.get(at)?.status is some(:awaiting(_))
+      }
+    }
+}
+
+// A family gets at most one request. It asks once for each answer that's missing, and nothing else.
+pub spec fn are_requests(sent: [Request], roll: [Pupil], rosters: [Roster]) -> Bool {
+  sent.all_distinct(request => request.family)
+    and asks_for_all(sent, roll, rosters)
+    and every request in sent {
+      not request.questions.is_empty()
+        and asks_only_the_awaited(request.questions, request.family, roll, rosters)
+        and has_no_repeats(request.questions)
+    }
+}
+
+pub spec fn asks_about(asked: [Question], pupil: Str, activity: Str) -> Bool {
+  any question in asked { question.pupil == pupil and question.activity == activity }
+}
+
+// Whether each awaited answer is asked for in a request to the pupil's own family.
+spec fn asks_for_all(sent: [Request], roll: [Pupil], rosters: [Roster]) -> Bool {
+  every at, pupil in roll {
+    every roster in rosters {
+      at < roster.entries.size
+        and if roster.entries[at].status is :awaiting(_) {
+          any request in sent {
+            request.family == pupil.family
+              and asks_about(request.questions, roster.entries[at].pupil, roster.activity.id)
+          }
+        }
+    }
+  }
+}
+
+// Whether each question is about an answer that's awaited for one of this family's own children.
+pub spec fn asks_only_the_awaited(
+  asked: [Question],
+  family: Str,
+  roll: [Pupil],
+  rosters: [Roster],
+) -> Bool {
+  every question in asked {
+    any at, pupil in roll {
+      pupil.family == family and any roster in rosters { is_question_for(question, roster, at) }
+    }
+  }
+}
+
+// Whether the roster awaits this answer, from the same people and for the same reasons.
+pub spec fn is_question_for(question: Question, roster: Roster, at: Int) -> Bool {
+  roster.entries.get(at) is some(entry)
+    and entry.status is :awaiting(waiting)
+    and question.pupil == entry.pupil
+    and question.activity == roster.activity.id
+    and question.ask == waiting.ask
+    and question.not_enough == waiting.not_enough
+}
+
+pub spec fn has_no_repeats(asked: [Question]) -> Bool {
+  asked.all_distinct(question => (question.pupil, question.activity))
+}
