@@ -1,6 +1,7 @@
 // Whether one paper, taken by itself, is a valid yes to one activity as it's now planned.
 import json { Json }
 import ./changes { Change }
+import ./explanations
 import ./meaning
 import ./plans { Activity, Rules, Trip }
 import ./pupils { Paper, Pupil, Slip, Yearly }
@@ -24,6 +25,8 @@ pub type Weight = valid | short(Shortfall) | not_a_consent
 pub fn weigh(trip: Trip, pupil: Pupil, paper: Paper, activity: Activity) -> Weight {
   claim (result is :valid) == meaning.is_valid_yes(trip, pupil, paper, activity)
   claim (result is :short(:outdated(_))) == meaning.is_outdated_yes(trip, pupil, paper, activity)
+  claim (result is :not_a_consent) == (paper.says is :refusal(_) | :withdrawal(_))
+  claim if result is :short(why) { explanations.is_true_of(trip, pupil, paper, activity, why) }
 
   shortfall = match paper.says {
     :slip(slip) => slip_shortfall(trip, slip, activity)

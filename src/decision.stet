@@ -109,6 +109,10 @@ fn reopens(
 }
 
 fn awaiting(trip: Trip, pupil: Pupil, activity: Activity, take ask: Ask) -> Status {
+  claim result is :awaiting(waiting)
+    and waiting.ask == ask
+    and due.explains_all(trip, pupil, activity, waiting.not_enough)
+
   not_enough = pupil.papers.filter_map(paper => {
     :short(why) = consent.weigh(trip, pupil, paper, activity) else return none
     NotEnough { source: source(paper), why }

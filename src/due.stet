@@ -1,7 +1,8 @@
 // The status that a pupil is due, and all that it has to say, for the claims to use. Like
 // meaning.stet, this calls none of the code that it judges.
 import time { Date }
-import ./decision { Ask, Source, Status }
+import ./decision { Ask, NotEnough, Source, Status }
+import ./explanations
 import ./meaning
 import ./plans { Activity, Trip }
 import ./pupils { Paper, Pupil }
@@ -19,15 +20,40 @@ pub spec fn is_status(
     and if status is :awaiting(waiting) { is_ask(trip, pupil, activity, today, waiting.ask) }
 }
 
-// A cleared entry cites every valid yes. A refused one also cites every no that stands.
+// A cleared entry cites every valid yes. A refused one also cites every no that stands. An
+// awaiting one cites each slip or yearly consent that falls short, with a true reason.
 pub spec fn cites_its_papers(trip: Trip, pupil: Pupil, activity: Activity, status: Status) -> Bool {
   yeses = pupil.papers.filter(paper => meaning.is_valid_yes(trip, pupil, paper, activity))
   noes = pupil.papers.filter(paper => meaning.is_standing_no(trip, pupil, paper, activity))
   match status {
     :cleared(cleared) => cites_all(cleared.by, yeses)
     :refused(refused) => cites_all(refused.by, noes) and cites_all(refused.despite, yeses)
-    :awaiting(_) => true
+    :awaiting(waiting) => explains_all(trip, pupil, activity, waiting.not_enough)
   }
+}
+
+pub spec fn explains_all(
+  trip: Trip,
+  pupil: Pupil,
+  activity: Activity,
+  listed: [NotEnough],
+) -> Bool {
+  (every each in listed {
+    any paper in pupil.papers {
+      cites(each.source, paper)
+        and falls_short(trip, pupil, paper, activity)
+        and explanations.is_true_of(trip, pupil, paper, activity, each.why)
+    }
+  })
+    and every paper in pupil.papers {
+      if falls_short(trip, pupil, paper, activity) {
+        any each in listed { cites(each.source, paper) }
+      }
+    }
+}
+
+spec fn falls_short(trip: Trip, pupil: Pupil, paper: Paper, activity: Activity) -> Bool {
+  (paper.says is :slip(_) | :yearly(_)) and not meaning.is_valid_yes(trip, pupil, paper, activity)
 }
 
 spec fn cites_all(sources: [Source], papers: [Paper]) -> Bool {

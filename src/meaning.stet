@@ -34,7 +34,7 @@ pub spec fn is_allowed_change(leeway: Leeway?, was: Str?, now: Str?) -> Bool {
   }
 }
 
-spec fn detail_holds(rules: Rules, told: Activity, planned: Activity, name: Str) -> Bool {
+pub spec fn detail_holds(rules: Rules, told: Activity, planned: Activity, name: Str) -> Bool {
   is_allowed_change(rules.leeway.get(name), told.details.get(name), planned.details.get(name))
 }
 
@@ -49,7 +49,7 @@ pub spec fn is_as_told(rules: Rules, told: Activity, planned: Activity) -> Bool 
     and details_hold(rules, told, planned)
 }
 
-spec fn described_to(trip: Trip, slip: Slip, activity: Activity) -> Activity? {
+pub spec fn described_to(trip: Trip, slip: Slip, activity: Activity) -> Activity? {
   answered = try ([trip.current] + trip.earlier).first_where(plan => plan.id == slip.plan)
   answered.activities.first_where(each => each.id == activity.id)
 }

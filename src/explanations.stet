@@ -1,0 +1,77 @@
+// What a family may be told about a paper that isn't enough, for the claims to use. Like
+// meaning.stet, this calls none of the code that it judges.
+import time
+import ./changes { Change }
+import ./consent { Shortfall }
+import ./meaning
+import ./plans { Activity, Rules, Trip }
+import ./pupils { Paper, Pupil }
+
+pub spec fn is_true_of(
+  trip: Trip,
+  pupil: Pupil,
+  paper: Paper,
+  activity: Activity,
+  why: Shortfall,
+) -> Bool {
+  match why {
+    :not_authorized => not meaning.is_authorized(pupil, paper.signer, paper.signed, activity)
+    :not_told => paper.says is :slip(slip) and meaning.described_to(trip, slip, activity) is none
+    :left_blank => paper.says is :slip(slip) and not slip.yes.has(activity.id)
+    :outdated(since) => paper.says is :slip(slip)
+      and meaning.described_to(trip, slip, activity) is some(told)
+      and are_the_changes(trip.rules, told, activity, since.changes)
+    :needs_slip => paper.says is :yearly(_)
+      and any kind in activity.kinds { trip.rules.kinds.get(kind) != :yearly }
+    :other_kinds => paper.says is :yearly(yearly)
+      and any kind in activity.kinds { not yearly.kinds.has(kind) }
+    :other_dates => paper.says is :yearly(yearly)
+      and (activity.date < yearly.from or yearly.until < activity.date)
+  }
+}
+
+// Whether these are all of the differences that need fresh consent, and only those.
+pub spec fn are_the_changes(
+  rules: Rules,
+  told: Activity,
+  planned: Activity,
+  listed: [Change],
+) -> Bool {
+  (every change in listed { is_real(rules, told, planned, change) })
+    and (not has_moved(rules, told, planned) or any change in listed { change is :moved(_) })
+    and (every kind in planned.kinds {
+      told.kinds.has(kind)
+        or any change in listed { change is :new_kind(added) and added.kind == kind }
+    })
+    and has_each_detail(rules, told, planned, listed)
+}
+
+pub spec fn is_real(rules: Rules, told: Activity, planned: Activity, change: Change) -> Bool {
+  match change {
+    :moved(date) =>
+      has_moved(rules, told, planned) and date.was == told.date and date.now == planned.date
+    :new_kind(added) => any kind in planned.kinds {
+      kind == added.kind and not told.kinds.has(kind)
+    }
+    :detail(detail) => not meaning.detail_holds(rules, told, planned, detail.name)
+      and detail.was == told.details.get(detail.name)
+      and detail.now == planned.details.get(detail.name)
+  }
+}
+
+spec fn has_moved(rules: Rules, told: Activity, planned: Activity) -> Bool {
+  days = time.days_between(told.date, planned.date)
+  days > rules.date_leeway_days or -days > rules.date_leeway_days
+}
+
+pub spec fn has_each_detail(
+  rules: Rules,
+  told: Activity,
+  planned: Activity,
+  listed: [Change],
+) -> Bool {
+  every name: Text {
+    meaning.detail_holds(rules, told, planned, name)
+      or any change in listed { change is :detail(detail) and detail.name == name }
+  }
+}
