@@ -56,6 +56,10 @@ pub fn clear(records: Records, today: Date) -> Outcome {
     summaries.are_requests(result.requests, records.pupils, result.rosters)
   }
 
+  claim if succeeds {
+    every pupil in records.pupils { notices.reports_all(records.trip, pupil, result.notices) }
+  }
+
   found = mistakes.find(records.trip, records.pupils, today)
   if not found.is_empty() { fail BadRecords { mistakes: found } }
 

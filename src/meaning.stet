@@ -84,7 +84,7 @@ pub spec fn is_valid_no(pupil: Pupil, paper: Paper, activity: Activity) -> Bool 
   }
 }
 
-spec fn objects_to(paper: Paper, activity: Activity) -> Bool {
+pub spec fn objects_to(paper: Paper, activity: Activity) -> Bool {
   if paper.says is :slip(slip) { return slip.no.has(activity.id) }
   paper.says is :refusal(note) and lasts_to(note.until, activity.date) and match note.of {
     :everything => true

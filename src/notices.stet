@@ -2,6 +2,8 @@
 // that they were heard, so the secretary should know.
 import json { Json }
 import ./decision { Source }
+import ./due
+import ./meaning
 import ./plans { Name, Trip }
 import ./pupils { Paper, Pupil }
 import ./refusals
@@ -18,6 +20,8 @@ pub data Dropped { activity: Text }
 pub Reason is Json { tag = :member("type") }
 
 pub fn about(trip: Trip, pupil: Pupil) -> List<Notice> {
+  claim reports_all(trip, pupil, result)
+
   pupil.papers.flat_map(paper => {
     reasons(trip, pupil, paper).map(why => {
       Notice { pupil: pupil.id, source: decision.source(paper), why }
@@ -26,6 +30,8 @@ pub fn about(trip: Trip, pupil: Pupil) -> List<Notice> {
 }
 
 fn reasons(trip: Trip, pupil: Pupil, paper: Paper) -> List<Reason> {
+  claim result.is_empty() != has_no_effect(trip, pupil, paper)
+
   if paper.says is :withdrawal(_) {
     has_effect = pupil.papers.any(refusal => refusals.withdraws(pupil, paper, refusal))
     return if has_effect { [] } else { [:withdrew_without_right] }
@@ -40,7 +46,10 @@ fn reasons(trip: Trip, pupil: Pupil, paper: Paper) -> List<Reason> {
 
   if is_ignored { found.push(:refused_without_authority) }
 
-  for activity in refused_by_name(paper) {
+  named = refused_by_name(paper)
+  for at, activity in named {
+    invariant found.is_empty() != (is_ignored or has_dropped(trip, named[..at]))
+
     if trip.current.activity(activity) is none {
       found.push(:refused_dropped_activity(Dropped { activity }))
     }
@@ -54,5 +63,39 @@ fn refused_by_name(paper: Paper) -> List<Name> {
     :slip(slip) => slip.no
     :refusal(note) => if note.of is :activities(ids) { ids } else { [] }
     :yearly(_) | :withdrawal(_) => []
+  }
+}
+
+// Whether each of the pupil's papers that had no effect is in one of these notices.
+pub spec fn reports_all(trip: Trip, pupil: Pupil, all: [Notice]) -> Bool {
+  every paper in pupil.papers {
+    if has_no_effect(trip, pupil, paper) {
+      any notice in all { notice.pupil == pupil.id and due.cites(notice.source, paper) }
+    }
+  }
+}
+
+pub spec fn has_no_effect(trip: Trip, pupil: Pupil, paper: Paper) -> Bool {
+  if paper.says is :withdrawal(_) {
+    return every refusal in pupil.papers { not meaning.takes_back(pupil, paper, refusal) }
+  }
+
+  is_ignored = any activity in trip.current.activities {
+    meaning.objects_to(paper, activity) and not meaning.is_valid_no(pupil, paper, activity)
+  }
+
+  names_a_dropped_activity = match paper.says {
+    :slip(slip) => has_dropped(trip, slip.no)
+    :refusal(note) => note.of is :activities(ids) and has_dropped(trip, ids)
+    :yearly(_) | :withdrawal(_) => false
+  }
+
+  (is_ignored or names_a_dropped_activity)
+    and every later in pupil.papers { not meaning.takes_back(pupil, later, paper) }
+}
+
+spec fn has_dropped(trip: Trip, ids: [Name]) -> Bool {
+  any id in ids {
+    every activity in trip.current.activities { activity.id != id }
   }
 }

@@ -4,6 +4,7 @@ import ./clearance { Records, clear }
 import ./decision { Ask, decide }
 import ./due
 import ./meaning
+import ./notices
 import ./plans { Activity, Trip }
 import ./pupils { Paper, Pupil }
 
@@ -69,6 +70,39 @@ pub proof fn a_refusal_is_neither_invented_nor_forgotten(
 
   claim if status is :refused(_) { meaning.has_standing_no(trip, pupil, activity) }
   claim if meaning.has_final_no(trip, pupil, activity) { status is :refused(_) }
+}
+
+// If I said no, and there's been no withdrawal or yes on a slip since, then either my child is
+// refused, or the secretary is told that my no didn't count.
+pub proof fn a_no_is_never_dropped_in_silence(
+  records: Records,
+  today: Date,
+  child: Size,
+  listed: Size,
+  no: Paper,
+) {
+  require child < records.pupils.size, listed < records.trip.current.activities.size
+
+  spec pupil = records.pupils[child]
+  spec activity = records.trip.current.activities[listed]
+
+  require pupil.papers.has(no), meaning.objects_to(no, activity)
+  require every later in pupil.papers {
+    later.signed < no.signed
+      or not (later.says is :withdrawal(_) or meaning.says_yes(later, activity))
+  }
+
+  claim if clear(records, today) returns outcome {
+    outcome.rosters[listed].entries[child].status is :refused(_)
+      or any notice in outcome.notices { notice.pupil == pupil.id and notice.source.paper == no.id }
+  }
+
+  prove every later in pupil.papers { not meaning.takes_back(pupil, later, no) }
+  prove if meaning.is_valid_no(pupil, no, activity) {
+    meaning.is_refused(records.trip, pupil, activity, today)
+  }
+
+  prove meaning.is_valid_no(pupil, no, activity) or notices.has_no_effect(records.trip, pupil, no)
 }
 
 // A slip of the pen in my no is sent back to the secretary, and never just fails to apply.
