@@ -1,8 +1,10 @@
 // Tries the library on generated piles of papers. There are few signers, days and wordings, so
 // that papers often tie and contradict each other.
 import ./clearance { Alternative, Outcome, Question, Records, clear }
-import ./decision { Status }
+import ./decision { Ask, Source, Status }
+import ./plans { Trip }
 import ./pupils { Paper, Pupil, Statement }
+import ./report
 import ./samples {
   march, no, paper, park, pool, pupil_with, refusal, trip_with, with_detail, withdrawal, yearly,
   yes,
@@ -50,9 +52,25 @@ fn pile(drafts: [Draft]) -> List<Paper> {
 }
 
 // The park has moved since the first plan, and the pool hasn't changed.
+fn outing() -> Trip {
+  trip_with([with_detail(park(), "place", "Oak Wood"), pool()])
+}
+
 fn outcome_for(take roll: List<Pupil>) -> Outcome {
-  trip = trip_with([with_detail(park(), "place", "Oak Wood"), pool()])
-  clear(Records { trip, pupils: roll }, march(today))
+  clear(Records { trip: outing(), pupils: roll }, march(today))
+}
+
+// Each child has a pile of papers, and is in one of two families.
+type Children = List<(Bool, List<Draft>)>
+
+fn class_of(children: Children) -> List<Pupil> {
+  var roll = List<Pupil>()
+  for at, (is_lee, drafts) in children {
+    family = if is_lee { "Lee" } else { "Roy" }
+    roll.push(Pupil { ..pupil_with(pile(drafts)), id: "child {at}", family })
+  }
+
+  roll
 }
 
 fn statuses(take papers: List<Paper>) -> List<Status> {
@@ -102,15 +120,8 @@ test "answering a request as it asks clears the child" (drafts: List<Draft>) {
   }
 }
 
-test "the alternatives and the requests have just what the rosters call for" (
-  children: List<(Bool, List<Draft>)>,
-) {
-  var roll = List<Pupil>()
-  for at, (is_lee, drafts) in children {
-    family = if is_lee { "Lee" } else { "Roy" }
-    roll.push(Pupil { ..pupil_with(pile(drafts)), id: "child {at}", family })
-  }
-
+test "the alternatives and the requests have just what the rosters call for" (children: Children) {
+  roll = class_of(children)
   outcome = outcome_for(roll)
   var alternatives = List<Alternative>(), asked = Map<Text, List<Question>>()
   for pupil in roll {
@@ -134,4 +145,99 @@ test "the alternatives and the requests have just what the rosters call for" (
   expect outcome.alternatives == alternatives
   expect outcome.requests.map(request => (request.family, request.questions))
     == asked.map((family, questions) => (family, questions))
+}
+
+// Returns the printed lines under each heading that starts with these words.
+fn printed_under(heading: Str, outcome: Outcome) -> List<List<Text>> {
+  report.text(outing(), outcome)
+    .split_text("\n\n")
+    .filter(part => part.starts_with(heading))
+    .map(part => part.lines()[1..].map(line => Text(line.trim())))
+}
+
+// Returns the papers' ids from a text such as "p0 (Ann, 2027-03-10) and p2 (Bob, 2027-03-11)".
+fn cited_in(text: Str?) -> List<Text> {
+  cited = text else return []
+  cited.split_text(" and ").map(citation => Text(citation.cut(' ').0))
+}
+
+fn ids(sources: [Source]) -> List<Text> { sources.map(source => source.paper) }
+
+test "each printed roster has every pupil's status, and the papers behind it" (children: Children) {
+  outcome = outcome_for(class_of(children))
+  printed = printed_under("ROSTER", outcome)
+  expect printed.size == outcome.rosters.size
+  for at, roster in outcome.rosters {
+    lines = printed[at]
+    expect lines.size == 1 + children.size
+    expect lines[0]
+      == "{lines.count(line => line.starts_with("cleared"))} of {children.size} cleared"
+    for row, entry in roster.entries {
+      (label, reason) = lines[row + 1].cut_text(" {entry.pupil}: ")
+      expect label.trim().lower_ascii() == word(entry.status)
+      (by, despite) = (reason else "").cut_text(", despite ")
+      match entry.status {
+        :cleared(cleared) => expect cited_in(by) == ids(cleared.by) and despite is none
+        :refused(refused) =>
+          expect cited_in(by) == ids(refused.by) and cited_in(despite) == ids(refused.despite)
+        :awaiting(waiting) => expect by == wording(waiting.ask)
+      }
+    }
+  }
+}
+
+fn wording(ask: Ask) -> Text {
+  "needs an answer from " + match ask {
+    :any_of(names) => names.join(" or ")
+    :each_of(names) => names.join(" and ")
+  }
+}
+
+test "the printed alternatives read back as the outcome's" (children: Children) {
+  outcome = outcome_for(class_of(children))
+  lines = printed_under("NEEDING AN ALTERNATIVE", outcome)[0]
+  expect (lines == ["nobody"]) == outcome.alternatives.is_empty()
+
+  var read_back = List<Alternative>()
+  for line in lines {
+    (pupil, some(parts)) = line.cut_text(": ") else continue
+    var needed = Alternative { pupil, refused: [], awaiting: [] }
+    for group in parts.split_text("; ") {
+      (listed, unless) = group.cut_text(" unless an answer comes")
+      activities = listed.split_text(", ").map(id => Text(id))
+      if unless is none { needed.refused += activities } else { needed.awaiting += activities }
+    }
+
+    read_back.push(needed)
+  }
+
+  expect read_back == outcome.alternatives
+}
+
+test "each printed request has all of its family's questions, and names no former carer" (
+  children: Children,
+) {
+  outcome = outcome_for(class_of(children))
+  expect printed_under("REQUEST", outcome).size == outcome.requests.size
+  for request in outcome.requests {
+    lines = printed_under("REQUEST to family {request.family}\n", outcome)[0]
+    expect not lines.any(line => line.contains("Cat") or line.contains("Eve"))
+
+    var openings: List<Text> = ["Please answer"]
+    for question in request.questions {
+      openings.push("May {question.pupil} take part in {question.activity} on ")
+      openings += question.not_enough.map(each => "The paper signed on {each.source.signed} ")
+      openings.push("This {wording(question.ask)}.")
+    }
+
+    expect lines.size == openings.size
+    for at, line in lines { expect line.starts_with(openings[at]) }
+  }
+}
+
+test "every notice is printed" (children: Children) {
+  outcome = outcome_for(class_of(children))
+  lines = printed_under("PAPERS THAT HAD NO EFFECT", outcome).flat_map(part => part)
+  expect lines.map(line => Text(line.cut_text(" (").0))
+    == outcome.notices.map(notice => "{notice.pupil}: {notice.source.paper}")
 }

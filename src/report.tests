@@ -73,3 +73,25 @@ test "a name can't forge a line" {
   forger = Pupil { ..pupil_with([]), id: "Kim\n  cleared   Max" }
   expect not lines(park(), forger).any(line => line.starts_with("cleared"))
 }
+
+test "a pupil who is refused one activity and awaited for another is listed for both" {
+  pupil = pupil_with([paper("Bob", 2, no("first", ["pool"]))])
+  records = Records { trip: trip_with([park(), pool()]), pupils: [pupil] }
+  expect text(records.trip, clearance.clear(records, march(19)))
+    .contains("\nNEEDING AN ALTERNATIVE\n  Kim: pool; park unless an answer comes\n\n")
+}
+
+test "a refused line cites every no, and every yes that they outweigh" {
+  noes: List<Paper> = [
+    paper("Ann", 4, no("first", ["park"])),
+    paper("Bob", 5, no("first", ["park"])),
+  ]
+  yeses: List<Paper> = [paper("Ann", 2, yearly(["walk"])), paper("Dan", 3, yearly(["walk"]))]
+  line = "REFUSED   Kim: Ann4 (Ann, 2027-03-04) and Bob5 (Bob, 2027-03-05)"
+  expect has_line(park(), noes, line)
+  expect has_line(
+    park(),
+    yeses + noes,
+    line + ", despite Ann2 (Ann, 2027-03-02) and Dan3 (Dan, 2027-03-03)",
+  )
+}
