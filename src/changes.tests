@@ -46,6 +46,12 @@ test "a change that can't be measured needs fresh consent" {
   expect needs_consent(each("cost", "back"), each("", "ask us", "$5.50", "1e30"))
 }
 
+// The claims read amounts and times with the same parsers as the code, so only tests check them.
+test "an amount or a time that could be misread is never within its leeway" {
+  expect needs_consent("cost", each("7.004", "5,50", "1,000", "5.00 each way", "5-9"))
+  expect needs_consent("back", each("03:20", "3:20", "15:20+02:00", "15:00-18:00", "24:00"))
+}
+
 test "a date may move only as far as the school allows" {
   moved = Activity { ..park(), date: march(22) }
   expect changes_to_park(moved) == [:moved(Moved { was: march(20), now: march(22) })]

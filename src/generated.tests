@@ -1,5 +1,6 @@
 // Tries the library on generated piles of papers. There are few signers, days and wordings, so
 // that papers often tie and contradict each other.
+import json
 import ./clearance { Alternative, Outcome, Question, Records, clear }
 import ./decision { Ask, Source, Status }
 import ./plans { Trip }
@@ -240,4 +241,9 @@ test "every notice is printed" (children: Children) {
   lines = printed_under("PAPERS THAT HAD NO EFFECT", outcome).flat_map(part => part)
   expect lines.map(line => Text(line.cut_text(" (").0))
     == outcome.notices.map(notice => "{notice.pupil}: {notice.source.paper}")
+}
+
+test "an outcome reads back from its JSON unchanged" (children: Children) {
+  outcome = outcome_for(class_of(children))
+  expect json.decode_strict<Outcome>(json.encode(outcome)) == outcome
 }

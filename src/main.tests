@@ -1,5 +1,6 @@
 // These tests run the real main on a simulated machine.
 import server/scenarios { CommandResult, run_command, start_command }
+import ./clearance { Outcome }
 
 const harbor: [u8] = embed "../example/harbor.json"
 const harbor_report: [u8] = embed "../example/harbor.txt"
@@ -46,6 +47,48 @@ test "the example's outcome is printed as JSON" with scenarios {
   })
 }
 
+test "the JSON holds the library's whole outcome, under the names that callers know"
+    with scenarios {
+  with_tool(() => {
+    printed = run_command("in --json --today 2026-11-19").stdout
+    today = Date.of(2026, 11, 19) else panic("November has 30 days")
+    expect json.decode_strict<Outcome>(printed)
+      == clearance.clear(json.decode_strict<Records>(harbor), today)
+
+    outcome = json.parse(printed)
+    expect outcome.at("rosters").item(0).at("entries").item(2).json()
+      == `{"pupil":"Cleo Marsh","status":{"type":"refused",`
+        + `"by":[{"paper":"n1","signer":"Eli Marsh","signed":"2026-06-15"}],`
+        + `"despite":[{"paper":"y1","signer":"Dana Marsh","signed":"2026-09-01"}]}}`
+    expect outcome.at("alternatives").item(2).json()
+      == `{"pupil":"Cleo Marsh","refused":["museum"],"awaiting":[]}`
+    expect outcome.at("requests")
+        .item(0)
+        .at("questions")
+        .item(0)
+        .at("not_enough")
+        .item(0)
+        .at("why")
+        .json()
+      == `{"type":"outdated","changes":[{"type":"detail","name":"vessel","was":"ferry","now":"open launch"}]}`
+    expect outcome.at("notices").json()
+      == `[{"pupil":"Dev Rao","source":{"paper":"n4","signer":"Pat Lund","signed":"2026-11-10"},`
+        + `"why":{"type":"refused_without_authority"}}]`
+  })
+}
+
+// The simulated clock starts on 2027-03-01, just after 09:00 UTC. Ten hours west, it's February.
+test "without --today, the day is the local one" with scenarios {
+  with_tool(() => {
+    signed_in_march =
+      harbor.utf8_lossy().replace(`"signed": "2026-11-10"`, `"signed": "2027-03-01"`)
+    expect run_command("TZ=UTC", input: signed_in_march).exit_code == 0
+    expect run_command("TZ=HST10", input: signed_in_march)
+      == rejection("pupil Dev Rao, paper n4: it's dated after today")
+    expect run_command("TZ=Nowhere/Town in").exit_code == 2
+  })
+}
+
 test "standard input is read if no file is named" with scenarios {
   with_tool(() => {
     expect run_command("--today 2026-11-19", input: harbor) == run_command("in --today 2026-11-19")
@@ -75,6 +118,16 @@ test "JSON that doesn't fit is rejected, with its place" with scenarios {
       == rejection(`"pupils[3].family": can't be blank`)
     expect run_edited(`"yes": ["boat"]`, `"no": ["boat"], "no": []`)
       == rejection(`"pupils[2].papers[2].says.no": appears twice`)
+    expect run_edited(`"vessel": "open launch"`, `"vessel": "open launch", "vessel": "ferry"`)
+      == rejection(`"trip.current.activities[1].details.*, line 21": appears twice`)
+  })
+}
+
+test "a name can't forge a line of errors" with scenarios {
+  with_tool(() => {
+    expect run_edited(`"signer": "Eli Marsh"`, `"signer": "Eli\nMarsh"`) == rejection(
+      `pupil Cleo Marsh, paper n1: it says no, but "Eli\x0aMarsh" isn't among the pupil's signers`
+    )
   })
 }
 
