@@ -36,6 +36,8 @@ pub data BadRecords { mistakes: List<Mistake> }
 pub fn clear(records: Records, today: Date) -> Outcome {
   spec activities = records.trip.current.activities
 
+  claim never panics
+  claim terminates
   claim succeeds == soundness.is_sound(records.trip, records.pupils, today)
   claim if succeeds {
     result.rosters.size == activities.size and every at, activity in activities {
