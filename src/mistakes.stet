@@ -54,12 +54,24 @@ pub fn find(trip: Trip, roll: [Pupil], today: Date) -> List<Mistake> {
   var found = at(:trip, repeats(all_plans.map(plan => plan.id)))
   for plan in all_plans { found += at(:plan(plan.id), plan_faults(trip, plan, today)) }
 
+  // Naming each part of the claim as it's checked keeps the proof quick.
+  prove found.is_empty() == soundness.are_sound_plans(trip, today)
+
   found += at(:trip, repeats(roll.map(pupil => pupil.id)))
-  for pupil in roll {
-    found += at(:pupil(pupil.id), pupil_faults(trip, pupil))
-    for paper in pupil.papers {
-      found += at(:paper(pupil.id, paper.id), paper_faults(trip, pupil, paper, today))
-    }
+  prove found.is_empty()
+    == (soundness.are_sound_plans(trip, today) and roll.all_distinct(pupil => pupil.id))
+  for pupil in roll { found += in_file(trip, pupil, today) }
+
+  found
+}
+
+// Returns the mistakes in one pupil's signers and papers.
+fn in_file(trip: Trip, pupil: Pupil, today: Date) -> List<Mistake> {
+  claim result.is_empty() == soundness.is_sound_file(trip, pupil, today)
+
+  var found = at(:pupil(pupil.id), pupil_faults(trip, pupil))
+  for paper in pupil.papers {
+    found += at(:paper(pupil.id, paper.id), paper_faults(trip, pupil, paper, today))
   }
 
   found

@@ -225,14 +225,17 @@ pub proof fn answering_as_asked_clears_the_child(
       prove pupil.papers.has(no)
       prove meaning.is_standing_no(trip, pupil, no, activity)
       prove asked.ask is :each_of(_)
+      prove not meaning.is_refused(trip, pupil, activity, today)
+
+      // Its signer is among those who answered, or else has left, and then any answer will do.
+      prove named(asked.ask).has(no.signer)
+        or not meaning.is_still_a_signer(answered, no.signer, today)
       own = slips.first_where(
         paper => paper.signer == no.signer and named(asked.ask).has(paper.signer)
       )
-      fresh_yes_is_valid(trip, answered, own else answer, activity, today)
-      prove answered.papers.has(own else answer)
-      prove not meaning.is_refused(trip, pupil, activity, today)
+      prove own is not none or not meaning.is_still_a_signer(answered, no.signer, today)
       prove no.signed < today
-      prove meaning.is_slip_that_outranks(trip, answered, own else answer, no, activity)
+      fresh_yes_ends_a_no(trip, answered, own else answer, no, activity, today)
     }
   }
 
@@ -272,7 +275,7 @@ pub proof fn no_signature_is_asked_for_in_vain(
   }
 
   prove every later in more { meaning.is_still_a_signer(answered, silent, later.signed) }
-  prove meaning.is_standing_no(trip, answered, no, activity)
+  no_outlasts_other_papers(trip, pupil, no, activity, more, answered)
   prove answered.papers.has(no)
 }
 
@@ -309,4 +312,38 @@ proof fn fresh_yes_is_valid(
   require is_planned(trip, activity), is_fresh_yes(trip, paper, activity, today)
   require meaning.is_authorized(pupil, paper.signer, today, activity)
   claim meaning.is_valid_yes(trip, pupil, paper, activity)
+}
+
+proof fn fresh_yes_ends_a_no(
+  trip: Trip,
+  pupil: Pupil,
+  paper: Paper,
+  no: Paper,
+  activity: Activity,
+  today: Date,
+) {
+  require is_planned(trip, activity), is_fresh_yes(trip, paper, activity, today)
+  require pupil.papers.has(paper), meaning.is_authorized(pupil, paper.signer, today, activity)
+  require no.signed < today
+  require paper.signer == no.signer or not meaning.is_still_a_signer(pupil, no.signer, today)
+  claim not meaning.is_standing_no(trip, pupil, no, activity)
+
+  fresh_yes_is_valid(trip, pupil, paper, activity, today)
+}
+
+proof fn no_outlasts_other_papers(
+  trip: Trip,
+  pupil: Pupil,
+  no: Paper,
+  activity: Activity,
+  more: [Paper],
+  answered: Pupil,
+) {
+  require answered.signers == pupil.signers, answered.papers == pupil.papers + more
+  require meaning.is_standing_no(trip, pupil, no, activity)
+  require every later in more {
+    later.signer != no.signer and meaning.is_still_a_signer(answered, no.signer, later.signed)
+  }
+
+  claim meaning.is_standing_no(trip, answered, no, activity)
 }

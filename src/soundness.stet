@@ -6,13 +6,19 @@ import ./plans { Name, Plan, Trip }
 import ./pupils { Paper, Pupil }
 
 pub spec fn is_sound(trip: Trip, roll: [Pupil], today: Date) -> Bool {
-  every_plan(trip).all_distinct(plan => plan.id)
-    and (every plan in every_plan(trip) { is_sound_plan(trip, plan, today) })
+  are_sound_plans(trip, today)
     and roll.all_distinct(pupil => pupil.id)
-    and every pupil in roll {
-      is_sound_pupil(trip, pupil)
-        and every paper in pupil.papers { is_sound_paper(trip, pupil, paper, today) }
-    }
+    and every pupil in roll { is_sound_file(trip, pupil, today) }
+}
+
+pub spec fn are_sound_plans(trip: Trip, today: Date) -> Bool {
+  every_plan(trip).all_distinct(plan => plan.id)
+    and every plan in every_plan(trip) { is_sound_plan(trip, plan, today) }
+}
+
+pub spec fn is_sound_file(trip: Trip, pupil: Pupil, today: Date) -> Bool {
+  is_sound_pupil(trip, pupil)
+    and every paper in pupil.papers { is_sound_paper(trip, pupil, paper, today) }
 }
 
 pub spec fn is_sound_plan(trip: Trip, plan: Plan, today: Date) -> Bool {
