@@ -91,6 +91,7 @@ fn alternatives(roll: [Pupil], rosters: [Roster]) -> List<Alternative> {
 
   var needed = List<Alternative>()
   for at, pupil in roll {
+    // The claim holds for the pupils who are done, one part to a line.
     invariant summaries.provides_for(needed, roll[..at], rosters)
     invariant summaries.lists_only_needs(needed, roll[..at], rosters)
     invariant needed.all_distinct(each => each.pupil)

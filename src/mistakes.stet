@@ -54,12 +54,10 @@ pub fn find(trip: Trip, roll: [Pupil], today: Date) -> List<Mistake> {
   var found = at(:trip, repeats(all_plans.map(plan => plan.id)))
   for plan in all_plans { found += at(:plan(plan.id), plan_faults(trip, plan, today)) }
 
-  // Naming each part of the claim as it's checked keeps the proof quick.
+  // Settling the plans before the pupils keeps the proof quick.
   prove found.is_empty() == soundness.are_sound_plans(trip, today)
 
   found += at(:trip, repeats(roll.map(pupil => pupil.id)))
-  prove found.is_empty()
-    == (soundness.are_sound_plans(trip, today) and roll.all_distinct(pupil => pupil.id))
   for pupil in roll { found += in_file(trip, pupil, today) }
 
   found

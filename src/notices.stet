@@ -75,7 +75,7 @@ pub spec fn reports_all(trip: Trip, pupil: Pupil, all: [Notice]) -> Bool {
   }
 }
 
-pub spec fn has_no_effect(trip: Trip, pupil: Pupil, paper: Paper) -> Bool {
+spec fn has_no_effect(trip: Trip, pupil: Pupil, paper: Paper) -> Bool {
   if paper.says is :withdrawal(_) {
     return every refusal in pupil.papers { not meaning.takes_back(pupil, paper, refusal) }
   }

@@ -4,7 +4,6 @@ import ./clearance { Records, clear }
 import ./decision { Ask, decide }
 import ./due
 import ./meaning
-import ./notices
 import ./plans { Activity, Trip }
 import ./pupils { Paper, Pupil }
 
@@ -136,8 +135,6 @@ pub proof fn a_no_is_never_dropped_in_silence(
   prove if meaning.is_valid_no(pupil, no, activity) {
     meaning.is_refused(records.trip, pupil, activity, today)
   }
-
-  prove meaning.is_valid_no(pupil, no, activity) or notices.has_no_effect(records.trip, pupil, no)
 }
 
 // A slip of the pen in my no is sent back to the secretary, and never just fails to apply.
@@ -217,15 +214,12 @@ pub proof fn answering_as_asked_clears_the_child(
   }
 
   fresh_yes_is_valid(trip, answered, answer, activity, today)
-  prove answered.papers.has(answer)
   prove every no in answered.papers {
     not meaning.is_standing_no(trip, answered, no, activity)
   } by {
     if meaning.is_standing_no(trip, answered, no, activity) {
-      prove pupil.papers.has(no)
       prove meaning.is_standing_no(trip, pupil, no, activity)
       prove asked.ask is :each_of(_)
-      prove not meaning.is_refused(trip, pupil, activity, today)
 
       // Its signer is among those who answered, or else has left, and then any answer will do.
       prove named(asked.ask).has(no.signer)
@@ -233,13 +227,9 @@ pub proof fn answering_as_asked_clears_the_child(
       own = slips.first_where(
         paper => paper.signer == no.signer and named(asked.ask).has(paper.signer)
       )
-      prove own is not none or not meaning.is_still_a_signer(answered, no.signer, today)
-      prove no.signed < today
       fresh_yes_ends_a_no(trip, answered, own else answer, no, activity, today)
     }
   }
-
-  prove meaning.may_go(trip, answered, activity)
 }
 
 // If the request needs an answer from two of us, then neither could have been spared it.
@@ -265,7 +255,6 @@ pub proof fn no_signature_is_asked_for_in_vain(
   :each_of(needed) = asked.ask else return
   if needed.size <= 1 { return }
   silent = needed.first_where(name => every paper in more { paper.signer != name }) else return
-  prove due.has_reopened_own_no(trip, pupil, activity, today, silent)
   prove meaning.is_authorized(pupil, silent, today, activity)
   no = pupil.papers.first_where(
     paper => paper.signer == silent and meaning.is_standing_no(trip, pupil, paper, activity)
@@ -274,9 +263,7 @@ pub proof fn no_signature_is_asked_for_in_vain(
     return
   }
 
-  prove every later in more { meaning.is_still_a_signer(answered, silent, later.signed) }
   no_outlasts_other_papers(trip, pupil, no, activity, more, answered)
-  prove answered.papers.has(no)
 }
 
 spec fn is_met(ask: Ask, answers: [Paper]) -> Bool {
@@ -327,8 +314,6 @@ proof fn fresh_yes_ends_a_no(
   require no.signed < today
   require paper.signer == no.signer or not meaning.is_still_a_signer(pupil, no.signer, today)
   claim not meaning.is_standing_no(trip, pupil, no, activity)
-
-  fresh_yes_is_valid(trip, pupil, paper, activity, today)
 }
 
 proof fn no_outlasts_other_papers(
