@@ -25,3 +25,8 @@ test "a refusal that has been withdrawn needs no notice" {
   note = paper("Bob", 2, refusal(:activities(["pool"])))
   expect noticed([note, paper("Bob", 3, withdrawal("Bob2"))]).is_empty()
 }
+
+test "a paper gets a notice for each way in which it had no effect" {
+  expect noticed([paper("Eve", 2, no("first", ["park", "pool"]))])
+    == [:refused_without_authority, :refused_dropped_activity(Dropped { activity: "pool" })]
+}
