@@ -112,6 +112,12 @@ test "JSON that doesn't fit is rejected, with its place" with scenarios {
       == rejection(`"pupils[2].papers[2].says": line 49: No isn't allowed here. Did you mean no?`)
     expect run_edited(`"until": "2026-10-31"`, `"until": "2025-10-31"`)
       == rejection(`"pupils[3].signers[1].authority[0]": ends before it begins`)
+    expect run_edited(`"until": "2027-07-31"`, `"until": "2026-07-31"`)
+      == rejection(`"pupils[2].papers[1].says": ends before it begins`)
+    expect run_edited(`"rise": 2.00`, `"rise": -2.00`)
+      == rejection(`"trip.rules.leeway.*.rise, line 6": can't be negative`)
+    expect run_edited(`"date_leeway_days": 0`, `"date_leeway_days": -1`)
+      == rejection(`"trip.rules.date_leeway_days": can't be negative`)
     expect run_edited(`["water"]`, `[]`)
       == rejection(`"trip.earlier[0].activities[1].kinds": can't be empty`)
     expect run_edited(`"family": "Rao"`, `"family": " "`)
