@@ -11,6 +11,8 @@ SPEC.md is silent on these. Each has the answer that the program gives today.
 - **Does a change of plan undo a yearly consent?** Only if the activity's new date or kinds fall
   outside it, since its signer agreed to no details. So it can clear a pupil whose slip is outdated.
 - **Is one guardian's consent enough?** Yes, if nobody's refusal stands.
+- **Who is asked when an outdated slip had overruled a former carer's refusal?** That slip's signer,
+  or one of them if there are several, though any guardian's new slip would clear the pupil.
 
 ## Rules that must always hold
 1. My child goes only if someone said yes who had the right to, on the day that they signed.
@@ -41,7 +43,8 @@ SPEC.md is silent on these. Each has the answer that the program gives today.
   yes, but it lets one count, even an earlier one. A yes is taken back by a refusal.
 - A family isn't asked about an activity that's refused. It still gets a request if nobody may
   sign, which says so.
-- The printed request names only those who may sign today.
+- The printed request names only those who may sign today. In JSON, a request also names the signer
+  of each paper that wasn't enough, who may be a former carer.
 - These are mistakes in the records: a repeated id or signer; a kind, plan, activity or refusal that
   doesn't exist; a no from someone who isn't among the pupil's signers; a paper or plan dated after
   today; an earlier plan issued after the current one; a slip older than its plan; a withdrawal

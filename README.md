@@ -59,24 +59,46 @@ pub fn families_to_call(records_json: Str, today: Date) -> List<Text> {
 You can also build the records directly, from the types in src/plans.stet and src/pupils.stet.
 
 ## What's proved, and what's tested
-These are **proved** of every outcome that `clear` returns. src/meaning.stet defines their terms.
+These are **proved** of `clear`, for all records. It always ends, and never panics.
+- It accepts the records exactly when they have none of the mistakes that NOTES.md lists. So a no
+  that names an unknown kind, activity or signer is always rejected.
 - Each activity has a roster, and every pupil is on it exactly once.
 - A pupil is cleared exactly when there's a valid yes and no refusal stands. A valid yes is from
   someone authorized on the day of signing. It's either a slip for an activity that hasn't since
   changed beyond the school's leeway, or a yearly consent that covers it where the school allows one.
-- A pupil is marked refused only if a refusal stands, and always is if one stands that no later
-  slip has said yes over.
+- A pupil is refused exactly when a refusal stands that isn't open to question. One is open if a
+  slip overruled it until the plan changed, and that slip's signer may still consent.
 - No yearly consent overrides a refusal. If a current guardian's last paper is a valid no, the
   pupil is refused, whatever anyone else has signed.
-- A pupil who isn't cleared for an activity is listed as needing an alternative to it.
-- No family gets two requests, and every awaited answer is asked of the pupil's own family.
+- A cleared or refused entry cites every valid yes and every no that stands, and no other paper. An
+  awaiting one gives a true reason for each slip or yearly consent that falls short. For an outdated
+  slip, that's every change that needs fresh consent, and no others.
+- Each pupil who isn't cleared for something is listed once as needing an alternative, for just
+  those activities, and as refused or awaiting as on the roster. Nobody else is listed.
+- No family gets two requests, or an empty one. A request asks once for each answer that's awaited
+  for that family's children, with the roster's names and reasons, and for nothing else.
+- A request asks only people who may consent today, and all of them if no refusal stands. If they
+  say yes as it asks, today and to the current plan, and nothing else changes, the pupil is cleared.
+  If it needs answers from several people, none of them can be spared.
+- There's a notice for each withdrawal that doesn't count. There's one for each no that lacks
+  authority or names a dropped activity too, unless it has been withdrawn.
 
-These are only **tested**:
-- That the alternatives and requests hold nothing extra, and that answering a request as it asks
-  clears the child.
-- Whether a pupil is refused or awaiting when the slip that said yes over a refusal isn't valid.
-- The papers, reasons and changes that are given for each status, and the notices.
-- Which records are rejected as mistakes, apart from a repeated pupil or a paper dated after today.
-- Reading JSON, and printing the report or JSON.
+The claims' terms are in src/meaning.stet, due.stet, explanations.stet, summaries.stet,
+soundness.stet and notices.stet. src/proved.stet states the harms that must never happen.
+
+The proofs stop at the outcome that `clear` returns. These are only **tested**:
+- Printing the report or JSON. Tests read both back for generated classes, and compare them with
+  the outcome. That includes keeping a former carer's name off a printed request.
+- Reading JSON, finding today's date, and the exit codes.
+- Which texts count as an amount or a time of day, since the claims use the same parsers as the code.
+- Which mistakes are listed for rejected records, and their wording.
+- A notice's reason, and that there are no extra notices.
+- The order of the alternatives, requests, names and reasons, and that no activity, reason or change
+  is repeated within one of their items.
+
+These are **checked at run time**, as a record is read or built: a name isn't blank, a list of
+kinds isn't empty, a leeway isn't negative, and a spell of authority or a yearly consent doesn't end
+before it begins. `report.text` panics if it's given a question about an activity that its trip
+doesn't have.
 
 The tests run 10,000 pupils with ten activities. By hand, 100,000 took 3 seconds and 0.8 GB.
