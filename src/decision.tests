@@ -124,3 +124,14 @@ test "nobody is asked to answer a former carer's no if another's answer will set
   expect status(moved_park(), each(papers, papers.reversed())) is :awaiting(waiting)
     and waiting.ask == :each_of(["Bob"])
 }
+
+test "a carer who may only agree to walks can take back their own no to swimming" {
+  said_no = paper("Dan", 2, each(no("first", ["pool"]), refusal(:kinds(["swimming"]))))
+  changed_mind: List<Paper> = [said_no, paper("Dan", 11, yes("second", ["pool"]))]
+  expect status(pool(), changed_mind + [paper("Ann", 12, yes("second", ["pool"]))])
+    == :cleared(Cleared { by: [from("Ann", 12)] })
+
+  // Dan's yes ends his objection, but isn't a consent.
+  expect status(pool(), changed_mind) is :awaiting(waiting)
+    and waiting.ask == :any_of(["Ann", "Bob"])
+}
