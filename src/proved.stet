@@ -232,6 +232,27 @@ pub proof fn answering_as_asked_clears_the_child(
   }
 }
 
+// Whoever may still sign can change their mind, however limited their authority is. If I say yes
+// today, to the current plan, no earlier no of mine keeps my child behind.
+pub proof fn whoever_said_no_can_take_it_back(
+  trip: Trip,
+  pupil: Pupil,
+  activity: Activity,
+  today: Date,
+  no: Paper,
+  yes: Paper,
+) {
+  require is_planned(trip, activity), pupil.papers.has(yes)
+  require is_fresh_yes(trip, yes, activity, today), yes.signer == no.signer, no.signed < today
+  require any signer in pupil.signers {
+    signer.name == yes.signer and any spell in signer.authority {
+      spell.from <= today and meaning.lasts_to(spell.until, today)
+    }
+  }
+
+  claim not meaning.is_standing_no(trip, pupil, no, activity)
+}
+
 // If the request needs an answer from two of us, then neither could have been spared it.
 pub proof fn no_signature_is_asked_for_in_vain(
   trip: Trip,
