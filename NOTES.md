@@ -34,8 +34,9 @@ SPEC.md is silent on these. Each has the answer that the program gives today.
   to the activity. It holds however the plan changes.
 - A signer's later slip makes an exception to their own refusal, for the activities that it says yes
   to, if the refusal covered them as that slip's plan described them. Their yearly consent doesn't.
+  Any authority on the day of signing is enough for that, even if it's too limited to consent.
 - If such a slip becomes outdated, the pupil is awaiting an answer from its signer, and nobody
-  else's will do. If that signer can no longer consent, the pupil is refused.
+  else's will do. If that signer can't consent to the activity today, the pupil is refused.
 - It's the same when the outdated slip overruled a former carer's refusal, except that any
   guardian's new slip will do. So one such signer is asked, and only if nobody else has to answer.
 - A yes and a no from the same day, or on the same slip, are a no.

@@ -39,7 +39,7 @@ pub fn weigh(trip: Trip, pupil: Pupil, paper: Paper, activity: Activity) -> Weig
 }
 
 // The comparison is with the plan that the slip answers, so that small changes add up.
-fn slip_shortfall(trip: Trip, slip: Slip, activity: Activity) -> Shortfall? {
+pub fn slip_shortfall(trip: Trip, slip: Slip, activity: Activity) -> Shortfall? {
   claim (result is none) == meaning.slip_covers(trip, slip, activity)
 
   told = trip.as_told(slip.plan, activity.id) else return :not_told

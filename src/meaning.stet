@@ -99,11 +99,14 @@ pub spec fn takes_back(pupil: Pupil, later: Paper, refusal: Paper) -> Bool {
     and note.refusal == refusal.id
     and later.signer == refusal.signer
     and refusal.signed <= later.signed
-    and any signer in pupil.signers {
-      signer.name == later.signer and any spell in signer.authority {
-        spell.from <= later.signed and lasts_to(spell.until, later.signed)
-      }
-    }
+    and has_any_authority(pupil, later.signer, later.signed)
+}
+
+pub spec fn has_any_authority(pupil: Pupil, name: Str, day: Date) -> Bool {
+  any signer in pupil.signers {
+    signer.name == name
+      and any spell in signer.authority { spell.from <= day and lasts_to(spell.until, day) }
+  }
 }
 
 // Whether this person has authority on this day or a later one.
@@ -128,11 +131,27 @@ pub spec fn is_slip_that_outranks(
       or not is_still_a_signer(pupil, refusal.signer, later.signed))
 }
 
+// Whether `later` is a valid yes that outranks the refusal, or its own signer's change of mind.
+pub spec fn makes_an_exception(
+  trip: Trip,
+  pupil: Pupil,
+  later: Paper,
+  refusal: Paper,
+  activity: Activity,
+) -> Bool {
+  is_change_of_mind = later.signer == refusal.signer
+    and has_any_authority(pupil, later.signer, later.signed)
+    and later.says is :slip(slip)
+    and slip_covers(trip, slip, activity)
+
+  is_slip_that_outranks(trip, pupil, later, refusal, activity)
+    and (is_valid_yes(trip, pupil, later, activity) or is_change_of_mind)
+}
+
 pub spec fn is_standing_no(trip: Trip, pupil: Pupil, paper: Paper, activity: Activity) -> Bool {
   is_valid_no(pupil, paper, activity) and every later in pupil.papers {
     not takes_back(pupil, later, paper)
-      and not (is_slip_that_outranks(trip, pupil, later, paper, activity)
-        and is_valid_yes(trip, pupil, later, activity))
+      and not makes_an_exception(trip, pupil, later, paper, activity)
   }
 }
 

@@ -244,12 +244,7 @@ pub proof fn whoever_said_no_can_take_it_back(
 ) {
   require is_planned(trip, activity), pupil.papers.has(yes)
   require is_fresh_yes(trip, yes, activity, today), yes.signer == no.signer, no.signed < today
-  require any signer in pupil.signers {
-    signer.name == yes.signer and any spell in signer.authority {
-      spell.from <= today and meaning.lasts_to(spell.until, today)
-    }
-  }
-
+  require meaning.has_any_authority(pupil, yes.signer, today)
   claim not meaning.is_standing_no(trip, pupil, no, activity)
 }
 

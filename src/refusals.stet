@@ -15,10 +15,22 @@ fn stands(trip: Trip, pupil: Pupil, paper: Paper, activity: Activity) -> Bool {
   says_no(paper, activity)
     and pupil.may_refuse(paper.signer, paper.signed, activity)
     and not is_withdrawn(pupil, paper)
-    and not pupil.papers.any(later => {
-      can_overrule(trip, pupil, later, paper, activity)
-        and consent.weigh(trip, pupil, later, activity) is :valid
-    })
+    and not pupil.papers.any(later => overrules(trip, pupil, later, paper, activity))
+}
+
+// Any authority is enough to say no, so it's enough to take that back. To overrule someone else's
+// no, the slip has to be a valid yes.
+fn overrules(trip: Trip, pupil: Pupil, later: Paper, refusal: Paper, activity: Activity) -> Bool {
+  claim result == meaning.makes_an_exception(trip, pupil, later, refusal, activity)
+
+  can_overrule(trip, pupil, later, refusal, activity)
+    and later.says is :slip(slip)
+    and consent.slip_shortfall(trip, slip, activity) is none
+    and if later.signer == refusal.signer {
+      pupil.may_sign(later.signer, later.signed)
+    } else {
+      pupil.may_consent(later.signer, later.signed, activity)
+    }
 }
 
 // Unlike a yes, a no holds however the plan has changed.

@@ -58,6 +58,15 @@ test "an exception lapses with the slip that made it" {
   expect stands_against(with_detail(park(), "place", "Oak Wood"), papers)
 }
 
+test "a slip needs some authority to end its signer's own no, and enough to end another's" {
+  note = paper("Cat", 6, refusal(:everything))
+  expect stands_against(pool(), [note, paper(each("Cat", "Dan"), 13, yes("first", ["pool"]))])
+
+  limited = [paper("Dan", 3, no("first", ["pool"])), paper("Dan", 4, yes("first", ["pool"]))]
+  expect not stands_against(pool(), limited)
+  expect stands_against(with_detail(pool(), "depth", "3m"), limited)
+}
+
 test "a former guardian's refusal stands until a slip that's signed after they left" {
   note = paper("Cat", 6, refusal(:everything))
   expect stands_against(park(), [note, paper("Ann", 12, yes("first", ["park"]))])
