@@ -67,3 +67,8 @@ test "gaining a kind needs fresh consent, and losing one doesn't" {
   expect changes_to_park(paddling) == [:new_kind(NewKind { kind: "swimming" })]
   expect needing_consent(school_rules(), paddling, park()).is_empty()
 }
+
+test "a point between thousands, or a surcharge, isn't read as a fall in price" {
+  (was, now) = each(("900", "1.200"), ("5.00", "+4.00"))
+  expect not is_within(:rise(2.00), was, now)
+}
