@@ -72,3 +72,36 @@ test "a point between thousands, or a surcharge, isn't read as a fall in price" 
   (was, now) = each(("900", "1.200"), ("5.00", "+4.00"))
   expect not is_within(:rise(2.00), was, now)
 }
+
+// The ways in which a letter might give a price that was 900.
+type Style =
+  | plain
+  | two_places
+  | decimal_comma
+  | comma_groups
+  | point_groups
+  | space_groups
+  | currency
+  | surcharge
+
+type Tens = Int where 0 <= it <= 500
+
+fn written(price: Int, style: Style) -> Text {
+  match style {
+    :plain => "{price}"
+    :two_places => "{price}.00"
+    :decimal_comma => "{price},00"
+    :comma_groups => price.with_commas()
+    :point_groups => price.with_commas().replace(",", ".")
+    :space_groups => price.with_commas().replace(",", " ")
+    :currency => "${price}"
+    :surcharge => if price > 900 { "+{price - 900}" } else { "{price}" }
+  }
+}
+
+test "however a price is written, a rise past the leeway needs consent" (tens: Tens, style: Style) {
+  price = tens * 10
+  is_allowed = is_within(:rise(50.00), "900", written(price, style))
+  if price > 950 { expect not is_allowed }
+  if price <= 950 and style is :plain | :two_places { expect is_allowed }
+}
