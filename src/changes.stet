@@ -3,7 +3,7 @@ import json { Json }
 import time { Date, TimeOfDay }
 import ./explanations
 import ./meaning
-import ./plans { Activity, Amount, Leeway, Rules }
+import ./plans { Activity, Leeway, Rules, read_amount }
 
 // A difference that needs fresh consent.
 pub type Change = moved(Moved) | new_kind(NewKind) | detail(ChangedDetail)
@@ -63,8 +63,8 @@ fn is_within(leeway: Leeway?, was: Str?, now: Str?) -> Bool {
 }
 
 fn hundredths_risen(was: Str?, now: Str?) -> i128? {
-  before = try Amount.read(try was)
-  after = try Amount.read(try now)
+  before = try read_amount(try was)
+  after = try read_amount(try now)
   i128(after.units) - i128(before.units)
 }
 

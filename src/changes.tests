@@ -28,7 +28,7 @@ test "a detail that the school lets change needs nothing" {
 }
 
 test "an amount may fall, or rise as far as its limit" {
-  expect not needs_consent("cost", each("0", "5", "7.00"))
+  expect not needs_consent("cost", each("0", "5", "6.5", "7.00"))
   expect needs_consent("cost", "7.01")
 }
 
@@ -48,7 +48,7 @@ test "a change that can't be measured needs fresh consent" {
 
 // The claims read amounts and times with the same parsers as the code, so only tests check them.
 test "an amount or a time that could be misread is never within its leeway" {
-  expect needs_consent("cost", each("7.004", "5,50", "1,000", "5.00 each way", "5-9"))
+  expect needs_consent("cost", each("7.004", "5,50", "1,000", "5.00 each way", "5-9", "1e0"))
   expect needs_consent("back", each("03:20", "3:20", "15:20+02:00", "15:00-18:00", "24:00"))
 }
 

@@ -1,7 +1,7 @@
 // What a valid yes and a standing no mean, for the claims to use. This is written apart from the
 // code that it judges, and calls none of it, so that one slip can't change both.
 import time { Date, TimeOfDay }
-import ./plans { Activity, Amount, Leeway, Rules, Trip }
+import ./plans { Activity, Leeway, Rules, Trip, read_amount }
 import ./pupils { Authority, Paper, Pupil, Slip, Yearly }
 
 pub spec fn lasts_to(until: Date?, day: Date) -> Bool { not (until is some(last) and last < day) }
@@ -24,8 +24,8 @@ pub spec fn is_allowed_change(leeway: Leeway?, was: Str?, now: Str?) -> Bool {
   if was == now or leeway == :any_change { return true }
   (some(limit), some(before), some(after)) = (leeway, was, now) else return false
   match limit {
-    :rise(most) => Amount.read(before) is some(a)
-      and Amount.read(after) is some(b)
+    :rise(most) => read_amount(before) is some(a)
+      and read_amount(after) is some(b)
       and b.units - a.units <= most.units
     :minutes(most) => TimeOfDay.parse(before) is some(a)
       and TimeOfDay.parse(after) is some(b)

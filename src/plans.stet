@@ -31,6 +31,17 @@ pub type Amount = Decimal(2)
 pub type Rise = Amount where it >= 0, "can't be negative"
 pub type Span = Int where it >= 0, "can't be negative"
 
+// Reads a detail such as "5", "5.50" or "-2.00". Amount.read alone would also take "1.200", which
+// may mean twelve hundred, and "+4.00", which may be a surcharge.
+pub fn read_amount(detail: Str) -> Amount? {
+  (whole, fraction) = detail.trim_prefix("-").cut('.')
+  places = fraction else ""
+  if places.size > 2 or not is_digits(whole) or not is_digits(places) { return none }
+  Amount.read(detail)
+}
+
+fn is_digits(text: Str) -> Bool { text.bytes.all(byte => byte.is_digit()) }
+
 // How far a detail may change before a slip needs signing again.
 pub type Leeway =
   | no_change
