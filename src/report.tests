@@ -1,5 +1,5 @@
 import ./clearance { Records }
-import ./pupils { Paper, Pupil }
+import ./pupils { Authority, Paper, Pupil, Signer }
 import ./samples {
   march, no, paper, park, pool, pupil_with, refusal, trip_with, with_detail, withdrawal, yearly,
   yes,
@@ -66,6 +66,18 @@ test "papers that had no effect are explained" {
       "Kim: Bob2 (Bob, 2027-03-02) says no to pool, which has left the plan",
       "Kim: Ann3 (Ann, 2027-03-03) withdraws a refusal, which only its signer may do, with authority",
     ),
+  )
+}
+
+test "a no that counts on the trip's second day is only said not to count on its first" {
+  var pupil = pupil_with([paper("Fay", 2, refusal(:everything))])
+  pupil.signers.push(Signer { name: "Fay", authority: [Authority { from: march(21) }] })
+  trip = trip_with([park(), Activity { ..pool(), date: march(21) }])
+  printed = text(trip, clearance.clear(Records { trip, pupils: [pupil] }, march(19)))
+  expect printed.contains("REFUSED   Kim: Fay2 (Fay, 2027-03-02)\n")
+  expect printed.contains(
+    "\nANSWERS THAT HAD NO EFFECT\n"
+      + "  Kim: Fay2 (Fay, 2027-03-02) says no to park, but its signer had no authority\n"
   )
 }
 
