@@ -62,6 +62,12 @@ pub fn clear(records: Records, today: Date) -> Outcome {
     every pupil in records.pupils { notices.reports_all(records.trip, pupil, result.notices) }
   }
 
+  claim if succeeds {
+    every notice in result.notices {
+      any pupil in records.pupils { notices.is_due(records.trip, pupil, notice) }
+    }
+  }
+
   found = mistakes.find(records.trip, records.pupils, today)
   if not found.is_empty() { fail BadRecords { mistakes: found } }
 

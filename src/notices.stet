@@ -21,6 +21,7 @@ pub Reason is Json { tag = :member("type") }
 
 pub fn about(trip: Trip, pupil: Pupil) -> List<Notice> {
   claim reports_all(trip, pupil, result)
+  claim every notice in result { is_due(trip, pupil, notice) }
 
   pupil.papers.flat_map(paper => {
     reasons(trip, pupil, paper).map(why => {
@@ -31,6 +32,7 @@ pub fn about(trip: Trip, pupil: Pupil) -> List<Notice> {
 
 fn reasons(trip: Trip, pupil: Pupil, paper: Paper) -> List<Reason> {
   claim result.is_empty() != has_no_effect(trip, pupil, paper)
+  claim every why in result { is_true_of(trip, pupil, paper, why) }
 
   if paper.says is :withdrawal(_) {
     has_effect = pupil.papers.any(refusal => refusals.withdraws(pupil, paper, refusal))
@@ -72,6 +74,36 @@ pub spec fn reports_all(trip: Trip, pupil: Pupil, all: [Notice]) -> Bool {
     if has_no_effect(trip, pupil, paper) {
       any notice in all { notice.pupil == pupil.id and due.cites(notice.source, paper) }
     }
+  }
+}
+
+// Whether the notice is about one of this pupil's papers, and what it says of that paper is so.
+pub spec fn is_due(trip: Trip, pupil: Pupil, notice: Notice) -> Bool {
+  notice.pupil == pupil.id and any paper in pupil.papers {
+    due.cites(notice.source, paper)
+      and has_no_effect(trip, pupil, paper)
+      and is_true_of(trip, pupil, paper, notice.why)
+  }
+}
+
+spec fn is_true_of(trip: Trip, pupil: Pupil, paper: Paper, why: Reason) -> Bool {
+  match why {
+    // This names no activity, so it speaks for all of them.
+    :refused_without_authority => every activity in trip.current.activities {
+      not meaning.is_valid_no(pupil, paper, activity)
+    }
+    :refused_dropped_activity(gone) => names_in_a_no(paper, gone.activity)
+      and every activity in trip.current.activities { activity.id != gone.activity }
+    :withdrew_without_right => paper.says is :withdrawal(_)
+      and every refusal in pupil.papers { not meaning.takes_back(pupil, paper, refusal) }
+  }
+}
+
+spec fn names_in_a_no(paper: Paper, id: Str) -> Bool {
+  match paper.says {
+    :slip(slip) => slip.no.has(id)
+    :refusal(note) => note.of is :activities(ids) and ids.has(id)
+    :yearly(_) | :withdrawal(_) => false
   }
 }
 
