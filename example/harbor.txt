@@ -20,8 +20,8 @@ NEEDING AN ALTERNATIVE
   Cleo Marsh: museum
   Dev Rao: boat unless an answer comes
 
-PAPERS THAT HAD NO EFFECT
-  Dev Rao: n4 (Pat Lund, 2026-11-10) says no, but its signer had no authority
+ANSWERS THAT HAD NO EFFECT
+  Dev Rao: n4 (Pat Lund, 2026-11-10) says no to boat, but its signer had no authority
 
 REQUEST to family Okafor
   Please answer yes or no for Harbor day, as planned in letter 2.

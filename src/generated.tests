@@ -238,7 +238,7 @@ test "each printed request has all of its family's questions, and names no forme
 
 test "every notice is printed" (children: Children) {
   outcome = outcome_for(class_of(children))
-  lines = printed_under("PAPERS THAT HAD NO EFFECT", outcome).flat_map(part => part)
+  lines = printed_under("ANSWERS THAT HAD NO EFFECT", outcome).flat_map(part => part)
   expect lines.map(line => Text(line.cut_text(" (").0))
     == outcome.notices.map(notice => "{notice.pupil}: {notice.source.paper}")
 }

@@ -73,7 +73,7 @@ test "the JSON holds the library's whole outcome, under the names that callers k
       == `{"type":"outdated","changes":[{"type":"detail","name":"vessel","was":"ferry","now":"open launch"}]}`
     expect outcome.at("notices").json()
       == `[{"pupil":"Dev Rao","source":{"paper":"n4","signer":"Pat Lund","signed":"2026-11-10"},`
-        + `"why":{"type":"refused_without_authority"}}]`
+        + `"why":{"type":"refused_without_authority","activities":["boat"]}}]`
   })
 }
 

@@ -4,16 +4,19 @@ import json { Json }
 import ./decision { Source }
 import ./due
 import ./meaning
-import ./plans { Name, Trip }
+import ./plans { Activity, Name, Trip }
 import ./pupils { Paper, Pupil }
 import ./refusals
 
 pub data Notice { pupil: Text, source: Source, why: Reason }
 
 pub type Reason =
-  | refused_without_authority
+  | refused_without_authority(Ignored)
   | refused_dropped_activity(Dropped)  // It may have been renamed, and not really dropped.
   | withdrew_without_right
+
+// The activities for which a no didn't count. The same paper may still count for others.
+pub data Ignored { activities: List<Text> }
 
 pub data Dropped { activity: Text }
 
@@ -42,22 +45,28 @@ fn reasons(trip: Trip, pupil: Pupil, paper: Paper) -> List<Reason> {
   if refusals.is_withdrawn(pupil, paper) { return [] }
 
   var found = List<Reason>()
-  is_ignored = trip.current.activities.any(activity => {
-    refusals.says_no(paper, activity) and not pupil.may_refuse(paper.signer, paper.signed, activity)
-  })
-
-  if is_ignored { found.push(:refused_without_authority) }
-
-  named = refused_by_name(paper)
-  for at, activity in named {
-    invariant found.is_empty() != (is_ignored or has_dropped(trip, named[..at]))
-
-    if trip.current.activity(activity) is none {
-      found.push(:refused_dropped_activity(Dropped { activity }))
-    }
+  activities = ignored_for(trip, pupil, paper)
+  if not activities.is_empty() {
+    found.push(:refused_without_authority(Ignored { activities }))
   }
 
-  found
+  found + dropped_from(trip, paper)
+    .map(activity => Reason.refused_dropped_activity(Dropped { activity }))
+}
+
+// Returns the activities that the paper says no to without authority.
+fn ignored_for(trip: Trip, pupil: Pupil, paper: Paper) -> List<Text> {
+  claim are_the_ignored(trip, pupil, paper, result)
+
+  trip.current.activities.filter_map(activity => {
+    is_heard = pupil.may_refuse(paper.signer, paper.signed, activity)
+    if refusals.says_no(paper, activity) and not is_heard { Text(activity.id) } else { none }
+  })
+}
+
+// Returns the activities that the paper says no to by name, and that have left the plan.
+fn dropped_from(trip: Trip, paper: Paper) -> List<Name> {
+  refused_by_name(paper).filter(id => trip.current.activity(id) is none)
 }
 
 fn refused_by_name(paper: Paper) -> List<Name> {
@@ -88,10 +97,8 @@ pub spec fn is_due(trip: Trip, pupil: Pupil, notice: Notice) -> Bool {
 
 spec fn is_true_of(trip: Trip, pupil: Pupil, paper: Paper, why: Reason) -> Bool {
   match why {
-    // This names no activity, so it speaks for all of them.
-    :refused_without_authority => every activity in trip.current.activities {
-      not meaning.is_valid_no(pupil, paper, activity)
-    }
+    :refused_without_authority(ignored) =>
+      not ignored.activities.is_empty() and are_the_ignored(trip, pupil, paper, ignored.activities)
     :refused_dropped_activity(gone) => names_in_a_no(paper, gone.activity)
       and every activity in trip.current.activities { activity.id != gone.activity }
     :withdrew_without_right => paper.says is :withdrawal(_)
@@ -99,10 +106,25 @@ spec fn is_true_of(trip: Trip, pupil: Pupil, paper: Paper, why: Reason) -> Bool 
   }
 }
 
+spec fn are_the_ignored(trip: Trip, pupil: Pupil, paper: Paper, ids: [Text]) -> Bool {
+  (every id in ids {
+    any activity in trip.current.activities {
+      activity.id == id and is_ignored(pupil, paper, activity)
+    }
+  })
+    and every activity in trip.current.activities {
+      if is_ignored(pupil, paper, activity) { ids.has(activity.id) }
+    }
+}
+
+spec fn is_ignored(pupil: Pupil, paper: Paper, activity: Activity) -> Bool {
+  meaning.objects_to(paper, activity) and not meaning.is_valid_no(pupil, paper, activity)
+}
+
 spec fn names_in_a_no(paper: Paper, id: Str) -> Bool {
   match paper.says {
-    :slip(slip) => slip.no.has(id)
-    :refusal(note) => note.of is :activities(ids) and ids.has(id)
+    :slip(slip) => any each in slip.no { each == id }
+    :refusal(note) => note.of is :activities(ids) and any each in ids { each == id }
     :yearly(_) | :withdrawal(_) => false
   }
 }
@@ -112,17 +134,14 @@ spec fn has_no_effect(trip: Trip, pupil: Pupil, paper: Paper) -> Bool {
     return every refusal in pupil.papers { not meaning.takes_back(pupil, paper, refusal) }
   }
 
-  is_ignored = any activity in trip.current.activities {
-    meaning.objects_to(paper, activity) and not meaning.is_valid_no(pupil, paper, activity)
-  }
-
+  lacks_authority = any activity in trip.current.activities { is_ignored(pupil, paper, activity) }
   names_a_dropped_activity = match paper.says {
     :slip(slip) => has_dropped(trip, slip.no)
     :refusal(note) => note.of is :activities(ids) and has_dropped(trip, ids)
     :yearly(_) | :withdrawal(_) => false
   }
 
-  (is_ignored or names_a_dropped_activity)
+  (lacks_authority or names_a_dropped_activity)
     and every later in pupil.papers { not meaning.takes_back(pupil, later, paper) }
 }
 

@@ -4,9 +4,13 @@ fn noticed(take papers: List<Paper>) -> List<Reason> {
   about(trip_with([park()]), pupil_with(papers)).map(notice => notice.why)
 }
 
+fn no_authority_for_park() -> Reason {
+  :refused_without_authority(Ignored { activities: ["park"] })
+}
+
 test "a refusal without authority is pointed out" {
   says = each(refusal(:everything), no("first", ["park"]))
-  expect noticed([paper("Eve", 2, says)]) == [:refused_without_authority]
+  expect noticed([paper("Eve", 2, says)]) == [no_authority_for_park()]
   expect noticed([paper("Bob", 2, says)]).is_empty()
 }
 
@@ -28,5 +32,5 @@ test "a refusal that has been withdrawn needs no notice" {
 
 test "a paper gets a notice for each way in which it had no effect" {
   expect noticed([paper("Eve", 2, no("first", ["park", "pool"]))])
-    == [:refused_without_authority, :refused_dropped_activity(Dropped { activity: "pool" })]
+    == [no_authority_for_park(), :refused_dropped_activity(Dropped { activity: "pool" })]
 }

@@ -53,10 +53,11 @@ fn Page.add_alternatives(edit self, alternatives: [Alternative]) {
 }
 
 fn Page.add_notices(edit self, all: [Notice]) {
-  if not all.is_empty() { @heading("PAPERS THAT HAD NO EFFECT") }
+  if not all.is_empty() { @heading("ANSWERS THAT HAD NO EFFECT") }
   for notice in all {
     why = match notice.why {
-      :refused_without_authority => "says no, but its signer had no authority"
+      :refused_without_authority(ignored) =>
+        "says no to {ignored.activities.join(", ")}, but its signer had no authority"
       :refused_dropped_activity(gone) => "says no to {gone.activity}, which has left the plan"
       :withdrew_without_right => "withdraws a refusal, which only its signer may do, with authority"
     }
