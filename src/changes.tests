@@ -105,3 +105,8 @@ test "however a price is written, a rise past the leeway needs consent" (tens: T
   if price > 950 { expect not is_allowed }
   if price <= 950 and style is :plain | :two_places { expect is_allowed }
 }
+
+test "a new kind that's listed twice is one change" {
+  expect changes_to_park(Activity { ..park(), kinds: ["swimming", "walk", "swimming"] })
+    == [:new_kind(NewKind { kind: "swimming" })]
+}

@@ -34,3 +34,8 @@ test "a paper gets a notice for each way in which it had no effect" {
   expect noticed([paper("Eve", 2, no("first", ["park", "pool"]))])
     == [no_authority_for_park(), :refused_dropped_activity(Dropped { activity: "pool" })]
 }
+
+test "a dropped activity that's named twice gets one notice" {
+  expect noticed([paper("Bob", 2, no("first", ["pool", "park", "pool"]))])
+    == [:refused_dropped_activity(Dropped { activity: "pool" })]
+}
