@@ -3,7 +3,7 @@
 import json
 import ./clearance { Alternative, Outcome, Question, Records, clear }
 import ./decision { Ask, Source, Status }
-import ./plans { Trip }
+import ./plans { Activity, Trip }
 import ./pupils { Paper, Pupil, Statement }
 import ./report
 import ./samples {
@@ -246,4 +246,42 @@ test "every notice is printed" (children: Children) {
 test "an outcome reads back from its JSON unchanged" (children: Children) {
   outcome = outcome_for(class_of(children))
   expect json.decode_strict<Outcome>(json.encode(outcome)) == outcome
+}
+
+// Enters every list of names in the records again, each after itself.
+fn with_lists_doubled(take records: Records) -> Records {
+  for edit activity in records.trip.current.activities { activity.kinds += copy activity.kinds }
+  for edit pupil in records.pupils {
+    for edit filed in pupil.papers {
+      match edit filed.says {
+        :slip(slip) => {
+          slip.yes += copy slip.yes
+          slip.no += copy slip.no
+        }
+        :yearly(given) => given.kinds += copy given.kinds
+        :refusal(note) => match edit note.of {
+          :kinds(names) | :activities(names) => names += copy names
+          :everything => {}
+        }
+        :withdrawal(_) => {}
+      }
+    }
+  }
+
+  records
+}
+
+test "repeating the names in a list changes nothing that anyone is told" (children: Children) {
+  // The pool has gained a kind, and the park has left the plan.
+  var trip = trip_with([Activity { ..pool(), kinds: ["coach", "swimming", "walk"] }])
+  trip.earlier.push(trip_with([park(), pool()]).current)
+  trip.current.id = "third"
+
+  records = Records { trip, pupils: class_of(children) }
+  once = clear(records, march(today))
+  twice = clear(with_lists_doubled(records), march(today))
+  expect twice.rosters[0].entries == once.rosters[0].entries
+  expect twice.alternatives == once.alternatives
+  expect twice.requests == once.requests
+  expect twice.notices == once.notices
 }
