@@ -30,7 +30,17 @@ fn moves(rules: Rules, told: Activity, planned: Activity) -> List<Change> {
 }
 
 fn new_kinds(told: Activity, planned: Activity) -> List<Change> {
-  planned.kinds
+  claim every change in result {
+    change is :new_kind(added)
+      and any kind in planned.kinds { kind == added.kind and not told.kinds.has(kind) }
+  }
+
+  claim every kind in planned.kinds {
+    told.kinds.has(kind)
+      or any change in result { change is :new_kind(added) and added.kind == kind }
+  }
+
+  plans.once_each(planned.kinds)
     .filter(kind => not told.kinds.has(kind))
     .map(kind => Change.new_kind(NewKind { kind }))
 }

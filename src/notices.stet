@@ -66,7 +66,7 @@ fn ignored_for(trip: Trip, pupil: Pupil, paper: Paper) -> List<Text> {
 
 // Returns the activities that the paper says no to by name, and that have left the plan.
 fn dropped_from(trip: Trip, paper: Paper) -> List<Name> {
-  refused_by_name(paper).filter(id => trip.current.activity(id) is none)
+  plans.once_each(refused_by_name(paper)).filter(id => trip.current.activity(id) is none)
 }
 
 fn refused_by_name(paper: Paper) -> List<Name> {

@@ -5,6 +5,14 @@ import time { Date }
 pub type Name = Text where not it.is_blank(), "can't be blank"
 pub type Names = List<Name> where not it.is_empty(), "can't be empty"
 
+// Naming something twice in a list means no more than naming it once.
+pub fn once_each(names: [Name]) -> List<Name> {
+  claim every name in names { result.has(name) }
+  claim every name in result { names.has(name) }
+
+  Set.of(names).keys()
+}
+
 // One part of an outing, on one day.
 pub data Activity is Json {
   // This stays the same from plan to plan, and is how papers name the activity.
