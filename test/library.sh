@@ -1,0 +1,29 @@
+#!/bin/sh
+# Adds the library to a new Stet project, as its users do, and calls it from there.
+set -eu
+library=$(cd "$(dirname "$0")/.." && pwd)
+caller=$(mktemp -d)
+trap 'rm -rf "$caller"' EXIT
+cd "$caller"
+
+stet new . tool empty
+stet add "$library" school/cleared
+cat > src/main.stet <<'END'
+import io
+import json
+import school/cleared { Records }
+import time { Date }
+
+fn main() {
+  records = json.decode_strict<Records>(io.read_stdin())
+  today = Date.of(2026, 11, 19) else panic("November has 30 days")
+  io.write_stdout(cleared.report_text(records.trip, cleared.clear(records, today)))
+
+  _ = cleared.clear(Records { ..records, pupils: records.pupils + records.pupils[..1] }, today)
+    catch cleared.BadRecords(bad) { return Console.print(bad.mistakes[0].message()) }
+}
+END
+
+stet build src/main.stet --dev -o caller
+./caller < "$library/example/harbor.json" > printed
+echo 'the trip: "Ada Okafor" is listed more than once' | cat "$library/example/harbor.txt" - | diff - printed
