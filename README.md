@@ -41,22 +41,23 @@ its `kinds` and any `details`.
 [NOTES.md](NOTES.md) says how papers that disagree are settled.
 
 ## The library
-`clearance.clear(records, today)` returns the rosters, alternatives and requests, and notices of
+`cleared.clear(records, today)` returns the rosters, alternatives and requests, and notices of
 refusals that had no effect. It fails with `BadRecords` if there are mistakes. It reads no files and
-no clock. `report.text` writes an outcome for people. From a module in src/:
+no clock. `cleared.report_text` writes an outcome for people. In your own Stet project, run
+`stet add DIR school/cleared`, where DIR is this folder. Then:
 
 ```stet
 import json
+import school/cleared { Records }
 import time { Date }
-import ./clearance { Records }
 
 pub fn families_to_call(records_json: Str, today: Date) -> List<Text> {
   records = json.decode_strict<Records>(records_json)
-  clearance.clear(records, today).requests.map(request => request.family)
+  cleared.clear(records, today).requests.map(request => request.family)
 }
 ```
 
-You can also build the records directly, from the types in src/plans.stet and src/pupils.stet.
+You can also build the records directly, from the types that [cleared.stet](cleared.stet) lists.
 
 ## What's proved, and what's tested
 These are **proved** of `clear`, for all records. It always ends, and never panics.
@@ -98,7 +99,7 @@ The proofs stop at the outcome that `clear` returns. These are only **tested**:
 
 These are **checked at run time**, as a record is read or built: a name isn't blank, a list of
 kinds isn't empty, a leeway isn't negative, and a spell of authority or a yearly consent doesn't end
-before it begins. `report.text` panics if it's given a question about an activity that its trip
+before it begins. `report_text` panics if it's given a question about an activity that its trip
 doesn't have.
 
 The tests run 10,000 pupils with ten activities. By hand, 100,000 took 3 seconds and 0.8 GB.
