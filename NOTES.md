@@ -3,16 +3,30 @@
 ## Open questions
 SPEC.md is silent on these. Each has the answer that the program gives today.
 
+- **Does a no follow an activity that's postponed past its `until`?** No, even if it names the
+  activity. Another guardian's yearly consent can then clear the pupil, and there's no notice. It
+  could give a notice, or ask that signer again.
+- **Does a no follow an activity that gets a new id?** Not if it named the old id. A yearly consent
+  can then clear the pupil, and the secretary gets a notice. It could hold the pupil back.
+- **May a late yes to an old letter overrule its signer's no to the current one?** Yes, if the plan
+  has stayed within its leeway, and otherwise they're asked again. It could take a yes to the letter
+  that they refused.
 - **May another guardian's slip for this very activity override a refusal?** SPEC.md only rules out
   their *general* consent. We say no: the pupil is refused, and the roster shows the disagreement.
 - **Does a refusal outlive its signer's authority?** Yes, until a guardian signs a slip for the
-  activity after that authority has ended for good. A yearly consent never ends it.
-- **Does a consent outlive its signer's authority?** Yes. Only the day of signing matters.
+  activity after that authority has ended for good. A yearly consent never ends it. The family isn't
+  asked for that slip, since the pupil counts as refused. It could be.
+- **Does a consent outlive its signer's authority?** Yes. Only the day of signing matters. It even
+  outlives their own no, if they had no authority by then, though that gets a notice.
 - **Does a change of plan undo a yearly consent?** Only if the activity's new date or kinds fall
   outside it, since its signer agreed to no details. So it can clear a pupil whose slip is outdated.
 - **Is one guardian's consent enough?** Yes, if nobody's refusal stands.
 - **Who is asked when an outdated slip had overruled a former carer's refusal?** That slip's signer,
-  or one of them if there are several, though any guardian's new slip would clear the pupil.
+  or one picked by the pile's order if there are several, though any guardian's new slip would
+  clear the pupil. It could ask for any of them.
+- **May a request's data name a former carer?** It does, in JSON and from the library, as the signer
+  of a paper that wasn't enough. So only the printed request, which names just those who may sign
+  today, is safe to send home as it is. The data could leave that name out.
 
 ## Rules that must always hold
 1. My child goes only if someone said yes who had the right to, on the day that they signed.
@@ -33,7 +47,7 @@ SPEC.md is silent on these. Each has the answer that the program gives today.
   and "+4.00" can't be measured. A time is HH:MM on the 24-hour clock, and may have seconds.
 - One paper has to cover all of an activity's kinds, and so does one spell of its signer's authority.
 - A refusal counts if its signer has any authority, however limited, at some time from its signing
-  to the activity. It holds however the plan changes.
+  to the activity. No change of plan makes it outdated, while it still covers the activity.
 - A signer's later slip makes an exception to their own refusal, for the activities that it says yes
   to, if the refusal covered them as that slip's plan described them. Their yearly consent doesn't.
   Any authority on the day of signing is enough for that, even if it's too limited to consent.
@@ -46,11 +60,10 @@ SPEC.md is silent on these. Each has the answer that the program gives today.
   yes, but it lets one count, even an earlier one. A yes is taken back by a refusal.
 - A family isn't asked about an activity that's refused. It still gets a request if nobody may
   sign, which says so.
-- The printed request names only those who may sign today. In JSON, a request also names the signer
-  of each paper that wasn't enough, who may be a former carer.
 - These are mistakes in the records: a repeated id or signer; a kind, plan, activity or refusal that
   doesn't exist; a no from someone who isn't among the pupil's signers; a paper or plan dated after
   today; an earlier plan issued after the current one; a slip older than its plan; a withdrawal
   older than its refusal; and a paper that ends before it was signed.
-- Names and ids have to match exactly, including their case.
+- Names and ids have to match exactly, including their case. Repeating a name in a list of kinds or
+  activities changes no decision.
 - Activities are decided separately, and one whose day has passed is treated like any other.

@@ -35,7 +35,7 @@ its `kinds` and any `details`.
 |-|-|-|
 | `slip` | A slip, or a note that gives permission | The `plan` that it answers, and the activities that it says `yes` or `no` to |
 | `yearly` | A general consent | `kinds`, `from`, `until` |
-| `refusal` | A note that says no | `of`, which is `"everything"`, `{"kinds": […]}` or `{"activities": […]}`, and perhaps `until` |
+| `refusal` | A note that says no | `of`, which is `"everything"`, `{"kinds": […]}` or `{"activities": […]}`, and perhaps `until`, the last day of activities that it covers |
 | `withdrawal` | A note that takes a refusal back | The id of that `refusal` |
 
 [NOTES.md](NOTES.md) says how papers that disagree are settled.
@@ -68,9 +68,11 @@ These are **proved** of `clear`, for all records. It always ends, and never pani
   someone authorized on the day of signing. It's either a slip for an activity that hasn't since
   changed beyond the school's leeway, or a yearly consent that covers it where the school allows one.
 - A pupil is refused exactly when a refusal stands that isn't open to question. One is open if a
-  slip overruled it until the plan changed, and that slip's signer may still consent.
+  later slip would overrule it but is for an outdated plan, and that slip's signer may still consent.
 - No yearly consent overrides a refusal. If a current guardian's last paper is a valid no, the
-  pupil is refused, whatever anyone else has signed.
+  pupil is refused, whatever anyone else has signed. But a no has to cover the activity as it's now
+  planned, so it no longer applies if the activity gets a new id or moves past the no's `until`.
+- Anyone who still has some authority can end their own earlier no, by a yes to the current plan.
 - A cleared or refused entry cites every valid yes and every no that stands, and no other paper. An
   awaiting one gives a true reason for each slip or yearly consent that falls short. For an outdated
   slip, that's every change that needs fresh consent, and no others.
@@ -82,7 +84,8 @@ These are **proved** of `clear`, for all records. It always ends, and never pani
   say yes as it asks, today and to the current plan, and nothing else changes, the pupil is cleared.
   If it needs answers from several people, none of them can be spared.
 - There's a notice for each withdrawal that doesn't count. There's one for each no that lacks
-  authority or names a dropped activity too, unless it has been withdrawn.
+  authority or names a dropped activity too, unless it has been withdrawn. No other paper gets one,
+  and what a notice says is true. One about authority names just the activities that it affects.
 
 The claims' terms are in src/meaning.stet, due.stet, explanations.stet, summaries.stet,
 soundness.stet and notices.stet. src/proved.stet states the harms that must never happen.
@@ -90,10 +93,10 @@ soundness.stet and notices.stet. src/proved.stet states the harms that must neve
 The proofs stop at the outcome that `clear` returns. These are only **tested**:
 - Printing the report or JSON. Tests read both back for generated classes, and compare them with
   the outcome. That includes keeping a former carer's name off a printed request.
-- Reading JSON, finding today's date, and the exit codes.
+- Reading JSON, finding today's date, the exit codes, and calling the library from another project.
 - Which texts count as an amount or a time of day, since the claims use the same parsers as the code.
 - Which mistakes are listed for rejected records, and their wording.
-- A notice's reason, and that there are no extra notices.
+- That a paper with several faults gets a notice for each, and none twice.
 - The order of the alternatives, requests, names and reasons, and that no activity, reason or change
   is repeated within one of their items.
 

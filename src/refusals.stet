@@ -33,7 +33,7 @@ fn overrules(trip: Trip, pupil: Pupil, later: Paper, refusal: Paper, activity: A
     }
 }
 
-// Unlike a yes, a no holds however the plan has changed.
+// Unlike a yes, a no is never outdated. It only has to cover the activity.
 pub fn says_no(paper: Paper, activity: Activity) -> Bool {
   match paper.says {
     :slip(slip) => slip.no.has(activity.id)
