@@ -43,8 +43,8 @@ SPEC.md is silent on these. Each has the answer that the program gives today.
   letter late doesn't make it current.
 - Adding or dropping a detail is a change. So is a value that can't be measured against its leeway,
   such as "free" to "1.00". Gaining a kind always needs fresh consent, and losing one never does.
-- An amount is digits with at most two after the point, and perhaps a minus sign. So "1.200", "1,200"
-  and "+4.00" can't be measured. A time is HH:MM on the 24-hour clock, and may have seconds.
+- An amount is digits with at most two after the point, and perhaps a minus sign. So "1.200" and
+  "+4.00" can't be measured. A time is HH:MM on the 24-hour clock, and may have seconds.
 - One paper has to cover all of an activity's kinds, and so does one spell of its signer's authority.
 - A refusal counts if its signer has any authority, however limited, at some time from its signing
   to the activity. No change of plan makes it outdated, while it still covers the activity.

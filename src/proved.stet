@@ -271,6 +271,8 @@ pub proof fn no_signature_is_asked_for_in_vain(
   :each_of(needed) = asked.ask else return
   if needed.size <= 1 { return }
   silent = needed.first_where(name => every paper in more { paper.signer != name }) else return
+
+  // Whoever hasn't answered is still a guardian, so nobody else can end their no.
   prove meaning.is_authorized(pupil, silent, today, activity)
   no = pupil.papers.first_where(
     paper => paper.signer == silent and meaning.is_standing_no(trip, pupil, paper, activity)
