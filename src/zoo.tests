@@ -1,0 +1,82 @@
+// The owner's own cases, from the records to what's printed. They all have one pupil, Kim, and one
+// activity, the zoo.
+import time { Date }
+import ./clearance { Outcome, Records, clear }
+import ./plans { Activity, Name, Plan, Rules, Trip }
+import ./pupils { Authority, Paper, Pupil, Refusal, Scope, Signer, Statement, Yearly }
+import ./report
+import ./samples { march, yes }
+
+fn date(text: Str) -> Date { Date.parse(text) else panic("a case's dates are real") }
+
+fn letter(take id: Name, issued: Int, zoo_day: Int) -> Plan {
+  zoo = Activity { id: "zoo", kinds: ["visit"], date: march(zoo_day) }
+  Plan { id, issued: march(issued), activities: [zoo] }
+}
+
+// Ann and Bob are Kim's guardians, and Pat is a former carer.
+fn records(take papers: List<Paper>, is_moved: Bool = false) -> Records {
+  trip = Trip {
+    name: "Zoo day",
+    rules: Rules { kinds: Map.of_pairs([("visit", :yearly)]) },
+    earlier: [letter("L1", 1, 20)],
+    current: letter("L2", 10, if is_moved { 21 } else { 20 }),
+  }
+
+  from = date("2020-01-01")
+  signers: List<Signer> = [
+    Signer { name: "Ann", authority: [Authority { from }] },
+    Signer { name: "Bob", authority: [Authority { from }] },
+    Signer { name: "Pat", authority: [Authority { from, until: date("2026-06-30") }] },
+  ]
+
+  Records { trip, pupils: [Pupil { id: "Kim", family: "Lee", signers, papers }] }
+}
+
+fn moved(take papers: List<Paper>) -> Records { records(papers, is_moved: true) }
+
+fn filed(take id: Name, take signer: Name, signed: Str, take says: Statement) -> Paper {
+  Paper { id, signer, signed: date(signed), says }
+}
+
+fn yearly_consent() -> Paper {
+  given = Yearly { kinds: ["visit"], from: date("2026-09-01"), until: date("2027-07-31") }
+  filed("y1", "Ann", "2026-09-01", :yearly(given))
+}
+
+fn bobs_note(take of: Scope, until: Int) -> Paper {
+  filed("n1", "Bob", "2027-03-02", :refusal(Refusal { of, until: march(until) }))
+}
+
+fn outcome(given: Records) -> Outcome { clear(given, march(19)) }
+
+// Returns the printed lines under each heading that starts with these words.
+fn printed(heading: Str, given: Records) -> List<Text> {
+  report.text(given.trip, outcome(given))
+    .split_text("\n\n")
+    .filter(part => part.starts_with(heading))
+    .flat_map(part => part.lines()[1..].map(line => Text(line.trim())))
+}
+
+fn roster_line(given: Records) -> Text { printed("ROSTER", given)[1] }
+
+test "a note that names an activity follows it past the note's last day" {
+  given = moved([yearly_consent(), bobs_note(:activities(["zoo"]), until: 20)])
+  expect roster_line(given) == "REFUSED   Kim: n1 (Bob, 2027-03-02), despite y1 (Ann, 2026-09-01)"
+  expect outcome(given).requests.is_empty() and outcome(given).notices.is_empty()
+}
+
+test "a note that ended before the activity's date in every plan doesn't cover it" {
+  given = moved([yearly_consent(), bobs_note(each(:activities(["zoo"]), :everything), until: 19)])
+  expect roster_line(given) == "cleared   Kim: y1 (Ann, 2026-09-01)"
+  expect outcome(given).notices.is_empty()
+}
+
+test "a note that followed an activity is ended by its signer's slip, and not by another's" {
+  papers: List<Paper> = [yearly_consent(), bobs_note(:activities(["zoo"]), until: 20)]
+  expect roster_line(moved(papers + [filed("s1", "Bob", "2027-03-12", yes("L2", ["zoo"]))]))
+    == "cleared   Kim: y1 (Ann, 2026-09-01) and s1 (Bob, 2027-03-12)"
+  expect roster_line(moved(papers + [filed("s1", "Ann", "2027-03-12", yes("L2", ["zoo"]))]))
+    == "REFUSED   Kim: n1 (Bob, 2027-03-02), "
+      + "despite y1 (Ann, 2026-09-01) and s1 (Ann, 2027-03-12)"
+}
