@@ -93,6 +93,69 @@ pub proof fn a_guardians_last_no_is_final(
   claim decide(trip, pupil, activity, today) is :refused(_)
 }
 
+// If I said no to an activity by name, for the day that any letter gave it, then wherever it has
+// moved to, my child stays behind. Only a withdrawal or a later slip can change that, and while I'm
+// a guardian it has to be mine.
+pub proof fn moving_a_date_never_ends_a_no_by_name(
+  trip: Trip,
+  pupil: Pupil,
+  activity: Activity,
+  today: Date,
+  no: Paper,
+  told: Activity,
+) {
+  require told.id == activity.id, was_planned(trip, told) or told.date == activity.date
+  require pupil.papers.has(no), refuses_by_name(no, told)
+  require meaning.has_any_authority(pupil, no.signer, no.signed)
+  require every later in pupil.papers {
+    if later.signer == no.signer or not meaning.is_still_a_signer(pupil, no.signer, later.signed) {
+      later.says is not :withdrawal(_)
+        and not (later.signed > no.signed and meaning.says_yes(later, activity))
+    }
+  }
+
+  claim decide(trip, pupil, activity, today) is not :cleared(_)
+}
+
+// If my note rules out the day that an activity has moved to, then my yes to a letter that had it
+// on a later day doesn't send my child.
+pub proof fn a_yes_to_a_later_day_never_covers_a_refused_one(
+  trip: Trip,
+  pupil: Pupil,
+  activity: Activity,
+  today: Date,
+  no: Paper,
+) {
+  require pupil.papers.has(no), refuses_by_name(no, activity)
+  require meaning.has_any_authority(pupil, no.signer, no.signed)
+  require every later in pupil.papers {
+    later.says is not :withdrawal(_)
+      and if later.says is :slip(slip)
+          and meaning.described_to(trip, slip, activity) is some(told) {
+            not refuses_by_name(no, told)
+          }
+  }
+
+  claim decide(trip, pupil, activity, today) is not :cleared(_)
+}
+
+spec fn was_planned(trip: Trip, told: Activity) -> Bool {
+  any plan in trip.earlier {
+    any each in plan.activities { identical(each, told) }
+  }
+}
+
+// Whether the paper names this activity in a no, and doesn't end before its day.
+spec fn refuses_by_name(paper: Paper, activity: Activity) -> Bool {
+  match paper.says {
+    :slip(slip) => slip.no.has(activity.id)
+    :refusal(note) => note.of is :activities(ids)
+      and ids.has(activity.id)
+      and meaning.lasts_to(note.until, activity.date)
+    :yearly(_) | :withdrawal(_) => false
+  }
+}
+
 // Only a slip that said yes over my no can turn it back into a question.
 pub proof fn a_refusal_is_neither_invented_nor_forgotten(
   trip: Trip,
