@@ -3,9 +3,14 @@
 ## Open questions
 SPEC.md is silent on these. Each has the answer that the program gives today.
 
-- **Does a no follow an activity that's postponed past its `until`?** No, even if it names the
-  activity. Another guardian's yearly consent can then clear the pupil, and there's no notice. It
-  could give a notice, or ask that signer again.
+- **Does a no by name count if the activity is brought forward to before its signer's authority
+  begins?** No, since they have no authority at any time from signing to the activity. Another's
+  consent can then clear the pupil, and the secretary gets a notice. So rule 8 is only for someone
+  whose no counts on the new date. It could hold the pupil back, but no paper could then mend that.
+- **May a yes to a day after a note's `until` end that note, if the activity is then brought
+  forward to a day within it?** No, even if the note names the activity, and so covers it on any
+  date. The move would send a child on the very day that was refused, against rule 8. The pupil is
+  refused until that signer says yes to the new day, or withdraws the note.
 - **Does a no follow an activity that gets a new id?** Not if it named the old id. A yearly consent
   can then clear the pupil, and the secretary gets a notice. It could hold the pupil back.
 - **May a late yes to an old letter overrule its signer's no to the current one?** Yes, if the plan
@@ -37,6 +42,7 @@ SPEC.md is silent on these. Each has the answer that the program gives today.
 5. A child with a valid yes, and no refusal that stands, isn't left behind.
 6. Every child who isn't cleared for something is on the list of those who need an alternative.
 7. My family gets at most one request. It asks for every answer that's missing, and nothing else.
+8. If I said no to an activity by name, moving its date never sends my child.
 
 ## Other rules
 - A slip is compared with the plan that it answers, so small changes add up, and signing an old
@@ -48,6 +54,8 @@ SPEC.md is silent on these. Each has the answer that the program gives today.
 - One paper has to cover all of an activity's kinds, and so does one spell of its signer's authority.
 - A refusal counts if its signer has any authority, however limited, at some time from its signing
   to the activity. No change of plan makes it outdated, while it still covers the activity.
+- A refusal note that names an activity covers it on any date, if its `until` reaches that
+  activity's date in any plan, earlier or current. It can be ended in the usual ways.
 - A signer's later slip makes an exception to their own refusal, for the activities that it says yes
   to, if the refusal covered them as that slip's plan described them. Their yearly consent doesn't.
   Any authority on the day of signing is enough for that, even if it's too limited to consent.

@@ -35,7 +35,7 @@ its `kinds` and any `details`.
 |-|-|-|
 | `slip` | A slip, or a note that gives permission | The `plan` that it answers, and the activities that it says `yes` or `no` to |
 | `yearly` | A general consent | `kinds`, `from`, `until` |
-| `refusal` | A note that says no | `of`, which is `"everything"`, `{"kinds": […]}` or `{"activities": […]}`, and perhaps `until`, the last day of activities that it covers |
+| `refusal` | A note that says no | `of`, which is `"everything"`, `{"kinds": […]}` or `{"activities": […]}`, and perhaps `until`, the last day of activities that it covers. One that names an activity follows it past that day if it's postponed |
 | `withdrawal` | A note that takes a refusal back | The id of that `refusal` |
 
 [NOTES.md](NOTES.md) says how papers that disagree are settled.
@@ -70,8 +70,10 @@ These are **proved** of `clear`, for all records. It always ends, and never pani
 - A pupil is refused exactly when a refusal stands that isn't open to question. One is open if a
   later slip would overrule it but is for an outdated plan, and that slip's signer may still consent.
 - No yearly consent overrides a refusal. If a current guardian's last paper is a valid no, the
-  pupil is refused, whatever anyone else has signed. But a no has to cover the activity as it's now
-  planned, so it no longer applies if the activity gets a new id or moves past the no's `until`.
+  pupil is refused, whatever anyone else has signed.
+- If someone with authority says no to an activity by name, for its date in any plan, then moving
+  that date never clears the pupil. But a no by name doesn't follow an activity to a new id, and a
+  note for everything or for some kinds stops at its `until`.
 - Anyone who still has some authority can end their own earlier no, by a yes to the current plan.
 - A cleared or refused entry cites every valid yes and every no that stands, and no other paper. An
   awaiting one gives a true reason for each slip or yearly consent that falls short. For an outdated

@@ -99,7 +99,8 @@ test "a yes to something that the refusal didn't cover doesn't reopen it" {
 }
 
 test "an activity that moves onto a refused day is refused, even within the school's leeway" {
-  away = pupils.Statement.refusal(Refusal { of: :everything, until: march(19) })
+  of = each(pupils.Scope.everything, :activities(["park"]))
+  away = pupils.Statement.refusal(Refusal { of, until: march(19) })
   pupil = pupil_with([paper("Bob", 2, away), paper("Bob", 3, yes("first", ["park"]))])
   earlier = Activity { ..park(), date: march(19) }
   var trip = trip_with([earlier])

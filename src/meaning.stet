@@ -2,7 +2,7 @@
 // code that it judges, and calls none of it, so that one slip can't change both.
 import time { Date, TimeOfDay }
 import ./plans { Activity, Leeway, Rules, Trip, read_amount }
-import ./pupils { Authority, Paper, Pupil, Slip, Yearly }
+import ./pupils { Authority, Paper, Pupil, Refusal, Slip, Yearly }
 
 pub spec fn lasts_to(until: Date?, day: Date) -> Bool { not (until is some(last) and last < day) }
 
@@ -75,8 +75,8 @@ pub spec fn is_valid_yes(trip: Trip, pupil: Pupil, paper: Paper, activity: Activ
 
 // Whether the paper says no to this activity, and its signer has authority at some time between
 // the signing and the activity.
-pub spec fn is_valid_no(pupil: Pupil, paper: Paper, activity: Activity) -> Bool {
-  objects_to(paper, activity) and any signer in pupil.signers {
+pub spec fn is_valid_no(trip: Trip, pupil: Pupil, paper: Paper, activity: Activity) -> Bool {
+  objects_to(trip, paper, activity) and any signer in pupil.signers {
     signer.name == paper.signer and any spell in signer.authority {
       lasts_to(spell.until, paper.signed)
         and not (spell.from > paper.signed and spell.from > activity.date)
@@ -84,12 +84,27 @@ pub spec fn is_valid_no(pupil: Pupil, paper: Paper, activity: Activity) -> Bool 
   }
 }
 
-pub spec fn objects_to(paper: Paper, activity: Activity) -> Bool {
+pub spec fn objects_to(trip: Trip, paper: Paper, activity: Activity) -> Bool {
   if paper.says is :slip(slip) { return slip.no.has(activity.id) }
-  paper.says is :refusal(note) and lasts_to(note.until, activity.date) and match note.of {
+  paper.says is :refusal(note)
+    and is_about(note, activity)
+    and (lasts_to(note.until, activity.date)
+      or (note.of is :activities(_) and covered_earlier(trip, note, activity.id)))
+}
+
+pub spec fn is_about(note: Refusal, activity: Activity) -> Bool {
+  match note.of {
     :everything => true
     :kinds(kinds) => any kind in activity.kinds { kinds.has(kind) }
     :activities(ids) => ids.has(activity.id)
+  }
+}
+
+pub spec fn covered_earlier(trip: Trip, note: Refusal, id: Str) -> Bool {
+  any plan in trip.earlier {
+    any told in plan.activities {
+      told.id == id and is_about(note, told) and lasts_to(note.until, told.date)
+    }
   }
 }
 
@@ -125,10 +140,16 @@ pub spec fn is_slip_that_outranks(
 ) -> Bool {
   later.says is :slip(slip)
     and described_to(trip, slip, activity) is some(told)
-    and objects_to(refusal, told)
+    and objects_to(trip, refusal, told)
+    and not is_brought_within(refusal, told, activity)
     and refusal.signed < later.signed
     and (later.signer == refusal.signer
       or not is_still_a_signer(pupil, refusal.signer, later.signed))
+}
+
+// Whether the activity has moved from after a note's last day to that day or before it.
+spec fn is_brought_within(paper: Paper, told: Activity, planned: Activity) -> Bool {
+  paper.says is :refusal(note) and note.until is some(last) and planned.date <= last < told.date
 }
 
 // Whether `later` is a valid yes that outranks the refusal, or its own signer's change of mind.
@@ -149,7 +170,7 @@ pub spec fn makes_an_exception(
 }
 
 pub spec fn is_standing_no(trip: Trip, pupil: Pupil, paper: Paper, activity: Activity) -> Bool {
-  is_valid_no(pupil, paper, activity) and every later in pupil.papers {
+  is_valid_no(trip, pupil, paper, activity) and every later in pupil.papers {
     not takes_back(pupil, later, paper)
       and not makes_an_exception(trip, pupil, later, paper, activity)
   }

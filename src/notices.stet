@@ -60,7 +60,7 @@ fn ignored_for(trip: Trip, pupil: Pupil, paper: Paper) -> List<Text> {
 
   trip.current.activities.filter_map(activity => {
     is_heard = pupil.may_refuse(paper.signer, paper.signed, activity)
-    if refusals.says_no(paper, activity) and not is_heard { Text(activity.id) } else { none }
+    if refusals.says_no(trip, paper, activity) and not is_heard { Text(activity.id) } else { none }
   })
 }
 
@@ -109,16 +109,17 @@ spec fn is_true_of(trip: Trip, pupil: Pupil, paper: Paper, why: Reason) -> Bool 
 spec fn are_the_ignored(trip: Trip, pupil: Pupil, paper: Paper, ids: [Text]) -> Bool {
   (every id in ids {
     any activity in trip.current.activities {
-      activity.id == id and is_ignored(pupil, paper, activity)
+      activity.id == id and is_ignored(trip, pupil, paper, activity)
     }
   })
     and every activity in trip.current.activities {
-      if is_ignored(pupil, paper, activity) { ids.has(activity.id) }
+      if is_ignored(trip, pupil, paper, activity) { ids.has(activity.id) }
     }
 }
 
-spec fn is_ignored(pupil: Pupil, paper: Paper, activity: Activity) -> Bool {
-  meaning.objects_to(paper, activity) and not meaning.is_valid_no(pupil, paper, activity)
+spec fn is_ignored(trip: Trip, pupil: Pupil, paper: Paper, activity: Activity) -> Bool {
+  meaning.objects_to(trip, paper, activity)
+    and not meaning.is_valid_no(trip, pupil, paper, activity)
 }
 
 spec fn names_in_a_no(paper: Paper, id: Str) -> Bool {
@@ -134,7 +135,10 @@ spec fn has_no_effect(trip: Trip, pupil: Pupil, paper: Paper) -> Bool {
     return every refusal in pupil.papers { not meaning.takes_back(pupil, paper, refusal) }
   }
 
-  lacks_authority = any activity in trip.current.activities { is_ignored(pupil, paper, activity) }
+  lacks_authority = any activity in trip.current.activities {
+    is_ignored(trip, pupil, paper, activity)
+  }
+
   names_a_dropped_activity = match paper.says {
     :slip(slip) => has_dropped(trip, slip.no)
     :refusal(note) => note.of is :activities(ids) and has_dropped(trip, ids)

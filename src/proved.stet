@@ -64,7 +64,7 @@ pub proof fn general_consent_never_overrides_a_no(
   today: Date,
   no: Paper,
 ) {
-  require pupil.papers.has(no), meaning.is_valid_no(pupil, no, activity)
+  require pupil.papers.has(no), meaning.is_valid_no(trip, pupil, no, activity)
   require every paper in pupil.papers {
     not meaning.says_yes(paper, activity)
       and not (paper.says is :withdrawal(_) and paper.signer == no.signer)
@@ -81,7 +81,7 @@ pub proof fn a_guardians_last_no_is_final(
   today: Date,
   no: Paper,
 ) {
-  require pupil.papers.has(no), meaning.is_valid_no(pupil, no, activity)
+  require pupil.papers.has(no), meaning.is_valid_no(trip, pupil, no, activity)
   require meaning.is_still_a_signer(pupil, no.signer, today)
   require every paper in pupil.papers { paper.signed <= today }
   require every paper in pupil.papers {
@@ -183,7 +183,7 @@ pub proof fn a_no_is_never_dropped_in_silence(
   spec pupil = records.pupils[child]
   spec activity = records.trip.current.activities[listed]
 
-  require pupil.papers.has(no), meaning.objects_to(no, activity)
+  require pupil.papers.has(no), meaning.objects_to(records.trip, no, activity)
   require every later in pupil.papers {
     later.signed < no.signed
       or not (later.says is :withdrawal(_) or meaning.says_yes(later, activity))
@@ -195,7 +195,7 @@ pub proof fn a_no_is_never_dropped_in_silence(
   }
 
   prove every later in pupil.papers { not meaning.takes_back(pupil, later, no) }
-  prove if meaning.is_valid_no(pupil, no, activity) {
+  prove if meaning.is_valid_no(records.trip, pupil, no, activity) {
     meaning.is_refused(records.trip, pupil, activity, today)
   }
 }

@@ -36,7 +36,8 @@ pub data Slip { plan: Name, yes: List<Name> = [], no: List<Name> = [] }
 pub data Yearly { kinds: Names, from: Date, until: Date }
   where from <= until, "ends before it begins"
 
-// A note that says no. With `until`, it leaves out activities after that day.
+// A note that says no. With `until`, it leaves out activities after that day, unless it names one
+// that some plan had on or before it.
 pub data Refusal { of: Scope, until: Date? = none }
 
 pub type Scope = everything | kinds(Names) | activities(Names)

@@ -2,7 +2,7 @@
 import ./consent
 import ./meaning
 import ./plans { Activity, Trip }
-import ./pupils { Paper, Pupil, Scope }
+import ./pupils { Paper, Pupil, Refusal, Scope }
 
 // Returns the papers whose no to this activity still stands.
 pub fn standing(trip: Trip, pupil: Pupil, activity: Activity) -> List<Paper> {
@@ -12,7 +12,7 @@ pub fn standing(trip: Trip, pupil: Pupil, activity: Activity) -> List<Paper> {
 fn stands(trip: Trip, pupil: Pupil, paper: Paper, activity: Activity) -> Bool {
   claim result == meaning.is_standing_no(trip, pupil, paper, activity)
 
-  says_no(paper, activity)
+  says_no(trip, paper, activity)
     and pupil.may_refuse(paper.signer, paper.signed, activity)
     and not is_withdrawn(pupil, paper)
     and not pupil.papers.any(later => overrules(trip, pupil, later, paper, activity))
@@ -33,13 +33,32 @@ fn overrules(trip: Trip, pupil: Pupil, later: Paper, refusal: Paper, activity: A
     }
 }
 
-// Unlike a yes, a no is never outdated. It only has to cover the activity.
-pub fn says_no(paper: Paper, activity: Activity) -> Bool {
+// Unlike a yes, a no is never outdated. It only has to cover the activity, and one that names an
+// activity follows it when it's postponed.
+pub fn says_no(trip: Trip, paper: Paper, activity: Activity) -> Bool {
+  claim result == meaning.objects_to(trip, paper, activity)
+
   match paper.says {
     :slip(slip) => slip.no.has(activity.id)
-    :refusal(note) => includes(note.of, activity) and pupils.is_in_order(activity.date, note.until)
+    :refusal(note) => covers(note, activity)
+      or (note.of is :activities(_) and is_postponed_past(trip, note, activity))
     :yearly(_) | :withdrawal(_) => false
   }
+}
+
+// Whether the note covered the activity in an earlier plan, and would now but for its `until`.
+fn is_postponed_past(trip: Trip, note: Refusal, activity: Activity) -> Bool {
+  not lasts_to(note, activity) and includes(note.of, activity) and trip.earlier.any(plan => {
+    plan.activities.any(was => was.id == activity.id and covers(note, was))
+  })
+}
+
+fn covers(note: Refusal, activity: Activity) -> Bool {
+  includes(note.of, activity) and lasts_to(note, activity)
+}
+
+fn lasts_to(note: Refusal, activity: Activity) -> Bool {
+  pupils.is_in_order(activity.date, note.until)
 }
 
 fn includes(scope: Scope, activity: Activity) -> Bool {
@@ -67,7 +86,8 @@ pub fn withdraws(pupil: Pupil, later: Paper, refusal: Paper) -> Bool {
 
 // Whether a valid yes on `later` would make an exception to this refusal. Papers of the same day
 // could have been signed in either order, so the no wins. And a yes to something that the refusal
-// didn't cover at the time is no change of mind, whatever the activity has since become.
+// didn't cover at the time is no change of mind, whatever the activity has since become. Nor is a
+// yes to a day after a note's `until`, if the activity is now on a day within it.
 pub fn can_overrule(
   trip: Trip,
   pupil: Pupil,
@@ -81,5 +101,8 @@ pub fn can_overrule(
     and later.signed > refusal.signed
     and (later.signer == refusal.signer or pupil.has_lost(refusal.signer, later.signed))
     and trip.as_told(slip.plan, activity.id) is some(told)
-    and says_no(refusal, told)
+    and says_no(trip, refusal, told)
+    and not (refusal.says is :refusal(note)
+      and lasts_to(note, activity)
+      and not lasts_to(note, told))
 }

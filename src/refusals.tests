@@ -22,6 +22,19 @@ test "a refusal with an end includes its last day" {
   expect stands_against(park(), [note]) == (last == 20)
 }
 
+test "a note follows an activity that it names, if its end reaches the date in any plan" {
+  (of, last) = (each(Scope.activities(["park"]), :kinds(["walk"]), :everything), each(18, 19))
+  planned = Activity { ..park(), date: march(25) }
+  var trip = trip_with([planned])
+  trip.earlier.push(trip_with([Activity { ..park(), date: march(19) }]).current)
+  trip.current.id = "third"
+
+  note = paper("Bob", 2, :refusal(Refusal { of, until: march(last) }))
+  expect standing(trip, pupil_with([note]), planned).is_empty()
+    != (of is :activities(_) and last == 19)
+  expect standing(trip, pupil_with([note, paper("Bob", 3, withdrawal("Bob2"))]), planned).is_empty()
+}
+
 test "a no outlasts a change of plan" {
   moved = with_detail(park(), "place", "Oak Wood")
   expect stands_against(moved, [paper("Bob", 2, no("first", ["park"]))])
