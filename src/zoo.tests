@@ -5,7 +5,7 @@ import ./clearance { Outcome, Records, clear }
 import ./plans { Activity, Name, Plan, Rules, Trip }
 import ./pupils { Authority, Paper, Pupil, Refusal, Scope, Signer, Statement, Yearly }
 import ./report
-import ./samples { march, yes }
+import ./samples { march, withdrawal, yes }
 
 fn date(text: Str) -> Date { Date.parse(text) else panic("a case's dates are real") }
 
@@ -79,4 +79,18 @@ test "a note that followed an activity is ended by its signer's slip, and not by
   expect roster_line(moved(papers + [filed("s1", "Ann", "2027-03-12", yes("L2", ["zoo"]))]))
     == "REFUSED   Kim: n1 (Bob, 2027-03-02), "
       + "despite y1 (Ann, 2026-09-01) and s1 (Ann, 2027-03-12)"
+}
+
+test "any other note stops at its last day, and gets a notice unless it's withdrawn" {
+  papers: List<Paper> = [
+    yearly_consent(),
+    bobs_note(each(:everything, :kinds(["visit"])), until: 20),
+  ]
+  expect roster_line(moved(papers)) == "cleared   Kim: y1 (Ann, 2026-09-01)"
+  expect printed("ANSWERS THAT HAD NO EFFECT", moved(papers))
+    == ["Kim: n1 (Bob, 2027-03-02) covered zoo in an earlier plan, but ends before the new date"]
+
+  withdrawn = moved(papers + [filed("w1", "Bob", "2027-03-05", withdrawal("n1"))])
+  expect roster_line(withdrawn) == "cleared   Kim: y1 (Ann, 2026-09-01)"
+  expect outcome(withdrawn).notices.is_empty()
 }
