@@ -200,6 +200,38 @@ pub proof fn a_no_is_never_dropped_in_silence(
   }
 }
 
+// The same goes for a no to an activity as an earlier letter had it, wherever its date has moved.
+pub proof fn a_new_date_never_drops_a_no_in_silence(
+  records: Records,
+  today: Date,
+  child: Size,
+  listed: Size,
+  no: Paper,
+  told: Activity,
+) {
+  require child < records.pupils.size, listed < records.trip.current.activities.size
+
+  spec pupil = records.pupils[child]
+  spec activity = records.trip.current.activities[listed]
+
+  require was_planned(records.trip, told), told.id == activity.id, told.kinds == activity.kinds
+  require pupil.papers.has(no), meaning.objects_to(records.trip, no, told)
+  require every later in pupil.papers {
+    later.signed < no.signed
+      or not (later.says is :withdrawal(_) or meaning.says_yes(later, activity))
+  }
+
+  claim if clear(records, today) returns outcome {
+    outcome.rosters[listed].entries[child].status is not :cleared(_)
+      or any notice in outcome.notices { notice.pupil == pupil.id and notice.source.paper == no.id }
+  }
+
+  prove every later in pupil.papers { not meaning.takes_back(pupil, later, no) }
+  prove if meaning.is_valid_no(records.trip, pupil, no, activity) {
+    not meaning.may_go(records.trip, pupil, activity)
+  }
+}
+
 // A slip of the pen in my no is sent back to the secretary, and never just fails to apply.
 pub proof fn a_misspelled_no_is_rejected(
   records: Records,
