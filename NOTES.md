@@ -56,6 +56,9 @@ SPEC.md is silent on these. Each has the answer that the program gives today.
   to the activity. No change of plan makes it outdated, while it still covers the activity.
 - A refusal note that names an activity covers it on any date, if its `until` reaches that
   activity's date in any plan, earlier or current. It can be ended in the usual ways.
+- A note for everything, or for some kinds, stops at its `until`. If it covered activities in an
+  earlier plan, and would now but for its `until`, one notice names them, unless it's withdrawn.
+  That's so even if its signer had no authority, or has since said yes on a slip.
 - A signer's later slip makes an exception to their own refusal, for the activities that it says yes
   to, if the refusal covered them as that slip's plan described them. Their yearly consent doesn't.
   Any authority on the day of signing is enough for that, even if it's too limited to consent.

@@ -85,9 +85,10 @@ These are **proved** of `clear`, for all records. It always ends, and never pani
 - A request asks only people who may consent today, and all of them if no refusal stands. If they
   say yes as it asks, today and to the current plan, and nothing else changes, the pupil is cleared.
   If it needs answers from several people, none of them can be spared.
-- There's a notice for each withdrawal that doesn't count. There's one for each no that lacks
-  authority or names a dropped activity too, unless it has been withdrawn. No other paper gets one,
-  and what a notice says is true. One about authority names just the activities that it affects.
+- There's a notice for each withdrawal that doesn't count. Unless it has been withdrawn, there's
+  also one for each no that lacks authority, names a dropped activity, or has stopped covering an
+  activity that's postponed past its `until`. No other paper gets one, and what a notice says is
+  true. One about authority or a postponement names just the activities that it affects.
 
 The claims' terms are in src/meaning.stet, due.stet, explanations.stet, summaries.stet,
 soundness.stet and notices.stet. src/proved.stet states the harms that must never happen.

@@ -13,6 +13,7 @@ pub data Notice { pupil: Text, source: Source, why: Reason }
 pub type Reason =
   | refused_without_authority(Ignored)
   | refused_dropped_activity(Dropped)  // It may have been renamed, and not really dropped.
+  | ended_before_new_date(Ignored)     // They've been postponed past the note's `until`.
   | withdrew_without_right
 
 // The activities for which a no didn't count. The same paper may still count for others.
@@ -50,6 +51,11 @@ fn reasons(trip: Trip, pupil: Pupil, paper: Paper) -> List<Reason> {
     found.push(:refused_without_authority(Ignored { activities }))
   }
 
+  postponed = postponed_past(trip, paper)
+  if not postponed.is_empty() {
+    found.push(:ended_before_new_date(Ignored { activities: postponed }))
+  }
+
   found + dropped_from(trip, paper)
     .map(activity => Reason.refused_dropped_activity(Dropped { activity }))
 }
@@ -61,6 +67,18 @@ fn ignored_for(trip: Trip, pupil: Pupil, paper: Paper) -> List<Text> {
   trip.current.activities.filter_map(activity => {
     is_heard = pupil.may_refuse(paper.signer, paper.signed, activity)
     if refusals.says_no(trip, paper, activity) and not is_heard { Text(activity.id) } else { none }
+  })
+}
+
+// Returns the activities that a note no longer covers, just because they've been postponed.
+fn postponed_past(trip: Trip, paper: Paper) -> List<Text> {
+  claim are_the_postponed(trip, paper, result)
+
+  :refusal(note) = paper.says else return []
+  if note.of is :activities(_) { return [] }
+
+  trip.current.activities.filter_map(activity => {
+    if refusals.is_postponed_past(trip, note, activity) { Text(activity.id) } else { none }
   })
 }
 
@@ -101,6 +119,8 @@ spec fn is_true_of(trip: Trip, pupil: Pupil, paper: Paper, why: Reason) -> Bool 
       not ignored.activities.is_empty() and are_the_ignored(trip, pupil, paper, ignored.activities)
     :refused_dropped_activity(gone) => names_in_a_no(paper, gone.activity)
       and every activity in trip.current.activities { activity.id != gone.activity }
+    :ended_before_new_date(ignored) =>
+      not ignored.activities.is_empty() and are_the_postponed(trip, paper, ignored.activities)
     :withdrew_without_right => paper.says is :withdrawal(_)
       and every refusal in pupil.papers { not meaning.takes_back(pupil, paper, refusal) }
   }
@@ -122,6 +142,24 @@ spec fn is_ignored(trip: Trip, pupil: Pupil, paper: Paper, activity: Activity) -
     and not meaning.is_valid_no(trip, pupil, paper, activity)
 }
 
+spec fn are_the_postponed(trip: Trip, paper: Paper, ids: [Text]) -> Bool {
+  (every id in ids {
+    any activity in trip.current.activities {
+      activity.id == id and is_no_longer_covered(trip, paper, activity)
+    }
+  })
+    and every activity in trip.current.activities {
+      if is_no_longer_covered(trip, paper, activity) { ids.has(activity.id) }
+    }
+}
+
+spec fn is_no_longer_covered(trip: Trip, paper: Paper, activity: Activity) -> Bool {
+  paper.says is :refusal(note)
+    and meaning.covered_earlier(trip, note, activity.id)
+    and meaning.is_about(note, activity)
+    and not meaning.objects_to(trip, paper, activity)
+}
+
 spec fn names_in_a_no(paper: Paper, id: Str) -> Bool {
   match paper.says {
     :slip(slip) => any each in slip.no { each == id }
@@ -139,13 +177,17 @@ spec fn has_no_effect(trip: Trip, pupil: Pupil, paper: Paper) -> Bool {
     is_ignored(trip, pupil, paper, activity)
   }
 
+  ends_too_soon = any activity in trip.current.activities {
+    is_no_longer_covered(trip, paper, activity)
+  }
+
   names_a_dropped_activity = match paper.says {
     :slip(slip) => has_dropped(trip, slip.no)
     :refusal(note) => note.of is :activities(ids) and has_dropped(trip, ids)
     :yearly(_) | :withdrawal(_) => false
   }
 
-  (lacks_authority or names_a_dropped_activity)
+  (lacks_authority or ends_too_soon or names_a_dropped_activity)
     and every later in pupil.papers { not meaning.takes_back(pupil, later, paper) }
 }
 

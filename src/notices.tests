@@ -1,4 +1,5 @@
-import ./samples { no, paper, park, pupil_with, refusal, trip_with, withdrawal, yes }
+import ./pupils { Refusal, Scope }
+import ./samples { march, no, paper, park, pool, pupil_with, refusal, trip_with, withdrawal, yes }
 
 fn noticed(take papers: List<Paper>) -> List<Reason> {
   about(trip_with([park()]), pupil_with(papers)).map(notice => notice.why)
@@ -38,4 +39,24 @@ test "a paper gets a notice for each way in which it had no effect" {
 test "a dropped activity that's named twice gets one notice" {
   expect noticed([paper("Bob", 2, no("first", ["pool", "park", "pool"]))])
     == [:refused_dropped_activity(Dropped { activity: "pool" })]
+}
+
+test "one notice names each activity that a note would still cover, but for its last day" {
+  (of, activities) = each(
+    (Scope.everything, "park pool"),
+    (:kinds(["walk"]), "park"),  // The pool wasn't a walk before.
+    (:kinds(["coach"]), "pool"),
+    (:kinds(["swimming"]), ""),  // The pool no longer involves swimming.
+  )
+
+  trip = trip_with([
+    Activity { ..park(), date: march(21) },
+    Activity { ..pool(), kinds: ["coach", "walk"], date: march(22) },
+    Activity { ..park(), id: "zoo", date: march(21) },
+  ])
+
+  note = paper("Bob", 2, :refusal(Refusal { of, until: march(20) }))
+  ignored = Ignored { activities: activities.words().map(id => Text(id)) }
+  expect about(trip, pupil_with([note])).map(notice => notice.why)
+    == if activities.is_empty() { [] } else { [:ended_before_new_date(ignored)] }
 }

@@ -47,7 +47,7 @@ pub fn says_no(trip: Trip, paper: Paper, activity: Activity) -> Bool {
 }
 
 // Whether the note covered the activity in an earlier plan, and would now but for its `until`.
-fn is_postponed_past(trip: Trip, note: Refusal, activity: Activity) -> Bool {
+pub fn is_postponed_past(trip: Trip, note: Refusal, activity: Activity) -> Bool {
   not lasts_to(note, activity) and includes(note.of, activity) and trip.earlier.any(plan => {
     plan.activities.any(was => was.id == activity.id and covers(note, was))
   })
