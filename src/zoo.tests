@@ -1,11 +1,12 @@
 // The owner's own cases, from the records to what's printed. They all have one pupil, Kim, and one
 // activity, the zoo.
+import json
 import time { Date }
 import ./clearance { Outcome, Records, clear }
 import ./plans { Activity, Name, Plan, Rules, Trip }
 import ./pupils { Authority, Paper, Pupil, Refusal, Scope, Signer, Statement, Yearly }
 import ./report
-import ./samples { march, withdrawal, yes }
+import ./samples { march, no, refusal, withdrawal, yes }
 
 fn date(text: Str) -> Date { Date.parse(text) else panic("a case's dates are real") }
 
@@ -47,6 +48,8 @@ fn yearly_consent() -> Paper {
 fn bobs_note(take of: Scope, until: Int) -> Paper {
   filed("n1", "Bob", "2027-03-02", :refusal(Refusal { of, until: march(until) }))
 }
+
+fn pats_note() -> Paper { filed("n2", "Pat", "2026-01-10", refusal(:everything)) }
 
 fn outcome(given: Records) -> Outcome { clear(given, march(19)) }
 
@@ -93,4 +96,63 @@ test "any other note stops at its last day, and gets a notice unless it's withdr
   withdrawn = moved(papers + [filed("w1", "Bob", "2027-03-05", withdrawal("n1"))])
   expect roster_line(withdrawn) == "cleared   Kim: y1 (Ann, 2026-09-01)"
   expect outcome(withdrawn).notices.is_empty()
+}
+
+test "a former carer's no leaves the pupil awaiting a slip, and the family is asked for one" {
+  given = records([yearly_consent(), pats_note()])
+  expect roster_line(given)
+    == "AWAITING  Kim: needs an answer from Ann or Bob, "
+      + "after a former carer's no in n2 (Pat, 2026-01-10)"
+  expect printed("NEEDING AN ALTERNATIVE", given) == ["Kim: zoo unless an answer comes"]
+  expect printed("REQUEST", given) == [
+    "Please answer yes or no for Zoo day, as planned in L2.",
+    "May Kim take part in zoo on 2027-03-20 (visit)?",
+    "An earlier refusal is on file, so this needs a new slip.",
+    "This needs an answer from Ann or Bob.",
+  ]
+
+  encoded = json.parse(json.encode(outcome(given)))
+  expect encoded.at("rosters").item(0).at("entries").item(0).at("status").json()
+    == `{"type":"awaiting","ask":{"any_of":["Ann","Bob"]},"not_enough":[],`
+      + `"earlier_refusals":[{"paper":"n2","signer":"Pat","signed":"2026-01-10"}]}`
+  expect encoded.at("requests").json()
+    == `[{"family":"Lee","questions":[{"pupil":"Kim","activity":"zoo",`
+      + `"ask":{"any_of":["Ann","Bob"]},"not_enough":[],"has_earlier_refusal":true}]}]`
+}
+
+test "a present guardian's slip ends a former carer's no" {
+  slip = filed("s1", "Bob", "2027-03-19", yes("L2", ["zoo"]))
+  expect roster_line(records([yearly_consent(), pats_note(), slip]))
+    == "cleared   Kim: y1 (Ann, 2026-09-01) and s1 (Bob, 2027-03-19)"
+}
+
+test "a former carer's no leaves the pupil refused if nobody may consent" {
+  var given = records([pats_note()])
+  given.pupils[0].signers.retain(signer => signer.name == "Pat")
+  expect roster_line(given) == "REFUSED   Kim: n2 (Pat, 2026-01-10)"
+  expect outcome(given).requests.is_empty()
+}
+
+fn outdated_slips_over_pats_note() -> List<Paper> {
+  [
+    pats_note(),
+    filed("s1", "Bob", "2027-03-03", yes("L1", ["zoo"])),
+    filed("s2", "Ann", "2027-03-04", yes("L1", ["zoo"])),
+  ]
+}
+
+test "any guardian is asked about a former carer's no, whatever the order of the pile" {
+  var papers = outdated_slips_over_pats_note()
+  papers.swap(0, each(0..3))
+  papers.swap(1, each(1..3))
+  expect roster_line(moved(papers))
+    == "AWAITING  Kim: needs an answer from Ann or Bob, "
+      + "after a former carer's no in n2 (Pat, 2026-01-10)"
+}
+
+test "a former carer's no isn't asked about while a guardian's no leaves the pupil refused" {
+  said_no = filed("s3", "Bob", "2027-03-12", no("L2", ["zoo"]))
+  given = moved(outdated_slips_over_pats_note() + [said_no])
+  expect roster_line(given) == "REFUSED   Kim: n2 (Pat, 2026-01-10) and s3 (Bob, 2027-03-12)"
+  expect outcome(given).requests.is_empty()
 }
