@@ -91,9 +91,15 @@ fn with_yes_from(names: [Text], activity: Str, take papers: List<Paper>) -> List
   papers
 }
 
-test "the order of the pile changes nobody's status" (drafts: List<Draft>) {
+fn who_is_asked(status: Status) -> Ask? {
+  :awaiting(waiting) = status else return none
+  if waiting.ask is :each_of(names) { :each_of(names.sorted()) } else { waiting.ask }
+}
+
+test "the order of the pile changes nobody's status, or who is asked" (drafts: List<Draft>) {
   papers = pile(drafts)
   expect statuses(papers).map(word) == statuses(papers.reversed()).map(word)
+  expect statuses(papers).map(who_is_asked) == statuses(papers.reversed()).map(who_is_asked)
 }
 
 test "one more no never clears a child" (drafts: List<Draft>, adult: Adult, day: Day) {

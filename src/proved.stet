@@ -273,6 +273,48 @@ pub proof fn only_those_who_may_consent_are_asked(
   }
 }
 
+// If a former carer's no is all that keeps my child behind and I may consent, I'm asked.
+pub proof fn a_former_carers_no_never_leaves_me_unasked(
+  trip: Trip,
+  pupil: Pupil,
+  activity: Activity,
+  today: Date,
+  me: Text,
+) {
+  require meaning.is_authorized(pupil, me, today, activity)
+  require meaning.has_standing_no(trip, pupil, activity)
+  require every no in pupil.papers {
+    not meaning.is_standing_no(trip, pupil, no, activity)
+      or not meaning.is_still_a_signer(pupil, no.signer, today)
+  }
+
+  claim decide(trip, pupil, activity, today) is :awaiting(waiting)
+    and waiting.ask is :any_of(names)
+    and names.has(me)
+}
+
+// Whatever else comes in from today on, and whoever signs it, my child stays behind.
+pub proof fn only_a_slip_ends_a_former_carers_no(
+  trip: Trip,
+  pupil: Pupil,
+  activity: Activity,
+  today: Date,
+  no: Paper,
+  more: [Paper],
+  answered: Pupil,
+) {
+  require pupil.papers.has(no), meaning.is_standing_no(trip, pupil, no, activity)
+  require not meaning.is_still_a_signer(pupil, no.signer, today)
+  require answered.signers == pupil.signers, answered.papers == pupil.papers + more
+  require every paper in more {
+    paper.signed >= today and not meaning.says_yes(paper, activity)
+  }
+
+  claim decide(trip, answered, activity, today) is not :cleared(_)
+
+  prove meaning.is_standing_no(trip, answered, no, activity)
+}
+
 spec fn named(ask: Ask) -> [Text] {
   match ask {
     :any_of(names) | :each_of(names) => names
