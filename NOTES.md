@@ -18,17 +18,11 @@ SPEC.md is silent on these. Each has the answer that the program gives today.
   that they refused.
 - **May another guardian's slip for this very activity override a refusal?** SPEC.md only rules out
   their *general* consent. We say no: the pupil is refused, and the roster shows the disagreement.
-- **Does a refusal outlive its signer's authority?** Yes, until a guardian signs a slip for the
-  activity after that authority has ended for good. A yearly consent never ends it. The family isn't
-  asked for that slip, since the pupil counts as refused. It could be.
 - **Does a consent outlive its signer's authority?** Yes. Only the day of signing matters. It even
   outlives their own no, if they had no authority by then, though that gets a notice.
 - **Does a change of plan undo a yearly consent?** Only if the activity's new date or kinds fall
   outside it, since its signer agreed to no details. So it can clear a pupil whose slip is outdated.
 - **Is one guardian's consent enough?** Yes, if nobody's refusal stands.
-- **Who is asked when an outdated slip had overruled a former carer's refusal?** That slip's signer,
-  or one picked by the pile's order if there are several, though any guardian's new slip would
-  clear the pupil. It could ask for any of them.
 - **May a request's data name a former carer?** It does, in JSON and from the library, as the signer
   of a paper that wasn't enough. So only the printed request, which names just those who may sign
   today, is safe to send home as it is. The data could leave that name out.
@@ -43,6 +37,8 @@ SPEC.md is silent on these. Each has the answer that the program gives today.
 6. Every child who isn't cleared for something is on the list of those who need an alternative.
 7. My family gets at most one request. It asks for every answer that's missing, and nothing else.
 8. If I said no to an activity by name, moving its date never sends my child.
+9. If a former carer's no is all that keeps my child behind and I may consent, I'm asked, and only a
+   slip clears my child.
 
 ## Other rules
 - A slip is compared with the plan that it answers, so small changes add up, and signing an old
@@ -62,15 +58,21 @@ SPEC.md is silent on these. Each has the answer that the program gives today.
 - A signer's later slip makes an exception to their own refusal, for the activities that it says yes
   to, if the refusal covered them as that slip's plan described them. Their yearly consent doesn't.
   Any authority on the day of signing is enough for that, even if it's too limited to consent.
-- If such a slip becomes outdated, the pupil is awaiting an answer from its signer, and nobody
-  else's will do. If that signer can't consent to the activity today, the pupil is refused.
-- It's the same when the outdated slip overruled a former carer's refusal, except that any
-  guardian's new slip will do. So one such signer is asked, and only if nobody else has to answer.
+- If a present guardian's exception becomes outdated, the pupil is awaiting an answer from them, and
+  nobody else's will do. If they can't consent to the activity today, the pupil is refused.
+- A former carer is someone with no authority today or later. Their no stands until a guardian
+  signs a slip for the activity after that authority has ended for good. A yearly consent never
+  ends it.
+- Such a no leaves the pupil awaiting an answer from any of those who may consent today, unless
+  there are none or another no leaves the pupil refused. If a present guardian has to answer for
+  their own no, only they are asked, since their slip settles both.
+- Whoever is asked, the awaiting entry cites each former carer's no that stands, and the question
+  that goes home says that an earlier refusal is on file, but not whose.
 - A yes and a no from the same day, or on the same slip, are a no.
 - Only a refusal note can be withdrawn, by its own signer, while they have authority. That isn't a
   yes, but it lets one count, even an earlier one. A yes is taken back by a refusal.
-- A family isn't asked about an activity that's refused. It still gets a request if nobody may
-  sign, which says so.
+- A family isn't asked about an activity that's refused. If no refusal stands and nobody may
+  consent today, it still gets a request, which says so.
 - These are mistakes in the records: a repeated id or signer; a kind, plan, activity or refusal that
   doesn't exist; a no from someone who isn't among the pupil's signers; a paper or plan dated after
   today; an earlier plan issued after the current one; a slip older than its plan; a withdrawal

@@ -38,7 +38,8 @@ its `kinds` and any `details`.
 | `refusal` | A note that says no | `of`, which is `"everything"`, `{"kinds": […]}` or `{"activities": […]}`, and perhaps `until`, the last day of activities that it covers. One that names an activity follows it past that day if it's postponed |
 | `withdrawal` | A note that takes a refusal back | The id of that `refusal` |
 
-[NOTES.md](NOTES.md) says how papers that disagree are settled.
+[NOTES.md](NOTES.md) says how papers that disagree are settled. If a former carer's no is in the way,
+the awaiting entry cites it in `earlier_refusals`, and the question has `has_earlier_refusal`.
 
 ## The library
 `cleared.clear(records, today)` returns the rosters, alternatives and requests, and notices of
@@ -67,8 +68,11 @@ These are **proved** of `clear`, for all records. It always ends, and never pani
 - A pupil is cleared exactly when there's a valid yes and no refusal stands. A valid yes is from
   someone authorized on the day of signing. It's either a slip for an activity that hasn't since
   changed beyond the school's leeway, or a yearly consent that covers it where the school allows one.
-- A pupil is refused exactly when a refusal stands that isn't open to question. One is open if a
-  later slip would overrule it but is for an outdated plan, and that slip's signer may still consent.
+- A pupil is refused exactly when a refusal stands that isn't open to question. A present guardian's
+  is open if their own later slip would overrule it but is outdated, and they may consent today. A
+  former carer's is open if anyone may consent today.
+- If only former carers' noes stand, everyone who may consent today is asked. No new paper clears
+  the pupil unless it's a slip that says yes.
 - No yearly consent overrides a refusal. If a current guardian's last paper is a valid no, the
   pupil is refused, whatever anyone else has signed.
 - If someone with authority says no to an activity by name, for its date in any plan, then moving
@@ -77,14 +81,15 @@ These are **proved** of `clear`, for all records. It always ends, and never pani
 - Anyone who still has some authority can end their own earlier no, by a yes to the current plan.
 - A cleared or refused entry cites every valid yes and every no that stands, and no other paper. An
   awaiting one gives a true reason for each slip or yearly consent that falls short. For an outdated
-  slip, that's every change that needs fresh consent, and no others.
+  slip, that's every change that needs fresh consent, and no others. It also cites just the former
+  carers' noes that stand, and its question says whether there are any.
 - Each pupil who isn't cleared for something is listed once as needing an alternative, for just
   those activities, and as refused or awaiting as on the roster. Nobody else is listed.
 - No family gets two requests, or an empty one. A request asks once for each answer that's awaited
   for that family's children, with the roster's names and reasons, and for nothing else.
-- A request asks only people who may consent today, and all of them if no refusal stands. If they
-  say yes as it asks, today and to the current plan, and nothing else changes, the pupil is cleared.
-  If it needs answers from several people, none of them can be spared.
+- A request asks only people who may consent today, and all of them unless a present guardian's no
+  stands. If they say yes as it asks, today and to the current plan, and nothing else changes, the
+  pupil is cleared. If it needs an answer from each of them, none can be spared.
 - There's a notice for each withdrawal that doesn't count. Unless it has been withdrawn, there's
   also one for each no that lacks authority, names a dropped activity, or has stopped covering an
   activity that's postponed past its `until`. No other paper gets one, and what a notice says is

@@ -28,7 +28,15 @@ pub data Alternative { pupil: Text, refused: List<Text>, awaiting: List<Text> }
 
 // All that the school still needs from one family, for all of its children.
 pub data Request { family: Text, questions: List<Question> }
-pub data Question { pupil: Text, activity: Text, ask: Ask, not_enough: List<NotEnough> }
+
+pub data Question {
+  pupil: Text,
+  activity: Text,
+  ask: Ask,
+  not_enough: List<NotEnough>,
+  // Whether a former carer's no stands, so that a yearly consent won't do.
+  has_earlier_refusal: Bool = false,
+}
 
 pub data BadRecords { mistakes: List<Mistake> }
 
@@ -178,6 +186,7 @@ fn questions(rosters: [Roster], at: Size) -> List<Question> {
       activity: roster.activity.id,
       ask: waiting.ask,
       not_enough: waiting.not_enough,
+      has_earlier_refusal: not waiting.earlier_refusals.is_empty(),
     }
   })
 }

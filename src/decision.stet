@@ -20,7 +20,8 @@ pub data Cleared { by: List<Source> }
 // `despite` has the consents that would have cleared the pupil if nobody had refused.
 pub data Refused { by: List<Source>, despite: List<Source> }
 
-pub data Awaiting { ask: Ask, not_enough: List<NotEnough> }
+// `earlier_refusals` has each former carer's no that stands. It takes a slip to end one.
+pub data Awaiting { ask: Ask, not_enough: List<NotEnough>, earlier_refusals: List<Source> = [] }
 
 // Whose slip would clear the pupil, if it were signed today. `any_of` is empty if nobody may sign.
 pub type Ask = any_of(List<Text>) | each_of(List<Text>)
@@ -30,69 +31,66 @@ pub data NotEnough { source: Source, why: Shortfall }
 pub fn decide(trip: Trip, pupil: Pupil, activity: Activity, today: Date) -> Status {
   claim (result is :cleared(_)) == meaning.may_go(trip, pupil, activity)
   claim (result is :refused(_)) == meaning.is_refused(trip, pupil, activity, today)
-  claim due.cites_its_papers(trip, pupil, activity, result)
+  claim due.cites_its_papers(trip, pupil, activity, today, result)
   claim if result is :awaiting(waiting) { due.is_ask(trip, pupil, activity, today, waiting.ask) }
 
   consents = pupil.papers.filter(paper => consent.weigh(trip, pupil, paper, activity) is :valid)
   standing = refusals.standing(trip, pupil, activity)
-  if standing.is_empty() {
-    if not consents.is_empty() { return :cleared(Cleared { by: consents.map(source) }) }
-
-    signers = pupil.signers.filter(signer => pupil.may_consent(signer.name, today, activity))
-    return awaiting(trip, pupil, activity, :any_of(signers.map(signer => signer.name)))
+  if standing.is_empty() and not consents.is_empty() {
+    return :cleared(Cleared { by: consents.map(source) })
   }
 
-  names = asked_again(trip, pupil, standing, activity, today)
+  ask = who_to_ask(trip, pupil, standing, activity, today)
     else return :refused(Refused { by: standing.map(source), despite: consents.map(source) })
-  awaiting(trip, pupil, activity, :each_of(names))
+  :awaiting(Awaiting {
+    ask,
+    not_enough: shortfalls(trip, pupil, activity),
+    earlier_refusals: from_former_carers(pupil, standing, today),
+  })
 }
 
-// A no that had been overruled until the plan changed is a question again, for whoever overruled
-// it. Returns who has to answer, or none if some refusal isn't open to question.
-fn asked_again(
+// Returns whose slips would clear the pupil, or none if some refusal isn't open to question.
+fn who_to_ask(
   trip: Trip,
   pupil: Pupil,
   standing: [Paper],
   activity: Activity,
   today: Date,
-) -> List<Text>? {
-  proved require not standing.is_empty()
+) -> Ask? {
   proved require standing
     == pupil.papers.filter(paper => meaning.is_standing_no(trip, pupil, paper, activity))
   claim (result is none) == meaning.is_refused(trip, pupil, activity, today)
-  claim if result is some(asked) { due.settle_every_no(trip, pupil, activity, today, asked) }
+  claim if result is some(ask) { due.is_ask(trip, pupil, activity, today, ask) }
 
-  var names = List<Text>(), successor: Text? = none
-  for at, refusal in standing {
+  // A present guardian has to answer for their own no. Their slip settles a former carer's too.
+  var names = List<Text>()
+  for at, no in standing {
     invariant names.all_distinct(name => name)
-    invariant every name in names { due.has_reopened_own_no(trip, pupil, activity, today, name) }
-    invariant if successor is some(name) {
-      due.has_reopened_a_no(trip, pupil, activity, today, name)
+    invariant every name in names { due.must_answer(trip, pupil, activity, today, name) }
+    invariant every done in standing[..at] {
+      if meaning.is_still_a_signer(pupil, done.signer, today) {
+        names.has(done.signer) and any later in pupil.papers {
+          meaning.reopens(trip, pupil, later, done, activity, today)
+        }
+      }
     }
 
-    invariant at == 0 or not names.is_empty() or successor is not none
-    invariant every no in standing[..at] {
-      any later in pupil.papers { meaning.reopens(trip, pupil, later, no, activity, today) }
+    if pupil.has_lost(no.signer, today) { continue }
+    if not pupil.papers.any(later => reopens(trip, pupil, later, no, activity, today)) {
+      return none
     }
 
-    invariant every no in standing[..at] {
-      names.has(no.signer) or due.is_reopened_by_another(trip, pupil, no, activity, today)
-    }
-
-    slip =
-      try pupil.papers.first_where(later => reopens(trip, pupil, later, refusal, activity, today))
-    if slip.signer == refusal.signer {
-      names.push_unique(slip.signer)
-    } else {
-      successor = slip.signer
-    }
+    names.push_unique(no.signer)
   }
 
-  // Any guardian's slip settles a former carer's no, so one who must answer anyway is enough.
-  if names.is_empty() and successor is some(name) { names.push(name) }
-  names
+  if not names.is_empty() { return :each_of(names) }
+
+  signers = pupil.signers.filter(signer => pupil.may_consent(signer.name, today, activity))
+  if signers.is_empty() and not standing.is_empty() { return none }
+  :any_of(signers.map(signer => signer.name))
 }
 
+// A no that its signer had overruled until the plan changed is a question for them again.
 fn reopens(
   trip: Trip,
   pupil: Pupil,
@@ -103,22 +101,25 @@ fn reopens(
 ) -> Bool {
   claim result == meaning.reopens(trip, pupil, later, refusal, activity, today)
 
-  refusals.can_overrule(trip, pupil, later, refusal, activity)
+  later.signer == refusal.signer
+    and refusals.can_overrule(trip, pupil, later, refusal, activity)
     and consent.weigh(trip, pupil, later, activity) is :short(:outdated(_))
     and pupil.may_consent(later.signer, today, activity)
 }
 
-fn awaiting(trip: Trip, pupil: Pupil, activity: Activity, take ask: Ask) -> Status {
-  claim result is :awaiting(waiting)
-    and waiting.ask == ask
-    and due.explains_all(trip, pupil, activity, waiting.not_enough)
+fn shortfalls(trip: Trip, pupil: Pupil, activity: Activity) -> List<NotEnough> {
+  claim due.explains_all(trip, pupil, activity, result)
 
-  not_enough = pupil.papers.filter_map(paper => {
+  pupil.papers.filter_map(paper => {
     :short(why) = consent.weigh(trip, pupil, paper, activity) else return none
     NotEnough { source: source(paper), why }
   })
+}
 
-  :awaiting(Awaiting { ask, not_enough })
+fn from_former_carers(pupil: Pupil, noes: [Paper], today: Date) -> List<Source> {
+  claim due.cites_former_carers(pupil, today, noes, result)
+
+  noes.filter(no => pupil.has_lost(no.signer, today)).map(source)
 }
 
 pub fn source(paper: Paper) -> Source {

@@ -1,3 +1,4 @@
+import ./changes { Change, ChangedDetail }
 import ./pupils { Refusal, Slip }
 import ./samples {
   march, no, paper, park, pool, pupil_with, refusal, trip_with, with_detail, withdrawal, yearly,
@@ -13,6 +14,10 @@ fn from(signer: Str, day: Int) -> Source {
 }
 
 fn moved_park() -> Activity { with_detail(park(), "place", "Oak Wood") }
+
+fn new_place() -> Change {
+  :detail(ChangedDetail { name: "place", was: "Elm Park", now: "Oak Wood" })
+}
 
 test "one guardian's yes is enough" {
   papers = [paper("Ann", 2, each(yearly(["walk"]), yes("first", ["park"])))]
@@ -88,7 +93,18 @@ test "a question isn't reopened while another refusal stands, or for someone who
   ]
 
   expect status(moved_park(), changed_mind, today: 12) is :awaiting(_)
-  expect status(moved_park(), changed_mind, today: 13) is :refused(_)
+  expect status(moved_park(), changed_mind, today: 13) == :awaiting(Awaiting {
+    ask: :any_of(["Ann", "Bob", "Dan"]),
+    not_enough: [
+      NotEnough { source: from("Cat", 6), why: :left_blank },
+      NotEnough {
+        source: from("Cat", 7),
+        why: :outdated(consent.Outdated { changes: [new_place()] }),
+      },
+    ],
+    earlier_refusals: [from("Cat", 6)],
+  })
+
   expect status(moved_park(), changed_mind + [paper("Ann", 2, refusal(:everything))], today: 12)
     is :refused(_)
 }
@@ -108,9 +124,10 @@ test "an activity that moves onto a refused day is refused, even within the scho
   expect decide(trip, pupil, earlier, march(18)) is :refused(_)
 }
 
-test "a former carer's no is reopened by asking whoever overruled it, and not the carer" {
+test "a former carer's no is put to everyone who may consent, and not just whoever overruled it" {
   papers = [paper("Cat", 6, refusal(:everything)), paper("Ann", 13, yes("first", ["park"]))]
-  expect status(moved_park(), papers) is :awaiting(waiting) and waiting.ask == :each_of(["Ann"])
+  expect status(moved_park(), papers) is :awaiting(waiting)
+    and waiting.ask == :any_of(["Ann", "Bob", "Dan"])
 }
 
 test "nobody is asked to answer a former carer's no if another's answer will settle it too" {
@@ -124,6 +141,26 @@ test "nobody is asked to answer a former carer's no if another's answer will set
   expect status(moved_park(), papers + [paper("Bob", 19, yes("second", ["park"]))]) is :cleared(_)
   expect status(moved_park(), each(papers, papers.reversed())) is :awaiting(waiting)
     and waiting.ask == :each_of(["Bob"])
+    and waiting.earlier_refusals == [from("Cat", 6)]
+}
+
+test "a guardian who has to answer for their own no also settles a former carer's" {
+  papers: List<Paper> = [
+    paper("Bob", 2, no("first", ["park"])),
+    paper("Bob", 3, yes("first", ["park"])),
+    paper("Cat", 6, refusal(:everything)),
+    paper("Cat", 7, no("first", ["park"])),
+  ]
+
+  expect status(moved_park(), papers) is :awaiting(waiting)
+    and waiting.ask == :each_of(["Bob"])
+    and waiting.earlier_refusals == [from("Cat", 6), from("Cat", 7)]
+}
+
+test "someone whose authority resumes later isn't a former carer" {
+  var pupil = pupil_with([paper("Cat", 6, refusal(:everything))])
+  pupil.signers[2].authority.push(pupils.Authority { from: march(30) })
+  expect decide(trip_with([park()]), pupil, park(), march(19)) is :refused(_)
 }
 
 test "a carer who may only agree to walks can take back their own no to swimming" {

@@ -143,6 +143,7 @@ test "the alternatives and the requests have just what the rosters call for" (ch
         activity,
         ask: waiting.ask,
         not_enough: waiting.not_enough,
+        has_earlier_refusal: not waiting.earlier_refusals.is_empty(),
       })
     }
 
@@ -187,7 +188,10 @@ test "each printed roster has every pupil's status, and the papers behind it" (c
         :cleared(cleared) => expect cited_in(by) == ids(cleared.by) and despite is none
         :refused(refused) =>
           expect cited_in(by) == ids(refused.by) and cited_in(despite) == ids(refused.despite)
-        :awaiting(waiting) => expect by == wording(waiting.ask)
+        :awaiting(waiting) => {
+          (asked, noes) = by.cut_text(", after a former carer's no in ")
+          expect asked == wording(waiting.ask) and cited_in(noes) == ids(waiting.earlier_refusals)
+        }
       }
     }
   }
@@ -234,6 +238,7 @@ test "each printed request has all of its family's questions, and names no forme
     for question in request.questions {
       openings.push("May {question.pupil} take part in {question.activity} on ")
       openings += question.not_enough.map(each => "The paper signed on {each.source.signed} ")
+      if question.has_earlier_refusal { openings.push("An earlier refusal is on file") }
       openings.push("This {wording(question.ask)}.")
     }
 

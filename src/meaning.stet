@@ -14,6 +14,10 @@ pub spec fn is_authorized(pupil: Pupil, name: Str, day: Date, activity: Activity
   }
 }
 
+pub spec fn may_anyone_consent(pupil: Pupil, day: Date, activity: Activity) -> Bool {
+  any signer in pupil.signers { is_authorized(pupil, signer.name, day, activity) }
+}
+
 spec fn reaches(spell: Authority, activity: Activity) -> Bool {
   every kind in activity.kinds {
     if spell.only is some(kinds) { kinds.has(kind) }
@@ -185,12 +189,17 @@ pub spec fn has_standing_no(trip: Trip, pupil: Pupil, activity: Activity) -> Boo
   any paper in pupil.papers { is_standing_no(trip, pupil, paper, activity) }
 }
 
-// Whether a no stands that no later slip has even tried to overrule.
-pub spec fn has_final_no(trip: Trip, pupil: Pupil, activity: Activity) -> Bool {
+// Whether a no stands that no later slip has even tried to overrule. It's a present guardian's, or
+// else there's nobody to ask.
+pub spec fn has_final_no(trip: Trip, pupil: Pupil, activity: Activity, today: Date) -> Bool {
   any paper in pupil.papers {
-    is_standing_no(trip, pupil, paper, activity) and every later in pupil.papers {
-      not (is_slip_that_outranks(trip, pupil, later, paper, activity) and says_yes(later, activity))
-    }
+    is_standing_no(trip, pupil, paper, activity)
+      and (is_still_a_signer(pupil, paper.signer, today)
+        or not may_anyone_consent(pupil, today, activity))
+      and every later in pupil.papers {
+        not (is_slip_that_outranks(trip, pupil, later, paper, activity)
+          and says_yes(later, activity))
+      }
   }
 }
 
@@ -207,7 +216,7 @@ pub spec fn is_outdated_yes(trip: Trip, pupil: Pupil, paper: Paper, activity: Ac
     and not is_as_told(trip.rules, told, activity)
 }
 
-// Whether `later` overruled the refusal until the plan changed, and its signer could do so again.
+// Whether its own signer overruled the refusal until the plan changed, and could do so again.
 pub spec fn reopens(
   trip: Trip,
   pupil: Pupil,
@@ -216,7 +225,8 @@ pub spec fn reopens(
   activity: Activity,
   today: Date,
 ) -> Bool {
-  is_slip_that_outranks(trip, pupil, later, refusal, activity)
+  later.signer == refusal.signer
+    and is_slip_that_outranks(trip, pupil, later, refusal, activity)
     and is_outdated_yes(trip, pupil, later, activity)
     and is_authorized(pupil, later.signer, today, activity)
 }
@@ -224,6 +234,10 @@ pub spec fn reopens(
 pub spec fn is_refused(trip: Trip, pupil: Pupil, activity: Activity, today: Date) -> Bool {
   any paper in pupil.papers {
     is_standing_no(trip, pupil, paper, activity)
-      and every later in pupil.papers { not reopens(trip, pupil, later, paper, activity, today) }
+      and if is_still_a_signer(pupil, paper.signer, today) {
+        every later in pupil.papers { not reopens(trip, pupil, later, paper, activity, today) }
+      } else {
+        not may_anyone_consent(pupil, today, activity)
+      }
   }
 }

@@ -1,7 +1,7 @@
 // Harms that must never happen, worded from a parent's side and not from the program's rules.
 import time { Date }
 import ./clearance { Records, clear }
-import ./decision { Ask, decide }
+import ./decision { Ask, Status, decide }
 import ./due
 import ./meaning
 import ./plans { Activity, Trip }
@@ -70,7 +70,19 @@ pub proof fn general_consent_never_overrides_a_no(
       and not (paper.says is :withdrawal(_) and paper.signer == no.signer)
   }
 
-  claim decide(trip, pupil, activity, today) is :refused(_)
+  claim is_held_back_by(decide(trip, pupil, activity, today), no)
+
+  prove meaning.is_standing_no(trip, pupil, no, activity)
+  prove if meaning.is_still_a_signer(pupil, no.signer, today) {
+    meaning.is_refused(trip, pupil, activity, today)
+  }
+}
+
+// Whether the pupil is refused, or this no is cited as a former carer's that needs a slip.
+spec fn is_held_back_by(status: Status, no: Paper) -> Bool {
+  status is :refused(_)
+    or (status is :awaiting(waiting)
+      and any source in waiting.earlier_refusals { due.cites(source, no) })
 }
 
 // If I'm still a guardian and my last word was no, then nothing that anyone else signs matters.
@@ -156,7 +168,7 @@ spec fn refuses_by_name(paper: Paper, activity: Activity) -> Bool {
   }
 }
 
-// Only a slip that said yes over my no can turn it back into a question.
+// While I'm a guardian, only a slip that said yes over my no can turn it back into a question.
 pub proof fn a_refusal_is_neither_invented_nor_forgotten(
   trip: Trip,
   pupil: Pupil,
@@ -166,11 +178,11 @@ pub proof fn a_refusal_is_neither_invented_nor_forgotten(
   spec status = decide(trip, pupil, activity, today)
 
   claim if status is :refused(_) { meaning.has_standing_no(trip, pupil, activity) }
-  claim if meaning.has_final_no(trip, pupil, activity) { status is :refused(_) }
+  claim if meaning.has_final_no(trip, pupil, activity, today) { status is :refused(_) }
 }
 
 // If I said no, and there's been no withdrawal or yes on a slip since, then either my child is
-// refused, or the secretary is told that my no didn't count.
+// held back by it, or the secretary is told that my no didn't count.
 pub proof fn a_no_is_never_dropped_in_silence(
   records: Records,
   today: Date,
@@ -190,13 +202,21 @@ pub proof fn a_no_is_never_dropped_in_silence(
   }
 
   claim if clear(records, today) returns outcome {
-    outcome.rosters[listed].entries[child].status is :refused(_)
+    is_held_back_by(outcome.rosters[listed].entries[child].status, no)
       or any notice in outcome.notices { notice.pupil == pupil.id and notice.source.paper == no.id }
   }
 
   prove every later in pupil.papers { not meaning.takes_back(pupil, later, no) }
-  prove if meaning.is_valid_no(records.trip, pupil, no, activity) {
-    meaning.is_refused(records.trip, pupil, activity, today)
+  if meaning.is_valid_no(records.trip, pupil, no, activity)
+      and clear(records, today) returns decided {
+    status = decided.rosters[listed].entries[child].status
+    prove due.is_status(records.trip, pupil, activity, today, status)
+    prove meaning.is_standing_no(records.trip, pupil, no, activity)
+    prove if meaning.is_still_a_signer(pupil, no.signer, today) {
+      meaning.is_refused(records.trip, pupil, activity, today)
+    }
+
+    prove is_held_back_by(status, no)
   }
 }
 
@@ -291,6 +311,14 @@ pub proof fn a_former_carers_no_never_leaves_me_unasked(
   claim decide(trip, pupil, activity, today) is :awaiting(waiting)
     and waiting.ask is :any_of(names)
     and names.has(me)
+
+  prove meaning.may_anyone_consent(pupil, today, activity)
+  prove not meaning.is_refused(trip, pupil, activity, today)
+  prove every name: Text { not due.must_answer(trip, pupil, activity, today, name) }
+
+  if decide(trip, pupil, activity, today) is :awaiting(asked) and asked.ask is :each_of(needed) {
+    prove due.must_answer(trip, pupil, activity, today, needed[0])
+  }
 }
 
 // Whatever else comes in from today on, and whoever signs it, my child stays behind.
@@ -356,7 +384,6 @@ pub proof fn answering_as_asked_clears_the_child(
   } by {
     if meaning.is_standing_no(trip, answered, no, activity) {
       prove meaning.is_standing_no(trip, pupil, no, activity)
-      prove asked.ask is :each_of(_)
 
       // Its signer is among those who answered, or else has left, and then any answer will do.
       prove named(asked.ask).has(no.signer)
@@ -385,7 +412,7 @@ pub proof fn whoever_said_no_can_take_it_back(
   claim not meaning.is_standing_no(trip, pupil, no, activity)
 }
 
-// If the request needs an answer from two of us, then neither could have been spared it.
+// If the request needs an answer from each of some of us, then none could have been spared it.
 pub proof fn no_signature_is_asked_for_in_vain(
   trip: Trip,
   pupil: Pupil,
@@ -398,15 +425,13 @@ pub proof fn no_signature_is_asked_for_in_vain(
   require every paper in more { paper.signed <= today }
 
   claim if decide(trip, pupil, activity, today) is :awaiting(waiting)
-      and waiting.ask is :each_of(names)
-      and names.size > 1
+      and waiting.ask is :each_of(_)
       and not is_met(waiting.ask, more) {
     decide(trip, answered, activity, today) is not :cleared(_)
   }
 
   :awaiting(asked) = decide(trip, pupil, activity, today) else return
   :each_of(needed) = asked.ask else return
-  if needed.size <= 1 { return }
   silent = needed.first_where(name => every paper in more { paper.signer != name }) else return
 
   // Whoever hasn't answered is still a guardian, so nobody else can end their no.

@@ -87,6 +87,8 @@ pub fn Pupil.may_refuse(self, name: Str, day: Date, activity: Activity) -> Bool 
 
 // Whether this person has no authority on this day or any later one.
 pub fn Pupil.has_lost(self, name: Str, day: Date) -> Bool {
+  claim result != meaning.is_still_a_signer(self, name, day)
+
   not @has_authority(name, authority => is_in_order(day, authority.until))
 }
 

@@ -80,6 +80,10 @@ fn Page.add_request(edit self, trip: Trip, request: Request) {
       @line("    The paper signed on {paper.source.signed} {fault(paper.why)}.")
     }
 
+    if question.has_earlier_refusal {
+      @line("    An earlier refusal is on file, so this needs a new slip.")
+    }
+
     @line("    This {needs(question.ask)}.")
   }
 }
@@ -94,7 +98,11 @@ fn explain(status: Status) -> (Text, Text) {
     :cleared(cleared) => ("cleared", cite_all(cleared.by))
     :refused(refused) if refused.despite.is_empty() => ("REFUSED", cite_all(refused.by))
     :refused(refused) => ("REFUSED", "{cite_all(refused.by)}, despite {cite_all(refused.despite)}")
-    :awaiting(waiting) => ("AWAITING", needs(waiting.ask))
+    :awaiting(waiting) if waiting.earlier_refusals.is_empty() => ("AWAITING", needs(waiting.ask))
+    :awaiting(waiting) => (
+      "AWAITING",
+      "{needs(waiting.ask)}, after a former carer's no in {cite_all(waiting.earlier_refusals)}",
+    )
   }
 }
 

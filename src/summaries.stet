@@ -119,6 +119,7 @@ pub spec fn is_question_for(question: Question, roster: Roster, at: Int) -> Bool
     and question.activity == roster.activity.id
     and question.ask == waiting.ask
     and question.not_enough == waiting.not_enough
+    and question.has_earlier_refusal == (waiting.earlier_refusals.size > 0)
 }
 
 pub spec fn has_no_repeats(asked: [Question]) -> Bool {
