@@ -156,3 +156,18 @@ test "a former carer's no isn't asked about while a guardian's no leaves the pup
   expect roster_line(given) == "REFUSED   Kim: n2 (Pat, 2026-01-10) and s3 (Bob, 2027-03-12)"
   expect outcome(given).requests.is_empty()
 }
+
+test "a request's data doesn't say who signed a paper that wasn't enough, though the roster does" {
+  given = records([filed("s1", "Pat", "2027-03-12", yes("L2", ["zoo"]))])
+  expect roster_line(given) == "AWAITING  Kim: needs an answer from Ann or Bob"
+  expect not printed("REQUEST", given).any(line => line.contains("Pat"))
+
+  encoded = json.parse(json.encode(outcome(given)))
+  expect encoded.at("rosters").item(0).at("entries").item(0).at("status").at("not_enough").json()
+    == `[{"source":{"paper":"s1","signer":"Pat","signed":"2027-03-12"},`
+      + `"why":{"type":"not_authorized"}}]`
+  expect encoded.at("requests").json()
+    == `[{"family":"Lee","questions":[{"pupil":"Kim","activity":"zoo",`
+      + `"ask":{"any_of":["Ann","Bob"]},"not_enough":[{"source":{"paper":"s1",`
+      + `"signed":"2027-03-12"},"why":{"type":"not_authorized"}}],"has_earlier_refusal":false}]}]`
+}
