@@ -247,6 +247,25 @@ test "each printed request has all of its family's questions, and names no forme
   }
 }
 
+test "a request, printed or as data, names no signer except those whom it asks" (
+  children: Children,
+) {
+  outcome = outcome_for(class_of(children))
+  for request in outcome.requests {
+    asked = request.questions.flat_map(question => match question.ask {
+      :any_of(names) | :each_of(names) => names
+    })
+
+    printed = printed_under("REQUEST to family {request.family}\n", outcome)[0].join("\n")
+    encoded =
+      json.encode(Outcome { rosters: [], alternatives: [], requests: [request], notices: [] })
+    for adult in Adult.all {
+      expect printed.contains(adult.called) == asked.has(adult.called)
+      expect encoded.contains(adult.called) == asked.has(adult.called)
+    }
+  }
+}
+
 test "every notice is printed" (children: Children) {
   outcome = outcome_for(class_of(children))
   lines = printed_under("ANSWERS THAT HAD NO EFFECT", outcome).flat_map(part => part)
