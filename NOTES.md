@@ -23,9 +23,6 @@ SPEC.md is silent on these. Each has the answer that the program gives today.
 - **Does a change of plan undo a yearly consent?** Only if the activity's new date or kinds fall
   outside it, since its signer agreed to no details. So it can clear a pupil whose slip is outdated.
 - **Is one guardian's consent enough?** Yes, if nobody's refusal stands.
-- **May a request's data name a former carer?** It does, in JSON and from the library, as the signer
-  of a paper that wasn't enough. So only the printed request, which names just those who may sign
-  today, is safe to send home as it is. The data could leave that name out.
 
 ## Rules that must always hold
 1. My child goes only if someone said yes who had the right to, on the day that they signed.
@@ -39,6 +36,7 @@ SPEC.md is silent on these. Each has the answer that the program gives today.
 8. If I said no to an activity by name, moving its date never sends my child.
 9. If a former carer's no is all that keeps my child behind and I may consent, I'm asked, and only a
    slip clears my child.
+10. A request, printed or as data, names no signer except those whom it asks.
 
 ## Other rules
 - A slip is compared with the plan that it answers, so small changes add up, and signing an old
@@ -68,6 +66,8 @@ SPEC.md is silent on these. Each has the answer that the program gives today.
   their own no, only they are asked, since their slip settles both.
 - Whoever is asked, the awaiting entry cites each former carer's no that stands, and the question
   that goes home says that an earlier refusal is on file, but not whose.
+- A request's data gives the id and date of a paper that wasn't enough, and never its signer.
+  Rosters and notices name signers.
 - A yes and a no from the same day, or on the same slip, are a no.
 - Only a refusal note can be withdrawn, by its own signer, while they have authority. That isn't a
   yes, but it lets one count, even an earlier one. A yes is taken back by a refusal.

@@ -58,6 +58,9 @@ pub fn families_to_call(records_json: Str, today: Date) -> List<Text> {
 }
 ```
 
+A request is safe to send home, printed or as data, since it names only the signers whom it asks.
+Its data does give papers' ids, so keep names out of those. The rest is for the school.
+
 You can also build the records directly, from the types that [cleared.stet](cleared.stet) lists.
 
 ## What's proved, and what's tested
@@ -86,7 +89,8 @@ These are **proved** of `clear`, for all records. It always ends, and never pani
 - Each pupil who isn't cleared for something is listed once as needing an alternative, for just
   those activities, and as refused or awaiting as on the roster. Nobody else is listed.
 - No family gets two requests, or an empty one. A request asks once for each answer that's awaited
-  for that family's children, with the roster's names and reasons, and for nothing else.
+  for that family's children, from the people and for the reasons on the roster, and for nothing
+  else.
 - A request asks only people who may consent today, and all of them unless a present guardian's no
   stands. If they say yes as it asks, today and to the current plan, and nothing else changes, the
   pupil is cleared. If it needs an answer from each of them, none can be spared.
@@ -100,7 +104,7 @@ soundness.stet and notices.stet. src/proved.stet states the harms that must neve
 
 The proofs stop at the outcome that `clear` returns. These are only **tested**:
 - Printing the report or JSON. Tests read both back for generated classes, and compare them with
-  the outcome. That includes keeping a former carer's name off a printed request.
+  the outcome. They also search each request, printed and as JSON, for signers whom it doesn't ask.
 - Reading JSON, finding today's date, the exit codes, and calling the library from another project.
 - Which texts count as an amount or a time of day, since the claims use the same parsers as the code.
 - Which mistakes are listed for rejected records, and their wording.

@@ -52,6 +52,8 @@ pub type Entry = clearance.Entry
 pub type Alternative = clearance.Alternative
 pub type Request = clearance.Request
 pub type Question = clearance.Question
+pub type FellShort = clearance.FellShort
+pub type Mention = clearance.Mention
 pub type Status = decision.Status
 pub type Source = decision.Source
 pub type Cleared = decision.Cleared

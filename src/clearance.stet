@@ -1,6 +1,7 @@
 // The library's entry point: `clear` takes a trip's records, and says who may do what.
 import json { Json }
 import time { Date }
+import ./consent { Shortfall }
 import ./decision { Ask, NotEnough, Status }
 import ./mistakes { Mistake }
 import ./notices { Notice }
@@ -26,17 +27,22 @@ pub data Entry { pupil: Text, status: Status }
 // ones unless an answer comes.
 pub data Alternative { pupil: Text, refused: List<Text>, awaiting: List<Text> }
 
-// All that the school still needs from one family, for all of its children.
+// All that the school still needs from one family, for all of its children. This goes home, so
+// the only signers that it names are those whom it asks.
 pub data Request { family: Text, questions: List<Question> }
 
 pub data Question {
   pupil: Text,
   activity: Text,
   ask: Ask,
-  not_enough: List<NotEnough>,
+  not_enough: List<FellShort>,
   // Whether a former carer's no stands, so that a yearly consent won't do.
   has_earlier_refusal: Bool = false,
 }
+
+// A paper that wasn't enough, as the family is told of it.
+pub data FellShort { source: Mention, why: Shortfall }
+pub data Mention { paper: Text, signed: Date }
 
 pub data BadRecords { mistakes: List<Mistake> }
 
@@ -185,8 +191,15 @@ fn questions(rosters: [Roster], at: Size) -> List<Question> {
       pupil: entry.pupil,
       activity: roster.activity.id,
       ask: waiting.ask,
-      not_enough: waiting.not_enough,
+      not_enough: waiting.not_enough.map(without_signer),
       has_earlier_refusal: not waiting.earlier_refusals.is_empty(),
     }
   })
+}
+
+fn without_signer(cited: NotEnough) -> FellShort {
+  FellShort {
+    source: Mention { paper: cited.source.paper, signed: cited.source.signed },
+    why: cited.why,
+  }
 }

@@ -70,11 +70,11 @@ test "siblings share one request, and a family with nothing to answer gets none"
 }
 
 test "a question says who may answer it, and why the papers on file aren't enough" {
-  source = decision.Source { paper: "Ann2", signer: "Ann", signed: march(2) }
+  source = Mention { paper: "Ann2", signed: march(2) }
   expect clear(small_class(), march(19)).requests[0].questions[1] == Question {
     pupil: "Ola",
     activity: "pool",
     ask: :any_of(["Ann", "Bob"]),
-    not_enough: [NotEnough { source, why: :needs_slip }],
+    not_enough: [FellShort { source, why: :needs_slip }],
   }
 }

@@ -1,7 +1,7 @@
 // Tries the library on generated piles of papers. There are few signers, days and wordings, so
 // that papers often tie and contradict each other.
 import json
-import ./clearance { Alternative, Outcome, Question, Records, clear }
+import ./clearance { Alternative, FellShort, Mention, Outcome, Question, Records, clear }
 import ./decision { Ask, Source, Status }
 import ./plans { Activity, Trip }
 import ./pupils { Paper, Pupil, Statement }
@@ -142,7 +142,10 @@ test "the alternatives and the requests have just what the rosters call for" (ch
         pupil: pupil.id,
         activity,
         ask: waiting.ask,
-        not_enough: waiting.not_enough,
+        not_enough: waiting.not_enough.map(cited => {
+          source = Mention { paper: cited.source.paper, signed: cited.source.signed }
+          FellShort { source, why: cited.why }
+        }),
         has_earlier_refusal: not waiting.earlier_refusals.is_empty(),
       })
     }

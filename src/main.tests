@@ -43,7 +43,7 @@ test "the example's outcome is printed as JSON" with scenarios {
     expect outcome.at("requests").item(1).json()
       == `{"family":"Rao","questions":[{"pupil":"Dev Rao","activity":"boat",`
         + `"ask":{"any_of":["Mina Rao"]},"not_enough":[{"source":{"paper":"y2",`
-        + `"signer":"Pat Lund","signed":"2026-09-02"},"why":{"type":"not_authorized"}}],`
+        + `"signed":"2026-09-02"},"why":{"type":"not_authorized"}}],`
         + `"has_earlier_refusal":false}]}`
   })
 }

@@ -1,7 +1,7 @@
 // What the rosters, the alternatives and the requests have to hold, for the claims to use.
 import time { Date }
-import ./clearance { Alternative, Question, Records, Request, Roster }
-import ./decision { Status }
+import ./clearance { Alternative, FellShort, Question, Records, Request, Roster }
+import ./decision { NotEnough, Status }
 import ./due
 import ./plans { Activity }
 import ./pupils { Pupil }
@@ -118,8 +118,16 @@ pub spec fn is_question_for(question: Question, roster: Roster, at: Int) -> Bool
     and question.pupil == entry.pupil
     and question.activity == roster.activity.id
     and question.ask == waiting.ask
-    and question.not_enough == waiting.not_enough
+    and are_the_same_reasons(question.not_enough, waiting.not_enough)
     and question.has_earlier_refusal == (waiting.earlier_refusals.size > 0)
+}
+
+spec fn are_the_same_reasons(sent: [FellShort], cited: [NotEnough]) -> Bool {
+  sent.size == cited.size and every at, each in cited {
+    sent[at].source.paper == each.source.paper
+      and sent[at].source.signed == each.source.signed
+      and sent[at].why == each.why
+  }
 }
 
 pub spec fn has_no_repeats(asked: [Question]) -> Bool {
