@@ -171,3 +171,11 @@ test "a request's data doesn't say who signed a paper that wasn't enough, though
       + `"ask":{"any_of":["Ann","Bob"]},"not_enough":[{"source":{"paper":"s1",`
       + `"signed":"2027-03-12"},"why":{"type":"not_authorized"}}],"has_earlier_refusal":false}]}]`
 }
+
+test "a guardian whose authority starts tomorrow isn't said to be missing from the record" {
+  var given = records([])
+  given.pupils[0].signers = [Signer { name: "Ann", authority: [Authority { from: march(20) }] }]
+  words = "needs an authorized signer, and nobody on record may consent to this today"
+  expect roster_line(given) == "AWAITING  Kim: {words}"
+  expect printed("REQUEST", given).last() == "This {words}."
+}
