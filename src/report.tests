@@ -57,6 +57,35 @@ test "a request says whether one answer will do, or each is needed, or nobody ca
     .has("This needs an authorized signer, and the school has none on record.")
 }
 
+// A spell of authority near today, the 19th, which may be too limited for the pool.
+type NearDay = Int where 17 <= it <= 21
+data Spell { one_end: NearDay, other_end: NearDay, is_limited: Bool }
+
+fn Spell.authority(self) -> Authority {
+  Authority {
+    from: march(min(@one_end, @other_end)),
+    until: march(max(@one_end, @other_end)),
+    only: if @is_limited { ["walk"] } else { none },
+  }
+}
+
+test "whatever the reason that nobody can be asked, what's printed is true" (spells: List<Spell>) {
+  signers = [Signer { name: "Ann", authority: spells.map(spell => spell.authority()) }]
+  may_consent = spells.any(spell => {
+    not spell.is_limited
+      and min(spell.one_end, spell.other_end) <= 19 <= max(spell.one_end, spell.other_end)
+  })
+
+  words = if may_consent {
+    "needs an answer from Ann"
+  } else {
+    "needs an authorized signer, and nobody on record may consent to this today"
+  }
+
+  printed = lines(pool(), Pupil { ..pupil_with([]), signers })
+  expect printed.has("AWAITING  Kim: {words}") and printed.last() == "This {words}."
+}
+
 test "papers that had no effect are explained" {
   papers = [paper("Bob", 2, refusal(:activities(["pool"]))), paper("Ann", 3, withdrawal("Bob2"))]
   expect has_line(
