@@ -23,7 +23,8 @@ pub data Refused { by: List<Source>, despite: List<Source> }
 // `earlier_refusals` has each former carer's no that stands. It takes a slip to end one.
 pub data Awaiting { ask: Ask, not_enough: List<NotEnough>, earlier_refusals: List<Source> = [] }
 
-// Whose slip would clear the pupil, if it were signed today. `any_of` is empty if nobody may sign.
+// Whose slip would clear the pupil, if it were signed today. `any_of` is empty if nobody may
+// consent today.
 pub type Ask = any_of(List<Text>) | each_of(List<Text>)
 
 pub data NotEnough { source: Source, why: Shortfall }

@@ -112,7 +112,7 @@ fn cite_all(sources: [Source]) -> Text { sources.map(cite).join(" and ") }
 
 fn needs(ask: Ask) -> Text {
   match ask {
-    :any_of([]) => "needs an authorized signer, and the school has none on record"
+    :any_of([]) => "needs an authorized signer, and nobody on record may consent to this today"
     :any_of(names) => "needs an answer from {names.join(" or ")}"
     :each_of(names) => "needs an answer from {names.join(" and ")}"
   }

@@ -54,7 +54,7 @@ test "a request says whether one answer will do, or each is needed, or nobody ca
     "This needs an answer from Ann and Bob.",
   )
   expect lines(pool(), Pupil { ..pupil_with([]), signers: [] })
-    .has("This needs an authorized signer, and the school has none on record.")
+    .has("This needs an authorized signer, and nobody on record may consent to this today.")
 }
 
 // A spell of authority near today, the 19th, which may be too limited for the pool.
