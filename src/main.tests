@@ -107,6 +107,14 @@ test "each mistake in the records gets a line, and nothing is printed" with scen
   })
 }
 
+test "a slip that names an unknown activity twice is one mistake" with scenarios {
+  with_tool(() => {
+    expect run_edited(`"yes": ["boat"]`, `"yes": ["zo"], "no": ["zo"]`) == rejection(
+      `pupil Cleo Marsh, paper s3: "zo" isn't an activity in a plan that it could answer`
+    )
+  })
+}
+
 test "JSON that doesn't fit is rejected, with its place" with scenarios {
   with_tool(() => {
     expect run_edited(`"yes": ["boat"]`, `"No": ["boat"]`)

@@ -2,9 +2,10 @@
 // activity, the zoo.
 import json
 import time { Date }
-import ./clearance { Outcome, Records, clear }
+import ./clearance { BadRecords, Outcome, Records, clear }
+import ./mistakes { Mistake }
 import ./plans { Activity, Name, Plan, Rules, Trip }
-import ./pupils { Authority, Paper, Pupil, Refusal, Scope, Signer, Statement, Yearly }
+import ./pupils { Authority, Paper, Pupil, Refusal, Scope, Signer, Slip, Statement, Yearly }
 import ./report
 import ./samples { march, no, refusal, withdrawal, yes }
 
@@ -178,4 +179,11 @@ test "a guardian whose authority starts tomorrow isn't said to be missing from t
   words = "needs an authorized signer, and nobody on record may consent to this today"
   expect roster_line(given) == "AWAITING  Kim: {words}"
   expect printed("REQUEST", given).last() == "This {words}."
+}
+
+test "a yes and a no to the same unknown activity are one mistake" {
+  slip = filed("s1", "Ann", "2027-03-12", :slip(Slip { plan: "L2", yes: ["zo"], no: ["zo"] }))
+  expect outcome(records([slip])) fails BadRecords {
+    mistakes: [Mistake { place: :paper("Kim", "s1"), fault: :unknown_activity("zo") }],
+  }
 }
