@@ -49,6 +49,7 @@ pub fn Mistake.message(self) -> Text {
 
 pub fn find(trip: Trip, roll: [Pupil], today: Date) -> List<Mistake> {
   claim result.is_empty() == soundness.is_sound(trip, roll, today)
+  claim result.all_distinct(mistake => mistake)
 
   all_plans = trip.earlier + [trip.current]
   var found = at(:trip, repeats(all_plans.map(plan => plan.id)))
