@@ -76,7 +76,8 @@ SPEC.md is silent on these. Each has the answer that the program gives today.
 - These are mistakes in the records: a repeated id or signer; a kind, plan, activity or refusal that
   doesn't exist; a no from someone who isn't among the pupil's signers; a paper or plan dated after
   today; an earlier plan issued after the current one; a slip older than its plan; a withdrawal
-  older than its refusal; and a paper that ends before it was signed.
+  older than its refusal; and a paper that ends before it was signed. Identical mistakes are
+  listed once.
 - Names and ids have to match exactly, including their case. Repeating a name in a list of kinds or
   activities changes no decision.
 - Activities are decided separately, and one whose day has passed is treated like any other.

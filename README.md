@@ -66,7 +66,7 @@ You can also build the records directly, from the types that [cleared.stet](clea
 ## What's proved, and what's tested
 These are **proved** of `clear`, for all records. It always ends, and never panics.
 - It accepts the records exactly when they have none of the mistakes that NOTES.md lists. So a no
-  that names an unknown kind, activity or signer is always rejected.
+  that names an unknown kind, activity or signer is always rejected. No mistake is listed twice.
 - Each activity has a roster, and every pupil is on it exactly once.
 - A pupil is cleared exactly when there's a valid yes and no refusal stands. A valid yes is from
   someone authorized on the day of signing. It's either a slip for an activity that hasn't since

@@ -53,6 +53,7 @@ pub fn clear(records: Records, today: Date) -> Outcome {
   claim never panics
   claim terminates
   claim succeeds == soundness.is_sound(records.trip, records.pupils, today)
+  claim if fails BadRecords(bad) { bad.mistakes.all_distinct(mistake => mistake) }
   claim if succeeds {
     result.rosters.size == activities.size and every at, activity in activities {
       summaries.is_roster_for(records, activity, today, result.rosters[at])

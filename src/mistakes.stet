@@ -59,9 +59,17 @@ pub fn find(trip: Trip, roll: [Pupil], today: Date) -> List<Mistake> {
   prove found.is_empty() == soundness.are_sound_plans(trip, today)
 
   found += at(:trip, repeats(roll.map(pupil => pupil.id)))
-  for pupil in roll { found += in_file(trip, pupil, today) }
+  found += roll.flat_map(pupil => in_file(trip, pupil, today))
+  prove found.is_empty() == soundness.is_sound(trip, roll, today)
 
-  found
+  once_each(found)
+}
+
+fn once_each(found: [Mistake]) -> List<Mistake> {
+  claim result.is_empty() == found.is_empty()
+  claim result.all_distinct(mistake => mistake)
+
+  Set.of(found).keys()
 }
 
 // Returns the mistakes in one pupil's signers and papers.
