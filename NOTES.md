@@ -1,7 +1,7 @@
 # Notes
 
 ## Open questions
-SPEC.md is silent on these. Each has the answer that the program gives today.
+The owner hasn't decided these. Each has the answer that the program gives today.
 
 - **Does a no by name count if the activity is brought forward to before its signer's authority
   begins?** No, since they have no authority at any time from signing to the activity. Another's
@@ -11,18 +11,6 @@ SPEC.md is silent on these. Each has the answer that the program gives today.
   forward to a day within it?** No, even if the note names the activity, and so covers it on any
   date. The move would send a child on the very day that was refused, against rule 8. The pupil is
   refused until that signer says yes to the new day, or withdraws the note.
-- **Does a no follow an activity that gets a new id?** Not if it named the old id. A yearly consent
-  can then clear the pupil, and the secretary gets a notice. It could hold the pupil back.
-- **May a late yes to an old letter overrule its signer's no to the current one?** Yes, if the plan
-  has stayed within its leeway, and otherwise they're asked again. It could take a yes to the letter
-  that they refused.
-- **May another guardian's slip for this very activity override a refusal?** SPEC.md only rules out
-  their *general* consent. We say no: the pupil is refused, and the roster shows the disagreement.
-- **Does a consent outlive its signer's authority?** Yes. Only the day of signing matters. It even
-  outlives their own no, if they had no authority by then, though that gets a notice.
-- **Does a change of plan undo a yearly consent?** Only if the activity's new date or kinds fall
-  outside it, since its signer agreed to no details. So it can clear a pupil whose slip is outdated.
-- **Is one guardian's consent enough?** Yes, if nobody's refusal stands.
 
 ## Rules that must always hold
 1. My child goes only if someone said yes who had the right to, on the day that they signed.
@@ -39,6 +27,16 @@ SPEC.md is silent on these. Each has the answer that the program gives today.
 10. A request, printed or as data, names no signer except those whom it asks.
 
 ## Other rules
+- One guardian's consent is enough, if nobody's refusal stands.
+- Another guardian's slip never overrides a present guardian's no. The pupil is refused, and the
+  roster shows the disagreement.
+- A consent outlives its signer's authority, since only the day of signing matters. It even outlives
+  their own no, if they had no authority by then, though that gets a notice.
+- A change of plan undoes a yearly consent only if the activity's new date or kinds fall outside it.
+  So it can clear a pupil whose slip is outdated.
+- A no by name doesn't follow an activity to a new id. It gets a notice.
+- A signer's late yes to an old letter overrules their own no to the current one, if the plan has
+  stayed within its leeway. Otherwise they're asked again.
 - A slip is compared with the plan that it answers, so small changes add up, and signing an old
   letter late doesn't make it current.
 - Adding or dropping a detail is a change. So is a value that can't be measured against its leeway,

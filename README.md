@@ -38,8 +38,12 @@ its `kinds` and any `details`.
 | `refusal` | A note that says no | `of`, which is `"everything"`, `{"kinds": […]}` or `{"activities": […]}`, and perhaps `until`, the last day of activities that it covers. One that names an activity follows it past that day if it's postponed |
 | `withdrawal` | A note that takes a refusal back | The id of that `refusal` |
 
-[NOTES.md](NOTES.md) says how papers that disagree are settled. If a former carer's no is in the way,
-the awaiting entry cites it in `earlier_refusals`, and the question has `has_earlier_refusal`.
+[NOTES.md](NOTES.md) says how papers that disagree are settled. If a former carer's no is in the
+way, the awaiting entry cites it in `earlier_refusals`, and the question has `has_earlier_refusal`.
+
+**A no by name doesn't follow an activity to a new id,** and a note for everything or for some kinds
+doesn't follow one past its `until`. Another guardian's consent can then clear the pupil, and the
+secretary gets a notice. So keep an activity's id when its plan changes, and read the notices.
 
 ## The library
 `cleared.clear(records, today)` returns the rosters, alternatives and requests, and notices of
@@ -79,8 +83,7 @@ These are **proved** of `clear`, for all records. It always ends, and never pani
 - No yearly consent overrides a refusal. If a current guardian's last paper is a valid no, the
   pupil is refused, whatever anyone else has signed.
 - If someone with authority says no to an activity by name, for its date in any plan, then moving
-  that date never clears the pupil. But a no by name doesn't follow an activity to a new id, and a
-  note for everything or for some kinds stops at its `until`.
+  that date never clears the pupil. Only a withdrawal or a later slip can.
 - Anyone who still has some authority can end their own earlier no, by a yes to the current plan.
 - A cleared or refused entry cites every valid yes and every no that stands, and no other paper. An
   awaiting one gives a true reason for each slip or yearly consent that falls short. For an outdated
