@@ -82,8 +82,9 @@ These are **proved** of `clear`, for all records. It always ends, and never pani
   the pupil unless it's a slip that says yes.
 - No yearly consent overrides a refusal. If a current guardian's last paper is a valid no, the
   pupil is refused, whatever anyone else has signed.
-- If someone with authority says no to an activity by name, for its date in any plan, then moving
-  that date never clears the pupil. Only a withdrawal or a later slip can.
+- If someone says no to an activity by name, for its date in any plan, then moving that date never
+  clears the pupil. Only a withdrawal or a later slip can. But the signer needs some authority
+  between signing and the new date, or else their no just gets a notice.
 - Anyone who still has some authority can end their own earlier no, by a yes to the current plan.
 - A cleared or refused entry cites every valid yes and every no that stands, and no other paper. An
   awaiting one gives a true reason for each slip or yearly consent that falls short. For an outdated

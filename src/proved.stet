@@ -118,7 +118,13 @@ pub proof fn moving_a_date_never_ends_a_no_by_name(
 ) {
   require told.id == activity.id, was_planned(trip, told) or told.date == activity.date
   require pupil.papers.has(no), refuses_by_name(no, told)
-  require meaning.has_any_authority(pupil, no.signer, no.signed)
+  require any signer in pupil.signers {
+    signer.name == no.signer and any spell in signer.authority {
+      meaning.lasts_to(spell.until, no.signed)
+        and (spell.from <= no.signed or spell.from <= activity.date)
+    }
+  }
+
   require every later in pupil.papers {
     if later.signer == no.signer or not meaning.is_still_a_signer(pupil, no.signer, later.signed) {
       later.says is not :withdrawal(_)

@@ -1,5 +1,5 @@
-// The owner's own cases, from the records to what's printed. They all have one pupil, Kim, and one
-// activity, the zoo.
+// Whole cases, from the records to what's printed. They all have one pupil, Kim, and one activity,
+// the zoo.
 import json
 import time { Date }
 import ./clearance { BadRecords, Outcome, Records, clear }
@@ -186,4 +186,15 @@ test "a yes and a no to the same unknown activity are one mistake" {
   expect outcome(records([slip])) fails BadRecords {
     mistakes: [Mistake { place: :paper("Kim", "s1"), fault: :unknown_activity("zo") }],
   }
+}
+
+test "a no only gets a notice if the activity moves to before its signer's authority begins" {
+  var given = records([yearly_consent(), bobs_note(:activities(["zoo"]), until: 20)])
+  given.pupils[0].signers[1].authority = [Authority { from: march(20) }]
+  expect roster_line(given).starts_with("REFUSED")
+
+  given.trip.current = letter("L2", 10, 19)
+  expect roster_line(given) == "cleared   Kim: y1 (Ann, 2026-09-01)"
+  expect printed("ANSWERS THAT HAD NO EFFECT", given)
+    == ["Kim: n1 (Bob, 2027-03-02) says no to zoo, but its signer had no authority"]
 }
