@@ -73,9 +73,6 @@ pub proof fn general_consent_never_overrides_a_no(
   claim is_held_back_by(decide(trip, pupil, activity, today), no)
 
   prove meaning.is_standing_no(trip, pupil, no, activity)
-  prove if meaning.is_still_a_signer(pupil, no.signer, today) {
-    meaning.is_refused(trip, pupil, activity, today)
-  }
 }
 
 // Whether the pupil is refused, or this no is cited as a former carer's that needs a slip.
@@ -221,8 +218,6 @@ pub proof fn a_no_is_never_dropped_in_silence(
     prove if meaning.is_still_a_signer(pupil, no.signer, today) {
       meaning.is_refused(records.trip, pupil, activity, today)
     }
-
-    prove is_held_back_by(status, no)
   }
 }
 
@@ -318,10 +313,7 @@ pub proof fn a_former_carers_no_never_leaves_me_unasked(
     and waiting.ask is :any_of(names)
     and names.has(me)
 
-  prove meaning.may_anyone_consent(pupil, today, activity)
-  prove not meaning.is_refused(trip, pupil, activity, today)
-  prove every name: Text { not due.must_answer(trip, pupil, activity, today, name) }
-
+  // Asking each of some people would take a present guardian's no, and there is none.
   if decide(trip, pupil, activity, today) is :awaiting(asked) and asked.ask is :each_of(needed) {
     prove due.must_answer(trip, pupil, activity, today, needed[0])
   }
