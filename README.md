@@ -121,4 +121,5 @@ kinds isn't empty, a leeway isn't negative, and a spell of authority or a yearly
 before it begins. `report_text` panics if it's given a question about an activity that its trip
 doesn't have.
 
-The tests run 10,000 pupils with ten activities. By hand, 100,000 took 3 seconds and 0.8 GB.
+The tests run 10,000 pupils with ten activities. By hand, 100,000 took 2 seconds and 0.8 GB, or
+2.2 GB with `--json`.
