@@ -3,14 +3,13 @@
 ## Open questions
 The owner hasn't decided these. Each has the answer that the program gives today.
 
-- **Does a no by name count if the activity is brought forward to before its signer's authority
-  begins?** No, since they have no authority at any time from signing to the activity. Another's
-  consent can then clear the pupil, and the secretary gets a notice. So rule 8 is only for someone
-  whose no counts on the new date. It could hold the pupil back, but no paper could then mend that.
-- **May a yes to a day after a note's `until` end that note, if the activity is then brought
-  forward to a day within it?** No, even if the note names the activity, and so covers it on any
-  date. The move would send a child on the very day that was refused, against rule 8. The pupil is
-  refused until that signer says yes to the new day, or withdraws the note.
+- **May a request repeat a condition that names a signer whom it doesn't ask,** such as a former
+  carer's `driver is "Pat"`? No, since rule 10 outranks the rule that it gives unmet conditions. It
+  says only that there's such a condition, and the roster has the words. A name is found if it's one
+  of this pupil's signers', spelled exactly, and isn't part of a longer word.
+- **Does my later plain yes to the old letter end my conditional slip's no,** though the condition
+  was met in that letter? Yes, if the plan has stayed within its leeway, as for any no on a slip. The
+  later slip has dropped the condition. On the same day, only a yes to the current plan will do.
 
 ## Rules that must always hold
 1. My child goes only if someone said yes who had the right to, on the day that they signed.
@@ -25,6 +24,9 @@ The owner hasn't decided these. Each has the answer that the program gives today
 9. If a former carer's no is all that keeps my child behind and I may consent, I'm asked, and only a
    slip clears my child.
 10. A request, printed or as data, names no signer except those whom it asks.
+11. While I'm a guardian and my slip's condition is unmet, only a yes of mine on another slip lets my
+    child go.
+12. Adding a condition never clears a child who would otherwise stay behind.
 
 ## Other rules
 - One guardian's consent is enough, if nobody's refusal stands.
@@ -32,8 +34,8 @@ The owner hasn't decided these. Each has the answer that the program gives today
   roster shows the disagreement.
 - A consent outlives its signer's authority, since only the day of signing matters. It even outlives
   their own no, if they had no authority by then, though that gets a notice.
-- A change of plan undoes a yearly consent only if the activity's new date or kinds fall outside it.
-  So it can clear a pupil whose slip is outdated.
+- A change of plan undoes a yearly consent only if the activity's new date or kinds fall outside it,
+  or one of its conditions is unmet. So it can clear a pupil whose slip is outdated.
 - A no by name doesn't follow an activity to a new id. It gets a notice.
 - A signer's late yes to an old letter overrules their own no to the current one, if the plan has
   stayed within its leeway. Otherwise they're asked again.
@@ -46,8 +48,13 @@ The owner hasn't decided these. Each has the answer that the program gives today
 - One paper has to cover all of an activity's kinds, and so does one spell of its signer's authority.
 - A refusal counts if its signer has any authority, however limited, at some time from its signing
   to the activity. No change of plan makes it outdated, while it still covers the activity.
+- So a no doesn't count, even by name, if the activity is brought forward to before its signer's
+  authority begins. It gets a notice. Rules 8 and 11 are for someone whose no counts on the new date.
 - A refusal note that names an activity covers it on any date, if its `until` reaches that
   activity's date in any plan, earlier or current. It can be ended in the usual ways.
+- A yes to a day after a note's `until` doesn't end that note if the activity is then brought
+  forward to a day within it, even if the note names the activity. The pupil is refused until that
+  signer says yes to the new day, or withdraws the note.
 - A note for everything, or for some kinds, stops at its `until`. If it covered activities in an
   earlier plan, and would now but for its `until`, one notice names them, unless it's withdrawn.
   That's so even if its signer had no authority, or has since said yes on a slip.
@@ -66,7 +73,8 @@ The owner hasn't decided these. Each has the answer that the program gives today
   that goes home says that an earlier refusal is on file, but not whose.
 - A request's data gives the id and date of a paper that wasn't enough, and never its signer.
   Rosters and notices name signers.
-- A yes and a no from the same day, or on the same slip, are a no.
+- A yes and a no from the same day, or on the same slip, are a no. The one exception is for a
+  condition that has lapsed, below.
 - Only a refusal note can be withdrawn, by its own signer, while they have authority. That isn't a
   yes, but it lets one count, even an earlier one. A yes is taken back by a refusal.
 - A family isn't asked about an activity that's refused. If no refusal stands and nobody may
@@ -74,8 +82,27 @@ The owner hasn't decided these. Each has the answer that the program gives today
 - These are mistakes in the records: a repeated id or signer; a kind, plan, activity or refusal that
   doesn't exist; a no from someone who isn't among the pupil's signers; a paper or plan dated after
   today; an earlier plan issued after the current one; a slip older than its plan; a withdrawal
-  older than its refusal; and a paper that ends before it was signed. Identical mistakes are
-  listed once.
+  older than its refusal; and a paper that ends before it was signed. So are conditions for
+  an activity that the slip doesn't say yes to, and a slip with conditions from someone who isn't
+  among the pupil's signers. Identical mistakes are listed once.
 - Names and ids have to match exactly, including their case. Repeating a name in a list of kinds or
   activities changes no decision.
 - Activities are decided separately, and one whose day has passed is treated like any other.
+- A condition is judged against the current plan, whatever the leeway. `at_most` and `by` include
+  their limits, and `is` needs the exact text. It's unmet if its detail is missing or can't be
+  measured. A limit that isn't an amount or a time is rejected as it's read.
+- A paper whose conditions are all met counts as it would without them, so a slip can still be
+  outdated. An empty set of conditions is the same as none.
+- A yearly consent with an unmet condition doesn't cover the activity, but holds nobody back.
+- A slip with an unmet condition says no to that activity, in place of yes, and every rule for a no
+  on a slip applies. Its conditions on an activity that has left the plan get a notice, unless it
+  already gets one for a no to that activity.
+- A slip's conditions have lapsed if each unmet one was met in the plan that the slip answers. Its
+  no is then open to question, and so is any no of its signer's own that it would have overruled.
+  The pupil awaits that signer's answer, as for an outdated exception. Their yes to the current plan
+  can end the slip's no even on the same day. Otherwise, or if the slip also lists the activity
+  under `no`, it's an ordinary no.
+- A cleared entry gives the conditions on that activity from each paper that it cites. A refused or
+  awaiting one gives the unmet conditions of each slip whose no stands.
+- A request gives the unmet conditions of each paper that would otherwise be a valid or an outdated
+  yes, as well as an outdated slip's changes.
