@@ -2,6 +2,7 @@
 // meaning.stet, this calls none of the code that it judges.
 import time
 import ./changes { Change }
+import ./conditions { Condition, Limits }
 import ./consent { Shortfall }
 import ./meaning
 import ./plans { Activity, Rules, Trip }
@@ -74,4 +75,19 @@ pub spec fn has_each_detail(
     meaning.detail_holds(rules, told, planned, name)
       or any change in listed { change is :detail(detail) and detail.name == name }
   }
+}
+
+// Whether these are all of the conditions that the activity doesn't meet, and only those.
+pub spec fn are_the_unmet(limits: Limits, activity: Activity, listed: [Condition]) -> Bool {
+  (every each in listed {
+    is_condition(limits, activity, each) and not meaning.is_met(each.limit, each.now)
+  })
+    and every name, limit in limits {
+      meaning.is_met(limit, activity.details.get(name))
+        or any each in listed { each.detail == name }
+    }
+}
+
+spec fn is_condition(limits: Limits, activity: Activity, shown: Condition) -> Bool {
+  limits.get(shown.detail) == shown.limit and activity.details.get(shown.detail) == shown.now
 }

@@ -1,6 +1,7 @@
 // What a valid yes and a standing no mean, for the claims to use. This is written apart from the
 // code that it judges, and calls none of it, so that one slip can't change both.
 import time { Date, TimeOfDay }
+import ./conditions { Limit, Limits }
 import ./plans { Activity, Leeway, Rules, Trip, read_amount }
 import ./pupils { Authority, Paper, Pupil, Refusal, Slip, Yearly }
 
@@ -51,6 +52,19 @@ pub spec fn is_as_told(rules: Rules, told: Activity, planned: Activity) -> Bool 
   -rules.date_leeway_days <= time.days_between(told.date, planned.date) <= rules.date_leeway_days
     and (every kind in planned.kinds { told.kinds.has(kind) })
     and details_hold(rules, told, planned)
+}
+
+pub spec fn is_met(limit: Limit, detail: Str?) -> Bool {
+  detail is some(value) and match limit {
+    :at_most(most) => read_amount(value) is some(amount) and amount.units <= most.amount.units
+    :by(latest) => TimeOfDay.parse(value) is some(stated)
+      and stated.ms_since_midnight() <= latest.ms_since_midnight()
+    :exactly(text) => value == text
+  }
+}
+
+pub spec fn are_met(limits: Limits, activity: Activity) -> Bool {
+  every name, limit in limits { is_met(limit, activity.details.get(name)) }
 }
 
 pub spec fn described_to(trip: Trip, slip: Slip, activity: Activity) -> Activity? {

@@ -1,6 +1,7 @@
 // A small school and trip that the tests share.
-import time { Date }
-import ./plans { Activity, Name, Names, Plan, Rules, Trip }
+import time { Date, TimeOfDay }
+import ./conditions { Ceiling, Limit }
+import ./plans { Activity, Amount, Name, Names, Plan, Rules, Trip }
 import ./pupils {
   Authority, Paper, Pupil, Refusal, Scope, Signer, Slip, Statement, Withdrawal, Yearly,
 }
@@ -79,3 +80,9 @@ pub fn no(take plan: Name, take activities: List<Name>) -> Statement {
 pub fn refusal(take of: Scope) -> Statement { :refusal(Refusal { of }) }
 
 pub fn withdrawal(take id: Name) -> Statement { :withdrawal(Withdrawal { refusal: id }) }
+
+pub fn at_most(amount: Amount) -> Limit { :at_most(Ceiling { amount }) }
+
+pub fn by_time(latest: Str) -> Limit {
+  :by(TimeOfDay.parse(latest) else panic("a sample's times are real"))
+}

@@ -1,0 +1,49 @@
+// The conditions that a signer puts on a yes, and whether an activity meets them.
+import json { Json }
+import time { TimeOfDay }
+import ./explanations
+import ./meaning
+import ./plans { Activity, Amount, read_amount }
+
+// What a signer asks of one detail. A ceiling or a time includes the limit itself.
+pub type Limit = at_most(Ceiling) | by(TimeOfDay) | exactly(Text)
+
+pub Limit is Json { exactly as "is" }
+
+// This is read as a detail's amount is. A plain Amount would also take "1.200" and "+4.00".
+pub data Ceiling { amount: Amount }
+
+pub Ceiling is Shown, FromText {
+  is_number = true
+  misfit = "must be an amount, such as 10.00"
+
+  fn text(self) -> Text { @amount.text() }
+  fn read(text: Str) -> Ceiling? { Ceiling { amount: try read_amount(text) } }
+}
+
+// A limit for each of some details.
+pub type Limits = Map<Text, Limit>
+
+// A limit beside what the current plan says. `now` is none if the plan doesn't have the detail.
+pub data Condition { detail: Text, limit: Limit, now: Text? }
+
+pub fn unmet(limits: Limits, activity: Activity) -> List<Condition> {
+  claim result.is_empty() == meaning.are_met(limits, activity)
+  claim explanations.are_the_unmet(limits, activity, result)
+
+  limits.filter_map((detail, limit) => {
+    now = activity.details.get(detail)
+    if limit.allows(now) { none } else { Condition { detail, limit, now } }
+  })
+}
+
+fn Limit.allows(self, detail: Str?) -> Bool {
+  claim result == meaning.is_met(self, detail)
+
+  value = detail else return false
+  match self {
+    :at_most(ceiling) => read_amount(value) is some(amount) and amount <= ceiling.amount
+    :by(latest) => TimeOfDay.parse(value) is some(time_of_day) and time_of_day <= latest
+    :exactly(text) => value == text
+  }
+}
