@@ -5,6 +5,7 @@ pub module
 import time { Date }
 import ./src/changes
 import ./src/clearance
+import ./src/conditions
 import ./src/consent
 import ./src/decision
 import ./src/mistakes
@@ -41,6 +42,9 @@ pub type Paper = pupils.Paper
 pub type Statement = pupils.Statement
 pub type Slip = pupils.Slip
 pub type Yearly = pupils.Yearly
+pub type Limits = conditions.Limits
+pub type Limit = conditions.Limit
+pub type Ceiling = conditions.Ceiling
 pub type Refusal = pupils.Refusal
 pub type Scope = pupils.Scope
 pub type Withdrawal = pupils.Withdrawal
@@ -63,6 +67,8 @@ pub type Ask = decision.Ask
 pub type NotEnough = decision.NotEnough
 pub type Shortfall = consent.Shortfall
 pub type Outdated = consent.Outdated
+pub type Unmet = consent.Unmet
+pub type Condition = conditions.Condition
 pub type Change = changes.Change
 pub type Moved = changes.Moved
 pub type NewKind = changes.NewKind

@@ -1,6 +1,7 @@
 // Whether one paper, taken by itself, is a valid yes to one activity as it's now planned.
 import json { Json }
 import ./changes { Change }
+import ./conditions { Condition }
 import ./explanations
 import ./meaning
 import ./plans { Activity, Rules, Trip }
@@ -15,8 +16,12 @@ pub type Shortfall =
   | needs_slip          // The school takes no yearly consent for it.
   | other_kinds         // The yearly consent doesn't cover all that it involves.
   | other_dates         // The yearly consent doesn't cover its day.
+  | unmet(Unmet)        // It would be a valid or an outdated yes, but for its conditions.
 
 pub data Outdated { changes: List<Change> }
+
+// `changes` is empty unless the paper is an outdated slip too.
+pub data Unmet { conditions: List<Condition>, changes: List<Change> = [] }
 
 pub Shortfall is Json { tag = :member("type") }
 
@@ -35,7 +40,13 @@ pub fn weigh(trip: Trip, pupil: Pupil, paper: Paper, activity: Activity) -> Weig
   }
 
   if not pupil.may_consent(paper.signer, paper.signed, activity) { return :short(:not_authorized) }
-  if shortfall is some(reason) { :short(reason) } else { :valid }
+
+  unmet = paper.unmet(activity)
+  match shortfall {
+    none if unmet.is_empty() => :valid
+    none => :short(:unmet(Unmet { conditions: unmet }))
+    some(reason) => :short(reason)
+  }
 }
 
 // The comparison is with the plan that the slip answers, so that small changes add up.

@@ -28,6 +28,10 @@ pub spec fn is_true_of(
       and any kind in activity.kinds { not yearly.kinds.has(kind) }
     :other_dates => paper.says is :yearly(yearly)
       and (activity.date < yearly.from or yearly.until < activity.date)
+    :unmet(unmet) => not unmet.conditions.is_empty()
+      and are_the_unmet(meaning.limits_on(paper, activity.id), activity, unmet.conditions)
+      and unmet.changes.is_empty()
+      and meaning.would_be_valid(trip, pupil, paper, activity)
   }
 }
 

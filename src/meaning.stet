@@ -67,6 +67,14 @@ pub spec fn are_met(limits: Limits, activity: Activity) -> Bool {
   every name, limit in limits { is_met(limit, activity.details.get(name)) }
 }
 
+pub spec fn limits_on(paper: Paper, _id: Str) -> Limits {
+  if paper.says is :yearly(yearly) { yearly.only_if } else { Map() }
+}
+
+pub spec fn meets_conditions(paper: Paper, activity: Activity) -> Bool {
+  are_met(limits_on(paper, activity.id), activity)
+}
+
 pub spec fn described_to(trip: Trip, slip: Slip, activity: Activity) -> Activity? {
   answered = try ([trip.current] + trip.earlier).first_where(plan => plan.id == slip.plan)
   answered.activities.first_where(each => each.id == activity.id)
@@ -84,6 +92,11 @@ pub spec fn yearly_covers(rules: Rules, yearly: Yearly, activity: Activity) -> B
 }
 
 pub spec fn is_valid_yes(trip: Trip, pupil: Pupil, paper: Paper, activity: Activity) -> Bool {
+  would_be_valid(trip, pupil, paper, activity) and meets_conditions(paper, activity)
+}
+
+// Whether the paper would be a valid yes if it had no conditions.
+pub spec fn would_be_valid(trip: Trip, pupil: Pupil, paper: Paper, activity: Activity) -> Bool {
   is_authorized(pupil, paper.signer, paper.signed, activity) and match paper.says {
     :slip(slip) => slip_covers(trip, slip, activity)
     :yearly(yearly) => yearly_covers(trip.rules, yearly, activity)

@@ -1,6 +1,8 @@
 // A pupil, who may sign for them, and the papers that have come back from home.
 import json { Json }
 import time { Date }
+import ./conditions { Condition, Limits }
+import ./explanations
 import ./meaning
 import ./plans { Activity, Name, Names }
 
@@ -32,8 +34,8 @@ pub Statement is Json { tag = :member("type") }
 // An answer to one plan, activity by activity. A note that gives permission is entered as one too.
 pub data Slip { plan: Name, yes: List<Name> = [], no: List<Name> = [] }
 
-// A general consent to activities of these kinds, between these days.
-pub data Yearly { kinds: Names, from: Date, until: Date }
+// A general consent to activities of these kinds, between these days, if they meet `only_if`.
+pub data Yearly { kinds: Names, from: Date, until: Date, only_if: Limits = Map() }
   where from <= until, "ends before it begins"
 
 // A note that says no. With `until`, it leaves out activities after that day, unless it names one
@@ -50,6 +52,21 @@ pub fn Paper.has_a_no(self) -> Bool {
     :slip(slip) => not slip.no.is_empty()
     :refusal(_) => true
     :yearly(_) | :withdrawal(_) => false
+  }
+}
+
+// Returns the paper's conditions on this activity that it doesn't meet.
+pub fn Paper.unmet(self, activity: Activity) -> List<Condition> {
+  claim result.is_empty() == meaning.meets_conditions(self, activity)
+  claim explanations.are_the_unmet(meaning.limits_on(self, activity.id), activity, result)
+
+  if @limits_on(activity.id) is some(limits) { conditions.unmet(limits, activity) } else { [] }
+}
+
+fn Paper.limits_on(self, _activity: Str) -> read Limits? {
+  match @says {
+    :yearly(yearly) => yearly.only_if
+    :slip(_) | :refusal(_) | :withdrawal(_) => none
   }
 }
 

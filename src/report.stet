@@ -2,6 +2,7 @@
 import printf
 import ./changes { Change }
 import ./clearance { Alternative, Outcome, Request, Roster }
+import ./conditions { Condition }
 import ./consent { Shortfall }
 import ./decision { Ask, Source, Status }
 import ./notices { Notice }
@@ -127,6 +128,7 @@ fn fault(shortfall: Shortfall) -> Text {
     :needs_slip => "is a yearly consent, and the school needs a slip for this"
     :other_kinds => "is a yearly consent that doesn't cover all that this involves"
     :other_dates => "is a yearly consent that doesn't cover this date"
+    :unmet(unmet) => only_if(unmet.conditions.map(describe_unmet))
   }
 }
 
@@ -136,6 +138,20 @@ fn describe_change(change: Change) -> Text {
     :new_kind(added) => "it now involves {added.kind}"
     :detail(detail) => "{detail.name} was {stated(detail.was)} and is now {stated(detail.now)}"
   }
+}
+
+fn only_if(parts: [Text]) -> Text { "says yes only if {parts.join(" and ")}" }
+
+fn describe_condition(condition: Condition) -> Text {
+  "{condition.detail} is " + match condition.limit {
+    :at_most(ceiling) => "at most {ceiling}"
+    :by(latest) => "by {latest.text().trim_suffix(":00")}"
+    :exactly(value) => stated(value)
+  }
+}
+
+fn describe_unmet(condition: Condition) -> Text {
+  "{describe_condition(condition)} (now {stated(condition.now)})"
 }
 
 fn stated(value: Str?) -> Text {
