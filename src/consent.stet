@@ -45,11 +45,14 @@ pub fn weigh(trip: Trip, pupil: Pupil, paper: Paper, activity: Activity) -> Weig
   match shortfall {
     none if unmet.is_empty() => :valid
     none => :short(:unmet(Unmet { conditions: unmet }))
+    some(:outdated(since)) if not unmet.is_empty() =>
+      :short(:unmet(Unmet { conditions: unmet, changes: since.changes }))
     some(reason) => :short(reason)
   }
 }
 
-// The comparison is with the plan that the slip answers, so that small changes add up.
+// The comparison is with the plan that the slip answers, so that small changes add up. This leaves
+// out the slip's conditions.
 pub fn slip_shortfall(trip: Trip, slip: Slip, activity: Activity) -> Shortfall? {
   claim (result is none) == meaning.slip_covers(trip, slip, activity)
 

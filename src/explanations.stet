@@ -19,9 +19,8 @@ pub spec fn is_true_of(
     :not_authorized => not meaning.is_authorized(pupil, paper.signer, paper.signed, activity)
     :not_told => paper.says is :slip(slip) and meaning.described_to(trip, slip, activity) is none
     :left_blank => paper.says is :slip(slip) and not slip.yes.has(activity.id)
-    :outdated(since) => paper.says is :slip(slip)
-      and meaning.described_to(trip, slip, activity) is some(told)
-      and are_the_changes(trip.rules, told, activity, since.changes)
+    :outdated(since) => meaning.meets_conditions(paper, activity)
+      and are_changes_since(trip, paper, activity, since.changes)
     :needs_slip => paper.says is :yearly(_)
       and any kind in activity.kinds { trip.rules.kinds.get(kind) != :yearly }
     :other_kinds => paper.says is :yearly(yearly)
@@ -30,9 +29,18 @@ pub spec fn is_true_of(
       and (activity.date < yearly.from or yearly.until < activity.date)
     :unmet(unmet) => not unmet.conditions.is_empty()
       and are_the_unmet(meaning.limits_on(paper, activity.id), activity, unmet.conditions)
-      and unmet.changes.is_empty()
-      and meaning.would_be_valid(trip, pupil, paper, activity)
+      and if meaning.would_be_outdated(trip, pupil, paper, activity) {
+        are_changes_since(trip, paper, activity, unmet.changes)
+      } else {
+        meaning.would_be_valid(trip, pupil, paper, activity) and unmet.changes.is_empty()
+      }
   }
+}
+
+spec fn are_changes_since(trip: Trip, paper: Paper, activity: Activity, listed: [Change]) -> Bool {
+  paper.says is :slip(slip)
+    and meaning.described_to(trip, slip, activity) is some(told)
+    and are_the_changes(trip.rules, told, activity, listed)
 }
 
 // Whether these are all of the differences that need fresh consent, and only those.

@@ -67,8 +67,12 @@ pub spec fn are_met(limits: Limits, activity: Activity) -> Bool {
   every name, limit in limits { is_met(limit, activity.details.get(name)) }
 }
 
-pub spec fn limits_on(paper: Paper, _id: Str) -> Limits {
-  if paper.says is :yearly(yearly) { yearly.only_if } else { Map() }
+pub spec fn limits_on(paper: Paper, id: Str) -> Limits {
+  match paper.says {
+    :slip(slip) => slip.only_if.get(id) else Map()
+    :yearly(yearly) => yearly.only_if
+    :refusal(_) | :withdrawal(_) => Map()
+  }
 }
 
 pub spec fn meets_conditions(paper: Paper, activity: Activity) -> Bool {
@@ -116,7 +120,10 @@ pub spec fn is_valid_no(trip: Trip, pupil: Pupil, paper: Paper, activity: Activi
 }
 
 pub spec fn objects_to(trip: Trip, paper: Paper, activity: Activity) -> Bool {
-  if paper.says is :slip(slip) { return slip.no.has(activity.id) }
+  if paper.says is :slip(slip) {
+    return slip.no.has(activity.id) or not meets_conditions(paper, activity)
+  }
+
   paper.says is :refusal(note)
     and is_about(note, activity)
     and (lasts_to(note.until, activity.date)
@@ -171,7 +178,7 @@ pub spec fn is_slip_that_outranks(
 ) -> Bool {
   later.says is :slip(slip)
     and described_to(trip, slip, activity) is some(told)
-    and objects_to(trip, refusal, told)
+    and objects_to(trip, refusal, if refusal.says is :slip(_) { activity } else { told })
     and not is_brought_within(refusal, told, activity)
     and refusal.signed < later.signed
     and (later.signer == refusal.signer
@@ -195,6 +202,7 @@ pub spec fn makes_an_exception(
     and has_any_authority(pupil, later.signer, later.signed)
     and later.says is :slip(slip)
     and slip_covers(trip, slip, activity)
+    and meets_conditions(later, activity)
 
   is_slip_that_outranks(trip, pupil, later, refusal, activity)
     and (is_valid_yes(trip, pupil, later, activity) or is_change_of_mind)
@@ -236,6 +244,11 @@ pub spec fn says_yes(paper: Paper, activity: Activity) -> Bool {
 
 // Whether this slip would be a valid yes, if only the activity hadn't changed.
 pub spec fn is_outdated_yes(trip: Trip, pupil: Pupil, paper: Paper, activity: Activity) -> Bool {
+  would_be_outdated(trip, pupil, paper, activity) and meets_conditions(paper, activity)
+}
+
+// Whether the paper would be an outdated yes if it had no conditions.
+pub spec fn would_be_outdated(trip: Trip, pupil: Pupil, paper: Paper, activity: Activity) -> Bool {
   is_authorized(pupil, paper.signer, paper.signed, activity)
     and paper.says is :slip(slip)
     and slip.yes.has(activity.id)

@@ -1,12 +1,13 @@
 // Whole cases of a yes with conditions, from the records to what's printed. They all have one
 // pupil, Kim, and a trip to the zoo.
+import json
 import time { Date }
 import ./clearance { Outcome, Records, clear }
 import ./conditions { Limits }
 import ./plans { Activity, Name, Plan, Rules, Trip }
-import ./pupils { Authority, Paper, Pupil, Signer, Yearly }
+import ./pupils { Authority, Paper, Pupil, Signer, Slip, Yearly }
 import ./report
-import ./samples { at_most, march, school_rules, with_detail }
+import ./samples { at_most, by_time, march, paper, refusal, school_rules, with_detail, yes }
 
 fn date(text: Str) -> Date { Date.parse(text) else panic("a case's dates are real") }
 
@@ -42,6 +43,10 @@ fn costing(cost: Str, take papers: List<Paper>) -> Records {
   records(with_detail(zoo(), "cost", cost), papers)
 }
 
+fn back_at(back: Str, take papers: List<Paper>) -> Records {
+  records(with_detail(zoo(), "back", back), papers)
+}
+
 fn yearly_consent(take only_if: Limits = Map()) -> Paper {
   from = date("2026-09-01")
   given = Yearly { kinds: ["visit"], from, until: date("2027-07-31"), only_if }
@@ -51,6 +56,21 @@ fn yearly_consent(take only_if: Limits = Map()) -> Paper {
 fn limited_consent() -> Paper {
   yearly_consent(Map.of_pairs([("cost", at_most(10.00)), ("teacher", :exactly("Ms Hill"))]))
 }
+
+fn slip_if_back_by(latest: Str, take plan: Name) -> Slip {
+  limits: Limits = Map.of_pairs([("back", by_time(latest))])
+  Slip { plan, yes: ["zoo"], only_if: Map.of_pairs([("zoo", limits)]) }
+}
+
+fn conditional_slip(take signer: Name = "Bob", day: Int = 3, take plan: Name = "L1") -> Paper {
+  Paper { id: "s1", signer, signed: march(day), says: :slip(slip_if_back_by("15:10", plan)) }
+}
+
+fn plain_yes(take signer: Name, day: Int, take plan: Name = "L2") -> Paper {
+  paper(signer, day, yes(plan, ["zoo"]))
+}
+
+fn bobs_note() -> Paper { paper("Bob", 2, refusal(:everything)) }
 
 fn outcome(given: Records) -> Outcome { clear(given, march(19)) }
 
@@ -102,4 +122,82 @@ test "a request gives no conditions of a paper that wouldn't be a yes anyway" {
   given.trip.rules.kinds["visit"] = :slip
   expect reasons(given)[0]
     == "The paper signed on 2026-09-01 is a yearly consent, and the school needs a slip for this."
+}
+
+test "a slip whose condition is met clears the pupil, unless it's outdated" {
+  expect roster_line(back_at("15:10", [conditional_slip()]))
+    == "cleared   Kim: s1 (Bob, 2027-03-03)"
+
+  early = back_at("14:00", [conditional_slip()])
+  expect roster_line(early) == "AWAITING  Kim: needs an answer from Ann or Bob"
+  expect reasons(early) == [
+    `The paper signed on 2027-03-03 was for an earlier plan: back was "15:00" and is now "14:00".`,
+    "This needs an answer from Ann or Bob.",
+  ]
+}
+
+test "a condition that its own plan doesn't meet is an ordinary no" {
+  papers: List<Paper> = [yearly_consent(), conditional_slip(day: 12, plan: "L2")]
+  given = back_at("15:20", each(papers, papers + [plain_yes("Bob", 12)]))
+  expect roster_line(given).starts_with("REFUSED   Kim: s1 (Bob, 2027-03-12), despite y1 (Ann, ")
+  expect outcome(given).requests.is_empty()
+
+  expect roster_line(back_at("15:20", papers + [plain_yes("Bob", 13)]))
+    == "cleared   Kim: y1 (Ann, 2026-09-01) and Bob13 (Bob, 2027-03-13)"
+}
+
+test "a slip overrules its signer's note only while its condition is met" {
+  expect roster_line(back_at("15:10", [bobs_note(), conditional_slip()]))
+    == "cleared   Kim: s1 (Bob, 2027-03-03)"
+  expect roster_line(back_at("15:20", [bobs_note(), conditional_slip(day: 12, plan: "L2")]))
+    == "REFUSED   Kim: Bob2 (Bob, 2027-03-02) and s1 (Bob, 2027-03-12)"
+}
+
+test "one guardian's unmet condition doesn't reopen another's note" {
+  given = back_at("15:20", [bobs_note(), conditional_slip("Ann")])
+  expect roster_line(given) == "REFUSED   Kim: Bob2 (Bob, 2027-03-02) and s1 (Ann, 2027-03-03)"
+  expect outcome(given).requests.is_empty()
+}
+
+test "a later yes to the old letter ends an unmet condition's no, within the leeway" {
+  expect roster_line(back_at("15:20", [conditional_slip(), plain_yes("Bob", 4, "L1")]))
+    == "cleared   Kim: Bob4 (Bob, 2027-03-04)"
+}
+
+test "a former carer's unmet condition is a former carer's no" {
+  papers: List<Paper> = [yearly_consent(), conditional_slip("Pat")]
+  given = back_at("15:20", papers)
+  expect roster_line(given)
+    == "AWAITING  Kim: needs an answer from Ann or Bob, "
+      + "after a former carer's no in s1 (Pat, 2027-03-03)"
+  expect reasons(given) == [
+    `The paper signed on 2027-03-03 says yes only if back is by 15:10 (now "15:20").`,
+    "An earlier refusal is on file, so this needs a new slip.",
+    "This needs an answer from Ann or Bob.",
+  ]
+
+  expect not json.parse(json.encode(outcome(given))).at("requests").json().contains("Pat")
+  expect roster_line(back_at("15:20", papers + [plain_yes("Ann", 6, "L1")]))
+    == "cleared   Kim: y1 (Ann, 2026-09-01) and Ann6 (Ann, 2027-03-06)"
+}
+
+test "an unmet condition from someone with no authority only gets a notice" {
+  papers: List<Paper> = [yearly_consent(), conditional_slip("Pat", 8)]
+  expect roster_line(back_at("15:20", papers)) == "cleared   Kim: y1 (Ann, 2026-09-01)"
+  expect printed("ANSWERS THAT HAD NO EFFECT", back_at("15:20", papers))
+    == ["Kim: s1 (Pat, 2027-03-08) says no to zoo, but its signer had no authority"]
+  expect outcome(back_at("15:10", papers)).notices.is_empty()
+}
+
+test "a request gives both an outdated slip's changes and its unmet conditions" {
+  expect reasons(back_at("16:00", [conditional_slip("Pat")]))[..2] == [
+    `The paper signed on 2027-03-03 was for an earlier plan: back was "15:00" and is now "16:00".`,
+    `The paper signed on 2027-03-03 says yes only if back is by 15:10 (now "16:00").`,
+  ]
+}
+
+test "a time is printed with seconds only if it has any" {
+  latest = each("15:00", "15:10:30", "15:00:00.100")
+  expect reasons(back_at("15:20", [paper("Pat", 3, :slip(slip_if_back_by(latest, "L1")))]))[0]
+    == "The paper signed on 2027-03-03 says yes only if back is by {latest} (now \"15:20\")."
 }

@@ -32,7 +32,13 @@ pub type Statement = slip(Slip) | yearly(Yearly) | refusal(Refusal) | withdrawal
 pub Statement is Json { tag = :member("type") }
 
 // An answer to one plan, activity by activity. A note that gives permission is entered as one too.
-pub data Slip { plan: Name, yes: List<Name> = [], no: List<Name> = [] }
+pub data Slip {
+  plan: Name,
+  yes: List<Name> = [],
+  no: List<Name> = [],
+  // Conditions on a yes, by the activity's id. If one is unmet, that yes is a no.
+  only_if: Map<Text, Limits> = Map(),
+}
 
 // A general consent to activities of these kinds, between these days, if they meet `only_if`.
 pub data Yearly { kinds: Names, from: Date, until: Date, only_if: Limits = Map() }
@@ -63,10 +69,11 @@ pub fn Paper.unmet(self, activity: Activity) -> List<Condition> {
   if @limits_on(activity.id) is some(limits) { conditions.unmet(limits, activity) } else { [] }
 }
 
-fn Paper.limits_on(self, _activity: Str) -> read Limits? {
+fn Paper.limits_on(self, activity: Str) -> read Limits? {
   match @says {
+    :slip(slip) => slip.only_if.get(activity)
     :yearly(yearly) => yearly.only_if
-    :slip(_) | :refusal(_) | :withdrawal(_) => none
+    :refusal(_) | :withdrawal(_) => none
   }
 }
 

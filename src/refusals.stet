@@ -26,6 +26,7 @@ fn overrules(trip: Trip, pupil: Pupil, later: Paper, refusal: Paper, activity: A
   can_overrule(trip, pupil, later, refusal, activity)
     and later.says is :slip(slip)
     and consent.slip_shortfall(trip, slip, activity) is none
+    and later.unmet(activity).is_empty()
     and if later.signer == refusal.signer {
       pupil.may_sign(later.signer, later.signed)
     } else {
@@ -39,7 +40,7 @@ pub fn says_no(trip: Trip, paper: Paper, activity: Activity) -> Bool {
   claim result == meaning.objects_to(trip, paper, activity)
 
   match paper.says {
-    :slip(slip) => slip.no.has(activity.id)
+    :slip(slip) => slip.no.has(activity.id) or not paper.unmet(activity).is_empty()
     :refusal(note) => covers(note, activity)
       or (note.of is :activities(_) and is_postponed_past(trip, note, activity))
     :yearly(_) | :withdrawal(_) => false
@@ -101,8 +102,10 @@ pub fn can_overrule(
     and later.signed > refusal.signed
     and (later.signer == refusal.signer or pupil.has_lost(refusal.signer, later.signed))
     and trip.as_told(slip.plan, activity.id) is some(told)
-    and says_no(trip, refusal, told)
-    and not (refusal.says is :refusal(note)
-      and lasts_to(note, activity)
-      and not lasts_to(note, told))
+    and if refusal.says is :refusal(note) {
+      says_no(trip, refusal, told) and (lasts_to(note, told) or not lasts_to(note, activity))
+    } else {
+      // A slip's no covers the activity in every plan, even one that met its conditions.
+      says_no(trip, refusal, activity)
+    }
 }

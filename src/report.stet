@@ -78,7 +78,12 @@ fn Page.add_request(edit self, trip: Trip, request: Request) {
       else panic("a question is about an activity in the current plan")
     @line("  May {question.pupil} take part in {describe(activity)}?")
     for paper in question.not_enough {
-      @line("    The paper signed on {paper.source.signed} {fault(paper.why)}.")
+      opening = "    The paper signed on {paper.source.signed}"
+      if paper.why is :unmet(unmet) and not unmet.changes.is_empty() {
+        @line("{opening} {outdated(unmet.changes)}.")
+      }
+
+      @line("{opening} {fault(paper.why)}.")
     }
 
     if question.has_earlier_refusal {
@@ -124,12 +129,16 @@ fn fault(shortfall: Shortfall) -> Text {
     :not_authorized => "isn't from someone who could consent to this"
     :not_told => "was for a plan that didn't include this"
     :left_blank => "doesn't say yes to this"
-    :outdated(since) => "was for an earlier plan: {since.changes.map(describe_change).join("; ")}"
+    :outdated(since) => outdated(since.changes)
     :needs_slip => "is a yearly consent, and the school needs a slip for this"
     :other_kinds => "is a yearly consent that doesn't cover all that this involves"
     :other_dates => "is a yearly consent that doesn't cover this date"
     :unmet(unmet) => only_if(unmet.conditions.map(describe_unmet))
   }
+}
+
+fn outdated(since: [Change]) -> Text {
+  "was for an earlier plan: {since.map(describe_change).join("; ")}"
 }
 
 fn describe_change(change: Change) -> Text {
