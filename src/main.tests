@@ -138,6 +138,27 @@ test "JSON that doesn't fit is rejected, with its place" with scenarios {
   })
 }
 
+test "conditions that can't be used are rejected" with scenarios {
+  with_tool(() => {
+    boat = `"yes": ["boat"]`
+    expect run_edited(boat, boat + `, "only_if": {"boat": {"back": {"by": "3pm"}}}`) == rejection(
+      `"pupils[2].papers[2].says.only_if.*.*.by, line 49": must be a time of day, such as 09:30`
+    )
+    expect run_edited(boat, boat + `, "only_if": {"boat": {"cost": {"at_most": "free"}}}`)
+      == rejection(
+        `"pupils[2].papers[2].says.only_if.*.*.at_most, line 49": must be an amount, such as 10.00`
+      )
+
+    only_if = `"only_if": {"boat": {"back": {"by": "15:30"}}}`
+    expect run_edited(boat, `"yes": [], ` + only_if) == rejection(
+      `pupil Cleo Marsh, paper s3: it sets conditions on "boat", but doesn't say yes to it`
+    )
+    expect run_edited(`"plan": "letter 2"`, `"plan": "letter 2", ` + only_if) == rejection(
+      `pupil Ben Okafor, paper s2: it sets conditions, but "Grandpa Joe" isn't among the pupil's signers`
+    )
+  })
+}
+
 test "a name can't forge a line of errors" with scenarios {
   with_tool(() => {
     expect run_edited(`"signer": "Eli Marsh"`, `"signer": "Eli\nMarsh"`) == rejection(

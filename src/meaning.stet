@@ -75,6 +75,10 @@ pub spec fn limits_on(paper: Paper, id: Str) -> Limits {
   }
 }
 
+pub spec fn sets_conditions(slip: Slip, id: Str) -> Bool {
+  slip.only_if.get(id) is some(limits) and not limits.is_empty()
+}
+
 pub spec fn meets_conditions(paper: Paper, activity: Activity) -> Bool {
   are_met(limits_on(paper, activity.id), activity)
 }

@@ -2,7 +2,7 @@
 // with a refusal of "swiming", so nothing is decided until they're mended.
 import time { Date }
 import ./plans { Name, Plan, Trip }
-import ./pupils { Paper, Pupil }
+import ./pupils { Paper, Pupil, Slip }
 import ./soundness
 
 pub data Mistake { place: Place, fault: Fault }
@@ -16,6 +16,8 @@ pub type Fault =
   | unknown_activity(Text)
   | unknown_refuser(Text)
   | unknown_refusal(Text)
+  | conditions_from_stranger(Text)
+  | conditions_without_yes(Text)
   | after_today
   | after_current_plan
   | before_its_plan
@@ -37,6 +39,9 @@ pub fn Mistake.message(self) -> Text {
     :unknown_activity(id) => "\"{id}\" isn't an activity in a plan that it could answer"
     :unknown_refuser(name) => "it says no, but \"{name}\" isn't among the pupil's signers"
     :unknown_refusal(id) => "the pupil has no refusal note \"{id}\""
+    :conditions_from_stranger(name) =>
+      "it sets conditions, but \"{name}\" isn't among the pupil's signers"
+    :conditions_without_yes(id) => "it sets conditions on \"{id}\", but doesn't say yes to it"
     :after_today => "it's dated after today"
     :after_current_plan => "it was issued after the current plan"
     :before_its_plan => "it was signed before its plan was issued"
@@ -144,12 +149,13 @@ fn paper_faults(trip: Trip, pupil: Pupil, paper: Paper, today: Date) -> List<Fau
   if paper.signed > today { faults.push(:after_today) }
 
   // A stranger's yes just doesn't count. But a stranger's no may be a guardian's, misspelled.
-  if paper.has_a_no() and not pupil.signers.any(signer => signer.name == paper.signer) {
+  if paper.has_a_no() and not pupil.has_signer(paper.signer) {
     faults.push(:unknown_refuser(paper.signer))
   }
 
   match paper.says {
     :slip(slip) => {
+      faults += condition_faults(pupil, paper.signer, slip)
       plan = trip.plan(slip.plan) else return faults + [:unknown_plan(slip.plan)]
       if paper.signed < plan.issued { faults.push(:before_its_plan) }
       faults += unknown_activities(slip.yes + slip.no, id => plan.activity(id) is not none)
@@ -171,6 +177,21 @@ fn paper_faults(trip: Trip, pupil: Pupil, paper: Paper, today: Date) -> List<Fau
         else return faults + [:unknown_refusal(withdrawal.refusal)]
       if paper.signed < note.signed { faults.push(:before_its_refusal) }
     }
+  }
+
+  faults
+}
+
+// A condition can turn into a no, so it's held to the same care even while it's met.
+fn condition_faults(pupil: Pupil, signer: Str, slip: Slip) -> List<Fault> {
+  claim result.is_empty() == soundness.are_sound_conditions(pupil, signer, slip)
+
+  ids = slip.conditional()
+  var faults = ids
+    .filter(id => not slip.yes.any(agreed => agreed == id))
+    .map(id => Fault.conditions_without_yes(id))
+  if not ids.is_empty() and not pupil.has_signer(signer) {
+    faults.push(:conditions_from_stranger(signer))
   }
 
   faults

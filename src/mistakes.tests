@@ -1,6 +1,9 @@
+import ./conditions { Limits }
 import ./plans { Activity }
-import ./pupils { Authority, Refusal, Signer }
-import ./samples { march, no, paper, park, pupil_with, refusal, trip_with, withdrawal, yearly, yes }
+import ./pupils { Authority, Refusal, Signer, Statement }
+import ./samples {
+  at_most, march, no, paper, park, pupil_with, refusal, trip_with, withdrawal, yearly, yes,
+}
 
 fn messages(trip: Trip, roll: [Pupil]) -> List<Text> {
   find(trip, roll, march(19)).map(mistake => mistake.message())
@@ -88,4 +91,23 @@ test "each mistake in a paper is explained" {
     "pupil Kim, paper Bob2: it was signed before the refusal that it withdraws",
     "pupil Kim, paper Bob5: it ends before it was signed",
   ]
+}
+
+fn slip_with(take yes_to: List<Name>, limited: Str, limits: Limits) -> Statement {
+  :slip(Slip { plan: "first", yes: yes_to, only_if: Map.of_pairs([(Text(limited), limits)]) })
+}
+
+test "a slip's conditions need its yes, and a signer who is on the record" {
+  limits: Limits = Map.of_pairs([("cost", at_most(10.00))])
+  expect faults([paper(each("Ann", "Eve"), 2, slip_with(["park"], "park", limits))]).is_empty()
+  expect faults([paper("Ann", 2, slip_with(["pool"], "park", limits))])
+    == [:conditions_without_yes("park")]
+  expect faults([paper("Ann", 2, slip_with(["park"], "Park", limits))])
+    == [:conditions_without_yes("Park")]
+  expect faults([paper("Zed", 2, slip_with(["park"], "park", limits))])
+    == [:conditions_from_stranger("Zed")]
+}
+
+test "an empty set of conditions is the same as none" {
+  expect faults([paper("Zed", 2, slip_with([], "park", Map()))]).is_empty()
 }

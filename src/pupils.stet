@@ -53,6 +53,14 @@ pub type Scope = everything | kinds(Names) | activities(Names)
 // A note that takes back its signer's own refusal, which it names by the paper's id.
 pub data Withdrawal { refusal: Name }
 
+// Returns the ids of the activities on which the slip sets any condition.
+pub fn Slip.conditional(self) -> List<Text> {
+  claim every id in result { meaning.sets_conditions(self, id) }
+  claim every id, limits in @only_if { limits.is_empty() or result.has(id) }
+
+  @only_if.filter_map((id, limits) => if limits.is_empty() { none } else { Text(id) })
+}
+
 pub fn Paper.has_a_no(self) -> Bool {
   match @says {
     :slip(slip) => not slip.no.is_empty()
@@ -76,6 +84,8 @@ fn Paper.limits_on(self, activity: Str) -> read Limits? {
     :refusal(_) | :withdrawal(_) => none
   }
 }
+
+pub fn Pupil.has_signer(self, name: Str) -> Bool { @signers.any(signer => signer.name == name) }
 
 pub fn Pupil.refusal_note(self, id: Str) -> read Paper? {
   @papers.first_where(paper => paper.id == id and paper.says is :refusal(_))

@@ -3,7 +3,7 @@
 import time { Date }
 import ./meaning { lasts_to }
 import ./plans { Name, Plan, Trip }
-import ./pupils { Paper, Pupil }
+import ./pupils { Paper, Pupil, Slip }
 
 pub spec fn is_sound(trip: Trip, roll: [Pupil], today: Date) -> Bool {
   are_sound_plans(trip, today)
@@ -46,6 +46,7 @@ pub spec fn is_sound_paper(trip: Trip, pupil: Pupil, paper: Paper, today: Date) 
       and plan.issued <= paper.signed
       and (every id in slip.yes { offers(plan, id) })
       and (every id in slip.no { offers(plan, id) and is_on_record })
+      and are_sound_conditions(pupil, paper.signer, slip)
     :yearly(yearly) => paper.signed <= yearly.until and are_known_kinds(trip, yearly.kinds)
     :refusal(note) => is_on_record and lasts_to(note.until, paper.signed) and match note.of {
       :everything => true
@@ -57,6 +58,15 @@ pub spec fn is_sound_paper(trip: Trip, pupil: Pupil, paper: Paper, today: Date) 
     :withdrawal(withdrawal) => pupil.papers.first_where(
       each => each.id == withdrawal.refusal and each.says is :refusal(_)
     ) is some(note) and note.signed <= paper.signed
+  }
+}
+
+pub spec fn are_sound_conditions(pupil: Pupil, name: Str, slip: Slip) -> Bool {
+  every id, limits in slip.only_if {
+    if not limits.is_empty() {
+      (any agreed in slip.yes { agreed == id })
+        and any signer in pupil.signers { signer.name == name }
+    }
   }
 }
 
