@@ -37,7 +37,7 @@ pub fn unmet(limits: Limits, activity: Activity) -> List<Condition> {
   })
 }
 
-fn Limit.allows(self, detail: Str?) -> Bool {
+pub fn Limit.allows(self, detail: Str?) -> Bool {
   claim result == meaning.is_met(self, detail)
 
   value = detail else return false

@@ -70,17 +70,12 @@ fn who_to_ask(
     invariant every name in names { due.must_answer(trip, pupil, activity, today, name) }
     invariant every done in standing[..at] {
       if meaning.is_still_a_signer(pupil, done.signer, today) {
-        names.has(done.signer) and any later in pupil.papers {
-          meaning.reopens(trip, pupil, later, done, activity, today)
-        }
+        names.has(done.signer) and meaning.is_open(trip, pupil, done, activity, today)
       }
     }
 
     if pupil.has_lost(no.signer, today) { continue }
-    if not pupil.papers.any(later => reopens(trip, pupil, later, no, activity, today)) {
-      return none
-    }
-
+    if not is_open(trip, pupil, no, activity, today) { return none }
     names.push_unique(no.signer)
   }
 
@@ -91,21 +86,24 @@ fn who_to_ask(
   :any_of(signers.map(signer => signer.name))
 }
 
-// A no that its signer had overruled until the plan changed is a question for them again.
-fn reopens(
-  trip: Trip,
-  pupil: Pupil,
-  later: Paper,
-  refusal: Paper,
-  activity: Activity,
-  today: Date,
-) -> Bool {
-  claim result == meaning.reopens(trip, pupil, later, refusal, activity, today)
+// A no that only stands because the plan has changed is a question for its signer again.
+fn is_open(trip: Trip, pupil: Pupil, no: Paper, activity: Activity, today: Date) -> Bool {
+  claim result == meaning.is_open(trip, pupil, no, activity, today)
+
+  (refusals.has_lapsed(trip, no, activity)
+      or pupil.papers.any(later => reopens(trip, pupil, later, no, activity)))
+    and pupil.may_consent(no.signer, today, activity)
+}
+
+// Whether the refusal's own signer had overruled it, until the plan changed.
+fn reopens(trip: Trip, pupil: Pupil, later: Paper, refusal: Paper, activity: Activity) -> Bool {
+  claim result == meaning.reopens(trip, pupil, later, refusal, activity)
 
   later.signer == refusal.signer
     and refusals.can_overrule(trip, pupil, later, refusal, activity)
-    and consent.weigh(trip, pupil, later, activity) is :short(:outdated(_))
-    and pupil.may_consent(later.signer, today, activity)
+    and (consent.weigh(trip, pupil, later, activity) is :short(:outdated(_))
+      or (refusals.has_lapsed(trip, later, activity)
+        and pupil.may_sign(later.signer, later.signed)))
 }
 
 fn shortfalls(trip: Trip, pupil: Pupil, activity: Activity) -> List<NotEnough> {

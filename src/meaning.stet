@@ -184,7 +184,11 @@ pub spec fn is_slip_that_outranks(
     and described_to(trip, slip, activity) is some(told)
     and objects_to(trip, refusal, if refusal.says is :slip(_) { activity } else { told })
     and not is_brought_within(refusal, told, activity)
-    and refusal.signed < later.signed
+    and (refusal.signed < later.signed
+      or (refusal.signed == later.signed
+        and refusal.signer == later.signer
+        and has_lapsed(trip, refusal, activity)
+        and slip.plan == trip.current.id))
     and (later.signer == refusal.signer
       or not is_still_a_signer(pupil, refusal.signer, later.signed))
 }
@@ -228,12 +232,12 @@ pub spec fn has_standing_no(trip: Trip, pupil: Pupil, activity: Activity) -> Boo
   any paper in pupil.papers { is_standing_no(trip, pupil, paper, activity) }
 }
 
-// Whether a no stands that no later slip has even tried to overrule. It's a present guardian's, or
-// else there's nobody to ask.
+// Whether a no stands that no later slip has even tried to overrule. It's a present guardian's, and
+// not from conditions that have lapsed, or else there's nobody to ask.
 pub spec fn has_final_no(trip: Trip, pupil: Pupil, activity: Activity, today: Date) -> Bool {
   any paper in pupil.papers {
     is_standing_no(trip, pupil, paper, activity)
-      and (is_still_a_signer(pupil, paper.signer, today)
+      and ((is_still_a_signer(pupil, paper.signer, today) and not has_lapsed(trip, paper, activity))
         or not may_anyone_consent(pupil, today, activity))
       and every later in pupil.papers {
         not (is_slip_that_outranks(trip, pupil, later, paper, activity)
@@ -260,26 +264,45 @@ pub spec fn would_be_outdated(trip: Trip, pupil: Pupil, paper: Paper, activity: 
     and not is_as_told(trip.rules, told, activity)
 }
 
-// Whether its own signer overruled the refusal until the plan changed, and could do so again.
+// Whether the slip's yes has become a no, through conditions that its own plan met.
+pub spec fn has_lapsed(trip: Trip, paper: Paper, activity: Activity) -> Bool {
+  paper.says is :slip(slip)
+    and slip.yes.has(activity.id)
+    and not slip.no.has(activity.id)
+    and not meets_conditions(paper, activity)
+    and described_to(trip, slip, activity) is some(told)
+    and every name, limit in limits_on(paper, activity.id) {
+      is_met(limit, activity.details.get(name)) or is_met(limit, told.details.get(name))
+    }
+}
+
+// Whether its own signer overruled the refusal until the plan changed.
 pub spec fn reopens(
   trip: Trip,
   pupil: Pupil,
   later: Paper,
   refusal: Paper,
   activity: Activity,
-  today: Date,
 ) -> Bool {
   later.signer == refusal.signer
     and is_slip_that_outranks(trip, pupil, later, refusal, activity)
-    and is_outdated_yes(trip, pupil, later, activity)
-    and is_authorized(pupil, later.signer, today, activity)
+    and (is_outdated_yes(trip, pupil, later, activity)
+      or (has_lapsed(trip, later, activity)
+        and has_any_authority(pupil, later.signer, later.signed)))
+}
+
+// Whether this no is a question for its own signer, who could answer it today.
+pub spec fn is_open(trip: Trip, pupil: Pupil, no: Paper, activity: Activity, today: Date) -> Bool {
+  is_authorized(pupil, no.signer, today, activity)
+    and (has_lapsed(trip, no, activity)
+      or any later in pupil.papers { reopens(trip, pupil, later, no, activity) })
 }
 
 pub spec fn is_refused(trip: Trip, pupil: Pupil, activity: Activity, today: Date) -> Bool {
   any paper in pupil.papers {
     is_standing_no(trip, pupil, paper, activity)
       and if is_still_a_signer(pupil, paper.signer, today) {
-        every later in pupil.papers { not reopens(trip, pupil, later, paper, activity, today) }
+        not is_open(trip, pupil, paper, activity, today)
       } else {
         not may_anyone_consent(pupil, today, activity)
       }

@@ -201,3 +201,87 @@ test "a time is printed with seconds only if it has any" {
   expect reasons(back_at("15:20", [paper("Pat", 3, :slip(slip_if_back_by(latest, "L1")))]))[0]
     == "The paper signed on 2027-03-03 says yes only if back is by {latest} (now \"15:20\")."
 }
+
+fn is_asking_bob(given: Records) -> Bool {
+  outcome(given).rosters[0].entries[0].status is :awaiting(waiting)
+    and waiting.ask == :each_of(["Bob"])
+}
+
+fn lapsed_among_yeses(day: Int) -> List<Paper> {
+  [conditional_slip(day: day), yearly_consent(), plain_yes("Ann", 12)]
+}
+
+test "only its signer is asked about a condition that has lapsed, and can answer the same day" {
+  day = each(3, 19)
+  given = back_at("15:20", lapsed_among_yeses(day))
+  expect is_asking_bob(given)
+  expect printed("NEEDING AN ALTERNATIVE", given) == ["Kim: zoo unless an answer comes"]
+  expect reasons(given) == [
+    "The paper signed on {march(day)} says yes only if back is by 15:10 (now \"15:20\").",
+    "This needs an answer from Bob.",
+  ]
+
+  expect roster_line(back_at("15:20", lapsed_among_yeses(day) + [plain_yes("Bob", 19)]))
+    == "cleared   Kim: y1 (Ann, 2026-09-01) and Ann12 (Ann, 2027-03-12) and Bob19 (Bob, 2027-03-19)"
+}
+
+test "a condition lapses if its detail is dropped" {
+  var planned = zoo()
+  _ = planned.details.swap_remove("back")
+  given = records(planned, lapsed_among_yeses(3))
+  expect is_asking_bob(given)
+  expect reasons(given) == [
+    "The paper signed on 2027-03-03 was for an earlier plan: "
+      + `back was "15:00" and is now not stated.`,
+    "The paper signed on 2027-03-03 says yes only if back is by 15:10 (now not stated).",
+    "This needs an answer from Bob.",
+  ]
+}
+
+test "on the same day, only its signer's yes to the current plan ends a lapsed condition's no" {
+  other = each(plain_yes("Bob", 12, "L1"), plain_yes("Bob", 11), plain_yes("Ann", 12))
+  expect is_asking_bob(back_at("15:20", [conditional_slip(day: 12), other]))
+}
+
+test "a lapsed condition reopens the note that its slip overruled, even if it's outdated too" {
+  papers: List<Paper> = [bobs_note(), conditional_slip()]
+  back = each("15:20", "16:00")
+  expect is_asking_bob(back_at(back, papers))
+  expect roster_line(back_at(back, papers + [plain_yes("Bob", 19)]))
+    == "cleared   Kim: Bob19 (Bob, 2027-03-19)"
+}
+
+test "a lapsed condition doesn't reopen a note that its slip wouldn't have overruled" {
+  note = paper("Bob", each(3, 4), refusal(:everything))
+  expect roster_line(back_at("15:20", [note, conditional_slip()])).starts_with("REFUSED")
+}
+
+test "a slip signed before its signer had authority is open to question, but their note isn't" {
+  var given = back_at("15:20", [conditional_slip()])
+  given.pupils[0].signers[1].authority = [Authority { from: march(15) }]
+  expect is_asking_bob(given)
+
+  given.pupils[0].papers.push(bobs_note())
+  expect roster_line(given).starts_with("REFUSED")
+}
+
+test "a lapsed condition leaves the pupil refused if its signer may not consent today" {
+  var given = back_at("15:20", [yearly_consent(), conditional_slip()])
+  given.pupils[0].signers[1].authority[0].until = march(18)
+  given.pupils[0].signers[1].authority.push(Authority { from: march(20) })
+  expect roster_line(given).starts_with("REFUSED")
+}
+
+test "a slip's no is ordinary if any unmet condition was already unmet, or it also says no" {
+  var slip = slip_if_back_by("15:10", "L1")
+  if each(true, false) { slip.no = ["zoo"] } else { slip.only_if["zoo"]["cost"] = at_most(5.00) }
+  papers = [paper("Bob", 12, :slip(slip)), Paper { ..plain_yes("Bob", 12), id: "s2" }]
+  expect roster_line(back_at("15:20", papers)).starts_with("REFUSED")
+}
+
+test "a condition that's met now doesn't stop another from lapsing" {
+  var slip = slip_if_back_by("15:10", "L1")
+  slip.only_if["zoo"]["cost"] = at_most(5.00)
+  planned = with_detail(with_detail(zoo(), "back", "15:20"), "cost", "5.00")
+  expect is_asking_bob(records(planned, [paper("Bob", 3, :slip(slip))]))
+}

@@ -83,6 +83,7 @@ spec fn is_held_back_by(status: Status, no: Paper) -> Bool {
 }
 
 // If I'm still a guardian and my last word was no, then nothing that anyone else signs matters.
+// A condition that has lapsed isn't my last word, since I'm asked about it.
 pub proof fn a_guardians_last_no_is_final(
   trip: Trip,
   pupil: Pupil,
@@ -92,6 +93,7 @@ pub proof fn a_guardians_last_no_is_final(
 ) {
   require pupil.papers.has(no), meaning.is_valid_no(trip, pupil, no, activity)
   require meaning.is_still_a_signer(pupil, no.signer, today)
+  require not meaning.has_lapsed(trip, no, activity)
   require every paper in pupil.papers { paper.signed <= today }
   require every paper in pupil.papers {
     paper.signer != no.signer
@@ -171,7 +173,8 @@ spec fn refuses_by_name(paper: Paper, activity: Activity) -> Bool {
   }
 }
 
-// While I'm a guardian, only a slip that said yes over my no can turn it back into a question.
+// While I'm a guardian, only a slip that said yes over my no can turn it back into a question,
+// unless the no is just a condition that has lapsed.
 pub proof fn a_refusal_is_neither_invented_nor_forgotten(
   trip: Trip,
   pupil: Pupil,
@@ -465,6 +468,7 @@ spec fn is_fresh_yes(trip: Trip, paper: Paper, activity: Activity, today: Date) 
     and slip.plan == trip.current.id
     and slip.yes.has(activity.id)
     and not slip.no.has(activity.id)
+    and meaning.meets_conditions(paper, activity)
 }
 
 proof fn fresh_yes_is_valid(
@@ -489,7 +493,7 @@ proof fn fresh_yes_ends_a_no(
 ) {
   require is_planned(trip, activity), is_fresh_yes(trip, paper, activity, today)
   require pupil.papers.has(paper), meaning.is_authorized(pupil, paper.signer, today, activity)
-  require no.signed < today
+  require no.signed < today or (no.signed == today and meaning.has_lapsed(trip, no, activity))
   require paper.signer == no.signer or not meaning.is_still_a_signer(pupil, no.signer, today)
   claim not meaning.is_standing_no(trip, pupil, no, activity)
 }

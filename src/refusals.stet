@@ -47,6 +47,20 @@ pub fn says_no(trip: Trip, paper: Paper, activity: Activity) -> Bool {
   }
 }
 
+// Whether a slip says no only because the plan has changed: each of its unmet conditions was met in
+// the plan that it answers. So its signer hasn't yet answered the current one.
+pub fn has_lapsed(trip: Trip, paper: Paper, activity: Activity) -> Bool {
+  claim result == meaning.has_lapsed(trip, paper, activity)
+
+  unmet = paper.unmet(activity)
+  not unmet.is_empty()
+    and paper.says is :slip(slip)
+    and slip.yes.has(activity.id)
+    and not slip.no.has(activity.id)
+    and trip.as_told(slip.plan, activity.id) is some(told)
+    and unmet.all(condition => condition.limit.allows(told.details.get(condition.detail)))
+}
+
 // Whether the note covered the activity in an earlier plan, and would now but for its `until`.
 pub fn is_postponed_past(trip: Trip, note: Refusal, activity: Activity) -> Bool {
   not lasts_to(note, activity) and includes(note.of, activity) and trip.earlier.any(plan => {
@@ -85,10 +99,9 @@ pub fn withdraws(pupil: Pupil, later: Paper, refusal: Paper) -> Bool {
     and pupil.may_sign(later.signer, later.signed)
 }
 
-// Whether a valid yes on `later` would make an exception to this refusal. Papers of the same day
-// could have been signed in either order, so the no wins. And a yes to something that the refusal
-// didn't cover at the time is no change of mind, whatever the activity has since become. Nor is a
-// yes to a day after a note's `until`, if the activity is now on a day within it.
+// Whether a valid yes on `later` would make an exception to this refusal. A yes to something that
+// the refusal didn't cover at the time is no change of mind, whatever the activity has since
+// become. Nor is a yes to a day after a note's `until`, if the activity is now on a day within it.
 pub fn can_overrule(
   trip: Trip,
   pupil: Pupil,
@@ -99,7 +112,7 @@ pub fn can_overrule(
   claim result == meaning.is_slip_that_outranks(trip, pupil, later, refusal, activity)
 
   later.says is :slip(slip)
-    and later.signed > refusal.signed
+    and comes_after(trip, later, refusal, activity)
     and (later.signer == refusal.signer or pupil.has_lost(refusal.signer, later.signed))
     and trip.as_told(slip.plan, activity.id) is some(told)
     and if refusal.says is :refusal(note) {
@@ -108,4 +121,14 @@ pub fn can_overrule(
       // A slip's no covers the activity in every plan, even one that met its conditions.
       says_no(trip, refusal, activity)
     }
+}
+
+// Papers of the same day could have been signed in either order, so the no wins. But a signer whose
+// conditions have lapsed is asked about the current plan, and their answer has to count that day.
+fn comes_after(trip: Trip, later: Paper, refusal: Paper, activity: Activity) -> Bool {
+  if later.signed != refusal.signed { return later.signed > refusal.signed }
+  later.signer == refusal.signer
+    and later.says is :slip(slip)
+    and slip.plan == trip.current.id
+    and has_lapsed(trip, refusal, activity)
 }
