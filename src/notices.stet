@@ -1,5 +1,5 @@
-// Refusals and withdrawals that had no effect. No roster shows them, yet someone at home believes
-// that they were heard, so the secretary should know.
+// Refusals, conditions and withdrawals that had no effect. No roster shows them, yet someone at
+// home believes that they were heard, so the secretary should know.
 import json { Json }
 import ./decision { Source }
 import ./due
@@ -13,7 +13,8 @@ pub data Notice { pupil: Text, source: Source, why: Reason }
 pub type Reason =
   | refused_without_authority(Ignored)
   | refused_dropped_activity(Dropped)  // It may have been renamed, and not really dropped.
-  | ended_before_new_date(Ignored)     // They've been postponed past the note's `until`.
+  | conditions_on_dropped_activity(Dropped)
+  | ended_before_new_date(Ignored)  // They've been postponed past the note's `until`.
   | withdrew_without_right
 
 // The activities for which a no didn't count. The same paper may still count for others.
@@ -56,8 +57,11 @@ fn reasons(trip: Trip, pupil: Pupil, paper: Paper) -> List<Reason> {
     found.push(:ended_before_new_date(Ignored { activities: postponed }))
   }
 
-  found + dropped_from(trip, paper)
+  found += dropped_from(trip, paper)
     .map(activity => Reason.refused_dropped_activity(Dropped { activity }))
+  found
+    + dropped_with_conditions(trip, paper)
+      .map(activity => Reason.conditions_on_dropped_activity(Dropped { activity }))
 }
 
 // Returns the activities that the paper says no to without authority.
@@ -85,6 +89,15 @@ fn postponed_past(trip: Trip, paper: Paper) -> List<Text> {
 // Returns the activities that the paper says no to by name, and that have left the plan.
 fn dropped_from(trip: Trip, paper: Paper) -> List<Name> {
   plans.once_each(refused_by_name(paper)).filter(id => trip.current.activity(id) is none)
+}
+
+// Returns the activities that a slip sets conditions on, and that have left the plan. One that it
+// also says no to already has a notice.
+fn dropped_with_conditions(trip: Trip, paper: Paper) -> List<Text> {
+  :slip(slip) = paper.says else return []
+  slip.conditional().filter(id => {
+    trip.current.activity(id) is none and not slip.no.any(refused => refused == id)
+  })
 }
 
 fn refused_by_name(paper: Paper) -> List<Name> {
@@ -118,6 +131,9 @@ spec fn is_true_of(trip: Trip, pupil: Pupil, paper: Paper, why: Reason) -> Bool 
     :refused_without_authority(ignored) =>
       not ignored.activities.is_empty() and are_the_ignored(trip, pupil, paper, ignored.activities)
     :refused_dropped_activity(gone) => names_in_a_no(paper, gone.activity)
+      and every activity in trip.current.activities { activity.id != gone.activity }
+    :conditions_on_dropped_activity(gone) => paper.says is :slip(slip)
+      and meaning.sets_conditions(slip, gone.activity)
       and every activity in trip.current.activities { activity.id != gone.activity }
     :ended_before_new_date(ignored) =>
       not ignored.activities.is_empty() and are_the_postponed(trip, paper, ignored.activities)
@@ -182,7 +198,9 @@ spec fn has_no_effect(trip: Trip, pupil: Pupil, paper: Paper) -> Bool {
   }
 
   names_a_dropped_activity = match paper.says {
-    :slip(slip) => has_dropped(trip, slip.no)
+    :slip(slip) => has_dropped(trip, slip.no) or any id, limits in slip.only_if {
+      not limits.is_empty() and every activity in trip.current.activities { activity.id != id }
+    }
     :refusal(note) => note.of is :activities(ids) and has_dropped(trip, ids)
     :yearly(_) | :withdrawal(_) => false
   }

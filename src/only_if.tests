@@ -285,3 +285,32 @@ test "a condition that's met now doesn't stop another from lapsing" {
   planned = with_detail(with_detail(zoo(), "back", "15:20"), "cost", "5.00")
   expect is_asking_bob(records(planned, [paper("Bob", 3, :slip(slip))]))
 }
+
+fn lunch() -> Activity { Activity { id: "lunch", kinds: ["visit"], date: march(20) } }
+
+// Both letters have lunch too, and the conditional slip says a plain yes to it.
+fn with_lunch(take no: List<Name> = []) -> Records {
+  slip = Slip { ..slip_if_back_by("15:10", "L1"), yes: ["zoo", "lunch"], no }
+  var given = back_at("15:20", [Paper { ..conditional_slip(), says: :slip(slip) }])
+  given.trip.earlier[0].activities.push(lunch())
+  given.trip.current.activities.push(lunch())
+  given
+}
+
+test "a condition on one activity doesn't touch another" {
+  expect is_asking_bob(with_lunch())
+  expect printed("ROSTER for lunch", with_lunch())[1] == "cleared   Kim: s1 (Bob, 2027-03-03)"
+  expect outcome(with_lunch()).requests[0].questions.map(question => question.activity) == ["zoo"]
+  expect outcome(with_lunch()).notices.is_empty()
+}
+
+test "conditions on an activity that has left the plan get one notice" {
+  is_also_a_no = each(false, true)
+  var given = with_lunch(if is_also_a_no { ["zoo"] } else { [] })
+  given.trip.current.activities = [lunch()]
+  expect roster_line(given) == "cleared   Kim: s1 (Bob, 2027-03-03)"
+
+  words = if is_also_a_no { "says no to" } else { "sets conditions on" }
+  expect printed("ANSWERS THAT HAD NO EFFECT", given)
+    == ["Kim: s1 (Bob, 2027-03-03) {words} zoo, which has left the plan"]
+}

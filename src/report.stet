@@ -60,6 +60,8 @@ fn Page.add_notices(edit self, all: [Notice]) {
       :refused_without_authority(ignored) =>
         "says no to {ignored.activities.join(", ")}, but its signer had no authority"
       :refused_dropped_activity(gone) => "says no to {gone.activity}, which has left the plan"
+      :conditions_on_dropped_activity(gone) =>
+        "sets conditions on {gone.activity}, which has left the plan"
       :ended_before_new_date(ignored) =>
         "covered {ignored.activities.join(", ")} in an earlier plan, but ends before the new date"
       :withdrew_without_right => "withdraws a refusal, which only its signer may do, with authority"
