@@ -65,6 +65,7 @@ pub type Refused = decision.Refused
 pub type Awaiting = decision.Awaiting
 pub type Ask = decision.Ask
 pub type NotEnough = decision.NotEnough
+pub type Terms = decision.Terms
 pub type Shortfall = consent.Shortfall
 pub type Outdated = consent.Outdated
 pub type Unmet = consent.Unmet

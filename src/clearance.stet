@@ -2,7 +2,8 @@
 import json { Json }
 import time { Date }
 import ./consent { Shortfall }
-import ./decision { Ask, NotEnough, Status }
+import ./decision { Ask, NotEnough, Status, Terms }
+import ./due
 import ./mistakes { Mistake }
 import ./notices { Notice }
 import ./plans { Activity, Trip }
@@ -21,7 +22,12 @@ pub data Outcome is Json {
 
 // A roster has one entry for each pupil, in the order of the records.
 pub data Roster { activity: Activity, entries: List<Entry> }
-pub data Entry { pupil: Text, status: Status }
+
+// If the pupil is cleared, `conditions` has those of each paper that's cited. Otherwise it has the
+// unmet ones of each slip whose no stands.
+pub data Entry { pupil: Text, status: Status, conditions: List<Terms> = [] }
+
+pub Entry is Json { omits_defaults = true }
 
 // A pupil needs something else to do during the `refused` activities, and during the `awaiting`
 // ones unless an answer comes.
@@ -98,11 +104,22 @@ pub fn clear(records: Records, today: Date) -> Outcome {
 fn roster(records: Records, activity: Activity, today: Date) -> Roster {
   claim summaries.is_roster_for(records, activity, today, result)
 
-  entries = records.pupils.map(pupil => {
-    Entry { pupil: pupil.id, status: decision.decide(records.trip, pupil, activity, today) }
-  })
-
+  entries = records.pupils.map(pupil => entry_for(records.trip, pupil, activity, today))
   Roster { activity, entries }
+}
+
+fn entry_for(trip: Trip, pupil: Pupil, activity: Activity, today: Date) -> Entry {
+  claim result.pupil == pupil.id and due.is_status(trip, pupil, activity, today, result.status)
+  claim summaries.gives_its_conditions(trip, pupil, activity, result)
+
+  status = decision.decide(trip, pupil, activity, today)
+  conditions = if status is :cleared(_) {
+    decision.agreed_terms(trip, pupil, activity)
+  } else {
+    decision.unmet_terms(trip, pupil, activity)
+  }
+
+  Entry { pupil: pupil.id, status, conditions }
 }
 
 fn alternatives(roll: [Pupil], rosters: [Roster]) -> List<Alternative> {

@@ -27,6 +27,13 @@ pub type Limits = Map<Text, Limit>
 // A limit beside what the current plan says. `now` is none if the plan doesn't have the detail.
 pub data Condition { detail: Text, limit: Limit, now: Text? }
 
+pub fn all(limits: Limits, activity: Activity) -> List<Condition> {
+  claim result.is_empty() == limits.is_empty()
+  claim explanations.are_the_conditions(limits, activity, result)
+
+  limits.map((detail, limit) => Condition { detail, limit, now: activity.details.get(detail) })
+}
+
 pub fn unmet(limits: Limits, activity: Activity) -> List<Condition> {
   claim result.is_empty() == meaning.are_met(limits, activity)
   claim explanations.are_the_unmet(limits, activity, result)

@@ -1,6 +1,7 @@
 // Decides one pupil's status for one activity.
 import json { Json }
 import time { Date }
+import ./conditions { Condition }
 import ./consent { Shortfall }
 import ./due
 import ./meaning
@@ -28,6 +29,9 @@ pub data Awaiting { ask: Ask, not_enough: List<NotEnough>, earlier_refusals: Lis
 pub type Ask = any_of(List<Text>) | each_of(List<Text>)
 
 pub data NotEnough { source: Source, why: Shortfall }
+
+// Some of one paper's conditions.
+pub data Terms { source: Source, only_if: List<Condition> }
 
 pub fn decide(trip: Trip, pupil: Pupil, activity: Activity, today: Date) -> Status {
   claim (result is :cleared(_)) == meaning.may_go(trip, pupil, activity)
@@ -119,6 +123,31 @@ fn from_former_carers(pupil: Pupil, noes: [Paper], today: Date) -> List<Source> 
   claim due.cites_former_carers(pupil, today, noes, result)
 
   noes.filter(no => pupil.has_lost(no.signer, today)).map(source)
+}
+
+// Returns the conditions of each valid yes, which the teacher has to keep to on the day.
+pub fn agreed_terms(trip: Trip, pupil: Pupil, activity: Activity) -> List<Terms> {
+  claim due.are_the_agreed_terms(trip, pupil, activity, result)
+
+  pupil.papers.filter_map(paper => {
+    only_if = paper.conditions_on(activity)
+    if only_if.is_empty() or consent.weigh(trip, pupil, paper, activity) is not :valid {
+      return none
+    }
+
+    Terms { source: source(paper), only_if }
+  })
+}
+
+// Returns the unmet conditions of each slip whose no stands.
+pub fn unmet_terms(trip: Trip, pupil: Pupil, activity: Activity) -> List<Terms> {
+  claim due.are_the_unmet_terms(trip, pupil, activity, result)
+
+  pupil.papers.filter_map(paper => {
+    only_if = paper.unmet(activity)
+    if only_if.is_empty() or not refusals.stands(trip, pupil, paper, activity) { return none }
+    Terms { source: source(paper), only_if }
+  })
 }
 
 pub fn source(paper: Paper) -> Source {

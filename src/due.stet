@@ -1,7 +1,7 @@
 // The status that a pupil is due, and all that it has to say, for the claims to use. Like
 // meaning.stet, this calls none of the code that it judges.
 import time { Date }
-import ./decision { Ask, NotEnough, Source, Status }
+import ./decision { Ask, NotEnough, Source, Status, Terms }
 import ./explanations
 import ./meaning
 import ./plans { Activity, Trip }
@@ -74,6 +74,58 @@ pub spec fn cites_former_carers(
     and every no in noes {
       meaning.is_still_a_signer(pupil, no.signer, today)
         or any source in listed { cites(source, no) }
+    }
+}
+
+// Whether these are the conditions of each valid yes that has any, and nothing else.
+pub spec fn are_the_agreed_terms(
+  trip: Trip,
+  pupil: Pupil,
+  activity: Activity,
+  listed: [Terms],
+) -> Bool {
+  (every terms in listed {
+    any paper in pupil.papers {
+      cites(terms.source, paper)
+        and meaning.is_valid_yes(trip, pupil, paper, activity)
+        and explanations.are_the_conditions(
+          meaning.limits_on(paper, activity.id),
+          activity,
+          terms.only_if,
+        )
+    }
+  })
+    and every paper in pupil.papers {
+      if meaning.is_valid_yes(trip, pupil, paper, activity) {
+        meaning.limits_on(paper, activity.id).is_empty()
+          or any terms in listed { cites(terms.source, paper) }
+      }
+    }
+}
+
+// Whether these are the unmet conditions of each no that stands and has any, and nothing else.
+pub spec fn are_the_unmet_terms(
+  trip: Trip,
+  pupil: Pupil,
+  activity: Activity,
+  listed: [Terms],
+) -> Bool {
+  (every terms in listed {
+    any paper in pupil.papers {
+      cites(terms.source, paper)
+        and meaning.is_standing_no(trip, pupil, paper, activity)
+        and explanations.are_the_unmet(
+          meaning.limits_on(paper, activity.id),
+          activity,
+          terms.only_if,
+        )
+    }
+  })
+    and every paper in pupil.papers {
+      if meaning.is_standing_no(trip, pupil, paper, activity) {
+        meaning.meets_conditions(paper, activity)
+          or any terms in listed { cites(terms.source, paper) }
+      }
     }
 }
 

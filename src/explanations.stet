@@ -89,6 +89,12 @@ pub spec fn has_each_detail(
   }
 }
 
+pub spec fn are_the_conditions(limits: Limits, activity: Activity, listed: [Condition]) -> Bool {
+  (every each in listed { is_condition(limits, activity, each) }) and every name, _ in limits {
+    any each in listed { each.detail == name }
+  }
+}
+
 // Whether these are all of the conditions that the activity doesn't meet, and only those.
 pub spec fn are_the_unmet(limits: Limits, activity: Activity, listed: [Condition]) -> Bool {
   (every each in listed {

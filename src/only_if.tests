@@ -70,6 +70,9 @@ fn plain_yes(take signer: Name, day: Int, take plan: Name = "L2") -> Paper {
   paper(signer, day, yes(plan, ["zoo"]))
 }
 
+const back_in_time = "says yes only if back is by 15:10"
+const back_too_late = `says yes only if back is by 15:10 (now "15:20")`
+
 fn bobs_note() -> Paper { paper("Bob", 2, refusal(:everything)) }
 
 fn outcome(given: Records) -> Outcome { clear(given, march(19)) }
@@ -87,8 +90,10 @@ fn roster_line(given: Records) -> Text { printed("ROSTER", given)[1] }
 // Returns what the request says after its first question.
 fn reasons(given: Records) -> List<Text> { copy printed("REQUEST", given)[2..] }
 
-test "a yearly consent clears an activity that meets its conditions" {
-  expect roster_line(costing("10", [limited_consent()])) == "cleared   Kim: y1 (Ann, 2026-09-01)"
+test "a yearly consent clears an activity that meets its conditions, and the entry gives them" {
+  expect roster_line(costing("10", [limited_consent()]))
+    == "cleared   Kim: y1 (Ann, 2026-09-01); "
+      + `y1 (Ann, 2026-09-01) says yes only if cost is at most 10.00 and teacher is "Ms Hill"`
 }
 
 test "a yearly consent with an unmet condition isn't enough, and the request says which" {
@@ -126,7 +131,7 @@ test "a request gives no conditions of a paper that wouldn't be a yes anyway" {
 
 test "a slip whose condition is met clears the pupil, unless it's outdated" {
   expect roster_line(back_at("15:10", [conditional_slip()]))
-    == "cleared   Kim: s1 (Bob, 2027-03-03)"
+    == "cleared   Kim: s1 (Bob, 2027-03-03); s1 (Bob, 2027-03-03) {back_in_time}"
 
   early = back_at("14:00", [conditional_slip()])
   expect roster_line(early) == "AWAITING  Kim: needs an answer from Ann or Bob"
@@ -140,6 +145,7 @@ test "a condition that its own plan doesn't meet is an ordinary no" {
   papers: List<Paper> = [yearly_consent(), conditional_slip(day: 12, plan: "L2")]
   given = back_at("15:20", each(papers, papers + [plain_yes("Bob", 12)]))
   expect roster_line(given).starts_with("REFUSED   Kim: s1 (Bob, 2027-03-12), despite y1 (Ann, ")
+  expect roster_line(given).ends_with("; s1 (Bob, 2027-03-12) {back_too_late}")
   expect outcome(given).requests.is_empty()
 
   expect roster_line(back_at("15:20", papers + [plain_yes("Bob", 13)]))
@@ -148,14 +154,17 @@ test "a condition that its own plan doesn't meet is an ordinary no" {
 
 test "a slip overrules its signer's note only while its condition is met" {
   expect roster_line(back_at("15:10", [bobs_note(), conditional_slip()]))
-    == "cleared   Kim: s1 (Bob, 2027-03-03)"
+    == "cleared   Kim: s1 (Bob, 2027-03-03); s1 (Bob, 2027-03-03) {back_in_time}"
   expect roster_line(back_at("15:20", [bobs_note(), conditional_slip(day: 12, plan: "L2")]))
-    == "REFUSED   Kim: Bob2 (Bob, 2027-03-02) and s1 (Bob, 2027-03-12)"
+    == "REFUSED   Kim: Bob2 (Bob, 2027-03-02) and s1 (Bob, 2027-03-12); "
+      + "s1 (Bob, 2027-03-12) {back_too_late}"
 }
 
 test "one guardian's unmet condition doesn't reopen another's note" {
   given = back_at("15:20", [bobs_note(), conditional_slip("Ann")])
-  expect roster_line(given) == "REFUSED   Kim: Bob2 (Bob, 2027-03-02) and s1 (Ann, 2027-03-03)"
+  expect roster_line(given)
+    == "REFUSED   Kim: Bob2 (Bob, 2027-03-02) and s1 (Ann, 2027-03-03); "
+      + "s1 (Ann, 2027-03-03) {back_too_late}"
   expect outcome(given).requests.is_empty()
 }
 
@@ -169,7 +178,7 @@ test "a former carer's unmet condition is a former carer's no" {
   given = back_at("15:20", papers)
   expect roster_line(given)
     == "AWAITING  Kim: needs an answer from Ann or Bob, "
-      + "after a former carer's no in s1 (Pat, 2027-03-03)"
+      + "after a former carer's no in s1 (Pat, 2027-03-03); s1 (Pat, 2027-03-03) {back_too_late}"
   expect reasons(given) == [
     `The paper signed on 2027-03-03 says yes only if back is by 15:10 (now "15:20").`,
     "An earlier refusal is on file, so this needs a new slip.",
@@ -214,7 +223,8 @@ fn lapsed_among_yeses(day: Int) -> List<Paper> {
 test "only its signer is asked about a condition that has lapsed, and can answer the same day" {
   day = each(3, 19)
   given = back_at("15:20", lapsed_among_yeses(day))
-  expect is_asking_bob(given)
+  expect roster_line(given)
+    == "AWAITING  Kim: needs an answer from Bob; s1 (Bob, {march(day)}) {back_too_late}"
   expect printed("NEEDING AN ALTERNATIVE", given) == ["Kim: zoo unless an answer comes"]
   expect reasons(given) == [
     "The paper signed on {march(day)} says yes only if back is by 15:10 (now \"15:20\").",
@@ -313,4 +323,36 @@ test "conditions on an activity that has left the plan get one notice" {
   words = if is_also_a_no { "says no to" } else { "sets conditions on" }
   expect printed("ANSWERS THAT HAD NO EFFECT", given)
     == ["Kim: s1 (Bob, 2027-03-03) {words} zoo, which has left the plan"]
+}
+
+test "a cleared entry gives the conditions of each paper that it cites, and of no other" {
+  unsigned = Paper { ..conditional_slip("Pat", 8), id: "s2" }
+  expect roster_line(back_at("15:10", [limited_consent(), unsigned, conditional_slip()]))
+    == "cleared   Kim: y1 (Ann, 2026-09-01) and s1 (Bob, 2027-03-03); "
+      + `y1 (Ann, 2026-09-01) says yes only if cost is at most 10.00 and teacher is "Ms Hill"; `
+      + "s1 (Bob, 2027-03-03) {back_in_time}"
+}
+
+test "a refused entry gives no conditions of a slip whose no has ended" {
+  papers = [conditional_slip(), plain_yes("Bob", 12), paper("Ann", 13, refusal(:everything))]
+  expect roster_line(back_at("15:20", papers))
+    == "REFUSED   Kim: Ann13 (Ann, 2027-03-13), despite Bob12 (Bob, 2027-03-12)"
+}
+
+test "the JSON gives the conditions of an entry and of a question" {
+  encoded = json.parse(json.encode(outcome(back_at("16:00", [conditional_slip()]))))
+  unmet = `[{"detail":"back","limit":{"by":"15:10:00"},"now":"16:00"}]`
+  expect encoded.at("rosters").item(0).at("entries").item(0).at("conditions").json()
+    == `[{"source":{"paper":"s1","signer":"Bob","signed":"2027-03-03"},"only_if":` + unmet + "}]"
+  expect encoded.at("requests")
+      .item(0)
+      .at("questions")
+      .item(0)
+      .at("not_enough")
+      .item(0)
+      .at("why")
+      .json()
+    == `{"type":"unmet","conditions":`
+      + unmet
+      + `,"changes":[{"type":"detail","name":"back","was":"15:00","now":"16:00"}]}`
 }

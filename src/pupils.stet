@@ -69,7 +69,14 @@ pub fn Paper.has_a_no(self) -> Bool {
   }
 }
 
-// Returns the paper's conditions on this activity that it doesn't meet.
+pub fn Paper.conditions_on(self, activity: Activity) -> List<Condition> {
+  claim result.is_empty() == meaning.limits_on(self, activity.id).is_empty()
+  claim explanations.are_the_conditions(meaning.limits_on(self, activity.id), activity, result)
+
+  if @limits_on(activity.id) is some(limits) { conditions.all(limits, activity) } else { [] }
+}
+
+// Returns the paper's conditions on this activity that aren't met.
 pub fn Paper.unmet(self, activity: Activity) -> List<Condition> {
   claim result.is_empty() == meaning.meets_conditions(self, activity)
   claim explanations.are_the_unmet(meaning.limits_on(self, activity.id), activity, result)

@@ -9,7 +9,7 @@ pub fn standing(trip: Trip, pupil: Pupil, activity: Activity) -> List<Paper> {
   pupil.papers.filter(paper => stands(trip, pupil, paper, activity))
 }
 
-fn stands(trip: Trip, pupil: Pupil, paper: Paper, activity: Activity) -> Bool {
+pub fn stands(trip: Trip, pupil: Pupil, paper: Paper, activity: Activity) -> Bool {
   claim result == meaning.is_standing_no(trip, pupil, paper, activity)
 
   says_no(trip, paper, activity)

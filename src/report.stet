@@ -1,7 +1,7 @@
 // Writes an outcome for people to read: first the secretary's pages, then each family's request.
 import printf
 import ./changes { Change }
-import ./clearance { Alternative, Outcome, Request, Roster }
+import ./clearance { Alternative, Entry, Outcome, Request, Roster }
 import ./conditions { Condition }
 import ./consent { Shortfall }
 import ./decision { Ask, Source, Status }
@@ -35,7 +35,7 @@ fn Page.add_roster(edit self, roster: Roster) {
   @line("  {cleared} of {roster.entries.size} cleared")
   for entry in roster.entries {
     (label, reason) = explain(entry.status)
-    @line("  {label.pad_end(8)}  {entry.pupil}: {reason}")
+    @line("  {label.pad_end(8)}  {entry.pupil}: {reason}{list_conditions(entry)}")
   }
 }
 
@@ -112,6 +112,21 @@ fn explain(status: Status) -> (Text, Text) {
       "{needs(waiting.ask)}, after a former carer's no in {cite_all(waiting.earlier_refusals)}",
     )
   }
+}
+
+fn list_conditions(entry: Entry) -> Text {
+  var listed = ""
+  for terms in entry.conditions {
+    parts = if entry.status is :cleared(_) {
+      terms.only_if.map(describe_condition)
+    } else {
+      terms.only_if.map(describe_unmet)
+    }
+
+    listed.add("; {cite(terms.source)} {only_if(parts)}")
+  }
+
+  listed
 }
 
 fn cite(source: Source) -> Text { "{source.paper} ({source.signer}, {source.signed})" }

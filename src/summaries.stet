@@ -1,9 +1,9 @@
 // What the rosters, the alternatives and the requests have to hold, for the claims to use.
 import time { Date }
-import ./clearance { Alternative, FellShort, Question, Records, Request, Roster }
+import ./clearance { Alternative, Entry, FellShort, Question, Records, Request, Roster }
 import ./decision { NotEnough, Status }
 import ./due
-import ./plans { Activity }
+import ./plans { Activity, Trip }
 import ./pupils { Pupil }
 
 // Whether the roster is this activity's, and gives each pupil in turn the status that's due.
@@ -18,7 +18,21 @@ pub spec fn is_roster_for(
     and every at, pupil in records.pupils {
       roster.entries[at].pupil == pupil.id
         and due.is_status(records.trip, pupil, activity, today, roster.entries[at].status)
+        and gives_its_conditions(records.trip, pupil, activity, roster.entries[at])
     }
+}
+
+pub spec fn gives_its_conditions(
+  trip: Trip,
+  pupil: Pupil,
+  activity: Activity,
+  entry: Entry,
+) -> Bool {
+  if entry.status is :cleared(_) {
+    due.are_the_agreed_terms(trip, pupil, activity, entry.conditions)
+  } else {
+    due.are_the_unmet_terms(trip, pupil, activity, entry.conditions)
+  }
 }
 
 // Each pupil who needs an alternative is listed once, for all that they need one for and no more.
