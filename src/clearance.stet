@@ -1,7 +1,8 @@
 // The library's entry point: `clear` takes a trip's records, and says who may do what.
 import json { Json }
 import time { Date }
-import ./consent { Shortfall }
+import ./conditions { Condition }
+import ./consent { Shortfall, Unmet }
 import ./decision { Ask, NotEnough, Status, Terms }
 import ./due
 import ./mistakes { Mistake }
@@ -47,7 +48,15 @@ pub data Question {
 }
 
 // A paper that wasn't enough, as the family is told of it.
-pub data FellShort { source: Mention, why: Shortfall }
+pub data FellShort {
+  source: Mention,
+  why: Shortfall,
+  // Whether `why` leaves out an unmet condition, because it names a signer who isn't asked.
+  has_withheld_condition: Bool = false,
+}
+
+pub FellShort is Json { omits_defaults = true }
+
 pub data Mention { paper: Text, signed: Date }
 
 pub data BadRecords { mistakes: List<Mistake> }
@@ -178,7 +187,7 @@ fn requests(roll: [Pupil], rosters: [Roster]) -> List<Request> {
 
     invariant every _, so_far in by_family { summaries.has_no_repeats(so_far) }
 
-    asked = questions(rosters, at)
+    asked = questions(rosters, at, pupil)
     if not asked.is_empty() { by_family.get_or_insert(pupil.family, []).append(asked) }
   }
 
@@ -186,7 +195,7 @@ fn requests(roll: [Pupil], rosters: [Roster]) -> List<Request> {
 }
 
 // Returns a question for each answer that's awaited for the pupil at this position.
-fn questions(rosters: [Roster], at: Size) -> List<Question> {
+fn questions(rosters: [Roster], at: Size, pupil: Pupil) -> List<Question> {
   require every roster in rosters { at < roster.entries.size }
   claim every roster in rosters {
     if roster.entries[at].status is :awaiting(_) {
@@ -195,7 +204,7 @@ fn questions(rosters: [Roster], at: Size) -> List<Question> {
   }
 
   claim every question in result {
-    any roster in rosters { summaries.is_question_for(question, roster, at) }
+    any roster in rosters { summaries.is_question_for(question, roster, at, pupil) }
   }
 
   claim if rosters.all_distinct(roster => roster.activity.id) {
@@ -209,15 +218,32 @@ fn questions(rosters: [Roster], at: Size) -> List<Question> {
       pupil: entry.pupil,
       activity: roster.activity.id,
       ask: waiting.ask,
-      not_enough: waiting.not_enough.map(without_signer),
+      not_enough: waiting.not_enough.map(cited => for_family(cited, pupil, waiting.ask)),
       has_earlier_refusal: not waiting.earlier_refusals.is_empty(),
     }
   })
 }
 
-fn without_signer(cited: NotEnough) -> FellShort {
+// Leaves out the paper's signer, and any condition that names a signer who isn't asked.
+fn for_family(cited: NotEnough, pupil: Pupil, ask: Ask) -> FellShort {
+  claim summaries.is_sent_for(result, cited, pupil, ask)
+
+  source = Mention { paper: cited.source.paper, signed: cited.source.signed }
+  :unmet(unmet) = cited.why else return FellShort { source, why: cited.why }
+
+  conditions = unmet.conditions.filter(condition => not names_another(condition, pupil, ask))
   FellShort {
-    source: Mention { paper: cited.source.paper, signed: cited.source.signed },
-    why: cited.why,
+    source,
+    why: :unmet(Unmet { conditions, changes: unmet.changes }),
+    has_withheld_condition: conditions.size < unmet.conditions.size,
+  }
+}
+
+fn names_another(condition: Condition, pupil: Pupil, ask: Ask) -> Bool {
+  claim result == summaries.names_another(condition, pupil, ask)
+
+  match ask {
+    :any_of(asked) | :each_of(asked) =>
+      pupil.signers.any(signer => not asked.has(signer.name) and condition.mentions(signer.name))
   }
 }

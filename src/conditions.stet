@@ -54,3 +54,22 @@ pub fn Limit.allows(self, detail: Str?) -> Bool {
     :exactly(text) => value == text
   }
 }
+
+// Whether the signer's own words have this name in them. "Pat's car" has Pat, and "Patio" doesn't.
+pub fn Condition.mentions(self, name: Str) -> Bool {
+  has_word(@detail, name) or (@limit is :exactly(text) and has_word(text, name))
+}
+
+fn has_word(text: [u8], word: [u8]) -> Bool {
+  for at in 0..text.size {
+    if text[at..].starts_with(word)
+        and not is_letter_at(text, at - 1)
+        and not is_letter_at(text, at + word.size) {
+      return true
+    }
+  }
+
+  false
+}
+
+fn is_letter_at(text: [u8], at: Int) -> Bool { text.get(at) is some(byte) and byte.is_letter() }

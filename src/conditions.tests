@@ -59,3 +59,13 @@ test "a limit that isn't an amount or a time isn't read" {
 
   expect json.decode_strict<Limit>(text) fails _
 }
+
+fn mentions_pat(detail: Str, text: Str) -> Bool {
+  Condition { detail, limit: :exactly(text), now: none }.mentions("Pat")
+}
+
+test "a condition mentions a name that isn't part of a longer word" {
+  expect mentions_pat("driver", each("Pat", "Pat's aunt", "Pat’s aunt", "Patty or Pat", "(Pat)"))
+  expect mentions_pat(each("Pat drives", "with_Pat"), "yes")
+  expect not mentions_pat("place", each("Patio", "StPat", "pat", "Pa", ""))
+}

@@ -356,3 +356,28 @@ test "the JSON gives the conditions of an entry and of a question" {
       + unmet
       + `,"changes":[{"type":"detail","name":"back","was":"15:00","now":"16:00"}]}`
 }
+
+fn only_if_driven_by(driver: Str, take signer: Name) -> Paper {
+  var slip = slip_if_back_by("15:10", "L1")
+  slip.only_if["zoo"]["driver"] = :exactly(driver)
+  Paper { ..conditional_slip(signer), says: :slip(slip) }
+}
+
+test "a request withholds a condition that names a signer whom it doesn't ask" {
+  back = each("15:00", "15:20")
+  given = back_at(back, [only_if_driven_by("Pat", "Pat")])
+  others = if back == "15:20" { `back is by 15:10 (now "15:20") and ` } else { "" }
+  expect reasons(given)[0]
+    == "The paper signed on 2027-03-03 says yes only if {others}"
+      + "a condition is met that isn't repeated here."
+
+  sent = json.parse(json.encode(outcome(given))).at("requests").json()
+  expect not sent.contains("Pat") and sent.contains(`"has_withheld_condition":true`)
+  expect roster_line(given).ends_with(`driver is "Pat" (now not stated)`)
+}
+
+test "a request gives a condition that names someone whom it asks, or no signer" {
+  driver = each("Ann", "Patel")
+  expect reasons(back_at("15:00", [only_if_driven_by(driver, "Pat")]))[0]
+    == "The paper signed on 2027-03-03 says yes only if driver is \"{driver}\" (now not stated)."
+}

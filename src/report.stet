@@ -1,9 +1,8 @@
 // Writes an outcome for people to read: first the secretary's pages, then each family's request.
 import printf
 import ./changes { Change }
-import ./clearance { Alternative, Entry, Outcome, Request, Roster }
+import ./clearance { Alternative, Entry, FellShort, Outcome, Request, Roster }
 import ./conditions { Condition }
-import ./consent { Shortfall }
 import ./decision { Ask, Source, Status }
 import ./notices { Notice }
 import ./plans { Activity, Trip }
@@ -85,7 +84,7 @@ fn Page.add_request(edit self, trip: Trip, request: Request) {
         @line("{opening} {outdated(unmet.changes)}.")
       }
 
-      @line("{opening} {fault(paper.why)}.")
+      @line("{opening} {fault(paper)}.")
     }
 
     if question.has_earlier_refusal {
@@ -141,8 +140,8 @@ fn needs(ask: Ask) -> Text {
   }
 }
 
-fn fault(shortfall: Shortfall) -> Text {
-  match shortfall {
+fn fault(paper: FellShort) -> Text {
+  match paper.why {
     :not_authorized => "isn't from someone who could consent to this"
     :not_told => "was for a plan that didn't include this"
     :left_blank => "doesn't say yes to this"
@@ -150,7 +149,11 @@ fn fault(shortfall: Shortfall) -> Text {
     :needs_slip => "is a yearly consent, and the school needs a slip for this"
     :other_kinds => "is a yearly consent that doesn't cover all that this involves"
     :other_dates => "is a yearly consent that doesn't cover this date"
-    :unmet(unmet) => only_if(unmet.conditions.map(describe_unmet))
+    :unmet(unmet) => {
+      var parts = unmet.conditions.map(describe_unmet)
+      if paper.has_withheld_condition { parts.push("a condition is met that isn't repeated here") }
+      only_if(parts)
+    }
   }
 }
 

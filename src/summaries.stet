@@ -1,7 +1,8 @@
 // What the rosters, the alternatives and the requests have to hold, for the claims to use.
 import time { Date }
 import ./clearance { Alternative, Entry, FellShort, Question, Records, Request, Roster }
-import ./decision { NotEnough, Status }
+import ./conditions { Condition }
+import ./decision { Ask, NotEnough, Status }
 import ./due
 import ./plans { Activity, Trip }
 import ./pupils { Pupil }
@@ -120,27 +121,46 @@ pub spec fn asks_only_the_awaited(
 ) -> Bool {
   every question in asked {
     any at, pupil in roll {
-      pupil.family == family and any roster in rosters { is_question_for(question, roster, at) }
+      pupil.family == family
+        and any roster in rosters { is_question_for(question, roster, at, pupil) }
     }
   }
 }
 
 // Whether the roster awaits this answer, from the same people and for the same reasons.
-pub spec fn is_question_for(question: Question, roster: Roster, at: Int) -> Bool {
+pub spec fn is_question_for(question: Question, roster: Roster, at: Int, pupil: Pupil) -> Bool {
   roster.entries.get(at) is some(entry)
     and entry.status is :awaiting(waiting)
     and question.pupil == entry.pupil
     and question.activity == roster.activity.id
     and question.ask == waiting.ask
-    and are_the_same_reasons(question.not_enough, waiting.not_enough)
+    and question.not_enough.size == waiting.not_enough.size
+    and (every row, cited in waiting.not_enough {
+      is_sent_for(question.not_enough[row], cited, pupil, waiting.ask)
+    })
     and question.has_earlier_refusal == (waiting.earlier_refusals.size > 0)
 }
 
-spec fn are_the_same_reasons(sent: [FellShort], cited: [NotEnough]) -> Bool {
-  sent.size == cited.size and every at, each in cited {
-    sent[at].source.paper == each.source.paper
-      and sent[at].source.signed == each.source.signed
-      and sent[at].why == each.why
+// Whether the family is given the roster's reason, less just the conditions that name another
+// signer.
+pub spec fn is_sent_for(sent: FellShort, cited: NotEnough, pupil: Pupil, ask: Ask) -> Bool {
+  sent.source.paper == cited.source.paper
+    and sent.source.signed == cited.source.signed
+    and if cited.why is :unmet(whole) {
+      sent.why is :unmet(part)
+        and part.changes == whole.changes
+        and part.conditions == whole.conditions.filter(each => not names_another(each, pupil, ask))
+        and sent.has_withheld_condition == (part.conditions.size != whole.conditions.size)
+    } else {
+      sent.why == cited.why and not sent.has_withheld_condition
+    }
+}
+
+pub spec fn names_another(condition: Condition, pupil: Pupil, ask: Ask) -> Bool {
+  any signer in pupil.signers {
+    condition.mentions(signer.name) and match ask {
+      :any_of(names) | :each_of(names) => not names.has(signer.name)
+    }
   }
 }
 
