@@ -2,13 +2,15 @@
 // that papers often tie and contradict each other.
 import json
 import ./clearance { Alternative, FellShort, Mention, Outcome, Question, Records, clear }
-import ./decision { Ask, Source, Status }
+import ./conditions { Limit }
+import ./consent { Shortfall, Unmet }
+import ./decision { Ask, NotEnough, Source, Status, Terms }
 import ./plans { Activity, Trip }
 import ./pupils { Paper, Pupil, Statement }
 import ./report
 import ./samples {
-  march, no, paper, park, pool, pupil_with, refusal, trip_with, with_detail, withdrawal, yearly,
-  yes,
+  by_time, march, no, paper, park, pool, pupil_with, refusal, trip_with, with_detail, withdrawal,
+  yearly, yes,
 }
 
 table Adult | called: Str {
@@ -24,7 +26,37 @@ type Day = Int where 10 <= it <= 14
 const today = 14
 
 type Wording = old_yes | new_yes | slip_no | yearly | no_to_all | no_swimming | taken_back
-data Draft { adult: Adult, day: Day, wording: Wording }
+
+// Only a slip's yes or a yearly consent has a proviso.
+data Draft { adult: Adult, day: Day, wording: Wording, proviso: Proviso? = none }
+
+// The first is met in both plans, the second only in the first plan, and the last in neither.
+table Proviso | detail: Str | words: Str {
+  in_time     | "back"      | "back is by 15:30"
+  early       | "back"      | "back is by 15:10"
+  cat_drives  | "driver"    | `driver is "Cat"`
+}
+
+fn Proviso.limit(self) -> Limit {
+  match self {
+    :in_time => by_time("15:30")
+    :early => by_time("15:10")
+    :cat_drives => :exactly("Cat")
+  }
+}
+
+// Adds a condition to all that a paper says yes to, unless it already has one on that detail.
+fn with_proviso(take says: Statement, proviso: Proviso) -> Statement {
+  match edit says {
+    :slip(slip) => for id in slip.yes {
+      _ = slip.only_if.get_or_insert(id, Map()).get_or_insert(proviso.detail, proviso.limit())
+    }
+    :yearly(given) => _ = given.only_if.get_or_insert(proviso.detail, proviso.limit())
+    :refusal(_) | :withdrawal(_) => {}
+  }
+
+  says
+}
 
 // A withdrawal names the latest refusal note, or else becomes one.
 fn statement(draft: Draft, before: [Paper]) -> Statement {
@@ -45,16 +77,21 @@ fn statement(draft: Draft, before: [Paper]) -> Statement {
 fn pile(drafts: [Draft]) -> List<Paper> {
   var papers = List<Paper>()
   for at, draft in drafts {
-    says = statement(draft, papers)
+    var says = statement(draft, papers)
+    if draft.proviso is some(proviso) { says = with_proviso(says, proviso) }
     papers.push(Paper { id: "p{at}", signer: draft.adult.called, signed: march(draft.day), says })
   }
 
   papers
 }
 
-// The park has moved since the first plan, and the pool hasn't changed.
+// The park has moved since the first plan. Both are back 20 minutes later, which is within the
+// leeway.
 fn outing() -> Trip {
-  trip_with([with_detail(park(), "place", "Oak Wood"), pool()])
+  var trip = trip_with([with_detail(park(), "place", "Oak Wood"), pool()])
+  for edit activity in trip.earlier[0].activities { activity.details["back"] = "15:00" }
+  for edit activity in trip.current.activities { activity.details["back"] = "15:20" }
+  trip
 }
 
 fn outcome_for(take roll: List<Pupil>) -> Outcome {
@@ -110,6 +147,23 @@ test "one more no never clears a child" (drafts: List<Draft>, adult: Adult, day:
   }
 }
 
+test "one more condition never clears a child" (drafts: List<Draft>, proviso: Proviso) {
+  papers = pile(drafts)
+  before = statuses(papers)
+  for changed, filed in papers {
+    var stricter = copy papers
+    stricter[changed].says = with_proviso(filed.says, proviso)
+    for at, status in statuses(stricter) {
+      expect status is not :cleared(_) or before[at] is :cleared(_)
+    }
+  }
+}
+
+test "conditions that are met change nobody's status" (drafts: List<Draft>) {
+  expect statuses(pile(drafts.map(draft => Draft { ..draft, proviso: :in_time })))
+    == statuses(pile(drafts.map(draft => Draft { ..draft, proviso: none })))
+}
+
 test "answering a request as it asks clears the child" (drafts: List<Draft>) {
   papers = pile(drafts)
   for at, status in statuses(papers) {
@@ -127,6 +181,17 @@ test "answering a request as it asks clears the child" (drafts: List<Draft>) {
   }
 }
 
+// Cat is never asked, so a condition that names her is withheld.
+fn as_sent(cited: NotEnough) -> FellShort {
+  source = Mention { paper: cited.source.paper, signed: cited.source.signed }
+  if cited.why is :unmet(unmet) and unmet.conditions[0].detail == "driver" {
+    why = Shortfall.unmet(Unmet { ..unmet, conditions: [] })
+    return FellShort { source, why, has_withheld_condition: true }
+  }
+
+  FellShort { source, why: cited.why }
+}
+
 test "the alternatives and the requests have just what the rosters call for" (children: Children) {
   roll = class_of(children)
   outcome = outcome_for(roll)
@@ -142,10 +207,7 @@ test "the alternatives and the requests have just what the rosters call for" (ch
         pupil: pupil.id,
         activity,
         ask: waiting.ask,
-        not_enough: waiting.not_enough.map(cited => {
-          source = Mention { paper: cited.source.paper, signed: cited.source.signed }
-          FellShort { source, why: cited.why }
-        }),
+        not_enough: waiting.not_enough.map(as_sent),
         has_earlier_refusal: not waiting.earlier_refusals.is_empty(),
       })
     }
@@ -186,7 +248,10 @@ test "each printed roster has every pupil's status, and the papers behind it" (c
     for row, entry in roster.entries {
       (label, reason) = lines[row + 1].cut_text(" {entry.pupil}: ")
       expect label.trim().lower_ascii() == word(entry.status)
-      (by, despite) = (reason else "").cut_text(", despite ")
+      parts = (reason else "").split_text("; ")
+      expect parts[1..].map(part => Text(part)) == entry.conditions.map(in_words)
+
+      (by, despite) = parts[0].cut_text(", despite ")
       match entry.status {
         :cleared(cleared) => expect cited_in(by) == ids(cleared.by) and despite is none
         :refused(refused) =>
@@ -198,6 +263,20 @@ test "each printed roster has every pupil's status, and the papers behind it" (c
       }
     }
   }
+}
+
+// A generated paper has one condition at most.
+fn in_words(terms: Terms) -> Text {
+  proviso = Proviso.all.first_where(each => each.limit() == terms.only_if[0].limit)
+    else panic("every condition is a proviso")
+  now = match proviso {
+    :in_time => ""
+    :early => ` (now "15:20")`
+    :cat_drives => " (now not stated)"
+  }
+
+  cited = terms.source
+  "{cited.paper} ({cited.signer}, {cited.signed}) says yes only if {proviso.words}{now}"
 }
 
 fn wording(ask: Ask) -> Text {
@@ -240,7 +319,16 @@ test "each printed request has all of its family's questions, and names no forme
     var openings: List<Text> = ["Please answer"]
     for question in request.questions {
       openings.push("May {question.pupil} take part in {question.activity} on ")
-      openings += question.not_enough.map(each => "The paper signed on {each.source.signed} ")
+      for fell_short in question.not_enough {
+        opening = "The paper signed on {fell_short.source.signed} "
+        if fell_short.why is :unmet(unmet) {
+          if not unmet.changes.is_empty() { openings.push(opening + "was for an earlier plan") }
+          openings.push(opening + "says yes only if")
+        } else {
+          openings.push(opening)
+        }
+      }
+
       if question.has_earlier_refusal { openings.push("An earlier refusal is on file") }
       openings.push("This {wording(question.ask)}.")
     }
