@@ -17,8 +17,13 @@ def plan(name, issued, place):
 
 
 def pupil(n):
-    """In turn, pupils have a current slip, an outdated slip, and a slip that's opposed."""
+    """In turn, pupils have a current slip, an outdated slip, and a slip that's opposed.
+
+    Every other pupil's slip has a condition, which the plan that it answers met."""
     says = [("Ann", {"type": "slip", "plan": "old" if n % 3 == 1 else "new", "yes": ACTIVITIES})]
+    if n % 2 == 1:
+        place = {"is": "park" if n % 3 == 1 else "wood"}
+        says[0][1]["only_if"] = {activity: {"place": place} for activity in ACTIVITIES}
     if n % 3 == 2:
         says.append(("Bob", {"type": "refusal", "of": "everything"}))
     return {
@@ -52,3 +57,8 @@ first_words = collections.Counter(line.split()[0] for line in report.splitlines(
 for status, word in [("cleared", "cleared"), ("awaiting", "AWAITING"), ("refused", "REFUSED")]:
     assert first_words[word] == len(ACTIVITIES) * sum(each == status for _, each in expected)
 assert first_words["REQUEST"] == len(families)
+
+# A lapsed condition is on the roster and in the request, and a met one only on a cleared line.
+lapsed, met = len(range(1, PUPILS, 6)), len(range(3, PUPILS, 6))
+assert report.count('only if place is "park" (now "wood")') == len(ACTIVITIES) * 2 * lapsed
+assert report.count('only if place is "wood"\n') == len(ACTIVITIES) * met
