@@ -62,8 +62,10 @@ fn who_to_ask(
   activity: Activity,
   today: Date,
 ) -> Ask? {
-  proved require standing
-    == pupil.papers.filter(paper => meaning.is_standing_no(trip, pupil, paper, activity))
+  proved require identical(
+    standing,
+    pupil.papers.filter(paper => meaning.is_standing_no(trip, pupil, paper, activity)),
+  )
   claim (result is none) == meaning.is_refused(trip, pupil, activity, today)
   claim if result is some(ask) { due.is_ask(trip, pupil, activity, today, ask) }
 
@@ -83,7 +85,11 @@ fn who_to_ask(
     names.push_unique(no.signer)
   }
 
-  if not names.is_empty() { return :each_of(names) }
+  if not names.is_empty() {
+    prove due.must_answer(trip, pupil, activity, today, names[0])
+    prove meaning.may_anyone_consent(pupil, today, activity)
+    return :each_of(names)
+  }
 
   signers = pupil.signers.filter(signer => pupil.may_consent(signer.name, today, activity))
   if signers.is_empty() and not standing.is_empty() { return none }

@@ -88,16 +88,12 @@ pub spec fn are_the_agreed_terms(
     any paper in pupil.papers {
       cites(terms.source, paper)
         and meaning.is_valid_yes(trip, pupil, paper, activity)
-        and explanations.are_the_conditions(
-          meaning.limits_on(paper, activity.id),
-          activity,
-          terms.only_if,
-        )
+        and explanations.lists_conditions(paper, activity, terms.only_if)
     }
   })
     and every paper in pupil.papers {
       if meaning.is_valid_yes(trip, pupil, paper, activity) {
-        meaning.limits_on(paper, activity.id).is_empty()
+        not meaning.has_conditions(paper, activity)
           or any terms in listed { cites(terms.source, paper) }
       }
     }
@@ -114,11 +110,7 @@ pub spec fn are_the_unmet_terms(
     any paper in pupil.papers {
       cites(terms.source, paper)
         and meaning.is_standing_no(trip, pupil, paper, activity)
-        and explanations.are_the_unmet(
-          meaning.limits_on(paper, activity.id),
-          activity,
-          terms.only_if,
-        )
+        and explanations.lists_unmet(paper, activity, terms.only_if)
     }
   })
     and every paper in pupil.papers {

@@ -28,7 +28,7 @@ pub spec fn is_true_of(
     :other_dates => paper.says is :yearly(yearly)
       and (activity.date < yearly.from or yearly.until < activity.date)
     :unmet(unmet) => not unmet.conditions.is_empty()
-      and are_the_unmet(meaning.limits_on(paper, activity.id), activity, unmet.conditions)
+      and lists_unmet(paper, activity, unmet.conditions)
       and if meaning.would_be_outdated(trip, pupil, paper, activity) {
         are_changes_since(trip, paper, activity, unmet.changes)
       } else {
@@ -87,6 +87,16 @@ pub spec fn has_each_detail(
     meaning.detail_holds(rules, told, planned, name)
       or any change in listed { change is :detail(detail) and detail.name == name }
   }
+}
+
+pub spec fn lists_conditions(paper: Paper, activity: Activity, listed: [Condition]) -> Bool {
+  limits = meaning.limits_on(paper, activity.id) else return listed.is_empty()
+  are_the_conditions(limits, activity, listed)
+}
+
+pub spec fn lists_unmet(paper: Paper, activity: Activity, listed: [Condition]) -> Bool {
+  limits = meaning.limits_on(paper, activity.id) else return listed.is_empty()
+  are_the_unmet(limits, activity, listed)
 }
 
 pub spec fn are_the_conditions(limits: Limits, activity: Activity, listed: [Condition]) -> Bool {

@@ -67,11 +67,11 @@ pub spec fn are_met(limits: Limits, activity: Activity) -> Bool {
   every name, limit in limits { is_met(limit, activity.details.get(name)) }
 }
 
-pub spec fn limits_on(paper: Paper, id: Str) -> Limits {
+pub spec fn limits_on(paper: Paper, id: Str) -> Limits? {
   match paper.says {
-    :slip(slip) => slip.only_if.get(id) else Map()
+    :slip(slip) => slip.only_if.get(id)
     :yearly(yearly) => yearly.only_if
-    :refusal(_) | :withdrawal(_) => Map()
+    :refusal(_) | :withdrawal(_) => none
   }
 }
 
@@ -79,8 +79,12 @@ pub spec fn sets_conditions(slip: Slip, id: Str) -> Bool {
   slip.only_if.get(id) is some(limits) and not limits.is_empty()
 }
 
+pub spec fn has_conditions(paper: Paper, activity: Activity) -> Bool {
+  limits_on(paper, activity.id) is some(limits) and not limits.is_empty()
+}
+
 pub spec fn meets_conditions(paper: Paper, activity: Activity) -> Bool {
-  are_met(limits_on(paper, activity.id), activity)
+  if limits_on(paper, activity.id) is some(limits) { are_met(limits, activity) }
 }
 
 pub spec fn described_to(trip: Trip, slip: Slip, activity: Activity) -> Activity? {
@@ -271,7 +275,8 @@ pub spec fn has_lapsed(trip: Trip, paper: Paper, activity: Activity) -> Bool {
     and not slip.no.has(activity.id)
     and not meets_conditions(paper, activity)
     and described_to(trip, slip, activity) is some(told)
-    and every name, limit in limits_on(paper, activity.id) {
+    and slip.only_if.get(activity.id) is some(limits)
+    and every name, limit in limits {
       is_met(limit, activity.details.get(name)) or is_met(limit, told.details.get(name))
     }
 }

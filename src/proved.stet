@@ -64,7 +64,7 @@ pub proof fn general_consent_never_overrides_a_no(
   today: Date,
   no: Paper,
 ) {
-  require pupil.papers.has(no), meaning.is_valid_no(trip, pupil, no, activity)
+  require is_on_file(pupil, no), meaning.is_valid_no(trip, pupil, no, activity)
   require every paper in pupil.papers {
     not meaning.says_yes(paper, activity)
       and not (paper.says is :withdrawal(_) and paper.signer == no.signer)
@@ -73,6 +73,11 @@ pub proof fn general_consent_never_overrides_a_no(
   claim is_held_back_by(decide(trip, pupil, activity, today), no)
 
   prove meaning.is_standing_no(trip, pupil, no, activity)
+}
+
+// A paper's conditions are in Maps, so papers that are equal needn't be identical.
+spec fn is_on_file(pupil: Pupil, paper: Paper) -> Bool {
+  any each in pupil.papers { identical(each, paper) }
 }
 
 // Whether the pupil is refused, or this no is cited as a former carer's that needs a slip.
@@ -91,7 +96,7 @@ pub proof fn a_guardians_last_no_is_final(
   today: Date,
   no: Paper,
 ) {
-  require pupil.papers.has(no), meaning.is_valid_no(trip, pupil, no, activity)
+  require is_on_file(pupil, no), meaning.is_valid_no(trip, pupil, no, activity)
   require meaning.is_still_a_signer(pupil, no.signer, today)
   require not meaning.has_lapsed(trip, no, activity)
   require every paper in pupil.papers { paper.signed <= today }
@@ -116,7 +121,7 @@ pub proof fn moving_a_date_never_ends_a_no_by_name(
   told: Activity,
 ) {
   require told.id == activity.id, was_planned(trip, told) or told.date == activity.date
-  require pupil.papers.has(no), refuses_by_name(no, told)
+  require is_on_file(pupil, no), refuses_by_name(no, told)
   require any signer in pupil.signers {
     signer.name == no.signer and any spell in signer.authority {
       meaning.lasts_to(spell.until, no.signed)
@@ -143,7 +148,7 @@ pub proof fn a_yes_to_a_later_day_never_covers_a_refused_one(
   today: Date,
   no: Paper,
 ) {
-  require pupil.papers.has(no), refuses_by_name(no, activity)
+  require is_on_file(pupil, no), refuses_by_name(no, activity)
   require meaning.has_any_authority(pupil, no.signer, no.signed)
   require every later in pupil.papers {
     later.says is not :withdrawal(_)
@@ -201,7 +206,7 @@ pub proof fn a_no_is_never_dropped_in_silence(
   spec pupil = records.pupils[child]
   spec activity = records.trip.current.activities[listed]
 
-  require pupil.papers.has(no), meaning.objects_to(records.trip, no, activity)
+  require is_on_file(pupil, no), meaning.objects_to(records.trip, no, activity)
   require every later in pupil.papers {
     later.signed < no.signed
       or not (later.says is :withdrawal(_) or meaning.says_yes(later, activity))
@@ -239,7 +244,8 @@ pub proof fn a_new_date_never_drops_a_no_in_silence(
   spec activity = records.trip.current.activities[listed]
 
   require was_planned(records.trip, told), told.id == activity.id, told.kinds == activity.kinds
-  require pupil.papers.has(no), meaning.objects_to(records.trip, no, told)
+  require is_on_file(pupil, no), meaning.objects_to(records.trip, no, told)
+  require if meaning.has_conditions(no, told) { identical(told.details, activity.details) }
   require every later in pupil.papers {
     later.signed < no.signed
       or not (later.says is :withdrawal(_) or meaning.says_yes(later, activity))
@@ -271,7 +277,8 @@ pub proof fn a_misspelled_no_is_rejected(
 
   spec is_no_signer = every signer in pupil.signers { signer.name != no.signer }
 
-  require records.pupils.has(pupil), pupil.papers.has(no)
+  require any each in records.pupils { identical(each, pupil) }
+  require is_on_file(pupil, no)
   require match no.says {
     :slip(slip) => slip.no.has(word) and (is_no_activity or is_no_signer)
     :refusal(note) => is_no_signer or match note.of {
@@ -332,9 +339,9 @@ pub proof fn only_a_slip_ends_a_former_carers_no(
   more: [Paper],
   answered: Pupil,
 ) {
-  require pupil.papers.has(no), meaning.is_standing_no(trip, pupil, no, activity)
+  require is_on_file(pupil, no), meaning.is_standing_no(trip, pupil, no, activity)
   require not meaning.is_still_a_signer(pupil, no.signer, today)
-  require answered.signers == pupil.signers, answered.papers == pupil.papers + more
+  require answered.signers == pupil.signers, identical(answered.papers, pupil.papers + more)
   require every paper in more {
     paper.signed >= today and not meaning.says_yes(paper, activity)
   }
@@ -362,7 +369,7 @@ pub proof fn answering_as_asked_clears_the_child(
 ) {
   require is_planned(trip, activity)
   require every paper in pupil.papers { paper.signed <= today }
-  require answered.signers == pupil.signers, answered.papers == pupil.papers + slips
+  require answered.signers == pupil.signers, identical(answered.papers, pupil.papers + slips)
   require every paper in slips { is_fresh_yes(trip, paper, activity, today) }
 
   claim if decide(trip, pupil, activity, today) is :awaiting(waiting)
@@ -407,7 +414,7 @@ pub proof fn whoever_said_no_can_take_it_back(
   no: Paper,
   yes: Paper,
 ) {
-  require is_planned(trip, activity), pupil.papers.has(yes)
+  require is_planned(trip, activity), is_on_file(pupil, yes)
   require is_fresh_yes(trip, yes, activity, today), yes.signer == no.signer, no.signed < today
   require meaning.has_any_authority(pupil, yes.signer, today)
   claim not meaning.is_standing_no(trip, pupil, no, activity)
@@ -422,7 +429,7 @@ pub proof fn no_signature_is_asked_for_in_vain(
   more: [Paper],
   answered: Pupil,
 ) {
-  require answered.signers == pupil.signers, answered.papers == pupil.papers + more
+  require answered.signers == pupil.signers, identical(answered.papers, pupil.papers + more)
   require every paper in more { paper.signed <= today }
 
   claim if decide(trip, pupil, activity, today) is :awaiting(waiting)
@@ -492,7 +499,7 @@ proof fn fresh_yes_ends_a_no(
   today: Date,
 ) {
   require is_planned(trip, activity), is_fresh_yes(trip, paper, activity, today)
-  require pupil.papers.has(paper), meaning.is_authorized(pupil, paper.signer, today, activity)
+  require is_on_file(pupil, paper), meaning.is_authorized(pupil, paper.signer, today, activity)
   require no.signed < today or (no.signed == today and meaning.has_lapsed(trip, no, activity))
   require paper.signer == no.signer or not meaning.is_still_a_signer(pupil, no.signer, today)
   claim not meaning.is_standing_no(trip, pupil, no, activity)
@@ -506,7 +513,7 @@ proof fn no_outlasts_other_papers(
   more: [Paper],
   answered: Pupil,
 ) {
-  require answered.signers == pupil.signers, answered.papers == pupil.papers + more
+  require answered.signers == pupil.signers, identical(answered.papers, pupil.papers + more)
   require meaning.is_standing_no(trip, pupil, no, activity)
   require every later in more {
     later.signer != no.signer and meaning.is_still_a_signer(answered, no.signer, later.signed)

@@ -70,8 +70,8 @@ pub fn Paper.has_a_no(self) -> Bool {
 }
 
 pub fn Paper.conditions_on(self, activity: Activity) -> List<Condition> {
-  claim result.is_empty() == meaning.limits_on(self, activity.id).is_empty()
-  claim explanations.are_the_conditions(meaning.limits_on(self, activity.id), activity, result)
+  claim result.is_empty() != meaning.has_conditions(self, activity)
+  claim explanations.lists_conditions(self, activity, result)
 
   if @limits_on(activity.id) is some(limits) { conditions.all(limits, activity) } else { [] }
 }
@@ -79,7 +79,7 @@ pub fn Paper.conditions_on(self, activity: Activity) -> List<Condition> {
 // Returns the paper's conditions on this activity that aren't met.
 pub fn Paper.unmet(self, activity: Activity) -> List<Condition> {
   claim result.is_empty() == meaning.meets_conditions(self, activity)
-  claim explanations.are_the_unmet(meaning.limits_on(self, activity.id), activity, result)
+  claim explanations.lists_unmet(self, activity, result)
 
   if @limits_on(activity.id) is some(limits) { conditions.unmet(limits, activity) } else { [] }
 }
