@@ -262,6 +262,146 @@ pub proof fn a_new_date_never_drops_a_no_in_silence(
   }
 }
 
+// While I'm a guardian and my slip's condition is unmet, only a yes of mine on another slip lets my
+// child go. As with any no, my authority has to begin by the day of the activity.
+pub proof fn only_my_own_yes_gets_past_my_condition(
+  trip: Trip,
+  pupil: Pupil,
+  activity: Activity,
+  today: Date,
+  mine: Paper,
+  detail: Text,
+) {
+  require is_on_file(pupil, mine), mine.says is :slip(_), is_broken(mine, activity, detail)
+  require every paper in pupil.papers { paper.signed <= today }
+  require any signer in pupil.signers {
+    signer.name == mine.signer and any spell in signer.authority {
+      meaning.lasts_to(spell.until, today)
+        and (spell.from <= mine.signed or spell.from <= activity.date)
+    }
+  }
+
+  claim if decide(trip, pupil, activity, today) is :cleared(_) {
+    any other in pupil.papers {
+      other.signer == mine.signer
+        and other.signed >= mine.signed
+        and meaning.says_yes(other, activity)
+        and not is_broken(other, activity, detail)
+    }
+  }
+}
+
+// Whether the paper has a condition on this detail that the activity doesn't meet.
+spec fn is_broken(paper: Paper, activity: Activity, detail: Str) -> Bool {
+  meaning.limits_on(paper, activity.id) is some(limits)
+    and limits.get(detail) is some(limit)
+    and not meaning.is_met(limit, activity.details.get(detail))
+}
+
+// `stricter` is the same pupil, once any of the papers have been given more conditions.
+pub proof fn a_condition_never_clears_a_child(
+  trip: Trip,
+  pupil: Pupil,
+  activity: Activity,
+  today: Date,
+  stricter: Pupil,
+) {
+  require stricter.signers == pupil.signers, stricter.papers.size == pupil.papers.size
+  require every at, paper in pupil.papers { adds_conditions(paper, stricter.papers[at], activity) }
+
+  claim if decide(trip, stricter, activity, today) is :cleared(_) {
+    decide(trip, pupil, activity, today) is :cleared(_)
+  }
+
+  if not meaning.may_go(trip, stricter, activity) { return }
+
+  // A yes that's valid with more conditions is valid with fewer.
+  prove every at, paper in pupil.papers {
+    if meaning.is_valid_yes(trip, stricter, stricter.papers[at], activity) {
+      meaning.is_valid_yes(trip, pupil, paper, activity)
+    }
+  } by {
+    conditions_only_take_away(trip, pupil, stricter, paper, stricter.papers[at], activity)
+  }
+
+  prove every at, no in pupil.papers { not meaning.is_standing_no(trip, pupil, no, activity) } by {
+    conditions_end_no_refusal(trip, pupil, stricter, no, stricter.papers[at], activity)
+  }
+}
+
+// Whether `after` differs from `before` only in its conditions, and has all of those on the
+// activity.
+spec fn adds_conditions(before: Paper, after: Paper, activity: Activity) -> Bool {
+  after.id == before.id
+    and after.signer == before.signer
+    and after.signed == before.signed
+    and (if meaning.limits_on(before, activity.id) is some(fewer) {
+      meaning.limits_on(after, activity.id) is some(more)
+        and every detail, limit in fewer { more.get(detail) == limit }
+    })
+    and match before.says {
+      :slip(was) => after.says is :slip(now)
+        and now.plan == was.plan
+        and now.yes == was.yes
+        and now.no == was.no
+      :yearly(was) => after.says is :yearly(now)
+        and now.kinds == was.kinds
+        and now.from == was.from
+        and now.until == was.until
+      :refusal(_) | :withdrawal(_) => after.says == before.says
+    }
+}
+
+proof fn conditions_only_take_away(
+  trip: Trip,
+  pupil: Pupil,
+  stricter: Pupil,
+  before: Paper,
+  after: Paper,
+  activity: Activity,
+) {
+  require stricter.signers == pupil.signers, adds_conditions(before, after, activity)
+  claim if meaning.meets_conditions(after, activity) { meaning.meets_conditions(before, activity) }
+  claim if meaning.is_valid_yes(trip, stricter, after, activity) {
+    meaning.is_valid_yes(trip, pupil, before, activity)
+  }
+
+  claim if meaning.is_valid_no(trip, pupil, before, activity) {
+    meaning.is_valid_no(trip, stricter, after, activity)
+      and if meaning.has_lapsed(trip, after, activity) {
+        meaning.has_lapsed(trip, before, activity)
+      }
+  }
+}
+
+proof fn conditions_end_no_refusal(
+  trip: Trip,
+  pupil: Pupil,
+  stricter: Pupil,
+  before: Paper,
+  after: Paper,
+  activity: Activity,
+) {
+  require stricter.signers == pupil.signers, stricter.papers.size == pupil.papers.size
+  require every at, paper in pupil.papers { adds_conditions(paper, stricter.papers[at], activity) }
+  require adds_conditions(before, after, activity)
+  claim if meaning.is_standing_no(trip, pupil, before, activity) {
+    meaning.is_standing_no(trip, stricter, after, activity)
+  }
+
+  if not meaning.is_standing_no(trip, pupil, before, activity) { return }
+
+  conditions_only_take_away(trip, pupil, stricter, before, after, activity)
+  prove every at, later in stricter.papers {
+    not meaning.takes_back(stricter, later, after)
+      and not meaning.makes_an_exception(trip, stricter, later, after, activity)
+  } by {
+    conditions_only_take_away(trip, pupil, stricter, pupil.papers[at], later, activity)
+    prove not meaning.takes_back(pupil, pupil.papers[at], before)
+    prove not meaning.makes_an_exception(trip, pupil, pupil.papers[at], before, activity)
+  }
+}
+
 // A slip of the pen in my no is sent back to the secretary, and never just fails to apply.
 pub proof fn a_misspelled_no_is_rejected(
   records: Records,
