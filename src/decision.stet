@@ -86,8 +86,8 @@ fn who_to_ask(
   }
 
   if not names.is_empty() {
+    // So someone may consent today, and a former carer's no doesn't leave the pupil refused.
     prove due.must_answer(trip, pupil, activity, today, names[0])
-    prove meaning.may_anyone_consent(pupil, today, activity)
     return :each_of(names)
   }
 

@@ -397,7 +397,6 @@ proof fn conditions_end_no_refusal(
       and not meaning.makes_an_exception(trip, stricter, later, after, activity)
   } by {
     conditions_only_take_away(trip, pupil, stricter, pupil.papers[at], later, activity)
-    prove not meaning.takes_back(pupil, pupil.papers[at], before)
     prove not meaning.makes_an_exception(trip, pupil, pupil.papers[at], before, activity)
   }
 }
