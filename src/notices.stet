@@ -94,6 +94,13 @@ fn dropped_from(trip: Trip, paper: Paper) -> List<Name> {
 // Returns the activities that a slip sets conditions on, and that have left the plan. One that it
 // also says no to already has a notice.
 fn dropped_with_conditions(trip: Trip, paper: Paper) -> List<Text> {
+  claim every id in result { has_conditions_on_dropped(trip, paper, id) }
+  claim if paper.says is :slip(answer) {
+    every id, _ in answer.only_if {
+      if has_conditions_on_dropped(trip, paper, id) { result.has(id) or names_in_a_no(paper, id) }
+    }
+  }
+
   :slip(slip) = paper.says else return []
   slip.conditional().filter(id => {
     trip.current.activity(id) is none and not slip.no.any(refused => refused == id)
@@ -132,9 +139,7 @@ spec fn is_true_of(trip: Trip, pupil: Pupil, paper: Paper, why: Reason) -> Bool 
       not ignored.activities.is_empty() and are_the_ignored(trip, pupil, paper, ignored.activities)
     :refused_dropped_activity(gone) => names_in_a_no(paper, gone.activity)
       and every activity in trip.current.activities { activity.id != gone.activity }
-    :conditions_on_dropped_activity(gone) => paper.says is :slip(slip)
-      and meaning.sets_conditions(slip, gone.activity)
-      and every activity in trip.current.activities { activity.id != gone.activity }
+    :conditions_on_dropped_activity(gone) => has_conditions_on_dropped(trip, paper, gone.activity)
     :ended_before_new_date(ignored) =>
       not ignored.activities.is_empty() and are_the_postponed(trip, paper, ignored.activities)
     :withdrew_without_right => paper.says is :withdrawal(_)
@@ -197,16 +202,23 @@ spec fn has_no_effect(trip: Trip, pupil: Pupil, paper: Paper) -> Bool {
     is_no_longer_covered(trip, paper, activity)
   }
 
-  names_a_dropped_activity = match paper.says {
-    :slip(slip) => has_dropped(trip, slip.no) or any id, limits in slip.only_if {
-      not limits.is_empty() and every activity in trip.current.activities { activity.id != id }
-    }
+  (lacks_authority or ends_too_soon or names_a_dropped_activity(trip, paper))
+    and every later in pupil.papers { not meaning.takes_back(pupil, later, paper) }
+}
+
+spec fn names_a_dropped_activity(trip: Trip, paper: Paper) -> Bool {
+  match paper.says {
+    :slip(slip) => has_dropped(trip, slip.no)
+      or any id, _ in slip.only_if { has_conditions_on_dropped(trip, paper, id) }
     :refusal(note) => note.of is :activities(ids) and has_dropped(trip, ids)
     :yearly(_) | :withdrawal(_) => false
   }
+}
 
-  (lacks_authority or ends_too_soon or names_a_dropped_activity)
-    and every later in pupil.papers { not meaning.takes_back(pupil, later, paper) }
+spec fn has_conditions_on_dropped(trip: Trip, paper: Paper, id: Str) -> Bool {
+  paper.says is :slip(slip)
+    and meaning.sets_conditions(slip, id)
+    and every activity in trip.current.activities { activity.id != id }
 }
 
 spec fn has_dropped(trip: Trip, ids: [Name]) -> Bool {

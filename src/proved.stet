@@ -6,6 +6,7 @@ import ./due
 import ./meaning
 import ./plans { Activity, Trip }
 import ./pupils { Paper, Pupil }
+import ./soundness
 
 pub proof fn nobody_goes_on_a_strangers_word(
   trip: Trip,
@@ -429,6 +430,9 @@ pub proof fn a_misspelled_no_is_rejected(
   }
 
   claim clear(records, today) fails _
+
+  // Settling the one paper first keeps the proof quick.
+  prove not soundness.is_sound_paper(trip, pupil, no, today)
 }
 
 // A former carer, or anyone else whose answer couldn't count, is never asked for one.
