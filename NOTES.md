@@ -8,8 +8,8 @@ The owner hasn't decided these. Each has the answer that the program gives today
   says only that there's such a condition, and the roster has the words. A name is found if it's one
   of this pupil's signers', spelled exactly, and isn't part of a longer word.
 - **Does my later plain yes to the old letter end my conditional slip's no,** though the condition
-  was met in that letter? Yes, if the plan has stayed within its leeway, as for any no on a slip. The
-  later slip has dropped the condition. On the same day, only a yes to the current plan will do.
+  was met in that letter? Yes, if the plan has stayed within its leeway, as for any no on a slip.
+  The later slip has dropped the condition. On the same day, only a yes to the current plan will do.
 
 ## Rules that must always hold
 1. My child goes only if someone said yes who had the right to, on the day that they signed.
@@ -24,8 +24,8 @@ The owner hasn't decided these. Each has the answer that the program gives today
 9. If a former carer's no is all that keeps my child behind and I may consent, I'm asked, and only a
    slip clears my child.
 10. A request, printed or as data, names no signer except those whom it asks.
-11. While I'm a guardian and my slip's condition is unmet, only a yes of mine on another slip lets my
-    child go.
+11. While I'm a guardian and my slip's condition is unmet, only a yes of mine on another slip lets
+    my child go.
 12. Adding a condition never clears a child who would otherwise stay behind.
 
 ## Other rules
@@ -45,11 +45,13 @@ The owner hasn't decided these. Each has the answer that the program gives today
   such as "free" to "1.00". Gaining a kind always needs fresh consent, and losing one never does.
 - An amount is digits with at most two after the point, and perhaps a minus sign. So "1.200" and
   "+4.00" can't be measured. A time is HH:MM on the 24-hour clock, and may have seconds.
-- One paper has to cover all of an activity's kinds, and so does one spell of its signer's authority.
+- One paper has to cover all of an activity's kinds, and so does one spell of its signer's
+  authority.
 - A refusal counts if its signer has any authority, however limited, at some time from its signing
   to the activity. No change of plan makes it outdated, while it still covers the activity.
 - So a no doesn't count, even by name, if the activity is brought forward to before its signer's
-  authority begins. It gets a notice. Rules 8 and 11 are for someone whose no counts on the new date.
+  authority begins. It gets a notice. Rules 8 and 11 are for someone whose no counts on the new
+  date.
 - A refusal note that names an activity covers it on any date, if its `until` reaches that
   activity's date in any plan, earlier or current. It can be ended in the usual ways.
 - A yes to a day after a note's `until` doesn't end that note if the activity is then brought

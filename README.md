@@ -27,14 +27,14 @@ its `kinds` and any `details`.
 | `date_leeway_days` | How many days an activity may move without fresh consent (0 by default) |
 
 **Each pupil** has a unique `id`, a `family` that's shared only with siblings, `signers` and
-`papers`. A signer's `authority` is a list of spells, each `from` a day, and perhaps `until` a day or
-`only` for some kinds. Both days are included. A paper has an `id`, a `signer`, the day that it was
-`signed`, and what it `says`:
+`papers`. A signer's `authority` is a list of spells, each `from` a day, and perhaps `until` a day
+or `only` for some kinds. Both days are included. A paper has an `id`, a `signer`, the day that it
+was `signed`, and what it `says`:
 
 | `type` | What it is | Its fields |
 |-|-|-|
-| `slip` | A slip, or a note that gives permission | The `plan` that it answers, and the activities that it says `yes` or `no` to |
-| `yearly` | A general consent | `kinds`, `from`, `until` |
+| `slip` | A slip, or a note that gives permission | The `plan` that it answers, and the activities that it says `yes` or `no` to, and perhaps `only_if` |
+| `yearly` | A general consent | `kinds`, `from`, `until`, and perhaps `only_if` |
 | `refusal` | A note that says no | `of`, which is `"everything"`, `{"kinds": […]}` or `{"activities": […]}`, and perhaps `until`, the last day of activities that it covers. One that names an activity follows it past that day if it's postponed |
 | `withdrawal` | A note that takes a refusal back | The id of that `refusal` |
 
@@ -45,9 +45,37 @@ way, the awaiting entry cites it in `earlier_refusals`, and the question has `ha
 doesn't follow one past its `until`. Another guardian's consent can then clear the pupil, and the
 secretary gets a notice. So keep an activity's id when its plan changes, and read the notices.
 
+### A yes with conditions
+A yearly consent may have one condition for each detail, and a slip gives them by activity:
+
+```json
+{"id": "y1", "signer": "Ann", "signed": "2026-09-01",
+ "says": {"type": "yearly", "kinds": ["visit"], "from": "2026-09-01", "until": "2027-07-31",
+          "only_if": {"cost": {"at_most": 10.00}, "teacher": {"is": "Ms Hill"}}}},
+{"id": "s1", "signer": "Bob", "signed": "2027-03-03",
+ "says": {"type": "slip", "plan": "L1", "yes": ["zoo", "lunch"],
+          "only_if": {"zoo": {"back": {"by": "15:10"}}}}}
+```
+
+`at_most` is for an amount and `by` for a time, and both include their limit. `is` needs the exact
+text. A condition is judged against the current plan, whatever the leeway, and is unmet if its
+detail is missing or can't be measured. A yearly consent then doesn't cover the activity, and a slip
+says no to it. If a change of plan is what broke the slip's conditions, its signer is asked again:
+
+    AWAITING  Kim: needs an answer from Bob; s1 (Bob, 2027-03-03) says yes only if back is by 15:10 (now "15:20")
+
+In JSON and the library, a condition is its `detail`, its `limit` and what the plan says `now`.
+
+| Where | What it gives |
+|-|-|
+| An entry's `conditions` | A `source` and its `only_if`, for each paper with conditions that clears the pupil. If the pupil isn't cleared, it has the unmet ones of each slip whose no stands. JSON leaves it out if it's empty |
+| The reason `unmet`, in `not_enough` | The unmet `conditions`, and the `changes` if the slip is outdated too |
+| `has_withheld_condition`, beside that reason in a request | That a condition is left out, because it names a signer who isn't asked. JSON leaves it out if it's false |
+| The notice `conditions_on_dropped_activity` | The `activity` that has left the plan |
+
 ## The library
 `cleared.clear(records, today)` returns the rosters, alternatives and requests, and notices of
-refusals that had no effect. It fails with `BadRecords` if there are mistakes. It reads no files and
+papers that had no effect. It fails with `BadRecords` if there are mistakes. It reads no files and
 no clock. `cleared.report_text` writes an outcome for people. In your own Stet project, run
 `stet add DIR school/cleared`, where DIR is this folder. Then:
 
@@ -62,10 +90,13 @@ pub fn families_to_call(records_json: Str, today: Date) -> List<Text> {
 }
 ```
 
-A request is safe to send home, printed or as data, since it names only the signers whom it asks.
-Its data does give papers' ids, so keep names out of those. The rest is for the school.
+A request is safe to send home, printed or as data, since it names only the signers whom it asks. It
+does give the plan's details, and its data gives papers' ids, so keep names out of those. A
+condition is withheld if it has the name of another of the pupil's signers, spelled as on the
+record. The rest is for the school.
 
 You can also build the records directly, from the types that [cleared.stet](cleared.stet) lists.
+There a limit is `:at_most(Ceiling { amount: 10.00 })`, `:by(time_of_day)` or `:exactly("Ms Hill")`.
 
 ## What's proved, and what's tested
 These are **proved** of `clear`, for all records. It always ends, and never panics.
@@ -74,14 +105,20 @@ These are **proved** of `clear`, for all records. It always ends, and never pani
 - Each activity has a roster, and every pupil is on it exactly once.
 - A pupil is cleared exactly when there's a valid yes and no refusal stands. A valid yes is from
   someone authorized on the day of signing. It's either a slip for an activity that hasn't since
-  changed beyond the school's leeway, or a yearly consent that covers it where the school allows one.
+  changed beyond the school's leeway, or a yearly consent that covers it where the school allows
+  one. Its conditions on that activity are all met. A slip with one that's unmet is a no.
 - A pupil is refused exactly when a refusal stands that isn't open to question. A present guardian's
-  is open if their own later slip would overrule it but is outdated, and they may consent today. A
-  former carer's is open if anyone may consent today.
+  is open if they may consent today, and either it's a condition that has lapsed, or their own later
+  slip would overrule it but is outdated or has lapsed. A slip's conditions have lapsed if each
+  unmet one was met in its own plan. A former carer's no is open if anyone may consent today.
+- While a guardian's slip has an unmet condition, the pupil is cleared only if that guardian says
+  yes on another slip, of the same day or later. As for any no, their authority has to begin by the
+  day of signing or of the activity.
+- Adding conditions to any papers never clears a pupil who wasn't cleared.
 - If only former carers' noes stand, everyone who may consent today is asked. No new paper clears
   the pupil unless it's a slip that says yes.
-- No yearly consent overrides a refusal. If a current guardian's last paper is a valid no, the
-  pupil is refused, whatever anyone else has signed.
+- No yearly consent overrides a refusal. If a current guardian's last paper is a valid no, and
+  not a condition that has lapsed, the pupil is refused, whatever anyone else has signed.
 - If someone says no to an activity by name, for its date in any plan, then moving that date never
   clears the pupil. Only a withdrawal or a later slip can. But the signer needs some authority
   between signing and the new date, or else their no just gets a notice.
@@ -90,18 +127,23 @@ These are **proved** of `clear`, for all records. It always ends, and never pani
   awaiting one gives a true reason for each slip or yearly consent that falls short. For an outdated
   slip, that's every change that needs fresh consent, and no others. It also cites just the former
   carers' noes that stand, and its question says whether there are any.
+- A cleared entry gives just the conditions of the papers that it cites, and any other entry just
+  the unmet ones of the slips whose noes stand. If a paper would be a valid or an outdated yes but
+  for its conditions, its reason for falling short has just the unmet ones, and any changes.
 - Each pupil who isn't cleared for something is listed once as needing an alternative, for just
   those activities, and as refused or awaiting as on the roster. Nobody else is listed.
 - No family gets two requests, or an empty one. A request asks once for each answer that's awaited
   for that family's children, from the people and for the reasons on the roster, and for nothing
-  else.
+  else. It leaves out just the conditions that are found to name a signer who isn't asked.
 - A request asks only people who may consent today, and all of them unless a present guardian's no
-  stands. If they say yes as it asks, today and to the current plan, and nothing else changes, the
-  pupil is cleared. If it needs an answer from each of them, none can be spared.
+  stands. If they say yes as it asks, today, to the current plan and with no unmet condition, and
+  nothing else changes, the pupil is cleared. If it needs an answer from each of them, none can be
+  spared.
 - There's a notice for each withdrawal that doesn't count. Unless it has been withdrawn, there's
   also one for each no that lacks authority, names a dropped activity, or has stopped covering an
-  activity that's postponed past its `until`. No other paper gets one, and what a notice says is
-  true. One about authority or a postponement names just the activities that it affects.
+  activity that's postponed past its `until`, and for each slip with conditions on a dropped
+  activity. No other paper gets one, and what a notice says is true. One about authority or a
+  postponement names just the activities that it affects.
 
 The claims' terms are in src/meaning.stet, due.stet, explanations.stet, summaries.stet,
 soundness.stet and notices.stet. src/proved.stet states the harms that must never happen.
@@ -110,16 +152,18 @@ The proofs stop at the outcome that `clear` returns. These are only **tested**:
 - Printing the report or JSON. Tests read both back for generated classes, and compare them with
   the outcome. They also search each request, printed and as JSON, for signers whom it doesn't ask.
 - Reading JSON, finding today's date, the exit codes, and calling the library from another project.
-- Which texts count as an amount or a time of day, since the claims use the same parsers as the code.
+- Which texts count as an amount or a time of day, since the claims use the same parsers as the
+  code.
+- Finding a signer's name in a condition, for the same reason.
 - Which mistakes are listed for rejected records, and their wording.
 - That a paper with several faults gets a notice for each, and none twice.
-- The order of the alternatives, requests, names and reasons, and that no activity, reason or change
-  is repeated within one of their items.
+- The order of the alternatives, requests, names and reasons, and that no activity, reason, change
+  or condition is repeated within one of their items.
 
 These are **checked at run time**, as a record is read or built: a name isn't blank, a list of
 kinds isn't empty, a leeway isn't negative, and a spell of authority or a yearly consent doesn't end
 before it begins. `report_text` panics if it's given a question about an activity that its trip
 doesn't have.
 
-The tests run 10,000 pupils with ten activities. By hand, 100,000 took 2 seconds and 0.8 GB, or
-2.2 GB with `--json`.
+The tests run 10,000 pupils with ten activities. By hand, 100,000 took 2 seconds and 0.9 GB, or
+2.2 GB with `--json`. With conditions on half of the slips, that was 4 seconds and 1.2 GB, or 3 GB.
