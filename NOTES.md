@@ -3,13 +3,10 @@
 ## Open questions
 The owner hasn't decided these. Each has the answer that the program gives today.
 
-- **May a request repeat a condition that names a signer whom it doesn't ask,** such as a former
-  carer's `driver is "Pat"`? No, since rule 10 outranks the rule that it gives unmet conditions. It
-  says only that there's such a condition, and the roster has the words. A name is found if it's one
-  of this pupil's signers', spelled exactly, and isn't part of a longer word.
-- **Does my later plain yes to the old letter end my conditional slip's no,** though the condition
-  was met in that letter? Yes, if the plan has stayed within its leeway, as for any no on a slip.
-  The later slip has dropped the condition. On the same day, only a yes to the current plan will do.
+- **Does the no on a paper that's set aside still hold the pupil back?** Yes. If it didn't, a
+  refusal of "swiming" would let another guardian's yearly consent send the child, against rules 3,
+  8, 9 and 11. It holds wherever the mended paper might, so that refusal keeps the pupil from every
+  activity until it's mended. The details are under "Papers that are set aside".
 
 ## Rules that must always hold
 1. My child goes only if someone said yes who had the right to, on the day that they signed.
@@ -27,6 +24,10 @@ The owner hasn't decided these. Each has the answer that the program gives today
 11. While I'm a guardian and my slip's condition is unmet, only a yes of mine on another slip lets
     my child go.
 12. Adding a condition never clears a child who would otherwise stay behind.
+13. With `--keep-going`, a mistake in another child's paper never changes my child's entry on a
+    roster.
+14. Every paper that's set aside is listed for mending, and no other paper is.
+15. If the records have no mistakes, `--keep-going` changes no answer.
 
 ## Other rules
 - One guardian's consent is enough, if nobody's refusal stands.
@@ -75,6 +76,8 @@ The owner hasn't decided these. Each has the answer that the program gives today
   that goes home says that an earlier refusal is on file, but not whose.
 - A request's data gives the id and date of a paper that wasn't enough, and never its signer.
   Rosters and notices name signers.
+- A plan's own details go home as written, even if they name a signer, since the family already has
+  them in the letter. Rule 10 doesn't cover them.
 - A yes and a no from the same day, or on the same slip, are a no. The one exception is for a
   condition that has lapsed, below.
 - Only a refusal note can be withdrawn, by its own signer, while they have authority. That isn't a
@@ -108,3 +111,28 @@ The owner hasn't decided these. Each has the answer that the program gives today
   awaiting one gives the unmet conditions of each slip whose no stands.
 - A request gives the unmet conditions of each paper that would otherwise be a valid or an outdated
   yes, as well as an outdated slip's changes.
+- A request doesn't repeat a condition that names a signer whom it doesn't ask, such as a former
+  carer's `driver is "Pat"`. It says only that there's such a condition, and the roster has the
+  words. A name is found if it's one of this pupil's signers', spelled exactly, and isn't part of a
+  longer word.
+- A signer's later plain yes to the old letter ends their conditional slip's no, if the plan has
+  stayed within its leeway, as for any no on a slip. The later slip has dropped the condition. On
+  the same day, only a yes to the current plan will do.
+
+### Papers that are set aside
+- With `--keep-going`, a paper with a mistake is set aside. Any other mistake, including a paper's
+  repeated id, still rejects the records, and the papers' mistakes are then listed with it.
+- Such a paper gives no permission: it clears nobody, makes no exception and withdraws nothing. It
+  gets no notice, and a request doesn't mention it, even as an earlier refusal.
+- Its no, or a slip's unmet condition, holds the pupil back if it might stand once it's mended. The
+  roster cites it as it's written. Only what a mistake puts in doubt is read more widely:
+  - A no to an unknown kind or activity may be to any activity. So may a slip's conditions on an
+    unknown activity, or on one that it doesn't say yes to.
+  - A paper dated after today, or a slip older than its plan, may be from any day up to today.
+  - A note that ends before it was signed may be from any earlier day, and may end on any day.
+  - A no from someone who isn't among the signers may be any guardian's, so nothing ends it.
+- Otherwise that no needs authority, and can be withdrawn or overruled by a sound paper, as usual.
+  A withdrawal isn't set aside just because the note that it names is.
+- A former carer's no that's set aside leaves the pupil awaiting a slip, as usual. Anyone else's is
+  an ordinary no, even for a condition that has lapsed, and is never open to question. So the pupil
+  is refused, and the family isn't asked.
