@@ -13,6 +13,9 @@ import ./src/notices
 import ./src/plans
 import ./src/pupils
 import ./src/report
+import ./src/mending
+
+pub type ToMend = mending.ToMend
 
 // Returns the rosters, alternatives, requests and notices. No paper may be dated after `today`.
 pub fn clear(records: Records, today: Date) -> Outcome fails BadRecords {

@@ -5,21 +5,25 @@ import ./conditions { Condition }
 import ./consent { Shortfall, Unmet }
 import ./decision { Ask, NotEnough, Status, Terms }
 import ./due
+import ./mending { ToMend }
 import ./mistakes { Mistake }
 import ./notices { Notice }
 import ./plans { Activity, Trip }
-import ./pupils { Pupil }
+import ./pupils { Paper, Pupil }
 import ./soundness
 import ./summaries
 
 pub data Records is Json { trip: Trip, pupils: List<Pupil> }
 
-pub data Outcome is Json {
+pub data Outcome {
   rosters: List<Roster>,
   alternatives: List<Alternative>,
   requests: List<Request>,
   notices: List<Notice>,
+  to_mend: List<ToMend> = [],
 }
+
+pub Outcome is Json { omits_defaults = true }
 
 // A roster has one entry for each pupil, in the order of the records.
 pub data Roster { activity: Activity, entries: List<Entry> }
@@ -107,6 +111,52 @@ pub fn clear(records: Records, today: Date) -> Outcome {
     alternatives: alternatives(records.pupils, rosters),
     requests: requests(records.pupils, rosters),
     notices: records.pupils.flat_map(pupil => notices.about(records.trip, pupil)),
+  }
+}
+
+// Does what `clear` does, but a paper with a mistake is set aside, and doesn't reject the records.
+pub fn keep_going(records: Records, today: Date) -> Outcome {
+  clear(records, today) catch BadRecords(bad) {
+    if not bad.mistakes.all(mistake => mistake.place is :paper(_, _)) { fail bad }
+    clear_around(records, bad.mistakes, today)
+  }
+}
+
+fn clear_around(records: Records, found: [Mistake], today: Date) -> Outcome {
+  trip = records.trip
+  roll = records.pupils.map(pupil => mending.kept(trip, pupil, today))
+  set_aside = records.pupils.map(pupil => mending.set_aside(trip, pupil, today))
+  rosters = trip.current.activities.map(activity => Roster {
+    activity,
+    entries: List.filled_by(roll.size, at => {
+      entry_around(trip, roll[at], set_aside[at], activity, today)
+    }),
+  })
+
+  Outcome {
+    rosters,
+    alternatives: alternatives(roll, rosters),
+    requests: requests(roll, rosters),
+    notices: roll.flat_map(pupil => notices.about(trip, pupil)),
+    to_mend: mending.to_mend(found),
+  }
+}
+
+fn entry_around(
+  trip: Trip,
+  pupil: Pupil,
+  set_aside: [Paper],
+  activity: Activity,
+  today: Date,
+) -> Entry {
+  held_by = set_aside.filter(paper => mending.holds_back(trip, pupil, paper, activity, today))
+  if held_by.is_empty() { return entry_for(trip, pupil, activity, today) }
+
+  Entry {
+    pupil: pupil.id,
+    status: decision.decide_held(trip, pupil, held_by, activity, today),
+    conditions: decision.unmet_terms(trip, pupil, activity)
+      + decision.held_terms(held_by, activity),
   }
 }
 

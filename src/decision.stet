@@ -54,6 +54,31 @@ pub fn decide(trip: Trip, pupil: Pupil, activity: Activity, today: Date) -> Stat
   })
 }
 
+// Decides for a pupil who is held back by these noes, from papers that are set aside. Only a former
+// carer's is open to question, since a new slip isn't sure to end anyone else's.
+pub fn decide_held(
+  trip: Trip,
+  pupil: Pupil,
+  held_by: [Paper],
+  activity: Activity,
+  today: Date,
+) -> Status {
+  standing = refusals.standing(trip, pupil, activity)
+  noes = standing + held_by
+  if held_by.all(no => pupil.has_signer(no.signer) and pupil.has_lost(no.signer, today))
+      and pupil.signers.any(signer => pupil.may_consent(signer.name, today, activity))
+      and who_to_ask(trip, pupil, standing, activity, today) is some(ask) {
+    return :awaiting(Awaiting {
+      ask,
+      not_enough: shortfalls(trip, pupil, activity),
+      earlier_refusals: from_former_carers(pupil, noes, today),
+    })
+  }
+
+  consents = pupil.papers.filter(paper => consent.weigh(trip, pupil, paper, activity) is :valid)
+  :refused(Refused { by: noes.map(source), despite: consents.map(source) })
+}
+
 // Returns whose slips would clear the pupil, or none if some refusal isn't open to question.
 fn who_to_ask(
   trip: Trip,
@@ -153,6 +178,14 @@ pub fn unmet_terms(trip: Trip, pupil: Pupil, activity: Activity) -> List<Terms> 
     only_if = paper.unmet(activity)
     if only_if.is_empty() or not refusals.stands(trip, pupil, paper, activity) { return none }
     Terms { source: source(paper), only_if }
+  })
+}
+
+// Returns the unmet conditions of these noes, from papers that are set aside.
+pub fn held_terms(held_by: [Paper], activity: Activity) -> List<Terms> {
+  held_by.filter_map(paper => {
+    only_if = paper.unmet(activity)
+    if only_if.is_empty() { none } else { Terms { source: source(paper), only_if } }
   })
 }
 

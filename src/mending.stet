@@ -2,9 +2,30 @@
 // or else a refusal of "swiming" would let another guardian's consent send the child.
 import time { Date }
 import ./conditions
+import ./mistakes { Mistake }
 import ./plans { Activity, Trip }
 import ./pupils { Paper, Pupil, Refusal, Scope, Slip, Statement }
 import ./refusals
+
+// One mistake in a paper that's set aside.
+pub data ToMend { pupil: Text, paper: Text, message: Text }
+
+pub fn to_mend(found: [Mistake]) -> List<ToMend> {
+  found.filter_map(mistake => {
+    :paper(pupil, paper) = mistake.place else return none
+    ToMend { pupil, paper, message: mistake.message() }
+  })
+}
+
+pub fn set_aside(trip: Trip, pupil: Pupil, today: Date) -> List<Paper> {
+  pupil.papers.filter(paper => mistakes.is_mistyped(trip, pupil, paper, today))
+}
+
+// Returns the pupil without the papers that are set aside.
+pub fn kept(trip: Trip, pupil: Pupil, today: Date) -> Pupil {
+  papers = pupil.papers.filter(paper => not mistakes.is_mistyped(trip, pupil, paper, today))
+  Pupil { id: pupil.id, family: pupil.family, signers: pupil.signers, papers }
+}
 
 // Whether the paper might be a no that stands, once it's mended. `pupil` has only sound papers.
 pub fn holds_back(trip: Trip, pupil: Pupil, paper: Paper, activity: Activity, today: Date) -> Bool {
@@ -16,7 +37,7 @@ pub fn holds_back(trip: Trip, pupil: Pupil, paper: Paper, activity: Activity, to
   }
 
   days_to_try(trip, pupil, paper, today).any(signed => {
-    refusals.stands(trip, pupil, Paper { ..paper, signed, says }, activity)
+    refusals.stands(trip, pupil, Paper { ..paper, signed, says: copy says }, activity)
   })
 }
 

@@ -1,5 +1,5 @@
 // Finds mistakes in the records. Guessing past one could clear a child whose parent said no, as
-// with a refusal of "swiming", so nothing is decided until they're mended.
+// with a refusal of "swiming", so nothing is decided until they're mended or set aside.
 import time { Date }
 import ./plans { Name, Plan, Trip }
 import ./pupils { Paper, Pupil, Slip }
@@ -140,6 +140,10 @@ fn pupil_faults(trip: Trip, pupil: Pupil) -> List<Fault> {
   }
 
   faults
+}
+
+pub fn is_mistyped(trip: Trip, pupil: Pupil, paper: Paper, today: Date) -> Bool {
+  not paper_faults(trip, pupil, paper, today).is_empty()
 }
 
 fn paper_faults(trip: Trip, pupil: Pupil, paper: Paper, today: Date) -> List<Fault> {

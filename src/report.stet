@@ -4,6 +4,7 @@ import ./changes { Change }
 import ./clearance { Alternative, Entry, FellShort, Outcome, Request, Roster }
 import ./conditions { Condition }
 import ./decision { Ask, Source, Status }
+import ./mending { ToMend }
 import ./notices { Notice }
 import ./plans { Activity, Trip }
 
@@ -11,6 +12,7 @@ import ./plans { Activity, Trip }
 pub fn text(trip: Trip, outcome: Outcome) -> Text {
   var page = Page {}
   page.line("{trip.name}, as planned in {trip.current.id} of {trip.current.issued}")
+  page.add_papers_to_mend(outcome.to_mend)
   for roster in outcome.rosters { page.add_roster(roster) }
   page.add_alternatives(outcome.alternatives)
   page.add_notices(outcome.notices)
@@ -26,6 +28,11 @@ fn Page.line(edit self, line: Str) { @text.add("{printf.replace_control_chars(li
 fn Page.heading(edit self, title: Str) {
   @line("")
   @line(title)
+}
+
+fn Page.add_papers_to_mend(edit self, all: [ToMend]) {
+  if not all.is_empty() { @heading("PAPERS TO MEND") }
+  for mistake in all { @line("  {mistake.message}") }
 }
 
 fn Page.add_roster(edit self, roster: Roster) {

@@ -1,0 +1,210 @@
+// Whole cases of rosters in spite of a mistyped paper, from the records to what's printed. Kim and
+// Max are going to the zoo.
+import json
+import time { Date }
+import ./clearance { BadRecords, Outcome, Records, clear, keep_going }
+import ./conditions { Limits }
+import ./plans { Activity, Name, Names, Plan, Rules, Trip }
+import ./pupils { Authority, Paper, Pupil, Signer, Slip, Statement, Yearly }
+import ./report
+import ./samples { at_most, march, no, refusal, withdrawal, yes }
+
+fn date(text: Str) -> Date { Date.parse(text) else panic("a case's dates are real") }
+
+fn filed(take id: Name, take signer: Name, signed: Str, take says: Statement) -> Paper {
+  Paper { id, signer, signed: date(signed), says }
+}
+
+fn signer(take name: Name, until: Date? = none) -> Signer {
+  Signer { name, authority: [Authority { from: date("2020-01-01"), until }] }
+}
+
+// These are Kim's papers. Max has a sound slip.
+fn records(take papers: List<Paper>) -> Records {
+  zoo = Activity { id: "zoo", kinds: ["visit"], date: march(20) }
+  trip = Trip {
+    name: "Zoo day",
+    rules: Rules { kinds: Map.of_pairs([("visit", :yearly)]) },
+    current: Plan { id: "L1", issued: march(1), activities: [zoo] },
+  }
+
+  slip = filed("m1", "Cat", "2027-03-03", yes("L1", ["zoo"]))
+  Records {
+    trip,
+    pupils: [
+      Pupil { id: "Kim", family: "Lee", signers: [signer("Ann"), signer("Bob")], papers },
+      Pupil { id: "Max", family: "Roy", signers: [signer("Cat")], papers: [slip] },
+    ],
+  }
+}
+
+fn late_slip() -> Paper { filed("s1", "Ann", "2027-04-03", yes("L1", ["zoo"])) }
+
+fn yearly_consent(take kinds: Names = ["visit"]) -> Paper {
+  given = Yearly { kinds, from: date("2026-09-01"), until: date("2027-07-31") }
+  filed("y1", "Bob", "2026-09-01", :yearly(given))
+}
+
+fn outcome(given: Records) -> Outcome { keep_going(given, march(19)) }
+
+// Returns the printed lines under each heading that starts with these words.
+fn printed(heading: Str, given: Records) -> List<Text> {
+  report.text(given.trip, outcome(given))
+    .split_text("\n\n")
+    .filter(part => part.starts_with(heading))
+    .flat_map(part => part.lines()[1..].map(line => Text(line.trim())))
+}
+
+fn kims_line(given: Records) -> Text { printed("ROSTER", given)[1] }
+
+const late = "pupil Kim, paper s1: it's dated after today"
+const awaiting = "AWAITING  Kim: needs an answer from Ann or Bob"
+
+test "a late slip is set aside, and everything else comes out" {
+  given = records([late_slip()])
+  expect report.text(given.trip, outcome(given)).lines() == [
+    "Zoo day, as planned in L1 of 2027-03-01",
+    "",
+    "PAPERS TO MEND",
+    "  pupil Kim, paper s1: it's dated after today",
+    "",
+    "ROSTER for zoo on 2027-03-20 (visit)",
+    "  1 of 2 cleared",
+    "  AWAITING  Kim: needs an answer from Ann or Bob",
+    "  cleared   Max: m1 (Cat, 2027-03-03)",
+    "",
+    "NEEDING AN ALTERNATIVE",
+    "  Kim: zoo unless an answer comes",
+    "",
+    "REQUEST to family Lee",
+    "  Please answer yes or no for Zoo day, as planned in L1.",
+    "  May Kim take part in zoo on 2027-03-20 (visit)?",
+    "    This needs an answer from Ann or Bob.",
+  ]
+
+  expect clear(given, march(19)) fails BadRecords { .. }
+}
+
+test "the pupil's other papers still count" {
+  given = records([late_slip(), yearly_consent()])
+  expect kims_line(given) == "cleared   Kim: y1 (Bob, 2026-09-01)"
+  expect printed("PAPERS TO MEND", given) == [late]
+  expect outcome(given).requests.is_empty()
+}
+
+test "a slip is set aside whole, and each of its mistakes gets a line" {
+  misspelled = `pupil Kim, paper s1: "zooo" isn't an activity in a plan that it could answer`
+  on_time = records([filed("s1", "Ann", "2027-03-03", yes("L1", ["zoo", "zooo"]))])
+  expect kims_line(on_time) == awaiting
+  expect printed("PAPERS TO MEND", on_time) == [misspelled]
+
+  also_late = records([filed("s1", "Ann", "2027-04-03", yes("L1", ["zoo", "zooo"]))])
+  expect printed("PAPERS TO MEND", also_late) == [late, misspelled]
+}
+
+test "the JSON lists each mistake with its pupil and its paper" {
+  var given = records([yearly_consent(["visit", "photos"])])
+  given.pupils[1].papers.push(filed("m2", "Cat", "2027-03-04", yes("L9", ["zoo"])))
+  expect printed("ROSTER", given)[1..] == [awaiting, "cleared   Max: m1 (Cat, 2027-03-03)"]
+  expect json.parse(json.encode(outcome(given))).at("to_mend").json()
+    == `[{"pupil":"Kim","paper":"y1",`
+      + `"message":"pupil Kim, paper y1: the school's rules have no kind \"photos\""},`
+      + `{"pupil":"Max","paper":"m2","message":"pupil Max, paper m2: there's no plan \"L9\""}]`
+}
+
+test "a withdrawal that's set aside withdraws nothing, and gets no notice" {
+  (named, signed, fault) = each(
+    ("n9", "2027-03-05", `the pupil has no refusal note "n9"`),
+    ("n1", "2027-04-05", "it's dated after today"),
+  )
+
+  given = records([
+    yearly_consent(),
+    filed("n1", "Ann", "2027-03-02", refusal(:everything)),
+    filed("w1", "Ann", signed, withdrawal(named)),
+  ])
+
+  expect kims_line(given) == "REFUSED   Kim: n1 (Ann, 2027-03-02), despite y1 (Bob, 2026-09-01)"
+  expect printed("PAPERS TO MEND", given) == ["pupil Kim, paper w1: {fault}"]
+  expect outcome(given).notices.is_empty()
+}
+
+fn rejected_for(given: Records) -> List<Text> {
+  _ = outcome(given) catch BadRecords(bad) { return bad.mistakes.map(mistake => mistake.message()) }
+  []
+}
+
+test "any other mistake still rejects the records, and every mistake is listed" {
+  var repeated = records([late_slip()])
+  repeated.pupils[0].signers.push(signer("Ann"))
+  expect rejected_for(repeated) == [`pupil Kim: "Ann" is listed more than once`, late]
+
+  var misspelled = records([late_slip()])
+  misspelled.trip.current.activities[0].kinds = ["vist"]
+  expect rejected_for(misspelled) == [`plan L1: the school's rules have no kind "vist"`, late]
+
+  expect rejected_for(records([late_slip(), late_slip()]))
+    == [`pupil Kim: "s1" is listed more than once`, late]
+}
+
+test "without mistakes, there's no heading and no field" {
+  given = records([yearly_consent()])
+  expect outcome(given) == clear(given, march(19))
+  expect not report.text(given.trip, outcome(given)).contains("MEND")
+  expect not json.encode(outcome(given)).contains("to_mend")
+}
+
+test "a mistake can't forge a line of the report" {
+  given = records([filed("s1", "Ann", "2027-03-03", yes("L9\n  cleared   Kim", ["zoo"]))])
+  expect printed("PAPERS TO MEND", given).size == 1
+}
+
+test "a yearly consent doesn't override a no that's set aside" {
+  note = each(
+    filed("n1", "Ann", "2027-04-02", refusal(:everything)),
+    filed("n1", "Ann", "2027-03-02", refusal(:kinds(["vist"]))),
+    filed("n1", "Anne", "2027-03-02", refusal(:everything)),
+    filed("n1", "Ann", "2027-03-02", no("L9", ["zoo"])),
+    filed("n1", "Ann", "2027-03-02", no("L1", ["zooo"])),
+  )
+
+  given = records([yearly_consent(), note])
+  expect kims_line(given)
+    == "REFUSED   Kim: n1 ({note.signer}, {note.signed}), despite y1 (Bob, 2026-09-01)"
+  expect printed("PAPERS TO MEND", given).size == 1
+  expect printed("NEEDING AN ALTERNATIVE", given) == ["Kim: zoo"]
+  expect outcome(given).requests.is_empty() and outcome(given).notices.is_empty()
+}
+
+test "nor an unmet condition that's set aside, which the roster shows" {
+  limits: Limits = Map.of_pairs([("cost", at_most(5.00))])
+  slip = Slip { plan: "L1", yes: ["zoo"], only_if: Map.of_pairs([("zoo", limits)]) }
+  var given = records([yearly_consent(), filed("s1", "Ann", "2027-04-03", :slip(slip))])
+  given.trip.current.activities[0].details["cost"] = "6.00"
+  expect kims_line(given)
+    == "REFUSED   Kim: s1 (Ann, 2027-04-03), despite y1 (Bob, 2026-09-01); "
+      + `s1 (Ann, 2027-04-03) says yes only if cost is at most 5.00 (now "6.00")`
+
+  given.trip.current.activities[0].details["cost"] = "5.00"
+  expect kims_line(given) == "cleared   Kim: y1 (Bob, 2026-09-01)"
+}
+
+// Pat is a former carer of Kim's, whose note is misdated.
+fn with_pats_note(take papers: List<Paper>) -> Records {
+  var given = records(papers + [filed("n1", "Pat", "2028-01-10", refusal(:everything))])
+  given.pupils[0].signers.push(signer("Pat", until: date("2026-06-30")))
+  given
+}
+
+test "a former carer's no that's set aside needs a slip, if anyone may give one" {
+  expect kims_line(with_pats_note([yearly_consent()]))
+    == "{awaiting}, after a former carer's no in n1 (Pat, 2028-01-10)"
+  expect kims_line(with_pats_note([filed("s2", "Ann", "2027-03-19", yes("L1", ["zoo"]))]))
+    == "cleared   Kim: s2 (Ann, 2027-03-19)"
+  expect kims_line(with_pats_note([filed("s2", "Ann", "2027-03-19", no("L1", ["zoo"]))]))
+    == "REFUSED   Kim: s2 (Ann, 2027-03-19) and n1 (Pat, 2028-01-10)"
+
+  var alone = with_pats_note([])
+  alone.pupils[0].signers.retain(each_signer => each_signer.name == "Pat")
+  expect kims_line(alone) == "REFUSED   Kim: n1 (Pat, 2028-01-10)"
+}
