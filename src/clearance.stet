@@ -47,7 +47,8 @@ pub data Question {
   activity: Text,
   ask: Ask,
   not_enough: List<FellShort>,
-  // Whether a former carer's no stands, so that a yearly consent won't do.
+  // Whether a former carer's no stands, so that a yearly consent won't do. The family isn't told of
+  // one that's set aside.
   has_earlier_refusal: Bool = false,
 }
 
@@ -133,11 +134,14 @@ fn clear_around(records: Records, found: [Mistake], today: Date) -> Outcome {
     }),
   })
 
+  var noticed = List<Notice>()
+  for at, pupil in roll { noticed += notices.about_kept(trip, pupil, set_aside[at]) }
+
   Outcome {
     rosters,
     alternatives: alternatives(roll, rosters),
     requests: requests(roll, rosters),
-    notices: roll.flat_map(pupil => notices.about(trip, pupil)),
+    notices: noticed,
     to_mend: mending.to_mend(found),
   }
 }
@@ -269,7 +273,7 @@ fn questions(rosters: [Roster], at: Size, pupil: Pupil) -> List<Question> {
       activity: roster.activity.id,
       ask: waiting.ask,
       not_enough: waiting.not_enough.map(cited => for_family(cited, pupil, waiting.ask)),
-      has_earlier_refusal: not waiting.earlier_refusals.is_empty(),
+      has_earlier_refusal: waiting.earlier_refusals.any(no => pupil.has_paper(no.paper)),
     }
   })
 }

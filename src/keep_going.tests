@@ -208,3 +208,37 @@ test "a former carer's no that's set aside needs a slip, if anyone may give one"
   alone.pupils[0].signers.retain(each_signer => each_signer.name == "Pat")
   expect kims_line(alone) == "REFUSED   Kim: n1 (Pat, 2028-01-10)"
 }
+
+test "the request doesn't mention a former carer's no that's set aside" {
+  expect printed("REQUEST", with_pats_note([yearly_consent()]))[1..]
+    == ["May Kim take part in zoo on 2027-03-20 (visit)?", "This needs an answer from Ann or Bob."]
+
+  sound = filed("n2", "Pat", "2026-01-10", refusal(:everything))
+  expect outcome(with_pats_note([sound])).requests[0].questions[0].has_earlier_refusal
+}
+
+test "a sound withdrawal of a mistyped note counts, and only gets a notice if it's another's" {
+  papers: List<Paper> = [
+    yearly_consent(),
+    filed("n1", "Ann", "2027-03-02", refusal(:kinds(["vist"]))),
+  ]
+  own = records(papers + [filed("w1", "Ann", "2027-03-05", withdrawal("n1"))])
+  expect kims_line(own) == "cleared   Kim: y1 (Bob, 2026-09-01)"
+  expect outcome(own).to_mend.map(item => item.paper) == ["n1"]
+  expect outcome(own).notices.is_empty()
+
+  other = records(papers + [filed("w1", "Bob", "2027-03-05", withdrawal("n1"))])
+  expect kims_line(other).starts_with("REFUSED")
+  expect outcome(other).notices.map(notice => notice.source.paper) == ["w1"]
+}
+
+test "a no without authority gets its notice unless it's set aside, even if its withdrawal is" {
+  var given = records([
+    filed("n1", "Eve", "2027-03-02", refusal(:everything)),
+    filed("n2", "Eve", "2027-04-02", refusal(:everything)),
+    filed("w1", "Eve", "2027-04-05", withdrawal("n1")),
+  ])
+
+  given.pupils[0].signers.push(Signer { name: "Eve", authority: [Authority { from: march(25) }] })
+  expect outcome(given).notices.map(notice => notice.source.paper) == ["n1"]
+}

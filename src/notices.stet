@@ -28,10 +28,20 @@ pub fn about(trip: Trip, pupil: Pupil) -> List<Notice> {
   claim reports_all(trip, pupil, result)
   claim every notice in result { is_due(trip, pupil, notice) }
 
+  pupil.papers.flat_map(paper => about_paper(trip, pupil, paper))
+}
+
+// The papers that are set aside get no notice, and nor does a withdrawal that ends one of them.
+pub fn about_kept(trip: Trip, pupil: Pupil, set_aside: [Paper]) -> List<Notice> {
   pupil.papers.flat_map(paper => {
-    reasons(trip, pupil, paper).map(why => {
-      Notice { pupil: pupil.id, source: decision.source(paper), why }
-    })
+    has_effect = set_aside.any(note => refusals.withdraws(pupil, paper, note))
+    if has_effect { [] } else { about_paper(trip, pupil, paper) }
+  })
+}
+
+fn about_paper(trip: Trip, pupil: Pupil, paper: Paper) -> List<Notice> {
+  reasons(trip, pupil, paper).map(why => {
+    Notice { pupil: pupil.id, source: decision.source(paper), why }
   })
 }
 
