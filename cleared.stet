@@ -8,18 +8,18 @@ import ./src/clearance
 import ./src/conditions
 import ./src/consent
 import ./src/decision
+import ./src/mending
 import ./src/mistakes
 import ./src/notices
 import ./src/plans
 import ./src/pupils
 import ./src/report
-import ./src/mending
-
-pub type ToMend = mending.ToMend
 
 // Returns the rosters, alternatives, requests and notices. No paper may be dated after `today`.
-pub fn clear(records: Records, today: Date) -> Outcome fails BadRecords {
-  clearance.clear(records, today)
+// With `keep_going`, a paper with a mistake doesn't reject the records. It's listed in `to_mend`
+// and gives no permission, though its no still holds the pupil back.
+pub fn clear(records: Records, today: Date, keep_going: Bool = false) -> Outcome fails BadRecords {
+  if keep_going { clearance.keep_going(records, today) } else { clearance.clear(records, today) }
 }
 
 // Writes an outcome for people to read. It has to be the outcome for this trip.
@@ -81,6 +81,7 @@ pub type Notice = notices.Notice
 pub type Reason = notices.Reason
 pub type Ignored = notices.Ignored
 pub type Dropped = notices.Dropped
+pub type ToMend = mending.ToMend
 
 // Why records are rejected.
 pub type BadRecords = clearance.BadRecords

@@ -10,12 +10,15 @@ import ./report
 
 // Decides which pupils have permission for each part of a school trip.
 data Options {
-  file: cli.File?,  // the trip's records, as JSON. Without it, they're read from standard input
-  today: Date?,     // the day to decide on, such as 2026-11-19, in place of the clock's
-  as_json: Bool,    // print JSON in place of a report
+  file: cli.File?,   // the trip's records, as JSON. Without it, they're read from standard input
+  today: Date?,      // the day to decide on, such as 2026-11-19, in place of the clock's
+  as_json: Bool,     // print JSON in place of a report
+  keep_going: Bool,  // set aside each paper that has a mistake, and list it for mending
 }
 
-Options is cli.Cli { file as "FILE", today as "--today DATE", as_json as "--json" }
+Options is cli.Cli {
+  file as "FILE", today as "--today DATE", as_json as "--json", keep_going as "--keep-going"
+}
 
 type Failure = bad_records(messages: List<Text>) | cannot_start(Text) | output_lost(Text)
 
@@ -33,7 +36,12 @@ fn local_date() -> Date {
 
 fn run(options: Options) {
   records = read_records(options.file)
-  outcome = clearance.clear(records, options.today else local_date()) catch BadRecords(bad) {
+  today = options.today else local_date()
+  outcome = (if options.keep_going {
+    clearance.keep_going(records, today)
+  } else {
+    clearance.clear(records, today)
+  }) catch BadRecords(bad) {
     fail Failure.bad_records(bad.mistakes.map(mistake => mistake.message()))
   }
 

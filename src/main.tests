@@ -10,8 +10,8 @@ fn with_tool(scene: fn()) {
 }
 
 // Runs the tool on the example, with some of its text replaced.
-fn run_edited(from: Str, to: Str) -> CommandResult {
-  run_command("--today 2026-11-19", input: harbor.utf8_lossy().replace(from, to))
+fn run_edited(from: Str, to: Str, options: Str = "") -> CommandResult {
+  run_command("--today 2026-11-19 {options}", input: harbor.utf8_lossy().replace(from, to))
 }
 
 fn rejection(message: Str) -> CommandResult {
@@ -156,6 +156,41 @@ test "conditions that can't be used are rejected" with scenarios {
     expect run_edited(`"plan": "letter 2"`, `"plan": "letter 2", ` + only_if) == rejection(
       `pupil Ben Okafor, paper s2: it sets conditions, but "Grandpa Joe" isn't among the pupil's signers`
     )
+  })
+}
+
+test "with --keep-going, a mistyped paper is listed above the rosters" with scenarios {
+  with_tool(() => {
+    (signed, mistyped) = (`"signed": "2026-11-10"`, `"signed": "2026-12-10"`)
+    message = "pupil Dev Rao, paper n4: it's dated after today"
+    expect run_edited(signed, mistyped) == rejection(message)
+
+    result = run_edited(signed, mistyped, "--keep-going")
+    expect result.exit_code == 0 and result.stderr == ""
+    expect result.stdout.lines()[1..5] == ["", "PAPERS TO MEND", "  {message}", ""]
+    expect result.stdout.lines()[5].starts_with("ROSTER for museum")
+
+    as_json = run_edited(signed, mistyped, "--keep-going --json")
+    expect as_json.exit_code == 0
+    expect json.parse(as_json.stdout).at("to_mend").json()
+      == `[{"pupil":"Dev Rao","paper":"n4","message":"` + message + `"}]`
+  })
+}
+
+test "--keep-going changes nothing for sound records, or for any other mistake" with scenarios {
+  with_tool(() => {
+    for format in ["", "--json"] {
+      expect run_command("in --today 2026-11-19 --keep-going {format}")
+        == run_command("in --today 2026-11-19 {format}")
+    }
+
+    // A date that can't be read, and a repeated signer that leaves a no from a stranger.
+    edits = [("2026-11-10", "2027-02-30"), (`"name": "Eli Marsh"`, `"name": "Dana Marsh"`)]
+    for (from, to) in edits {
+      result = run_edited(from, to, "--keep-going")
+      expect result == run_edited(from, to)
+      expect result.exit_code == 1 and result.stdout == ""
+    }
   })
 }
 
