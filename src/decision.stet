@@ -64,19 +64,21 @@ pub fn decide_held(
   today: Date,
 ) -> Status {
   standing = refusals.standing(trip, pupil, activity)
-  noes = standing + held_by
   if held_by.all(no => pupil.has_signer(no.signer) and pupil.has_lost(no.signer, today))
       and pupil.signers.any(signer => pupil.may_consent(signer.name, today, activity))
       and who_to_ask(trip, pupil, standing, activity, today) is some(ask) {
     return :awaiting(Awaiting {
       ask,
       not_enough: shortfalls(trip, pupil, activity),
-      earlier_refusals: from_former_carers(pupil, noes, today),
+      earlier_refusals: from_former_carers(pupil, standing, today) + held_by.map(source),
     })
   }
 
   consents = pupil.papers.filter(paper => consent.weigh(trip, pupil, paper, activity) is :valid)
-  :refused(Refused { by: noes.map(source), despite: consents.map(source) })
+  :refused(Refused {
+    by: standing.map(source) + held_by.map(source),
+    despite: consents.map(source),
+  })
 }
 
 // Returns whose slips would clear the pupil, or none if some refusal isn't open to question.

@@ -1,7 +1,9 @@
 // Tries the library on generated piles of papers. There are few signers, days and wordings, so
 // that papers often tie and contradict each other.
 import json
-import ./clearance { Alternative, FellShort, Mention, Outcome, Question, Records, clear }
+import ./clearance {
+  Alternative, FellShort, Mention, Outcome, Question, Records, clear, keep_going,
+}
 import ./conditions { Limit }
 import ./consent { Shortfall, Unmet }
 import ./decision { Ask, NotEnough, Source, Status, Terms }
@@ -405,4 +407,131 @@ test "repeating the names in a list changes nothing that anyone is told" (childr
   expect twice.alternatives == once.alternatives
   expect twice.requests == once.requests
   expect twice.notices == once.notices
+}
+
+type Typo = late | misspelled | wrong_signer | wrong_plan | too_early
+
+// Returns the paper with this typo, or else dated too late if that kind of paper can't have it.
+fn with_typo(take filed: Paper, typo: Typo) -> Paper {
+  match (typo, edit filed.says) {
+    (:wrong_signer, :refusal(_)) => filed.signer = "Zed"
+    (:wrong_signer, :slip(slip)) if slip.no.size + slip.only_if.size > 0 => filed.signer = "Zed"
+    (:wrong_plan, :slip(slip)) => slip.plan = "third"
+    (:too_early, :slip(slip)) if slip.plan == "second" => filed.signed = march(2)
+    (:too_early, :refusal(note)) => note.until = march(2)
+    (:misspelled, :slip(slip)) if not slip.no.is_empty() => slip.no = ["prak"]
+    (:misspelled, :slip(slip)) => {
+      slip.yes[0] = "prak"
+      if slip.only_if.swap_remove("park") is some(limits) { slip.only_if["prak"] = limits }
+    }
+    (:misspelled, :refusal(note)) => note.of = :kinds(["swiming"])
+    else => filed.signed = march(25)
+  }
+
+  filed
+}
+
+type Typed = List<(Draft, Typo?)>
+
+fn as_meant(typed: Typed) -> List<Paper> { pile(typed.map(((draft, _)) => draft)) }
+
+fn as_typed(typed: Typed) -> List<Paper> {
+  var papers = as_meant(typed)
+  for at, (_, typo) in typed {
+    if typo is some(made) { papers[at] = with_typo(papers[at], made) }
+  }
+
+  papers
+}
+
+fn outcome_despite(take papers: List<Paper>) -> Outcome {
+  keep_going(Records { trip: outing(), pupils: [pupil_with(papers)] }, march(today))
+}
+
+fn statuses_despite(take papers: List<Paper>) -> List<Status> {
+  outcome_despite(papers).rosters.map(roster => roster.entries[0].status)
+}
+
+test "typos never clear a child who would otherwise stay behind" (typed: Typed) {
+  meant = statuses(as_meant(typed))
+  for at, status in statuses_despite(as_typed(typed)) {
+    expect status is not :cleared(_) or meant[at] is :cleared(_)
+  }
+}
+
+test "a mistyped yes counts for as little as one that was never filed" (typed: Typed) {
+  var papers = as_meant(typed), others = List<Paper>()
+  for at, (draft, typo) in typed {
+    is_plain_yes = draft.wording is :old_yes | :new_yes | :yearly and draft.proviso is none
+    if is_plain_yes and typo is some(made) {
+      papers[at] = with_typo(papers[at], made)
+    } else {
+      others.push(papers[at])
+    }
+  }
+
+  expect Outcome { ..outcome_despite(papers), to_mend: [] } == outcome_for([pupil_with(others)])
+}
+
+test "each typo is listed, and no request or notice mentions a paper that's listed" (typed: Typed) {
+  outcome = outcome_despite(as_typed(typed))
+  listed = outcome.to_mend.map(item => item.paper)
+  for at, filed in as_meant(typed) {
+    // A withdrawal is a mistake too if its note now seems to come after it.
+    is_too_early = filed.says is :withdrawal(taken)
+      and as_typed(typed).any(note => note.id == taken.refusal and note.signed > filed.signed)
+    expect listed.has(filed.id) == (typed[at].1 is not none or is_too_early)
+  }
+
+  expect not outcome.notices.any(notice => listed.has(notice.source.paper))
+  for request in outcome.requests {
+    for question in request.questions {
+      expect not question.not_enough.any(cited => listed.has(cited.source.paper))
+    }
+  }
+
+  expect json.decode_strict<Outcome>(json.encode(outcome)) == outcome
+}
+
+test "another child's typos don't change my child's entries" (mine: Typed, theirs: Typed) {
+  child = pupil_with(as_typed(mine))
+  alone = outcome_despite(child.papers).rosters.map(roster => roster.entries[0])
+  for papers in [as_meant(theirs), as_typed(theirs)] {
+    roll: List<Pupil> = [Pupil { ..pupil_with(papers), id: "Max" }, child]
+    outcome = keep_going(Records { trip: outing(), pupils: roll }, march(today))
+    expect outcome.rosters.map(roster => roster.entries[1]) == alone
+  }
+}
+
+test "despite typos, answering a request as it asks clears the child" (typed: Typed) {
+  papers = as_typed(typed)
+  for at, status in statuses_despite(papers) {
+    :awaiting(waiting) = status else continue
+    groups: List<List<Text>> = match waiting.ask {
+      :any_of(names) => names.map(name => [name])
+      :each_of(names) => [names]
+    }
+
+    for names in groups {
+      expect statuses_despite(with_yes_from(names, ["park", "pool"][at], papers))[at] is :cleared(_)
+    }
+  }
+}
+
+test "one more condition never clears a child, even if it's a mistake" (
+  typed: Typed,
+  proviso: Proviso,
+) {
+  papers = as_typed(typed)
+  before = statuses_despite(papers)
+  for changed, _ in papers {
+    for activity in ["park", "pool", "prak"] {
+      var stricter = copy papers
+      :slip(slip) = edit stricter[changed].says else continue
+      _ = slip.only_if.get_or_insert(activity, Map()).get_or_insert(proviso.detail, proviso.limit())
+      for at, status in statuses_despite(stricter) {
+        expect status is not :cleared(_) or before[at] is :cleared(_)
+      }
+    }
+  }
 }

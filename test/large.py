@@ -62,3 +62,18 @@ assert first_words["REQUEST"] == len(families)
 lapsed, met = len(range(1, PUPILS, 6)), len(range(3, PUPILS, 6))
 assert report.count('only if place is "park" (now "wood")') == len(ACTIVITIES) * 2 * lapsed
 assert report.count('only if place is "wood"\n') == len(ACTIVITIES) * met
+
+# Every fifth pupil's last paper is misdated. A slip then clears nobody, but a no still stands, and
+# so does a condition that has lapsed.
+mistyped = range(0, PUPILS, 5)
+for n in mistyped:
+    records["pupils"][n]["papers"][-1]["signed"] = "2027-04-11"
+    expected[n] = (f"pupil {n}", "refused" if n % 3 == 2 or n % 6 == 1 else "awaiting")
+with open("records.json", "w") as file:
+    json.dump(records, file)
+
+outcome = json.loads(subprocess.check_output(command + ["--json", "--keep-going"]))
+assert [item["pupil"] for item in outcome["to_mend"]] == [f"pupil {n}" for n in mistyped]
+assert len(outcome["rosters"]) == len(ACTIVITIES)
+for roster in outcome["rosters"]:
+    assert [(entry["pupil"], entry["status"]["type"]) for entry in roster["entries"]] == expected
