@@ -4,6 +4,7 @@ import time { Date }
 import ./conditions { Condition }
 import ./consent { Shortfall, Unmet }
 import ./decision { Ask, NotEnough, Status, Terms }
+import ./doubts
 import ./due
 import ./mending { ToMend }
 import ./mistakes { Mistake }
@@ -74,6 +75,13 @@ pub fn clear(records: Records, today: Date) -> Outcome {
   claim terminates
   claim succeeds == soundness.is_sound(records.trip, records.pupils, today)
   claim if fails BadRecords(bad) { bad.mistakes.all_distinct(mistake => mistake) }
+  claim if fails BadRecords(bad) {
+    soundness.points_to_the_papers(records.trip, records.pupils, today, bad.mistakes)
+      and soundness.are_in_papers(bad.mistakes)
+        == soundness.is_sound_but_for_papers(records.trip, records.pupils, today)
+  }
+
+  claim if succeeds { result.to_mend.is_empty() }
   claim if succeeds {
     result.rosters.size == activities.size and every at, activity in activities {
       summaries.is_roster_for(records, activity, today, result.rosters[at])
@@ -117,6 +125,21 @@ pub fn clear(records: Records, today: Date) -> Outcome {
 
 // Does what `clear` does, but a paper with a mistake is set aside, and doesn't reject the records.
 pub fn keep_going(records: Records, today: Date) -> Outcome {
+  spec roll = records.pupils.map(pupil => doubts.with_sound_papers(records.trip, pupil, today))
+
+  claim never panics
+  claim terminates
+  claim succeeds == soundness.is_sound_but_for_papers(records.trip, records.pupils, today)
+  claim if succeeds { doubts.has_the_rosters(records, today, result) }
+  claim if succeeds { doubts.lists_the_mistyped(records, today, result.to_mend) }
+  claim if succeeds {
+    summaries.are_alternatives(result.alternatives, roll, result.rosters)
+  }
+
+  claim if succeeds {
+    summaries.are_requests(result.requests, roll, result.rosters)
+  }
+
   clear(records, today) catch BadRecords(bad) {
     if not bad.mistakes.all(mistake => mistake.place is :paper(_, _)) { fail bad }
     clear_around(records, bad.mistakes, today)
@@ -124,6 +147,15 @@ pub fn keep_going(records: Records, today: Date) -> Outcome {
 }
 
 fn clear_around(records: Records, found: [Mistake], today: Date) -> Outcome {
+  spec sound = records.pupils.map(pupil => doubts.with_sound_papers(records.trip, pupil, today))
+
+  proved require soundness.is_sound_but_for_papers(records.trip, records.pupils, today)
+  proved require soundness.points_to_the_papers(records.trip, records.pupils, today, found)
+  claim doubts.has_the_rosters(records, today, result)
+  claim doubts.lists_the_mistyped(records, today, result.to_mend)
+  claim summaries.are_alternatives(result.alternatives, sound, result.rosters)
+  claim summaries.are_requests(result.requests, sound, result.rosters)
+
   trip = records.trip
   roll = records.pupils.map(pupil => mending.kept(trip, pupil, today))
   set_aside = records.pupils.map(pupil => mending.set_aside(trip, pupil, today))
@@ -153,6 +185,8 @@ fn entry_around(
   activity: Activity,
   today: Date,
 ) -> Entry {
+  claim doubts.is_entry(trip, pupil, set_aside, activity, today, result)
+
   held_by = set_aside.filter(paper => mending.holds_back(trip, pupil, paper, activity, today))
   if held_by.is_empty() { return entry_for(trip, pupil, activity, today) }
 

@@ -3,6 +3,7 @@ import json { Json }
 import time { Date }
 import ./conditions { Condition }
 import ./consent { Shortfall }
+import ./doubts
 import ./due
 import ./meaning
 import ./plans { Activity, Trip }
@@ -63,6 +64,8 @@ pub fn decide_held(
   activity: Activity,
   today: Date,
 ) -> Status {
+  claim doubts.is_held(trip, pupil, held_by, activity, today, result)
+
   standing = refusals.standing(trip, pupil, activity)
   if held_by.all(no => pupil.has_signer(no.signer) and pupil.has_lost(no.signer, today))
       and pupil.signers.any(signer => pupil.may_consent(signer.name, today, activity))

@@ -2,6 +2,8 @@
 // or else a refusal of "swiming" would let another guardian's consent send the child.
 import time { Date }
 import ./conditions
+import ./doubts
+import ./meaning
 import ./mistakes { Mistake }
 import ./plans { Activity, Trip }
 import ./pupils { Paper, Pupil, Refusal, Scope, Slip, Statement }
@@ -18,17 +20,23 @@ pub fn to_mend(found: [Mistake]) -> List<ToMend> {
 }
 
 pub fn set_aside(trip: Trip, pupil: Pupil, today: Date) -> List<Paper> {
+  claim identical(result, doubts.mistyped(trip, pupil, today))
+
   pupil.papers.filter(paper => mistakes.is_mistyped(trip, pupil, paper, today))
 }
 
 // Returns the pupil without the papers that are set aside.
 pub fn kept(trip: Trip, pupil: Pupil, today: Date) -> Pupil {
+  claim identical(result, doubts.with_sound_papers(trip, pupil, today))
+
   papers = pupil.papers.filter(paper => not mistakes.is_mistyped(trip, pupil, paper, today))
   Pupil { id: pupil.id, family: pupil.family, signers: pupil.signers, papers }
 }
 
 // Whether the paper might be a no that stands, once it's mended. `pupil` has only sound papers.
 pub fn holds_back(trip: Trip, pupil: Pupil, paper: Paper, activity: Activity, today: Date) -> Bool {
+  claim result == doubts.might_stand(trip, pupil, paper, activity, today)
+
   says = as_a_no(trip, paper, activity) else return false
 
   // A stranger may be any guardian, misspelled, so nobody's later paper is known to be theirs.
@@ -36,13 +44,52 @@ pub fn holds_back(trip: Trip, pupil: Pupil, paper: Paper, activity: Activity, to
     return refusals.says_no(trip, Paper { ..paper, says }, activity)
   }
 
-  days_to_try(trip, pupil, paper, today).any(signed => {
+  days = days_to_try(trip, pupil, paper, today)
+  prove every day in days {
+    doubts.could_say(trip, paper, Paper { ..paper, signed: day, says }, activity)
+  }
+
+  prove every meant: Paper {
+    if doubts.could_be_from(trip, paper, meant.signed, today)
+        and doubts.could_say(trip, paper, meant, activity)
+        and meaning.is_standing_no(trip, pupil, meant, activity) {
+      any day in days {
+        meaning.is_standing_no(trip, pupil, Paper { ..paper, signed: day, says }, activity)
+      }
+    }
+  } by {
+    if doubts.could_be_from(trip, paper, meant.signed, today)
+        and doubts.could_say(trip, paper, meant, activity)
+        and meaning.is_standing_no(trip, pupil, meant, activity) {
+      found = days.first_where(
+        day => meant.signed <= day
+          and meaning.is_valid_no(trip, pupil, Paper { ..paper, signed: day, says }, activity)
+      )
+      prove found is not none
+      if found is some(day) {
+        a_firmer_no_stands_too(trip, pupil, Paper { ..paper, signed: day, says }, meant, activity)
+      }
+    }
+  }
+
+  days.any(signed => {
     refusals.stands(trip, pupil, Paper { ..paper, signed, says: copy says }, activity)
   })
 }
 
 // Reads whatever is in doubt as a no to this activity. Returns none if the paper can't be one.
 fn as_a_no(trip: Trip, paper: Paper, activity: Activity) -> Statement? {
+  claim if result is some(says) {
+    doubts.could_say(trip, paper, Paper { ..paper, says }, activity)
+  }
+
+  claim every meant: Paper {
+    if doubts.could_say(trip, paper, meant, activity)
+        and meaning.objects_to(trip, meant, activity) {
+      result is some(says) and is_as_firm(trip, Paper { ..paper, says }, meant, activity)
+    }
+  }
+
   match paper.says {
     :slip(slip) if might_refuse(trip, slip, activity) =>
       :slip(Slip { plan: slip.plan, no: [activity.id] })
@@ -63,6 +110,8 @@ fn widened(trip: Trip, scope: Scope, activity: Activity) -> Scope {
 }
 
 fn might_refuse(trip: Trip, slip: Slip, activity: Activity) -> Bool {
+  claim result == doubts.could_refuse(trip, slip, activity)
+
   slip.no.any(id => might_mean(trip, slip, id, activity)) or slip.only_if.any((id, limits) => {
     (might_mean(trip, slip, id, activity) or not slip.yes.any(agreed => agreed == id))
       and not conditions.unmet(limits, activity).is_empty()
@@ -71,6 +120,8 @@ fn might_refuse(trip: Trip, slip: Slip, activity: Activity) -> Bool {
 
 // A name that the slip's plan doesn't have could stand for any activity.
 fn might_mean(trip: Trip, slip: Slip, id: Str, activity: Activity) -> Bool {
+  claim result == doubts.could_name(trip, slip, id, activity)
+
   id == activity.id or match trip.plan(slip.plan) {
     some(plan) => plan.activity(id) is none
     none => not trip.has_ever_planned(id)
@@ -80,6 +131,19 @@ fn might_mean(trip: Trip, slip: Slip, id: Str, activity: Activity) -> Bool {
 // Returns the paper's date, unless that's in doubt. A later no is harder to end, so it's then
 // enough to try the last possible day in each spell of its signer's authority.
 fn days_to_try(trip: Trip, pupil: Pupil, paper: Paper, today: Date) -> List<Date> {
+  claim every day in result { doubts.could_be_from(trip, paper, day, today) }
+  claim every signed: Date {
+    if doubts.could_be_from(trip, paper, signed, today) {
+      every signer in pupil.signers {
+        every spell in signer.authority {
+          if signer.name == paper.signer and meaning.lasts_to(spell.until, signed) {
+            any day in result { signed <= day and meaning.lasts_to(spell.until, day) }
+          }
+        }
+      }
+    }
+  }
+
   latest = match paper.says {
     _ if paper.signed > today => today
     :slip(slip) if trip.plan(slip.plan) is some(plan) and paper.signed < plan.issued => today
@@ -90,4 +154,28 @@ fn days_to_try(trip: Trip, pupil: Pupil, paper: Paper, today: Date) -> List<Date
   pupil.signers
     .filter(signer => signer.name == paper.signer)
     .flat_map(signer => signer.authority.map(spell => min(spell.until else latest, latest)))
+}
+
+// Whether `read` is a no to the activity, and a slip can only overrule it if it could overrule
+// `meant`.
+spec fn is_as_firm(trip: Trip, tried: Paper, meant: Paper, activity: Activity) -> Bool {
+  meaning.objects_to(trip, tried, activity) and match (tried.says, meant.says) {
+    (:slip(one), :slip(other)) => one.no.has(activity.id) and other.no.has(activity.id)
+    (:refusal(one), :refusal(other)) => one.until == other.until or one.until == activity.date
+    else => false
+  }
+}
+
+proof fn a_firmer_no_stands_too(
+  trip: Trip,
+  pupil: Pupil,
+  tried: Paper,
+  meant: Paper,
+  activity: Activity,
+) {
+  require tried.id == meant.id, tried.signer == meant.signer, meant.signed <= tried.signed
+  require is_as_firm(trip, tried, meant, activity),
+    meaning.is_valid_no(trip, pupil, tried, activity)
+  require meaning.is_standing_no(trip, pupil, meant, activity)
+  claim meaning.is_standing_no(trip, pupil, tried, activity)
 }

@@ -55,6 +55,17 @@ pub fn Mistake.message(self) -> Text {
 pub fn find(trip: Trip, roll: [Pupil], today: Date) -> List<Mistake> {
   claim result.is_empty() == soundness.is_sound(trip, roll, today)
   claim result.all_distinct(mistake => mistake)
+  claim soundness.are_in_papers(result) == soundness.is_sound_but_for_papers(trip, roll, today)
+  claim soundness.points_to_the_papers(trip, roll, today, result)
+
+  once_each(in_trip(trip, roll, today) + in_files(trip, roll, today))
+}
+
+// Returns the mistakes in the plans, and the pupils' repeated ids.
+fn in_trip(trip: Trip, roll: [Pupil], today: Date) -> List<Mistake> {
+  claim result.is_empty()
+    == (soundness.are_sound_plans(trip, today) and roll.all_distinct(pupil => pupil.id))
+  claim every mistake in result { mistake.place is not :paper(_, _) }
 
   all_plans = trip.earlier + [trip.current]
   var found = at(:trip, repeats(all_plans.map(plan => plan.id)))
@@ -63,16 +74,23 @@ pub fn find(trip: Trip, roll: [Pupil], today: Date) -> List<Mistake> {
   // Settling the plans before the pupils keeps the proof quick.
   prove found.is_empty() == soundness.are_sound_plans(trip, today)
 
-  found += at(:trip, repeats(roll.map(pupil => pupil.id)))
-  found += roll.flat_map(pupil => in_file(trip, pupil, today))
-  prove found.is_empty() == soundness.is_sound(trip, roll, today)
+  found + at(:trip, repeats(roll.map(pupil => pupil.id)))
+}
 
-  once_each(found)
+fn in_files(trip: Trip, roll: [Pupil], today: Date) -> List<Mistake> {
+  claim result.is_empty() == every pupil in roll { soundness.is_sound_file(trip, pupil, today) }
+  claim soundness.are_in_papers(result)
+    == every pupil in roll { soundness.is_sound_pupil(trip, pupil) }
+  claim soundness.points_to_the_papers(trip, roll, today, result)
+
+  roll.flat_map(pupil => in_file(trip, pupil, today))
 }
 
 fn once_each(found: [Mistake]) -> List<Mistake> {
   claim result.is_empty() == found.is_empty()
   claim result.all_distinct(mistake => mistake)
+  claim every mistake in found { result.has(mistake) }
+  claim every mistake in result { found.has(mistake) }
 
   Set.of(found).keys()
 }
@@ -80,13 +98,19 @@ fn once_each(found: [Mistake]) -> List<Mistake> {
 // Returns the mistakes in one pupil's signers and papers.
 fn in_file(trip: Trip, pupil: Pupil, today: Date) -> List<Mistake> {
   claim result.is_empty() == soundness.is_sound_file(trip, pupil, today)
+  claim soundness.are_in_papers(result) == soundness.is_sound_pupil(trip, pupil)
+  claim soundness.points_to_the_papers(trip, [pupil], today, result)
 
-  var found = at(:pupil(pupil.id), pupil_faults(trip, pupil))
-  for paper in pupil.papers {
-    found += at(:paper(pupil.id, paper.id), paper_faults(trip, pupil, paper, today))
-  }
+  found = at(:pupil(pupil.id), pupil_faults(trip, pupil))
+  found + pupil.papers.flat_map(paper => in_paper(trip, pupil, paper, today))
+}
 
-  found
+fn in_paper(trip: Trip, pupil: Pupil, paper: Paper, today: Date) -> List<Mistake> {
+  claim result.is_empty() == soundness.is_sound_paper(trip, pupil, paper, today)
+  claim result.is_empty() or soundness.points_to(result, pupil.id, paper.id)
+  claim every mistake in result { mistake.place == :paper(pupil.id, paper.id) }
+
+  at(:paper(pupil.id, paper.id), paper_faults(trip, pupil, paper, today))
 }
 
 fn at(place: Place, faults: [Fault]) -> List<Mistake> {
@@ -143,6 +167,8 @@ fn pupil_faults(trip: Trip, pupil: Pupil) -> List<Fault> {
 }
 
 pub fn is_mistyped(trip: Trip, pupil: Pupil, paper: Paper, today: Date) -> Bool {
+  claim result != soundness.is_sound_paper(trip, pupil, paper, today)
+
   not paper_faults(trip, pupil, paper, today).is_empty()
 }
 

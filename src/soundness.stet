@@ -2,6 +2,7 @@
 // NOTES.md, and calls none of the code that it judges.
 import time { Date }
 import ./meaning { lasts_to }
+import ./mistakes { Mistake }
 import ./plans { Name, Plan, Trip }
 import ./pupils { Paper, Pupil, Slip }
 
@@ -9,6 +10,43 @@ pub spec fn is_sound(trip: Trip, roll: [Pupil], today: Date) -> Bool {
   are_sound_plans(trip, today)
     and roll.all_distinct(pupil => pupil.id)
     and every pupil in roll { is_sound_file(trip, pupil, today) }
+}
+
+pub spec fn is_sound_but_for_papers(trip: Trip, roll: [Pupil], today: Date) -> Bool {
+  are_sound_plans(trip, today)
+    and roll.all_distinct(pupil => pupil.id)
+    and every pupil in roll { is_sound_pupil(trip, pupil) }
+}
+
+// Whether these ids are those of a pupil and one of their papers that has a mistake.
+pub spec fn is_mistyped(trip: Trip, roll: [Pupil], child: Str, id: Str, today: Date) -> Bool {
+  any pupil in roll {
+    pupil.id == child and any paper in pupil.papers {
+      paper.id == id and not is_sound_paper(trip, pupil, paper, today)
+    }
+  }
+}
+
+// Whether the mistakes point to each paper that has one, and to no other paper.
+pub spec fn points_to_the_papers(trip: Trip, roll: [Pupil], today: Date, found: [Mistake]) -> Bool {
+  (every pupil in roll {
+    every paper in pupil.papers {
+      is_sound_paper(trip, pupil, paper, today) or points_to(found, pupil.id, paper.id)
+    }
+  })
+    and every mistake in found {
+      if mistake.place is :paper(child, id) { is_mistyped(trip, roll, child, id, today) }
+    }
+}
+
+pub spec fn points_to(found: [Mistake], pupil: Str, paper: Str) -> Bool {
+  any mistake in found {
+    mistake.place is :paper(child, id) and child == pupil and id == paper
+  }
+}
+
+pub spec fn are_in_papers(found: [Mistake]) -> Bool {
+  every mistake in found { mistake.place is :paper(_, _) }
 }
 
 pub spec fn are_sound_plans(trip: Trip, today: Date) -> Bool {

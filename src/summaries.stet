@@ -138,7 +138,9 @@ pub spec fn is_question_for(question: Question, roster: Roster, at: Int, pupil: 
     and (every row, cited in waiting.not_enough {
       is_sent_for(question.not_enough[row], cited, pupil, waiting.ask)
     })
-    and question.has_earlier_refusal == (waiting.earlier_refusals.size > 0)
+    and question.has_earlier_refusal == any no in waiting.earlier_refusals {
+      any paper in pupil.papers { paper.id == no.paper }
+    }
 }
 
 // Whether the family is given the roster's reason, less just the conditions that name another

@@ -1,0 +1,177 @@
+// What a paper that's set aside could mean, and what the outcome then has to hold, for the claims
+// to use. This follows NOTES.md, and calls none of the code that it judges.
+import time { Date }
+import ./clearance { Entry, Outcome, Records }
+import ./decision { Status }
+import ./due
+import ./meaning
+import ./mending { ToMend }
+import ./plans { Activity, Trip }
+import ./pupils { Paper, Pupil, Refusal, Slip }
+import ./soundness
+import ./summaries
+
+pub spec fn with_sound_papers(trip: Trip, pupil: Pupil, today: Date) -> Pupil {
+  Pupil {
+    ..pupil,
+    papers: pupil.papers.filter(paper => soundness.is_sound_paper(trip, pupil, paper, today)),
+  }
+}
+
+pub spec fn mistyped(trip: Trip, pupil: Pupil, today: Date) -> [Paper] {
+  pupil.papers.filter(paper => not soundness.is_sound_paper(trip, pupil, paper, today))
+}
+
+// Whether some reading of the paper is a no that stands. A stranger's only has to be a no.
+pub spec fn might_stand(
+  trip: Trip,
+  pupil: Pupil,
+  paper: Paper,
+  activity: Activity,
+  today: Date,
+) -> Bool {
+  if is_on_record(pupil, paper.signer) {
+    any meant: Paper {
+      could_be_from(trip, paper, meant.signed, today)
+        and could_say(trip, paper, meant, activity)
+        and meaning.is_standing_no(trip, pupil, meant, activity)
+    }
+  } else {
+    any meant: Paper {
+      could_say(trip, paper, meant, activity) and meaning.objects_to(trip, meant, activity)
+    }
+  }
+}
+
+pub spec fn is_on_record(pupil: Pupil, name: Str) -> Bool {
+  any signer in pupil.signers { signer.name == name }
+}
+
+pub spec fn could_be_from(trip: Trip, paper: Paper, day: Date, today: Date) -> Bool {
+  is_before_its_plan = paper.says is :slip(slip)
+    and ([trip.current] + trip.earlier).first_where(each => each.id == slip.plan) is some(plan)
+    and paper.signed < plan.issued
+  if today < paper.signed or is_before_its_plan { return day <= today }
+  if ends_too_soon(paper) { day <= paper.signed } else { day == paper.signed }
+}
+
+spec fn ends_too_soon(paper: Paper) -> Bool {
+  paper.says is :refusal(note) and not meaning.lasts_to(note.until, paper.signed)
+}
+
+// Whether `meant` is a no that differs from the paper's only where a mistake leaves that in doubt.
+pub spec fn could_say(trip: Trip, paper: Paper, meant: Paper, activity: Activity) -> Bool {
+  meant.id == paper.id and meant.signer == paper.signer and match (paper.says, meant.says) {
+    (:slip(written), :slip(plain)) =>
+      plain.no.has(activity.id) and could_refuse(trip, written, activity)
+    (:refusal(written), :refusal(other)) => (other.until == written.until or ends_too_soon(paper))
+      and (other.of == written.of or could_be_about(trip, written, other))
+    else => false
+  }
+}
+
+spec fn could_be_about(trip: Trip, written: Refusal, other: Refusal) -> Bool {
+  match written.of {
+    :everything => false
+    :kinds(kinds) => not soundness.are_known_kinds(trip, kinds) and other.of is not :activities(_)
+    :activities(ids) => other.of is :activities(_) and any id in ids { is_in_no_plan(trip, id) }
+  }
+}
+
+pub spec fn could_refuse(trip: Trip, slip: Slip, activity: Activity) -> Bool {
+  (any id in slip.no { could_name(trip, slip, id, activity) }) or any id, limits in slip.only_if {
+    not meaning.are_met(limits, activity)
+      and (could_name(trip, slip, id, activity) or every agreed in slip.yes { agreed != id })
+  }
+}
+
+pub spec fn could_name(trip: Trip, slip: Slip, id: Str, activity: Activity) -> Bool {
+  answered = ([trip.current] + trip.earlier).first_where(each => each.id == slip.plan)
+  id == activity.id
+    or if answered is some(plan) { not soundness.offers(plan, id) } else { is_in_no_plan(trip, id) }
+}
+
+pub spec fn is_in_no_plan(trip: Trip, id: Str) -> Bool {
+  every plan in soundness.every_plan(trip) { not soundness.offers(plan, id) }
+}
+
+// Whether each roster gives each pupil in turn the entry that's due.
+pub spec fn has_the_rosters(records: Records, today: Date, outcome: Outcome) -> Bool {
+  outcome.rosters.size == records.trip.current.activities.size
+    and every listed, activity in records.trip.current.activities {
+      identical(outcome.rosters[listed].activity, activity)
+        and outcome.rosters[listed].entries.size == records.pupils.size
+        and every at, pupil in records.pupils {
+          is_entry(
+            records.trip,
+            with_sound_papers(records.trip, pupil, today),
+            mistyped(records.trip, pupil, today),
+            activity,
+            today,
+            outcome.rosters[listed].entries[at],
+          )
+        }
+    }
+}
+
+// The sound papers decide the entry by themselves, unless a no that's set aside might stand.
+pub spec fn is_entry(
+  trip: Trip,
+  pupil: Pupil,
+  set_aside: [Paper],
+  activity: Activity,
+  today: Date,
+  entry: Entry,
+) -> Bool {
+  held_by = set_aside.filter(paper => might_stand(trip, pupil, paper, activity, today))
+  entry.pupil == pupil.id
+    and if held_by.is_empty() {
+      due.is_status(trip, pupil, activity, today, entry.status)
+        and summaries.gives_its_conditions(trip, pupil, activity, entry)
+    } else {
+      is_held(trip, pupil, held_by, activity, today, entry.status)
+    }
+}
+
+// The pupil is refused, unless these noes are all former carers' and a slip could still clear them.
+// Either way the entry cites each one.
+pub spec fn is_held(
+  trip: Trip,
+  pupil: Pupil,
+  held_by: [Paper],
+  activity: Activity,
+  today: Date,
+  status: Status,
+) -> Bool {
+  is_open = meaning.may_anyone_consent(pupil, today, activity)
+    and not meaning.is_refused(trip, pupil, activity, today)
+    and every no in held_by {
+      is_on_record(pupil, no.signer) and not meaning.is_still_a_signer(pupil, no.signer, today)
+    }
+
+  match status {
+    :cleared(_) => false
+    :refused(refused) => not is_open and every no in held_by {
+      any source in refused.by { due.cites(source, no) }
+    }
+    :awaiting(waiting) => is_open
+      and due.is_ask(trip, pupil, activity, today, waiting.ask)
+      and due.explains_all(trip, pupil, activity, waiting.not_enough)
+      and every no in held_by {
+        any source in waiting.earlier_refusals { due.cites(source, no) }
+      }
+  }
+}
+
+// Whether every paper that has a mistake is listed, and no other paper is.
+pub spec fn lists_the_mistyped(records: Records, today: Date, listed: [ToMend]) -> Bool {
+  (every pupil in records.pupils {
+    every paper in pupil.papers {
+      soundness.is_sound_paper(records.trip, pupil, paper, today)
+        or any item in listed { item.pupil == pupil.id and item.paper == paper.id }
+    }
+  })
+    and every item in listed {
+      soundness.is_mistyped(records.trip, records.pupils, item.pupil, item.paper, today)
+    }
+}
