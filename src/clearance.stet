@@ -82,6 +82,19 @@ pub fn clear(records: Records, today: Date) -> Outcome {
   }
 
   claim if succeeds { result.to_mend.is_empty() }
+
+  // Each entry is worked out from its own pupil's file, and nobody else's.
+  claim if succeeds {
+    every listed, activity in activities {
+      every at, pupil in records.pupils {
+        identical(
+          result.rosters[listed].entries[at],
+          entry_for(records.trip, pupil, activity, today),
+        )
+      }
+    }
+  }
+
   claim if succeeds {
     result.rosters.size == activities.size and every at, activity in activities {
       summaries.is_roster_for(records, activity, today, result.rosters[at])
@@ -140,6 +153,34 @@ pub fn keep_going(records: Records, today: Date) -> Outcome {
     summaries.are_requests(result.requests, roll, result.rosters)
   }
 
+  claim if succeeds {
+    every notice in result.notices {
+      any pupil in roll { notices.is_due(records.trip, pupil, notice) }
+    }
+  }
+
+  // Each entry is worked out from its own pupil's file, and nobody else's.
+  claim if succeeds {
+    every listed, activity in records.trip.current.activities {
+      every at, pupil in records.pupils {
+        entry = result.rosters[listed].entries[at]
+        mistyped = doubts.mistyped(records.trip, pupil, today)
+        if mistyped.is_empty() {
+          identical(entry, entry_for(records.trip, roll[at], activity, today))
+        } else {
+          identical(entry, entry_around(records.trip, roll[at], mistyped, activity, today))
+        }
+      }
+    }
+  }
+
+  // A pupil with no mistakes keeps every paper.
+  prove if soundness.is_sound(records.trip, records.pupils, today) {
+    every at, pupil in records.pupils {
+      identical(roll[at], pupil) and doubts.mistyped(records.trip, pupil, today).is_empty()
+    }
+  }
+
   clear(records, today) catch BadRecords(bad) {
     if not bad.mistakes.all(mistake => mistake.place is :paper(_, _)) { fail bad }
     clear_around(records, bad.mistakes, today)
@@ -155,6 +196,21 @@ fn clear_around(records: Records, found: [Mistake], today: Date) -> Outcome {
   claim doubts.lists_the_mistyped(records, today, result.to_mend)
   claim summaries.are_alternatives(result.alternatives, sound, result.rosters)
   claim summaries.are_requests(result.requests, sound, result.rosters)
+  claim every listed, activity in records.trip.current.activities {
+    every at, pupil in records.pupils {
+      entry = result.rosters[listed].entries[at]
+      mistyped = doubts.mistyped(records.trip, pupil, today)
+      if mistyped.is_empty() {
+        identical(entry, entry_for(records.trip, sound[at], activity, today))
+      } else {
+        identical(entry, entry_around(records.trip, sound[at], mistyped, activity, today))
+      }
+    }
+  }
+
+  claim every notice in result.notices {
+    any pupil in sound { notices.is_due(records.trip, pupil, notice) }
+  }
 
   trip = records.trip
   roll = records.pupils.map(pupil => mending.kept(trip, pupil, today))
@@ -186,6 +242,7 @@ fn entry_around(
   today: Date,
 ) -> Entry {
   claim doubts.is_entry(trip, pupil, set_aside, activity, today, result)
+  claim if set_aside.is_empty() { identical(result, entry_for(trip, pupil, activity, today)) }
 
   held_by = set_aside.filter(paper => mending.holds_back(trip, pupil, paper, activity, today))
   if held_by.is_empty() { return entry_for(trip, pupil, activity, today) }
@@ -200,6 +257,9 @@ fn entry_around(
 
 fn roster(records: Records, activity: Activity, today: Date) -> Roster {
   claim summaries.is_roster_for(records, activity, today, result)
+  claim every at, pupil in records.pupils {
+    identical(result.entries[at], entry_for(records.trip, pupil, activity, today))
+  }
 
   entries = records.pupils.map(pupil => entry_for(records.trip, pupil, activity, today))
   Roster { activity, entries }

@@ -33,6 +33,8 @@ pub fn about(trip: Trip, pupil: Pupil) -> List<Notice> {
 
 // The papers that are set aside get no notice, and nor does a withdrawal that ends one of them.
 pub fn about_kept(trip: Trip, pupil: Pupil, set_aside: [Paper]) -> List<Notice> {
+  claim every notice in result { is_due(trip, pupil, notice) }
+
   pupil.papers.flat_map(paper => {
     has_effect = set_aside.any(note => refusals.withdraws(pupil, paper, note))
     if has_effect { [] } else { about_paper(trip, pupil, paper) }

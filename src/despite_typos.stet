@@ -1,0 +1,208 @@
+// Harms that must never happen when papers are set aside, worded from a parent's side.
+import time { Date }
+import ./clearance { BadRecords, Entry, Records, clear, keep_going }
+import ./doubts
+import ./meaning
+import ./plans { Activity, Trip }
+import ./pupils { Paper, Pupil, Refusal, Slip, Statement }
+import ./soundness
+
+pub proof fn keeping_going_changes_no_other_answer(records: Records, today: Date) {
+  claim if clear(records, today) returns strict {
+    keep_going(records, today) returns lenient and identical(lenient, strict)
+  }
+
+  claim if keep_going(records, today) fails BadRecords(bad) {
+    clear(records, today) fails BadRecords(same) and same.mistakes == bad.mistakes
+  }
+}
+
+// My child's entry is the same in any two classes on the same trip, whatever the others have filed.
+pub proof fn another_childs_mistake_never_changes_my_entry(
+  records: Records,
+  other: Records,
+  today: Date,
+  child: Size,
+  listed: Size,
+) {
+  require identical(other.trip, records.trip), listed < records.trip.current.activities.size
+  require child < records.pupils.size, child < other.pupils.size
+  require identical(other.pupils[child], records.pupils[child])
+
+  claim if keep_going(records, today) returns one and keep_going(other, today) returns two {
+    identical(one.rosters[listed].entries[child], two.rosters[listed].entries[child])
+  }
+}
+
+// My child goes only if the papers without mistakes would send them by themselves.
+pub proof fn nobody_goes_on_a_mistyped_paper(
+  records: Records,
+  today: Date,
+  child: Size,
+  listed: Size,
+) {
+  require child < records.pupils.size, listed < records.trip.current.activities.size
+
+  spec pupil = records.pupils[child]
+  spec activity = records.trip.current.activities[listed]
+
+  claim if keep_going(records, today) returns outcome
+      and outcome.rosters[listed].entries[child].status is :cleared(_) {
+    any paper in pupil.papers {
+      soundness.is_sound_paper(records.trip, pupil, paper, today)
+        and meaning.is_valid_yes(records.trip, pupil, paper, activity)
+    }
+  }
+
+  who_goes(records, today, child, listed)
+}
+
+// If I'm a guardian for good, and have never said yes on another slip or withdrawn anything,
+// my no keeps my child behind however it was typed, and whatever anyone else has signed.
+pub proof fn a_typo_never_loses_my_no(
+  records: Records,
+  today: Date,
+  child: Size,
+  listed: Size,
+  no: Paper,
+) {
+  require child < records.pupils.size, listed < records.trip.current.activities.size
+
+  spec trip = records.trip
+  spec pupil = records.pupils[child]
+  spec activity = trip.current.activities[listed]
+
+  require any each in pupil.papers { identical(each, no) }
+  require meaning.objects_to(trip, no, activity) or is_a_garbled_no(trip, no, activity)
+  require is_a_guardian_or_misspelled(pupil, no.signer, activity)
+  require every paper in pupil.papers { identical(paper, no) or not could_end(paper, no, activity) }
+
+  claim if keep_going(records, today) returns outcome {
+    outcome.rosters[listed].entries[child].status is not :cleared(_)
+  }
+
+  who_goes(records, today, child, listed)
+  kept = doubts.with_sound_papers(trip, pupil, today)
+  if soundness.is_sound_paper(trip, pupil, no, today) {
+    prove meaning.is_standing_no(trip, kept, no, activity)
+  } else {
+    a_mistyped_no_might_stand(trip, kept, no, activity, today)
+  }
+}
+
+proof fn a_mistyped_no_might_stand(
+  trip: Trip,
+  pupil: Pupil,
+  no: Paper,
+  activity: Activity,
+  today: Date,
+) {
+  require meaning.objects_to(trip, no, activity) or is_a_garbled_no(trip, no, activity)
+  require is_a_guardian_or_misspelled(pupil, no.signer, activity)
+  require every paper in pupil.papers { not could_end(paper, no, activity) }
+  claim doubts.might_stand(trip, pupil, no, activity, today)
+
+  says: Statement = match no.says {
+    :refusal(note) if is_a_garbled_no(trip, no, activity) => :refusal(Refusal {
+      of: if note.of is :kinds(_) { :everything } else { :activities([activity.id]) },
+      until: note.until,
+    })
+    :slip(slip) => :slip(Slip { plan: slip.plan, no: [activity.id] })
+    else => no.says
+  }
+
+  meant = Paper { ..no, signed: min(no.signed, today), says }
+  prove doubts.could_be_from(trip, no, meant.signed, today)
+  prove doubts.could_say(trip, no, meant, activity)
+  prove meaning.objects_to(trip, meant, activity)
+  prove if doubts.is_on_record(pupil, no.signer) {
+    meaning.is_standing_no(trip, pupil, meant, activity)
+  }
+}
+
+spec fn is_a_guardian_or_misspelled(pupil: Pupil, name: Str, activity: Activity) -> Bool {
+  not doubts.is_on_record(pupil, name) or any signer in pupil.signers {
+    signer.name == name
+      and any spell in signer.authority { spell.from <= activity.date and spell.until is none }
+  }
+}
+
+spec fn could_end(paper: Paper, no: Paper, activity: Activity) -> Bool {
+  paper.signer == no.signer and (paper.says is :withdrawal(_) or meaning.says_yes(paper, activity))
+}
+
+// Whether the paper says no to something that doesn't exist, and that may be this activity.
+spec fn is_a_garbled_no(trip: Trip, paper: Paper, activity: Activity) -> Bool {
+  match paper.says {
+    :slip(slip) => any id in slip.no { doubts.is_in_no_plan(trip, id) }
+    :refusal(note) => meaning.lasts_to(note.until, activity.date) and match note.of {
+      :everything => false
+      :kinds(kinds) => any kind in kinds { not trip.rules.kinds.has(kind) }
+      :activities(ids) => any id in ids { doubts.is_in_no_plan(trip, id) }
+    }
+    :yearly(_) | :withdrawal(_) => false
+  }
+}
+
+// If the sound papers send my child, a mistyped one with no refusal or condition doesn't stop them.
+pub proof fn a_mistyped_yes_leaves_nobody_behind(
+  records: Records,
+  today: Date,
+  child: Size,
+  listed: Size,
+) {
+  require child < records.pupils.size, listed < records.trip.current.activities.size
+
+  spec trip = records.trip
+  spec pupil = records.pupils[child]
+  spec activity = trip.current.activities[listed]
+
+  require meaning.may_go(trip, doubts.with_sound_papers(trip, pupil, today), activity)
+  require every paper in doubts.mistyped(trip, pupil, today) {
+    paper.says is not :refusal(_)
+      and if paper.says is :slip(slip) { slip.no.is_empty() and slip.only_if.is_empty() }
+  }
+
+  claim if keep_going(records, today) returns outcome {
+    outcome.rosters[listed].entries[child].status is :cleared(_)
+  }
+
+  who_goes(records, today, child, listed)
+}
+
+proof fn who_goes(records: Records, today: Date, child: Size, listed: Size) {
+  require child < records.pupils.size, listed < records.trip.current.activities.size
+
+  spec trip = records.trip
+  spec kept = doubts.with_sound_papers(trip, records.pupils[child], today)
+  spec activity = trip.current.activities[listed]
+
+  claim if keep_going(records, today) returns outcome {
+    (outcome.rosters[listed].entries[child].status is :cleared(_))
+      == (meaning.may_go(trip, kept, activity)
+        and every paper in doubts.mistyped(trip, records.pupils[child], today) {
+          not doubts.might_stand(trip, kept, paper, activity, today)
+        })
+  }
+
+  if keep_going(records, today) returns decided {
+    entry = decided.rosters[listed].entries[child]
+    set_aside = doubts.mistyped(trip, records.pupils[child], today)
+    prove doubts.is_entry(trip, kept, set_aside, activity, today, entry)
+    who_is_cleared(trip, kept, set_aside, activity, today, entry)
+  }
+}
+
+proof fn who_is_cleared(
+  trip: Trip,
+  pupil: Pupil,
+  set_aside: [Paper],
+  activity: Activity,
+  today: Date,
+  entry: Entry,
+) {
+  require doubts.is_entry(trip, pupil, set_aside, activity, today, entry)
+  claim (entry.status is :cleared(_))
+    == (meaning.may_go(trip, pupil, activity)
+      and every paper in set_aside { not doubts.might_stand(trip, pupil, paper, activity, today) })
+}
