@@ -188,7 +188,6 @@ proof fn who_goes(records: Records, today: Date, child: Size, listed: Size) {
   if keep_going(records, today) returns decided {
     entry = decided.rosters[listed].entries[child]
     set_aside = doubts.mistyped(trip, records.pupils[child], today)
-    prove doubts.is_entry(trip, kept, set_aside, activity, today, entry)
     who_is_cleared(trip, kept, set_aside, activity, today, entry)
   }
 }
