@@ -49,6 +49,7 @@ pub fn holds_back(trip: Trip, pupil: Pupil, paper: Paper, activity: Activity, to
     doubts.could_say(trip, paper, Paper { ..paper, signed: day, says }, activity)
   }
 
+  // If any reading of the paper would stand, so does one of those that are tried.
   prove every meant: Paper {
     if doubts.could_be_from(trip, paper, meant.signed, today)
         and doubts.could_say(trip, paper, meant, activity)
@@ -58,17 +59,11 @@ pub fn holds_back(trip: Trip, pupil: Pupil, paper: Paper, activity: Activity, to
       }
     }
   } by {
-    if doubts.could_be_from(trip, paper, meant.signed, today)
-        and doubts.could_say(trip, paper, meant, activity)
-        and meaning.is_standing_no(trip, pupil, meant, activity) {
-      found = days.first_where(
-        day => meant.signed <= day
-          and meaning.is_valid_no(trip, pupil, Paper { ..paper, signed: day, says }, activity)
-      )
-      prove found is not none
-      if found is some(day) {
-        a_firmer_no_stands_too(trip, pupil, Paper { ..paper, signed: day, says }, meant, activity)
-      }
+    if days.first_where(day => {
+      meant.signed <= day
+        and meaning.is_valid_no(trip, pupil, Paper { ..paper, signed: day, says }, activity)
+    }) is some(found) {
+      a_firmer_no_stands_too(trip, pupil, Paper { ..paper, signed: found, says }, meant, activity)
     }
   }
 
@@ -156,8 +151,7 @@ fn days_to_try(trip: Trip, pupil: Pupil, paper: Paper, today: Date) -> List<Date
     .flat_map(signer => signer.authority.map(spell => min(spell.until else latest, latest)))
 }
 
-// Whether `read` is a no to the activity, and a slip can only overrule it if it could overrule
-// `meant`.
+// Whether `tried` is a no to the activity, and is at least as hard to overrule as `meant`.
 spec fn is_as_firm(trip: Trip, tried: Paper, meant: Paper, activity: Activity) -> Bool {
   meaning.objects_to(trip, tried, activity) and match (tried.says, meant.says) {
     (:slip(one), :slip(other)) => one.no.has(activity.id) and other.no.has(activity.id)
