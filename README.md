@@ -8,10 +8,26 @@ library, with a small command.
     stet build
     tmp/main example/harbor.json                              # a report to print
     tmp/main example/harbor.json --json --today 2026-11-19    # the same, for a program
+    tmp/main example/harbor.json --keep-going                 # in spite of a mistyped paper
 
 [example/harbor.txt](example/harbor.txt) is that report. With no file, the command reads standard
 input. It exits with 1 for mistakes in the records, which it lists in place of any decision, with 2
 for a wrong option or a file that can't be read, and with 3 if its output was lost.
+
+## Rosters in spite of a mistyped paper
+With `--keep-going`, a paper that has a mistake is set aside. Everything else comes out, the exit
+code is 0, and the mistakes are listed above the first roster:
+
+    PAPERS TO MEND
+      pupil Kim, paper s1: it's dated after today
+
+JSON gives them as `to_mend`, each with its `pupil`, `paper` and `message`, and leaves that out if
+there are none. Records that can't be read, or that have any other mistake, are still rejected.
+
+A paper that's set aside gives no permission, gets no notice and isn't mentioned in a request. The
+pupil's other papers still count. **But its no, or a slip's unmet condition, still holds the pupil
+back,** wherever it might once it's mended. So a refusal of "swiming" keeps the pupil from every
+activity, and the rosters cite it. [NOTES.md](NOTES.md) has the details.
 
 ## The records
 Start from [example/harbor.json](example/harbor.json), which uses nearly everything.
@@ -75,8 +91,9 @@ In JSON and the library, a condition is its `detail`, its `limit` and what the p
 
 ## The library
 `cleared.clear(records, today)` returns the rosters, alternatives and requests, and notices of
-papers that had no effect. It fails with `BadRecords` if there are mistakes. It reads no files and
-no clock. `cleared.report_text` writes an outcome for people. In your own Stet project, run
+papers that had no effect. It fails with `BadRecords` if there are mistakes. With
+`keep_going: true`, those in papers go in the outcome's `to_mend` instead. It reads no files and no
+clock. `cleared.report_text` writes an outcome for people. In your own Stet project, run
 `stet add DIR school/cleared`, where DIR is this folder. Then:
 
 ```stet
@@ -99,7 +116,8 @@ You can also build the records directly, from the types that [cleared.stet](clea
 There a limit is `:at_most(Ceiling { amount: 10.00 })`, `:by(time_of_day)` or `:exactly("Ms Hill")`.
 
 ## What's proved, and what's tested
-These are **proved** of `clear`, for all records. It always ends, and never panics.
+These are **proved** of `clear` without `keep_going`, for all records. It always ends, and never
+panics.
 - It accepts the records exactly when they have none of the mistakes that NOTES.md lists. So a no
   that names an unknown kind, activity or signer is always rejected. No mistake is listed twice.
 - Each activity has a roster, and every pupil is on it exactly once.
@@ -145,8 +163,26 @@ These are **proved** of `clear`, for all records. It always ends, and never pani
   activity. No other paper gets one, and what a notice says is true. One about authority or a
   postponement names just the activities that it affects.
 
+These are **proved** of keeping going, which also always ends and never panics.
+- It accepts the records exactly when any mistakes are all in papers. If there are none, the outcome
+  is the same as without it, and if it rejects them, so are the mistakes.
+- Every paper that has a mistake is listed for mending, and no other paper is.
+- Every pupil is on each roster, and their entry doesn't depend on any other pupil's papers.
+- A pupil's sound papers decide their entry by the rules above, unless a no that's set aside might
+  stand, on some reading that NOTES.md allows. Then the entry cites that no, and the pupil isn't
+  cleared. They're awaiting an answer just if all such noes are former carers', someone may consent
+  today, and the sound papers don't leave them refused.
+- So nobody goes without a valid yes on a sound paper, and a mistyped paper with no refusal or
+  condition in it never stops a pupil whom the sound papers clear.
+- A guardian's no keeps the pupil behind even if its date, plan or signer is mistyped, or what it
+  refuses doesn't exist. That's for a guardian whose authority begins by the day of the activity and
+  has no end, and who hasn't withdrawn anything or said yes to that activity on another slip.
+- The alternatives and requests follow the rosters, as above. Requests and notices are only ever
+  about sound papers.
+
 The claims' terms are in src/meaning.stet, due.stet, explanations.stet, summaries.stet,
-soundness.stet and notices.stet. src/proved.stet states the harms that must never happen.
+soundness.stet, notices.stet and doubts.stet. src/proved.stet and despite_typos.stet state the harms
+that must never happen.
 
 The proofs stop at the outcome that `clear` returns. These are only **tested**:
 - Printing the report or JSON. Tests read both back for generated classes, and compare them with
@@ -156,6 +192,10 @@ The proofs stop at the outcome that `clear` returns. These are only **tested**:
   code.
 - Finding a signer's name in a condition, for the same reason.
 - Which mistakes are listed for rejected records, and their wording.
+- Passing on the choice to keep going, and the wording and order of the papers to mend.
+- While a paper is set aside: that the sound ones still get their notices, that answering a request
+  clears the pupil, and that adding a condition clears nobody. So is the rest of an entry that its
+  no holds back: the other papers that it cites, and the conditions that it shows.
 - That a paper with several faults gets a notice for each, and none twice.
 - The order of the alternatives, requests, names and reasons, and that no activity, reason, change
   or condition is repeated within one of their items.
@@ -167,3 +207,4 @@ doesn't have.
 
 The tests run 10,000 pupils with ten activities. By hand, 100,000 took 2 seconds and 0.9 GB, or
 2.2 GB with `--json`. With conditions on half of the slips, that was 4 seconds and 1.2 GB, or 3 GB.
+Keeping going past 20,000 mistyped papers in those took about as long, and 1.3 GB for the report.
