@@ -116,67 +116,89 @@ You can also build the records directly, from the types that [cleared.stet](clea
 There a limit is `:at_most(Ceiling { amount: 10.00 })`, `:by(time_of_day)` or `:exactly("Ms Hill")`.
 
 ## What's proved, and what's tested
+Here a no *stands* if its signer had authority, it covers the activity, and it hasn't been withdrawn
+or overruled by a later slip. A *former carer* has no authority today or later, and any other signer
+is a *guardian*. A slip's conditions have *lapsed* if the plan that it answers met each one that's
+now unmet. [NOTES.md](NOTES.md) has the details, and lists what counts as a *mistake*.
+
+The proofs take the records as they're typed. They don't catch a typo that isn't on that list, such
+as Ann's no entered under Bob's name, or an `until` that's a day too early. They also compare times
+within one day, so **a return at 00:15 counts as back by 22:00.**
+
 These are **proved** of `clear` without `keep_going`, for all records. It always ends, and never
 panics.
-- It accepts the records exactly when they have none of the mistakes that NOTES.md lists. So a no
-  that names an unknown kind, activity or signer is always rejected. No mistake is listed twice.
+
+**Who goes**
+- The records are accepted exactly when they have no mistakes. So a no that names an unknown kind,
+  activity or signer is always rejected. No mistake is listed twice.
 - Each activity has a roster, and every pupil is on it exactly once.
 - A pupil is cleared exactly when there's a valid yes and no refusal stands. A valid yes is from
-  someone authorized on the day of signing. It's either a slip for an activity that hasn't since
-  changed beyond the school's leeway, or a yearly consent that covers it where the school allows
-  one. Its conditions on that activity are all met. A slip with one that's unmet is a no.
-- A pupil is refused exactly when a refusal stands that isn't open to question. A present guardian's
-  is open if they may consent today, and either it's a condition that has lapsed, or their own later
-  slip would overrule it but is outdated or has lapsed. A slip's conditions have lapsed if each
-  unmet one was met in its own plan. A former carer's no is open if anyone may consent today.
-- While a guardian's slip has an unmet condition, the pupil is cleared only if that guardian says
-  yes on another slip, of the same day or later. As for any no, their authority has to begin by the
-  day of signing or of the activity.
-- Adding conditions to any papers never clears a pupil who wasn't cleared.
-- If only former carers' noes stand, everyone who may consent today is asked. No new paper clears
-  the pupil unless it's a slip that says yes.
-- No yearly consent overrides a refusal. If a current guardian's last paper is a valid no, and
+  someone authorized on the day of signing, and its conditions on that activity are all met. It's
+  either a slip for an activity that hasn't since changed beyond the school's leeway, or a yearly
+  consent that covers the activity, where the school allows one.
+- A pupil is refused exactly when a no stands that nobody can be asked about. Anyone who may consent
+  today can be asked about a former carer's no. A guardian who may consent today can be asked about
+  their own, if it's a condition that has lapsed, or if they overruled it on a slip that's now
+  outdated or has lapsed.
+
+**A no**
+- No yearly consent overrides a no that stands. If a guardian's last paper is a no that counts, and
   not a condition that has lapsed, the pupil is refused, whatever anyone else has signed.
-- If someone says no to an activity by name, for its date in any plan, then moving that date never
-  clears the pupil. Only a withdrawal or a later slip can. But the signer needs some authority
-  between signing and the new date, or else their no just gets a notice.
-- Anyone who still has some authority can end their own earlier no, by a yes to the current plan.
-- A cleared or refused entry cites every valid yes and every no that stands, and no other paper. An
-  awaiting one gives a true reason for each slip or yearly consent that falls short. For an outdated
-  slip, that's every change that needs fresh consent, and no others. It also cites just the former
+- If only former carers' noes stand, everyone who may consent today is asked. Of the papers signed
+  from today on, only a slip that says yes can clear the pupil.
+- Moving an activity's date never ends a no that names it and covered it in some plan. Only a
+  withdrawal or a later slip can. But if the signer has no authority between signing and the new
+  date, their no just gets a notice.
+- Anyone with some authority today can end their own no of an earlier day, by a slip that says yes
+  to the current plan.
+- A slip with an unmet condition is a no. If that's a guardian's and it counts, the pupil is cleared
+  only if that guardian says yes on another slip, of the same day or later.
+- Adding conditions to any papers never clears a pupil who wasn't cleared.
+
+**What the school and the families are told**
+- A cleared or refused entry cites every valid yes and every no that stands, and no other paper.
+- An awaiting entry gives a true reason for each slip or yearly consent that falls short. For an
+  outdated slip, that's just the changes that need fresh consent. For a yes that fails on its
+  conditions, it's just the unmet ones, and any such changes. The entry also cites just the former
   carers' noes that stand, and its question says whether there are any.
-- A cleared entry gives just the conditions of the papers that it cites, and any other entry just
-  the unmet ones of the slips whose noes stand. If a paper would be a valid or an outdated yes but
-  for its conditions, its reason for falling short has just the unmet ones, and any changes.
+- A cleared entry gives just the conditions of the papers that it cites. Any other entry gives just
+  the unmet conditions of the slips whose noes stand.
 - Each pupil who isn't cleared for something is listed once as needing an alternative, for just
   those activities, and as refused or awaiting as on the roster. Nobody else is listed.
 - No family gets two requests, or an empty one. A request asks once for each answer that's awaited
   for that family's children, from the people and for the reasons on the roster, and for nothing
   else. It leaves out just the conditions that are found to name a signer who isn't asked.
-- A request asks only people who may consent today, and all of them unless a present guardian's no
-  stands. If they say yes as it asks, today, to the current plan and with no unmet condition, and
-  nothing else changes, the pupil is cleared. If it needs an answer from each of them, none can be
-  spared.
+- A request asks only people who may consent today, and all of them unless a guardian's no stands.
+  If it needs an answer from each of them, none can be spared.
+- Answering as asked clears the pupil, if nothing else changes. The answer is a slip, signed today,
+  that says yes to the current plan and has no unmet condition.
 - There's a notice for each withdrawal that doesn't count. Unless it has been withdrawn, there's
   also one for each no that lacks authority, names a dropped activity, or has stopped covering an
   activity that's postponed past its `until`, and for each slip with conditions on a dropped
   activity. No other paper gets one, and what a notice says is true. One about authority or a
   postponement names just the activities that it affects.
 
-These are **proved** of keeping going, which also always ends and never panics.
-- It accepts the records exactly when any mistakes are all in papers. If there are none, the outcome
-  is the same as without it, and if it rejects them, so are the mistakes.
+These are **proved** of keeping going, which also always ends and never panics. A *sound* paper is
+one with no mistake.
+- The records are accepted exactly when any mistakes are all in papers. Two papers with one id count
+  as the pupil's mistake, so they still reject the records.
+- If there are no mistakes, the outcome is the same as without `keep_going`. If the records are
+  rejected, the mistakes that are listed are the same too.
 - Every paper that has a mistake is listed for mending, and no other paper is.
 - Every pupil is on each roster, and their entry doesn't depend on any other pupil's papers.
 - A pupil's sound papers decide their entry by the rules above, unless a no that's set aside might
-  stand, on some reading that NOTES.md allows. Then the entry cites that no, and the pupil isn't
-  cleared. They're awaiting an answer just if all such noes are former carers', someone may consent
-  today, and the sound papers don't leave them refused.
-- So nobody goes without a valid yes on a sound paper, and a mistyped paper with no refusal or
-  condition in it never stops a pupil whom the sound papers clear.
-- A guardian's no keeps the pupil behind even if its date, plan or signer is mistyped, or what it
-  refuses doesn't exist. That's for a guardian whose authority begins by the day of the activity and
-  has no end, and who hasn't withdrawn anything or said yes to that activity on another slip.
+  stand once it's mended, in one of the ways that NOTES.md lists. Then the entry cites that no, and
+  the pupil isn't cleared. One way is left out: an unknown kind is never read as an activity's name,
+  so **that no doesn't follow an activity that's postponed past its `until`.**
+- A pupil who is held back like that is awaiting an answer if all such noes are former carers',
+  someone may consent today, and the sound papers don't leave them refused. Otherwise they're
+  refused.
+- So nobody goes without a valid yes on a sound paper. A mistyped paper with no refusal or condition
+  in it never stops a pupil whom the sound papers clear.
+- A guardian's no keeps the pupil behind even if its day of signing is wrong, or if it names a plan,
+  signer, kind or activity that doesn't exist. That's for a guardian whose authority begins by the
+  day of the activity and has no end, and who hasn't withdrawn anything or said yes to that activity
+  on another slip. A note's `until`, if it has one, has to reach the activity.
 - The alternatives and requests follow the rosters, as above. Requests and notices are only ever
   about sound papers.
 
