@@ -1,6 +1,7 @@
 // Harms that must never happen, worded from a parent's side and not from the program's rules.
-import time { Date }
+import time { Date, TimeOfDay }
 import ./clearance { Records, clear }
+import ./conditions { Limit }
 import ./decision { Ask, Status, decide }
 import ./due
 import ./meaning
@@ -297,6 +298,19 @@ spec fn is_broken(paper: Paper, activity: Activity, detail: Str) -> Bool {
   meaning.limits_on(paper, activity.id) is some(limits)
     and limits.get(detail) is some(limit)
     and not meaning.is_met(limit, activity.details.get(detail))
+}
+
+// If I want my child back by some time of the day or evening, a return meets that exactly when it's
+// really no later, even if it's in the small hours of the next day. `back` counts from the midnight
+// that begins the activity's day, and `stated` is what the plan says: the clock's time, with no
+// day.
+pub proof fn a_late_return_never_meets_my_limit(latest: TimeOfDay, back: Int, stated: Text) {
+  spec hour = 3_600_000
+
+  require 6 * hour <= latest.ms_since_midnight(), 6 * hour <= back < 30 * hour
+  require TimeOfDay.parse(stated) is some(clock) and clock.ms_since_midnight() == back % (24 * hour)
+
+  claim Limit.by(latest).allows(stated) == (back <= latest.ms_since_midnight())
 }
 
 // `stricter` is the same pupil, once any of the papers have been given more conditions.
