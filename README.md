@@ -80,6 +80,10 @@ says no to it. If a change of plan is what broke the slip's conditions, its sign
 
     AWAITING  Kim: needs an answer from Bob; s1 (Bob, 2027-03-03) says yes only if back is by 15:10 (now "15:20")
 
+A time doesn't say which day it's on, so a time before 06:00 never meets a `by` limit of 06:00 or
+later: a return at 00:15 isn't back by 22:00. All other times, and leeway, are compared within one
+day. So **a return at 06:00 or later on the next day isn't noticed.**
+
 In JSON and the library, a condition is its `detail`, its `limit` and what the plan says `now`.
 
 | Where | What it gives |
@@ -122,8 +126,7 @@ is a *guardian*. A slip's conditions have *lapsed* if the plan that it answers m
 now unmet. [NOTES.md](NOTES.md) has the details, and lists what counts as a *mistake*.
 
 The proofs take the records as they're typed. They don't catch a typo that isn't on that list, such
-as Ann's no entered under Bob's name, or an `until` that's a day too early. They also compare times
-within one day, so **a return at 00:15 counts as back by 22:00.**
+as Ann's no entered under Bob's name, or an `until` that's a day too early.
 
 These are **proved** of `clear` without `keep_going`, for all records. It always ends, and never
 panics.
@@ -153,6 +156,8 @@ panics.
   to the current plan.
 - A slip with an unmet condition is a no. If that's a guardian's and it counts, the pupil is cleared
   only if that guardian says yes on another slip, of the same day or later.
+- A return from 06:00 on the activity's day until 05:59 on the next meets a `by` limit of 06:00 or
+  later exactly when it's really no later than that limit.
 - Adding conditions to any papers never clears a pupil who wasn't cleared.
 
 **What the school and the families are told**

@@ -50,9 +50,18 @@ pub fn Limit.allows(self, detail: Str?) -> Bool {
   value = detail else return false
   match self {
     :at_most(ceiling) => read_amount(value) is some(amount) and amount <= ceiling.amount
-    :by(latest) => TimeOfDay.parse(value) is some(time_of_day) and time_of_day <= latest
+    :by(latest) => TimeOfDay.parse(value) is some(stated) and is_in_time(stated, latest)
     :exactly(text) => value == text
   }
+}
+
+// A time doesn't say which day it's on. Against a later limit, one before this hour is the next
+// day's.
+const morning_hour = 6
+
+fn is_in_time(stated: TimeOfDay, latest: TimeOfDay) -> Bool {
+  is_next_day = stated.hour < morning_hour <= latest.hour
+  stated <= latest and not is_next_day
 }
 
 // Whether the signer's own words have this name in them. "Pat's car" has Pat, and "Patio" doesn't.

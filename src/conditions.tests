@@ -10,8 +10,14 @@ test "an amount may reach its ceiling" {
 }
 
 test "a time may reach its limit" {
-  expect meets(each("15:10", "15:10:00", "15:09:59", "00:00"), by_time("15:10"))
+  expect meets(each("15:10", "15:10:00", "15:09:59", "06:00"), by_time("15:10"))
   expect not meets(each("15:10:01", "15:11", "16:00"), by_time("15:10"))
+}
+
+test "a time before 06:00 meets only a limit that's before 06:00 too" {
+  stated = each("00:00", "00:15", "05:59:59")
+  expect not meets(stated, by_time(each("06:00", "15:10", "23:59:59")))
+  expect meets(stated, by_time("05:59:59"))
 }
 
 test "a text has to be exact" {

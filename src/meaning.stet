@@ -59,6 +59,7 @@ pub spec fn is_met(limit: Limit, detail: Str?) -> Bool {
     :at_most(most) => read_amount(value) is some(amount) and amount.units <= most.amount.units
     :by(latest) => TimeOfDay.parse(value) is some(stated)
       and stated.ms_since_midnight() <= latest.ms_since_midnight()
+      and (6 <= stated.hour or latest.hour < 6)
     :exactly(text) => value == text
   }
 }
