@@ -1,12 +1,13 @@
 // Whole cases in which a child could be wrongly sent, or wrongly left behind. They all have one
 // pupil, Kim, and two letters about a trip to the zoo, with no leeway.
+import json
 import time { Date }
-import ./clearance { Outcome, Records, keep_going }
+import ./clearance { BadRecords, Outcome, Records, clear, keep_going }
 import ./conditions { Limits }
 import ./plans { Activity, Name, Names, Plan, Rules, Trip }
 import ./pupils { Authority, Paper, Pupil, Signer, Slip, Yearly }
 import ./report
-import ./samples { by_time, march, with_detail }
+import ./samples { at_most, by_time, march, paper, refusal, with_detail }
 
 fn date(text: Str) -> Date { Date.parse(text) else panic("a case's dates are real") }
 
@@ -90,4 +91,88 @@ test "a yearly consent covers a return after midnight only if its limit is after
     == awaiting_either
   expect roster_line(records(back_at("00:15"), back_at("00:15"), [y1(back_by("00:30"))]))
     == "{cleared_by_y1}; y1 (Bob, 2026-09-01) says yes only if back is by 00:30"
+}
+
+fn costing(cost: Str) -> Activity { with_detail(zoo(), "cost", cost) }
+
+fn at_a_cost_of(cost: Str, take papers: List<Paper>) -> Records {
+  records(costing(cost), costing(cost), papers)
+}
+
+fn y2(signed: Str = "2027-03-05", take kinds: Names = ["visit"]) -> Paper {
+  Paper { ..y1(Map.of_pairs([("cost", at_most(10.00))]), kinds), id: "y2", signed: date(signed) }
+}
+
+fn not_enough(given: Records) -> Text {
+  sent = json.parse(json.encode(outcome(given))).at("requests").item(0)
+  sent.at("questions").item(0).at("not_enough").json()
+}
+
+const y1_is_narrowed = `{"source":{"paper":"y1","signed":"2026-09-01"},"why":{"type":"narrowed"}}`
+const narrowed_words = "is a yearly consent that its signer has narrowed, so it doesn't cover this"
+
+test "a signer's new limit narrows their old yearly consent, and the family is asked" {
+  signed = each("2027-03-05", "2026-09-01")
+  given = at_a_cost_of("40.00", [y1(), y2(signed)])
+  expect roster_line(given) == awaiting_either
+  expect not_enough(given).starts_with("[{y1_is_narrowed},")
+  expect reasons(given) == [
+    "The paper signed on 2026-09-01 {narrowed_words}.",
+    "The paper signed on {signed} says yes only if cost is at most 10.00 (now \"40.00\").",
+    "This needs an answer from Ann or Bob.",
+  ]
+}
+
+test "a new limit that's met narrows nothing" {
+  expect roster_line(at_a_cost_of("10.00", [y1(), y2(each("2027-03-05", "2027-04-05"))]))
+    .starts_with(cleared_by_y1)
+  expect roster_line(at_a_cost_of("10.00", [y1(), y2()]))
+    == "{cleared_by_y1} and y2 (Bob, 2027-03-05); "
+      + "y2 (Bob, 2027-03-05) says yes only if cost is at most 10.00"
+}
+
+test "a narrowed consent isn't a no, and an entry doesn't cite it or give its conditions" {
+  papers: List<Paper> = [
+    y1(Map.of_pairs([("cost", at_most(50.00))])),
+    y2(each("2027-03-05", "2027-04-05")),
+  ]
+
+  slip = Paper { ..s1(), signer: each("Ann", "Bob") }
+  expect roster_line(at_a_cost_of("40.00", papers + [slip]))
+    == "cleared   Kim: s1 ({slip.signer}, 2027-03-03)"
+  expect roster_line(at_a_cost_of("40.00", papers + [Paper { ..y1(), id: "y3", signer: "Ann" }]))
+    == "cleared   Kim: y3 (Ann, 2026-09-01)"
+
+  note = paper("Ann", each(2, 25), refusal(:everything))
+  expect roster_line(at_a_cost_of("40.00", papers + [note]))
+    == "REFUSED   Kim: {note.id} (Ann, {note.signed})"
+}
+
+test "a limit doesn't narrow a consent that's another's or newer, or for other kinds" {
+  other = each(
+    Paper { ..y2(), signer: "Ann" },
+    Paper { ..y2("2027-04-05"), signer: "Ann" },
+    y2(kinds: ["coach"]),
+    y2("2026-08-31"),
+  )
+
+  expect roster_line(at_a_cost_of("40.00", [y1(), other])) == cleared_by_y1
+}
+
+test "a new limit needs as much authority as a no does" {
+  var given = at_a_cost_of("40.00", [y1(), y2()])
+  given.pupils[0].signers[1].authority[0].until = march(1)
+  expect roster_line(given) == cleared_by_y1
+
+  given.pupils[0].signers[1].authority.push(Authority { from: march(2), only: ["coach"] })
+  expect roster_line(given) == awaiting_ann
+}
+
+test "a limit that's set aside narrows its signer's others, whatever its kinds and dates" {
+  mistyped = each(y2("2027-04-05"), y2("2027-04-05", ["coach"]), y2("2026-08-31", ["vist"]))
+  given = at_a_cost_of("40.00", [y1(), mistyped])
+  expect outcome(given).to_mend.map(item => item.paper) == ["y2"]
+  expect roster_line(given) == awaiting_either
+  expect not_enough(given) == "[{y1_is_narrowed}]"
+  expect clear(given, march(19)) fails BadRecords { .. }
 }
