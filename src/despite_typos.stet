@@ -144,6 +144,36 @@ spec fn is_a_garbled_no(trip: Trip, paper: Paper, activity: Activity) -> Bool {
   }
 }
 
+// If an activity is past a limit on my mistyped yearly consent, my child goes only on a slip, or on
+// someone else's consent.
+pub proof fn a_typo_never_loses_my_limit(
+  records: Records,
+  today: Date,
+  child: Size,
+  listed: Size,
+  mine: Paper,
+) {
+  require child < records.pupils.size, listed < records.trip.current.activities.size
+
+  spec trip = records.trip
+  spec pupil = records.pupils[child]
+  spec activity = trip.current.activities[listed]
+
+  require any each in doubts.mistyped(trip, pupil, today) { identical(each, mine) }
+  require mine.says is :yearly(_), not meaning.meets_conditions(mine, activity)
+
+  claim if keep_going(records, today) returns outcome
+      and outcome.rosters[listed].entries[child].status is :cleared(_) {
+    any other in pupil.papers {
+      meaning.would_be_valid(trip, pupil, other, activity)
+        and meaning.meets_conditions(other, activity)
+        and (other.says is :slip(_) or other.signer != mine.signer)
+    }
+  }
+
+  who_goes(records, today, child, listed)
+}
+
 // If the sound papers send my child, a mistyped one with no refusal or condition doesn't stop them.
 pub proof fn a_mistyped_yes_leaves_nobody_behind(
   records: Records,

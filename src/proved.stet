@@ -300,6 +300,37 @@ spec fn is_broken(paper: Paper, activity: Activity, detail: Str) -> Bool {
     and not meaning.is_met(limit, activity.details.get(detail))
 }
 
+// If an activity is past a limit on my yearly consent for it, my child goes only on a slip, on
+// someone else's consent, or on one that I signed on a later day. As with a no, my authority has to
+// begin by the day of the activity.
+pub proof fn my_older_consent_never_gets_past_my_limit(
+  trip: Trip,
+  pupil: Pupil,
+  activity: Activity,
+  today: Date,
+  mine: Paper,
+  detail: Text,
+) {
+  require is_on_file(pupil, mine), is_broken(mine, activity, detail)
+  require mine.says is :yearly(given)
+    and given.from <= activity.date <= given.until
+    and every kind in activity.kinds { given.kinds.has(kind) }
+  require any signer in pupil.signers {
+    signer.name == mine.signer and any spell in signer.authority {
+      meaning.lasts_to(spell.until, mine.signed)
+        and (spell.from <= mine.signed or spell.from <= activity.date)
+    }
+  }
+
+  claim if decide(trip, pupil, activity, today) is :cleared(_) {
+    any other in pupil.papers {
+      meaning.would_be_valid(trip, pupil, other, activity)
+        and meaning.meets_conditions(other, activity)
+        and (other.says is :slip(_) or other.signer != mine.signer or other.signed > mine.signed)
+    }
+  }
+}
+
 // If I want my child back by some time of the day or evening, a return meets that exactly when it's
 // really no later, even if it's in the small hours of the next day. `back` counts from the midnight
 // that begins the activity's day, and `stated` is what the plan says: the clock's time, with no
