@@ -7,6 +7,9 @@ The owner hasn't decided these. Each has the answer that the program gives today
   refusal of "swiming" would let another guardian's yearly consent send the child, against rules 3,
   8, 9 and 11. It holds wherever the mended paper might, so that refusal keeps the pupil from every
   activity until it's mended. The details are under "Papers that are set aside".
+- **Whose newer yearly consent can narrow their older one?** Anyone's whose no would count: any
+  authority will do, even if it's too limited to consent. A limit that's signed after all of its
+  signer's authority has ended narrows nothing, just as their no would end nothing.
 
 ## Rules that must always hold
 1. My child goes only if someone said yes who had the right to, on the day that they signed.
@@ -28,6 +31,7 @@ The owner hasn't decided these. Each has the answer that the program gives today
     roster.
 14. Every paper that's set aside is listed for mending, and no other paper is.
 15. If the records have no mistakes, `--keep-going` changes no answer.
+16. My older yearly consent never sends my child past a limit on my newer one for that activity.
 
 ## Other rules
 - One guardian's consent is enough, if nobody's refusal stands.
@@ -36,7 +40,7 @@ The owner hasn't decided these. Each has the answer that the program gives today
 - A consent outlives its signer's authority, since only the day of signing matters. It even outlives
   their own no, if they had no authority by then, though that gets a notice.
 - A change of plan undoes a yearly consent only if the activity's new date or kinds fall outside it,
-  or one of its conditions is unmet. So it can clear a pupil whose slip is outdated.
+  one of its conditions is unmet, or it's narrowed. So it can clear a pupil whose slip is outdated.
 - A no by name doesn't follow an activity to a new id. It gets a notice.
 - A signer's late yes to an old letter overrules their own no to the current one, if the plan has
   stayed within its leeway. Otherwise they're asked again.
@@ -51,7 +55,7 @@ The owner hasn't decided these. Each has the answer that the program gives today
 - A refusal counts if its signer has any authority, however limited, at some time from its signing
   to the activity. No change of plan makes it outdated, while it still covers the activity.
 - So a no doesn't count, even by name, if the activity is brought forward to before its signer's
-  authority begins. It gets a notice. Rules 8 and 11 are for someone whose no counts on the new
+  authority begins. It gets a notice. Rules 8, 11 and 16 are for someone whose no counts on the new
   date.
 - A refusal note that names an activity covers it on any date, if its `until` reaches that
   activity's date in any plan, earlier or current. It can be ended in the usual ways.
@@ -98,7 +102,11 @@ The owner hasn't decided these. Each has the answer that the program gives today
   measured. A limit that isn't an amount or a time is rejected as it's read.
 - A paper whose conditions are all met counts as it would without them, so a slip can still be
   outdated. An empty set of conditions is the same as none.
-- A yearly consent with an unmet condition doesn't cover the activity, but holds nobody back.
+- A yearly consent with an unmet condition doesn't cover the activity, and isn't a no. If it would
+  otherwise cover the activity, it *narrows* its signer's others of the same day or earlier, so that
+  they don't either. Any slip, another signer's consent or a later one still clears the pupil.
+- A narrowed consent isn't a valid yes, so no cleared or refused entry cites it. Its reason is
+  `narrowed` only if nothing else is wrong with it.
 - A slip with an unmet condition says no to that activity, in place of yes, and every rule for a no
   on a slip applies. Its conditions on an activity that has left the plan get a notice, unless it
   already gets one for a no to that activity.
@@ -136,3 +144,5 @@ The owner hasn't decided these. Each has the answer that the program gives today
 - A former carer's no that's set aside leaves the pupil awaiting a slip, as usual. Anyone else's is
   an ordinary no, even for a condition that has lapsed, and is never open to question. So the pupil
   is refused, and the family isn't asked.
+- A yearly consent that's set aside narrows all of its signer's others wherever its condition is
+  unmet, whatever its kinds and dates. The request then says `narrowed`, but doesn't give the limit.

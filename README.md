@@ -27,7 +27,8 @@ there are none. Records that can't be read, or that have any other mistake, are 
 A paper that's set aside gives no permission, gets no notice and isn't mentioned in a request. The
 pupil's other papers still count. **But its no, or a slip's unmet condition, still holds the pupil
 back,** wherever it might once it's mended. So a refusal of "swiming" keeps the pupil from every
-activity, and the rosters cite it. [NOTES.md](NOTES.md) has the details.
+activity, and the rosters cite it. A yearly consent that's set aside still narrows its signer's
+others, wherever its condition is unmet. [NOTES.md](NOTES.md) has the details.
 
 ## The records
 Start from [example/harbor.json](example/harbor.json), which uses nearly everything.
@@ -80,6 +81,10 @@ says no to it. If a change of plan is what broke the slip's conditions, its sign
 
     AWAITING  Kim: needs an answer from Bob; s1 (Bob, 2027-03-03) says yes only if back is by 15:10 (now "15:20")
 
+An unmet condition on a yearly consent that would otherwise cover the activity also *narrows* its
+signer's others, of the same day or earlier, so that they don't cover it either. That isn't a no:
+any slip, or another signer's consent, still clears the pupil.
+
 A time doesn't say which day it's on, so a time before 06:00 never meets a `by` limit of 06:00 or
 later: a return at 00:15 isn't back by 22:00. All other times, and leeway, are compared within one
 day. So **a return at 06:00 or later on the next day isn't noticed.**
@@ -91,6 +96,7 @@ In JSON and the library, a condition is its `detail`, its `limit` and what the p
 | An entry's `conditions` | A `source` and its `only_if`, for each paper with conditions that clears the pupil. If the pupil isn't cleared, it has the unmet ones of each slip whose no stands. JSON leaves it out if it's empty |
 | The reason `unmet`, in `not_enough` | The unmet `conditions`, and the `changes` if the slip is outdated too |
 | `has_withheld_condition`, beside that reason in a request | That a condition is left out, because it names a signer who isn't asked. JSON leaves it out if it's false |
+| The reason `narrowed`, in `not_enough` | That a yearly consent is narrowed. It doesn't say by which paper |
 | The notice `conditions_on_dropped_activity` | The `activity` that has left the plan |
 
 ## The library
@@ -138,7 +144,10 @@ panics.
 - A pupil is cleared exactly when there's a valid yes and no refusal stands. A valid yes is from
   someone authorized on the day of signing, and its conditions on that activity are all met. It's
   either a slip for an activity that hasn't since changed beyond the school's leeway, or a yearly
-  consent that covers the activity, where the school allows one.
+  consent that covers the activity and isn't narrowed, where the school allows one.
+- If an activity is past a limit on a yearly consent that would otherwise cover it, the pupil is
+  cleared only by a slip, by someone else's consent, or by one that's signed on a later day. That's
+  for a signer whose no would count.
 - A pupil is refused exactly when a no stands that nobody can be asked about. Anyone who may consent
   today can be asked about a former carer's no. A guardian who may consent today can be asked about
   their own, if it's a condition that has lapsed, or if they overruled it on a slip that's now
@@ -191,13 +200,16 @@ one with no mistake.
   rejected, the mistakes that are listed are the same too.
 - Every paper that has a mistake is listed for mending, and no other paper is.
 - Every pupil is on each roster, and their entry doesn't depend on any other pupil's papers.
-- A pupil's sound papers decide their entry by the rules above, unless a no that's set aside might
-  stand once it's mended, in one of the ways that NOTES.md lists. Then the entry cites that no, and
-  the pupil isn't cleared. One way is left out: an unknown kind is never read as an activity's name,
+- A pupil's sound papers decide their entry by the rules above, apart from narrowing, unless a no
+  that's set aside might stand once it's mended, in one of the ways that NOTES.md lists. Then the
+  entry cites that no, and the pupil isn't cleared.
+  One way is left out: an unknown kind is never read as an activity's name,
   so **that no doesn't follow an activity that's postponed past its `until`.**
 - A pupil who is held back like that is awaiting an answer if all such noes are former carers',
   someone may consent today, and the sound papers don't leave them refused. Otherwise they're
   refused.
+- If an activity is past a limit on a yearly consent that's set aside, none of that signer's yearly
+  consents is a valid yes to it. The pupil is cleared only by a slip, or by someone else's consent.
 - So nobody goes without a valid yes on a sound paper. A mistyped paper with no refusal or condition
   in it never stops a pupil whom the sound papers clear.
 - A guardian's no keeps the pupil behind even if its day of signing is wrong, or if it names a plan,

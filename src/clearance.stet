@@ -245,11 +245,11 @@ fn entry_around(
   claim if set_aside.is_empty() { identical(result, entry_for(trip, pupil, activity, today)) }
 
   held_by = set_aside.filter(paper => mending.holds_back(trip, pupil, paper, activity, today))
-  if held_by.is_empty() { return entry_for(trip, pupil, activity, today) }
+  if held_by.is_empty() { return entry_for(trip, pupil, activity, today, set_aside) }
 
   Entry {
     pupil: pupil.id,
-    status: decision.decide_held(trip, pupil, held_by, activity, today),
+    status: decision.decide_held(trip, pupil, held_by, activity, today, set_aside),
     conditions: decision.unmet_terms(trip, pupil, activity)
       + decision.held_terms(held_by, activity),
   }
@@ -265,13 +265,20 @@ fn roster(records: Records, activity: Activity, today: Date) -> Roster {
   Roster { activity, entries }
 }
 
-fn entry_for(trip: Trip, pupil: Pupil, activity: Activity, today: Date) -> Entry {
-  claim result.pupil == pupil.id and due.is_status(trip, pupil, activity, today, result.status)
-  claim summaries.gives_its_conditions(trip, pupil, activity, result)
+fn entry_for(
+  trip: Trip,
+  pupil: Pupil,
+  activity: Activity,
+  today: Date,
+  set_aside: [Paper] = [],
+) -> Entry {
+  claim result.pupil == pupil.id
+    and due.is_status(trip, pupil, activity, today, result.status, set_aside)
+  claim summaries.gives_its_conditions(trip, pupil, activity, result, set_aside)
 
-  status = decision.decide(trip, pupil, activity, today)
+  status = decision.decide(trip, pupil, activity, today, set_aside)
   conditions = if status is :cleared(_) {
-    decision.agreed_terms(trip, pupil, activity)
+    decision.agreed_terms(trip, pupil, activity, set_aside)
   } else {
     decision.unmet_terms(trip, pupil, activity)
   }

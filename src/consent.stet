@@ -1,4 +1,4 @@
-// Whether one paper, taken by itself, is a valid yes to one activity as it's now planned.
+// Whether one paper is a valid yes to one activity as it's now planned.
 import json { Json }
 import ./changes { Change }
 import ./conditions { Condition }
@@ -17,6 +17,7 @@ pub type Shortfall =
   | other_kinds         // The yearly consent doesn't cover all that it involves.
   | other_dates         // The yearly consent doesn't cover its day.
   | unmet(Unmet)        // It would be a valid or an outdated yes, but for its conditions.
+  | narrowed            // The yearly consent would be valid, but for its signer's other limit.
 
 pub data Outdated { changes: List<Change> }
 
@@ -27,11 +28,20 @@ pub Shortfall is Json { tag = :member("type") }
 
 pub type Weight = valid | short(Shortfall) | not_a_consent
 
-pub fn weigh(trip: Trip, pupil: Pupil, paper: Paper, activity: Activity) -> Weight {
-  claim (result is :valid) == meaning.is_valid_yes(trip, pupil, paper, activity)
+// `set_aside` has the pupil's mistyped papers, which aren't among `pupil.papers`.
+pub fn weigh(
+  trip: Trip,
+  pupil: Pupil,
+  paper: Paper,
+  activity: Activity,
+  set_aside: [Paper] = [],
+) -> Weight {
+  claim (result is :valid) == meaning.is_valid_yes(trip, pupil, paper, activity, set_aside)
   claim (result is :short(:outdated(_))) == meaning.is_outdated_yes(trip, pupil, paper, activity)
   claim (result is :not_a_consent) == (paper.says is :refusal(_) | :withdrawal(_))
-  claim if result is :short(why) { explanations.is_true_of(trip, pupil, paper, activity, why) }
+  claim if result is :short(why) {
+    explanations.is_true_of(trip, pupil, paper, activity, set_aside, why)
+  }
 
   shortfall = match paper.says {
     :slip(slip) => slip_shortfall(trip, slip, activity)
@@ -43,12 +53,40 @@ pub fn weigh(trip: Trip, pupil: Pupil, paper: Paper, activity: Activity) -> Weig
 
   unmet = paper.unmet(activity)
   match shortfall {
-    none if unmet.is_empty() => :valid
-    none => :short(:unmet(Unmet { conditions: unmet }))
+    none if not unmet.is_empty() => :short(:unmet(Unmet { conditions: unmet }))
+    none if is_narrowed(trip, pupil, paper, activity, set_aside) => :short(:narrowed)
+    none => :valid
     some(:outdated(since)) if not unmet.is_empty() =>
       :short(:unmet(Unmet { conditions: unmet, changes: since.changes }))
     some(reason) => :short(reason)
   }
+}
+
+// Whether this is a yearly consent, and the activity is past a limit on another of its signer's.
+// A limit needs only as much authority as a no. If it's set aside, nothing else on its paper is
+// relied on.
+fn is_narrowed(
+  trip: Trip,
+  pupil: Pupil,
+  paper: Paper,
+  activity: Activity,
+  set_aside: [Paper],
+) -> Bool {
+  claim result == meaning.is_narrowed(trip, pupil, paper, activity, set_aside)
+
+  if paper.says is not :yearly(_) { return false }
+  set_aside.any(other => is_exceeded(other, paper.signer, activity)) or pupil.papers.any(other => {
+    is_exceeded(other, paper.signer, activity)
+      and other.signed >= paper.signed
+      and other.says is :yearly(yearly)
+      and yearly_shortfall(trip.rules, yearly, activity) is none
+      and pupil.may_refuse(other.signer, other.signed, activity)
+  })
+}
+
+// Whether the paper is this signer's yearly consent, and has a condition that's unmet.
+fn is_exceeded(paper: Paper, signer: Str, activity: Activity) -> Bool {
+  paper.says is :yearly(_) and paper.signer == signer and not paper.unmet(activity).is_empty()
 }
 
 // The comparison is with the plan that the slip answers, so that small changes add up. This leaves

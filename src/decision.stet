@@ -34,13 +34,21 @@ pub data NotEnough { source: Source, why: Shortfall }
 // Some of one paper's conditions.
 pub data Terms { source: Source, only_if: List<Condition> }
 
-pub fn decide(trip: Trip, pupil: Pupil, activity: Activity, today: Date) -> Status {
-  claim (result is :cleared(_)) == meaning.may_go(trip, pupil, activity)
+// `set_aside` has the pupil's mistyped papers, which can narrow a yearly consent.
+pub fn decide(
+  trip: Trip,
+  pupil: Pupil,
+  activity: Activity,
+  today: Date,
+  set_aside: [Paper] = [],
+) -> Status {
+  claim (result is :cleared(_)) == meaning.may_go(trip, pupil, activity, set_aside)
   claim (result is :refused(_)) == meaning.is_refused(trip, pupil, activity, today)
-  claim due.cites_its_papers(trip, pupil, activity, today, result)
+  claim due.cites_its_papers(trip, pupil, activity, today, result, set_aside)
   claim if result is :awaiting(waiting) { due.is_ask(trip, pupil, activity, today, waiting.ask) }
 
-  consents = pupil.papers.filter(paper => consent.weigh(trip, pupil, paper, activity) is :valid)
+  consents =
+    pupil.papers.filter(paper => consent.weigh(trip, pupil, paper, activity, set_aside) is :valid)
   standing = refusals.standing(trip, pupil, activity)
   if standing.is_empty() and not consents.is_empty() {
     return :cleared(Cleared { by: consents.map(source) })
@@ -50,7 +58,7 @@ pub fn decide(trip: Trip, pupil: Pupil, activity: Activity, today: Date) -> Stat
     else return :refused(Refused { by: standing.map(source), despite: consents.map(source) })
   :awaiting(Awaiting {
     ask,
-    not_enough: shortfalls(trip, pupil, activity),
+    not_enough: shortfalls(trip, pupil, activity, set_aside),
     earlier_refusals: from_former_carers(pupil, standing, today),
   })
 }
@@ -63,8 +71,9 @@ pub fn decide_held(
   held_by: [Paper],
   activity: Activity,
   today: Date,
+  set_aside: [Paper],
 ) -> Status {
-  claim doubts.is_held(trip, pupil, held_by, activity, today, result)
+  claim doubts.is_held(trip, pupil, held_by, activity, today, result, set_aside)
 
   standing = refusals.standing(trip, pupil, activity)
   if held_by.all(no => pupil.has_signer(no.signer) and pupil.has_lost(no.signer, today))
@@ -72,12 +81,13 @@ pub fn decide_held(
       and who_to_ask(trip, pupil, standing, activity, today) is some(ask) {
     return :awaiting(Awaiting {
       ask,
-      not_enough: shortfalls(trip, pupil, activity),
+      not_enough: shortfalls(trip, pupil, activity, set_aside),
       earlier_refusals: from_former_carers(pupil, standing, today) + held_by.map(source),
     })
   }
 
-  consents = pupil.papers.filter(paper => consent.weigh(trip, pupil, paper, activity) is :valid)
+  consents =
+    pupil.papers.filter(paper => consent.weigh(trip, pupil, paper, activity, set_aside) is :valid)
   :refused(Refused {
     by: standing.map(source) + held_by.map(source),
     despite: consents.map(source),
@@ -146,11 +156,11 @@ fn reopens(trip: Trip, pupil: Pupil, later: Paper, refusal: Paper, activity: Act
         and pupil.may_sign(later.signer, later.signed)))
 }
 
-fn shortfalls(trip: Trip, pupil: Pupil, activity: Activity) -> List<NotEnough> {
-  claim due.explains_all(trip, pupil, activity, result)
+fn shortfalls(trip: Trip, pupil: Pupil, activity: Activity, set_aside: [Paper]) -> List<NotEnough> {
+  claim due.explains_all(trip, pupil, activity, result, set_aside)
 
   pupil.papers.filter_map(paper => {
-    :short(why) = consent.weigh(trip, pupil, paper, activity) else return none
+    :short(why) = consent.weigh(trip, pupil, paper, activity, set_aside) else return none
     NotEnough { source: source(paper), why }
   })
 }
@@ -162,12 +172,17 @@ fn from_former_carers(pupil: Pupil, noes: [Paper], today: Date) -> List<Source> 
 }
 
 // Returns the conditions of each valid yes, which the teacher has to keep to on the day.
-pub fn agreed_terms(trip: Trip, pupil: Pupil, activity: Activity) -> List<Terms> {
-  claim due.are_the_agreed_terms(trip, pupil, activity, result)
+pub fn agreed_terms(
+  trip: Trip,
+  pupil: Pupil,
+  activity: Activity,
+  set_aside: [Paper],
+) -> List<Terms> {
+  claim due.are_the_agreed_terms(trip, pupil, activity, result, set_aside)
 
   pupil.papers.filter_map(paper => {
     only_if = paper.conditions_on(activity)
-    if only_if.is_empty() or consent.weigh(trip, pupil, paper, activity) is not :valid {
+    if only_if.is_empty() or consent.weigh(trip, pupil, paper, activity, set_aside) is not :valid {
       return none
     }
 

@@ -50,7 +50,7 @@ pub proof fn nobody_goes_on_a_mistyped_paper(
       and outcome.rosters[listed].entries[child].status is :cleared(_) {
     any paper in pupil.papers {
       soundness.is_sound_paper(records.trip, pupil, paper, today)
-        and meaning.is_valid_yes(records.trip, pupil, paper, activity)
+        and meaning.is_valid_yes(records.trip, pupil, paper, activity, [])
     }
   }
 
@@ -187,10 +187,11 @@ pub proof fn a_mistyped_yes_leaves_nobody_behind(
   spec pupil = records.pupils[child]
   spec activity = trip.current.activities[listed]
 
-  require meaning.may_go(trip, doubts.with_sound_papers(trip, pupil, today), activity)
+  require meaning.may_go(trip, doubts.with_sound_papers(trip, pupil, today), activity, [])
   require every paper in doubts.mistyped(trip, pupil, today) {
     paper.says is not :refusal(_)
-      and if paper.says is :slip(slip) { slip.no.is_empty() and slip.only_if.is_empty() }
+      and (if paper.says is :slip(slip) { slip.no.is_empty() and slip.only_if.is_empty() })
+      and if paper.says is :yearly(given) { given.only_if.is_empty() }
   }
 
   claim if keep_going(records, today) returns outcome {
@@ -205,19 +206,17 @@ proof fn who_goes(records: Records, today: Date, child: Size, listed: Size) {
 
   spec trip = records.trip
   spec kept = doubts.with_sound_papers(trip, records.pupils[child], today)
+  spec set_aside = doubts.mistyped(trip, records.pupils[child], today)
   spec activity = trip.current.activities[listed]
 
   claim if keep_going(records, today) returns outcome {
     (outcome.rosters[listed].entries[child].status is :cleared(_))
-      == (meaning.may_go(trip, kept, activity)
-        and every paper in doubts.mistyped(trip, records.pupils[child], today) {
-          not doubts.might_stand(trip, kept, paper, activity, today)
-        })
+      == (meaning.may_go(trip, kept, activity, set_aside)
+        and every paper in set_aside { not doubts.might_stand(trip, kept, paper, activity, today) })
   }
 
   if keep_going(records, today) returns decided {
     entry = decided.rosters[listed].entries[child]
-    set_aside = doubts.mistyped(trip, records.pupils[child], today)
     who_is_cleared(trip, kept, set_aside, activity, today, entry)
   }
 }
@@ -232,6 +231,6 @@ proof fn who_is_cleared(
 ) {
   require doubts.is_entry(trip, pupil, set_aside, activity, today, entry)
   claim (entry.status is :cleared(_))
-    == (meaning.may_go(trip, pupil, activity)
+    == (meaning.may_go(trip, pupil, activity, set_aside)
       and every paper in set_aside { not doubts.might_stand(trip, pupil, paper, activity, today) })
 }

@@ -114,7 +114,8 @@ pub spec fn has_the_rosters(records: Records, today: Date, outcome: Outcome) -> 
     }
 }
 
-// The sound papers decide the entry by themselves, unless a no that's set aside might stand.
+// The sound papers decide the entry, less any consent that's narrowed, unless a no that's set aside
+// might stand.
 pub spec fn is_entry(
   trip: Trip,
   pupil: Pupil,
@@ -126,10 +127,10 @@ pub spec fn is_entry(
   held_by = set_aside.filter(paper => might_stand(trip, pupil, paper, activity, today))
   entry.pupil == pupil.id
     and if held_by.is_empty() {
-      due.is_status(trip, pupil, activity, today, entry.status)
-        and summaries.gives_its_conditions(trip, pupil, activity, entry)
+      due.is_status(trip, pupil, activity, today, entry.status, set_aside)
+        and summaries.gives_its_conditions(trip, pupil, activity, entry, set_aside)
     } else {
-      is_held(trip, pupil, held_by, activity, today, entry.status)
+      is_held(trip, pupil, held_by, activity, today, entry.status, set_aside)
     }
 }
 
@@ -142,6 +143,7 @@ pub spec fn is_held(
   activity: Activity,
   today: Date,
   status: Status,
+  set_aside: [Paper],
 ) -> Bool {
   is_open = meaning.may_anyone_consent(pupil, today, activity)
     and not meaning.is_refused(trip, pupil, activity, today)
@@ -156,7 +158,7 @@ pub spec fn is_held(
     }
     :awaiting(waiting) => is_open
       and due.is_ask(trip, pupil, activity, today, waiting.ask)
-      and due.explains_all(trip, pupil, activity, waiting.not_enough)
+      and due.explains_all(trip, pupil, activity, waiting.not_enough, set_aside)
       and every no in held_by {
         any source in waiting.earlier_refusals { due.cites(source, no) }
       }

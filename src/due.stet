@@ -13,10 +13,11 @@ pub spec fn is_status(
   activity: Activity,
   today: Date,
   status: Status,
+  set_aside: [Paper],
 ) -> Bool {
-  (status is :cleared(_)) == meaning.may_go(trip, pupil, activity)
+  (status is :cleared(_)) == meaning.may_go(trip, pupil, activity, set_aside)
     and (status is :refused(_)) == meaning.is_refused(trip, pupil, activity, today)
-    and cites_its_papers(trip, pupil, activity, today, status)
+    and cites_its_papers(trip, pupil, activity, today, status, set_aside)
     and if status is :awaiting(waiting) { is_ask(trip, pupil, activity, today, waiting.ask) }
 }
 
@@ -29,13 +30,15 @@ pub spec fn cites_its_papers(
   activity: Activity,
   today: Date,
   status: Status,
+  set_aside: [Paper],
 ) -> Bool {
-  yeses = pupil.papers.filter(paper => meaning.is_valid_yes(trip, pupil, paper, activity))
+  yeses =
+    pupil.papers.filter(paper => meaning.is_valid_yes(trip, pupil, paper, activity, set_aside))
   noes = pupil.papers.filter(paper => meaning.is_standing_no(trip, pupil, paper, activity))
   match status {
     :cleared(cleared) => cites_all(cleared.by, yeses)
     :refused(refused) => cites_all(refused.by, noes) and cites_all(refused.despite, yeses)
-    :awaiting(waiting) => explains_all(trip, pupil, activity, waiting.not_enough)
+    :awaiting(waiting) => explains_all(trip, pupil, activity, waiting.not_enough, set_aside)
       and cites_former_carers(pupil, today, noes, waiting.earlier_refusals)
   }
 }
@@ -45,16 +48,17 @@ pub spec fn explains_all(
   pupil: Pupil,
   activity: Activity,
   listed: [NotEnough],
+  set_aside: [Paper],
 ) -> Bool {
   (every each in listed {
     any paper in pupil.papers {
       cites(each.source, paper)
-        and falls_short(trip, pupil, paper, activity)
-        and explanations.is_true_of(trip, pupil, paper, activity, each.why)
+        and falls_short(trip, pupil, paper, activity, set_aside)
+        and explanations.is_true_of(trip, pupil, paper, activity, set_aside, each.why)
     }
   })
     and every paper in pupil.papers {
-      if falls_short(trip, pupil, paper, activity) {
+      if falls_short(trip, pupil, paper, activity, set_aside) {
         any each in listed { cites(each.source, paper) }
       }
     }
@@ -83,16 +87,17 @@ pub spec fn are_the_agreed_terms(
   pupil: Pupil,
   activity: Activity,
   listed: [Terms],
+  set_aside: [Paper],
 ) -> Bool {
   (every terms in listed {
     any paper in pupil.papers {
       cites(terms.source, paper)
-        and meaning.is_valid_yes(trip, pupil, paper, activity)
+        and meaning.is_valid_yes(trip, pupil, paper, activity, set_aside)
         and explanations.lists_conditions(paper, activity, terms.only_if)
     }
   })
     and every paper in pupil.papers {
-      if meaning.is_valid_yes(trip, pupil, paper, activity) {
+      if meaning.is_valid_yes(trip, pupil, paper, activity, set_aside) {
         not meaning.has_conditions(paper, activity)
           or any terms in listed { cites(terms.source, paper) }
       }
@@ -121,8 +126,15 @@ pub spec fn are_the_unmet_terms(
     }
 }
 
-spec fn falls_short(trip: Trip, pupil: Pupil, paper: Paper, activity: Activity) -> Bool {
-  (paper.says is :slip(_) | :yearly(_)) and not meaning.is_valid_yes(trip, pupil, paper, activity)
+spec fn falls_short(
+  trip: Trip,
+  pupil: Pupil,
+  paper: Paper,
+  activity: Activity,
+  set_aside: [Paper],
+) -> Bool {
+  (paper.says is :slip(_) | :yearly(_))
+    and not meaning.is_valid_yes(trip, pupil, paper, activity, set_aside)
 }
 
 spec fn cites_all(sources: [Source], papers: [Paper]) -> Bool {

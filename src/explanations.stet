@@ -13,6 +13,7 @@ pub spec fn is_true_of(
   pupil: Pupil,
   paper: Paper,
   activity: Activity,
+  set_aside: [Paper],
   why: Shortfall,
 ) -> Bool {
   match why {
@@ -34,6 +35,9 @@ pub spec fn is_true_of(
       } else {
         meaning.would_be_valid(trip, pupil, paper, activity) and unmet.changes.is_empty()
       }
+    :narrowed => meaning.would_be_valid(trip, pupil, paper, activity)
+      and meaning.meets_conditions(paper, activity)
+      and meaning.is_narrowed(trip, pupil, paper, activity, set_aside)
   }
 }
 

@@ -104,11 +104,51 @@ pub spec fn yearly_covers(rules: Rules, yearly: Yearly, activity: Activity) -> B
     and every kind in activity.kinds { yearly.kinds.has(kind) and rules.kinds.get(kind) == :yearly }
 }
 
-pub spec fn is_valid_yes(trip: Trip, pupil: Pupil, paper: Paper, activity: Activity) -> Bool {
-  would_be_valid(trip, pupil, paper, activity) and meets_conditions(paper, activity)
+// `set_aside` has the pupil's mistyped papers, here and below.
+pub spec fn is_valid_yes(
+  trip: Trip,
+  pupil: Pupil,
+  paper: Paper,
+  activity: Activity,
+  set_aside: [Paper],
+) -> Bool {
+  would_be_valid(trip, pupil, paper, activity)
+    and meets_conditions(paper, activity)
+    and not is_narrowed(trip, pupil, paper, activity, set_aside)
 }
 
-// Whether the paper would be a valid yes if it had no conditions.
+pub spec fn is_narrowed(
+  trip: Trip,
+  pupil: Pupil,
+  paper: Paper,
+  activity: Activity,
+  set_aside: [Paper],
+) -> Bool {
+  paper.says is :yearly(_)
+    and ((any other in pupil.papers { narrows(trip, pupil, other, paper, activity) })
+      or any other in set_aside {
+        other.says is :yearly(_)
+          and other.signer == paper.signer
+          and not meets_conditions(other, activity)
+      })
+}
+
+pub spec fn narrows(
+  trip: Trip,
+  pupil: Pupil,
+  later: Paper,
+  paper: Paper,
+  activity: Activity,
+) -> Bool {
+  later.says is :yearly(yearly)
+    and later.signer == paper.signer
+    and paper.signed <= later.signed
+    and yearly_covers(trip.rules, yearly, activity)
+    and not meets_conditions(later, activity)
+    and may_object(pupil, later, activity)
+}
+
+// Whether the paper would be a valid yes if no paper had conditions.
 pub spec fn would_be_valid(trip: Trip, pupil: Pupil, paper: Paper, activity: Activity) -> Bool {
   is_authorized(pupil, paper.signer, paper.signed, activity) and match paper.says {
     :slip(slip) => slip_covers(trip, slip, activity)
@@ -117,10 +157,13 @@ pub spec fn would_be_valid(trip: Trip, pupil: Pupil, paper: Paper, activity: Act
   }
 }
 
-// Whether the paper says no to this activity, and its signer has authority at some time between
-// the signing and the activity.
 pub spec fn is_valid_no(trip: Trip, pupil: Pupil, paper: Paper, activity: Activity) -> Bool {
-  objects_to(trip, paper, activity) and any signer in pupil.signers {
+  objects_to(trip, paper, activity) and may_object(pupil, paper, activity)
+}
+
+// Whether the paper's signer has authority at some time between the signing and the activity.
+spec fn may_object(pupil: Pupil, paper: Paper, activity: Activity) -> Bool {
+  any signer in pupil.signers {
     signer.name == paper.signer and any spell in signer.authority {
       lasts_to(spell.until, paper.signed)
         and not (spell.from > paper.signed and spell.from > activity.date)
@@ -218,7 +261,7 @@ pub spec fn makes_an_exception(
     and meets_conditions(later, activity)
 
   is_slip_that_outranks(trip, pupil, later, refusal, activity)
-    and (is_valid_yes(trip, pupil, later, activity) or is_change_of_mind)
+    and (is_valid_yes(trip, pupil, later, activity, []) or is_change_of_mind)
 }
 
 pub spec fn is_standing_no(trip: Trip, pupil: Pupil, paper: Paper, activity: Activity) -> Bool {
@@ -228,8 +271,8 @@ pub spec fn is_standing_no(trip: Trip, pupil: Pupil, paper: Paper, activity: Act
   }
 }
 
-pub spec fn may_go(trip: Trip, pupil: Pupil, activity: Activity) -> Bool {
-  (any paper in pupil.papers { is_valid_yes(trip, pupil, paper, activity) })
+pub spec fn may_go(trip: Trip, pupil: Pupil, activity: Activity, set_aside: [Paper]) -> Bool {
+  (any paper in pupil.papers { is_valid_yes(trip, pupil, paper, activity, set_aside) })
     and every paper in pupil.papers { not is_standing_no(trip, pupil, paper, activity) }
 }
 

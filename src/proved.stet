@@ -5,6 +5,7 @@ import ./conditions { Limit }
 import ./decision { Ask, Status, decide }
 import ./due
 import ./meaning
+import ./notices
 import ./plans { Activity, Trip }
 import ./pupils { Paper, Pupil }
 import ./soundness
@@ -48,7 +49,7 @@ pub proof fn a_slip_never_covers_a_surprise(
     }
   }
 
-  given = pupil.papers.first_where(paper => meaning.is_valid_yes(trip, pupil, paper, activity))
+  given = pupil.papers.first_where(paper => meaning.is_valid_yes(trip, pupil, paper, activity, []))
     else return
   :slip(answer) = given.says else return
   described = meaning.described_to(trip, answer, activity) else return
@@ -223,7 +224,7 @@ pub proof fn a_no_is_never_dropped_in_silence(
   if meaning.is_valid_no(records.trip, pupil, no, activity)
       and clear(records, today) returns decided {
     status = decided.rosters[listed].entries[child].status
-    prove due.is_status(records.trip, pupil, activity, today, status)
+    prove due.is_status(records.trip, pupil, activity, today, status, [])
     prove meaning.is_standing_no(records.trip, pupil, no, activity)
     prove if meaning.is_still_a_signer(pupil, no.signer, today) {
       meaning.is_refused(records.trip, pupil, activity, today)
@@ -260,7 +261,20 @@ pub proof fn a_new_date_never_drops_a_no_in_silence(
 
   prove every later in pupil.papers { not meaning.takes_back(pupil, later, no) }
   prove if meaning.is_valid_no(records.trip, pupil, no, activity) {
-    not meaning.may_go(records.trip, pupil, activity)
+    not meaning.may_go(records.trip, pupil, activity, [])
+  }
+
+  prove meaning.objects_to(records.trip, no, activity)
+    or (no.says is :refusal(note)
+      and meaning.is_about(note, activity)
+      and meaning.covered_earlier(records.trip, note, activity.id))
+  if clear(records, today) returns decided {
+    status = decided.rosters[listed].entries[child].status
+    prove due.is_status(records.trip, pupil, activity, today, status, [])
+    prove notices.reports_all(records.trip, pupil, decided.notices)
+    prove if not meaning.is_valid_no(records.trip, pupil, no, activity) {
+      any notice in decided.notices { notice.pupil == pupil.id and due.cites(notice.source, no) }
+    }
   }
 }
 
@@ -359,15 +373,22 @@ pub proof fn a_condition_never_clears_a_child(
     decide(trip, pupil, activity, today) is :cleared(_)
   }
 
-  if not meaning.may_go(trip, stricter, activity) { return }
+  if not meaning.may_go(trip, stricter, activity, []) { return }
 
   // A yes that's valid with more conditions is valid with fewer.
   prove every at, paper in pupil.papers {
-    if meaning.is_valid_yes(trip, stricter, stricter.papers[at], activity) {
-      meaning.is_valid_yes(trip, pupil, paper, activity)
+    if meaning.is_valid_yes(trip, stricter, stricter.papers[at], activity, []) {
+      meaning.is_valid_yes(trip, pupil, paper, activity, [])
     }
   } by {
     conditions_only_take_away(trip, pupil, stricter, paper, stricter.papers[at], activity)
+    prove every row, other in pupil.papers {
+      if meaning.narrows(trip, pupil, other, paper, activity) {
+        meaning.narrows(trip, stricter, stricter.papers[row], stricter.papers[at], activity)
+      }
+    } by {
+      conditions_only_take_away(trip, pupil, stricter, other, stricter.papers[row], activity)
+    }
   }
 
   prove every at, no in pupil.papers { not meaning.is_standing_no(trip, pupil, no, activity) } by {
@@ -408,9 +429,8 @@ proof fn conditions_only_take_away(
 ) {
   require stricter.signers == pupil.signers, adds_conditions(before, after, activity)
   claim if meaning.meets_conditions(after, activity) { meaning.meets_conditions(before, activity) }
-  claim if meaning.is_valid_yes(trip, stricter, after, activity) {
-    meaning.is_valid_yes(trip, pupil, before, activity)
-  }
+  claim meaning.would_be_valid(trip, stricter, after, activity)
+    == meaning.would_be_valid(trip, pupil, before, activity)
 
   claim if meaning.is_valid_no(trip, pupil, before, activity) {
     meaning.is_valid_no(trip, stricter, after, activity)
@@ -675,7 +695,7 @@ proof fn fresh_yes_is_valid(
 ) {
   require is_planned(trip, activity), is_fresh_yes(trip, paper, activity, today)
   require meaning.is_authorized(pupil, paper.signer, today, activity)
-  claim meaning.is_valid_yes(trip, pupil, paper, activity)
+  claim meaning.is_valid_yes(trip, pupil, paper, activity, [])
 }
 
 proof fn fresh_yes_ends_a_no(

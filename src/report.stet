@@ -156,6 +156,7 @@ fn fault(paper: FellShort) -> Text {
     :needs_slip => "is a yearly consent, and the school needs a slip for this"
     :other_kinds => "is a yearly consent that doesn't cover all that this involves"
     :other_dates => "is a yearly consent that doesn't cover this date"
+    :narrowed => "is a yearly consent that its signer has narrowed, so it doesn't cover this"
     :unmet(unmet) => {
       var parts = unmet.conditions.map(describe_unmet)
       if paper.has_withheld_condition { parts.push("a condition is met that isn't repeated here") }

@@ -5,7 +5,7 @@ import ./conditions { Condition }
 import ./decision { Ask, NotEnough, Status }
 import ./due
 import ./plans { Activity, Trip }
-import ./pupils { Pupil }
+import ./pupils { Paper, Pupil }
 
 // Whether the roster is this activity's, and gives each pupil in turn the status that's due.
 pub spec fn is_roster_for(
@@ -18,8 +18,8 @@ pub spec fn is_roster_for(
     and roster.entries.size == records.pupils.size
     and every at, pupil in records.pupils {
       roster.entries[at].pupil == pupil.id
-        and due.is_status(records.trip, pupil, activity, today, roster.entries[at].status)
-        and gives_its_conditions(records.trip, pupil, activity, roster.entries[at])
+        and due.is_status(records.trip, pupil, activity, today, roster.entries[at].status, [])
+        and gives_its_conditions(records.trip, pupil, activity, roster.entries[at], [])
     }
 }
 
@@ -28,9 +28,10 @@ pub spec fn gives_its_conditions(
   pupil: Pupil,
   activity: Activity,
   entry: Entry,
+  set_aside: [Paper],
 ) -> Bool {
   if entry.status is :cleared(_) {
-    due.are_the_agreed_terms(trip, pupil, activity, entry.conditions)
+    due.are_the_agreed_terms(trip, pupil, activity, entry.conditions, set_aside)
   } else {
     due.are_the_unmet_terms(trip, pupil, activity, entry.conditions)
   }
