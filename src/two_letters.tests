@@ -7,7 +7,7 @@ import ./conditions { Limits }
 import ./plans { Activity, Name, Names, Plan, Rules, Trip }
 import ./pupils { Authority, Paper, Pupil, Signer, Slip, Yearly }
 import ./report
-import ./samples { at_most, by_time, march, paper, refusal, with_detail }
+import ./samples { at_most, by_time, march, paper, refusal, with_detail, withdrawal, yes }
 
 fn date(text: Str) -> Date { Date.parse(text) else panic("a case's dates are real") }
 
@@ -174,5 +174,52 @@ test "a limit that's set aside narrows its signer's others, whatever its kinds a
   expect outcome(given).to_mend.map(item => item.paper) == ["y2"]
   expect roster_line(given) == awaiting_either
   expect not_enough(given) == "[{y1_is_narrowed}]"
+  expect clear(given, march(19)) fails BadRecords { .. }
+}
+
+fn unchanged(take papers: List<Paper>) -> Records { records(zoo(), zoo(), papers) }
+
+fn w1(take signer: Name, take named: Name, day: Int = 5) -> Paper {
+  Paper { id: "w1", signer, signed: march(day), says: withdrawal(named) }
+}
+
+test "a withdrawal that names a yes is a mistake, and holds the pupil back while it's set aside" {
+  taken_back = each(y1(), s1())
+  given = unchanged([taken_back, w1(taken_back.signer, taken_back.id)])
+  expect printed("PAPERS TO MEND", given)
+    == ["pupil Kim, paper w1: the pupil has no refusal note \"{taken_back.id}\""]
+  expect roster_line(given)
+    == "REFUSED   Kim: w1 ({taken_back.signer}, 2027-03-05), "
+      + "despite {taken_back.id} ({taken_back.signer}, {taken_back.signed})"
+  expect outcome(given).requests.is_empty() and outcome(given).notices.is_empty()
+  expect clear(given, march(19)) fails BadRecords { .. }
+}
+
+test "so does one that's misdated or another's, or whose yes is set aside too" {
+  late_slip = Paper { ..s1(), signed: march(25) }
+  taken = each(w1("Bob", "y1", 25), w1("Bobb", "y1"), w1("Ann", "y1"), w1("Ann", "s1"))
+  expect roster_line(unchanged([y1(), late_slip, taken]))
+    == "REFUSED   Kim: w1 ({taken.signer}, {taken.signed}), despite y1 (Bob, 2026-09-01)"
+}
+
+test "its signer's later slip overrules the withdrawal of a yes, and another guardian's doesn't" {
+  papers: List<Paper> = [y1(), w1("Bob", "y1")]
+  overruled = unchanged(papers + [paper("Bob", 11, yes("L2", ["zoo"]))])
+  expect roster_line(overruled) == "{cleared_by_y1} and Bob11 (Bob, 2027-03-11)"
+  expect clear(overruled, march(19)) fails BadRecords { .. }
+  expect roster_line(unchanged(papers + [paper("Ann", 11, yes("L2", ["zoo"]))]))
+    .starts_with("REFUSED   Kim: w1 ")
+}
+
+test "a former carer's withdrawal of a yes leaves the pupil awaiting a slip" {
+  var given = unchanged([y1(), w1("Bob", "y1")])
+  given.pupils[0].signers[1].authority[0].until = march(6)
+  expect roster_line(given) == "{awaiting_ann}, after a former carer's no in w1 (Bob, 2027-03-05)"
+  expect reasons(given) == ["This needs an answer from Ann."]
+}
+
+test "any other mistyped withdrawal does nothing" {
+  given = unchanged([y1(), w1("Bob", each("n9", "w1"))])
+  expect roster_line(given) == cleared_by_y1
   expect clear(given, march(19)) fails BadRecords { .. }
 }
