@@ -144,6 +144,43 @@ spec fn is_a_garbled_no(trip: Trip, paper: Paper, activity: Activity) -> Bool {
   }
 }
 
+// If my mistyped paper would keep my child behind once it's mended, it does so already. `meant` is
+// the paper as it should have been typed.
+pub proof fn my_no_holds_wherever_it_would_once_mended(
+  records: Records,
+  today: Date,
+  child: Size,
+  listed: Size,
+  typed: Paper,
+  meant: Paper,
+) {
+  require child < records.pupils.size, listed < records.trip.current.activities.size
+
+  spec trip = records.trip
+  spec pupil = records.pupils[child]
+  spec kept = doubts.with_sound_papers(trip, pupil, today)
+  spec activity = trip.current.activities[listed]
+
+  require any each in doubts.mistyped(trip, pupil, today) { identical(each, typed) }
+  require meant.id == typed.id, meant.signer == typed.signer
+  require meant.signed <= today, meant.signed == typed.signed or today < typed.signed
+  require meant.says is :refusal(note) and mends(pupil, typed, note)
+  require meaning.is_standing_no(trip, kept, meant, activity)
+
+  claim if keep_going(records, today) returns outcome {
+    outcome.rosters[listed].entries[child].status is not :cleared(_)
+  }
+
+  who_goes(records, today, child, listed)
+}
+
+// Whether the paper may have been meant as this note, whatever the note refuses.
+spec fn mends(pupil: Pupil, typed: Paper, note: Refusal) -> Bool {
+  typed.says is :withdrawal(written) and note.until is none and any yes in pupil.papers {
+    yes.id == written.refusal and yes.says is :slip(_) | :yearly(_)
+  }
+}
+
 // If an activity is past a limit on my mistyped yearly consent, my child goes only on a slip, or on
 // someone else's consent.
 pub proof fn a_typo_never_loses_my_limit(

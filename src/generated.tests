@@ -459,6 +459,21 @@ test "typos never clear a child who would otherwise stay behind" (typed: Typed) 
   }
 }
 
+test "a withdrawal that names a yes does all that a set-aside refusal of everything does" (
+  typed: Typed,
+  adult: Adult,
+  day: Day,
+) {
+  papers = as_typed(typed)
+  for given in papers {
+    if given.says is not :slip(_) | :yearly(_) { continue }
+    taken_back = paper(adult.called, day, withdrawal(given.id))
+    note = paper(adult.called, day, refusal(:kinds(["everthing"])))
+    expect Outcome { ..outcome_despite(papers + [taken_back]), to_mend: [] }
+      == Outcome { ..outcome_despite(papers + [note]), to_mend: [] }
+  }
+}
+
 test "a mistyped yes counts for as little as one that was never filed" (typed: Typed) {
   var papers = as_meant(typed), others = List<Paper>()
   for at, (draft, typo) in typed {
