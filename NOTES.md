@@ -3,13 +3,11 @@
 ## Open questions
 The owner hasn't decided these. Each has the answer that the program gives today.
 
-- **Does the no on a paper that's set aside still hold the pupil back?** Yes. If it didn't, a
-  refusal of "swiming" would let another guardian's yearly consent send the child, against rules 3,
-  8, 9 and 11. It holds wherever the mended paper might, so that refusal keeps the pupil from every
-  activity until it's mended. The details are under "Papers that are set aside".
 - **Whose newer yearly consent can narrow their older one?** Anyone's whose no would count: any
   authority will do, even if it's too limited to consent. A limit that's signed after all of its
   signer's authority has ended narrows nothing, just as their no would end nothing.
+- **Does a slip overrule a withdrawal that names it, but has an earlier date?** Yes, if they have
+  the same signer, as it would a refusal note of that date. The withdrawal is listed for mending.
 
 ## Rules that must always hold
 1. My child goes only if someone said yes who had the right to, on the day that they signed.
@@ -32,6 +30,7 @@ The owner hasn't decided these. Each has the answer that the program gives today
 14. Every paper that's set aside is listed for mending, and no other paper is.
 15. If the records have no mistakes, `--keep-going` changes no answer.
 16. My older yearly consent never sends my child past a limit on my newer one for that activity.
+17. My set-aside no, or withdrawal of a yes, holds my child back wherever it might once it's mended.
 
 ## Other rules
 - One guardian's consent is enough, if nobody's refusal stands.
@@ -139,8 +138,12 @@ The owner hasn't decided these. Each has the answer that the program gives today
   - A paper dated after today, or a slip older than its plan, may be from any day up to today.
   - A note that ends before it was signed may be from any earlier day, and may end on any day.
   - A no from someone who isn't among the signers may be any guardian's, so nothing ends it.
-- Otherwise that no needs authority, and can be withdrawn or overruled by a sound paper, as usual.
-  A withdrawal isn't set aside just because the note that it names is.
+- A withdrawal that names one of the pupil's slips or yearly consents, even another signer's or one
+  that's set aside, counts as a set-aside note in which its signer refuses everything, with no
+  `until`. Any other mistyped withdrawal does nothing.
+- In other ways a no that's set aside is ordinary: it needs authority, and a sound paper can
+  overrule it, or withdraw it if it's a refusal note. A withdrawal isn't set aside just because the
+  note that it names is.
 - A former carer's no that's set aside leaves the pupil awaiting a slip, as usual. Anyone else's is
   an ordinary no, even for a condition that has lapsed, and is never open to question. So the pupil
   is refused, and the family isn't asked.

@@ -27,8 +27,9 @@ there are none. Records that can't be read, or that have any other mistake, are 
 A paper that's set aside gives no permission, gets no notice and isn't mentioned in a request. The
 pupil's other papers still count. **But its no, or a slip's unmet condition, still holds the pupil
 back,** wherever it might once it's mended. So a refusal of "swiming" keeps the pupil from every
-activity, and the rosters cite it. A yearly consent that's set aside still narrows its signer's
-others, wherever its condition is unmet. [NOTES.md](NOTES.md) has the details.
+activity, and the rosters cite it. A withdrawal that names a slip or a yearly consent counts as its
+signer's refusal of everything, until it's mended. A yearly consent that's set aside still narrows
+its signer's others, wherever its condition is unmet. [NOTES.md](NOTES.md) has the details.
 
 ## The records
 Start from [example/harbor.json](example/harbor.json), which uses nearly everything.
@@ -54,6 +55,9 @@ was `signed`, and what it `says`:
 | `yearly` | A general consent | `kinds`, `from`, `until`, and perhaps `only_if` |
 | `refusal` | A note that says no | `of`, which is `"everything"`, `{"kinds": […]}` or `{"activities": […]}`, and perhaps `until`, the last day of activities that it covers. One that names an activity follows it past that day if it's postponed |
 | `withdrawal` | A note that takes a refusal back | The id of that `refusal` |
+
+**When a yes is taken back, enter a `refusal`,** even if the note says "I withdraw my consent". A
+`withdrawal` that names a slip or a yearly consent is a mistake.
 
 [NOTES.md](NOTES.md) says how papers that disagree are settled. If a former carer's no is in the
 way, the awaiting entry cites it in `earlier_refusals`, and the question has `has_earlier_refusal`.
@@ -210,8 +214,10 @@ one with no mistake.
   refused.
 - If an activity is past a limit on a yearly consent that's set aside, none of that signer's yearly
   consents is a valid yes to it. The pupil is cleared only by a slip, or by someone else's consent.
-- So nobody goes without a valid yes on a sound paper. A mistyped paper with no refusal or condition
-  in it never stops a pupil whom the sound papers clear.
+- So nobody goes without a valid yes on a sound paper. A mistyped paper that has no refusal or
+  condition in it, and doesn't withdraw a yes, never stops a pupil whom the sound papers clear.
+- A withdrawal that names a yes keeps the pupil behind wherever its signer's refusal would, if that
+  had the same day and no `until`.
 - A guardian's no keeps the pupil behind even if its day of signing is wrong, or if it names a plan,
   signer, kind or activity that doesn't exist. That's for a guardian whose authority begins by the
   day of the activity and has no end, and who hasn't withdrawn anything or said yes to that activity

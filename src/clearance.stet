@@ -164,7 +164,7 @@ pub fn keep_going(records: Records, today: Date) -> Outcome {
     every listed, activity in records.trip.current.activities {
       every at, pupil in records.pupils {
         entry = result.rosters[listed].entries[at]
-        mistyped = doubts.mistyped(records.trip, pupil, today)
+        mistyped = doubts.papers_set_aside(records.trip, pupil, today)
         if mistyped.is_empty() {
           identical(entry, entry_for(records.trip, roll[at], activity, today))
         } else {
@@ -177,7 +177,7 @@ pub fn keep_going(records: Records, today: Date) -> Outcome {
   // A pupil with no mistakes keeps every paper.
   prove if soundness.is_sound(records.trip, records.pupils, today) {
     every at, pupil in records.pupils {
-      identical(roll[at], pupil) and doubts.mistyped(records.trip, pupil, today).is_empty()
+      identical(roll[at], pupil) and doubts.papers_set_aside(records.trip, pupil, today).is_empty()
     }
   }
 
@@ -199,7 +199,7 @@ fn clear_around(records: Records, found: [Mistake], today: Date) -> Outcome {
   claim every listed, activity in records.trip.current.activities {
     every at, pupil in records.pupils {
       entry = result.rosters[listed].entries[at]
-      mistyped = doubts.mistyped(records.trip, pupil, today)
+      mistyped = doubts.papers_set_aside(records.trip, pupil, today)
       if mistyped.is_empty() {
         identical(entry, entry_for(records.trip, sound[at], activity, today))
       } else {

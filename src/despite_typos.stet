@@ -55,6 +55,13 @@ pub proof fn nobody_goes_on_a_mistyped_paper(
   }
 
   who_goes(records, today, child, listed)
+  kept = doubts.with_sound_papers(records.trip, pupil, today)
+  set_aside = doubts.papers_set_aside(records.trip, pupil, today)
+  prove every paper in kept.papers {
+    if meaning.is_valid_yes(records.trip, kept, paper, activity, set_aside) {
+      meaning.is_valid_yes(records.trip, pupil, paper, activity, [])
+    }
+  }
 }
 
 // If I'm a guardian for good, and have never said yes on another slip or withdrawn anything,
@@ -172,6 +179,15 @@ pub proof fn my_no_holds_wherever_it_would_once_mended(
   }
 
   who_goes(records, today, child, listed)
+  counted = doubts.as_counted(pupil, typed)
+  prove any each in doubts.papers_set_aside(trip, pupil, today) { identical(each, counted) }
+
+  // The paper is read as a refusal that's at least as hard to end as the one that was meant.
+  widest = Paper { ..counted, signed: meant.signed }
+  prove doubts.could_be_from(trip, counted, widest.signed, today)
+  prove doubts.could_say(trip, counted, widest, activity)
+  prove meaning.is_standing_no(trip, kept, widest, activity)
+  prove doubts.might_stand(trip, kept, counted, activity, today)
 }
 
 // Whether the paper may have been meant as this note, whatever the note refuses.
@@ -227,6 +243,7 @@ pub proof fn a_mistyped_yes_leaves_nobody_behind(
   require meaning.may_go(trip, doubts.with_sound_papers(trip, pupil, today), activity, [])
   require every paper in doubts.mistyped(trip, pupil, today) {
     paper.says is not :refusal(_)
+      and not doubts.withdraws_a_yes(pupil, paper)
       and (if paper.says is :slip(slip) { slip.no.is_empty() and slip.only_if.is_empty() })
       and if paper.says is :yearly(given) { given.only_if.is_empty() }
   }
@@ -243,7 +260,7 @@ proof fn who_goes(records: Records, today: Date, child: Size, listed: Size) {
 
   spec trip = records.trip
   spec kept = doubts.with_sound_papers(trip, records.pupils[child], today)
-  spec set_aside = doubts.mistyped(trip, records.pupils[child], today)
+  spec set_aside = doubts.papers_set_aside(trip, records.pupils[child], today)
   spec activity = trip.current.activities[listed]
 
   claim if keep_going(records, today) returns outcome {

@@ -22,6 +22,24 @@ pub spec fn mistyped(trip: Trip, pupil: Pupil, today: Date) -> [Paper] {
   pupil.papers.filter(paper => not soundness.is_sound_paper(trip, pupil, paper, today))
 }
 
+pub spec fn papers_set_aside(trip: Trip, pupil: Pupil, today: Date) -> [Paper] {
+  mistyped(trip, pupil, today).map(paper => as_counted(pupil, paper))
+}
+
+pub spec fn as_counted(pupil: Pupil, paper: Paper) -> Paper {
+  if withdraws_a_yes(pupil, paper) {
+    Paper { ..paper, says: :refusal(Refusal { of: :everything, until: none }) }
+  } else {
+    paper
+  }
+}
+
+pub spec fn withdraws_a_yes(pupil: Pupil, paper: Paper) -> Bool {
+  paper.says is :withdrawal(written) and any named in pupil.papers {
+    named.id == written.refusal and named.says is not :refusal(_) | :withdrawal(_)
+  }
+}
+
 // Whether some reading of the paper is a no that stands. A stranger's only has to be a no.
 pub spec fn might_stand(
   trip: Trip,
@@ -105,7 +123,7 @@ pub spec fn has_the_rosters(records: Records, today: Date, outcome: Outcome) -> 
           is_entry(
             records.trip,
             with_sound_papers(records.trip, pupil, today),
-            mistyped(records.trip, pupil, today),
+            papers_set_aside(records.trip, pupil, today),
             activity,
             today,
             outcome.rosters[listed].entries[at],

@@ -19,10 +19,27 @@ pub fn to_mend(found: [Mistake]) -> List<ToMend> {
   })
 }
 
+// Returns the pupil's mistyped papers, as they count until they're mended.
 pub fn set_aside(trip: Trip, pupil: Pupil, today: Date) -> List<Paper> {
-  claim identical(result, doubts.mistyped(trip, pupil, today))
+  claim identical(result, doubts.papers_set_aside(trip, pupil, today))
 
-  pupil.papers.filter(paper => mistakes.is_mistyped(trip, pupil, paper, today))
+  pupil.papers
+    .filter(paper => mistakes.is_mistyped(trip, pupil, paper, today))
+    .map(paper => as_counted(pupil, paper))
+}
+
+// A yes is taken back by a refusal, so a withdrawal that names one counts as a refusal.
+fn as_counted(pupil: Pupil, paper: Paper) -> Paper {
+  claim identical(result, doubts.as_counted(pupil, paper))
+
+  if paper.says is :withdrawal(withdrawal)
+      and pupil.papers.any(
+        named => named.id == withdrawal.refusal and named.says is :slip(_) | :yearly(_)
+      ) {
+    return Paper { ..paper, says: :refusal(Refusal { of: :everything }) }
+  }
+
+  paper
 }
 
 // Returns the pupil without the papers that are set aside.
