@@ -5,7 +5,7 @@ import time { Date }
 import ./clearance { BadRecords, Outcome, Records, clear, keep_going }
 import ./conditions { Limits }
 import ./plans { Activity, Name, Names, Plan, Rules, Trip }
-import ./pupils { Authority, Paper, Pupil, Signer, Slip, Yearly }
+import ./pupils { Authority, Paper, Pupil, Refusal, Scope, Signer, Slip, Yearly }
 import ./report
 import ./samples { at_most, by_time, march, paper, refusal, with_detail, withdrawal, yes }
 
@@ -222,4 +222,20 @@ test "any other mistyped withdrawal does nothing" {
   given = unchanged([y1(), w1("Bob", each("n9", "w1"))])
   expect roster_line(given) == cleared_by_y1
   expect clear(given, march(19)) fails BadRecords { .. }
+}
+
+fn n1(take of: Scope = :everything, until: Date? = none) -> Paper {
+  Paper { id: "n1", signer: "Ann", signed: march(2), says: :refusal(Refusal { of, until }) }
+}
+
+fn postponed(take papers: List<Paper>) -> Records {
+  records(zoo(), Activity { ..zoo(), date: march(27) }, papers)
+}
+
+test "a no to an unknown kind follows an activity that's postponed, as a no by name does" {
+  of = Scope.kinds([each("zoo", "vist")])
+  given = postponed([y1(), n1(of, until: march(20))])
+  expect outcome(given).to_mend.map(item => item.paper) == ["n1"]
+  expect roster_line(given) == "REFUSED   Kim: n1 (Ann, 2027-03-02), despite y1 (Bob, 2026-09-01)"
+  expect roster_line(postponed([y1(), n1(of, until: march(19))])) == cleared_by_y1
 }
