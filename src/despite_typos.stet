@@ -142,12 +142,17 @@ spec fn could_end(paper: Paper, no: Paper, activity: Activity) -> Bool {
 spec fn is_a_garbled_no(trip: Trip, paper: Paper, activity: Activity) -> Bool {
   match paper.says {
     :slip(slip) => any id in slip.no { doubts.is_in_no_plan(trip, id) }
-    :refusal(note) => meaning.lasts_to(note.until, activity.date) and match note.of {
-      :everything => false
-      :kinds(kinds) => any kind in kinds { not trip.rules.kinds.has(kind) }
-      :activities(ids) => any id in ids { doubts.is_in_no_plan(trip, id) }
-    }
+    :refusal(note) =>
+      meaning.lasts_to(note.until, activity.date) and has_an_unknown_name(trip, note)
     :yearly(_) | :withdrawal(_) => false
+  }
+}
+
+spec fn has_an_unknown_name(trip: Trip, note: Refusal) -> Bool {
+  match note.of {
+    :everything => false
+    :kinds(kinds) => any kind in kinds { not trip.rules.kinds.has(kind) }
+    :activities(ids) => any id in ids { doubts.is_in_no_plan(trip, id) }
   }
 }
 
@@ -171,7 +176,7 @@ pub proof fn my_no_holds_wherever_it_would_once_mended(
   require any each in doubts.mistyped(trip, pupil, today) { identical(each, typed) }
   require meant.id == typed.id, meant.signer == typed.signer
   require meant.signed <= today, meant.signed == typed.signed or today < typed.signed
-  require meant.says is :refusal(note) and mends(pupil, typed, note)
+  require meant.says is :refusal(note) and mends(trip, pupil, typed, note)
   require meaning.is_standing_no(trip, kept, meant, activity)
 
   claim if keep_going(records, today) returns outcome {
@@ -182,6 +187,8 @@ pub proof fn my_no_holds_wherever_it_would_once_mended(
   counted = doubts.as_counted(pupil, typed)
   prove any each in doubts.papers_set_aside(trip, pupil, today) { identical(each, counted) }
 
+  if typed.says is not :withdrawal(_) { return }
+
   // The paper is read as a refusal that's at least as hard to end as the one that was meant.
   widest = Paper { ..counted, signed: meant.signed }
   prove doubts.could_be_from(trip, counted, widest.signed, today)
@@ -191,9 +198,13 @@ pub proof fn my_no_holds_wherever_it_would_once_mended(
 }
 
 // Whether the paper may have been meant as this note, whatever the note refuses.
-spec fn mends(pupil: Pupil, typed: Paper, note: Refusal) -> Bool {
-  typed.says is :withdrawal(written) and note.until is none and any yes in pupil.papers {
-    yes.id == written.refusal and yes.says is :slip(_) | :yearly(_)
+spec fn mends(trip: Trip, pupil: Pupil, typed: Paper, note: Refusal) -> Bool {
+  match typed.says {
+    :withdrawal(written) => note.until is none and any yes in pupil.papers {
+      yes.id == written.refusal and yes.says is :slip(_) | :yearly(_)
+    }
+    :refusal(written) => note.until == written.until and has_an_unknown_name(trip, written)
+    :slip(_) | :yearly(_) => false
   }
 }
 
