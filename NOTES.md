@@ -133,8 +133,9 @@ The owner hasn't decided these. Each has the answer that the program gives today
   gets no notice, and a request doesn't mention it, even as an earlier refusal.
 - Its no, or a slip's unmet condition, holds the pupil back if it might stand once it's mended. The
   roster cites it as it's written. Only what a mistake puts in doubt is read more widely:
-  - A no to an unknown kind or activity may be to any activity. So may a slip's conditions on an
-    unknown activity, or on one that it doesn't say yes to.
+  - A no to an unknown kind or activity may be to any activity by name, so it follows one that's
+    postponed past its `until`. A slip's conditions may be on any activity too, if they're on an
+    unknown one, or on one that it doesn't say yes to.
   - A paper dated after today, or a slip older than its plan, may be from any day up to today.
   - A note that ends before it was signed may be from any earlier day, and may end on any day.
   - A no from someone who isn't among the signers may be any guardian's, so nothing ends it.

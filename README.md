@@ -207,8 +207,6 @@ one with no mistake.
 - A pupil's sound papers decide their entry by the rules above, apart from narrowing, unless a no
   that's set aside might stand once it's mended, in one of the ways that NOTES.md lists. Then the
   entry cites that no, and the pupil isn't cleared.
-  One way is left out: an unknown kind is never read as an activity's name,
-  so **that no doesn't follow an activity that's postponed past its `until`.**
 - A pupil who is held back like that is awaiting an answer if all such noes are former carers',
   someone may consent today, and the sound papers don't leave them refused. Otherwise they're
   refused.
@@ -216,6 +214,8 @@ one with no mistake.
   consents is a valid yes to it. The pupil is cleared only by a slip, or by someone else's consent.
 - So nobody goes without a valid yes on a sound paper. A mistyped paper that has no refusal or
   condition in it, and doesn't withdraw a yes, never stops a pupil whom the sound papers clear.
+- A note with an unknown kind or activity keeps the pupil behind wherever it would if it refused
+  anything else, even an activity by name that's since been postponed.
 - A withdrawal that names a yes keeps the pupil behind wherever its signer's refusal would, if that
   had the same day and no `until`.
 - A guardian's no keeps the pupil behind even if its day of signing is wrong, or if it names a plan,

@@ -83,16 +83,16 @@ pub spec fn could_say(trip: Trip, paper: Paper, meant: Paper, activity: Activity
     (:slip(written), :slip(plain)) =>
       plain.no.has(activity.id) and could_refuse(trip, written, activity)
     (:refusal(written), :refusal(other)) => (other.until == written.until or ends_too_soon(paper))
-      and (other.of == written.of or could_be_about(trip, written, other))
+      and (other.of == written.of or could_be_about_anything(trip, written))
     else => false
   }
 }
 
-spec fn could_be_about(trip: Trip, written: Refusal, other: Refusal) -> Bool {
+spec fn could_be_about_anything(trip: Trip, written: Refusal) -> Bool {
   match written.of {
     :everything => false
-    :kinds(kinds) => not soundness.are_known_kinds(trip, kinds) and other.of is not :activities(_)
-    :activities(ids) => other.of is :activities(_) and any id in ids { is_in_no_plan(trip, id) }
+    :kinds(kinds) => not soundness.are_known_kinds(trip, kinds)
+    :activities(ids) => any id in ids { is_in_no_plan(trip, id) }
   }
 }
 

@@ -113,9 +113,11 @@ fn as_a_no(trip: Trip, paper: Paper, activity: Activity) -> Statement? {
   }
 }
 
+// An unknown name may be this activity's. That's the widest reading, since only a no by name
+// follows an activity that's postponed.
 fn widened(trip: Trip, scope: Scope, activity: Activity) -> Scope {
   match scope {
-    :kinds(kinds) if not kinds.all(kind => trip.rules.kinds.has(kind)) => :everything
+    :kinds(kinds) if not kinds.all(kind => trip.rules.kinds.has(kind)) => :activities([activity.id])
     :activities(ids) if not ids.all(id => trip.has_ever_planned(id)) => :activities([activity.id])
     else => scope
   }
