@@ -239,3 +239,36 @@ test "a no to an unknown kind follows an activity that's postponed, as a no by n
   expect roster_line(given) == "REFUSED   Kim: n1 (Ann, 2027-03-02), despite y1 (Bob, 2026-09-01)"
   expect roster_line(postponed([y1(), n1(of, until: march(19))])) == cleared_by_y1
 }
+
+// Ann's authority is only for visits until the 7th, and then for these kinds, or for any.
+fn with_anns_authority_limited(take given: Records, take only: Names? = none) -> Records {
+  given.pupils[0].signers[0].authority = [
+    Authority { from: date("2020-01-01"), until: march(7), only: ["visit"] },
+    Authority { from: march(8), only },
+  ]
+
+  given
+}
+
+test "a guardian whose authority has widened is asked when their exception becomes outdated" {
+  given = records(zoo(), Activity { ..zoo(), kinds: ["visit", "water"] }, [n1(), s1()])
+  var widened = with_anns_authority_limited(given)
+  expect roster_line(widened) == awaiting_ann
+  expect outcome(widened).requests.map(request => request.family) == ["Lee"]
+
+  widened.pupils[0].papers.push(paper("Ann", 19, yes("L2", ["zoo"])))
+  expect roster_line(widened) == "cleared   Kim: Ann19 (Ann, 2027-03-19)"
+  expect roster_line(with_anns_authority_limited(given, ["visit"]))
+    == "REFUSED   Kim: n1 (Ann, 2027-03-02)"
+}
+
+fn by_coach_at_a_cost_of(cost: Str) -> Records {
+  told = Activity { ..costing("5.00"), kinds: ["visit", "coach"] }
+  papers: List<Paper> = [y1(kinds: told.kinds), n1(), s1()]
+  with_anns_authority_limited(records(told, with_detail(told, "cost", cost), papers))
+}
+
+test "that's so even if the exception was never a consent itself" {
+  expect roster_line(by_coach_at_a_cost_of("5.00")) == cleared_by_y1
+  expect roster_line(by_coach_at_a_cost_of("9.00")) == awaiting_ann
+}
