@@ -242,7 +242,7 @@ pub spec fn is_slip_that_outranks(
 }
 
 // Whether the activity has moved from after a note's last day to that day or before it.
-spec fn is_brought_within(paper: Paper, told: Activity, planned: Activity) -> Bool {
+pub spec fn is_brought_within(paper: Paper, told: Activity, planned: Activity) -> Bool {
   paper.says is :refusal(note) and note.until is some(last) and planned.date <= last < told.date
 }
 

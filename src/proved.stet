@@ -537,6 +537,48 @@ pub proof fn a_former_carers_no_never_leaves_me_unasked(
   }
 }
 
+// If only a change of plan has undone my exception to my own no, and I may consent today, I'm
+// asked. That's unless someone's no leaves my child refused anyway.
+pub proof fn a_change_of_plan_never_leaves_me_unasked(
+  trip: Trip,
+  pupil: Pupil,
+  activity: Activity,
+  today: Date,
+  mine: Paper,
+) {
+  require is_on_file(pupil, mine), meaning.is_standing_no(trip, pupil, mine, activity)
+  require meaning.is_authorized(pupil, mine.signer, today, activity)
+  require every no in pupil.papers {
+    if meaning.is_standing_no(trip, pupil, no, activity)
+        and meaning.is_still_a_signer(pupil, no.signer, today) {
+      meaning.is_authorized(pupil, no.signer, today, activity)
+        and (meaning.has_lapsed(trip, no, activity)
+          or any yes in pupil.papers { was_an_exception(trip, pupil, yes, no, activity) })
+    }
+  }
+
+  claim decide(trip, pupil, activity, today) is :awaiting(waiting)
+    and named(waiting.ask).has(mine.signer)
+}
+
+// Whether its signer's later yes ended the no, with the activity as that slip's plan described it.
+// A yes to a day after a note's `until` is no exception for a day within it.
+spec fn was_an_exception(
+  trip: Trip,
+  pupil: Pupil,
+  yes: Paper,
+  no: Paper,
+  activity: Activity,
+) -> Bool {
+  yes.signer == no.signer
+    and yes.signed > no.signed
+    and yes.says is :slip(slip)
+    and not slip.no.has(activity.id)
+    and meaning.described_to(trip, slip, activity) is some(told)
+    and meaning.makes_an_exception(trip, pupil, yes, no, told)
+    and not meaning.is_brought_within(no, told, activity)
+}
+
 // Whatever else comes in from today on, and whoever signs it, my child stays behind.
 pub proof fn only_a_slip_ends_a_former_carers_no(
   trip: Trip,
