@@ -8,6 +8,9 @@ The owner hasn't decided these. Each has the answer that the program gives today
   signer's authority has ended narrows nothing, just as their no would end nothing.
 - **Does a slip overrule a withdrawal that names it, but has an earlier date?** Yes, if they have
   the same signer, as it would a refusal note of that date. The withdrawal is listed for mending.
+- **Should rule 18 outrank two older rules that leave the pupil refused?** It doesn't. A guardian
+  isn't asked if their note is set aside, or if they said yes to a day after its `until` and the
+  activity is then brought forward to a day within it.
 
 ## Rules that must always hold
 1. My child goes only if someone said yes who had the right to, on the day that they signed.
@@ -31,6 +34,8 @@ The owner hasn't decided these. Each has the answer that the program gives today
 15. If the records have no mistakes, `--keep-going` changes no answer.
 16. My older yearly consent never sends my child past a limit on my newer one for that activity.
 17. My set-aside no, or withdrawal of a yes, holds my child back wherever it might once it's mended.
+18. If only a change of plan has undone my exception to my own no, and I may consent today, I'm
+    asked.
 
 ## Other rules
 - One guardian's consent is enough, if nobody's refusal stands.
@@ -68,7 +73,8 @@ The owner hasn't decided these. Each has the answer that the program gives today
   to, if the refusal covered them as that slip's plan described them. Their yearly consent doesn't.
   Any authority on the day of signing is enough for that, even if it's too limited to consent.
 - If a present guardian's exception becomes outdated, the pupil is awaiting an answer from them, and
-  nobody else's will do. If they can't consent to the activity today, the pupil is refused.
+  nobody else's will do. That's so however limited their authority was when they signed. If they
+  can't consent to the activity today, the pupil is refused.
 - A former carer is someone with no authority today or later. Their no stands until a guardian
   signs a slip for the activity after that authority has ended for good. A yearly consent never
   ends it.

@@ -155,11 +155,15 @@ panics.
 - A pupil is refused exactly when a no stands that nobody can be asked about. Anyone who may consent
   today can be asked about a former carer's no. A guardian who may consent today can be asked about
   their own, if it's a condition that has lapsed, or if they overruled it on a slip that's now
-  outdated or has lapsed.
+  outdated or has lapsed. Any authority on the day of that slip is enough.
 
 **A no**
 - No yearly consent overrides a no that stands. If a guardian's last paper is a no that counts, and
   not a condition that has lapsed, the pupil is refused, whatever anyone else has signed.
+- If a guardian's slip of a later day ended their own no under the plan that it answers, a change
+  of plan leaves them asked, so long as they may consent today and no other no leaves the pupil
+  refused. One change is left out: if they said yes to a day after their note's `until`, and the
+  activity moves to a day within it, the pupil is refused.
 - If only former carers' noes stand, everyone who may consent today is asked. Of the papers signed
   from today on, only a slip that says yes can clear the pupil.
 - Moving an activity's date never ends a no that names it and covered it in some plan. Only a

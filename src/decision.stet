@@ -145,15 +145,18 @@ fn is_open(trip: Trip, pupil: Pupil, no: Paper, activity: Activity, today: Date)
     and pupil.may_consent(no.signer, today, activity)
 }
 
-// Whether the refusal's own signer had overruled it, until the plan changed.
+// Whether the refusal's own signer had overruled it, until the plan changed. Any authority is
+// enough for that, even if the slip was never a valid yes.
 fn reopens(trip: Trip, pupil: Pupil, later: Paper, refusal: Paper, activity: Activity) -> Bool {
   claim result == meaning.reopens(trip, pupil, later, refusal, activity)
 
   later.signer == refusal.signer
     and refusals.can_overrule(trip, pupil, later, refusal, activity)
-    and (consent.weigh(trip, pupil, later, activity) is :short(:outdated(_))
-      or (refusals.has_lapsed(trip, later, activity)
-        and pupil.may_sign(later.signer, later.signed)))
+    and pupil.may_sign(later.signer, later.signed)
+    and (refusals.has_lapsed(trip, later, activity)
+      or (later.says is :slip(slip)
+        and consent.slip_shortfall(trip, slip, activity) is some(:outdated(_))
+        and later.unmet(activity).is_empty()))
 }
 
 fn shortfalls(trip: Trip, pupil: Pupil, activity: Activity, set_aside: [Paper]) -> List<NotEnough> {

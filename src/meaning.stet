@@ -307,7 +307,11 @@ pub spec fn is_outdated_yes(trip: Trip, pupil: Pupil, paper: Paper, activity: Ac
 pub spec fn would_be_outdated(trip: Trip, pupil: Pupil, paper: Paper, activity: Activity) -> Bool {
   is_authorized(pupil, paper.signer, paper.signed, activity)
     and paper.says is :slip(slip)
-    and slip.yes.has(activity.id)
+    and slip_is_outdated(trip, slip, activity)
+}
+
+spec fn slip_is_outdated(trip: Trip, slip: Slip, activity: Activity) -> Bool {
+  slip.yes.has(activity.id)
     and described_to(trip, slip, activity) is some(told)
     and not is_as_told(trip.rules, told, activity)
 }
@@ -335,9 +339,13 @@ pub spec fn reopens(
 ) -> Bool {
   later.signer == refusal.signer
     and is_slip_that_outranks(trip, pupil, later, refusal, activity)
-    and (is_outdated_yes(trip, pupil, later, activity)
-      or (has_lapsed(trip, later, activity)
-        and has_any_authority(pupil, later.signer, later.signed)))
+    and has_any_authority(pupil, later.signer, later.signed)
+    and later.says is :slip(slip)
+    and if meets_conditions(later, activity) {
+      slip_is_outdated(trip, slip, activity)
+    } else {
+      has_lapsed(trip, later, activity)
+    }
 }
 
 // Whether this no is a question for its own signer, who could answer it today.

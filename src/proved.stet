@@ -559,6 +559,18 @@ pub proof fn a_change_of_plan_never_leaves_me_unasked(
 
   claim decide(trip, pupil, activity, today) is :awaiting(waiting)
     and named(waiting.ask).has(mine.signer)
+
+  // An exception either still holds, or else leaves its no open to question.
+  prove every no in pupil.papers {
+    every yes in pupil.papers {
+      if meaning.is_standing_no(trip, pupil, no, activity)
+          and was_an_exception(trip, pupil, yes, no, activity) {
+        meaning.reopens(trip, pupil, yes, no, activity)
+      }
+    }
+  }
+
+  prove not meaning.is_refused(trip, pupil, activity, today)
 }
 
 // Whether its signer's later yes ended the no, with the activity as that slip's plan described it.

@@ -272,3 +272,12 @@ test "that's so even if the exception was never a consent itself" {
   expect roster_line(by_coach_at_a_cost_of("5.00")) == cleared_by_y1
   expect roster_line(by_coach_at_a_cost_of("9.00")) == awaiting_ann
 }
+
+test "a yes to a later day leaves the pupil refused if the activity moves back to the refused one" {
+  var given = postponed([n1(:activities(["zoo"]), march(20)), paper("Ann", 11, yes("L2", ["zoo"]))])
+  expect roster_line(given) == "cleared   Kim: Ann11 (Ann, 2027-03-11)"
+
+  given.trip.earlier.push(given.trip.current)
+  given.trip.current = Plan { id: "L3", issued: march(15), activities: [zoo()] }
+  expect roster_line(given) == "REFUSED   Kim: n1 (Ann, 2027-03-02)"
+}
