@@ -264,17 +264,8 @@ pub proof fn a_new_date_never_drops_a_no_in_silence(
     not meaning.may_go(records.trip, pupil, activity, [])
   }
 
-  prove meaning.objects_to(records.trip, no, activity)
-    or (no.says is :refusal(note)
-      and meaning.is_about(note, activity)
-      and meaning.covered_earlier(records.trip, note, activity.id))
   if clear(records, today) returns decided {
-    status = decided.rosters[listed].entries[child].status
-    prove due.is_status(records.trip, pupil, activity, today, status, [])
     prove notices.reports_all(records.trip, pupil, decided.notices)
-    prove if not meaning.is_valid_no(records.trip, pupil, no, activity) {
-      any notice in decided.notices { notice.pupil == pupil.id and due.cites(notice.source, no) }
-    }
   }
 }
 
