@@ -160,10 +160,10 @@ panics.
 **A no**
 - No yearly consent overrides a no that stands. If a guardian's last paper is a no that counts, and
   not a condition that has lapsed, the pupil is refused, whatever anyone else has signed.
-- If a guardian's slip of a later day ended their own no under the plan that it answers, a change
-  of plan leaves them asked, so long as they may consent today and no other no leaves the pupil
-  refused. One change is left out: if they said yes to a day after their note's `until`, and the
-  activity moves to a day within it, the pupil is refused.
+- If a guardian's yes of a later day ended their own no, under the plan that it answers, and a
+  change of plan has undone that, they're asked. They have to be able to consent today, and no other
+  no may leave the pupil refused. One change is left out: they aren't asked if they said yes to a
+  day after their note's `until`, and the activity then moves to a day within it.
 - If only former carers' noes stand, everyone who may consent today is asked. Of the papers signed
   from today on, only a slip that says yes can clear the pupil.
 - Moving an activity's date never ends a no that names it and covered it in some plan. Only a
@@ -208,18 +208,18 @@ one with no mistake.
   rejected, the mistakes that are listed are the same too.
 - Every paper that has a mistake is listed for mending, and no other paper is.
 - Every pupil is on each roster, and their entry doesn't depend on any other pupil's papers.
-- A pupil's sound papers decide their entry by the rules above, apart from narrowing, unless a no
-  that's set aside might stand once it's mended, in one of the ways that NOTES.md lists. Then the
-  entry cites that no, and the pupil isn't cleared.
+- A pupil's sound papers decide their entry by the rules above, with two exceptions. The first is
+  a no that's set aside, and might stand once it's mended, in one of the ways that NOTES.md lists.
+  Then the entry cites that no, and the pupil isn't cleared.
 - A pupil who is held back like that is awaiting an answer if all such noes are former carers',
   someone may consent today, and the sound papers don't leave them refused. Otherwise they're
   refused.
-- If an activity is past a limit on a yearly consent that's set aside, none of that signer's yearly
-  consents is a valid yes to it. The pupil is cleared only by a slip, or by someone else's consent.
+- The second is an unmet condition on a yearly consent that's set aside. It narrows all of that
+  signer's others, so the pupil is cleared only by a slip, or by someone else's consent.
 - So nobody goes without a valid yes on a sound paper. A mistyped paper that has no refusal or
   condition in it, and doesn't withdraw a yes, never stops a pupil whom the sound papers clear.
 - A note with an unknown kind or activity keeps the pupil behind wherever it would if it refused
-  anything else, even an activity by name that's since been postponed.
+  anything else with the same `until`, even an activity by name that's since been postponed.
 - A withdrawal that names a yes keeps the pupil behind wherever its signer's refusal would, if that
   had the same day and no `until`.
 - A guardian's no keeps the pupil behind even if its day of signing is wrong, or if it names a plan,
