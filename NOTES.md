@@ -1,17 +1,5 @@
 # Notes
 
-## Open questions
-The owner hasn't decided these. Each has the answer that the program gives today.
-
-- **Whose newer yearly consent can narrow their older one?** Anyone's whose no would count: any
-  authority will do, even if it's too limited to consent. A limit that's signed after all of its
-  signer's authority has ended narrows nothing, just as their no would end nothing.
-- **Does a slip overrule a withdrawal that names it, but has an earlier date?** Yes, if they have
-  the same signer, as it would a refusal note of that date. The withdrawal is listed for mending.
-- **Should rule 18 outrank two older rules that leave the pupil refused?** It doesn't. A guardian
-  isn't asked if their note is set aside, or if they said yes to a day after its `until` and the
-  activity is then brought forward to a day within it.
-
 ## Rules that must always hold
 1. My child goes only if someone said yes who had the right to, on the day that they signed.
 2. My yes counts only for what I was told. If the plan has since changed in a way that the school
@@ -24,7 +12,9 @@ The owner hasn't decided these. Each has the answer that the program gives today
 8. If I said no to an activity by name, moving its date never sends my child.
 9. If a former carer's no is all that keeps my child behind and I may consent, I'm asked, and only a
    slip clears my child.
-10. A request, printed or as data, names no signer except those whom it asks.
+10. A request, printed or as data, never says who signed a paper. It withholds a condition in which
+    it finds the name of one of that pupil's signers whom it doesn't ask. README.md says which names
+    are found.
 11. While I'm a guardian and my slip's condition is unmet, only a yes of mine on another slip lets
     my child go.
 12. Adding a condition never clears a child who would otherwise stay behind.
@@ -35,7 +25,9 @@ The owner hasn't decided these. Each has the answer that the program gives today
 16. My older yearly consent never sends my child past a limit on my newer one for that activity.
 17. My set-aside no, or withdrawal of a yes, holds my child back wherever it might once it's mended.
 18. If only a change of plan has undone my exception to my own no, and I may consent today, I'm
-    asked.
+    asked. There are three exceptions, and in each my child is refused: my no is set aside; I said
+    yes to a day after my note's `until`, and the activity has moved to a day within it; or another
+    no leaves my child refused anyway.
 
 ## Other rules
 - One guardian's consent is enough, if nobody's refusal stands.
@@ -85,8 +77,6 @@ The owner hasn't decided these. Each has the answer that the program gives today
   that goes home says that an earlier refusal is on file, but not whose.
 - A request's data gives the id and date of a paper that wasn't enough, and never its signer.
   Rosters and notices name signers.
-- A plan's own details go home as written, even if they name a signer, since the family already has
-  them in the letter. Rule 10 doesn't cover them.
 - A yes and a no from the same day, or on the same slip, are a no. The one exception is for a
   condition that has lapsed, below.
 - Only a refusal note can be withdrawn, by its own signer, while they have authority. That isn't a
@@ -110,6 +100,8 @@ The owner hasn't decided these. Each has the answer that the program gives today
 - A yearly consent with an unmet condition doesn't cover the activity, and isn't a no. If it would
   otherwise cover the activity, it *narrows* its signer's others of the same day or earlier, so that
   they don't either. Any slip, another signer's consent or a later one still clears the pupil.
+- A limit narrows only if its signer's no would count, so any authority will do, even if it's too
+  limited to consent. One that's signed after all of that authority has ended narrows nothing.
 - A narrowed consent isn't a valid yes, so no cleared or refused entry cites it. Its reason is
   `narrowed` only if nothing else is wrong with it.
 - A slip with an unmet condition says no to that activity, in place of yes, and every rule for a no
@@ -124,10 +116,6 @@ The owner hasn't decided these. Each has the answer that the program gives today
   awaiting one gives the unmet conditions of each slip whose no stands.
 - A request gives the unmet conditions of each paper that would otherwise be a valid or an outdated
   yes, as well as an outdated slip's changes.
-- A request doesn't repeat a condition that names a signer whom it doesn't ask, such as a former
-  carer's `driver is "Pat"`. It says only that there's such a condition, and the roster has the
-  words. A name is found if it's one of this pupil's signers', spelled exactly, and isn't part of a
-  longer word.
 - A signer's later plain yes to the old letter ends their conditional slip's no, if the plan has
   stayed within its leeway, as for any no on a slip. The later slip has dropped the condition. On
   the same day, only a yes to the current plan will do.
@@ -147,7 +135,8 @@ The owner hasn't decided these. Each has the answer that the program gives today
   - A no from someone who isn't among the signers may be any guardian's, so nothing ends it.
 - A withdrawal that names one of the pupil's slips or yearly consents, even another signer's or one
   that's set aside, counts as a set-aside note in which its signer refuses everything, with no
-  `until`. Any other mistyped withdrawal does nothing.
+  `until`. So its signer's slip of a later day overrules it, even the slip that it names. Any other
+  mistyped withdrawal does nothing.
 - In other ways a no that's set aside is ordinary: it needs authority, and a sound paper can
   overrule it, or withdraw it if it's a refusal note. A withdrawal isn't set aside just because the
   note that it names is.

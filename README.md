@@ -14,6 +14,23 @@ library, with a small command.
 input. It exits with 1 for mistakes in the records, which it lists in place of any decision, with 2
 for a wrong option or a file that can't be read, and with 3 if its output was lost.
 
+## Before you send a request home
+Only the requests are for families. The rest of the report is for the school.
+
+A request names the people whom it asks, and never says who signed a paper. If a condition has the
+name of another of the pupil's signers, as in a former carer's `driver is "Pat"`, the request says
+only that there's a condition, and doesn't repeat it. **That search has limits, so read a request
+before you send it:**
+
+- Only the whole name is found, spelled exactly as on the record. If the signer is Pat Lund, a
+  condition that says "Pat" goes home.
+- Only that pupil's own signers are looked for. The name of someone who is only a sibling's signer
+  goes home.
+- A name isn't found inside a longer word, but only an ASCII letter (A to Z, or a to z) makes a word
+  longer. If the signer is Ana, "Anais" goes home, and "Anaïs" is withheld.
+- The plan's details go home as they're written, and a request's data gives the ids of papers, so
+  keep names out of those.
+
 ## Rosters in spite of a mistyped paper
 With `--keep-going`, a paper that has a mistake is set aside. Everything else comes out, the exit
 code is 0, and the mistakes are listed above the first roster:
@@ -120,11 +137,6 @@ pub fn families_to_call(records_json: Str, today: Date) -> List<Text> {
   cleared.clear(records, today).requests.map(request => request.family)
 }
 ```
-
-A request is safe to send home, printed or as data, since it names only the signers whom it asks. It
-does give the plan's details, and its data gives papers' ids, so keep names out of those. A
-condition is withheld if it has the name of another of the pupil's signers, spelled as on the
-record. The rest is for the school.
 
 You can also build the records directly, from the types that [cleared.stet](cleared.stet) lists.
 There a limit is `:at_most(Ceiling { amount: 10.00 })`, `:by(time_of_day)` or `:exactly("Ms Hill")`.
