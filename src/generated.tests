@@ -11,8 +11,8 @@ import ./plans { Activity, Trip }
 import ./pupils { Paper, Pupil, Statement }
 import ./report
 import ./samples {
-  by_time, march, no, paper, park, pool, pupil_with, refusal, trip_with, with_detail, withdrawal,
-  yearly, yes,
+  by_time, lines_under, march, no, paper, park, pool, pupil_with, refusal, trip_with, with_detail,
+  withdrawal, yearly, yes,
 }
 
 table Adult | called: Str {
@@ -222,14 +222,6 @@ test "the alternatives and the requests have just what the rosters call for" (ch
     == asked.map((family, questions) => (family, questions))
 }
 
-// Returns the printed lines under each heading that starts with these words.
-fn printed_under(heading: Str, outcome: Outcome) -> List<List<Text>> {
-  report.text(outing(), outcome)
-    .split_text("\n\n")
-    .filter(part => part.starts_with(heading))
-    .map(part => part.lines()[1..].map(line => Text(line.trim())))
-}
-
 // Returns the papers' ids from a text such as "p0 (Ann, 2027-03-10) and p2 (Bob, 2027-03-11)".
 fn cited_in(text: Str?) -> List<Text> {
   cited = text else return []
@@ -240,7 +232,7 @@ fn ids(sources: [Source]) -> List<Text> { sources.map(source => source.paper) }
 
 test "each printed roster has every pupil's status, and the papers behind it" (children: Children) {
   outcome = outcome_for(class_of(children))
-  printed = printed_under("ROSTER", outcome)
+  printed = lines_under("ROSTER", report.text(outing(), outcome))
   expect printed.size == outcome.rosters.size
   for at, roster in outcome.rosters {
     lines = printed[at]
@@ -290,7 +282,7 @@ fn wording(ask: Ask) -> Text {
 
 test "the printed alternatives read back as the outcome's" (children: Children) {
   outcome = outcome_for(class_of(children))
-  lines = printed_under("NEEDING AN ALTERNATIVE", outcome)[0]
+  lines = lines_under("NEEDING AN ALTERNATIVE", report.text(outing(), outcome))[0]
   expect (lines == ["nobody"]) == outcome.alternatives.is_empty()
 
   var read_back = List<Alternative>()
@@ -313,9 +305,9 @@ test "each printed request has all of its family's questions, and names no forme
   children: Children,
 ) {
   outcome = outcome_for(class_of(children))
-  expect printed_under("REQUEST", outcome).size == outcome.requests.size
+  expect lines_under("REQUEST", report.text(outing(), outcome)).size == outcome.requests.size
   for request in outcome.requests {
-    lines = printed_under("REQUEST to family {request.family}\n", outcome)[0]
+    lines = lines_under("REQUEST to family {request.family}\n", report.text(outing(), outcome))[0]
     expect not lines.any(line => line.contains("Cat") or line.contains("Eve"))
 
     var openings: List<Text> = ["Please answer"]
@@ -349,7 +341,8 @@ test "a request, printed or as data, names no signer except those whom it asks" 
       :any_of(names) | :each_of(names) => names
     })
 
-    printed = printed_under("REQUEST to family {request.family}\n", outcome)[0].join("\n")
+    printed = lines_under("REQUEST to family {request.family}\n", report.text(outing(), outcome))[0]
+      .join("\n")
     encoded =
       json.encode(Outcome { rosters: [], alternatives: [], requests: [request], notices: [] })
     for adult in Adult.all {
@@ -361,7 +354,8 @@ test "a request, printed or as data, names no signer except those whom it asks" 
 
 test "every notice is printed" (children: Children) {
   outcome = outcome_for(class_of(children))
-  lines = printed_under("ANSWERS THAT HAD NO EFFECT", outcome).flat_map(part => part)
+  lines =
+    lines_under("ANSWERS THAT HAD NO EFFECT", report.text(outing(), outcome)).flat_map(part => part)
   expect lines.map(line => Text(line.cut_text(" (").0))
     == outcome.notices.map(notice => "{notice.pupil}: {notice.source.paper}")
 }

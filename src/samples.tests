@@ -86,3 +86,10 @@ pub fn at_most(amount: Amount) -> Limit { :at_most(Ceiling { amount }) }
 pub fn by_time(latest: Str) -> Limit {
   :by(TimeOfDay.parse(latest) else panic("a sample's times are real"))
 }
+
+// Returns a report's lines under each heading that starts with these words.
+pub fn lines_under(heading: Str, report: Str) -> List<List<Text>> {
+  report.split_text("\n\n")
+    .filter(part => part.starts_with(heading))
+    .map(part => part.lines()[1..].map(line => Text(line.trim())))
+}
