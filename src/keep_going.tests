@@ -1,67 +1,21 @@
 // Whole cases of rosters in spite of a mistyped paper, from the records to what's printed. Kim and
 // Max are going to the zoo.
 import json
-import time { Date }
-import ./clearance { BadRecords, Outcome, Records, clear, keep_going }
+import ./cases/zoo {
+  Case, awaiting_either, date, filed, kims_line, outcome, printed, signer, with_max, y1,
+}
+import ./clearance { BadRecords }
 import ./conditions { Limits }
-import ./plans { Activity, Name, Names, Plan, Rules, Trip }
-import ./pupils { Authority, Paper, Pupil, Signer, Slip, Statement, Yearly }
+import ./pupils { Authority, Paper, Signer, Slip }
 import ./report
 import ./samples { at_most, march, no, refusal, withdrawal, yes }
 
-fn date(text: Str) -> Date { Date.parse(text) else panic("a case's dates are real") }
-
-fn filed(take id: Name, take signer: Name, signed: Str, take says: Statement) -> Paper {
-  Paper { id, signer, signed: date(signed), says }
-}
-
-fn signer(take name: Name, until: Date? = none) -> Signer {
-  Signer { name, authority: [Authority { from: date("2020-01-01"), until }] }
-}
-
-// These are Kim's papers. Max has a sound slip.
-fn records(take papers: List<Paper>) -> Records {
-  zoo = Activity { id: "zoo", kinds: ["visit"], date: march(20) }
-  trip = Trip {
-    name: "Zoo day",
-    rules: Rules { kinds: Map.of_pairs([("visit", :yearly)]) },
-    current: Plan { id: "L1", issued: march(1), activities: [zoo] },
-  }
-
-  slip = filed("m1", "Cat", "2027-03-03", yes("L1", ["zoo"]))
-  Records {
-    trip,
-    pupils: [
-      Pupil { id: "Kim", family: "Lee", signers: [signer("Ann"), signer("Bob")], papers },
-      Pupil { id: "Max", family: "Roy", signers: [signer("Cat")], papers: [slip] },
-    ],
-  }
-}
-
 fn late_slip() -> Paper { filed("s1", "Ann", "2027-04-03", yes("L1", ["zoo"])) }
 
-fn yearly_consent(take kinds: Names = ["visit"]) -> Paper {
-  given = Yearly { kinds, from: date("2026-09-01"), until: date("2027-07-31") }
-  filed("y1", "Bob", "2026-09-01", :yearly(given))
-}
-
-fn outcome(given: Records) -> Outcome { keep_going(given, march(19)) }
-
-// Returns the printed lines under each heading that starts with these words.
-fn printed(heading: Str, given: Records) -> List<Text> {
-  report.text(given.trip, outcome(given))
-    .split_text("\n\n")
-    .filter(part => part.starts_with(heading))
-    .flat_map(part => part.lines()[1..].map(line => Text(line.trim())))
-}
-
-fn kims_line(given: Records) -> Text { printed("ROSTER", given)[1] }
-
 const late = "pupil Kim, paper s1: it's dated after today"
-const awaiting = "AWAITING  Kim: needs an answer from Ann or Bob"
 
 test "a late slip is set aside, and everything else comes out" {
-  given = records([late_slip()])
+  given = with_max([late_slip()])
   expect report.text(given.trip, outcome(given)).lines() == [
     "Zoo day, as planned in L1 of 2027-03-01",
     "",
@@ -82,11 +36,11 @@ test "a late slip is set aside, and everything else comes out" {
     "    This needs an answer from Ann or Bob.",
   ]
 
-  expect clear(given, march(19)) fails BadRecords { .. }
+  expect outcome(Case { ..given, keep_going: false }) fails BadRecords { .. }
 }
 
 test "the pupil's other papers still count" {
-  given = records([late_slip(), yearly_consent()])
+  given = with_max([late_slip(), y1()])
   expect kims_line(given) == "cleared   Kim: y1 (Bob, 2026-09-01)"
   expect printed("PAPERS TO MEND", given) == [late]
   expect outcome(given).requests.is_empty()
@@ -94,18 +48,18 @@ test "the pupil's other papers still count" {
 
 test "a slip is set aside whole, and each of its mistakes gets a line" {
   misspelled = `pupil Kim, paper s1: "zooo" isn't an activity in a plan that it could answer`
-  on_time = records([filed("s1", "Ann", "2027-03-03", yes("L1", ["zoo", "zooo"]))])
-  expect kims_line(on_time) == awaiting
+  on_time = with_max([filed("s1", "Ann", "2027-03-03", yes("L1", ["zoo", "zooo"]))])
+  expect kims_line(on_time) == awaiting_either
   expect printed("PAPERS TO MEND", on_time) == [misspelled]
 
-  also_late = records([filed("s1", "Ann", "2027-04-03", yes("L1", ["zoo", "zooo"]))])
+  also_late = with_max([filed("s1", "Ann", "2027-04-03", yes("L1", ["zoo", "zooo"]))])
   expect printed("PAPERS TO MEND", also_late) == [late, misspelled]
 }
 
 test "the JSON lists each mistake with its pupil and its paper" {
-  var given = records([yearly_consent(["visit", "photos"])])
+  var given = with_max([y1(kinds: ["visit", "photos"])])
   given.pupils[1].papers.push(filed("m2", "Cat", "2027-03-04", yes("L9", ["zoo"])))
-  expect printed("ROSTER", given)[1..] == [awaiting, "cleared   Max: m1 (Cat, 2027-03-03)"]
+  expect printed("ROSTER", given)[1..] == [awaiting_either, "cleared   Max: m1 (Cat, 2027-03-03)"]
   expect json.parse(json.encode(outcome(given))).at("to_mend").json()
     == `[{"pupil":"Kim","paper":"y1",`
       + `"message":"pupil Kim, paper y1: the school's rules have no kind \"photos\""},`
@@ -118,8 +72,8 @@ test "a withdrawal that's set aside withdraws nothing, and gets no notice" {
     ("n1", "2027-04-05", "it's dated after today"),
   )
 
-  given = records([
-    yearly_consent(),
+  given = with_max([
+    y1(),
     filed("n1", "Ann", "2027-03-02", refusal(:everything)),
     filed("w1", "Ann", signed, withdrawal(named)),
   ])
@@ -129,33 +83,33 @@ test "a withdrawal that's set aside withdraws nothing, and gets no notice" {
   expect outcome(given).notices.is_empty()
 }
 
-fn rejected_for(given: Records) -> List<Text> {
+fn rejected_for(given: Case) -> List<Text> {
   _ = outcome(given) catch BadRecords(bad) { return bad.mistakes.map(mistake => mistake.message()) }
   []
 }
 
 test "any other mistake still rejects the records, and every mistake is listed" {
-  var repeated = records([late_slip()])
+  var repeated = with_max([late_slip()])
   repeated.pupils[0].signers.push(signer("Ann"))
   expect rejected_for(repeated) == [`pupil Kim: "Ann" is listed more than once`, late]
 
-  var misspelled = records([late_slip()])
+  var misspelled = with_max([late_slip()])
   misspelled.trip.current.activities[0].kinds = ["vist"]
   expect rejected_for(misspelled) == [`plan L1: the school's rules have no kind "vist"`, late]
 
-  expect rejected_for(records([late_slip(), late_slip()]))
+  expect rejected_for(with_max([late_slip(), late_slip()]))
     == [`pupil Kim: "s1" is listed more than once`, late]
 }
 
 test "without mistakes, there's no heading and no field" {
-  given = records([yearly_consent()])
-  expect outcome(given) == clear(given, march(19))
+  given = with_max([y1()])
+  expect outcome(given) == outcome(Case { ..given, keep_going: false })
   expect not report.text(given.trip, outcome(given)).contains("MEND")
   expect not json.encode(outcome(given)).contains("to_mend")
 }
 
 test "a mistake can't forge a line of the report" {
-  given = records([filed("s1", "Ann", "2027-03-03", yes("L9\n  cleared   Kim", ["zoo"]))])
+  given = with_max([filed("s1", "Ann", "2027-03-03", yes("L9\n  cleared   Kim", ["zoo"]))])
   expect printed("PAPERS TO MEND", given).size == 1
 }
 
@@ -168,7 +122,7 @@ test "a yearly consent doesn't override a no that's set aside" {
     filed("n1", "Ann", "2027-03-02", no("L1", ["zooo"])),
   )
 
-  given = records([yearly_consent(), note])
+  given = with_max([y1(), note])
   expect kims_line(given)
     == "REFUSED   Kim: n1 ({note.signer}, {note.signed}), despite y1 (Bob, 2026-09-01)"
   expect printed("PAPERS TO MEND", given).size == 1
@@ -179,7 +133,7 @@ test "a yearly consent doesn't override a no that's set aside" {
 test "nor an unmet condition that's set aside, which the roster shows" {
   limits: Limits = Map.of_pairs([("cost", at_most(5.00))])
   slip = Slip { plan: "L1", yes: ["zoo"], only_if: Map.of_pairs([("zoo", limits)]) }
-  var given = records([yearly_consent(), filed("s1", "Ann", "2027-04-03", :slip(slip))])
+  var given = with_max([y1(), filed("s1", "Ann", "2027-04-03", :slip(slip))])
   given.trip.current.activities[0].details["cost"] = "6.00"
   expect kims_line(given)
     == "REFUSED   Kim: s1 (Ann, 2027-04-03), despite y1 (Bob, 2026-09-01); "
@@ -190,15 +144,14 @@ test "nor an unmet condition that's set aside, which the roster shows" {
 }
 
 // Pat is a former carer of Kim's, whose note is misdated.
-fn with_pats_note(take papers: List<Paper>) -> Records {
-  var given = records(papers + [filed("n1", "Pat", "2028-01-10", refusal(:everything))])
-  given.pupils[0].signers.push(signer("Pat", until: date("2026-06-30")))
-  given
+fn with_pats_note(take papers: List<Paper>) -> Case {
+  with_max(papers + [filed("n1", "Pat", "2028-01-10", refusal(:everything))])
+    .with_former_carer(until: date("2026-06-30"))
 }
 
 test "a former carer's no that's set aside needs a slip, if anyone may give one" {
-  expect kims_line(with_pats_note([yearly_consent()]))
-    == "{awaiting}, after a former carer's no in n1 (Pat, 2028-01-10)"
+  expect kims_line(with_pats_note([y1()]))
+    == "{awaiting_either}, after a former carer's no in n1 (Pat, 2028-01-10)"
   expect kims_line(with_pats_note([filed("s2", "Ann", "2027-03-19", yes("L1", ["zoo"]))]))
     == "cleared   Kim: s2 (Ann, 2027-03-19)"
   expect kims_line(with_pats_note([filed("s2", "Ann", "2027-03-19", no("L1", ["zoo"]))]))
@@ -210,7 +163,7 @@ test "a former carer's no that's set aside needs a slip, if anyone may give one"
 }
 
 test "the request doesn't mention a former carer's no that's set aside" {
-  expect printed("REQUEST", with_pats_note([yearly_consent()]))[1..]
+  expect printed("REQUEST", with_pats_note([y1()]))[1..]
     == ["May Kim take part in zoo on 2027-03-20 (visit)?", "This needs an answer from Ann or Bob."]
 
   sound = filed("n2", "Pat", "2026-01-10", refusal(:everything))
@@ -218,22 +171,19 @@ test "the request doesn't mention a former carer's no that's set aside" {
 }
 
 test "a sound withdrawal of a mistyped note counts, and only gets a notice if it's another's" {
-  papers: List<Paper> = [
-    yearly_consent(),
-    filed("n1", "Ann", "2027-03-02", refusal(:kinds(["vist"]))),
-  ]
-  own = records(papers + [filed("w1", "Ann", "2027-03-05", withdrawal("n1"))])
+  papers: List<Paper> = [y1(), filed("n1", "Ann", "2027-03-02", refusal(:kinds(["vist"])))]
+  own = with_max(papers + [filed("w1", "Ann", "2027-03-05", withdrawal("n1"))])
   expect kims_line(own) == "cleared   Kim: y1 (Bob, 2026-09-01)"
   expect outcome(own).to_mend.map(item => item.paper) == ["n1"]
   expect outcome(own).notices.is_empty()
 
-  other = records(papers + [filed("w1", "Bob", "2027-03-05", withdrawal("n1"))])
+  other = with_max(papers + [filed("w1", "Bob", "2027-03-05", withdrawal("n1"))])
   expect kims_line(other).starts_with("REFUSED")
   expect outcome(other).notices.map(notice => notice.source.paper) == ["w1"]
 }
 
 test "a no without authority gets its notice unless it's set aside, even if its withdrawal is" {
-  var given = records([
+  var given = with_max([
     filed("n1", "Eve", "2027-03-02", refusal(:everything)),
     filed("n2", "Eve", "2027-04-02", refusal(:everything)),
     filed("w1", "Eve", "2027-04-05", withdrawal("n1")),

@@ -1,107 +1,56 @@
 // Whole cases, from the records to what's printed. They all have one pupil, Kim, and one activity,
 // the zoo.
 import json
-import time { Date }
-import ./clearance { BadRecords, Outcome, Records, clear }
+import ./cases/zoo {
+  Case, date, filed, kims_line, n1, outcome, postponed_to, printed, unchanged, w1, y1,
+}
+import ./clearance { BadRecords }
 import ./mistakes { Mistake }
-import ./plans { Activity, Name, Plan, Rules, Trip }
-import ./pupils { Authority, Paper, Pupil, Refusal, Scope, Signer, Slip, Statement, Yearly }
-import ./report
-import ./samples { march, no, refusal, withdrawal, yes }
+import ./pupils { Authority, Paper, Signer, Slip }
+import ./samples { march, no, refusal, yes }
 
-fn date(text: Str) -> Date { Date.parse(text) else panic("a case's dates are real") }
-
-fn letter(take id: Name, issued: Int, zoo_day: Int) -> Plan {
-  zoo = Activity { id: "zoo", kinds: ["visit"], date: march(zoo_day) }
-  Plan { id, issued: march(issued), activities: [zoo] }
-}
-
-// Ann and Bob are Kim's guardians, and Pat is a former carer.
-fn records(take papers: List<Paper>, is_moved: Bool = false) -> Records {
-  trip = Trip {
-    name: "Zoo day",
-    rules: Rules { kinds: Map.of_pairs([("visit", :yearly)]) },
-    earlier: [letter("L1", 1, 20)],
-    current: letter("L2", 10, if is_moved { 21 } else { 20 }),
-  }
-
-  from = date("2020-01-01")
-  signers: List<Signer> = [
-    Signer { name: "Ann", authority: [Authority { from }] },
-    Signer { name: "Bob", authority: [Authority { from }] },
-    Signer { name: "Pat", authority: [Authority { from, until: date("2026-06-30") }] },
-  ]
-
-  Records { trip, pupils: [Pupil { id: "Kim", family: "Lee", signers, papers }] }
-}
-
-fn moved(take papers: List<Paper>) -> Records { records(papers, is_moved: true) }
-
-fn filed(take id: Name, take signer: Name, signed: Str, take says: Statement) -> Paper {
-  Paper { id, signer, signed: date(signed), says }
-}
-
-fn yearly_consent() -> Paper {
-  given = Yearly { kinds: ["visit"], from: date("2026-09-01"), until: date("2027-07-31") }
-  filed("y1", "Ann", "2026-09-01", :yearly(given))
-}
-
-fn bobs_note(take of: Scope, until: Int) -> Paper {
-  filed("n1", "Bob", "2027-03-02", :refusal(Refusal { of, until: march(until) }))
-}
+fn with_pat(take given: Case) -> Case { given.with_former_carer(until: date("2026-06-30")) }
 
 fn pats_note() -> Paper { filed("n2", "Pat", "2026-01-10", refusal(:everything)) }
 
-fn outcome(given: Records) -> Outcome { clear(given, march(19)) }
-
-// Returns the printed lines under each heading that starts with these words.
-fn printed(heading: Str, given: Records) -> List<Text> {
-  report.text(given.trip, outcome(given))
-    .split_text("\n\n")
-    .filter(part => part.starts_with(heading))
-    .flat_map(part => part.lines()[1..].map(line => Text(line.trim())))
-}
-
-fn roster_line(given: Records) -> Text { printed("ROSTER", given)[1] }
-
 test "a note that names an activity follows it past the note's last day" {
-  given = moved([yearly_consent(), bobs_note(:activities(["zoo"]), until: 20)])
-  expect roster_line(given) == "REFUSED   Kim: n1 (Bob, 2027-03-02), despite y1 (Ann, 2026-09-01)"
+  given = postponed_to(21, [y1(), n1(:activities(["zoo"]), until: march(20))])
+  expect kims_line(given) == "REFUSED   Kim: n1 (Ann, 2027-03-02), despite y1 (Bob, 2026-09-01)"
   expect outcome(given).requests.is_empty() and outcome(given).notices.is_empty()
 }
 
 test "a note that ended before the activity's date in every plan doesn't cover it" {
-  given = moved([yearly_consent(), bobs_note(each(:activities(["zoo"]), :everything), until: 19)])
-  expect roster_line(given) == "cleared   Kim: y1 (Ann, 2026-09-01)"
+  given = postponed_to(21, [y1(), n1(each(:activities(["zoo"]), :everything), until: march(19))])
+  expect kims_line(given) == "cleared   Kim: y1 (Bob, 2026-09-01)"
   expect outcome(given).notices.is_empty()
 }
 
 test "a note that followed an activity is ended by its signer's slip, and not by another's" {
-  papers: List<Paper> = [yearly_consent(), bobs_note(:activities(["zoo"]), until: 20)]
-  expect roster_line(moved(papers + [filed("s1", "Bob", "2027-03-12", yes("L2", ["zoo"]))]))
-    == "cleared   Kim: y1 (Ann, 2026-09-01) and s1 (Bob, 2027-03-12)"
-  expect roster_line(moved(papers + [filed("s1", "Ann", "2027-03-12", yes("L2", ["zoo"]))]))
-    == "REFUSED   Kim: n1 (Bob, 2027-03-02), "
-      + "despite y1 (Ann, 2026-09-01) and s1 (Ann, 2027-03-12)"
+  papers: List<Paper> = [y1(), n1(:activities(["zoo"]), until: march(20))]
+  expect kims_line(
+    postponed_to(21, papers + [filed("s1", "Ann", "2027-03-12", yes("L2", ["zoo"]))])
+  ) == "cleared   Kim: y1 (Bob, 2026-09-01) and s1 (Ann, 2027-03-12)"
+  expect kims_line(
+    postponed_to(21, papers + [filed("s1", "Bob", "2027-03-12", yes("L2", ["zoo"]))])
+  )
+    == "REFUSED   Kim: n1 (Ann, 2027-03-02), "
+      + "despite y1 (Bob, 2026-09-01) and s1 (Bob, 2027-03-12)"
 }
 
 test "any other note stops at its last day, and gets a notice unless it's withdrawn" {
-  papers: List<Paper> = [
-    yearly_consent(),
-    bobs_note(each(:everything, :kinds(["visit"])), until: 20),
-  ]
-  expect roster_line(moved(papers)) == "cleared   Kim: y1 (Ann, 2026-09-01)"
-  expect printed("ANSWERS THAT HAD NO EFFECT", moved(papers))
-    == ["Kim: n1 (Bob, 2027-03-02) covered zoo in an earlier plan, but ends before the new date"]
+  papers: List<Paper> = [y1(), n1(each(:everything, :kinds(["visit"])), until: march(20))]
+  expect kims_line(postponed_to(21, papers)) == "cleared   Kim: y1 (Bob, 2026-09-01)"
+  expect printed("ANSWERS THAT HAD NO EFFECT", postponed_to(21, papers))
+    == ["Kim: n1 (Ann, 2027-03-02) covered zoo in an earlier plan, but ends before the new date"]
 
-  withdrawn = moved(papers + [filed("w1", "Bob", "2027-03-05", withdrawal("n1"))])
-  expect roster_line(withdrawn) == "cleared   Kim: y1 (Ann, 2026-09-01)"
+  withdrawn = postponed_to(21, papers + [w1("Ann", "n1")])
+  expect kims_line(withdrawn) == "cleared   Kim: y1 (Bob, 2026-09-01)"
   expect outcome(withdrawn).notices.is_empty()
 }
 
 test "a former carer's no leaves the pupil awaiting a slip, and the family is asked for one" {
-  given = records([yearly_consent(), pats_note()])
-  expect roster_line(given)
+  given = with_pat(unchanged([y1(), pats_note()]))
+  expect kims_line(given)
     == "AWAITING  Kim: needs an answer from Ann or Bob, "
       + "after a former carer's no in n2 (Pat, 2026-01-10)"
   expect printed("NEEDING AN ALTERNATIVE", given) == ["Kim: zoo unless an answer comes"]
@@ -122,23 +71,23 @@ test "a former carer's no leaves the pupil awaiting a slip, and the family is as
 }
 
 test "a present guardian's slip ends a former carer's no" {
-  slip = filed("s1", "Bob", "2027-03-19", yes("L2", ["zoo"]))
-  expect roster_line(records([yearly_consent(), pats_note(), slip]))
-    == "cleared   Kim: y1 (Ann, 2026-09-01) and s1 (Bob, 2027-03-19)"
+  slip = filed("s1", "Ann", "2027-03-19", yes("L2", ["zoo"]))
+  expect kims_line(with_pat(unchanged([y1(), pats_note(), slip])))
+    == "cleared   Kim: y1 (Bob, 2026-09-01) and s1 (Ann, 2027-03-19)"
 }
 
 test "a former carer's no leaves the pupil refused if nobody may consent" {
-  var given = records([pats_note()])
+  var given = with_pat(unchanged([pats_note()]))
   given.pupils[0].signers.retain(signer => signer.name == "Pat")
-  expect roster_line(given) == "REFUSED   Kim: n2 (Pat, 2026-01-10)"
+  expect kims_line(given) == "REFUSED   Kim: n2 (Pat, 2026-01-10)"
   expect outcome(given).requests.is_empty()
 }
 
 fn outdated_slips_over_pats_note() -> List<Paper> {
   [
     pats_note(),
-    filed("s1", "Bob", "2027-03-03", yes("L1", ["zoo"])),
-    filed("s2", "Ann", "2027-03-04", yes("L1", ["zoo"])),
+    filed("s1", "Ann", "2027-03-03", yes("L1", ["zoo"])),
+    filed("s2", "Bob", "2027-03-04", yes("L1", ["zoo"])),
   ]
 }
 
@@ -146,21 +95,21 @@ test "any guardian is asked about a former carer's no, whatever the order of the
   var papers = outdated_slips_over_pats_note()
   papers.swap(0, each(0..3))
   papers.swap(1, each(1..3))
-  expect roster_line(moved(papers))
+  expect kims_line(with_pat(postponed_to(21, papers)))
     == "AWAITING  Kim: needs an answer from Ann or Bob, "
       + "after a former carer's no in n2 (Pat, 2026-01-10)"
 }
 
 test "a former carer's no isn't asked about while a guardian's no leaves the pupil refused" {
-  said_no = filed("s3", "Bob", "2027-03-12", no("L2", ["zoo"]))
-  given = moved(outdated_slips_over_pats_note() + [said_no])
-  expect roster_line(given) == "REFUSED   Kim: n2 (Pat, 2026-01-10) and s3 (Bob, 2027-03-12)"
+  said_no = filed("s3", "Ann", "2027-03-12", no("L2", ["zoo"]))
+  given = with_pat(postponed_to(21, outdated_slips_over_pats_note() + [said_no]))
+  expect kims_line(given) == "REFUSED   Kim: n2 (Pat, 2026-01-10) and s3 (Ann, 2027-03-12)"
   expect outcome(given).requests.is_empty()
 }
 
 test "a request's data doesn't say who signed a paper that wasn't enough, though the roster does" {
-  given = records([filed("s1", "Pat", "2027-03-12", yes("L2", ["zoo"]))])
-  expect roster_line(given) == "AWAITING  Kim: needs an answer from Ann or Bob"
+  given = with_pat(unchanged([filed("s1", "Pat", "2027-03-12", yes("L2", ["zoo"]))]))
+  expect kims_line(given) == "AWAITING  Kim: needs an answer from Ann or Bob"
   expect not printed("REQUEST", given).any(line => line.contains("Pat"))
 
   encoded = json.parse(json.encode(outcome(given)))
@@ -174,27 +123,27 @@ test "a request's data doesn't say who signed a paper that wasn't enough, though
 }
 
 test "a guardian whose authority starts tomorrow isn't said to be missing from the record" {
-  var given = records([])
+  var given = unchanged([])
   given.pupils[0].signers = [Signer { name: "Ann", authority: [Authority { from: march(20) }] }]
   words = "needs an authorized signer, and nobody on record may consent to this today"
-  expect roster_line(given) == "AWAITING  Kim: {words}"
+  expect kims_line(given) == "AWAITING  Kim: {words}"
   expect printed("REQUEST", given).last() == "This {words}."
 }
 
 test "a yes and a no to the same unknown activity are one mistake" {
-  slip = filed("s1", "Ann", "2027-03-12", :slip(Slip { plan: "L2", yes: ["zo"], no: ["zo"] }))
-  expect outcome(records([slip])) fails BadRecords {
+  slip = filed("s1", "Bob", "2027-03-12", :slip(Slip { plan: "L2", yes: ["zo"], no: ["zo"] }))
+  expect outcome(unchanged([slip])) fails BadRecords {
     mistakes: [Mistake { place: :paper("Kim", "s1"), fault: :unknown_activity("zo") }],
   }
 }
 
 test "a no only gets a notice if the activity moves to before its signer's authority begins" {
-  var given = records([yearly_consent(), bobs_note(:activities(["zoo"]), until: 20)])
-  given.pupils[0].signers[1].authority = [Authority { from: march(20) }]
-  expect roster_line(given).starts_with("REFUSED")
+  var given = unchanged([y1(), n1(:activities(["zoo"]), until: march(20))])
+  given.pupils[0].signers[0].authority = [Authority { from: march(20) }]
+  expect kims_line(given).starts_with("REFUSED")
 
-  given.trip.current = letter("L2", 10, 19)
-  expect roster_line(given) == "cleared   Kim: y1 (Ann, 2026-09-01)"
+  given.trip.current.activities[0].date = march(19)
+  expect kims_line(given) == "cleared   Kim: y1 (Bob, 2026-09-01)"
   expect printed("ANSWERS THAT HAD NO EFFECT", given)
-    == ["Kim: n1 (Bob, 2027-03-02) says no to zoo, but its signer had no authority"]
+    == ["Kim: n1 (Ann, 2027-03-02) says no to zoo, but its signer had no authority"]
 }

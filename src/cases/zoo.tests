@@ -50,6 +50,16 @@ pub fn at_a_cost_of(cost: Str, take papers: List<Paper>) -> Case {
   detail_changed("cost", cost, cost, papers)
 }
 
+// Kim has these papers, and Max has a sound slip. L1 is the only letter, and the case keeps going.
+pub fn with_max(take papers: List<Paper>) -> Case {
+  var given = unchanged(papers).keeping_going()
+  given.trip.current = given.trip.earlier.remove(0)
+
+  slip = filed("m1", "Cat", "2027-03-03", yes("L1", ["zoo"]))
+  given.pupils.push(Pupil { id: "Max", family: "Roy", signers: [signer("Cat")], papers: [slip] })
+  given
+}
+
 pub fn Case.with_former_carer(take self, take name: Name = "Pat", until: Date = march(5)) -> Case {
   @pupils[0].signers.push(signer(name, until))
   self
