@@ -7,7 +7,9 @@ import ../conditions { Limits }
 import ../plans { Activity, Name, Names, Plan, Rules, Trip }
 import ../pupils { Authority, Paper, Pupil, Refusal, Scope, Signer, Slip, Statement, Yearly }
 import ../report
-import ../samples { at_most, by_time, lines_under, march, paper, with_detail, withdrawal, yes }
+import ../samples {
+  at_most, by_time, lines_under, march, paper, school_rules, with_detail, withdrawal, yes,
+}
 
 pub data Case { trip: Trip, pupils: List<Pupil>, keep_going: Bool = false }
 
@@ -50,6 +52,24 @@ pub fn at_a_cost_of(cost: Str, take papers: List<Paper>) -> Case {
   detail_changed("cost", cost, cost, papers)
 }
 
+pub fn detailed_zoo() -> Activity {
+  Activity {
+    ..zoo(),
+    details: Map.of_pairs([("cost", "9.00"), ("back", "15:00"), ("teacher", "Ms Hill")]),
+  }
+}
+
+// L1 has the detailed zoo. The school allows some leeway on each detail, and Pat is a former carer.
+pub fn revised(take planned: Activity, take papers: List<Paper>) -> Case {
+  var given = changed(detailed_zoo(), planned, papers).with_former_carer()
+  given.trip.rules.leeway = school_rules().leeway
+  given
+}
+
+pub fn back_moved_to(back: Str, take papers: List<Paper>) -> Case {
+  revised(with_detail(detailed_zoo(), "back", back), papers)
+}
+
 // Kim has these papers, and Max has a sound slip. L1 is the only letter, and the case keeps going.
 pub fn with_max(take papers: List<Paper>) -> Case {
   var given = unchanged(papers).keeping_going()
@@ -88,6 +108,15 @@ pub fn y2(signed: Str = "2027-03-05", take kinds: Names = ["visit"]) -> Paper {
 pub fn s1(take only_if: Limits = Map()) -> Paper {
   slip = Slip { plan: "L1", yes: ["zoo"], only_if: Map.of_pairs([("zoo", only_if)]) }
   filed("s1", "Ann", "2027-03-03", :slip(slip))
+}
+
+// Like s1, but only if the return is by 15:10.
+pub fn conditional_slip(take by: Name = "Ann", day: Int = 3, take plan: Name = "L1") -> Paper {
+  Paper { id: "s1", signer: by, signed: march(day), says: :slip(slip_if_back_by("15:10", plan)) }
+}
+
+pub fn slip_if_back_by(latest: Str, take plan: Name) -> Slip {
+  Slip { plan, yes: ["zoo"], only_if: Map.of_pairs([("zoo", back_by(latest))]) }
 }
 
 // Ann's refusal note.
@@ -137,3 +166,4 @@ pub fn not_enough(given: Case) -> Text {
 pub const cleared_by_y1 = "cleared   Kim: y1 (Bob, 2026-09-01)"
 pub const awaiting_either = "AWAITING  Kim: needs an answer from Ann or Bob"
 pub const awaiting_ann = "AWAITING  Kim: needs an answer from Ann"
+pub const back_too_late = `says yes only if back is by 15:10 (now "15:20")`
