@@ -110,6 +110,11 @@ pub fn s1(take only_if: Limits = Map()) -> Paper {
   filed("s1", "Ann", "2027-03-03", :slip(slip))
 }
 
+// Like y1, but only at a cost of up to 10.00, and with Ms Hill.
+pub fn limited_consent() -> Paper {
+  y1(Map.of_pairs([("cost", at_most(10.00)), ("teacher", :exactly("Ms Hill"))]))
+}
+
 // Like s1, but only if the return is by 15:10.
 pub fn conditional_slip(take by: Name = "Ann", day: Int = 3, take plan: Name = "L1") -> Paper {
   Paper { id: "s1", signer: by, signed: march(day), says: :slip(slip_if_back_by("15:10", plan)) }
@@ -154,6 +159,11 @@ pub fn printed(heading: Str, given: Case) -> List<Text> {
 
 pub fn kims_line(given: Case) -> Text { printed("ROSTER", given)[1] }
 
+pub fn is_asking_ann(given: Case) -> Bool {
+  outcome(given).rosters[0].entries[0].status is :awaiting(waiting)
+    and waiting.ask == :each_of(["Ann"])
+}
+
 // Returns what the request says after its first question.
 pub fn reasons(given: Case) -> List<Text> { copy printed("REQUEST", given)[2..] }
 
@@ -166,4 +176,5 @@ pub fn not_enough(given: Case) -> Text {
 pub const cleared_by_y1 = "cleared   Kim: y1 (Bob, 2026-09-01)"
 pub const awaiting_either = "AWAITING  Kim: needs an answer from Ann or Bob"
 pub const awaiting_ann = "AWAITING  Kim: needs an answer from Ann"
+pub const back_in_time = "says yes only if back is by 15:10"
 pub const back_too_late = `says yes only if back is by 15:10 (now "15:20")`
