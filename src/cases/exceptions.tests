@@ -4,8 +4,8 @@ import ../pupils { Authority, Paper }
 import ../samples { march, paper, refusal, with_detail, yes }
 import ./zoo {
   Case, awaiting_ann, back_in_time, back_moved_to, back_too_late, changed, cleared_by_y1,
-  conditional_slip, date, is_asking_ann, kims_line, n1, outcome, plain_yes, postponed_to, s1, y1,
-  zoo,
+  conditional_slip, date, detail_changed, is_asking_ann, kims_line, n1, outcome, plain_yes,
+  postponed_to, s1, y1, zoo,
 }
 
 test "a slip overrules its signer's note only while its condition is met" {
@@ -78,4 +78,16 @@ test "a yes to a later day leaves the pupil refused if the activity moves back t
   given.trip.earlier.push(given.trip.current)
   given.trip.current = Plan { id: "L3", issued: march(15), activities: [zoo()] }
   expect kims_line(given) == "REFUSED   Kim: n1 (Ann, 2027-03-02)"
+}
+
+fn with_note_against(kind: Str, cost: Str) -> Case {
+  detail_changed("cost", "5.00", cost, [s1(), n1(:kinds([kind]))]).keeping_going()
+}
+
+test "an exception to a note that's set aside can hold, but is never open to question" {
+  expect kims_line(with_note_against("vist", "9.00")) == "REFUSED   Kim: n1 (Ann, 2027-03-02)"
+  expect outcome(with_note_against("vist", "9.00")).requests.is_empty()
+  expect kims_line(with_note_against("visit", "9.00")) == awaiting_ann
+  expect kims_line(with_note_against(each("vist", "visit"), "5.00"))
+    == "cleared   Kim: s1 (Ann, 2027-03-03)"
 }

@@ -65,3 +65,14 @@ test "a withdrawal that's set aside withdraws nothing, and gets no notice" {
   expect printed("PAPERS TO MEND", given) == ["pupil Kim, paper w1: {fault}"]
   expect outcome(given).notices.is_empty()
 }
+
+test "a slip overrules the withdrawal that names it, if that's dated on an earlier day" {
+  (day, line) = each(
+    (2, "cleared   Kim: s1 (Ann, 2027-03-03)"),
+    (3, "REFUSED   Kim: w1 (Ann, 2027-03-03), despite s1 (Ann, 2027-03-03)"),
+  )
+
+  given = unchanged([s1(), w1("Ann", "s1", day)]).keeping_going()
+  expect outcome(given).to_mend.map(item => item.paper) == ["w1"]
+  expect kims_line(given) == line
+}

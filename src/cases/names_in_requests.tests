@@ -1,11 +1,11 @@
 // Whom a request names, and which names are kept out of it.
 import json
 import ../plans { Name }
-import ../pupils { Authority, Paper, Signer }
+import ../pupils { Authority, Paper, Pupil, Signer }
 import ../samples { march, yes }
 import ./zoo {
-  back_moved_to, conditional_slip, filed, kims_line, outcome, printed, reasons, slip_if_back_by,
-  unchanged,
+  Case, awaiting_either, back_moved_to, conditional_slip, detail_changed, filed, kims_line, outcome,
+  printed, reasons, s1, signer, slip_if_back_by, unchanged, y1,
 }
 
 test "a guardian whose authority starts tomorrow isn't said to be missing from the record" {
@@ -54,4 +54,28 @@ test "a request gives a condition that names someone whom it asks, or no signer"
   driver = each("Ann", "Patel")
   expect reasons(back_moved_to("15:00", [only_if_driven_by(driver, "Pat")]))[0]
     == "The paper signed on 2027-03-03 says yes only if driver is \"{driver}\" (now not stated)."
+}
+
+fn only_if_taught_by(teacher: Str) -> Case {
+  papers = [y1(Map.of_pairs([("teacher", :exactly(teacher))]))]
+  detail_changed("teacher", "Mr Shah", "Mr Shah", papers)
+}
+
+test "only a whole name is found, and only an ASCII letter makes it part of a longer word" {
+  (carer, withheld, given) = each(("Ana", "Anaïs", "Anais"), ("Pat Lund", "Pat Lund", "Pat"))
+  expect kims_line(only_if_taught_by(each(withheld, given)).with_former_carer(carer))
+    == awaiting_either
+  expect reasons(only_if_taught_by(withheld).with_former_carer(carer))[0]
+    == "The paper signed on 2026-09-01 says yes only if a condition is met that isn't repeated here."
+  expect reasons(only_if_taught_by(given).with_former_carer(carer))[0]
+    == "The paper signed on 2026-09-01 says yes only if teacher is \"{given}\" (now \"Mr Shah\")."
+}
+
+test "the name of a sibling's signer isn't found" {
+  var given = only_if_taught_by("Pat")
+  signers = [signer("Ann"), signer("Pat", until: march(5))]
+  given.pupils.push(Pupil { id: "Max", family: "Lee", signers, papers: [s1()] })
+  expect printed("ROSTER", given)[1..] == [awaiting_either, "cleared   Max: s1 (Ann, 2027-03-03)"]
+  expect reasons(given)[0]
+    == `The paper signed on 2026-09-01 says yes only if teacher is "Pat" (now "Mr Shah").`
 }

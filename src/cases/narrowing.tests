@@ -3,8 +3,8 @@ import ../clearance { BadRecords }
 import ../pupils { Authority, Paper }
 import ../samples { at_most, march, paper, refusal }
 import ./zoo {
-  Case, at_a_cost_of, awaiting_ann, awaiting_either, cleared_by_y1, kims_line, not_enough, outcome,
-  reasons, s1, y1, y2,
+  Case, at_a_cost_of, awaiting_ann, awaiting_either, cleared_by_y1, filed, kims_line, not_enough,
+  outcome, reasons, s1, y1, y2,
 }
 
 const y1_is_narrowed = `{"source":{"paper":"y1","signed":"2026-09-01"},"why":{"type":"narrowed"}}`
@@ -75,4 +75,39 @@ test "a limit that's set aside narrows its signer's others, whatever its kinds a
   expect kims_line(given) == awaiting_either
   expect not_enough(given) == "[{y1_is_narrowed}]"
   expect outcome(Case { ..given, keep_going: false }) fails BadRecords { .. }
+}
+
+test "a consent is narrowed by a limit of the same day, and not by an earlier one" {
+  later = Paper { ..y1(), id: "y3", signed: march(6) }
+  expect kims_line(at_a_cost_of("40.00", [y1(), y2(), later]))
+    == "cleared   Kim: y3 (Bob, 2027-03-06)"
+
+  same_day = at_a_cost_of("40.00", [y1(), y2(), Paper { ..later, signed: march(5) }])
+  expect kims_line(same_day) == awaiting_either
+
+  [first, second, third] = outcome(same_day).requests[0].questions[0].not_enough else {
+    panic("each of the three papers has a reason")
+  }
+
+  expect first.source.paper == "y1" and first.why is :narrowed
+  expect second.source.paper == "y2" and second.why is :unmet(_)
+  expect third.source.paper == "y3" and third.why is :narrowed
+}
+
+test "a limit narrows only if its own consent lasts to the activity" {
+  (last_day, line) = each((19, cleared_by_y1), (20, awaiting_either))
+  var newer = y2()
+  if edit newer.says is :yearly(given) { given.until = march(last_day) }
+  expect kims_line(at_a_cost_of("40.00", [y1(), newer])) == line
+}
+
+test "a limit that's set aside still narrows while a no that's set aside holds the pupil back" {
+  note = filed("n2", "Pat", "2027-04-02", refusal(:everything))
+  given = at_a_cost_of("40.00", [y1(), y2("2027-04-05"), note]).with_former_carer().keeping_going()
+  expect outcome(given).to_mend.map(item => item.paper) == ["y2", "n2"]
+  expect kims_line(given) == "{awaiting_either}, after a former carer's no in n2 (Pat, 2027-04-02)"
+  expect not_enough(given) == "[{y1_is_narrowed}]"
+  expect not outcome(given).requests[0].questions[0].has_earlier_refusal
+  expect reasons(given)
+    == ["The paper signed on 2026-09-01 {narrowed_words}.", "This needs an answer from Ann or Bob."]
 }

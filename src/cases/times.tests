@@ -34,3 +34,17 @@ test "a time is printed with seconds only if it has any" {
   expect reasons(back_moved_to("15:20", [paper("Pat", 3, :slip(slip_if_back_by(latest, "L1")))]))[0]
     == "The paper signed on 2027-03-03 says yes only if back is by {latest} (now \"15:20\")."
 }
+
+fn within_half_an_hour(was: Str, now: Str) -> Case {
+  var given = detail_changed("back", was, now, [s1()])
+  given.trip.rules.leeway["back"] = :minutes(30)
+  given
+}
+
+test "leeway is measured within one day, so it spans 06:00 and not midnight" {
+  past_midnight = within_half_an_hour("23:50", "00:10")
+  expect kims_line(past_midnight) == awaiting_either
+  expect reasons(past_midnight)[0]
+    == `The paper signed on 2027-03-03 was for an earlier plan: back was "23:50" and is now "00:10".`
+  expect kims_line(within_half_an_hour("05:50", "06:10")) == "cleared   Kim: s1 (Ann, 2027-03-03)"
+}
