@@ -91,7 +91,7 @@ fn is_exceeded(paper: Paper, signer: Str, activity: Activity) -> Bool {
 
 // The comparison is with the plan that the slip answers, so that small changes add up. This leaves
 // out the slip's conditions.
-pub fn slip_shortfall(trip: Trip, slip: Slip, activity: Activity) -> Shortfall? {
+fn slip_shortfall(trip: Trip, slip: Slip, activity: Activity) -> Shortfall? {
   claim (result is none) == meaning.slip_covers(trip, slip, activity)
 
   told = trip.as_told(slip.plan, activity.id) else return :not_told

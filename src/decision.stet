@@ -5,6 +5,7 @@ import ./conditions { Condition }
 import ./consent { Shortfall }
 import ./doubts
 import ./due
+import ./exceptions
 import ./meaning
 import ./plans { Activity, Trip }
 import ./pupils { Paper, Pupil }
@@ -121,7 +122,7 @@ fn who_to_ask(
     }
 
     if pupil.has_lost(no.signer, today) { continue }
-    if not is_open(trip, pupil, no, activity, today) { return none }
+    if not exceptions.is_open(trip, pupil, no, activity, today) { return none }
     names.push_unique(no.signer)
   }
 
@@ -134,29 +135,6 @@ fn who_to_ask(
   signers = pupil.signers.filter(signer => pupil.may_consent(signer.name, today, activity))
   if signers.is_empty() and not standing.is_empty() { return none }
   :any_of(signers.map(signer => signer.name))
-}
-
-// A no that only stands because the plan has changed is a question for its signer again.
-fn is_open(trip: Trip, pupil: Pupil, no: Paper, activity: Activity, today: Date) -> Bool {
-  claim result == meaning.is_open(trip, pupil, no, activity, today)
-
-  (refusals.has_lapsed(trip, no, activity)
-      or pupil.papers.any(later => reopens(trip, pupil, later, no, activity)))
-    and pupil.may_consent(no.signer, today, activity)
-}
-
-// Whether the refusal's own signer had overruled it, until the plan changed. Any authority is
-// enough for that, even if the slip was never a valid yes.
-fn reopens(trip: Trip, pupil: Pupil, later: Paper, refusal: Paper, activity: Activity) -> Bool {
-  claim result == meaning.reopens(trip, pupil, later, refusal, activity)
-
-  later.signer == refusal.signer
-    and refusals.can_overrule(trip, pupil, later, refusal, activity)
-    and pupil.may_sign(later.signer, later.signed)
-    and (refusals.has_lapsed(trip, later, activity)
-      or (later.says is :slip(slip)
-        and consent.slip_shortfall(trip, slip, activity) is some(:outdated(_))
-        and later.unmet(activity).is_empty()))
 }
 
 fn shortfalls(trip: Trip, pupil: Pupil, activity: Activity, set_aside: [Paper]) -> List<NotEnough> {
