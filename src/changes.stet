@@ -1,9 +1,9 @@
 // Compares what a signer was told about an activity with what's planned now.
 import json { Json }
 import time { Date, TimeOfDay }
-import ./explanations
-import ./meaning
 import ./plans { Activity, Leeway, Rules, read_amount }
+import ./spec/meaning
+import ./spec/reason_spec
 
 // A difference that needs fresh consent.
 pub type Change = moved(Moved) | new_kind(NewKind) | detail(ChangedDetail)
@@ -19,7 +19,7 @@ pub Change is Json { tag = :member("type") }
 // Returns the differences that need fresh consent. If there are none, the signer's yes still holds.
 pub fn needing_consent(rules: Rules, told: Activity, planned: Activity) -> List<Change> {
   claim result.is_empty() == meaning.is_as_told(rules, told, planned)
-  claim explanations.are_the_changes(rules, told, planned, result)
+  claim reason_spec.are_the_changes(rules, told, planned, result)
 
   moves(rules, told, planned) + new_kinds(told, planned) + changed_details(rules, told, planned)
 }
@@ -47,8 +47,8 @@ fn new_kinds(told: Activity, planned: Activity) -> List<Change> {
 
 fn changed_details(rules: Rules, told: Activity, planned: Activity) -> List<Change> {
   claim result.is_empty() == meaning.details_hold(rules, told, planned)
-  claim every change in result { explanations.is_real(rules, told, planned, change) }
-  claim explanations.has_each_detail(rules, told, planned, result)
+  claim every change in result { reason_spec.is_real(rules, told, planned, change) }
+  claim reason_spec.has_each_detail(rules, told, planned, result)
 
   dropped = told.details.keys().filter(name => not planned.details.has(name))
   (planned.details.keys() + dropped).filter_map(name => {

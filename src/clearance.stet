@@ -4,15 +4,16 @@ import time { Date }
 import ./conditions { Condition }
 import ./consent { Shortfall, Unmet }
 import ./decision { Ask, NotEnough, Status, Terms }
-import ./doubts
-import ./due
 import ./mending { ToMend }
 import ./mistakes { Mistake }
 import ./notices { Notice }
 import ./plans { Activity, Trip }
 import ./pupils { Paper, Pupil }
-import ./soundness
-import ./summaries
+import ./spec/entry_spec
+import ./spec/mending_spec
+import ./spec/mistake_spec
+import ./spec/notice_spec
+import ./spec/outcome_spec
 
 pub data Records is Json { trip: Trip, pupils: List<Pupil> }
 
@@ -73,12 +74,12 @@ pub fn clear(records: Records, today: Date) -> Outcome {
 
   claim never panics
   claim terminates
-  claim succeeds == soundness.is_sound(records.trip, records.pupils, today)
+  claim succeeds == mistake_spec.is_sound(records.trip, records.pupils, today)
   claim if fails BadRecords(bad) { bad.mistakes.all_distinct(mistake => mistake) }
   claim if fails BadRecords(bad) {
-    soundness.points_to_the_papers(records.trip, records.pupils, today, bad.mistakes)
-      and soundness.are_in_papers(bad.mistakes)
-        == soundness.is_sound_but_for_papers(records.trip, records.pupils, today)
+    mistake_spec.points_to_the_papers(records.trip, records.pupils, today, bad.mistakes)
+      and mistake_spec.are_in_papers(bad.mistakes)
+        == mistake_spec.is_sound_but_for_papers(records.trip, records.pupils, today)
   }
 
   claim if succeeds { result.to_mend.is_empty() }
@@ -97,7 +98,7 @@ pub fn clear(records: Records, today: Date) -> Outcome {
 
   claim if succeeds {
     result.rosters.size == activities.size and every at, activity in activities {
-      summaries.is_roster_for(records, activity, today, result.rosters[at])
+      outcome_spec.is_roster_for(records, activity, today, result.rosters[at])
     }
   }
 
@@ -107,20 +108,20 @@ pub fn clear(records: Records, today: Date) -> Outcome {
   }
 
   claim if succeeds {
-    summaries.are_alternatives(result.alternatives, records.pupils, result.rosters)
+    outcome_spec.are_alternatives(result.alternatives, records.pupils, result.rosters)
   }
 
   claim if succeeds {
-    summaries.are_requests(result.requests, records.pupils, result.rosters)
+    outcome_spec.are_requests(result.requests, records.pupils, result.rosters)
   }
 
   claim if succeeds {
-    every pupil in records.pupils { notices.reports_all(records.trip, pupil, result.notices) }
+    every pupil in records.pupils { notice_spec.reports_all(records.trip, pupil, result.notices) }
   }
 
   claim if succeeds {
     every notice in result.notices {
-      any pupil in records.pupils { notices.is_due(records.trip, pupil, notice) }
+      any pupil in records.pupils { notice_spec.is_due(records.trip, pupil, notice) }
     }
   }
 
@@ -138,24 +139,28 @@ pub fn clear(records: Records, today: Date) -> Outcome {
 
 // Does what `clear` does, but a paper with a mistake is set aside, and doesn't reject the records.
 pub fn keep_going(records: Records, today: Date) -> Outcome {
-  spec roll = records.pupils.map(pupil => doubts.with_sound_papers(records.trip, pupil, today))
+  spec roll =
+    records.pupils.map(pupil => mending_spec.with_sound_papers(records.trip, pupil, today))
 
   claim never panics
   claim terminates
-  claim succeeds == soundness.is_sound_but_for_papers(records.trip, records.pupils, today)
-  claim if succeeds { doubts.has_the_rosters(records, today, result) }
-  claim if succeeds { doubts.lists_the_mistyped(records, today, result.to_mend) }
+  claim succeeds == mistake_spec.is_sound_but_for_papers(records.trip, records.pupils, today)
+  claim if succeeds { mending_spec.has_the_rosters(records, today, result) }
   claim if succeeds {
-    summaries.are_alternatives(result.alternatives, roll, result.rosters)
+    mending_spec.lists_the_mistyped(records, today, result.to_mend)
   }
 
   claim if succeeds {
-    summaries.are_requests(result.requests, roll, result.rosters)
+    outcome_spec.are_alternatives(result.alternatives, roll, result.rosters)
+  }
+
+  claim if succeeds {
+    outcome_spec.are_requests(result.requests, roll, result.rosters)
   }
 
   claim if succeeds {
     every notice in result.notices {
-      any pupil in roll { notices.is_due(records.trip, pupil, notice) }
+      any pupil in roll { notice_spec.is_due(records.trip, pupil, notice) }
     }
   }
 
@@ -164,7 +169,7 @@ pub fn keep_going(records: Records, today: Date) -> Outcome {
     every listed, activity in records.trip.current.activities {
       every at, pupil in records.pupils {
         entry = result.rosters[listed].entries[at]
-        mistyped = doubts.papers_set_aside(records.trip, pupil, today)
+        mistyped = mending_spec.papers_set_aside(records.trip, pupil, today)
         if mistyped.is_empty() {
           identical(entry, entry_for(records.trip, roll[at], activity, today))
         } else {
@@ -175,9 +180,10 @@ pub fn keep_going(records: Records, today: Date) -> Outcome {
   }
 
   // A pupil with no mistakes keeps every paper.
-  prove if soundness.is_sound(records.trip, records.pupils, today) {
+  prove if mistake_spec.is_sound(records.trip, records.pupils, today) {
     every at, pupil in records.pupils {
-      identical(roll[at], pupil) and doubts.papers_set_aside(records.trip, pupil, today).is_empty()
+      identical(roll[at], pupil)
+        and mending_spec.papers_set_aside(records.trip, pupil, today).is_empty()
     }
   }
 
@@ -188,18 +194,19 @@ pub fn keep_going(records: Records, today: Date) -> Outcome {
 }
 
 fn clear_around(records: Records, found: [Mistake], today: Date) -> Outcome {
-  spec sound = records.pupils.map(pupil => doubts.with_sound_papers(records.trip, pupil, today))
+  spec sound =
+    records.pupils.map(pupil => mending_spec.with_sound_papers(records.trip, pupil, today))
 
-  proved require soundness.is_sound_but_for_papers(records.trip, records.pupils, today)
-  proved require soundness.points_to_the_papers(records.trip, records.pupils, today, found)
-  claim doubts.has_the_rosters(records, today, result)
-  claim doubts.lists_the_mistyped(records, today, result.to_mend)
-  claim summaries.are_alternatives(result.alternatives, sound, result.rosters)
-  claim summaries.are_requests(result.requests, sound, result.rosters)
+  proved require mistake_spec.is_sound_but_for_papers(records.trip, records.pupils, today)
+  proved require mistake_spec.points_to_the_papers(records.trip, records.pupils, today, found)
+  claim mending_spec.has_the_rosters(records, today, result)
+  claim mending_spec.lists_the_mistyped(records, today, result.to_mend)
+  claim outcome_spec.are_alternatives(result.alternatives, sound, result.rosters)
+  claim outcome_spec.are_requests(result.requests, sound, result.rosters)
   claim every listed, activity in records.trip.current.activities {
     every at, pupil in records.pupils {
       entry = result.rosters[listed].entries[at]
-      mistyped = doubts.papers_set_aside(records.trip, pupil, today)
+      mistyped = mending_spec.papers_set_aside(records.trip, pupil, today)
       if mistyped.is_empty() {
         identical(entry, entry_for(records.trip, sound[at], activity, today))
       } else {
@@ -209,7 +216,7 @@ fn clear_around(records: Records, found: [Mistake], today: Date) -> Outcome {
   }
 
   claim every notice in result.notices {
-    any pupil in sound { notices.is_due(records.trip, pupil, notice) }
+    any pupil in sound { notice_spec.is_due(records.trip, pupil, notice) }
   }
 
   trip = records.trip
@@ -241,7 +248,7 @@ fn entry_around(
   activity: Activity,
   today: Date,
 ) -> Entry {
-  claim doubts.is_entry(trip, pupil, set_aside, activity, today, result)
+  claim mending_spec.is_entry(trip, pupil, set_aside, activity, today, result)
   claim if set_aside.is_empty() { identical(result, entry_for(trip, pupil, activity, today)) }
 
   held_by = set_aside.filter(paper => mending.holds_back(trip, pupil, paper, activity, today))
@@ -256,7 +263,7 @@ fn entry_around(
 }
 
 fn roster(records: Records, activity: Activity, today: Date) -> Roster {
-  claim summaries.is_roster_for(records, activity, today, result)
+  claim outcome_spec.is_roster_for(records, activity, today, result)
   claim every at, pupil in records.pupils {
     identical(result.entries[at], entry_for(records.trip, pupil, activity, today))
   }
@@ -273,8 +280,8 @@ fn entry_for(
   set_aside: [Paper] = [],
 ) -> Entry {
   claim result.pupil == pupil.id
-    and due.is_status(trip, pupil, activity, today, result.status, set_aside)
-  claim summaries.gives_its_conditions(trip, pupil, activity, result, set_aside)
+    and entry_spec.is_status(trip, pupil, activity, today, result.status, set_aside)
+  claim outcome_spec.gives_its_conditions(trip, pupil, activity, result, set_aside)
 
   status = decision.decide(trip, pupil, activity, today, set_aside)
   conditions = if status is :cleared(_) {
@@ -289,13 +296,13 @@ fn entry_for(
 fn alternatives(roll: [Pupil], rosters: [Roster]) -> List<Alternative> {
   require every roster in rosters { roster.entries.size == roll.size }
   proved require roll.all_distinct(pupil => pupil.id)
-  claim summaries.are_alternatives(result, roll, rosters)
+  claim outcome_spec.are_alternatives(result, roll, rosters)
 
   var needed = List<Alternative>()
   for at, pupil in roll {
     // The claim holds for the pupils who are done, one part to a line.
-    invariant summaries.provides_for(needed, roll[..at], rosters)
-    invariant summaries.lists_only_needs(needed, roll[..at], rosters)
+    invariant outcome_spec.provides_for(needed, roll[..at], rosters)
+    invariant outcome_spec.lists_only_needs(needed, roll[..at], rosters)
     invariant needed.all_distinct(each => each.pupil)
 
     refused = activities_where(rosters, at, status => status is :refused(_))
@@ -323,7 +330,7 @@ fn requests(roll: [Pupil], rosters: [Roster]) -> List<Request> {
     every at, pupil in roll { roster.entries[at].pupil == pupil.id }
   }
 
-  claim summaries.are_requests(result, roll, rosters)
+  claim outcome_spec.are_requests(result, roll, rosters)
 
   var by_family = Map<Text, List<Question>>()
   for at, pupil in roll {
@@ -331,16 +338,17 @@ fn requests(roll: [Pupil], rosters: [Roster]) -> List<Request> {
       every roster in rosters {
         if roster.entries[done].status is :awaiting(_) {
           by_family.get(roll[done].family) is some(so_far)
-            and summaries.asks_about(so_far, roster.entries[done].pupil, roster.activity.id)
+            and outcome_spec.asks_about(so_far, roster.entries[done].pupil, roster.activity.id)
         }
       }
     }
 
     invariant every family, so_far in by_family {
-      not so_far.is_empty() and summaries.asks_only_the_awaited(so_far, family, roll[..at], rosters)
+      not so_far.is_empty()
+        and outcome_spec.asks_only_the_awaited(so_far, family, roll[..at], rosters)
     }
 
-    invariant every _, so_far in by_family { summaries.has_no_repeats(so_far) }
+    invariant every _, so_far in by_family { outcome_spec.has_no_repeats(so_far) }
 
     asked = questions(rosters, at, pupil)
     if not asked.is_empty() { by_family.get_or_insert(pupil.family, []).append(asked) }
@@ -354,12 +362,12 @@ fn questions(rosters: [Roster], at: Size, pupil: Pupil) -> List<Question> {
   require every roster in rosters { at < roster.entries.size }
   claim every roster in rosters {
     if roster.entries[at].status is :awaiting(_) {
-      summaries.asks_about(result, roster.entries[at].pupil, roster.activity.id)
+      outcome_spec.asks_about(result, roster.entries[at].pupil, roster.activity.id)
     }
   }
 
   claim every question in result {
-    any roster in rosters { summaries.is_question_for(question, roster, at, pupil) }
+    any roster in rosters { outcome_spec.is_question_for(question, roster, at, pupil) }
   }
 
   claim if rosters.all_distinct(roster => roster.activity.id) {
@@ -381,7 +389,7 @@ fn questions(rosters: [Roster], at: Size, pupil: Pupil) -> List<Question> {
 
 // Leaves out the paper's signer, and any condition that names a signer who isn't asked.
 fn for_family(cited: NotEnough, pupil: Pupil, ask: Ask) -> FellShort {
-  claim summaries.is_sent_for(result, cited, pupil, ask)
+  claim outcome_spec.is_sent_for(result, cited, pupil, ask)
 
   source = Mention { paper: cited.source.paper, signed: cited.source.signed }
   :unmet(unmet) = cited.why else return FellShort { source, why: cited.why }
@@ -395,7 +403,7 @@ fn for_family(cited: NotEnough, pupil: Pupil, ask: Ask) -> FellShort {
 }
 
 fn names_another(condition: Condition, pupil: Pupil, ask: Ask) -> Bool {
-  claim result == summaries.names_another(condition, pupil, ask)
+  claim result == outcome_spec.names_another(condition, pupil, ask)
 
   match ask {
     :any_of(asked) | :each_of(asked) =>

@@ -1,9 +1,9 @@
 // The conditions that a signer puts on a yes, and whether an activity meets them.
 import json { Json }
 import time { TimeOfDay }
-import ./explanations
-import ./meaning
 import ./plans { Activity, Amount, read_amount }
+import ./spec/meaning
+import ./spec/reason_spec
 
 // What a signer asks of one detail. A ceiling or a time includes the limit itself.
 pub type Limit = at_most(Ceiling) | by(TimeOfDay) | exactly(Text)
@@ -29,14 +29,14 @@ pub data Condition { detail: Text, limit: Limit, now: Text? }
 
 pub fn all(limits: Limits, activity: Activity) -> List<Condition> {
   claim result.is_empty() == limits.is_empty()
-  claim explanations.are_the_conditions(limits, activity, result)
+  claim reason_spec.are_the_conditions(limits, activity, result)
 
   limits.map((detail, limit) => Condition { detail, limit, now: activity.details.get(detail) })
 }
 
 pub fn unmet(limits: Limits, activity: Activity) -> List<Condition> {
   claim result.is_empty() == meaning.are_met(limits, activity)
-  claim explanations.are_the_unmet(limits, activity, result)
+  claim reason_spec.are_the_unmet(limits, activity, result)
 
   limits.filter_map((detail, limit) => {
     now = activity.details.get(detail)

@@ -2,10 +2,10 @@
 import json { Json }
 import ./changes { Change }
 import ./conditions { Condition }
-import ./explanations
-import ./meaning
 import ./plans { Activity, Rules, Trip }
 import ./pupils { Paper, Pupil, Slip, Yearly }
+import ./spec/meaning
+import ./spec/reason_spec
 
 // Why a slip or a yearly consent doesn't clear an activity.
 pub type Shortfall =
@@ -40,7 +40,7 @@ pub fn weigh(
   claim (result is :short(:outdated(_))) == meaning.is_outdated_yes(trip, pupil, paper, activity)
   claim (result is :not_a_consent) == (paper.says is :refusal(_) | :withdrawal(_))
   claim if result is :short(why) {
-    explanations.is_true_of(trip, pupil, paper, activity, set_aside, why)
+    reason_spec.is_true_of(trip, pupil, paper, activity, set_aside, why)
   }
 
   shortfall = match paper.says {

@@ -3,13 +3,13 @@ import json { Json }
 import time { Date }
 import ./conditions { Condition }
 import ./consent { Shortfall }
-import ./doubts
-import ./due
 import ./exceptions
-import ./meaning
 import ./plans { Activity, Trip }
 import ./pupils { Paper, Pupil }
 import ./refusals
+import ./spec/entry_spec
+import ./spec/meaning
+import ./spec/mending_spec
 
 pub type Status = cleared(Cleared) | refused(Refused) | awaiting(Awaiting)
 
@@ -45,8 +45,10 @@ pub fn decide(
 ) -> Status {
   claim (result is :cleared(_)) == meaning.may_go(trip, pupil, activity, set_aside)
   claim (result is :refused(_)) == meaning.is_refused(trip, pupil, activity, today)
-  claim due.cites_its_papers(trip, pupil, activity, today, result, set_aside)
-  claim if result is :awaiting(waiting) { due.is_ask(trip, pupil, activity, today, waiting.ask) }
+  claim entry_spec.cites_its_papers(trip, pupil, activity, today, result, set_aside)
+  claim if result is :awaiting(waiting) {
+    entry_spec.is_ask(trip, pupil, activity, today, waiting.ask)
+  }
 
   consents =
     pupil.papers.filter(paper => consent.weigh(trip, pupil, paper, activity, set_aside) is :valid)
@@ -74,7 +76,7 @@ pub fn decide_held(
   today: Date,
   set_aside: [Paper],
 ) -> Status {
-  claim doubts.is_held(trip, pupil, held_by, activity, today, result, set_aside)
+  claim mending_spec.is_held(trip, pupil, held_by, activity, today, result, set_aside)
 
   standing = refusals.standing(trip, pupil, activity)
   if held_by.all(no => pupil.has_signer(no.signer) and pupil.has_lost(no.signer, today))
@@ -108,13 +110,13 @@ fn who_to_ask(
     pupil.papers.filter(paper => meaning.is_standing_no(trip, pupil, paper, activity)),
   )
   claim (result is none) == meaning.is_refused(trip, pupil, activity, today)
-  claim if result is some(ask) { due.is_ask(trip, pupil, activity, today, ask) }
+  claim if result is some(ask) { entry_spec.is_ask(trip, pupil, activity, today, ask) }
 
   // A present guardian has to answer for their own no. Their slip settles a former carer's too.
   var names = List<Text>()
   for at, no in standing {
     invariant names.all_distinct(name => name)
-    invariant every name in names { due.must_answer(trip, pupil, activity, today, name) }
+    invariant every name in names { entry_spec.must_answer(trip, pupil, activity, today, name) }
     invariant every done in standing[..at] {
       if meaning.is_still_a_signer(pupil, done.signer, today) {
         names.has(done.signer) and meaning.is_open(trip, pupil, done, activity, today)
@@ -128,7 +130,7 @@ fn who_to_ask(
 
   if not names.is_empty() {
     // So someone may consent today, and a former carer's no doesn't leave the pupil refused.
-    prove due.must_answer(trip, pupil, activity, today, names[0])
+    prove entry_spec.must_answer(trip, pupil, activity, today, names[0])
     return :each_of(names)
   }
 
@@ -138,7 +140,7 @@ fn who_to_ask(
 }
 
 fn shortfalls(trip: Trip, pupil: Pupil, activity: Activity, set_aside: [Paper]) -> List<NotEnough> {
-  claim due.explains_all(trip, pupil, activity, result, set_aside)
+  claim entry_spec.explains_all(trip, pupil, activity, result, set_aside)
 
   pupil.papers.filter_map(paper => {
     :short(why) = consent.weigh(trip, pupil, paper, activity, set_aside) else return none
@@ -147,7 +149,7 @@ fn shortfalls(trip: Trip, pupil: Pupil, activity: Activity, set_aside: [Paper]) 
 }
 
 fn from_former_carers(pupil: Pupil, noes: [Paper], today: Date) -> List<Source> {
-  claim due.cites_former_carers(pupil, today, noes, result)
+  claim entry_spec.cites_former_carers(pupil, today, noes, result)
 
   noes.filter(no => pupil.has_lost(no.signer, today)).map(source)
 }
@@ -159,7 +161,7 @@ pub fn agreed_terms(
   activity: Activity,
   set_aside: [Paper],
 ) -> List<Terms> {
-  claim due.are_the_agreed_terms(trip, pupil, activity, result, set_aside)
+  claim entry_spec.are_the_agreed_terms(trip, pupil, activity, result, set_aside)
 
   pupil.papers.filter_map(paper => {
     only_if = paper.conditions_on(activity)
@@ -173,7 +175,7 @@ pub fn agreed_terms(
 
 // Returns the unmet conditions of each slip whose no stands.
 pub fn unmet_terms(trip: Trip, pupil: Pupil, activity: Activity) -> List<Terms> {
-  claim due.are_the_unmet_terms(trip, pupil, activity, result)
+  claim entry_spec.are_the_unmet_terms(trip, pupil, activity, result)
 
   pupil.papers.filter_map(paper => {
     only_if = paper.unmet(activity)

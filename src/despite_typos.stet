@@ -1,11 +1,11 @@
 // Harms that must never happen when papers are set aside, worded from a parent's side.
 import time { Date }
 import ./clearance { BadRecords, Entry, Records, clear, keep_going }
-import ./doubts
-import ./meaning
 import ./plans { Activity, Trip }
 import ./pupils { Paper, Pupil, Refusal, Slip, Statement }
-import ./soundness
+import ./spec/meaning
+import ./spec/mending_spec
+import ./spec/mistake_spec
 
 pub proof fn keeping_going_changes_no_other_answer(records: Records, today: Date) {
   claim if clear(records, today) returns strict {
@@ -49,14 +49,14 @@ pub proof fn nobody_goes_on_a_mistyped_paper(
   claim if keep_going(records, today) returns outcome
       and outcome.rosters[listed].entries[child].status is :cleared(_) {
     any paper in pupil.papers {
-      soundness.is_sound_paper(records.trip, pupil, paper, today)
+      mistake_spec.is_sound_paper(records.trip, pupil, paper, today)
         and meaning.is_valid_yes(records.trip, pupil, paper, activity, [])
     }
   }
 
   who_goes(records, today, child, listed)
-  kept = doubts.with_sound_papers(records.trip, pupil, today)
-  set_aside = doubts.papers_set_aside(records.trip, pupil, today)
+  kept = mending_spec.with_sound_papers(records.trip, pupil, today)
+  set_aside = mending_spec.papers_set_aside(records.trip, pupil, today)
   prove every paper in kept.papers {
     if meaning.is_valid_yes(records.trip, kept, paper, activity, set_aside) {
       meaning.is_valid_yes(records.trip, pupil, paper, activity, [])
@@ -89,8 +89,8 @@ pub proof fn a_typo_never_loses_my_no(
   }
 
   who_goes(records, today, child, listed)
-  kept = doubts.with_sound_papers(trip, pupil, today)
-  if soundness.is_sound_paper(trip, pupil, no, today) {
+  kept = mending_spec.with_sound_papers(trip, pupil, today)
+  if mistake_spec.is_sound_paper(trip, pupil, no, today) {
     prove meaning.is_standing_no(trip, kept, no, activity)
   } else {
     a_mistyped_no_might_stand(trip, kept, no, activity, today)
@@ -107,7 +107,7 @@ proof fn a_mistyped_no_might_stand(
   require meaning.objects_to(trip, no, activity) or is_a_garbled_no(trip, no, activity)
   require is_a_guardian_or_misspelled(pupil, no.signer, activity)
   require every paper in pupil.papers { not could_end(paper, no, activity) }
-  claim doubts.might_stand(trip, pupil, no, activity, today)
+  claim mending_spec.might_stand(trip, pupil, no, activity, today)
 
   says: Statement = match no.says {
     :refusal(note) if is_a_garbled_no(trip, no, activity) => :refusal(Refusal {
@@ -119,16 +119,16 @@ proof fn a_mistyped_no_might_stand(
   }
 
   meant = Paper { ..no, signed: min(no.signed, today), says }
-  prove doubts.could_be_from(trip, no, meant.signed, today)
-  prove doubts.could_say(trip, no, meant, activity)
+  prove mending_spec.could_be_from(trip, no, meant.signed, today)
+  prove mending_spec.could_say(trip, no, meant, activity)
   prove meaning.objects_to(trip, meant, activity)
-  prove if doubts.is_on_record(pupil, no.signer) {
+  prove if mending_spec.is_on_record(pupil, no.signer) {
     meaning.is_standing_no(trip, pupil, meant, activity)
   }
 }
 
 spec fn is_a_guardian_or_misspelled(pupil: Pupil, name: Str, activity: Activity) -> Bool {
-  not doubts.is_on_record(pupil, name) or any signer in pupil.signers {
+  not mending_spec.is_on_record(pupil, name) or any signer in pupil.signers {
     signer.name == name
       and any spell in signer.authority { spell.from <= activity.date and spell.until is none }
   }
@@ -141,7 +141,7 @@ spec fn could_end(paper: Paper, no: Paper, activity: Activity) -> Bool {
 // Whether the paper says no to something that doesn't exist, and that may be this activity.
 spec fn is_a_garbled_no(trip: Trip, paper: Paper, activity: Activity) -> Bool {
   match paper.says {
-    :slip(slip) => any id in slip.no { doubts.is_in_no_plan(trip, id) }
+    :slip(slip) => any id in slip.no { mending_spec.is_in_no_plan(trip, id) }
     :refusal(note) =>
       meaning.lasts_to(note.until, activity.date) and has_an_unknown_name(trip, note)
     :yearly(_) | :withdrawal(_) => false
@@ -152,7 +152,7 @@ spec fn has_an_unknown_name(trip: Trip, note: Refusal) -> Bool {
   match note.of {
     :everything => false
     :kinds(kinds) => any kind in kinds { not trip.rules.kinds.has(kind) }
-    :activities(ids) => any id in ids { doubts.is_in_no_plan(trip, id) }
+    :activities(ids) => any id in ids { mending_spec.is_in_no_plan(trip, id) }
   }
 }
 
@@ -170,10 +170,10 @@ pub proof fn my_no_holds_wherever_it_would_once_mended(
 
   spec trip = records.trip
   spec pupil = records.pupils[child]
-  spec kept = doubts.with_sound_papers(trip, pupil, today)
+  spec kept = mending_spec.with_sound_papers(trip, pupil, today)
   spec activity = trip.current.activities[listed]
 
-  require any each in doubts.mistyped(trip, pupil, today) { identical(each, typed) }
+  require any each in mending_spec.mistyped(trip, pupil, today) { identical(each, typed) }
   require meant.id == typed.id, meant.signer == typed.signer
   require meant.signed <= today, meant.signed == typed.signed or today < typed.signed
   require meant.says is :refusal(note) and mends(trip, pupil, typed, note)
@@ -184,17 +184,17 @@ pub proof fn my_no_holds_wherever_it_would_once_mended(
   }
 
   who_goes(records, today, child, listed)
-  counted = doubts.as_counted(pupil, typed)
-  prove any each in doubts.papers_set_aside(trip, pupil, today) { identical(each, counted) }
+  counted = mending_spec.as_counted(pupil, typed)
+  prove any each in mending_spec.papers_set_aside(trip, pupil, today) { identical(each, counted) }
 
   if typed.says is not :withdrawal(_) { return }
 
   // The paper is read as a refusal that's at least as hard to end as the one that was meant.
   widest = Paper { ..counted, signed: meant.signed }
-  prove doubts.could_be_from(trip, counted, widest.signed, today)
-  prove doubts.could_say(trip, counted, widest, activity)
+  prove mending_spec.could_be_from(trip, counted, widest.signed, today)
+  prove mending_spec.could_say(trip, counted, widest, activity)
   prove meaning.is_standing_no(trip, kept, widest, activity)
-  prove doubts.might_stand(trip, kept, counted, activity, today)
+  prove mending_spec.might_stand(trip, kept, counted, activity, today)
 }
 
 // Whether the paper may have been meant as this note, whatever the note refuses.
@@ -223,7 +223,7 @@ pub proof fn a_typo_never_loses_my_limit(
   spec pupil = records.pupils[child]
   spec activity = trip.current.activities[listed]
 
-  require any each in doubts.mistyped(trip, pupil, today) { identical(each, mine) }
+  require any each in mending_spec.mistyped(trip, pupil, today) { identical(each, mine) }
   require mine.says is :yearly(_), not meaning.meets_conditions(mine, activity)
 
   claim if keep_going(records, today) returns outcome
@@ -251,10 +251,10 @@ pub proof fn a_mistyped_yes_leaves_nobody_behind(
   spec pupil = records.pupils[child]
   spec activity = trip.current.activities[listed]
 
-  require meaning.may_go(trip, doubts.with_sound_papers(trip, pupil, today), activity, [])
-  require every paper in doubts.mistyped(trip, pupil, today) {
+  require meaning.may_go(trip, mending_spec.with_sound_papers(trip, pupil, today), activity, [])
+  require every paper in mending_spec.mistyped(trip, pupil, today) {
     paper.says is not :refusal(_)
-      and not doubts.withdraws_a_yes(pupil, paper)
+      and not mending_spec.withdraws_a_yes(pupil, paper)
       and (if paper.says is :slip(slip) { slip.no.is_empty() and slip.only_if.is_empty() })
       and if paper.says is :yearly(given) { given.only_if.is_empty() }
   }
@@ -270,14 +270,15 @@ proof fn who_goes(records: Records, today: Date, child: Size, listed: Size) {
   require child < records.pupils.size, listed < records.trip.current.activities.size
 
   spec trip = records.trip
-  spec kept = doubts.with_sound_papers(trip, records.pupils[child], today)
-  spec set_aside = doubts.papers_set_aside(trip, records.pupils[child], today)
+  spec kept = mending_spec.with_sound_papers(trip, records.pupils[child], today)
+  spec set_aside = mending_spec.papers_set_aside(trip, records.pupils[child], today)
   spec activity = trip.current.activities[listed]
 
   claim if keep_going(records, today) returns outcome {
     (outcome.rosters[listed].entries[child].status is :cleared(_))
-      == (meaning.may_go(trip, kept, activity, set_aside)
-        and every paper in set_aside { not doubts.might_stand(trip, kept, paper, activity, today) })
+      == (meaning.may_go(trip, kept, activity, set_aside) and every paper in set_aside {
+        not mending_spec.might_stand(trip, kept, paper, activity, today)
+      })
   }
 
   if keep_going(records, today) returns decided {
@@ -294,8 +295,9 @@ proof fn who_is_cleared(
   today: Date,
   entry: Entry,
 ) {
-  require doubts.is_entry(trip, pupil, set_aside, activity, today, entry)
+  require mending_spec.is_entry(trip, pupil, set_aside, activity, today, entry)
   claim (entry.status is :cleared(_))
-    == (meaning.may_go(trip, pupil, activity, set_aside)
-      and every paper in set_aside { not doubts.might_stand(trip, pupil, paper, activity, today) })
+    == (meaning.may_go(trip, pupil, activity, set_aside) and every paper in set_aside {
+      not mending_spec.might_stand(trip, pupil, paper, activity, today)
+    })
 }

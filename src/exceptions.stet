@@ -2,10 +2,10 @@
 // plan undoes a signer's exception to their own no, they're asked again.
 import time { Date }
 import ./changes
-import ./meaning
 import ./plans { Activity, Trip }
 import ./pupils { Paper, Pupil }
 import ./refusals
+import ./spec/meaning
 
 // What a later paper does to a no, for one activity.
 type Exception =

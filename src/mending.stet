@@ -2,12 +2,12 @@
 // or else a refusal of "swiming" would let another guardian's consent send the child.
 import time { Date }
 import ./conditions
-import ./doubts
-import ./meaning
 import ./mistakes { Mistake }
 import ./plans { Activity, Trip }
 import ./pupils { Paper, Pupil, Refusal, Scope, Slip, Statement }
 import ./refusals
+import ./spec/meaning
+import ./spec/mending_spec
 
 // One mistake in a paper that's set aside.
 pub data ToMend { pupil: Text, paper: Text, message: Text }
@@ -21,7 +21,7 @@ pub fn to_mend(found: [Mistake]) -> List<ToMend> {
 
 // Returns the pupil's mistyped papers, as they count until they're mended.
 pub fn set_aside(trip: Trip, pupil: Pupil, today: Date) -> List<Paper> {
-  claim identical(result, doubts.papers_set_aside(trip, pupil, today))
+  claim identical(result, mending_spec.papers_set_aside(trip, pupil, today))
 
   pupil.papers
     .filter(paper => mistakes.is_mistyped(trip, pupil, paper, today))
@@ -30,7 +30,7 @@ pub fn set_aside(trip: Trip, pupil: Pupil, today: Date) -> List<Paper> {
 
 // A yes is taken back by a refusal, so a withdrawal that names one counts as a refusal.
 fn as_counted(pupil: Pupil, paper: Paper) -> Paper {
-  claim identical(result, doubts.as_counted(pupil, paper))
+  claim identical(result, mending_spec.as_counted(pupil, paper))
 
   if paper.says is :withdrawal(withdrawal)
       and pupil.papers.any(
@@ -44,7 +44,7 @@ fn as_counted(pupil: Pupil, paper: Paper) -> Paper {
 
 // Returns the pupil without the papers that are set aside.
 pub fn kept(trip: Trip, pupil: Pupil, today: Date) -> Pupil {
-  claim identical(result, doubts.with_sound_papers(trip, pupil, today))
+  claim identical(result, mending_spec.with_sound_papers(trip, pupil, today))
 
   papers = pupil.papers.filter(paper => not mistakes.is_mistyped(trip, pupil, paper, today))
   Pupil { id: pupil.id, family: pupil.family, signers: pupil.signers, papers }
@@ -52,7 +52,7 @@ pub fn kept(trip: Trip, pupil: Pupil, today: Date) -> Pupil {
 
 // Whether the paper might be a no that stands, once it's mended. `pupil` has only sound papers.
 pub fn holds_back(trip: Trip, pupil: Pupil, paper: Paper, activity: Activity, today: Date) -> Bool {
-  claim result == doubts.might_stand(trip, pupil, paper, activity, today)
+  claim result == mending_spec.might_stand(trip, pupil, paper, activity, today)
 
   says = as_a_no(trip, paper, activity) else return false
 
@@ -63,13 +63,13 @@ pub fn holds_back(trip: Trip, pupil: Pupil, paper: Paper, activity: Activity, to
 
   days = days_to_try(trip, pupil, paper, today)
   prove every day in days {
-    doubts.could_say(trip, paper, Paper { ..paper, signed: day, says }, activity)
+    mending_spec.could_say(trip, paper, Paper { ..paper, signed: day, says }, activity)
   }
 
   // If any reading of the paper would stand, so does one of those that are tried.
   prove every meant: Paper {
-    if doubts.could_be_from(trip, paper, meant.signed, today)
-        and doubts.could_say(trip, paper, meant, activity)
+    if mending_spec.could_be_from(trip, paper, meant.signed, today)
+        and mending_spec.could_say(trip, paper, meant, activity)
         and meaning.is_standing_no(trip, pupil, meant, activity) {
       any day in days {
         meaning.is_standing_no(trip, pupil, Paper { ..paper, signed: day, says }, activity)
@@ -92,11 +92,11 @@ pub fn holds_back(trip: Trip, pupil: Pupil, paper: Paper, activity: Activity, to
 // Reads whatever is in doubt as a no to this activity. Returns none if the paper can't be one.
 fn as_a_no(trip: Trip, paper: Paper, activity: Activity) -> Statement? {
   claim if result is some(says) {
-    doubts.could_say(trip, paper, Paper { ..paper, says }, activity)
+    mending_spec.could_say(trip, paper, Paper { ..paper, says }, activity)
   }
 
   claim every meant: Paper {
-    if doubts.could_say(trip, paper, meant, activity)
+    if mending_spec.could_say(trip, paper, meant, activity)
         and meaning.objects_to(trip, meant, activity) {
       result is some(says) and is_as_firm(trip, Paper { ..paper, says }, meant, activity)
     }
@@ -124,7 +124,7 @@ fn widened(trip: Trip, scope: Scope, activity: Activity) -> Scope {
 }
 
 fn might_refuse(trip: Trip, slip: Slip, activity: Activity) -> Bool {
-  claim result == doubts.could_refuse(trip, slip, activity)
+  claim result == mending_spec.could_refuse(trip, slip, activity)
 
   slip.no.any(id => might_mean(trip, slip, id, activity)) or slip.only_if.any((id, limits) => {
     (might_mean(trip, slip, id, activity) or not slip.yes.any(agreed => agreed == id))
@@ -134,7 +134,7 @@ fn might_refuse(trip: Trip, slip: Slip, activity: Activity) -> Bool {
 
 // A name that the slip's plan doesn't have could stand for any activity.
 fn might_mean(trip: Trip, slip: Slip, id: Str, activity: Activity) -> Bool {
-  claim result == doubts.could_name(trip, slip, id, activity)
+  claim result == mending_spec.could_name(trip, slip, id, activity)
 
   id == activity.id or match trip.plan(slip.plan) {
     some(plan) => plan.activity(id) is none
@@ -145,9 +145,9 @@ fn might_mean(trip: Trip, slip: Slip, id: Str, activity: Activity) -> Bool {
 // Returns the paper's date, unless that's in doubt. A later no is harder to end, so it's then
 // enough to try the last possible day in each spell of its signer's authority.
 fn days_to_try(trip: Trip, pupil: Pupil, paper: Paper, today: Date) -> List<Date> {
-  claim every day in result { doubts.could_be_from(trip, paper, day, today) }
+  claim every day in result { mending_spec.could_be_from(trip, paper, day, today) }
   claim every signed: Date {
-    if doubts.could_be_from(trip, paper, signed, today) {
+    if mending_spec.could_be_from(trip, paper, signed, today) {
       every signer in pupil.signers {
         every spell in signer.authority {
           if signer.name == paper.signer and meaning.lasts_to(spell.until, signed) {

@@ -3,7 +3,7 @@
 import time { Date }
 import ./plans { Name, Plan, Trip }
 import ./pupils { Paper, Pupil, Slip }
-import ./soundness
+import ./spec/mistake_spec
 
 pub data Mistake { place: Place, fault: Fault }
 
@@ -53,10 +53,11 @@ pub fn Mistake.message(self) -> Text {
 }
 
 pub fn find(trip: Trip, roll: [Pupil], today: Date) -> List<Mistake> {
-  claim result.is_empty() == soundness.is_sound(trip, roll, today)
+  claim result.is_empty() == mistake_spec.is_sound(trip, roll, today)
   claim result.all_distinct(mistake => mistake)
-  claim soundness.are_in_papers(result) == soundness.is_sound_but_for_papers(trip, roll, today)
-  claim soundness.points_to_the_papers(trip, roll, today, result)
+  claim mistake_spec.are_in_papers(result)
+    == mistake_spec.is_sound_but_for_papers(trip, roll, today)
+  claim mistake_spec.points_to_the_papers(trip, roll, today, result)
 
   once_each(in_trip(trip, roll, today) + in_files(trip, roll, today))
 }
@@ -64,7 +65,7 @@ pub fn find(trip: Trip, roll: [Pupil], today: Date) -> List<Mistake> {
 // Returns the mistakes in the plans, and the pupils' repeated ids.
 fn in_trip(trip: Trip, roll: [Pupil], today: Date) -> List<Mistake> {
   claim result.is_empty()
-    == (soundness.are_sound_plans(trip, today) and roll.all_distinct(pupil => pupil.id))
+    == (mistake_spec.are_sound_plans(trip, today) and roll.all_distinct(pupil => pupil.id))
   claim every mistake in result { mistake.place is not :paper(_, _) }
 
   all_plans = trip.earlier + [trip.current]
@@ -72,16 +73,16 @@ fn in_trip(trip: Trip, roll: [Pupil], today: Date) -> List<Mistake> {
   for plan in all_plans { found += at(:plan(plan.id), plan_faults(trip, plan, today)) }
 
   // Settling the plans before the pupils keeps the proof quick.
-  prove found.is_empty() == soundness.are_sound_plans(trip, today)
+  prove found.is_empty() == mistake_spec.are_sound_plans(trip, today)
 
   found + at(:trip, repeats(roll.map(pupil => pupil.id)))
 }
 
 fn in_files(trip: Trip, roll: [Pupil], today: Date) -> List<Mistake> {
-  claim result.is_empty() == every pupil in roll { soundness.is_sound_file(trip, pupil, today) }
-  claim soundness.are_in_papers(result)
-    == every pupil in roll { soundness.is_sound_pupil(trip, pupil) }
-  claim soundness.points_to_the_papers(trip, roll, today, result)
+  claim result.is_empty() == every pupil in roll { mistake_spec.is_sound_file(trip, pupil, today) }
+  claim mistake_spec.are_in_papers(result)
+    == every pupil in roll { mistake_spec.is_sound_pupil(trip, pupil) }
+  claim mistake_spec.points_to_the_papers(trip, roll, today, result)
 
   roll.flat_map(pupil => in_file(trip, pupil, today))
 }
@@ -97,17 +98,17 @@ fn once_each(found: [Mistake]) -> List<Mistake> {
 
 // Returns the mistakes in one pupil's signers and papers.
 fn in_file(trip: Trip, pupil: Pupil, today: Date) -> List<Mistake> {
-  claim result.is_empty() == soundness.is_sound_file(trip, pupil, today)
-  claim soundness.are_in_papers(result) == soundness.is_sound_pupil(trip, pupil)
-  claim soundness.points_to_the_papers(trip, [pupil], today, result)
+  claim result.is_empty() == mistake_spec.is_sound_file(trip, pupil, today)
+  claim mistake_spec.are_in_papers(result) == mistake_spec.is_sound_pupil(trip, pupil)
+  claim mistake_spec.points_to_the_papers(trip, [pupil], today, result)
 
   found = at(:pupil(pupil.id), pupil_faults(trip, pupil))
   found + pupil.papers.flat_map(paper => in_paper(trip, pupil, paper, today))
 }
 
 fn in_paper(trip: Trip, pupil: Pupil, paper: Paper, today: Date) -> List<Mistake> {
-  claim result.is_empty() == soundness.is_sound_paper(trip, pupil, paper, today)
-  claim result.is_empty() or soundness.points_to(result, pupil.id, paper.id)
+  claim result.is_empty() == mistake_spec.is_sound_paper(trip, pupil, paper, today)
+  claim result.is_empty() or mistake_spec.points_to(result, pupil.id, paper.id)
   claim every mistake in result { mistake.place == :paper(pupil.id, paper.id) }
 
   at(:paper(pupil.id, paper.id), paper_faults(trip, pupil, paper, today))
@@ -133,7 +134,7 @@ fn repeats(ids: [Name]) -> List<Fault> {
 }
 
 fn unknown_kinds(trip: Trip, kinds: [Name]) -> List<Fault> {
-  claim result.is_empty() == soundness.are_known_kinds(trip, kinds)
+  claim result.is_empty() == mistake_spec.are_known_kinds(trip, kinds)
 
   kinds.filter(kind => not trip.rules.kinds.has(kind)).map(kind => Fault.unknown_kind(kind))
 }
@@ -143,7 +144,7 @@ fn unknown_activities(ids: [Name], is_known: fn(Str) -> Bool) -> List<Fault> {
 }
 
 fn plan_faults(trip: Trip, plan: Plan, today: Date) -> List<Fault> {
-  claim result.is_empty() == soundness.is_sound_plan(trip, plan, today)
+  claim result.is_empty() == mistake_spec.is_sound_plan(trip, plan, today)
 
   var faults = repeats(plan.activities.map(activity => activity.id))
   if plan.issued > today { faults.push(:after_today) }
@@ -153,7 +154,7 @@ fn plan_faults(trip: Trip, plan: Plan, today: Date) -> List<Fault> {
 }
 
 fn pupil_faults(trip: Trip, pupil: Pupil) -> List<Fault> {
-  claim result.is_empty() == soundness.is_sound_pupil(trip, pupil)
+  claim result.is_empty() == mistake_spec.is_sound_pupil(trip, pupil)
 
   var faults = repeats(pupil.signers.map(signer => signer.name))
   faults += repeats(pupil.papers.map(paper => paper.id))
@@ -167,13 +168,13 @@ fn pupil_faults(trip: Trip, pupil: Pupil) -> List<Fault> {
 }
 
 pub fn is_mistyped(trip: Trip, pupil: Pupil, paper: Paper, today: Date) -> Bool {
-  claim result != soundness.is_sound_paper(trip, pupil, paper, today)
+  claim result != mistake_spec.is_sound_paper(trip, pupil, paper, today)
 
   not paper_faults(trip, pupil, paper, today).is_empty()
 }
 
 fn paper_faults(trip: Trip, pupil: Pupil, paper: Paper, today: Date) -> List<Fault> {
-  claim result.is_empty() == soundness.is_sound_paper(trip, pupil, paper, today)
+  claim result.is_empty() == mistake_spec.is_sound_paper(trip, pupil, paper, today)
 
   var faults = List<Fault>()
   if paper.signed > today { faults.push(:after_today) }
@@ -214,7 +215,7 @@ fn paper_faults(trip: Trip, pupil: Pupil, paper: Paper, today: Date) -> List<Fau
 
 // A condition can turn into a no, so it's held to the same care even while it's met.
 fn condition_faults(pupil: Pupil, signer: Str, slip: Slip) -> List<Fault> {
-  claim result.is_empty() == soundness.are_sound_conditions(pupil, signer, slip)
+  claim result.is_empty() == mistake_spec.are_sound_conditions(pupil, signer, slip)
 
   ids = slip.conditional()
   var faults = ids

@@ -2,11 +2,10 @@
 // home believes that they were heard, so the secretary should know.
 import json { Json }
 import ./decision { Source }
-import ./due
-import ./meaning
 import ./plans { Activity, Name, Trip }
 import ./pupils { Paper, Pupil }
 import ./refusals
+import ./spec/notice_spec
 
 pub data Notice { pupil: Text, source: Source, why: Reason }
 
@@ -25,15 +24,15 @@ pub data Dropped { activity: Text }
 pub Reason is Json { tag = :member("type") }
 
 pub fn about(trip: Trip, pupil: Pupil) -> List<Notice> {
-  claim reports_all(trip, pupil, result)
-  claim every notice in result { is_due(trip, pupil, notice) }
+  claim notice_spec.reports_all(trip, pupil, result)
+  claim every notice in result { notice_spec.is_due(trip, pupil, notice) }
 
   pupil.papers.flat_map(paper => about_paper(trip, pupil, paper))
 }
 
 // The papers that are set aside get no notice, and nor does a withdrawal that ends one of them.
 pub fn about_kept(trip: Trip, pupil: Pupil, set_aside: [Paper]) -> List<Notice> {
-  claim every notice in result { is_due(trip, pupil, notice) }
+  claim every notice in result { notice_spec.is_due(trip, pupil, notice) }
 
   pupil.papers.flat_map(paper => {
     has_effect = set_aside.any(note => refusals.withdraws(pupil, paper, note))
@@ -48,8 +47,8 @@ fn about_paper(trip: Trip, pupil: Pupil, paper: Paper) -> List<Notice> {
 }
 
 fn reasons(trip: Trip, pupil: Pupil, paper: Paper) -> List<Reason> {
-  claim result.is_empty() != has_no_effect(trip, pupil, paper)
-  claim every why in result { is_true_of(trip, pupil, paper, why) }
+  claim result.is_empty() != notice_spec.has_no_effect(trip, pupil, paper)
+  claim every why in result { notice_spec.is_true_of(trip, pupil, paper, why) }
 
   if paper.says is :withdrawal(_) {
     has_effect = pupil.papers.any(refusal => refusals.withdraws(pupil, paper, refusal))
@@ -78,7 +77,7 @@ fn reasons(trip: Trip, pupil: Pupil, paper: Paper) -> List<Reason> {
 
 // Returns the activities that the paper says no to without authority.
 fn ignored_for(trip: Trip, pupil: Pupil, paper: Paper) -> List<Text> {
-  claim are_the_ignored(trip, pupil, paper, result)
+  claim notice_spec.are_the_ignored(trip, pupil, paper, result)
 
   trip.current.activities.filter_map(activity => {
     is_heard = pupil.may_refuse(paper.signer, paper.signed, activity)
@@ -88,7 +87,7 @@ fn ignored_for(trip: Trip, pupil: Pupil, paper: Paper) -> List<Text> {
 
 // Returns the activities that a note no longer covers, just because they've been postponed.
 fn postponed_past(trip: Trip, paper: Paper) -> List<Text> {
-  claim are_the_postponed(trip, paper, result)
+  claim notice_spec.are_the_postponed(trip, paper, result)
 
   :refusal(note) = paper.says else return []
   if note.of is :activities(_) { return [] }
@@ -106,10 +105,12 @@ fn dropped_from(trip: Trip, paper: Paper) -> List<Name> {
 // Returns the activities that a slip sets conditions on, and that have left the plan. One that it
 // also says no to already has a notice.
 fn dropped_with_conditions(trip: Trip, paper: Paper) -> List<Text> {
-  claim every id in result { has_conditions_on_dropped(trip, paper, id) }
+  claim every id in result { notice_spec.has_conditions_on_dropped(trip, paper, id) }
   claim if paper.says is :slip(answer) {
     every id, _ in answer.only_if {
-      if has_conditions_on_dropped(trip, paper, id) { result.has(id) or names_in_a_no(paper, id) }
+      if notice_spec.has_conditions_on_dropped(trip, paper, id) {
+        result.has(id) or notice_spec.names_in_a_no(paper, id)
+      }
     }
   }
 
@@ -124,117 +125,5 @@ fn refused_by_name(paper: Paper) -> List<Name> {
     :slip(slip) => slip.no
     :refusal(note) => if note.of is :activities(ids) { ids } else { [] }
     :yearly(_) | :withdrawal(_) => []
-  }
-}
-
-// Whether each of the pupil's papers that had no effect is in one of these notices.
-pub spec fn reports_all(trip: Trip, pupil: Pupil, all: [Notice]) -> Bool {
-  every paper in pupil.papers {
-    if has_no_effect(trip, pupil, paper) {
-      any notice in all { notice.pupil == pupil.id and due.cites(notice.source, paper) }
-    }
-  }
-}
-
-// Whether the notice is about one of this pupil's papers, and what it says of that paper is so.
-pub spec fn is_due(trip: Trip, pupil: Pupil, notice: Notice) -> Bool {
-  notice.pupil == pupil.id and any paper in pupil.papers {
-    due.cites(notice.source, paper)
-      and has_no_effect(trip, pupil, paper)
-      and is_true_of(trip, pupil, paper, notice.why)
-  }
-}
-
-spec fn is_true_of(trip: Trip, pupil: Pupil, paper: Paper, why: Reason) -> Bool {
-  match why {
-    :refused_without_authority(ignored) =>
-      not ignored.activities.is_empty() and are_the_ignored(trip, pupil, paper, ignored.activities)
-    :refused_dropped_activity(gone) => names_in_a_no(paper, gone.activity)
-      and every activity in trip.current.activities { activity.id != gone.activity }
-    :conditions_on_dropped_activity(gone) => has_conditions_on_dropped(trip, paper, gone.activity)
-    :ended_before_new_date(ignored) =>
-      not ignored.activities.is_empty() and are_the_postponed(trip, paper, ignored.activities)
-    :withdrew_without_right => paper.says is :withdrawal(_)
-      and every refusal in pupil.papers { not meaning.takes_back(pupil, paper, refusal) }
-  }
-}
-
-spec fn are_the_ignored(trip: Trip, pupil: Pupil, paper: Paper, ids: [Text]) -> Bool {
-  (every id in ids {
-    any activity in trip.current.activities {
-      activity.id == id and is_ignored(trip, pupil, paper, activity)
-    }
-  })
-    and every activity in trip.current.activities {
-      if is_ignored(trip, pupil, paper, activity) { ids.has(activity.id) }
-    }
-}
-
-spec fn is_ignored(trip: Trip, pupil: Pupil, paper: Paper, activity: Activity) -> Bool {
-  meaning.objects_to(trip, paper, activity)
-    and not meaning.is_valid_no(trip, pupil, paper, activity)
-}
-
-spec fn are_the_postponed(trip: Trip, paper: Paper, ids: [Text]) -> Bool {
-  (every id in ids {
-    any activity in trip.current.activities {
-      activity.id == id and is_no_longer_covered(trip, paper, activity)
-    }
-  })
-    and every activity in trip.current.activities {
-      if is_no_longer_covered(trip, paper, activity) { ids.has(activity.id) }
-    }
-}
-
-spec fn is_no_longer_covered(trip: Trip, paper: Paper, activity: Activity) -> Bool {
-  paper.says is :refusal(note)
-    and meaning.covered_earlier(trip, note, activity.id)
-    and meaning.is_about(note, activity)
-    and not meaning.objects_to(trip, paper, activity)
-}
-
-spec fn names_in_a_no(paper: Paper, id: Str) -> Bool {
-  match paper.says {
-    :slip(slip) => any each in slip.no { each == id }
-    :refusal(note) => note.of is :activities(ids) and any each in ids { each == id }
-    :yearly(_) | :withdrawal(_) => false
-  }
-}
-
-spec fn has_no_effect(trip: Trip, pupil: Pupil, paper: Paper) -> Bool {
-  if paper.says is :withdrawal(_) {
-    return every refusal in pupil.papers { not meaning.takes_back(pupil, paper, refusal) }
-  }
-
-  lacks_authority = any activity in trip.current.activities {
-    is_ignored(trip, pupil, paper, activity)
-  }
-
-  ends_too_soon = any activity in trip.current.activities {
-    is_no_longer_covered(trip, paper, activity)
-  }
-
-  (lacks_authority or ends_too_soon or names_a_dropped_activity(trip, paper))
-    and every later in pupil.papers { not meaning.takes_back(pupil, later, paper) }
-}
-
-spec fn names_a_dropped_activity(trip: Trip, paper: Paper) -> Bool {
-  match paper.says {
-    :slip(slip) => has_dropped(trip, slip.no)
-      or any id, _ in slip.only_if { has_conditions_on_dropped(trip, paper, id) }
-    :refusal(note) => note.of is :activities(ids) and has_dropped(trip, ids)
-    :yearly(_) | :withdrawal(_) => false
-  }
-}
-
-spec fn has_conditions_on_dropped(trip: Trip, paper: Paper, id: Str) -> Bool {
-  paper.says is :slip(slip)
-    and meaning.sets_conditions(slip, id)
-    and every activity in trip.current.activities { activity.id != id }
-}
-
-spec fn has_dropped(trip: Trip, ids: [Name]) -> Bool {
-  any id in ids {
-    every activity in trip.current.activities { activity.id != id }
   }
 }

@@ -3,12 +3,13 @@ import time { Date, TimeOfDay }
 import ./clearance { Records, clear }
 import ./conditions { Limit }
 import ./decision { Ask, Status, decide }
-import ./due
-import ./meaning
 import ./notices
 import ./plans { Activity, Trip }
 import ./pupils { Paper, Pupil }
-import ./soundness
+import ./spec/entry_spec
+import ./spec/meaning
+import ./spec/mistake_spec
+import ./spec/notice_spec
 
 pub proof fn nobody_goes_on_a_strangers_word(
   trip: Trip,
@@ -87,7 +88,7 @@ spec fn is_on_file(pupil: Pupil, paper: Paper) -> Bool {
 spec fn is_held_back_by(status: Status, no: Paper) -> Bool {
   status is :refused(_)
     or (status is :awaiting(waiting)
-      and any source in waiting.earlier_refusals { due.cites(source, no) })
+      and any source in waiting.earlier_refusals { entry_spec.cites(source, no) })
 }
 
 // If I'm still a guardian and my last word was no, then nothing that anyone else signs matters.
@@ -224,7 +225,7 @@ pub proof fn a_no_is_never_dropped_in_silence(
   if meaning.is_valid_no(records.trip, pupil, no, activity)
       and clear(records, today) returns decided {
     status = decided.rosters[listed].entries[child].status
-    prove due.is_status(records.trip, pupil, activity, today, status, [])
+    prove entry_spec.is_status(records.trip, pupil, activity, today, status, [])
     prove meaning.is_standing_no(records.trip, pupil, no, activity)
     prove if meaning.is_still_a_signer(pupil, no.signer, today) {
       meaning.is_refused(records.trip, pupil, activity, today)
@@ -265,7 +266,7 @@ pub proof fn a_new_date_never_drops_a_no_in_silence(
   }
 
   if clear(records, today) returns decided {
-    prove notices.reports_all(records.trip, pupil, decided.notices)
+    prove notice_spec.reports_all(records.trip, pupil, decided.notices)
   }
 }
 
@@ -488,7 +489,7 @@ pub proof fn a_misspelled_no_is_rejected(
   claim clear(records, today) fails _
 
   // Settling the one paper first keeps the proof quick.
-  prove not soundness.is_sound_paper(trip, pupil, no, today)
+  prove not mistake_spec.is_sound_paper(trip, pupil, no, today)
 }
 
 // A former carer, or anyone else whose answer couldn't count, is never asked for one.
@@ -524,7 +525,7 @@ pub proof fn a_former_carers_no_never_leaves_me_unasked(
 
   // Asking each of some people would take a present guardian's no, and there is none.
   if decide(trip, pupil, activity, today) is :awaiting(asked) and asked.ask is :each_of(needed) {
-    prove due.must_answer(trip, pupil, activity, today, needed[0])
+    prove entry_spec.must_answer(trip, pupil, activity, today, needed[0])
   }
 }
 

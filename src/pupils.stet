@@ -2,9 +2,9 @@
 import json { Json }
 import time { Date }
 import ./conditions { Condition, Limits }
-import ./explanations
-import ./meaning
 import ./plans { Activity, Name, Names }
+import ./spec/meaning
+import ./spec/reason_spec
 
 pub data Pupil is Json {
   id: Name,
@@ -71,7 +71,7 @@ pub fn Paper.has_a_no(self) -> Bool {
 
 pub fn Paper.conditions_on(self, activity: Activity) -> List<Condition> {
   claim result.is_empty() != meaning.has_conditions(self, activity)
-  claim explanations.lists_conditions(self, activity, result)
+  claim reason_spec.lists_conditions(self, activity, result)
 
   if @limits_on(activity.id) is some(limits) { conditions.all(limits, activity) } else { [] }
 }
@@ -79,7 +79,7 @@ pub fn Paper.conditions_on(self, activity: Activity) -> List<Condition> {
 // Returns the paper's conditions on this activity that aren't met.
 pub fn Paper.unmet(self, activity: Activity) -> List<Condition> {
   claim result.is_empty() == meaning.meets_conditions(self, activity)
-  claim explanations.lists_unmet(self, activity, result)
+  claim reason_spec.lists_unmet(self, activity, result)
 
   if @limits_on(activity.id) is some(limits) { conditions.unmet(limits, activity) } else { [] }
 }

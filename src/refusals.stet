@@ -1,8 +1,8 @@
 // Which refusals apply to an activity, and whether they still stand.
 import ./exceptions
-import ./meaning
 import ./plans { Activity, Trip }
 import ./pupils { Paper, Pupil, Refusal, Scope }
+import ./spec/meaning
 
 // Returns the papers whose no to this activity still stands.
 pub fn standing(trip: Trip, pupil: Pupil, activity: Activity) -> List<Paper> {

@@ -1,12 +1,11 @@
-// What a family may be told about a paper that isn't enough, for the claims to use. Like
-// meaning.stet, this calls none of the code that it judges.
+// What a family may be told about a paper that isn't enough.
 import time
-import ./changes { Change }
-import ./conditions { Condition, Limits }
-import ./consent { Shortfall }
+import ../changes { Change }
+import ../conditions { Condition, Limits }
+import ../consent { Shortfall }
+import ../plans { Activity, Rules, Trip }
+import ../pupils { Paper, Pupil }
 import ./meaning
-import ./plans { Activity, Rules, Trip }
-import ./pupils { Paper, Pupil }
 
 pub spec fn is_true_of(
   trip: Trip,

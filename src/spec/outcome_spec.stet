@@ -1,11 +1,11 @@
-// What the rosters, the alternatives and the requests have to hold, for the claims to use.
+// What the rosters, the alternatives and the requests have to hold.
 import time { Date }
-import ./clearance { Alternative, Entry, FellShort, Question, Records, Request, Roster }
-import ./conditions { Condition }
-import ./decision { Ask, NotEnough, Status }
-import ./due
-import ./plans { Activity, Trip }
-import ./pupils { Paper, Pupil }
+import ../clearance { Alternative, Entry, FellShort, Question, Records, Request, Roster }
+import ../conditions { Condition }
+import ../decision { Ask, NotEnough, Status }
+import ../plans { Activity, Trip }
+import ../pupils { Paper, Pupil }
+import ./entry_spec
 
 // Whether the roster is this activity's, and gives each pupil in turn the status that's due.
 pub spec fn is_roster_for(
@@ -18,7 +18,14 @@ pub spec fn is_roster_for(
     and roster.entries.size == records.pupils.size
     and every at, pupil in records.pupils {
       roster.entries[at].pupil == pupil.id
-        and due.is_status(records.trip, pupil, activity, today, roster.entries[at].status, [])
+        and entry_spec.is_status(
+          records.trip,
+          pupil,
+          activity,
+          today,
+          roster.entries[at].status,
+          [],
+        )
         and gives_its_conditions(records.trip, pupil, activity, roster.entries[at], [])
     }
 }
@@ -31,9 +38,9 @@ pub spec fn gives_its_conditions(
   set_aside: [Paper],
 ) -> Bool {
   if entry.status is :cleared(_) {
-    due.are_the_agreed_terms(trip, pupil, activity, entry.conditions, set_aside)
+    entry_spec.are_the_agreed_terms(trip, pupil, activity, entry.conditions, set_aside)
   } else {
-    due.are_the_unmet_terms(trip, pupil, activity, entry.conditions)
+    entry_spec.are_the_unmet_terms(trip, pupil, activity, entry.conditions)
   }
 }
 

@@ -1,11 +1,10 @@
-// The status that a pupil is due, and all that it has to say, for the claims to use. Like
-// meaning.stet, this calls none of the code that it judges.
+// The status that a pupil is due, and all that their entry has to say.
 import time { Date }
-import ./decision { Ask, NotEnough, Source, Status, Terms }
-import ./explanations
+import ../decision { Ask, NotEnough, Source, Status, Terms }
+import ../plans { Activity, Trip }
+import ../pupils { Paper, Pupil }
 import ./meaning
-import ./plans { Activity, Trip }
-import ./pupils { Paper, Pupil }
+import ./reason_spec
 
 pub spec fn is_status(
   trip: Trip,
@@ -54,7 +53,7 @@ pub spec fn explains_all(
     any paper in pupil.papers {
       cites(each.source, paper)
         and falls_short(trip, pupil, paper, activity, set_aside)
-        and explanations.is_true_of(trip, pupil, paper, activity, set_aside, each.why)
+        and reason_spec.is_true_of(trip, pupil, paper, activity, set_aside, each.why)
     }
   })
     and every paper in pupil.papers {
@@ -93,7 +92,7 @@ pub spec fn are_the_agreed_terms(
     any paper in pupil.papers {
       cites(terms.source, paper)
         and meaning.is_valid_yes(trip, pupil, paper, activity, set_aside)
-        and explanations.lists_conditions(paper, activity, terms.only_if)
+        and reason_spec.lists_conditions(paper, activity, terms.only_if)
     }
   })
     and every paper in pupil.papers {
@@ -115,7 +114,7 @@ pub spec fn are_the_unmet_terms(
     any paper in pupil.papers {
       cites(terms.source, paper)
         and meaning.is_standing_no(trip, pupil, paper, activity)
-        and explanations.lists_unmet(paper, activity, terms.only_if)
+        and reason_spec.lists_unmet(paper, activity, terms.only_if)
     }
   })
     and every paper in pupil.papers {

@@ -1,10 +1,9 @@
-// What it means for records to have no mistakes, for the claims to use. This follows the list in
-// NOTES.md, and calls none of the code that it judges.
+// What it means for records to have no mistakes. This follows the list in NOTES.md.
 import time { Date }
+import ../mistakes { Mistake }
+import ../plans { Name, Plan, Trip }
+import ../pupils { Paper, Pupil, Slip }
 import ./meaning { lasts_to }
-import ./mistakes { Mistake }
-import ./plans { Name, Plan, Trip }
-import ./pupils { Paper, Pupil, Slip }
 
 pub spec fn is_sound(trip: Trip, roll: [Pupil], today: Date) -> Bool {
   are_sound_plans(trip, today)

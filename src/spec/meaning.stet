@@ -1,9 +1,10 @@
-// What a valid yes and a standing no mean, for the claims to use. This is written apart from the
-// code that it judges, and calls none of it, so that one slip can't change both.
+// What a valid yes and a standing no mean. This folder is the specification: it has the terms that
+// the claims use, and none of it runs. It's written apart from the code that it judges, so that one
+// slip can't change both. The only code that it calls is `read_amount` and `Condition.mentions`.
 import time { Date, TimeOfDay }
-import ./conditions { Limit, Limits }
-import ./plans { Activity, Leeway, Rules, Trip, read_amount }
-import ./pupils { Authority, Paper, Pupil, Refusal, Slip, Yearly }
+import ../conditions { Limit, Limits }
+import ../plans { Activity, Leeway, Rules, Trip, read_amount }
+import ../pupils { Authority, Paper, Pupil, Refusal, Slip, Yearly }
 
 pub spec fn lasts_to(until: Date?, day: Date) -> Bool { not (until is some(last) and last < day) }
 

@@ -1,25 +1,25 @@
-// What a paper that's set aside could mean, and what the outcome then has to hold, for the claims
-// to use. This follows NOTES.md, and calls none of the code that it judges.
+// What a paper that's set aside could mean, and what the outcome then has to hold. This follows
+// NOTES.md.
 import time { Date }
-import ./clearance { Entry, Outcome, Records }
-import ./decision { Status }
-import ./due
+import ../clearance { Entry, Outcome, Records }
+import ../decision { Status }
+import ../mending { ToMend }
+import ../plans { Activity, Trip }
+import ../pupils { Paper, Pupil, Refusal, Slip }
+import ./entry_spec
 import ./meaning
-import ./mending { ToMend }
-import ./plans { Activity, Trip }
-import ./pupils { Paper, Pupil, Refusal, Slip }
-import ./soundness
-import ./summaries
+import ./mistake_spec
+import ./outcome_spec
 
 pub spec fn with_sound_papers(trip: Trip, pupil: Pupil, today: Date) -> Pupil {
   Pupil {
     ..pupil,
-    papers: pupil.papers.filter(paper => soundness.is_sound_paper(trip, pupil, paper, today)),
+    papers: pupil.papers.filter(paper => mistake_spec.is_sound_paper(trip, pupil, paper, today)),
   }
 }
 
 pub spec fn mistyped(trip: Trip, pupil: Pupil, today: Date) -> [Paper] {
-  pupil.papers.filter(paper => not soundness.is_sound_paper(trip, pupil, paper, today))
+  pupil.papers.filter(paper => not mistake_spec.is_sound_paper(trip, pupil, paper, today))
 }
 
 pub spec fn papers_set_aside(trip: Trip, pupil: Pupil, today: Date) -> [Paper] {
@@ -91,7 +91,7 @@ pub spec fn could_say(trip: Trip, paper: Paper, meant: Paper, activity: Activity
 spec fn could_be_about_anything(trip: Trip, written: Refusal) -> Bool {
   match written.of {
     :everything => false
-    :kinds(kinds) => not soundness.are_known_kinds(trip, kinds)
+    :kinds(kinds) => not mistake_spec.are_known_kinds(trip, kinds)
     :activities(ids) => any id in ids { is_in_no_plan(trip, id) }
   }
 }
@@ -106,11 +106,15 @@ pub spec fn could_refuse(trip: Trip, slip: Slip, activity: Activity) -> Bool {
 pub spec fn could_name(trip: Trip, slip: Slip, id: Str, activity: Activity) -> Bool {
   answered = ([trip.current] + trip.earlier).first_where(each => each.id == slip.plan)
   id == activity.id
-    or if answered is some(plan) { not soundness.offers(plan, id) } else { is_in_no_plan(trip, id) }
+    or if answered is some(plan) {
+      not mistake_spec.offers(plan, id)
+    } else {
+      is_in_no_plan(trip, id)
+    }
 }
 
 pub spec fn is_in_no_plan(trip: Trip, id: Str) -> Bool {
-  every plan in soundness.every_plan(trip) { not soundness.offers(plan, id) }
+  every plan in mistake_spec.every_plan(trip) { not mistake_spec.offers(plan, id) }
 }
 
 // Whether each roster gives each pupil in turn the entry that's due.
@@ -145,8 +149,8 @@ pub spec fn is_entry(
   held_by = set_aside.filter(paper => might_stand(trip, pupil, paper, activity, today))
   entry.pupil == pupil.id
     and if held_by.is_empty() {
-      due.is_status(trip, pupil, activity, today, entry.status, set_aside)
-        and summaries.gives_its_conditions(trip, pupil, activity, entry, set_aside)
+      entry_spec.is_status(trip, pupil, activity, today, entry.status, set_aside)
+        and outcome_spec.gives_its_conditions(trip, pupil, activity, entry, set_aside)
     } else {
       is_held(trip, pupil, held_by, activity, today, entry.status, set_aside)
     }
@@ -172,13 +176,13 @@ pub spec fn is_held(
   match status {
     :cleared(_) => false
     :refused(refused) => not is_open and every no in held_by {
-      any source in refused.by { due.cites(source, no) }
+      any source in refused.by { entry_spec.cites(source, no) }
     }
     :awaiting(waiting) => is_open
-      and due.is_ask(trip, pupil, activity, today, waiting.ask)
-      and due.explains_all(trip, pupil, activity, waiting.not_enough, set_aside)
+      and entry_spec.is_ask(trip, pupil, activity, today, waiting.ask)
+      and entry_spec.explains_all(trip, pupil, activity, waiting.not_enough, set_aside)
       and every no in held_by {
-        any source in waiting.earlier_refusals { due.cites(source, no) }
+        any source in waiting.earlier_refusals { entry_spec.cites(source, no) }
       }
   }
 }
@@ -187,11 +191,11 @@ pub spec fn is_held(
 pub spec fn lists_the_mistyped(records: Records, today: Date, listed: [ToMend]) -> Bool {
   (every pupil in records.pupils {
     every paper in pupil.papers {
-      soundness.is_sound_paper(records.trip, pupil, paper, today)
+      mistake_spec.is_sound_paper(records.trip, pupil, paper, today)
         or any item in listed { item.pupil == pupil.id and item.paper == paper.id }
     }
   })
     and every item in listed {
-      soundness.is_mistyped(records.trip, records.pupils, item.pupil, item.paper, today)
+      mistake_spec.is_mistyped(records.trip, records.pupils, item.pupil, item.paper, today)
     }
 }
