@@ -241,7 +241,7 @@ one with no mistake.
 - The alternatives and requests follow the rosters, as above. Requests and notices are only ever
   about sound papers.
 
-The claims' terms are in src/spec. src/proved.stet and despite_typos.stet state the harms
+The claims' terms are in src/spec. src/harms states the harms
 that must never happen.
 
 The proofs stop at the outcome that `clear` returns. These are only **tested**:
