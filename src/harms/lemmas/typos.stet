@@ -50,10 +50,8 @@ proof fn a_mistyped_no_might_stand(
   claim mending_spec.might_stand(trip, pupil, no, activity, today)
 
   says: Statement = match no.says {
-    :refusal(note) if is_a_garbled_no(trip, no, activity) => :refusal(Refusal {
-      of: if note.of is :kinds(_) { :everything } else { :activities([activity.id]) },
-      until: note.until,
-    })
+    :refusal(note) if is_a_garbled_no(trip, no, activity) =>
+      :refusal(Refusal { of: :activities([activity.id]), until: note.until })
     :slip(slip) => :slip(Slip { plan: slip.plan, no: [activity.id] })
     else => no.says
   }
