@@ -3,6 +3,7 @@
 pub module
 
 import time { Date }
+import ./src/alternatives
 import ./src/changes
 import ./src/clearance
 import ./src/conditions
@@ -14,6 +15,8 @@ import ./src/notices
 import ./src/plans
 import ./src/pupils
 import ./src/report
+import ./src/requests
+import ./src/rosters
 
 // Returns the rosters, alternatives, requests and notices. No paper may be dated after `today`.
 // With `keep_going`, a paper with a mistake doesn't reject the records. It's listed in `to_mend`
@@ -54,13 +57,13 @@ pub type Withdrawal = pupils.Withdrawal
 
 // What comes out.
 pub type Outcome = clearance.Outcome
-pub type Roster = clearance.Roster
-pub type Entry = clearance.Entry
-pub type Alternative = clearance.Alternative
-pub type Request = clearance.Request
-pub type Question = clearance.Question
-pub type FellShort = clearance.FellShort
-pub type Mention = clearance.Mention
+pub type Roster = rosters.Roster
+pub type Entry = rosters.Entry
+pub type Alternative = alternatives.Alternative
+pub type Request = requests.Request
+pub type Question = requests.Question
+pub type FellShort = requests.FellShort
+pub type Mention = requests.Mention
 pub type Status = decision.Status
 pub type Source = decision.Source
 pub type Cleared = decision.Cleared

@@ -1,15 +1,14 @@
 // The library's entry point: `clear` takes a trip's records, and says who may do what.
 import json { Json }
 import time { Date }
-import ./conditions { Condition }
-import ./consent { Shortfall, Unmet }
-import ./decision { Ask, NotEnough, Status, Terms }
+import ./alternatives { Alternative }
 import ./mending { ToMend }
 import ./mistakes { Mistake }
 import ./notices { Notice }
-import ./plans { Activity, Trip }
-import ./pupils { Paper, Pupil }
-import ./spec/entry_spec
+import ./plans { Trip }
+import ./pupils { Pupil }
+import ./requests { Request }
+import ./rosters { Roster, entry_around, entry_for, roster }
 import ./spec/mending_spec
 import ./spec/mistake_spec
 import ./spec/notice_spec
@@ -26,45 +25,6 @@ pub data Outcome {
 }
 
 pub Outcome is Json { omits_defaults = true }
-
-// A roster has one entry for each pupil, in the order of the records.
-pub data Roster { activity: Activity, entries: List<Entry> }
-
-// If the pupil is cleared, `conditions` has those of each paper that's cited. Otherwise it has the
-// unmet ones of each slip whose no stands.
-pub data Entry { pupil: Text, status: Status, conditions: List<Terms> = [] }
-
-pub Entry is Json { omits_defaults = true }
-
-// A pupil needs something else to do during the `refused` activities, and during the `awaiting`
-// ones unless an answer comes.
-pub data Alternative { pupil: Text, refused: List<Text>, awaiting: List<Text> }
-
-// All that the school still needs from one family, for all of its children. This goes home, so
-// the only signers that it names are those whom it asks.
-pub data Request { family: Text, questions: List<Question> }
-
-pub data Question {
-  pupil: Text,
-  activity: Text,
-  ask: Ask,
-  not_enough: List<FellShort>,
-  // Whether a former carer's no stands, so that a yearly consent won't do. The family isn't told of
-  // one that's set aside.
-  has_earlier_refusal: Bool = false,
-}
-
-// A paper that wasn't enough, as the family is told of it.
-pub data FellShort {
-  source: Mention,
-  why: Shortfall,
-  // Whether `why` leaves out an unmet condition, because it names a signer who isn't asked.
-  has_withheld_condition: Bool = false,
-}
-
-pub FellShort is Json { omits_defaults = true }
-
-pub data Mention { paper: Text, signed: Date }
 
 pub data BadRecords { mistakes: List<Mistake> }
 
@@ -131,8 +91,8 @@ pub fn clear(records: Records, today: Date) -> Outcome {
   rosters = records.trip.current.activities.map(activity => roster(records, activity, today))
   Outcome {
     rosters,
-    alternatives: alternatives(records.pupils, rosters),
-    requests: requests(records.pupils, rosters),
+    alternatives: alternatives.needed_by(records.pupils, rosters),
+    requests: requests.for_families(records.pupils, rosters),
     notices: records.pupils.flat_map(pupil => notices.about(records.trip, pupil)),
   }
 }
@@ -234,179 +194,9 @@ fn clear_around(records: Records, found: [Mistake], today: Date) -> Outcome {
 
   Outcome {
     rosters,
-    alternatives: alternatives(roll, rosters),
-    requests: requests(roll, rosters),
+    alternatives: alternatives.needed_by(roll, rosters),
+    requests: requests.for_families(roll, rosters),
     notices: noticed,
     to_mend: mending.to_mend(found),
-  }
-}
-
-fn entry_around(
-  trip: Trip,
-  pupil: Pupil,
-  set_aside: [Paper],
-  activity: Activity,
-  today: Date,
-) -> Entry {
-  claim mending_spec.is_entry(trip, pupil, set_aside, activity, today, result)
-  claim if set_aside.is_empty() { identical(result, entry_for(trip, pupil, activity, today)) }
-
-  held_by = set_aside.filter(paper => mending.holds_back(trip, pupil, paper, activity, today))
-  if held_by.is_empty() { return entry_for(trip, pupil, activity, today, set_aside) }
-
-  Entry {
-    pupil: pupil.id,
-    status: decision.decide_held(trip, pupil, held_by, activity, today, set_aside),
-    conditions: decision.unmet_terms(trip, pupil, activity)
-      + decision.held_terms(held_by, activity),
-  }
-}
-
-fn roster(records: Records, activity: Activity, today: Date) -> Roster {
-  claim outcome_spec.is_roster_for(records, activity, today, result)
-  claim every at, pupil in records.pupils {
-    identical(result.entries[at], entry_for(records.trip, pupil, activity, today))
-  }
-
-  entries = records.pupils.map(pupil => entry_for(records.trip, pupil, activity, today))
-  Roster { activity, entries }
-}
-
-fn entry_for(
-  trip: Trip,
-  pupil: Pupil,
-  activity: Activity,
-  today: Date,
-  set_aside: [Paper] = [],
-) -> Entry {
-  claim result.pupil == pupil.id
-    and entry_spec.is_status(trip, pupil, activity, today, result.status, set_aside)
-  claim outcome_spec.gives_its_conditions(trip, pupil, activity, result, set_aside)
-
-  status = decision.decide(trip, pupil, activity, today, set_aside)
-  conditions = if status is :cleared(_) {
-    decision.agreed_terms(trip, pupil, activity, set_aside)
-  } else {
-    decision.unmet_terms(trip, pupil, activity)
-  }
-
-  Entry { pupil: pupil.id, status, conditions }
-}
-
-fn alternatives(roll: [Pupil], rosters: [Roster]) -> List<Alternative> {
-  require every roster in rosters { roster.entries.size == roll.size }
-  proved require roll.all_distinct(pupil => pupil.id)
-  claim outcome_spec.are_alternatives(result, roll, rosters)
-
-  var needed = List<Alternative>()
-  for at, pupil in roll {
-    // The claim holds for the pupils who are done, one part to a line.
-    invariant outcome_spec.provides_for(needed, roll[..at], rosters)
-    invariant outcome_spec.lists_only_needs(needed, roll[..at], rosters)
-    invariant needed.all_distinct(each => each.pupil)
-
-    refused = activities_where(rosters, at, status => status is :refused(_))
-    awaiting = activities_where(rosters, at, status => status is :awaiting(_))
-    if not refused.is_empty() or not awaiting.is_empty() {
-      needed.push(Alternative { pupil: pupil.id, refused, awaiting })
-    }
-  }
-
-  needed
-}
-
-// Returns the activities in which the pupil at this position has a matching status.
-fn activities_where(rosters: [Roster], at: Size, matches: fn(Status) -> Bool) -> List<Text> {
-  rosters.filter_map(roster => {
-    if matches(roster.entries[at].status) { Text(roster.activity.id) } else { none }
-  })
-}
-
-fn requests(roll: [Pupil], rosters: [Roster]) -> List<Request> {
-  require every roster in rosters { roster.entries.size == roll.size }
-  proved require roll.all_distinct(pupil => pupil.id)
-  proved require rosters.all_distinct(roster => roster.activity.id)
-  proved require every roster in rosters {
-    every at, pupil in roll { roster.entries[at].pupil == pupil.id }
-  }
-
-  claim outcome_spec.are_requests(result, roll, rosters)
-
-  var by_family = Map<Text, List<Question>>()
-  for at, pupil in roll {
-    invariant every done in 0..at {
-      every roster in rosters {
-        if roster.entries[done].status is :awaiting(_) {
-          by_family.get(roll[done].family) is some(so_far)
-            and outcome_spec.asks_about(so_far, roster.entries[done].pupil, roster.activity.id)
-        }
-      }
-    }
-
-    invariant every family, so_far in by_family {
-      not so_far.is_empty()
-        and outcome_spec.asks_only_the_awaited(so_far, family, roll[..at], rosters)
-    }
-
-    invariant every _, so_far in by_family { outcome_spec.has_no_repeats(so_far) }
-
-    asked = questions(rosters, at, pupil)
-    if not asked.is_empty() { by_family.get_or_insert(pupil.family, []).append(asked) }
-  }
-
-  by_family.map((family, asked) => Request { family, questions: asked })
-}
-
-// Returns a question for each answer that's awaited for the pupil at this position.
-fn questions(rosters: [Roster], at: Size, pupil: Pupil) -> List<Question> {
-  require every roster in rosters { at < roster.entries.size }
-  claim every roster in rosters {
-    if roster.entries[at].status is :awaiting(_) {
-      outcome_spec.asks_about(result, roster.entries[at].pupil, roster.activity.id)
-    }
-  }
-
-  claim every question in result {
-    any roster in rosters { outcome_spec.is_question_for(question, roster, at, pupil) }
-  }
-
-  claim if rosters.all_distinct(roster => roster.activity.id) {
-    result.all_distinct(question => question.activity)
-  }
-
-  rosters.filter_map(roster => {
-    entry = roster.entries[at]
-    :awaiting(waiting) = entry.status else return none
-    Question {
-      pupil: entry.pupil,
-      activity: roster.activity.id,
-      ask: waiting.ask,
-      not_enough: waiting.not_enough.map(cited => for_family(cited, pupil, waiting.ask)),
-      has_earlier_refusal: waiting.earlier_refusals.any(no => pupil.has_paper(no.paper)),
-    }
-  })
-}
-
-// Leaves out the paper's signer, and any condition that names a signer who isn't asked.
-fn for_family(cited: NotEnough, pupil: Pupil, ask: Ask) -> FellShort {
-  claim outcome_spec.is_sent_for(result, cited, pupil, ask)
-
-  source = Mention { paper: cited.source.paper, signed: cited.source.signed }
-  :unmet(unmet) = cited.why else return FellShort { source, why: cited.why }
-
-  conditions = unmet.conditions.filter(condition => not names_another(condition, pupil, ask))
-  FellShort {
-    source,
-    why: :unmet(Unmet { conditions, changes: unmet.changes }),
-    has_withheld_condition: conditions.size < unmet.conditions.size,
-  }
-}
-
-fn names_another(condition: Condition, pupil: Pupil, ask: Ask) -> Bool {
-  claim result == outcome_spec.names_another(condition, pupil, ask)
-
-  match ask {
-    :any_of(asked) | :each_of(asked) =>
-      pupil.signers.any(signer => not asked.has(signer.name) and condition.mentions(signer.name))
   }
 }

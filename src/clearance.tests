@@ -1,5 +1,6 @@
 import ./plans { Name }
 import ./pupils { Paper }
+import ./requests { FellShort, Mention, Question }
 import ./samples { march, paper, park, pool, pupil_with, refusal, trip_with, yearly, yes }
 
 fn child(take id: Name, take family: Name, take papers: List<Paper>) -> Pupil {

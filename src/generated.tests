@@ -1,15 +1,15 @@
 // Tries the library on generated piles of papers. There are few signers, days and wordings, so
 // that papers often tie and contradict each other.
 import json
-import ./clearance {
-  Alternative, FellShort, Mention, Outcome, Question, Records, clear, keep_going,
-}
+import ./alternatives { Alternative }
+import ./clearance { Outcome, Records, clear, keep_going }
 import ./conditions { Limit }
 import ./consent { Shortfall, Unmet }
 import ./decision { Ask, NotEnough, Source, Status, Terms }
 import ./plans { Activity, Trip }
 import ./pupils { Paper, Pupil, Statement }
 import ./report
+import ./requests { FellShort, Mention, Question }
 import ./samples {
   by_time, lines_under, march, no, paper, park, pool, pupil_with, refusal, trip_with, with_detail,
   withdrawal, yearly, yes,

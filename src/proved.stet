@@ -5,11 +5,12 @@ part harms/wrong_yes, harms/noes, harms/silence, harms/limits, harms/asking, har
 part harms/lemmas/limits, harms/lemmas/asking, harms/lemmas/typos
 
 import time { Date, TimeOfDay }
-import ./clearance { BadRecords, Entry, Records, clear, keep_going }
+import ./clearance { BadRecords, Records, clear, keep_going }
 import ./conditions { Limit }
 import ./decision { Ask, Status, decide }
 import ./plans { Activity, Trip }
 import ./pupils { Paper, Pupil, Refusal, Slip, Statement }
+import ./rosters { Entry }
 import ./spec/entry_spec
 import ./spec/meaning
 import ./spec/mending_spec

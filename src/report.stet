@@ -1,12 +1,15 @@
 // Writes an outcome for people to read: first the secretary's pages, then each family's request.
 import printf
+import ./alternatives { Alternative }
 import ./changes { Change }
-import ./clearance { Alternative, Entry, FellShort, Outcome, Request, Roster }
+import ./clearance { Outcome }
 import ./conditions { Condition }
 import ./decision { Ask, Source, Status }
 import ./mending { ToMend }
 import ./notices { Notice }
 import ./plans { Activity, Trip }
+import ./requests { FellShort, Request }
+import ./rosters { Entry, Roster }
 
 // `outcome` has to be the one for this trip.
 pub fn text(trip: Trip, outcome: Outcome) -> Text {

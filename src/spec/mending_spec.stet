@@ -1,11 +1,12 @@
 // What a paper that's set aside could mean, and what the outcome then has to hold. This follows
 // NOTES.md.
 import time { Date }
-import ../clearance { Entry, Outcome, Records }
+import ../clearance { Outcome, Records }
 import ../decision { Status }
 import ../mending { ToMend }
 import ../plans { Activity, Trip }
 import ../pupils { Paper, Pupil, Refusal, Slip }
+import ../rosters { Entry }
 import ./entry_spec
 import ./meaning
 import ./mistake_spec

@@ -1,10 +1,13 @@
 // What the rosters, the alternatives and the requests have to hold.
 import time { Date }
-import ../clearance { Alternative, Entry, FellShort, Question, Records, Request, Roster }
+import ../alternatives { Alternative }
+import ../clearance { Records }
 import ../conditions { Condition }
 import ../decision { Ask, NotEnough, Status }
 import ../plans { Activity, Trip }
 import ../pupils { Paper, Pupil }
+import ../requests { FellShort, Question, Request }
+import ../rosters { Entry, Roster }
 import ./entry_spec
 
 // Whether the roster is this activity's, and gives each pupil in turn the status that's due.
