@@ -22,7 +22,7 @@ import ./src/rosters
 // With `keep_going`, a paper with a mistake doesn't reject the records. It's listed in `to_mend`
 // and gives no permission, though its no still holds the pupil back.
 pub fn clear(records: Records, today: Date, keep_going: Bool = false) -> Outcome fails BadRecords {
-  if keep_going { clearance.keep_going(records, today) } else { clearance.clear(records, today) }
+  clearance.clear(records, today, keep_going)
 }
 
 // Writes an outcome for people to read. It has to be the outcome for this trip.

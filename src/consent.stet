@@ -2,6 +2,7 @@
 import json { Json }
 import ./changes { Change }
 import ./conditions { Condition }
+import ./piles { Pile }
 import ./plans { Activity, Rules, Trip }
 import ./pupils { Paper, Pupil, Slip, Yearly }
 import ./spec/meaning
@@ -28,20 +29,12 @@ pub Shortfall is Json { tag = :member("type") }
 
 pub type Weight = valid | short(Shortfall) | not_a_consent
 
-// `set_aside` has the pupil's mistyped papers, which aren't among `pupil.papers`.
-pub fn weigh(
-  trip: Trip,
-  pupil: Pupil,
-  paper: Paper,
-  activity: Activity,
-  set_aside: [Paper] = [],
-) -> Weight {
-  claim (result is :valid) == meaning.is_valid_yes(trip, pupil, paper, activity, set_aside)
-  claim (result is :short(:outdated(_))) == meaning.is_outdated_yes(trip, pupil, paper, activity)
+pub fn weigh(trip: Trip, pile: Pile, paper: Paper, activity: Activity) -> Weight {
+  claim (result is :valid) == meaning.is_valid_yes(trip, pile, paper, activity)
+  claim (result is :short(:outdated(_)))
+    == meaning.is_outdated_yes(trip, pile.pupil, paper, activity)
   claim (result is :not_a_consent) == (paper.says is :refusal(_) | :withdrawal(_))
-  claim if result is :short(why) {
-    reason_spec.is_true_of(trip, pupil, paper, activity, set_aside, why)
-  }
+  claim if result is :short(why) { reason_spec.is_true_of(trip, pile, paper, activity, why) }
 
   shortfall = match paper.says {
     :slip(slip) => slip_shortfall(trip, slip, activity)
@@ -49,12 +42,14 @@ pub fn weigh(
     :refusal(_) | :withdrawal(_) => return :not_a_consent
   }
 
-  if not pupil.may_consent(paper.signer, paper.signed, activity) { return :short(:not_authorized) }
+  if not pile.pupil.may_consent(paper.signer, paper.signed, activity) {
+    return :short(:not_authorized)
+  }
 
   unmet = paper.unmet(activity)
   match shortfall {
     none if not unmet.is_empty() => :short(:unmet(Unmet { conditions: unmet }))
-    none if is_narrowed(trip, pupil, paper, activity, set_aside) => :short(:narrowed)
+    none if is_narrowed(trip, pile, paper, activity) => :short(:narrowed)
     none => :valid
     some(:outdated(since)) if not unmet.is_empty() =>
       :short(:unmet(Unmet { conditions: unmet, changes: since.changes }))
@@ -65,23 +60,18 @@ pub fn weigh(
 // Whether this is a yearly consent, and the activity is past a limit on another of its signer's.
 // A limit needs only as much authority as a no. If it's set aside, nothing else on its paper is
 // relied on.
-fn is_narrowed(
-  trip: Trip,
-  pupil: Pupil,
-  paper: Paper,
-  activity: Activity,
-  set_aside: [Paper],
-) -> Bool {
-  claim result == meaning.is_narrowed(trip, pupil, paper, activity, set_aside)
+fn is_narrowed(trip: Trip, pile: Pile, paper: Paper, activity: Activity) -> Bool {
+  claim result == meaning.is_narrowed(trip, pile, paper, activity)
 
   if paper.says is not :yearly(_) { return false }
-  set_aside.any(other => is_exceeded(other, paper.signer, activity)) or pupil.papers.any(other => {
-    is_exceeded(other, paper.signer, activity)
-      and other.signed >= paper.signed
-      and other.says is :yearly(yearly)
-      and yearly_shortfall(trip.rules, yearly, activity) is none
-      and pupil.may_refuse(other.signer, other.signed, activity)
-  })
+  pile.set_aside.any(other => is_exceeded(other, paper.signer, activity))
+    or pile.sound.any(other => {
+      is_exceeded(other, paper.signer, activity)
+        and other.signed >= paper.signed
+        and other.says is :yearly(yearly)
+        and yearly_shortfall(trip.rules, yearly, activity) is none
+        and pile.pupil.may_refuse(other.signer, other.signed, activity)
+    })
 }
 
 // Whether the paper is this signer's yearly consent, and has a condition that's unmet.

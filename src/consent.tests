@@ -1,9 +1,11 @@
 import ./changes { ChangedDetail }
 import ./plans { Plan }
-import ./samples { march, paper, park, pool, pupil_with, trip_with, with_detail, yearly, yes }
+import ./samples {
+  all_sound, march, paper, park, pool, pupil_with, trip_with, with_detail, yearly, yes,
+}
 
 fn weight(given: Paper, planned: Activity) -> Weight {
-  weigh(trip_with([planned]), pupil_with([given]), given, planned)
+  weigh(trip_with([planned]), all_sound(pupil_with([given])), given, planned)
 }
 
 test "a slip clears what it says yes to, and nothing else" {
@@ -48,8 +50,8 @@ test "small changes add up" {
   })
 
   pupil = pupil_with([])
-  expect weigh(trip, pupil, paper("Ann", 6, yes("between", ["park"])), planned) == :valid
-  expect weigh(trip, pupil, paper("Ann", 2, yes("first", ["park"])), planned)
+  expect weigh(trip, all_sound(pupil), paper("Ann", 6, yes("between", ["park"])), planned) == :valid
+  expect weigh(trip, all_sound(pupil), paper("Ann", 2, yes("first", ["park"])), planned)
     is :short(:outdated(_))
 }
 

@@ -4,6 +4,7 @@ import time { Date }
 import ./conditions { Condition }
 import ./consent { Shortfall }
 import ./exceptions
+import ./piles { Pile }
 import ./plans { Activity, Trip }
 import ./pupils { Paper, Pupil }
 import ./refusals
@@ -35,34 +36,26 @@ pub data NotEnough { source: Source, why: Shortfall }
 // Some of one paper's conditions.
 pub data Terms { source: Source, only_if: List<Condition> }
 
-// `set_aside` has the pupil's mistyped papers, which can narrow a yearly consent.
-pub fn decide(
-  trip: Trip,
-  pupil: Pupil,
-  activity: Activity,
-  today: Date,
-  set_aside: [Paper] = [],
-) -> Status {
-  claim (result is :cleared(_)) == meaning.may_go(trip, pupil, activity, set_aside)
-  claim (result is :refused(_)) == meaning.is_refused(trip, pupil, activity, today)
-  claim entry_spec.cites_its_papers(trip, pupil, activity, today, result, set_aside)
+pub fn decide(trip: Trip, pile: Pile, activity: Activity, today: Date) -> Status {
+  claim (result is :cleared(_)) == meaning.may_go(trip, pile, activity)
+  claim (result is :refused(_)) == meaning.is_refused(trip, pile, activity, today)
+  claim entry_spec.cites_its_papers(trip, pile, activity, today, result)
   claim if result is :awaiting(waiting) {
-    entry_spec.is_ask(trip, pupil, activity, today, waiting.ask)
+    entry_spec.is_ask(trip, pile, activity, today, waiting.ask)
   }
 
-  consents =
-    pupil.papers.filter(paper => consent.weigh(trip, pupil, paper, activity, set_aside) is :valid)
-  standing = refusals.standing(trip, pupil, activity)
+  consents = pile.sound.filter(paper => consent.weigh(trip, pile, paper, activity) is :valid)
+  standing = refusals.standing(trip, pile, activity)
   if standing.is_empty() and not consents.is_empty() {
     return :cleared(Cleared { by: consents.map(source) })
   }
 
-  ask = who_to_ask(trip, pupil, standing, activity, today)
+  ask = who_to_ask(trip, pile, standing, activity, today)
     else return :refused(Refused { by: standing.map(source), despite: consents.map(source) })
   :awaiting(Awaiting {
     ask,
-    not_enough: shortfalls(trip, pupil, activity, set_aside),
-    earlier_refusals: from_former_carers(pupil, standing, today),
+    not_enough: shortfalls(trip, pile, activity),
+    earlier_refusals: from_former_carers(pile.pupil, standing, today),
   })
 }
 
@@ -70,27 +63,25 @@ pub fn decide(
 // carer's is open to question, since a new slip isn't sure to end anyone else's.
 pub fn decide_held(
   trip: Trip,
-  pupil: Pupil,
-  held_by: [Paper],
+  pile: Pile,
+  held_by: [read Paper],
   activity: Activity,
   today: Date,
-  set_aside: [Paper],
 ) -> Status {
-  claim mending_spec.is_held(trip, pupil, held_by, activity, today, result, set_aside)
+  claim mending_spec.is_held(trip, pile, held_by, activity, today, result)
 
-  standing = refusals.standing(trip, pupil, activity)
-  if held_by.all(no => pupil.has_signer(no.signer) and pupil.has_lost(no.signer, today))
-      and pupil.signers.any(signer => pupil.may_consent(signer.name, today, activity))
-      and who_to_ask(trip, pupil, standing, activity, today) is some(ask) {
+  standing = refusals.standing(trip, pile, activity)
+  if held_by.all(no => pile.pupil.has_signer(no.signer) and pile.pupil.has_lost(no.signer, today))
+      and pile.pupil.signers.any(signer => pile.pupil.may_consent(signer.name, today, activity))
+      and who_to_ask(trip, pile, standing, activity, today) is some(ask) {
     return :awaiting(Awaiting {
       ask,
-      not_enough: shortfalls(trip, pupil, activity, set_aside),
-      earlier_refusals: from_former_carers(pupil, standing, today) + held_by.map(source),
+      not_enough: shortfalls(trip, pile, activity),
+      earlier_refusals: from_former_carers(pile.pupil, standing, today) + held_by.map(source),
     })
   }
 
-  consents =
-    pupil.papers.filter(paper => consent.weigh(trip, pupil, paper, activity, set_aside) is :valid)
+  consents = pile.sound.filter(paper => consent.weigh(trip, pile, paper, activity) is :valid)
   :refused(Refused {
     by: standing.map(source) + held_by.map(source),
     despite: consents.map(source),
@@ -100,72 +91,68 @@ pub fn decide_held(
 // Returns whose slips would clear the pupil, or none if some refusal isn't open to question.
 fn who_to_ask(
   trip: Trip,
-  pupil: Pupil,
-  standing: [Paper],
+  pile: Pile,
+  standing: [read Paper],
   activity: Activity,
   today: Date,
 ) -> Ask? {
   proved require identical(
     standing,
-    pupil.papers.filter(paper => meaning.is_standing_no(trip, pupil, paper, activity)),
+    pile.sound.filter(paper => meaning.is_standing_no(trip, pile, paper, activity)),
   )
-  claim (result is none) == meaning.is_refused(trip, pupil, activity, today)
-  claim if result is some(ask) { entry_spec.is_ask(trip, pupil, activity, today, ask) }
+  claim (result is none) == meaning.is_refused(trip, pile, activity, today)
+  claim if result is some(ask) { entry_spec.is_ask(trip, pile, activity, today, ask) }
 
   // A present guardian has to answer for their own no. Their slip settles a former carer's too.
   var names = List<Text>()
   for at, no in standing {
     invariant names.all_distinct(name => name)
-    invariant every name in names { entry_spec.must_answer(trip, pupil, activity, today, name) }
+    invariant every name in names { entry_spec.must_answer(trip, pile, activity, today, name) }
     invariant every done in standing[..at] {
-      if meaning.is_still_a_signer(pupil, done.signer, today) {
-        names.has(done.signer) and meaning.is_open(trip, pupil, done, activity, today)
+      if meaning.is_still_a_signer(pile.pupil, done.signer, today) {
+        names.has(done.signer) and meaning.is_open(trip, pile, done, activity, today)
       }
     }
 
-    if pupil.has_lost(no.signer, today) { continue }
-    if not exceptions.is_open(trip, pupil, no, activity, today) { return none }
+    if pile.pupil.has_lost(no.signer, today) { continue }
+    if not exceptions.is_open(trip, pile, no, activity, today) { return none }
     names.push_unique(no.signer)
   }
 
   if not names.is_empty() {
     // So someone may consent today, and a former carer's no doesn't leave the pupil refused.
-    prove entry_spec.must_answer(trip, pupil, activity, today, names[0])
+    prove entry_spec.must_answer(trip, pile, activity, today, names[0])
     return :each_of(names)
   }
 
-  signers = pupil.signers.filter(signer => pupil.may_consent(signer.name, today, activity))
+  signers =
+    pile.pupil.signers.filter(signer => pile.pupil.may_consent(signer.name, today, activity))
   if signers.is_empty() and not standing.is_empty() { return none }
   :any_of(signers.map(signer => signer.name))
 }
 
-fn shortfalls(trip: Trip, pupil: Pupil, activity: Activity, set_aside: [Paper]) -> List<NotEnough> {
-  claim entry_spec.explains_all(trip, pupil, activity, result, set_aside)
+fn shortfalls(trip: Trip, pile: Pile, activity: Activity) -> List<NotEnough> {
+  claim entry_spec.explains_all(trip, pile, activity, result)
 
-  pupil.papers.filter_map(paper => {
-    :short(why) = consent.weigh(trip, pupil, paper, activity, set_aside) else return none
+  pile.sound.filter_map(paper => {
+    :short(why) = consent.weigh(trip, pile, paper, activity) else return none
     NotEnough { source: source(paper), why }
   })
 }
 
-fn from_former_carers(pupil: Pupil, noes: [Paper], today: Date) -> List<Source> {
+fn from_former_carers(pupil: Pupil, noes: [read Paper], today: Date) -> List<Source> {
   claim entry_spec.cites_former_carers(pupil, today, noes, result)
 
   noes.filter(no => pupil.has_lost(no.signer, today)).map(source)
 }
 
 // Returns the conditions of each valid yes, which the teacher has to keep to on the day.
-pub fn agreed_terms(
-  trip: Trip,
-  pupil: Pupil,
-  activity: Activity,
-  set_aside: [Paper],
-) -> List<Terms> {
-  claim entry_spec.are_the_agreed_terms(trip, pupil, activity, result, set_aside)
+pub fn agreed_terms(trip: Trip, pile: Pile, activity: Activity) -> List<Terms> {
+  claim entry_spec.are_the_agreed_terms(trip, pile, activity, result)
 
-  pupil.papers.filter_map(paper => {
+  pile.sound.filter_map(paper => {
     only_if = paper.conditions_on(activity)
-    if only_if.is_empty() or consent.weigh(trip, pupil, paper, activity, set_aside) is not :valid {
+    if only_if.is_empty() or consent.weigh(trip, pile, paper, activity) is not :valid {
       return none
     }
 
@@ -174,18 +161,18 @@ pub fn agreed_terms(
 }
 
 // Returns the unmet conditions of each slip whose no stands.
-pub fn unmet_terms(trip: Trip, pupil: Pupil, activity: Activity) -> List<Terms> {
-  claim entry_spec.are_the_unmet_terms(trip, pupil, activity, result)
+pub fn unmet_terms(trip: Trip, pile: Pile, activity: Activity) -> List<Terms> {
+  claim entry_spec.are_the_unmet_terms(trip, pile, activity, result)
 
-  pupil.papers.filter_map(paper => {
+  pile.sound.filter_map(paper => {
     only_if = paper.unmet(activity)
-    if only_if.is_empty() or not refusals.stands(trip, pupil, paper, activity) { return none }
+    if only_if.is_empty() or not refusals.stands(trip, pile, paper, activity) { return none }
     Terms { source: source(paper), only_if }
   })
 }
 
 // Returns the unmet conditions of these noes, from papers that are set aside.
-pub fn held_terms(held_by: [Paper], activity: Activity) -> List<Terms> {
+pub fn held_terms(held_by: [read Paper], activity: Activity) -> List<Terms> {
   held_by.filter_map(paper => {
     only_if = paper.unmet(activity)
     if only_if.is_empty() { none } else { Terms { source: source(paper), only_if } }

@@ -2,6 +2,7 @@
 // plan undoes a signer's exception to their own no, they're asked again.
 import time { Date }
 import ./changes
+import ./piles { Pile }
 import ./plans { Activity, Trip }
 import ./pupils { Paper, Pupil }
 import ./refusals
@@ -13,18 +14,20 @@ type Exception =
   | open_to_question  // The no's own signer had ended it, until the plan changed.
   | never_made
 
-pub fn is_overruled(trip: Trip, pupil: Pupil, no: Paper, activity: Activity) -> Bool {
-  pupil.papers.any(later => made_by(trip, pupil, later, no, activity) is :holds)
+pub fn is_overruled(trip: Trip, pile: Pile, no: Paper, activity: Activity) -> Bool {
+  pile.sound.any(later => made_by(trip, pile.pupil, later, no, activity) is :holds)
 }
 
 // A no that only stands because the plan has changed is a question for its signer again, if they
 // could answer it today.
-pub fn is_open(trip: Trip, pupil: Pupil, no: Paper, activity: Activity, today: Date) -> Bool {
-  claim result == meaning.is_open(trip, pupil, no, activity, today)
+pub fn is_open(trip: Trip, pile: Pile, no: Paper, activity: Activity, today: Date) -> Bool {
+  claim result == meaning.is_open(trip, pile, no, activity, today)
 
   (has_lapsed(trip, no, activity)
-      or pupil.papers.any(later => made_by(trip, pupil, later, no, activity) is :open_to_question))
-    and pupil.may_consent(no.signer, today, activity)
+      or pile.sound.any(
+        later => made_by(trip, pile.pupil, later, no, activity) is :open_to_question
+      ))
+    and pile.pupil.may_consent(no.signer, today, activity)
 }
 
 fn made_by(trip: Trip, pupil: Pupil, later: Paper, no: Paper, activity: Activity) -> Exception {

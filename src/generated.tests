@@ -2,7 +2,7 @@
 // that papers often tie and contradict each other.
 import json
 import ./alternatives { Alternative }
-import ./clearance { Outcome, Records, clear, keep_going }
+import ./clearance { Outcome, Records, clear }
 import ./conditions { Limit }
 import ./consent { Shortfall, Unmet }
 import ./decision { Ask, NotEnough, Source, Status, Terms }
@@ -439,7 +439,7 @@ fn as_typed(typed: Typed) -> List<Paper> {
 }
 
 fn outcome_despite(take papers: List<Paper>) -> Outcome {
-  keep_going(Records { trip: outing(), pupils: [pupil_with(papers)] }, march(today))
+  clear(Records { trip: outing(), pupils: [pupil_with(papers)] }, march(today), keep_going: true)
 }
 
 fn statuses_despite(take papers: List<Paper>) -> List<Status> {
@@ -507,7 +507,7 @@ test "another child's typos don't change my child's entries" (mine: Typed, their
   alone = outcome_despite(child.papers).rosters.map(roster => roster.entries[0])
   for papers in [as_meant(theirs), as_typed(theirs)] {
     roll: List<Pupil> = [Pupil { ..pupil_with(papers), id: "Max" }, child]
-    outcome = keep_going(Records { trip: outing(), pupils: roll }, march(today))
+    outcome = clear(Records { trip: outing(), pupils: roll }, march(today), keep_going: true)
     expect outcome.rosters.map(roster => roster.entries[1]) == alone
   }
 }

@@ -37,11 +37,7 @@ fn local_date() -> Date {
 fn run(options: Options) {
   records = read_records(options.file)
   today = options.today else local_date()
-  outcome = (if options.keep_going {
-    clearance.keep_going(records, today)
-  } else {
-    clearance.clear(records, today)
-  }) catch BadRecords(bad) {
+  outcome = clearance.clear(records, today, options.keep_going) catch BadRecords(bad) {
     fail Failure.bad_records(bad.mistakes.map(mistake => mistake.message()))
   }
 

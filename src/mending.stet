@@ -3,6 +3,7 @@
 import time { Date }
 import ./conditions
 import ./mistakes { Mistake }
+import ./piles { Pile }
 import ./plans { Activity, Trip }
 import ./pupils { Paper, Pupil, Refusal, Scope, Slip, Statement }
 import ./refusals
@@ -19,84 +20,53 @@ pub fn to_mend(found: [Mistake]) -> List<ToMend> {
   })
 }
 
-// Returns the pupil's mistyped papers, as they count until they're mended.
-pub fn set_aside(trip: Trip, pupil: Pupil, today: Date) -> List<Paper> {
-  claim identical(result, mending_spec.papers_set_aside(trip, pupil, today))
+// Whether the paper might be a no that stands, once it's mended.
+pub fn holds_back(trip: Trip, pile: Pile, paper: Paper, activity: Activity, today: Date) -> Bool {
+  claim result == mending_spec.might_stand(trip, pile, paper, activity, today)
 
-  pupil.papers
-    .filter(paper => mistakes.is_mistyped(trip, pupil, paper, today))
-    .map(paper => as_counted(pupil, paper))
-}
-
-// A yes is taken back by a refusal, so a withdrawal that names one counts as a refusal.
-fn as_counted(pupil: Pupil, paper: Paper) -> Paper {
-  claim identical(result, mending_spec.as_counted(pupil, paper))
-
-  if paper.says is :withdrawal(withdrawal)
-      and pupil.papers.any(
-        named => named.id == withdrawal.refusal and named.says is :slip(_) | :yearly(_)
-      ) {
-    return Paper { ..paper, says: :refusal(Refusal { of: :everything }) }
-  }
-
-  paper
-}
-
-// Returns the pupil without the papers that are set aside.
-pub fn kept(trip: Trip, pupil: Pupil, today: Date) -> Pupil {
-  claim identical(result, mending_spec.with_sound_papers(trip, pupil, today))
-
-  papers = pupil.papers.filter(paper => not mistakes.is_mistyped(trip, pupil, paper, today))
-  Pupil { id: pupil.id, family: pupil.family, signers: pupil.signers, papers }
-}
-
-// Whether the paper might be a no that stands, once it's mended. `pupil` has only sound papers.
-pub fn holds_back(trip: Trip, pupil: Pupil, paper: Paper, activity: Activity, today: Date) -> Bool {
-  claim result == mending_spec.might_stand(trip, pupil, paper, activity, today)
-
-  says = as_a_no(trip, paper, activity) else return false
+  says = as_a_no(trip, pile.pupil, paper, activity) else return false
 
   // A stranger may be any guardian, misspelled, so nobody's later paper is known to be theirs.
-  if not pupil.has_signer(paper.signer) {
+  if not pile.pupil.has_signer(paper.signer) {
     return refusals.says_no(trip, Paper { ..paper, says }, activity)
   }
 
-  days = days_to_try(trip, pupil, paper, today)
+  days = days_to_try(trip, pile.pupil, paper, today)
   prove every day in days {
-    mending_spec.could_say(trip, paper, Paper { ..paper, signed: day, says }, activity)
+    mending_spec.could_say(trip, pile.pupil, paper, Paper { ..paper, signed: day, says }, activity)
   }
 
   // If any reading of the paper would stand, so does one of those that are tried.
   prove every meant: Paper {
     if mending_spec.could_be_from(trip, paper, meant.signed, today)
-        and mending_spec.could_say(trip, paper, meant, activity)
-        and meaning.is_standing_no(trip, pupil, meant, activity) {
+        and mending_spec.could_say(trip, pile.pupil, paper, meant, activity)
+        and meaning.is_standing_no(trip, pile, meant, activity) {
       any day in days {
-        meaning.is_standing_no(trip, pupil, Paper { ..paper, signed: day, says }, activity)
+        meaning.is_standing_no(trip, pile, Paper { ..paper, signed: day, says }, activity)
       }
     }
   } by {
     if days.first_where(day => {
       meant.signed <= day
-        and meaning.is_valid_no(trip, pupil, Paper { ..paper, signed: day, says }, activity)
+        and meaning.is_valid_no(trip, pile.pupil, Paper { ..paper, signed: day, says }, activity)
     }) is some(found) {
-      a_firmer_no_stands_too(trip, pupil, Paper { ..paper, signed: found, says }, meant, activity)
+      a_firmer_no_stands_too(trip, pile, Paper { ..paper, signed: found, says }, meant, activity)
     }
   }
 
   days.any(signed => {
-    refusals.stands(trip, pupil, Paper { ..paper, signed, says: copy says }, activity)
+    refusals.stands(trip, pile, Paper { ..paper, signed, says: copy says }, activity)
   })
 }
 
 // Reads whatever is in doubt as a no to this activity. Returns none if the paper can't be one.
-fn as_a_no(trip: Trip, paper: Paper, activity: Activity) -> Statement? {
+fn as_a_no(trip: Trip, pupil: Pupil, paper: Paper, activity: Activity) -> Statement? {
   claim if result is some(says) {
-    mending_spec.could_say(trip, paper, Paper { ..paper, says }, activity)
+    mending_spec.could_say(trip, pupil, paper, Paper { ..paper, says }, activity)
   }
 
   claim every meant: Paper {
-    if mending_spec.could_say(trip, paper, meant, activity)
+    if mending_spec.could_say(trip, pupil, paper, meant, activity)
         and meaning.objects_to(trip, meant, activity) {
       result is some(says) and is_as_firm(trip, Paper { ..paper, says }, meant, activity)
     }
@@ -109,8 +79,16 @@ fn as_a_no(trip: Trip, paper: Paper, activity: Activity) -> Statement? {
       of: widened(trip, note.of, activity),
       until: if pupils.is_in_order(paper.signed, note.until) { note.until } else { activity.date },
     })
+    // A yes is taken back by a refusal, so a withdrawal that names one counts as a refusal.
+    :withdrawal(withdrawal) if is_a_yes(pupil, withdrawal.refusal) =>
+      :refusal(Refusal { of: :everything })
     :slip(_) | :yearly(_) | :withdrawal(_) => none
   }
+}
+
+// The yes may be sound, or set aside too.
+fn is_a_yes(pupil: Pupil, id: Str) -> Bool {
+  pupil.papers.any(paper => paper.id == id and paper.says is :slip(_) | :yearly(_))
 }
 
 // An unknown name may be this activity's. That's the widest reading, since only a no by name
@@ -181,14 +159,14 @@ spec fn is_as_firm(trip: Trip, tried: Paper, meant: Paper, activity: Activity) -
 
 proof fn a_firmer_no_stands_too(
   trip: Trip,
-  pupil: Pupil,
+  pile: Pile,
   tried: Paper,
   meant: Paper,
   activity: Activity,
 ) {
   require tried.id == meant.id, tried.signer == meant.signer, meant.signed <= tried.signed
   require is_as_firm(trip, tried, meant, activity),
-    meaning.is_valid_no(trip, pupil, tried, activity)
-  require meaning.is_standing_no(trip, pupil, meant, activity)
-  claim meaning.is_standing_no(trip, pupil, tried, activity)
+    meaning.is_valid_no(trip, pile.pupil, tried, activity)
+  require meaning.is_standing_no(trip, pile, meant, activity)
+  claim meaning.is_standing_no(trip, pile, tried, activity)
 }

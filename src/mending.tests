@@ -1,7 +1,8 @@
 import ./conditions { Limits }
 import ./plans { Name }
 import ./samples {
-  at_most, march, no, paper, park, pool, pupil_with, refusal, trip_with, withdrawal, yearly, yes,
+  all_sound, at_most, march, no, paper, park, pool, pupil_with, refusal, trip_with, withdrawal,
+  yearly, yes,
 }
 
 // Returns the activities that a mistyped paper holds the pupil back from, beside these sound ones.
@@ -9,7 +10,7 @@ fn held_from(mistyped: Paper, take sound: List<Paper> = []) -> List<Text> {
   trip = trip_with([park(), pool()])
   pupil = pupil_with(sound)
   trip.current.activities
-    .filter(activity => holds_back(trip, pupil, mistyped, activity, march(19)))
+    .filter(activity => holds_back(trip, all_sound(pupil), mistyped, activity, march(19)))
     .map(activity => Text(activity.id))
 }
 
@@ -68,7 +69,13 @@ test "conditions whose activity is in doubt hold for each one that doesn't meet 
 test "a misspelled no by name follows an activity that's postponed" {
   postponed = Activity { ..park(), date: march(21) }
   mistyped = paper("Bob", 2, note_until(:activities(["prak"]), 20))
-  expect holds_back(trip_with([postponed]), pupil_with([]), mistyped, postponed, march(19))
+  expect holds_back(
+    trip_with([postponed]),
+    all_sound(pupil_with([])),
+    mistyped,
+    postponed,
+    march(19),
+  )
 }
 
 test "a mistyped no needs authority, on some day that it could be from" {

@@ -2,6 +2,7 @@
 // home believes that they were heard, so the secretary should know.
 import json { Json }
 import ./decision { Source }
+import ./piles { Pile }
 import ./plans { Activity, Name, Trip }
 import ./pupils { Paper, Pupil }
 import ./refusals
@@ -23,42 +24,34 @@ pub data Dropped { activity: Text }
 
 pub Reason is Json { tag = :member("type") }
 
-pub fn about(trip: Trip, pupil: Pupil) -> List<Notice> {
-  claim notice_spec.reports_all(trip, pupil, result)
-  claim every notice in result { notice_spec.is_due(trip, pupil, notice) }
+// The papers that are set aside get no notice.
+pub fn about(trip: Trip, pile: Pile) -> List<Notice> {
+  claim notice_spec.reports_all(trip, pile, result)
+  claim every notice in result { notice_spec.is_due(trip, pile, notice) }
 
-  pupil.papers.flat_map(paper => about_paper(trip, pupil, paper))
+  pile.sound.flat_map(paper => about_paper(trip, pile, paper))
 }
 
-// The papers that are set aside get no notice, and nor does a withdrawal that ends one of them.
-pub fn about_kept(trip: Trip, pupil: Pupil, set_aside: [Paper]) -> List<Notice> {
-  claim every notice in result { notice_spec.is_due(trip, pupil, notice) }
-
-  pupil.papers.flat_map(paper => {
-    has_effect = set_aside.any(note => refusals.withdraws(pupil, paper, note))
-    if has_effect { [] } else { about_paper(trip, pupil, paper) }
+fn about_paper(trip: Trip, pile: Pile, paper: Paper) -> List<Notice> {
+  reasons(trip, pile, paper).map(why => {
+    Notice { pupil: pile.pupil.id, source: decision.source(paper), why }
   })
 }
 
-fn about_paper(trip: Trip, pupil: Pupil, paper: Paper) -> List<Notice> {
-  reasons(trip, pupil, paper).map(why => {
-    Notice { pupil: pupil.id, source: decision.source(paper), why }
-  })
-}
-
-fn reasons(trip: Trip, pupil: Pupil, paper: Paper) -> List<Reason> {
-  claim result.is_empty() != notice_spec.has_no_effect(trip, pupil, paper)
-  claim every why in result { notice_spec.is_true_of(trip, pupil, paper, why) }
+fn reasons(trip: Trip, pile: Pile, paper: Paper) -> List<Reason> {
+  claim result.is_empty() != notice_spec.has_no_effect(trip, pile, paper)
+  claim every why in result { notice_spec.is_true_of(trip, pile, paper, why) }
 
   if paper.says is :withdrawal(_) {
-    has_effect = pupil.papers.any(refusal => refusals.withdraws(pupil, paper, refusal))
+    has_effect = pile.sound.any(note => refusals.withdraws(pile.pupil, paper, note))
+      or pile.set_aside.any(note => refusals.withdraws(pile.pupil, paper, note))
     return if has_effect { [] } else { [:withdrew_without_right] }
   }
 
-  if refusals.is_withdrawn(pupil, paper) { return [] }
+  if refusals.is_withdrawn(pile, paper) { return [] }
 
   var found = List<Reason>()
-  activities = ignored_for(trip, pupil, paper)
+  activities = ignored_for(trip, pile.pupil, paper)
   if not activities.is_empty() {
     found.push(:refused_without_authority(Ignored { activities }))
   }

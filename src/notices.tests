@@ -1,8 +1,10 @@
 import ./pupils { Refusal, Scope }
-import ./samples { march, no, paper, park, pool, pupil_with, refusal, trip_with, withdrawal, yes }
+import ./samples {
+  all_sound, march, no, paper, park, pool, pupil_with, refusal, trip_with, withdrawal, yes,
+}
 
 fn noticed(take papers: List<Paper>) -> List<Reason> {
-  about(trip_with([park()]), pupil_with(papers)).map(notice => notice.why)
+  about(trip_with([park()]), all_sound(pupil_with(papers))).map(notice => notice.why)
 }
 
 fn no_authority_for_park() -> Reason {
@@ -57,6 +59,6 @@ test "one notice names each activity that a note would still cover, but for its 
 
   note = paper("Bob", 2, :refusal(Refusal { of, until: march(20) }))
   ignored = Ignored { activities: activities.words().map(id => Text(id)) }
-  expect about(trip, pupil_with([note])).map(notice => notice.why)
+  expect about(trip, all_sound(pupil_with([note]))).map(notice => notice.why)
     == if activities.is_empty() { [] } else { [:ended_before_new_date(ignored)] }
 }

@@ -5,9 +5,10 @@ part harms/wrong_yes, harms/noes, harms/silence, harms/limits, harms/asking, har
 part harms/lemmas/limits, harms/lemmas/asking, harms/lemmas/typos
 
 import time { Date, TimeOfDay }
-import ./clearance { BadRecords, Records, clear, keep_going }
+import ./clearance { BadRecords, Records, clear }
 import ./conditions { Limit }
 import ./decision { Ask, Status, decide }
+import ./piles { Pile }
 import ./plans { Activity, Trip }
 import ./pupils { Paper, Pupil, Refusal, Slip, Statement }
 import ./rosters { Entry }
@@ -18,8 +19,8 @@ import ./spec/mistake_spec
 import ./spec/notice_spec
 
 // A paper's conditions are in Maps, so papers that are equal needn't be identical.
-spec fn is_on_file(pupil: Pupil, paper: Paper) -> Bool {
-  any each in pupil.papers { identical(each, paper) }
+spec fn is_among(papers: [Paper], paper: Paper) -> Bool {
+  any each in papers { identical(each, paper) }
 }
 
 // Whether the pupil is refused, or this no is cited as a former carer's that needs a slip.

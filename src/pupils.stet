@@ -94,6 +94,7 @@ fn Paper.limits_on(self, activity: Str) -> read Limits? {
 
 pub fn Pupil.has_signer(self, name: Str) -> Bool { @signers.any(signer => signer.name == name) }
 
+// Nothing here uses this, but the library's callers can see it.
 pub fn Pupil.has_paper(self, id: Str) -> Bool { @papers.any(paper => paper.id == id) }
 
 pub fn Pupil.refusal_note(self, id: Str) -> read Paper? {

@@ -1,21 +1,22 @@
 // Which refusals apply to an activity, and whether they still stand.
 import ./exceptions
+import ./piles { Pile }
 import ./plans { Activity, Trip }
 import ./pupils { Paper, Pupil, Refusal, Scope }
 import ./spec/meaning
 
 // Returns the papers whose no to this activity still stands.
-pub fn standing(trip: Trip, pupil: Pupil, activity: Activity) -> List<Paper> {
-  pupil.papers.filter(paper => stands(trip, pupil, paper, activity))
+pub fn standing(trip: Trip, pile: Pile, activity: Activity) -> List<read Paper> {
+  pile.sound.filter(paper => stands(trip, pile, paper, activity))
 }
 
-pub fn stands(trip: Trip, pupil: Pupil, paper: Paper, activity: Activity) -> Bool {
-  claim result == meaning.is_standing_no(trip, pupil, paper, activity)
+pub fn stands(trip: Trip, pile: Pile, paper: Paper, activity: Activity) -> Bool {
+  claim result == meaning.is_standing_no(trip, pile, paper, activity)
 
   says_no(trip, paper, activity)
-    and pupil.may_refuse(paper.signer, paper.signed, activity)
-    and not is_withdrawn(pupil, paper)
-    and not exceptions.is_overruled(trip, pupil, paper, activity)
+    and pile.pupil.may_refuse(paper.signer, paper.signed, activity)
+    and not is_withdrawn(pile, paper)
+    and not exceptions.is_overruled(trip, pile, paper, activity)
 }
 
 // Unlike a yes, a no is never outdated. It only has to cover the activity, and one that names an
@@ -54,8 +55,8 @@ fn includes(scope: Scope, activity: Activity) -> Bool {
   }
 }
 
-pub fn is_withdrawn(pupil: Pupil, paper: Paper) -> Bool {
-  paper.says is :refusal(_) and pupil.papers.any(later => withdraws(pupil, later, paper))
+pub fn is_withdrawn(pile: Pile, paper: Paper) -> Bool {
+  paper.says is :refusal(_) and pile.sound.any(later => withdraws(pile.pupil, later, paper))
 }
 
 pub fn withdraws(pupil: Pupil, later: Paper, refusal: Paper) -> Bool {

@@ -1,11 +1,11 @@
 import ./pupils { Refusal }
 import ./samples {
-  march, no, paper, park, pool, pupil_with, refusal, trip_with, with_detail, withdrawal, yearly,
-  yes,
+  all_sound, march, no, paper, park, pool, pupil_with, refusal, trip_with, with_detail, withdrawal,
+  yearly, yes,
 }
 
 fn stands_against(planned: Activity, take papers: List<Paper>) -> Bool {
-  not standing(trip_with([planned]), pupil_with(papers), planned).is_empty()
+  not standing(trip_with([planned]), all_sound(pupil_with(papers)), planned).is_empty()
 }
 
 test "a refusal applies to everything, to any one kind, or to what it names" {
@@ -30,9 +30,10 @@ test "a note follows an activity that it names, if its end reaches the date in a
   trip.current.id = "third"
 
   note = paper("Bob", 2, :refusal(Refusal { of, until: march(last) }))
-  expect standing(trip, pupil_with([note]), planned).is_empty()
+  expect standing(trip, all_sound(pupil_with([note])), planned).is_empty()
     != (of is :activities(_) and last == 19)
-  expect standing(trip, pupil_with([note, paper("Bob", 3, withdrawal("Bob2"))]), planned).is_empty()
+  expect standing(trip, all_sound(pupil_with([note, paper("Bob", 3, withdrawal("Bob2"))])), planned)
+    .is_empty()
 }
 
 test "a no outlasts a change of plan" {

@@ -5,6 +5,7 @@ import time { Date }
 import ./conditions { Condition }
 import ./consent { Shortfall, Unmet }
 import ./decision { Ask, NotEnough }
+import ./piles { Pile }
 import ./pupils { Pupil }
 import ./rosters { Roster }
 import ./spec/outcome_spec
@@ -34,22 +35,22 @@ pub FellShort is Json { omits_defaults = true }
 
 pub data Mention { paper: Text, signed: Date }
 
-pub fn for_families(roll: [Pupil], rosters: [Roster]) -> List<Request> {
-  require every roster in rosters { roster.entries.size == roll.size }
-  proved require roll.all_distinct(pupil => pupil.id)
+pub fn for_families(piles: [Pile], rosters: [Roster]) -> List<Request> {
+  require every roster in rosters { roster.entries.size == piles.size }
+  proved require piles.all_distinct(pile => pile.pupil.id)
   proved require rosters.all_distinct(roster => roster.activity.id)
   proved require every roster in rosters {
-    every at, pupil in roll { roster.entries[at].pupil == pupil.id }
+    every at, pile in piles { roster.entries[at].pupil == pile.pupil.id }
   }
 
-  claim outcome_spec.are_requests(result, roll, rosters)
+  claim outcome_spec.are_requests(result, piles, rosters)
 
   var by_family = Map<Text, List<Question>>()
-  for at, pupil in roll {
+  for at, pile in piles {
     invariant every done in 0..at {
       every roster in rosters {
         if roster.entries[done].status is :awaiting(_) {
-          by_family.get(roll[done].family) is some(so_far)
+          by_family.get(piles[done].pupil.family) is some(so_far)
             and outcome_spec.asks_about(so_far, roster.entries[done].pupil, roster.activity.id)
         }
       }
@@ -57,20 +58,20 @@ pub fn for_families(roll: [Pupil], rosters: [Roster]) -> List<Request> {
 
     invariant every family, so_far in by_family {
       not so_far.is_empty()
-        and outcome_spec.asks_only_the_awaited(so_far, family, roll[..at], rosters)
+        and outcome_spec.asks_only_the_awaited(so_far, family, piles[..at], rosters)
     }
 
     invariant every _, so_far in by_family { outcome_spec.has_no_repeats(so_far) }
 
-    asked = questions(rosters, at, pupil)
-    if not asked.is_empty() { by_family.get_or_insert(pupil.family, []).append(asked) }
+    asked = questions(rosters, at, pile)
+    if not asked.is_empty() { by_family.get_or_insert(pile.pupil.family, []).append(asked) }
   }
 
   by_family.map((family, asked) => Request { family, questions: asked })
 }
 
 // Returns a question for each answer that's awaited for the pupil at this position.
-fn questions(rosters: [Roster], at: Size, pupil: Pupil) -> List<Question> {
+fn questions(rosters: [Roster], at: Size, pile: Pile) -> List<Question> {
   require every roster in rosters { at < roster.entries.size }
   claim every roster in rosters {
     if roster.entries[at].status is :awaiting(_) {
@@ -79,7 +80,7 @@ fn questions(rosters: [Roster], at: Size, pupil: Pupil) -> List<Question> {
   }
 
   claim every question in result {
-    any roster in rosters { outcome_spec.is_question_for(question, roster, at, pupil) }
+    any roster in rosters { outcome_spec.is_question_for(question, roster, at, pile) }
   }
 
   claim if rosters.all_distinct(roster => roster.activity.id) {
@@ -93,11 +94,13 @@ fn questions(rosters: [Roster], at: Size, pupil: Pupil) -> List<Question> {
       pupil: entry.pupil,
       activity: roster.activity.id,
       ask: waiting.ask,
-      not_enough: waiting.not_enough.map(cited => as_sent(cited, pupil, waiting.ask)),
-      has_earlier_refusal: waiting.earlier_refusals.any(no => pupil.has_paper(no.paper)),
+      not_enough: waiting.not_enough.map(cited => as_sent(cited, pile.pupil, waiting.ask)),
+      has_earlier_refusal: waiting.earlier_refusals.any(no => is_sound(pile, no.paper)),
     }
   })
 }
+
+fn is_sound(pile: Pile, id: Str) -> Bool { pile.sound.any(paper => paper.id == id) }
 
 // Leaves out the paper's signer, and any condition that names a signer who isn't asked.
 fn as_sent(cited: NotEnough, pupil: Pupil, ask: Ask) -> FellShort {

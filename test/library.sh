@@ -21,6 +21,9 @@ fn main() {
   today = Date.of(2026, 11, 19) else panic("November has 30 days")
   io.write_stdout(cleared.report_text(records.trip, cleared.clear(records, today)))
 
+  // The pub methods of the library's types are part of it too.
+  Console.print("Ada has s1: {records.pupils[0].has_paper("s1")}")
+
   // Ada's slip now limits the museum to 5.00, which it has risen past.
   var limited = copy records
   if edit limited.pupils[0].papers[0].says is :slip(slip) {
@@ -64,6 +67,7 @@ END
 stet build src/main.stet --dev -o caller
 ./caller < "$library/example/harbor.json" > printed
 cat "$library/example/harbor.txt" - <<'END' | diff - printed
+Ada has s1: true
 cost is now 5.50
 Kim y1: pupil Kim, paper y1: the school's rules have no kind "photos"
 Max m2: pupil Max, paper m2: there's no plan "L9"

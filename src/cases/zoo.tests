@@ -145,11 +145,9 @@ pub fn back_by(latest: Str) -> Limits { Map.of_pairs([("back", by_time(latest))]
 // A case that doesn't keep going has to give the same outcome if it does.
 pub fn outcome(given: Case) -> Outcome {
   records = Records { trip: given.trip, pupils: given.pupils }
-  if given.keep_going { return clearance.keep_going(records, march(19)) }
-
-  strict = clearance.clear(records, march(19))
-  expect clearance.keep_going(records, march(19)) == strict
-  strict
+  decided = clearance.clear(records, march(19), given.keep_going)
+  expect clearance.clear(records, march(19), keep_going: true) == decided
+  decided
 }
 
 // Returns the printed lines under each heading that starts with these words.

@@ -4,37 +4,37 @@ part of proved
 // A former carer, or anyone else whose answer couldn't count, is never asked for one.
 pub proof fn only_those_who_may_consent_are_asked(
   trip: Trip,
-  pupil: Pupil,
+  pile: Pile,
   activity: Activity,
   today: Date,
 ) {
-  claim if decide(trip, pupil, activity, today) is :awaiting(waiting) {
-    every name in named(waiting.ask) { meaning.is_authorized(pupil, name, today, activity) }
+  claim if decide(trip, pile, activity, today) is :awaiting(waiting) {
+    every name in named(waiting.ask) { meaning.is_authorized(pile.pupil, name, today, activity) }
   }
 }
 
 // If a former carer's no is all that keeps my child behind and I may consent, I'm asked.
 pub proof fn a_former_carers_no_never_leaves_me_unasked(
   trip: Trip,
-  pupil: Pupil,
+  pile: Pile,
   activity: Activity,
   today: Date,
   me: Text,
 ) {
-  require meaning.is_authorized(pupil, me, today, activity)
-  require meaning.has_standing_no(trip, pupil, activity)
-  require every no in pupil.papers {
-    not meaning.is_standing_no(trip, pupil, no, activity)
-      or not meaning.is_still_a_signer(pupil, no.signer, today)
+  require meaning.is_authorized(pile.pupil, me, today, activity)
+  require meaning.has_standing_no(trip, pile, activity)
+  require every no in pile.sound {
+    not meaning.is_standing_no(trip, pile, no, activity)
+      or not meaning.is_still_a_signer(pile.pupil, no.signer, today)
   }
 
-  claim decide(trip, pupil, activity, today) is :awaiting(waiting)
+  claim decide(trip, pile, activity, today) is :awaiting(waiting)
     and waiting.ask is :any_of(names)
     and names.has(me)
 
   // Asking each of some people would take a present guardian's no, and there is none.
-  if decide(trip, pupil, activity, today) is :awaiting(asked) and asked.ask is :each_of(needed) {
-    prove entry_spec.must_answer(trip, pupil, activity, today, needed[0])
+  if decide(trip, pile, activity, today) is :awaiting(asked) and asked.ask is :each_of(needed) {
+    prove entry_spec.must_answer(trip, pile, activity, today, needed[0])
   }
 }
 
@@ -42,36 +42,36 @@ pub proof fn a_former_carers_no_never_leaves_me_unasked(
 // asked. That's unless someone's no leaves my child refused anyway.
 pub proof fn a_change_of_plan_never_leaves_me_unasked(
   trip: Trip,
-  pupil: Pupil,
+  pile: Pile,
   activity: Activity,
   today: Date,
   mine: Paper,
 ) {
-  require is_on_file(pupil, mine), meaning.is_standing_no(trip, pupil, mine, activity)
-  require meaning.is_authorized(pupil, mine.signer, today, activity)
-  require every no in pupil.papers {
-    if meaning.is_standing_no(trip, pupil, no, activity)
-        and meaning.is_still_a_signer(pupil, no.signer, today) {
-      meaning.is_authorized(pupil, no.signer, today, activity)
+  require is_among(pile.sound, mine), meaning.is_standing_no(trip, pile, mine, activity)
+  require meaning.is_authorized(pile.pupil, mine.signer, today, activity)
+  require every no in pile.sound {
+    if meaning.is_standing_no(trip, pile, no, activity)
+        and meaning.is_still_a_signer(pile.pupil, no.signer, today) {
+      meaning.is_authorized(pile.pupil, no.signer, today, activity)
         and (meaning.has_lapsed(trip, no, activity)
-          or any yes in pupil.papers { was_an_exception(trip, pupil, yes, no, activity) })
+          or any yes in pile.sound { was_an_exception(trip, pile.pupil, yes, no, activity) })
     }
   }
 
-  claim decide(trip, pupil, activity, today) is :awaiting(waiting)
+  claim decide(trip, pile, activity, today) is :awaiting(waiting)
     and named(waiting.ask).has(mine.signer)
 
   // An exception either still holds, or else leaves its no open to question.
-  prove every no in pupil.papers {
-    every yes in pupil.papers {
-      if meaning.is_standing_no(trip, pupil, no, activity)
-          and was_an_exception(trip, pupil, yes, no, activity) {
-        meaning.reopens(trip, pupil, yes, no, activity)
+  prove every no in pile.sound {
+    every yes in pile.sound {
+      if meaning.is_standing_no(trip, pile, no, activity)
+          and was_an_exception(trip, pile.pupil, yes, no, activity) {
+        meaning.reopens(trip, pile.pupil, yes, no, activity)
       }
     }
   }
 
-  prove not meaning.is_refused(trip, pupil, activity, today)
+  prove not meaning.is_refused(trip, pile, activity, today)
 }
 
 // Whether its signer's later yes ended the no, with the activity as that slip's plan described it.
@@ -96,41 +96,40 @@ spec fn was_an_exception(
 // pupil, once those slips are on file.
 pub proof fn answering_as_asked_clears_the_child(
   trip: Trip,
-  pupil: Pupil,
+  pile: Pile,
   activity: Activity,
   today: Date,
   slips: [Paper],
-  answered: Pupil,
+  answered: Pile,
 ) {
   require is_planned(trip, activity)
-  require every paper in pupil.papers { paper.signed <= today }
-  require answered.signers == pupil.signers, identical(answered.papers, pupil.papers + slips)
+  require every paper in pile.sound { paper.signed <= today }
+  require answered.pupil.signers == pile.pupil.signers,
+    identical(answered.sound, pile.sound + slips)
   require every paper in slips { is_fresh_yes(trip, paper, activity, today) }
 
-  claim if decide(trip, pupil, activity, today) is :awaiting(waiting)
+  claim if decide(trip, pile, activity, today) is :awaiting(waiting)
       and is_answered(waiting.ask, slips) {
     decide(trip, answered, activity, today) is :cleared(_)
   }
 
-  :awaiting(asked) = decide(trip, pupil, activity, today) else return
+  :awaiting(asked) = decide(trip, pile, activity, today) else return
   if not is_answered(asked.ask, slips) { return }
 
-  prove every name in named(asked.ask) { meaning.is_authorized(pupil, name, today, activity) }
+  prove every name in named(asked.ask) { meaning.is_authorized(pile.pupil, name, today, activity) }
   answer = slips.first_where(paper => named(asked.ask).has(paper.signer)) else {
     prove false
     return
   }
 
   fresh_yes_is_valid(trip, answered, answer, activity, today)
-  prove every no in answered.papers {
-    not meaning.is_standing_no(trip, answered, no, activity)
-  } by {
+  prove every no in answered.sound { not meaning.is_standing_no(trip, answered, no, activity) } by {
     if meaning.is_standing_no(trip, answered, no, activity) {
-      prove meaning.is_standing_no(trip, pupil, no, activity)
+      prove meaning.is_standing_no(trip, pile, no, activity)
 
       // Its signer is among those who answered, or else has left, and then any answer will do.
       prove named(asked.ask).has(no.signer)
-        or not meaning.is_still_a_signer(answered, no.signer, today)
+        or not meaning.is_still_a_signer(answered.pupil, no.signer, today)
       own = slips.first_where(
         paper => paper.signer == no.signer and named(asked.ask).has(paper.signer)
       )
@@ -142,35 +141,35 @@ pub proof fn answering_as_asked_clears_the_child(
 // If the request needs an answer from each of some of us, then none could have been spared it.
 pub proof fn no_signature_is_asked_for_in_vain(
   trip: Trip,
-  pupil: Pupil,
+  pile: Pile,
   activity: Activity,
   today: Date,
   more: [Paper],
-  answered: Pupil,
+  answered: Pile,
 ) {
-  require answered.signers == pupil.signers, identical(answered.papers, pupil.papers + more)
+  require answered.pupil.signers == pile.pupil.signers, identical(answered.sound, pile.sound + more)
   require every paper in more { paper.signed <= today }
 
-  claim if decide(trip, pupil, activity, today) is :awaiting(waiting)
+  claim if decide(trip, pile, activity, today) is :awaiting(waiting)
       and waiting.ask is :each_of(_)
       and not is_answered(waiting.ask, more) {
     decide(trip, answered, activity, today) is not :cleared(_)
   }
 
-  :awaiting(asked) = decide(trip, pupil, activity, today) else return
+  :awaiting(asked) = decide(trip, pile, activity, today) else return
   :each_of(needed) = asked.ask else return
   silent = needed.first_where(name => every paper in more { paper.signer != name }) else return
 
   // Whoever hasn't answered is still a guardian, so nobody else can end their no.
-  prove meaning.is_authorized(pupil, silent, today, activity)
-  no = pupil.papers.first_where(
-    paper => paper.signer == silent and meaning.is_standing_no(trip, pupil, paper, activity)
+  prove meaning.is_authorized(pile.pupil, silent, today, activity)
+  no = pile.sound.first_where(
+    paper => paper.signer == silent and meaning.is_standing_no(trip, pile, paper, activity)
   ) else {
     prove false
     return
   }
 
-  no_outlasts_other_papers(trip, pupil, no, activity, more, answered)
+  no_outlasts_other_papers(trip, pile, no, activity, more, answered)
 }
 
 spec fn named(ask: Ask) -> [Text] {

@@ -5,23 +5,23 @@ part of proved
 // child go. As with any no, my authority has to begin by the day of the activity.
 pub proof fn only_my_own_yes_gets_past_my_condition(
   trip: Trip,
-  pupil: Pupil,
+  pile: Pile,
   activity: Activity,
   today: Date,
   mine: Paper,
   detail: Text,
 ) {
-  require is_on_file(pupil, mine), mine.says is :slip(_), is_broken(mine, activity, detail)
-  require every paper in pupil.papers { paper.signed <= today }
-  require any signer in pupil.signers {
+  require is_among(pile.sound, mine), mine.says is :slip(_), is_broken(mine, activity, detail)
+  require every paper in pile.sound { paper.signed <= today }
+  require any signer in pile.pupil.signers {
     signer.name == mine.signer and any spell in signer.authority {
       meaning.lasts_to(spell.until, today)
         and (spell.from <= mine.signed or spell.from <= activity.date)
     }
   }
 
-  claim if decide(trip, pupil, activity, today) is :cleared(_) {
-    any other in pupil.papers {
+  claim if decide(trip, pile, activity, today) is :cleared(_) {
+    any other in pile.sound {
       other.signer == mine.signer
         and other.signed >= mine.signed
         and meaning.says_yes(other, activity)
@@ -35,26 +35,26 @@ pub proof fn only_my_own_yes_gets_past_my_condition(
 // begin by the day of the activity.
 pub proof fn my_older_consent_never_gets_past_my_limit(
   trip: Trip,
-  pupil: Pupil,
+  pile: Pile,
   activity: Activity,
   today: Date,
   mine: Paper,
   detail: Text,
 ) {
-  require is_on_file(pupil, mine), is_broken(mine, activity, detail)
+  require is_among(pile.sound, mine), is_broken(mine, activity, detail)
   require mine.says is :yearly(given)
     and given.from <= activity.date <= given.until
     and every kind in activity.kinds { given.kinds.has(kind) }
-  require any signer in pupil.signers {
+  require any signer in pile.pupil.signers {
     signer.name == mine.signer and any spell in signer.authority {
       meaning.lasts_to(spell.until, mine.signed)
         and (spell.from <= mine.signed or spell.from <= activity.date)
     }
   }
 
-  claim if decide(trip, pupil, activity, today) is :cleared(_) {
-    any other in pupil.papers {
-      meaning.would_be_valid(trip, pupil, other, activity)
+  claim if decide(trip, pile, activity, today) is :cleared(_) {
+    any other in pile.sound {
+      meaning.would_be_valid(trip, pile.pupil, other, activity)
         and meaning.meets_conditions(other, activity)
         and (other.says is :slip(_) or other.signer != mine.signer or other.signed > mine.signed)
     }
@@ -84,38 +84,45 @@ pub proof fn a_late_return_never_meets_my_limit(latest: TimeOfDay, back: Int, st
 // `stricter` is the same pupil, once any of the papers have been given more conditions.
 pub proof fn a_condition_never_clears_a_child(
   trip: Trip,
-  pupil: Pupil,
+  pile: Pile,
   activity: Activity,
   today: Date,
-  stricter: Pupil,
+  stricter: Pile,
 ) {
-  require stricter.signers == pupil.signers, stricter.papers.size == pupil.papers.size
-  require every at, paper in pupil.papers { adds_conditions(paper, stricter.papers[at], activity) }
+  require stricter.pupil.signers == pile.pupil.signers, stricter.sound.size == pile.sound.size
+  require every at, paper in pile.sound { adds_conditions(paper, stricter.sound[at], activity) }
 
   claim if decide(trip, stricter, activity, today) is :cleared(_) {
-    decide(trip, pupil, activity, today) is :cleared(_)
+    decide(trip, pile, activity, today) is :cleared(_)
   }
 
-  if not meaning.may_go(trip, stricter, activity, []) { return }
+  if not meaning.may_go(trip, stricter, activity) { return }
 
   // A yes that's valid with more conditions is valid with fewer.
-  prove every at, paper in pupil.papers {
-    if meaning.is_valid_yes(trip, stricter, stricter.papers[at], activity, []) {
-      meaning.is_valid_yes(trip, pupil, paper, activity, [])
+  prove every at, paper in pile.sound {
+    if meaning.is_valid_yes(trip, stricter, stricter.sound[at], activity) {
+      meaning.is_valid_yes(trip, pile, paper, activity)
     }
   } by {
-    conditions_only_take_away(trip, pupil, stricter, paper, stricter.papers[at], activity)
-    prove every row, other in pupil.papers {
-      if meaning.narrows(trip, pupil, other, paper, activity) {
-        meaning.narrows(trip, stricter, stricter.papers[row], stricter.papers[at], activity)
+    conditions_only_take_away(trip, pile.pupil, stricter.pupil, paper, stricter.sound[at], activity)
+    prove every row, other in pile.sound {
+      if meaning.narrows(trip, pile.pupil, other, paper, activity) {
+        meaning.narrows(trip, stricter.pupil, stricter.sound[row], stricter.sound[at], activity)
       }
     } by {
-      conditions_only_take_away(trip, pupil, stricter, other, stricter.papers[row], activity)
+      conditions_only_take_away(
+        trip,
+        pile.pupil,
+        stricter.pupil,
+        other,
+        stricter.sound[row],
+        activity,
+      )
     }
   }
 
-  prove every at, no in pupil.papers { not meaning.is_standing_no(trip, pupil, no, activity) } by {
-    conditions_end_no_refusal(trip, pupil, stricter, no, stricter.papers[at], activity)
+  prove every at, no in pile.sound { not meaning.is_standing_no(trip, pile, no, activity) } by {
+    conditions_end_no_refusal(trip, pile, stricter, no, stricter.sound[at], activity)
   }
 }
 

@@ -15,7 +15,7 @@ pub proof fn a_no_is_never_dropped_in_silence(
   spec pupil = records.pupils[child]
   spec activity = records.trip.current.activities[listed]
 
-  require is_on_file(pupil, no), meaning.objects_to(records.trip, no, activity)
+  require is_among(pupil.papers, no), meaning.objects_to(records.trip, no, activity)
   require every later in pupil.papers {
     later.signed < no.signed
       or not (later.says is :withdrawal(_) or meaning.says_yes(later, activity))
@@ -26,14 +26,15 @@ pub proof fn a_no_is_never_dropped_in_silence(
       or any notice in outcome.notices { notice.pupil == pupil.id and notice.source.paper == no.id }
   }
 
+  pile = mending_spec.pile_of(records.trip, pupil, today)
   prove every later in pupil.papers { not meaning.takes_back(pupil, later, no) }
   if meaning.is_valid_no(records.trip, pupil, no, activity)
       and clear(records, today) returns decided {
     status = decided.rosters[listed].entries[child].status
-    prove entry_spec.is_status(records.trip, pupil, activity, today, status, [])
-    prove meaning.is_standing_no(records.trip, pupil, no, activity)
+    prove entry_spec.is_status(records.trip, pile, activity, today, status)
+    prove meaning.is_standing_no(records.trip, pile, no, activity)
     prove if meaning.is_still_a_signer(pupil, no.signer, today) {
-      meaning.is_refused(records.trip, pupil, activity, today)
+      meaning.is_refused(records.trip, pile, activity, today)
     }
   }
 }
@@ -53,7 +54,7 @@ pub proof fn a_new_date_never_drops_a_no_in_silence(
   spec activity = records.trip.current.activities[listed]
 
   require was_planned(records.trip, told), told.id == activity.id, told.kinds == activity.kinds
-  require is_on_file(pupil, no), meaning.objects_to(records.trip, no, told)
+  require is_among(pupil.papers, no), meaning.objects_to(records.trip, no, told)
   require if meaning.has_conditions(no, told) { identical(told.details, activity.details) }
   require every later in pupil.papers {
     later.signed < no.signed
@@ -65,13 +66,14 @@ pub proof fn a_new_date_never_drops_a_no_in_silence(
       or any notice in outcome.notices { notice.pupil == pupil.id and notice.source.paper == no.id }
   }
 
+  pile = mending_spec.pile_of(records.trip, pupil, today)
   prove every later in pupil.papers { not meaning.takes_back(pupil, later, no) }
   prove if meaning.is_valid_no(records.trip, pupil, no, activity) {
-    not meaning.may_go(records.trip, pupil, activity, [])
+    not meaning.may_go(records.trip, pile, activity)
   }
 
   if clear(records, today) returns decided {
-    prove notice_spec.reports_all(records.trip, pupil, decided.notices)
+    prove notice_spec.reports_all(records.trip, pile, decided.notices)
   }
 }
 
@@ -91,7 +93,7 @@ pub proof fn a_misspelled_no_is_rejected(
   spec is_no_signer = every signer in pupil.signers { signer.name != no.signer }
 
   require any each in records.pupils { identical(each, pupil) }
-  require is_on_file(pupil, no)
+  require is_among(pupil.papers, no)
   require match no.says {
     :slip(slip) => slip.no.has(word) and (is_no_activity or is_no_signer)
     :refusal(note) => is_no_signer or match note.of {

@@ -3,10 +3,10 @@ part of proved
 
 pub proof fn keeping_going_changes_no_other_answer(records: Records, today: Date) {
   claim if clear(records, today) returns strict {
-    keep_going(records, today) returns lenient and identical(lenient, strict)
+    clear(records, today, keep_going: true) returns lenient and identical(lenient, strict)
   }
 
-  claim if keep_going(records, today) fails BadRecords(bad) {
+  claim if clear(records, today, keep_going: true) fails BadRecords(bad) {
     clear(records, today) fails BadRecords(same) and same.mistakes == bad.mistakes
   }
 }
@@ -23,7 +23,8 @@ pub proof fn another_childs_mistake_never_changes_my_entry(
   require child < records.pupils.size, child < other.pupils.size
   require identical(other.pupils[child], records.pupils[child])
 
-  claim if keep_going(records, today) returns one and keep_going(other, today) returns two {
+  claim if clear(records, today, keep_going: true) returns one
+      and clear(other, today, keep_going: true) returns two {
     identical(one.rosters[listed].entries[child], two.rosters[listed].entries[child])
   }
 }
@@ -38,22 +39,22 @@ pub proof fn nobody_goes_on_a_mistyped_paper(
   require child < records.pupils.size, listed < records.trip.current.activities.size
 
   spec pupil = records.pupils[child]
+  spec as_typed = Pile { pupil, sound: pupil.papers, set_aside: [] }
   spec activity = records.trip.current.activities[listed]
 
-  claim if keep_going(records, today) returns outcome
+  claim if clear(records, today, keep_going: true) returns outcome
       and outcome.rosters[listed].entries[child].status is :cleared(_) {
     any paper in pupil.papers {
       mistake_spec.is_sound_paper(records.trip, pupil, paper, today)
-        and meaning.is_valid_yes(records.trip, pupil, paper, activity, [])
+        and meaning.is_valid_yes(records.trip, as_typed, paper, activity)
     }
   }
 
   who_goes(records, today, child, listed)
-  kept = mending_spec.with_sound_papers(records.trip, pupil, today)
-  set_aside = mending_spec.papers_set_aside(records.trip, pupil, today)
-  prove every paper in kept.papers {
-    if meaning.is_valid_yes(records.trip, kept, paper, activity, set_aside) {
-      meaning.is_valid_yes(records.trip, pupil, paper, activity, [])
+  pile = mending_spec.pile_of(records.trip, pupil, today)
+  prove every paper in pile.sound {
+    if meaning.is_valid_yes(records.trip, pile, paper, activity) {
+      meaning.is_valid_yes(records.trip, as_typed, paper, activity)
     }
   }
 }
@@ -73,21 +74,21 @@ pub proof fn a_typo_never_loses_my_no(
   spec pupil = records.pupils[child]
   spec activity = trip.current.activities[listed]
 
-  require any each in pupil.papers { identical(each, no) }
+  require is_among(pupil.papers, no)
   require meaning.objects_to(trip, no, activity) or is_a_garbled_no(trip, no, activity)
   require is_a_guardian_or_misspelled(pupil, no.signer, activity)
   require every paper in pupil.papers { identical(paper, no) or not could_end(paper, no, activity) }
 
-  claim if keep_going(records, today) returns outcome {
+  claim if clear(records, today, keep_going: true) returns outcome {
     outcome.rosters[listed].entries[child].status is not :cleared(_)
   }
 
   who_goes(records, today, child, listed)
-  kept = mending_spec.with_sound_papers(trip, pupil, today)
+  pile = mending_spec.pile_of(trip, pupil, today)
   if mistake_spec.is_sound_paper(trip, pupil, no, today) {
-    prove meaning.is_standing_no(trip, kept, no, activity)
+    prove meaning.is_standing_no(trip, pile, no, activity)
   } else {
-    a_mistyped_no_might_stand(trip, kept, no, activity, today)
+    a_mistyped_no_might_stand(trip, pile, no, activity, today)
   }
 }
 
@@ -134,31 +135,28 @@ pub proof fn my_no_holds_wherever_it_would_once_mended(
 
   spec trip = records.trip
   spec pupil = records.pupils[child]
-  spec kept = mending_spec.with_sound_papers(trip, pupil, today)
+  spec pile = mending_spec.pile_of(trip, pupil, today)
   spec activity = trip.current.activities[listed]
 
-  require any each in mending_spec.mistyped(trip, pupil, today) { identical(each, typed) }
+  require is_among(pile.set_aside, typed)
   require meant.id == typed.id, meant.signer == typed.signer
   require meant.signed <= today, meant.signed == typed.signed or today < typed.signed
   require meant.says is :refusal(note) and mends(trip, pupil, typed, note)
-  require meaning.is_standing_no(trip, kept, meant, activity)
+  require meaning.is_standing_no(trip, pile, meant, activity)
 
-  claim if keep_going(records, today) returns outcome {
+  claim if clear(records, today, keep_going: true) returns outcome {
     outcome.rosters[listed].entries[child].status is not :cleared(_)
   }
 
   who_goes(records, today, child, listed)
-  counted = mending_spec.as_counted(pupil, typed)
-  prove any each in mending_spec.papers_set_aside(trip, pupil, today) { identical(each, counted) }
-
   if typed.says is not :withdrawal(_) { return }
 
   // The paper is read as a refusal that's at least as hard to end as the one that was meant.
-  widest = Paper { ..counted, signed: meant.signed }
-  prove mending_spec.could_be_from(trip, counted, widest.signed, today)
-  prove mending_spec.could_say(trip, counted, widest, activity)
-  prove meaning.is_standing_no(trip, kept, widest, activity)
-  prove mending_spec.might_stand(trip, kept, counted, activity, today)
+  widest = Paper { ..meant, says: :refusal(Refusal { of: :everything }) }
+  prove mending_spec.could_be_from(trip, typed, widest.signed, today)
+  prove mending_spec.could_say(trip, pupil, typed, widest, activity)
+  prove meaning.is_standing_no(trip, pile, widest, activity)
+  prove mending_spec.might_stand(trip, pile, typed, activity, today)
 }
 
 // Whether the paper may have been meant as this note, whatever the note refuses.
@@ -187,10 +185,10 @@ pub proof fn a_typo_never_loses_my_limit(
   spec pupil = records.pupils[child]
   spec activity = trip.current.activities[listed]
 
-  require any each in mending_spec.mistyped(trip, pupil, today) { identical(each, mine) }
+  require is_among(mending_spec.pile_of(trip, pupil, today).set_aside, mine)
   require mine.says is :yearly(_), not meaning.meets_conditions(mine, activity)
 
-  claim if keep_going(records, today) returns outcome
+  claim if clear(records, today, keep_going: true) returns outcome
       and outcome.rosters[listed].entries[child].status is :cleared(_) {
     any other in pupil.papers {
       meaning.would_be_valid(trip, pupil, other, activity)
@@ -214,16 +212,17 @@ pub proof fn a_mistyped_yes_leaves_nobody_behind(
   spec trip = records.trip
   spec pupil = records.pupils[child]
   spec activity = trip.current.activities[listed]
+  spec pile = mending_spec.pile_of(trip, pupil, today)
 
-  require meaning.may_go(trip, mending_spec.with_sound_papers(trip, pupil, today), activity, [])
-  require every paper in mending_spec.mistyped(trip, pupil, today) {
+  require meaning.may_go(trip, Pile { ..pile, set_aside: [] }, activity)
+  require every paper in pile.set_aside {
     paper.says is not :refusal(_)
       and not mending_spec.withdraws_a_yes(pupil, paper)
       and (if paper.says is :slip(slip) { slip.no.is_empty() and slip.only_if.is_empty() })
       and if paper.says is :yearly(given) { given.only_if.is_empty() }
   }
 
-  claim if keep_going(records, today) returns outcome {
+  claim if clear(records, today, keep_going: true) returns outcome {
     outcome.rosters[listed].entries[child].status is :cleared(_)
   }
 

@@ -3,14 +3,14 @@ part of proved
 
 pub proof fn nobody_goes_on_a_strangers_word(
   trip: Trip,
-  pupil: Pupil,
+  pile: Pile,
   activity: Activity,
   today: Date,
 ) {
-  claim if decide(trip, pupil, activity, today) is :cleared(_) {
-    any paper in pupil.papers {
+  claim if decide(trip, pile, activity, today) is :cleared(_) {
+    any paper in pile.sound {
       (paper.says is :yearly(_) or meaning.says_yes(paper, activity))
-        and meaning.is_authorized(pupil, paper.signer, paper.signed, activity)
+        and meaning.is_authorized(pile.pupil, paper.signer, paper.signed, activity)
     }
   }
 }
@@ -18,15 +18,15 @@ pub proof fn nobody_goes_on_a_strangers_word(
 // At a school that allows no leeway, a slip sends my child only to what a letter home described.
 pub proof fn a_slip_never_covers_a_surprise(
   trip: Trip,
-  pupil: Pupil,
+  pile: Pile,
   activity: Activity,
   today: Date,
 ) {
   require trip.rules.leeway.is_empty(), trip.rules.date_leeway_days == 0
-  require every paper in pupil.papers { paper.says is not :yearly(_) }
+  require every paper in pile.sound { paper.says is not :yearly(_) }
 
-  claim if decide(trip, pupil, activity, today) is :cleared(_) {
-    any paper in pupil.papers {
+  claim if decide(trip, pile, activity, today) is :cleared(_) {
+    any paper in pile.sound {
       paper.says is :slip(slip)
         and slip.yes.has(activity.id)
         and any plan in [trip.current] + trip.earlier {
@@ -40,8 +40,8 @@ pub proof fn a_slip_never_covers_a_surprise(
     }
   }
 
-  given = pupil.papers.first_where(paper => meaning.is_valid_yes(trip, pupil, paper, activity, []))
-    else return
+  given =
+    pile.sound.first_where(paper => meaning.is_valid_yes(trip, pile, paper, activity)) else return
   :slip(answer) = given.says else return
   described = meaning.described_to(trip, answer, activity) else return
   prove time.days_between(described.date, activity.date) == 0

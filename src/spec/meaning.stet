@@ -3,6 +3,7 @@
 // slip can't change both. The only code that it calls is `read_amount` and `Condition.mentions`.
 import time { Date, TimeOfDay }
 import ../conditions { Limit, Limits }
+import ../piles { Pile }
 import ../plans { Activity, Leeway, Rules, Trip, read_amount }
 import ../pupils { Authority, Paper, Pupil, Refusal, Slip, Yearly }
 
@@ -105,29 +106,16 @@ pub spec fn yearly_covers(rules: Rules, yearly: Yearly, activity: Activity) -> B
     and every kind in activity.kinds { yearly.kinds.has(kind) and rules.kinds.get(kind) == :yearly }
 }
 
-// `set_aside` has the pupil's mistyped papers, here and below.
-pub spec fn is_valid_yes(
-  trip: Trip,
-  pupil: Pupil,
-  paper: Paper,
-  activity: Activity,
-  set_aside: [Paper],
-) -> Bool {
-  would_be_valid(trip, pupil, paper, activity)
+pub spec fn is_valid_yes(trip: Trip, pile: Pile, paper: Paper, activity: Activity) -> Bool {
+  would_be_valid(trip, pile.pupil, paper, activity)
     and meets_conditions(paper, activity)
-    and not is_narrowed(trip, pupil, paper, activity, set_aside)
+    and not is_narrowed(trip, pile, paper, activity)
 }
 
-pub spec fn is_narrowed(
-  trip: Trip,
-  pupil: Pupil,
-  paper: Paper,
-  activity: Activity,
-  set_aside: [Paper],
-) -> Bool {
+pub spec fn is_narrowed(trip: Trip, pile: Pile, paper: Paper, activity: Activity) -> Bool {
   paper.says is :yearly(_)
-    and ((any other in pupil.papers { narrows(trip, pupil, other, paper, activity) })
-      or any other in set_aside {
+    and ((any other in pile.sound { narrows(trip, pile.pupil, other, paper, activity) })
+      or any other in pile.set_aside {
         other.says is :yearly(_)
           and other.signer == paper.signer
           and not meets_conditions(other, activity)
@@ -261,35 +249,36 @@ pub spec fn makes_an_exception(
     and slip_covers(trip, slip, activity)
     and meets_conditions(later, activity)
 
-  is_slip_that_outranks(trip, pupil, later, refusal, activity)
-    and (is_valid_yes(trip, pupil, later, activity, []) or is_change_of_mind)
+  is_consent = would_be_valid(trip, pupil, later, activity) and meets_conditions(later, activity)
+  is_slip_that_outranks(trip, pupil, later, refusal, activity) and (is_consent or is_change_of_mind)
 }
 
-pub spec fn is_standing_no(trip: Trip, pupil: Pupil, paper: Paper, activity: Activity) -> Bool {
-  is_valid_no(trip, pupil, paper, activity) and every later in pupil.papers {
-    not takes_back(pupil, later, paper)
-      and not makes_an_exception(trip, pupil, later, paper, activity)
+pub spec fn is_standing_no(trip: Trip, pile: Pile, paper: Paper, activity: Activity) -> Bool {
+  is_valid_no(trip, pile.pupil, paper, activity) and every later in pile.sound {
+    not takes_back(pile.pupil, later, paper)
+      and not makes_an_exception(trip, pile.pupil, later, paper, activity)
   }
 }
 
-pub spec fn may_go(trip: Trip, pupil: Pupil, activity: Activity, set_aside: [Paper]) -> Bool {
-  (any paper in pupil.papers { is_valid_yes(trip, pupil, paper, activity, set_aside) })
-    and every paper in pupil.papers { not is_standing_no(trip, pupil, paper, activity) }
+pub spec fn may_go(trip: Trip, pile: Pile, activity: Activity) -> Bool {
+  (any paper in pile.sound { is_valid_yes(trip, pile, paper, activity) })
+    and every paper in pile.sound { not is_standing_no(trip, pile, paper, activity) }
 }
 
-pub spec fn has_standing_no(trip: Trip, pupil: Pupil, activity: Activity) -> Bool {
-  any paper in pupil.papers { is_standing_no(trip, pupil, paper, activity) }
+pub spec fn has_standing_no(trip: Trip, pile: Pile, activity: Activity) -> Bool {
+  any paper in pile.sound { is_standing_no(trip, pile, paper, activity) }
 }
 
 // Whether a no stands that no later slip has even tried to overrule. It's a present guardian's, and
 // not from conditions that have lapsed, or else there's nobody to ask.
-pub spec fn has_final_no(trip: Trip, pupil: Pupil, activity: Activity, today: Date) -> Bool {
-  any paper in pupil.papers {
-    is_standing_no(trip, pupil, paper, activity)
-      and ((is_still_a_signer(pupil, paper.signer, today) and not has_lapsed(trip, paper, activity))
-        or not may_anyone_consent(pupil, today, activity))
-      and every later in pupil.papers {
-        not (is_slip_that_outranks(trip, pupil, later, paper, activity)
+pub spec fn has_final_no(trip: Trip, pile: Pile, activity: Activity, today: Date) -> Bool {
+  any paper in pile.sound {
+    is_standing_no(trip, pile, paper, activity)
+      and ((is_still_a_signer(pile.pupil, paper.signer, today)
+          and not has_lapsed(trip, paper, activity))
+        or not may_anyone_consent(pile.pupil, today, activity))
+      and every later in pile.sound {
+        not (is_slip_that_outranks(trip, pile.pupil, later, paper, activity)
           and says_yes(later, activity))
       }
   }
@@ -350,19 +339,19 @@ pub spec fn reopens(
 }
 
 // Whether this no is a question for its own signer, who could answer it today.
-pub spec fn is_open(trip: Trip, pupil: Pupil, no: Paper, activity: Activity, today: Date) -> Bool {
-  is_authorized(pupil, no.signer, today, activity)
+pub spec fn is_open(trip: Trip, pile: Pile, no: Paper, activity: Activity, today: Date) -> Bool {
+  is_authorized(pile.pupil, no.signer, today, activity)
     and (has_lapsed(trip, no, activity)
-      or any later in pupil.papers { reopens(trip, pupil, later, no, activity) })
+      or any later in pile.sound { reopens(trip, pile.pupil, later, no, activity) })
 }
 
-pub spec fn is_refused(trip: Trip, pupil: Pupil, activity: Activity, today: Date) -> Bool {
-  any paper in pupil.papers {
-    is_standing_no(trip, pupil, paper, activity)
-      and if is_still_a_signer(pupil, paper.signer, today) {
-        not is_open(trip, pupil, paper, activity, today)
+pub spec fn is_refused(trip: Trip, pile: Pile, activity: Activity, today: Date) -> Bool {
+  any paper in pile.sound {
+    is_standing_no(trip, pile, paper, activity)
+      and if is_still_a_signer(pile.pupil, paper.signer, today) {
+        not is_open(trip, pile, paper, activity, today)
       } else {
-        not may_anyone_consent(pupil, today, activity)
+        not may_anyone_consent(pile.pupil, today, activity)
       }
   }
 }

@@ -4,6 +4,7 @@ import time { Date }
 import ../clearance { Outcome, Records }
 import ../decision { Status }
 import ../mending { ToMend }
+import ../piles { Pile }
 import ../plans { Activity, Trip }
 import ../pupils { Paper, Pupil, Refusal, Slip }
 import ../rosters { Entry }
@@ -12,27 +13,20 @@ import ./meaning
 import ./mistake_spec
 import ./outcome_spec
 
-pub spec fn with_sound_papers(trip: Trip, pupil: Pupil, today: Date) -> Pupil {
-  Pupil {
-    ..pupil,
-    papers: pupil.papers.filter(paper => mistake_spec.is_sound_paper(trip, pupil, paper, today)),
+pub spec fn pile_of(trip: Trip, pupil: Pupil, today: Date) -> Pile {
+  Pile {
+    pupil,
+    sound: sound_among(trip, pupil, pupil.papers, today),
+    set_aside: mistyped_among(trip, pupil, pupil.papers, today),
   }
 }
 
-pub spec fn mistyped(trip: Trip, pupil: Pupil, today: Date) -> [Paper] {
-  pupil.papers.filter(paper => not mistake_spec.is_sound_paper(trip, pupil, paper, today))
+pub spec fn sound_among(trip: Trip, pupil: Pupil, papers: [Paper], today: Date) -> [Paper] {
+  papers.filter(paper => mistake_spec.is_sound_paper(trip, pupil, paper, today))
 }
 
-pub spec fn papers_set_aside(trip: Trip, pupil: Pupil, today: Date) -> [Paper] {
-  mistyped(trip, pupil, today).map(paper => as_counted(pupil, paper))
-}
-
-pub spec fn as_counted(pupil: Pupil, paper: Paper) -> Paper {
-  if withdraws_a_yes(pupil, paper) {
-    Paper { ..paper, says: :refusal(Refusal { of: :everything, until: none }) }
-  } else {
-    paper
-  }
+pub spec fn mistyped_among(trip: Trip, pupil: Pupil, papers: [Paper], today: Date) -> [Paper] {
+  papers.filter(paper => not mistake_spec.is_sound_paper(trip, pupil, paper, today))
 }
 
 pub spec fn withdraws_a_yes(pupil: Pupil, paper: Paper) -> Bool {
@@ -44,20 +38,21 @@ pub spec fn withdraws_a_yes(pupil: Pupil, paper: Paper) -> Bool {
 // Whether some reading of the paper is a no that stands. A stranger's only has to be a no.
 pub spec fn might_stand(
   trip: Trip,
-  pupil: Pupil,
+  pile: Pile,
   paper: Paper,
   activity: Activity,
   today: Date,
 ) -> Bool {
-  if is_on_record(pupil, paper.signer) {
+  if is_on_record(pile.pupil, paper.signer) {
     any meant: Paper {
       could_be_from(trip, paper, meant.signed, today)
-        and could_say(trip, paper, meant, activity)
-        and meaning.is_standing_no(trip, pupil, meant, activity)
+        and could_say(trip, pile.pupil, paper, meant, activity)
+        and meaning.is_standing_no(trip, pile, meant, activity)
     }
   } else {
     any meant: Paper {
-      could_say(trip, paper, meant, activity) and meaning.objects_to(trip, meant, activity)
+      could_say(trip, pile.pupil, paper, meant, activity)
+        and meaning.objects_to(trip, meant, activity)
     }
   }
 }
@@ -79,12 +74,20 @@ spec fn ends_too_soon(paper: Paper) -> Bool {
 }
 
 // Whether `meant` is a no that differs from the paper's only where a mistake leaves that in doubt.
-pub spec fn could_say(trip: Trip, paper: Paper, meant: Paper, activity: Activity) -> Bool {
+pub spec fn could_say(
+  trip: Trip,
+  pupil: Pupil,
+  paper: Paper,
+  meant: Paper,
+  activity: Activity,
+) -> Bool {
   meant.id == paper.id and meant.signer == paper.signer and match (paper.says, meant.says) {
     (:slip(written), :slip(plain)) =>
       plain.no.has(activity.id) and could_refuse(trip, written, activity)
     (:refusal(written), :refusal(other)) => (other.until == written.until or ends_too_soon(paper))
       and (other.of == written.of or could_be_about_anything(trip, written))
+    (:withdrawal(_), :refusal(note)) =>
+      withdraws_a_yes(pupil, paper) and note.of is :everything and note.until is none
     else => false
   }
 }
@@ -127,8 +130,7 @@ pub spec fn has_the_rosters(records: Records, today: Date, outcome: Outcome) -> 
         and every at, pupil in records.pupils {
           is_entry(
             records.trip,
-            with_sound_papers(records.trip, pupil, today),
-            papers_set_aside(records.trip, pupil, today),
+            pile_of(records.trip, pupil, today),
             activity,
             today,
             outcome.rosters[listed].entries[at],
@@ -141,19 +143,18 @@ pub spec fn has_the_rosters(records: Records, today: Date, outcome: Outcome) -> 
 // might stand.
 pub spec fn is_entry(
   trip: Trip,
-  pupil: Pupil,
-  set_aside: [Paper],
+  pile: Pile,
   activity: Activity,
   today: Date,
   entry: Entry,
 ) -> Bool {
-  held_by = set_aside.filter(paper => might_stand(trip, pupil, paper, activity, today))
-  entry.pupil == pupil.id
+  held_by = pile.set_aside.filter(paper => might_stand(trip, pile, paper, activity, today))
+  entry.pupil == pile.pupil.id
     and if held_by.is_empty() {
-      entry_spec.is_status(trip, pupil, activity, today, entry.status, set_aside)
-        and outcome_spec.gives_its_conditions(trip, pupil, activity, entry, set_aside)
+      entry_spec.is_status(trip, pile, activity, today, entry.status)
+        and outcome_spec.gives_its_conditions(trip, pile, activity, entry)
     } else {
-      is_held(trip, pupil, held_by, activity, today, entry.status, set_aside)
+      is_held(trip, pile, held_by, activity, today, entry.status)
     }
 }
 
@@ -161,17 +162,17 @@ pub spec fn is_entry(
 // Either way the entry cites each one.
 pub spec fn is_held(
   trip: Trip,
-  pupil: Pupil,
+  pile: Pile,
   held_by: [Paper],
   activity: Activity,
   today: Date,
   status: Status,
-  set_aside: [Paper],
 ) -> Bool {
-  is_open = meaning.may_anyone_consent(pupil, today, activity)
-    and not meaning.is_refused(trip, pupil, activity, today)
+  is_open = meaning.may_anyone_consent(pile.pupil, today, activity)
+    and not meaning.is_refused(trip, pile, activity, today)
     and every no in held_by {
-      is_on_record(pupil, no.signer) and not meaning.is_still_a_signer(pupil, no.signer, today)
+      is_on_record(pile.pupil, no.signer)
+        and not meaning.is_still_a_signer(pile.pupil, no.signer, today)
     }
 
   match status {
@@ -180,8 +181,8 @@ pub spec fn is_held(
       any source in refused.by { entry_spec.cites(source, no) }
     }
     :awaiting(waiting) => is_open
-      and entry_spec.is_ask(trip, pupil, activity, today, waiting.ask)
-      and entry_spec.explains_all(trip, pupil, activity, waiting.not_enough, set_aside)
+      and entry_spec.is_ask(trip, pile, activity, today, waiting.ask)
+      and entry_spec.explains_all(trip, pile, activity, waiting.not_enough)
       and every no in held_by {
         any source in waiting.earlier_refusals { entry_spec.cites(source, no) }
       }

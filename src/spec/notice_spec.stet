@@ -1,41 +1,41 @@
 // Which papers are due a notice, and what it may say.
 import ../notices { Notice, Reason }
+import ../piles { Pile }
 import ../plans { Activity, Name, Trip }
 import ../pupils { Paper, Pupil }
 import ./entry_spec
 import ./meaning
 
 // Whether each of the pupil's papers that had no effect is in one of these notices.
-pub spec fn reports_all(trip: Trip, pupil: Pupil, all: [Notice]) -> Bool {
-  every paper in pupil.papers {
-    if has_no_effect(trip, pupil, paper) {
+pub spec fn reports_all(trip: Trip, pile: Pile, all: [Notice]) -> Bool {
+  every paper in pile.sound {
+    if has_no_effect(trip, pile, paper) {
       any notice in all {
-        notice.pupil == pupil.id and entry_spec.cites(notice.source, paper)
+        notice.pupil == pile.pupil.id and entry_spec.cites(notice.source, paper)
       }
     }
   }
 }
 
 // Whether the notice is about one of this pupil's papers, and what it says of that paper is so.
-pub spec fn is_due(trip: Trip, pupil: Pupil, notice: Notice) -> Bool {
-  notice.pupil == pupil.id and any paper in pupil.papers {
+pub spec fn is_due(trip: Trip, pile: Pile, notice: Notice) -> Bool {
+  notice.pupil == pile.pupil.id and any paper in pile.sound {
     entry_spec.cites(notice.source, paper)
-      and has_no_effect(trip, pupil, paper)
-      and is_true_of(trip, pupil, paper, notice.why)
+      and has_no_effect(trip, pile, paper)
+      and is_true_of(trip, pile, paper, notice.why)
   }
 }
 
-pub spec fn is_true_of(trip: Trip, pupil: Pupil, paper: Paper, why: Reason) -> Bool {
+pub spec fn is_true_of(trip: Trip, pile: Pile, paper: Paper, why: Reason) -> Bool {
   match why {
-    :refused_without_authority(ignored) =>
-      not ignored.activities.is_empty() and are_the_ignored(trip, pupil, paper, ignored.activities)
+    :refused_without_authority(ignored) => not ignored.activities.is_empty()
+      and are_the_ignored(trip, pile.pupil, paper, ignored.activities)
     :refused_dropped_activity(gone) => names_in_a_no(paper, gone.activity)
       and every activity in trip.current.activities { activity.id != gone.activity }
     :conditions_on_dropped_activity(gone) => has_conditions_on_dropped(trip, paper, gone.activity)
     :ended_before_new_date(ignored) =>
       not ignored.activities.is_empty() and are_the_postponed(trip, paper, ignored.activities)
-    :withdrew_without_right => paper.says is :withdrawal(_)
-      and every refusal in pupil.papers { not meaning.takes_back(pupil, paper, refusal) }
+    :withdrew_without_right => paper.says is :withdrawal(_) and takes_nothing_back(pile, paper)
   }
 }
 
@@ -81,13 +81,11 @@ pub spec fn names_in_a_no(paper: Paper, id: Str) -> Bool {
   }
 }
 
-pub spec fn has_no_effect(trip: Trip, pupil: Pupil, paper: Paper) -> Bool {
-  if paper.says is :withdrawal(_) {
-    return every refusal in pupil.papers { not meaning.takes_back(pupil, paper, refusal) }
-  }
+pub spec fn has_no_effect(trip: Trip, pile: Pile, paper: Paper) -> Bool {
+  if paper.says is :withdrawal(_) { return takes_nothing_back(pile, paper) }
 
   lacks_authority = any activity in trip.current.activities {
-    is_ignored(trip, pupil, paper, activity)
+    is_ignored(trip, pile.pupil, paper, activity)
   }
 
   ends_too_soon = any activity in trip.current.activities {
@@ -95,7 +93,12 @@ pub spec fn has_no_effect(trip: Trip, pupil: Pupil, paper: Paper) -> Bool {
   }
 
   (lacks_authority or ends_too_soon or names_a_dropped_activity(trip, paper))
-    and every later in pupil.papers { not meaning.takes_back(pupil, later, paper) }
+    and every later in pile.sound { not meaning.takes_back(pile.pupil, later, paper) }
+}
+
+spec fn takes_nothing_back(pile: Pile, withdrawal: Paper) -> Bool {
+  (every note in pile.sound { not meaning.takes_back(pile.pupil, withdrawal, note) })
+    and every note in pile.set_aside { not meaning.takes_back(pile.pupil, withdrawal, note) }
 }
 
 spec fn names_a_dropped_activity(trip: Trip, paper: Paper) -> Bool {

@@ -1,49 +1,36 @@
 // What the rosters, the alternatives and the requests have to hold.
 import time { Date }
 import ../alternatives { Alternative }
-import ../clearance { Records }
+import ../clearance { Outcome, Records }
 import ../conditions { Condition }
 import ../decision { Ask, NotEnough, Status }
+import ../piles { Pile }
 import ../plans { Activity, Trip }
 import ../pupils { Paper, Pupil }
 import ../requests { FellShort, Question, Request }
 import ../rosters { Entry, Roster }
 import ./entry_spec
+import ./mending_spec
+import ./notice_spec
 
-// Whether the roster is this activity's, and gives each pupil in turn the status that's due.
-pub spec fn is_roster_for(
-  records: Records,
-  activity: Activity,
-  today: Date,
-  roster: Roster,
-) -> Bool {
-  identical(roster.activity, activity)
-    and roster.entries.size == records.pupils.size
-    and every at, pupil in records.pupils {
-      roster.entries[at].pupil == pupil.id
-        and entry_spec.is_status(
-          records.trip,
-          pupil,
-          activity,
-          today,
-          roster.entries[at].status,
-          [],
-        )
-        and gives_its_conditions(records.trip, pupil, activity, roster.entries[at], [])
-    }
+pub spec fn is_outcome(records: Records, today: Date, outcome: Outcome) -> Bool {
+  piles = records.pupils.map(pupil => mending_spec.pile_of(records.trip, pupil, today))
+  mending_spec.has_the_rosters(records, today, outcome)
+    and (every roster in outcome.rosters { roster.entries.all_distinct(entry => entry.pupil) })
+    and are_alternatives(outcome.alternatives, records.pupils, outcome.rosters)
+    and are_requests(outcome.requests, piles, outcome.rosters)
+    and (every pile in piles { notice_spec.reports_all(records.trip, pile, outcome.notices) })
+    and (every notice in outcome.notices {
+      any pile in piles { notice_spec.is_due(records.trip, pile, notice) }
+    })
+    and mending_spec.lists_the_mistyped(records, today, outcome.to_mend)
 }
 
-pub spec fn gives_its_conditions(
-  trip: Trip,
-  pupil: Pupil,
-  activity: Activity,
-  entry: Entry,
-  set_aside: [Paper],
-) -> Bool {
+pub spec fn gives_its_conditions(trip: Trip, pile: Pile, activity: Activity, entry: Entry) -> Bool {
   if entry.status is :cleared(_) {
-    entry_spec.are_the_agreed_terms(trip, pupil, activity, entry.conditions, set_aside)
+    entry_spec.are_the_agreed_terms(trip, pile, activity, entry.conditions)
   } else {
-    entry_spec.are_the_unmet_terms(trip, pupil, activity, entry.conditions)
+    entry_spec.are_the_unmet_terms(trip, pile, activity, entry.conditions)
   }
 }
 
@@ -94,12 +81,12 @@ spec fn is_need_of(needed: Alternative, rosters: [Roster], at: Int) -> Bool {
 }
 
 // A family gets at most one request. It asks once for each answer that's missing, and nothing else.
-pub spec fn are_requests(sent: [Request], roll: [Pupil], rosters: [Roster]) -> Bool {
+pub spec fn are_requests(sent: [Request], piles: [Pile], rosters: [Roster]) -> Bool {
   sent.all_distinct(request => request.family)
-    and asks_for_all(sent, roll, rosters)
+    and asks_for_all(sent, piles, rosters)
     and every request in sent {
       not request.questions.is_empty()
-        and asks_only_the_awaited(request.questions, request.family, roll, rosters)
+        and asks_only_the_awaited(request.questions, request.family, piles, rosters)
         and has_no_repeats(request.questions)
     }
 }
@@ -109,13 +96,13 @@ pub spec fn asks_about(asked: [Question], pupil: Str, activity: Str) -> Bool {
 }
 
 // Whether each awaited answer is asked for in a request to the pupil's own family.
-spec fn asks_for_all(sent: [Request], roll: [Pupil], rosters: [Roster]) -> Bool {
-  every at, pupil in roll {
+spec fn asks_for_all(sent: [Request], piles: [Pile], rosters: [Roster]) -> Bool {
+  every at, pile in piles {
     every roster in rosters {
       at < roster.entries.size
         and if roster.entries[at].status is :awaiting(_) {
           any request in sent {
-            request.family == pupil.family
+            request.family == pile.pupil.family
               and asks_about(request.questions, roster.entries[at].pupil, roster.activity.id)
           }
         }
@@ -127,19 +114,19 @@ spec fn asks_for_all(sent: [Request], roll: [Pupil], rosters: [Roster]) -> Bool 
 pub spec fn asks_only_the_awaited(
   asked: [Question],
   family: Str,
-  roll: [Pupil],
+  piles: [Pile],
   rosters: [Roster],
 ) -> Bool {
   every question in asked {
-    any at, pupil in roll {
-      pupil.family == family
-        and any roster in rosters { is_question_for(question, roster, at, pupil) }
+    any at, pile in piles {
+      pile.pupil.family == family
+        and any roster in rosters { is_question_for(question, roster, at, pile) }
     }
   }
 }
 
 // Whether the roster awaits this answer, from the same people and for the same reasons.
-pub spec fn is_question_for(question: Question, roster: Roster, at: Int, pupil: Pupil) -> Bool {
+pub spec fn is_question_for(question: Question, roster: Roster, at: Int, pile: Pile) -> Bool {
   roster.entries.get(at) is some(entry)
     and entry.status is :awaiting(waiting)
     and question.pupil == entry.pupil
@@ -147,10 +134,10 @@ pub spec fn is_question_for(question: Question, roster: Roster, at: Int, pupil: 
     and question.ask == waiting.ask
     and question.not_enough.size == waiting.not_enough.size
     and (every row, cited in waiting.not_enough {
-      is_sent_for(question.not_enough[row], cited, pupil, waiting.ask)
+      is_sent_for(question.not_enough[row], cited, pile.pupil, waiting.ask)
     })
     and question.has_earlier_refusal == any no in waiting.earlier_refusals {
-      any paper in pupil.papers { paper.id == no.paper }
+      any paper in pile.sound { paper.id == no.paper }
     }
 }
 

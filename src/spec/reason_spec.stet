@@ -3,20 +3,20 @@ import time
 import ../changes { Change }
 import ../conditions { Condition, Limits }
 import ../consent { Shortfall }
+import ../piles { Pile }
 import ../plans { Activity, Rules, Trip }
 import ../pupils { Paper, Pupil }
 import ./meaning
 
 pub spec fn is_true_of(
   trip: Trip,
-  pupil: Pupil,
+  pile: Pile,
   paper: Paper,
   activity: Activity,
-  set_aside: [Paper],
   why: Shortfall,
 ) -> Bool {
   match why {
-    :not_authorized => not meaning.is_authorized(pupil, paper.signer, paper.signed, activity)
+    :not_authorized => not meaning.is_authorized(pile.pupil, paper.signer, paper.signed, activity)
     :not_told => paper.says is :slip(slip) and meaning.described_to(trip, slip, activity) is none
     :left_blank => paper.says is :slip(slip) and not slip.yes.has(activity.id)
     :outdated(since) => meaning.meets_conditions(paper, activity)
@@ -29,14 +29,14 @@ pub spec fn is_true_of(
       and (activity.date < yearly.from or yearly.until < activity.date)
     :unmet(unmet) => not unmet.conditions.is_empty()
       and lists_unmet(paper, activity, unmet.conditions)
-      and if meaning.would_be_outdated(trip, pupil, paper, activity) {
+      and if meaning.would_be_outdated(trip, pile.pupil, paper, activity) {
         are_changes_since(trip, paper, activity, unmet.changes)
       } else {
-        meaning.would_be_valid(trip, pupil, paper, activity) and unmet.changes.is_empty()
+        meaning.would_be_valid(trip, pile.pupil, paper, activity) and unmet.changes.is_empty()
       }
-    :narrowed => meaning.would_be_valid(trip, pupil, paper, activity)
+    :narrowed => meaning.would_be_valid(trip, pile.pupil, paper, activity)
       and meaning.meets_conditions(paper, activity)
-      and meaning.is_narrowed(trip, pupil, paper, activity, set_aside)
+      and meaning.is_narrowed(trip, pile, paper, activity)
   }
 }
 

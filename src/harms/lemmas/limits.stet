@@ -24,27 +24,27 @@ proof fn conditions_only_take_away(
 
 proof fn conditions_end_no_refusal(
   trip: Trip,
-  pupil: Pupil,
-  stricter: Pupil,
+  pile: Pile,
+  stricter: Pile,
   before: Paper,
   after: Paper,
   activity: Activity,
 ) {
-  require stricter.signers == pupil.signers, stricter.papers.size == pupil.papers.size
-  require every at, paper in pupil.papers { adds_conditions(paper, stricter.papers[at], activity) }
+  require stricter.pupil.signers == pile.pupil.signers, stricter.sound.size == pile.sound.size
+  require every at, paper in pile.sound { adds_conditions(paper, stricter.sound[at], activity) }
   require adds_conditions(before, after, activity)
-  claim if meaning.is_standing_no(trip, pupil, before, activity) {
+  claim if meaning.is_standing_no(trip, pile, before, activity) {
     meaning.is_standing_no(trip, stricter, after, activity)
   }
 
-  if not meaning.is_standing_no(trip, pupil, before, activity) { return }
+  if not meaning.is_standing_no(trip, pile, before, activity) { return }
 
-  conditions_only_take_away(trip, pupil, stricter, before, after, activity)
-  prove every at, later in stricter.papers {
-    not meaning.takes_back(stricter, later, after)
-      and not meaning.makes_an_exception(trip, stricter, later, after, activity)
+  conditions_only_take_away(trip, pile.pupil, stricter.pupil, before, after, activity)
+  prove every at, later in stricter.sound {
+    not meaning.takes_back(stricter.pupil, later, after)
+      and not meaning.makes_an_exception(trip, stricter.pupil, later, after, activity)
   } by {
-    conditions_only_take_away(trip, pupil, stricter, pupil.papers[at], later, activity)
-    prove not meaning.makes_an_exception(trip, pupil, pupil.papers[at], before, activity)
+    conditions_only_take_away(trip, pile.pupil, stricter.pupil, pile.sound[at], later, activity)
+    prove not meaning.makes_an_exception(trip, pile.pupil, pile.sound[at], before, activity)
   }
 }

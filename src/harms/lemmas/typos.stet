@@ -5,49 +5,41 @@ proof fn who_goes(records: Records, today: Date, child: Size, listed: Size) {
   require child < records.pupils.size, listed < records.trip.current.activities.size
 
   spec trip = records.trip
-  spec kept = mending_spec.with_sound_papers(trip, records.pupils[child], today)
-  spec set_aside = mending_spec.papers_set_aside(trip, records.pupils[child], today)
+  spec pile = mending_spec.pile_of(trip, records.pupils[child], today)
   spec activity = trip.current.activities[listed]
 
-  claim if keep_going(records, today) returns outcome {
+  claim if clear(records, today, keep_going: true) returns outcome {
     (outcome.rosters[listed].entries[child].status is :cleared(_))
-      == (meaning.may_go(trip, kept, activity, set_aside) and every paper in set_aside {
-        not mending_spec.might_stand(trip, kept, paper, activity, today)
+      == (meaning.may_go(trip, pile, activity) and every paper in pile.set_aside {
+        not mending_spec.might_stand(trip, pile, paper, activity, today)
       })
   }
 
-  if keep_going(records, today) returns decided {
+  if clear(records, today, keep_going: true) returns decided {
     entry = decided.rosters[listed].entries[child]
-    who_is_cleared(trip, kept, set_aside, activity, today, entry)
+    who_is_cleared(trip, pile, activity, today, entry)
   }
 }
 
-proof fn who_is_cleared(
-  trip: Trip,
-  pupil: Pupil,
-  set_aside: [Paper],
-  activity: Activity,
-  today: Date,
-  entry: Entry,
-) {
-  require mending_spec.is_entry(trip, pupil, set_aside, activity, today, entry)
+proof fn who_is_cleared(trip: Trip, pile: Pile, activity: Activity, today: Date, entry: Entry) {
+  require mending_spec.is_entry(trip, pile, activity, today, entry)
   claim (entry.status is :cleared(_))
-    == (meaning.may_go(trip, pupil, activity, set_aside) and every paper in set_aside {
-      not mending_spec.might_stand(trip, pupil, paper, activity, today)
+    == (meaning.may_go(trip, pile, activity) and every paper in pile.set_aside {
+      not mending_spec.might_stand(trip, pile, paper, activity, today)
     })
 }
 
 proof fn a_mistyped_no_might_stand(
   trip: Trip,
-  pupil: Pupil,
+  pile: Pile,
   no: Paper,
   activity: Activity,
   today: Date,
 ) {
   require meaning.objects_to(trip, no, activity) or is_a_garbled_no(trip, no, activity)
-  require is_a_guardian_or_misspelled(pupil, no.signer, activity)
-  require every paper in pupil.papers { not could_end(paper, no, activity) }
-  claim mending_spec.might_stand(trip, pupil, no, activity, today)
+  require is_a_guardian_or_misspelled(pile.pupil, no.signer, activity)
+  require every paper in pile.sound { not could_end(paper, no, activity) }
+  claim mending_spec.might_stand(trip, pile, no, activity, today)
 
   says: Statement = match no.says {
     :refusal(note) if is_a_garbled_no(trip, no, activity) =>
@@ -58,9 +50,9 @@ proof fn a_mistyped_no_might_stand(
 
   meant = Paper { ..no, signed: min(no.signed, today), says }
   prove mending_spec.could_be_from(trip, no, meant.signed, today)
-  prove mending_spec.could_say(trip, no, meant, activity)
+  prove mending_spec.could_say(trip, pile.pupil, no, meant, activity)
   prove meaning.objects_to(trip, meant, activity)
-  prove if mending_spec.is_on_record(pupil, no.signer) {
-    meaning.is_standing_no(trip, pupil, meant, activity)
+  prove if mending_spec.is_on_record(pile.pupil, no.signer) {
+    meaning.is_standing_no(trip, pile, meant, activity)
   }
 }
