@@ -58,7 +58,7 @@ pub type Withdrawal = pupils.Withdrawal
 // What comes out.
 pub type Outcome = clearance.Outcome
 pub type Roster = rosters.Roster
-pub type Entry = rosters.Entry
+pub type Entry = decision.Entry
 pub type Alternative = alternatives.Alternative
 pub type Request = requests.Request
 pub type Question = requests.Question

@@ -2,6 +2,7 @@
 import json { Json }
 import time { Date }
 import ./alternatives { Alternative }
+import ./decision { decide }
 import ./mending { ToMend }
 import ./mistakes { Mistake }
 import ./notices { Notice }
@@ -9,7 +10,7 @@ import ./piles
 import ./plans { Trip }
 import ./pupils { Pupil }
 import ./requests { Request }
-import ./rosters { Roster, entry_around, roster }
+import ./rosters { Roster, roster }
 import ./spec/mending_spec
 import ./spec/mistake_spec
 import ./spec/outcome_spec
@@ -53,7 +54,7 @@ pub fn clear(records: Records, today: Date, keep_going: Bool = false) -> Outcome
   claim if succeeds and not keep_going {
     result.to_mend.is_empty() and every pupil in records.pupils {
       pile = mending_spec.pile_of(records.trip, pupil, today)
-      identical(pile.sound, pupil.papers) and pile.set_aside.is_empty()
+      identical(pile, mending_spec.with_every_paper(pupil))
     }
   }
 
@@ -62,10 +63,7 @@ pub fn clear(records: Records, today: Date, keep_going: Bool = false) -> Outcome
     every listed, activity in records.trip.current.activities {
       every at, pupil in records.pupils {
         pile = mending_spec.pile_of(records.trip, pupil, today)
-        identical(
-          result.rosters[listed].entries[at],
-          entry_around(records.trip, pile, activity, today),
-        )
+        identical(result.rosters[listed].entries[at], decide(records.trip, pile, activity, today))
       }
     }
   }
@@ -76,7 +74,7 @@ pub fn clear(records: Records, today: Date, keep_going: Bool = false) -> Outcome
     fail BadRecords { mistakes: found }
   }
 
-  sorted = records.pupils.map(pupil => piles.sort(trip, pupil, today))
+  sorted = piles.sort_all(trip, records.pupils, found, today)
   rosters = trip.current.activities.map(activity => roster(trip, sorted, activity, today))
   Outcome {
     rosters,

@@ -1,8 +1,7 @@
 import ./changes { ChangedDetail }
+import ./piles { all_sound }
 import ./plans { Plan }
-import ./samples {
-  all_sound, march, paper, park, pool, pupil_with, trip_with, with_detail, yearly, yes,
-}
+import ./samples { march, paper, park, pool, pupil_with, trip_with, with_detail, yearly, yes }
 
 fn weight(given: Paper, planned: Activity) -> Weight {
   weigh(trip_with([planned]), all_sound(pupil_with([given])), given, planned)

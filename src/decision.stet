@@ -1,9 +1,10 @@
-// Decides one pupil's status for one activity.
+// Decides one pupil's entry for one activity.
 import json { Json }
 import time { Date }
 import ./conditions { Condition }
 import ./consent { Shortfall }
 import ./exceptions
+import ./mending
 import ./piles { Pile }
 import ./plans { Activity, Trip }
 import ./pupils { Paper, Pupil }
@@ -11,6 +12,12 @@ import ./refusals
 import ./spec/entry_spec
 import ./spec/meaning
 import ./spec/mending_spec
+
+// If the pupil is cleared, `conditions` has those of each paper that's cited. Otherwise it has the
+// unmet ones of each slip whose no stands.
+pub data Entry { pupil: Text, status: Status, conditions: List<Terms> = [] }
+
+pub Entry is Json { omits_defaults = true }
 
 pub type Status = cleared(Cleared) | refused(Refused) | awaiting(Awaiting)
 
@@ -36,56 +43,31 @@ pub data NotEnough { source: Source, why: Shortfall }
 // Some of one paper's conditions.
 pub data Terms { source: Source, only_if: List<Condition> }
 
-pub fn decide(trip: Trip, pile: Pile, activity: Activity, today: Date) -> Status {
-  claim (result is :cleared(_)) == meaning.may_go(trip, pile, activity)
-  claim (result is :refused(_)) == meaning.is_refused(trip, pile, activity, today)
-  claim entry_spec.cites_its_papers(trip, pile, activity, today, result)
-  claim if result is :awaiting(waiting) {
-    entry_spec.is_ask(trip, pile, activity, today, waiting.ask)
-  }
+pub fn decide(trip: Trip, pile: Pile, activity: Activity, today: Date) -> Entry {
+  claim entry_spec.is_entry(trip, pile, activity, today, result)
 
   consents = pile.sound.filter(paper => consent.weigh(trip, pile, paper, activity) is :valid)
   standing = refusals.standing(trip, pile, activity)
-  if standing.is_empty() and not consents.is_empty() {
-    return :cleared(Cleared { by: consents.map(source) })
+  held_by = pile.set_aside.filter(paper => mending.holds_back(trip, pile, paper, activity, today))
+  noes = standing + held_by
+  if noes.is_empty() and not consents.is_empty() {
+    return Entry {
+      pupil: pile.pupil.id,
+      status: :cleared(Cleared { by: consents.map(source) }),
+      conditions: agreed_terms(consents, activity),
+    }
   }
 
-  ask = who_to_ask(trip, pile, standing, activity, today)
-    else return :refused(Refused { by: standing.map(source), despite: consents.map(source) })
-  :awaiting(Awaiting {
-    ask,
-    not_enough: shortfalls(trip, pile, activity),
-    earlier_refusals: from_former_carers(pile.pupil, standing, today),
-  })
-}
-
-// Decides for a pupil who is held back by these noes, from papers that are set aside. Only a former
-// carer's is open to question, since a new slip isn't sure to end anyone else's.
-pub fn decide_held(
-  trip: Trip,
-  pile: Pile,
-  held_by: [read Paper],
-  activity: Activity,
-  today: Date,
-) -> Status {
-  claim mending_spec.is_held(trip, pile, held_by, activity, today, result)
-
-  standing = refusals.standing(trip, pile, activity)
-  if held_by.all(no => pile.pupil.has_signer(no.signer) and pile.pupil.has_lost(no.signer, today))
-      and pile.pupil.signers.any(signer => pile.pupil.may_consent(signer.name, today, activity))
-      and who_to_ask(trip, pile, standing, activity, today) is some(ask) {
-    return :awaiting(Awaiting {
+  status: Status = match who_to_ask(trip, pile, standing, held_by, activity, today) {
+    none => :refused(Refused { by: noes.map(source), despite: consents.map(source) })
+    some(ask) => :awaiting(Awaiting {
       ask,
       not_enough: shortfalls(trip, pile, activity),
-      earlier_refusals: from_former_carers(pile.pupil, standing, today) + held_by.map(source),
+      earlier_refusals: from_former_carers(pile.pupil, noes, today),
     })
   }
 
-  consents = pile.sound.filter(paper => consent.weigh(trip, pile, paper, activity) is :valid)
-  :refused(Refused {
-    by: standing.map(source) + held_by.map(source),
-    despite: consents.map(source),
-  })
+  Entry { pupil: pile.pupil.id, status, conditions: unmet_terms(noes, activity) }
 }
 
 // Returns whose slips would clear the pupil, or none if some refusal isn't open to question.
@@ -93,6 +75,7 @@ fn who_to_ask(
   trip: Trip,
   pile: Pile,
   standing: [read Paper],
+  held_by: [read Paper],
   activity: Activity,
   today: Date,
 ) -> Ask? {
@@ -100,8 +83,19 @@ fn who_to_ask(
     standing,
     pile.sound.filter(paper => meaning.is_standing_no(trip, pile, paper, activity)),
   )
-  claim (result is none) == meaning.is_refused(trip, pile, activity, today)
+  proved require identical(
+    held_by,
+    pile.set_aside.filter(paper => mending_spec.might_stand(trip, pile, paper, activity, today)),
+  )
+  claim (result is none) == entry_spec.is_refused(trip, pile, activity, today)
   claim if result is some(ask) { entry_spec.is_ask(trip, pile, activity, today, ask) }
+
+  // Of the noes that are set aside, only a former carer's is open to question, since a new slip
+  // isn't sure to end anyone else's. A stranger may be any guardian.
+  pupil = pile.pupil
+  if not held_by.all(no => pupil.has_signer(no.signer) and pupil.has_lost(no.signer, today)) {
+    return none
+  }
 
   // A present guardian has to answer for their own no. Their slip settles a former carer's too.
   var names = List<Text>()
@@ -109,12 +103,12 @@ fn who_to_ask(
     invariant names.all_distinct(name => name)
     invariant every name in names { entry_spec.must_answer(trip, pile, activity, today, name) }
     invariant every done in standing[..at] {
-      if meaning.is_still_a_signer(pile.pupil, done.signer, today) {
+      if meaning.is_still_a_signer(pupil, done.signer, today) {
         names.has(done.signer) and meaning.is_open(trip, pile, done, activity, today)
       }
     }
 
-    if pile.pupil.has_lost(no.signer, today) { continue }
+    if pupil.has_lost(no.signer, today) { continue }
     if not exceptions.is_open(trip, pile, no, activity, today) { return none }
     names.push_unique(no.signer)
   }
@@ -125,10 +119,12 @@ fn who_to_ask(
     return :each_of(names)
   }
 
-  signers =
-    pile.pupil.signers.filter(signer => pile.pupil.may_consent(signer.name, today, activity))
-  if signers.is_empty() and not standing.is_empty() { return none }
-  :any_of(signers.map(signer => signer.name))
+  able = pupil.signers.filter_map(signer => {
+    if pupil.may_consent(signer.name, today, activity) { Text(signer.name) } else { none }
+  })
+
+  if able.is_empty() and standing.size + held_by.size > 0 { return none }
+  :any_of(able)
 }
 
 fn shortfalls(trip: Trip, pile: Pile, activity: Activity) -> List<NotEnough> {
@@ -147,36 +143,20 @@ fn from_former_carers(pupil: Pupil, noes: [read Paper], today: Date) -> List<Sou
 }
 
 // Returns the conditions of each valid yes, which the teacher has to keep to on the day.
-pub fn agreed_terms(trip: Trip, pile: Pile, activity: Activity) -> List<Terms> {
-  claim entry_spec.are_the_agreed_terms(trip, pile, activity, result)
+fn agreed_terms(consents: [read Paper], activity: Activity) -> List<Terms> {
+  claim entry_spec.are_the_agreed_terms(consents, activity, result)
 
-  pile.sound.filter_map(paper => {
-    only_if = paper.conditions_on(activity)
-    if only_if.is_empty() or consent.weigh(trip, pile, paper, activity) is not :valid {
-      return none
-    }
-
-    Terms { source: source(paper), only_if }
-  })
+  consents.filter_map(paper => terms(paper, paper.conditions_on(activity)))
 }
 
-// Returns the unmet conditions of each slip whose no stands.
-pub fn unmet_terms(trip: Trip, pile: Pile, activity: Activity) -> List<Terms> {
-  claim entry_spec.are_the_unmet_terms(trip, pile, activity, result)
+fn unmet_terms(noes: [read Paper], activity: Activity) -> List<Terms> {
+  claim entry_spec.are_the_unmet_terms(noes, activity, result)
 
-  pile.sound.filter_map(paper => {
-    only_if = paper.unmet(activity)
-    if only_if.is_empty() or not refusals.stands(trip, pile, paper, activity) { return none }
-    Terms { source: source(paper), only_if }
-  })
+  noes.filter_map(paper => terms(paper, paper.unmet(activity)))
 }
 
-// Returns the unmet conditions of these noes, from papers that are set aside.
-pub fn held_terms(held_by: [read Paper], activity: Activity) -> List<Terms> {
-  held_by.filter_map(paper => {
-    only_if = paper.unmet(activity)
-    if only_if.is_empty() { none } else { Terms { source: source(paper), only_if } }
-  })
+fn terms(paper: Paper, take only_if: List<Condition>) -> Terms? {
+  if only_if.is_empty() { none } else { Terms { source: source(paper), only_if } }
 }
 
 pub fn source(paper: Paper) -> Source {

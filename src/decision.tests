@@ -1,12 +1,13 @@
 import ./changes { Change, ChangedDetail }
+import ./piles { all_sound }
 import ./pupils { Refusal, Slip }
 import ./samples {
-  all_sound, march, no, paper, park, pool, pupil_with, refusal, trip_with, with_detail, withdrawal,
-  yearly, yes,
+  march, no, paper, park, pool, pupil_with, refusal, trip_with, with_detail, withdrawal, yearly,
+  yes,
 }
 
 fn status(planned: Activity, take papers: List<Paper>, today: Int = 19) -> Status {
-  decide(trip_with([planned]), all_sound(pupil_with(papers)), planned, march(today))
+  decide(trip_with([planned]), all_sound(pupil_with(papers)), planned, march(today)).status
 }
 
 fn from(signer: Str, day: Int) -> Source {
@@ -121,7 +122,7 @@ test "an activity that moves onto a refused day is refused, even within the scho
   earlier = Activity { ..park(), date: march(19) }
   var trip = trip_with([earlier])
   trip.rules.date_leeway_days = 1
-  expect decide(trip, all_sound(pupil), earlier, march(18)) is :refused(_)
+  expect decide(trip, all_sound(pupil), earlier, march(18)).status is :refused(_)
 }
 
 test "a former carer's no is put to everyone who may consent, and not just whoever overruled it" {
@@ -160,7 +161,7 @@ test "a guardian who has to answer for their own no also settles a former carer'
 test "someone whose authority resumes later isn't a former carer" {
   var pupil = pupil_with([paper("Cat", 6, refusal(:everything))])
   pupil.signers[2].authority.push(pupils.Authority { from: march(30) })
-  expect decide(trip_with([park()]), all_sound(pupil), park(), march(19)) is :refused(_)
+  expect decide(trip_with([park()]), all_sound(pupil), park(), march(19)).status is :refused(_)
 }
 
 test "a carer who may only agree to walks can take back their own no to swimming" {

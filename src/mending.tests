@@ -1,8 +1,8 @@
 import ./conditions { Limits }
+import ./piles { all_sound }
 import ./plans { Name }
 import ./samples {
-  all_sound, at_most, march, no, paper, park, pool, pupil_with, refusal, trip_with, withdrawal,
-  yearly, yes,
+  at_most, march, no, paper, park, pool, pupil_with, refusal, trip_with, withdrawal, yearly, yes,
 }
 
 // Returns the activities that a mistyped paper holds the pupil back from, beside these sound ones.

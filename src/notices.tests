@@ -1,7 +1,6 @@
+import ./piles { all_sound }
 import ./pupils { Refusal, Scope }
-import ./samples {
-  all_sound, march, no, paper, park, pool, pupil_with, refusal, trip_with, withdrawal, yes,
-}
+import ./samples { march, no, paper, park, pool, pupil_with, refusal, trip_with, withdrawal, yes }
 
 fn noticed(take papers: List<Paper>) -> List<Reason> {
   about(trip_with([park()]), all_sound(pupil_with(papers))).map(notice => notice.why)

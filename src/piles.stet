@@ -1,9 +1,10 @@
 // Sorts a pupil's papers into those that are sound and those that are set aside for mending.
 import time { Date }
-import ./mistakes
+import ./mistakes { Mistake }
 import ./plans { Trip }
 import ./pupils { Paper, Pupil }
 import ./spec/mending_spec
+import ./spec/mistake_spec
 
 // Each of `pupil.papers` is in one of the two lists, just as it was typed. If the records have no
 // mistakes, nothing is set aside.
@@ -14,7 +15,20 @@ pub data Pile {
   set_aside: List<read Paper>,
 }
 
-pub fn sort(trip: Trip, pupil: Pupil, today: Date) -> Pile {
+// `found` has the mistakes in the records. If there are none, the papers needn't be checked again.
+pub fn sort_all(trip: Trip, roll: [Pupil], found: [Mistake], today: Date) -> List<Pile> {
+  from roll
+  proved require mistake_spec.points_to_the_papers(trip, roll, today, found)
+  claim identical(result, roll.map(pupil => mending_spec.pile_of(trip, pupil, today)))
+
+  roll.map(pupil => if found.is_empty() { all_sound(pupil) } else { sort(trip, pupil, today) })
+}
+
+pub fn all_sound(pupil: Pupil) -> Pile {
+  Pile { pupil, sound: pupil.papers.map(paper => paper), set_aside: [] }
+}
+
+fn sort(trip: Trip, pupil: Pupil, today: Date) -> Pile {
   from pupil
   claim identical(result, mending_spec.pile_of(trip, pupil, today))
 

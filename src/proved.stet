@@ -2,7 +2,7 @@
 // file in harms/ has one subject's, and harms/lemmas/ has the steps that only help to prove them.
 // This file has the terms that several subjects share.
 part harms/wrong_yes, harms/noes, harms/silence, harms/limits, harms/asking, harms/typos
-part harms/lemmas/limits, harms/lemmas/asking, harms/lemmas/typos
+part harms/lemmas/silence, harms/lemmas/limits, harms/lemmas/asking, harms/lemmas/typos
 
 import time { Date, TimeOfDay }
 import ./clearance { BadRecords, Records, clear }
@@ -11,7 +11,6 @@ import ./decision { Ask, Status, decide }
 import ./piles { Pile }
 import ./plans { Activity, Trip }
 import ./pupils { Paper, Pupil, Refusal, Slip, Statement }
-import ./rosters { Entry }
 import ./spec/entry_spec
 import ./spec/meaning
 import ./spec/mending_spec

@@ -1,7 +1,8 @@
+import ./piles { all_sound }
 import ./pupils { Refusal }
 import ./samples {
-  all_sound, march, no, paper, park, pool, pupil_with, refusal, trip_with, with_detail, withdrawal,
-  yearly, yes,
+  march, no, paper, park, pool, pupil_with, refusal, trip_with, with_detail, withdrawal, yearly,
+  yes,
 }
 
 fn stands_against(planned: Activity, take papers: List<Paper>) -> Bool {

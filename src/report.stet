@@ -4,12 +4,12 @@ import ./alternatives { Alternative }
 import ./changes { Change }
 import ./clearance { Outcome }
 import ./conditions { Condition }
-import ./decision { Ask, Source, Status }
+import ./decision { Ask, Entry, Source, Status }
 import ./mending { ToMend }
 import ./notices { Notice }
 import ./plans { Activity, Trip }
 import ./requests { FellShort, Request }
-import ./rosters { Entry, Roster }
+import ./rosters { Roster }
 
 // `outcome` has to be the one for this trip.
 pub fn text(trip: Trip, outcome: Outcome) -> Text {

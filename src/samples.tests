@@ -1,7 +1,6 @@
 // A small school and trip that the tests share.
 import time { Date, TimeOfDay }
 import ./conditions { Ceiling, Limit }
-import ./piles { Pile }
 import ./plans { Activity, Amount, Name, Names, Plan, Rules, Trip }
 import ./pupils {
   Authority, Paper, Pupil, Refusal, Scope, Signer, Slip, Statement, Withdrawal, Yearly,
@@ -59,11 +58,6 @@ pub fn pupil_with(take papers: List<Paper>) -> Pupil {
     ],
     papers,
   }
-}
-
-// Takes every paper as sound, so that a test of one rule needn't avoid every mistake.
-pub fn all_sound(pupil: Pupil) -> Pile {
-  Pile { pupil, sound: pupil.papers.map(filed => filed), set_aside: [] }
 }
 
 // A paper's id is its signer and its day, such as Ann3.

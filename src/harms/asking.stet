@@ -8,7 +8,7 @@ pub proof fn only_those_who_may_consent_are_asked(
   activity: Activity,
   today: Date,
 ) {
-  claim if decide(trip, pile, activity, today) is :awaiting(waiting) {
+  claim if decide(trip, pile, activity, today).status is :awaiting(waiting) {
     every name in named(waiting.ask) { meaning.is_authorized(pile.pupil, name, today, activity) }
   }
 }
@@ -21,6 +21,7 @@ pub proof fn a_former_carers_no_never_leaves_me_unasked(
   today: Date,
   me: Text,
 ) {
+  require pile.set_aside.is_empty()
   require meaning.is_authorized(pile.pupil, me, today, activity)
   require meaning.has_standing_no(trip, pile, activity)
   require every no in pile.sound {
@@ -28,12 +29,13 @@ pub proof fn a_former_carers_no_never_leaves_me_unasked(
       or not meaning.is_still_a_signer(pile.pupil, no.signer, today)
   }
 
-  claim decide(trip, pile, activity, today) is :awaiting(waiting)
+  claim decide(trip, pile, activity, today).status is :awaiting(waiting)
     and waiting.ask is :any_of(names)
     and names.has(me)
 
   // Asking each of some people would take a present guardian's no, and there is none.
-  if decide(trip, pile, activity, today) is :awaiting(asked) and asked.ask is :each_of(needed) {
+  if decide(trip, pile, activity, today).status is :awaiting(asked)
+      and asked.ask is :each_of(needed) {
     prove entry_spec.must_answer(trip, pile, activity, today, needed[0])
   }
 }
@@ -47,6 +49,7 @@ pub proof fn a_change_of_plan_never_leaves_me_unasked(
   today: Date,
   mine: Paper,
 ) {
+  require pile.set_aside.is_empty()
   require is_among(pile.sound, mine), meaning.is_standing_no(trip, pile, mine, activity)
   require meaning.is_authorized(pile.pupil, mine.signer, today, activity)
   require every no in pile.sound {
@@ -58,7 +61,7 @@ pub proof fn a_change_of_plan_never_leaves_me_unasked(
     }
   }
 
-  claim decide(trip, pile, activity, today) is :awaiting(waiting)
+  claim decide(trip, pile, activity, today).status is :awaiting(waiting)
     and named(waiting.ask).has(mine.signer)
 
   // An exception either still holds, or else leaves its no open to question.
@@ -71,7 +74,7 @@ pub proof fn a_change_of_plan_never_leaves_me_unasked(
     }
   }
 
-  prove not meaning.is_refused(trip, pile, activity, today)
+  prove not entry_spec.is_refused(trip, pile, activity, today)
 }
 
 // Whether its signer's later yes ended the no, with the activity as that slip's plan described it.
@@ -102,18 +105,19 @@ pub proof fn answering_as_asked_clears_the_child(
   slips: [Paper],
   answered: Pile,
 ) {
+  require pile.set_aside.is_empty(), answered.set_aside.is_empty()
   require is_planned(trip, activity)
   require every paper in pile.sound { paper.signed <= today }
   require answered.pupil.signers == pile.pupil.signers,
     identical(answered.sound, pile.sound + slips)
   require every paper in slips { is_fresh_yes(trip, paper, activity, today) }
 
-  claim if decide(trip, pile, activity, today) is :awaiting(waiting)
+  claim if decide(trip, pile, activity, today).status is :awaiting(waiting)
       and is_answered(waiting.ask, slips) {
-    decide(trip, answered, activity, today) is :cleared(_)
+    decide(trip, answered, activity, today).status is :cleared(_)
   }
 
-  :awaiting(asked) = decide(trip, pile, activity, today) else return
+  :awaiting(asked) = decide(trip, pile, activity, today).status else return
   if not is_answered(asked.ask, slips) { return }
 
   prove every name in named(asked.ask) { meaning.is_authorized(pile.pupil, name, today, activity) }
@@ -150,13 +154,13 @@ pub proof fn no_signature_is_asked_for_in_vain(
   require answered.pupil.signers == pile.pupil.signers, identical(answered.sound, pile.sound + more)
   require every paper in more { paper.signed <= today }
 
-  claim if decide(trip, pile, activity, today) is :awaiting(waiting)
+  claim if decide(trip, pile, activity, today).status is :awaiting(waiting)
       and waiting.ask is :each_of(_)
       and not is_answered(waiting.ask, more) {
-    decide(trip, answered, activity, today) is not :cleared(_)
+    decide(trip, answered, activity, today).status is not :cleared(_)
   }
 
-  :awaiting(asked) = decide(trip, pile, activity, today) else return
+  :awaiting(asked) = decide(trip, pile, activity, today).status else return
   :each_of(needed) = asked.ask else return
   silent = needed.first_where(name => every paper in more { paper.signer != name }) else return
 

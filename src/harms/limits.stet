@@ -20,7 +20,7 @@ pub proof fn only_my_own_yes_gets_past_my_condition(
     }
   }
 
-  claim if decide(trip, pile, activity, today) is :cleared(_) {
+  claim if decide(trip, pile, activity, today).status is :cleared(_) {
     any other in pile.sound {
       other.signer == mine.signer
         and other.signed >= mine.signed
@@ -52,7 +52,7 @@ pub proof fn my_older_consent_never_gets_past_my_limit(
     }
   }
 
-  claim if decide(trip, pile, activity, today) is :cleared(_) {
+  claim if decide(trip, pile, activity, today).status is :cleared(_) {
     any other in pile.sound {
       meaning.would_be_valid(trip, pile.pupil, other, activity)
         and meaning.meets_conditions(other, activity)
@@ -89,11 +89,12 @@ pub proof fn a_condition_never_clears_a_child(
   today: Date,
   stricter: Pile,
 ) {
+  require pile.set_aside.is_empty(), stricter.set_aside.is_empty()
   require stricter.pupil.signers == pile.pupil.signers, stricter.sound.size == pile.sound.size
   require every at, paper in pile.sound { adds_conditions(paper, stricter.sound[at], activity) }
 
-  claim if decide(trip, stricter, activity, today) is :cleared(_) {
-    decide(trip, pile, activity, today) is :cleared(_)
+  claim if decide(trip, stricter, activity, today).status is :cleared(_) {
+    decide(trip, pile, activity, today).status is :cleared(_)
   }
 
   if not meaning.may_go(trip, stricter, activity) { return }

@@ -15,7 +15,7 @@ pub proof fn general_consent_never_overrides_a_no(
       and not (paper.says is :withdrawal(_) and paper.signer == no.signer)
   }
 
-  claim is_held_back_by(decide(trip, pile, activity, today), no)
+  claim is_held_back_by(decide(trip, pile, activity, today).status, no)
 
   prove meaning.is_standing_no(trip, pile, no, activity)
 }
@@ -39,7 +39,7 @@ pub proof fn a_guardians_last_no_is_final(
       or (paper.signed == no.signed and paper.says is not :withdrawal(_))
   }
 
-  claim decide(trip, pile, activity, today) is :refused(_)
+  claim decide(trip, pile, activity, today).status is :refused(_)
 }
 
 // If I said no to an activity by name, for the day that any letter gave it, then wherever it has
@@ -70,7 +70,7 @@ pub proof fn moving_a_date_never_ends_a_no_by_name(
     }
   }
 
-  claim decide(trip, pile, activity, today) is not :cleared(_)
+  claim decide(trip, pile, activity, today).status is not :cleared(_)
 }
 
 // If my note rules out the day that an activity has moved to, then my yes to a letter that had it
@@ -92,7 +92,7 @@ pub proof fn a_yes_to_a_later_day_never_covers_a_refused_one(
           }
   }
 
-  claim decide(trip, pile, activity, today) is not :cleared(_)
+  claim decide(trip, pile, activity, today).status is not :cleared(_)
 }
 
 // Whether the paper names this activity in a no, and doesn't end before its day.
@@ -114,7 +114,9 @@ pub proof fn a_refusal_is_neither_invented_nor_forgotten(
   activity: Activity,
   today: Date,
 ) {
-  spec status = decide(trip, pile, activity, today)
+  require pile.set_aside.is_empty()
+
+  spec status = decide(trip, pile, activity, today).status
 
   claim if status is :refused(_) { meaning.has_standing_no(trip, pile, activity) }
   claim if meaning.has_final_no(trip, pile, activity, today) { status is :refused(_) }
@@ -137,7 +139,7 @@ pub proof fn only_a_slip_ends_a_former_carers_no(
     paper.signed >= today and not meaning.says_yes(paper, activity)
   }
 
-  claim decide(trip, answered, activity, today) is not :cleared(_)
+  claim decide(trip, answered, activity, today).status is not :cleared(_)
 
   prove meaning.is_standing_no(trip, answered, no, activity)
 }

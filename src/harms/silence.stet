@@ -26,15 +26,16 @@ pub proof fn a_no_is_never_dropped_in_silence(
       or any notice in outcome.notices { notice.pupil == pupil.id and notice.source.paper == no.id }
   }
 
-  pile = mending_spec.pile_of(records.trip, pupil, today)
+  every_paper_counts(records, today, child, listed)
+  pile = mending_spec.with_every_paper(pupil)
   prove every later in pupil.papers { not meaning.takes_back(pupil, later, no) }
   if meaning.is_valid_no(records.trip, pupil, no, activity)
       and clear(records, today) returns decided {
-    status = decided.rosters[listed].entries[child].status
-    prove entry_spec.is_status(records.trip, pile, activity, today, status)
+    entry = decided.rosters[listed].entries[child]
+    prove entry_spec.is_entry(records.trip, pile, activity, today, entry)
     prove meaning.is_standing_no(records.trip, pile, no, activity)
     prove if meaning.is_still_a_signer(pupil, no.signer, today) {
-      meaning.is_refused(records.trip, pile, activity, today)
+      entry_spec.is_refused(records.trip, pile, activity, today)
     }
   }
 }
@@ -66,7 +67,8 @@ pub proof fn a_new_date_never_drops_a_no_in_silence(
       or any notice in outcome.notices { notice.pupil == pupil.id and notice.source.paper == no.id }
   }
 
-  pile = mending_spec.pile_of(records.trip, pupil, today)
+  every_paper_counts(records, today, child, listed)
+  pile = mending_spec.with_every_paper(pupil)
   prove every later in pupil.papers { not meaning.takes_back(pupil, later, no) }
   prove if meaning.is_valid_no(records.trip, pupil, no, activity) {
     not meaning.may_go(records.trip, pile, activity)

@@ -39,14 +39,14 @@ pub proof fn nobody_goes_on_a_mistyped_paper(
   require child < records.pupils.size, listed < records.trip.current.activities.size
 
   spec pupil = records.pupils[child]
-  spec as_typed = Pile { pupil, sound: pupil.papers, set_aside: [] }
+  spec whole = mending_spec.with_every_paper(pupil)
   spec activity = records.trip.current.activities[listed]
 
   claim if clear(records, today, keep_going: true) returns outcome
       and outcome.rosters[listed].entries[child].status is :cleared(_) {
     any paper in pupil.papers {
       mistake_spec.is_sound_paper(records.trip, pupil, paper, today)
-        and meaning.is_valid_yes(records.trip, as_typed, paper, activity)
+        and meaning.is_valid_yes(records.trip, whole, paper, activity)
     }
   }
 
@@ -54,7 +54,7 @@ pub proof fn nobody_goes_on_a_mistyped_paper(
   pile = mending_spec.pile_of(records.trip, pupil, today)
   prove every paper in pile.sound {
     if meaning.is_valid_yes(records.trip, pile, paper, activity) {
-      meaning.is_valid_yes(records.trip, as_typed, paper, activity)
+      meaning.is_valid_yes(records.trip, whole, paper, activity)
     }
   }
 }

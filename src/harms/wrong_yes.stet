@@ -7,7 +7,7 @@ pub proof fn nobody_goes_on_a_strangers_word(
   activity: Activity,
   today: Date,
 ) {
-  claim if decide(trip, pile, activity, today) is :cleared(_) {
+  claim if decide(trip, pile, activity, today).status is :cleared(_) {
     any paper in pile.sound {
       (paper.says is :yearly(_) or meaning.says_yes(paper, activity))
         and meaning.is_authorized(pile.pupil, paper.signer, paper.signed, activity)
@@ -25,7 +25,7 @@ pub proof fn a_slip_never_covers_a_surprise(
   require trip.rules.leeway.is_empty(), trip.rules.date_leeway_days == 0
   require every paper in pile.sound { paper.says is not :yearly(_) }
 
-  claim if decide(trip, pile, activity, today) is :cleared(_) {
+  claim if decide(trip, pile, activity, today).status is :cleared(_) {
     any paper in pile.sound {
       paper.says is :slip(slip)
         and slip.yes.has(activity.id)

@@ -1,42 +1,58 @@
 // The status that a pupil is due, and all that their entry has to say.
 import time { Date }
-import ../decision { Ask, NotEnough, Source, Status, Terms }
+import ../decision { Ask, Entry, NotEnough, Source, Terms }
 import ../piles { Pile }
 import ../plans { Activity, Trip }
 import ../pupils { Paper, Pupil }
 import ./meaning
+import ./mending_spec
 import ./reason_spec
 
-pub spec fn is_status(
+// A cleared entry cites every valid yes, with its conditions. A refused one also cites every no. An
+// awaiting one cites each slip or yearly consent that falls short, with a true reason, and each
+// former carer's no. Either of those gives the noes' unmet conditions.
+pub spec fn is_entry(
   trip: Trip,
   pile: Pile,
   activity: Activity,
   today: Date,
-  status: Status,
-) -> Bool {
-  (status is :cleared(_)) == meaning.may_go(trip, pile, activity)
-    and (status is :refused(_)) == meaning.is_refused(trip, pile, activity, today)
-    and cites_its_papers(trip, pile, activity, today, status)
-    and if status is :awaiting(waiting) { is_ask(trip, pile, activity, today, waiting.ask) }
-}
-
-// A cleared entry cites every valid yes. A refused one also cites every no that stands. An
-// awaiting one cites each slip or yearly consent that falls short, with a true reason, and
-// each former carer's no that stands.
-pub spec fn cites_its_papers(
-  trip: Trip,
-  pile: Pile,
-  activity: Activity,
-  today: Date,
-  status: Status,
+  entry: Entry,
 ) -> Bool {
   yeses = pile.sound.filter(paper => meaning.is_valid_yes(trip, pile, paper, activity))
   noes = pile.sound.filter(paper => meaning.is_standing_no(trip, pile, paper, activity))
-  match status {
-    :cleared(cleared) => cites_all(cleared.by, yeses)
-    :refused(refused) => cites_all(refused.by, noes) and cites_all(refused.despite, yeses)
-    :awaiting(waiting) => explains_all(trip, pile, activity, waiting.not_enough)
-      and cites_former_carers(pile.pupil, today, noes, waiting.earlier_refusals)
+    + pile.set_aside.filter(paper => mending_spec.might_stand(trip, pile, paper, activity, today))
+
+  entry.pupil == pile.pupil.id
+    and (entry.status is :cleared(_)) == is_cleared(trip, pile, activity, today)
+    and (entry.status is :refused(_)) == is_refused(trip, pile, activity, today)
+    and match entry.status {
+      :cleared(cleared) =>
+        cites_all(cleared.by, yeses) and are_the_agreed_terms(yeses, activity, entry.conditions)
+      :refused(refused) => cites_all(refused.by, noes)
+        and cites_all(refused.despite, yeses)
+        and are_the_unmet_terms(noes, activity, entry.conditions)
+      :awaiting(waiting) => is_ask(trip, pile, activity, today, waiting.ask)
+        and explains_all(trip, pile, activity, waiting.not_enough)
+        and cites_former_carers(pile.pupil, today, noes, waiting.earlier_refusals)
+        and are_the_unmet_terms(noes, activity, entry.conditions)
+    }
+}
+
+// Whether the sound papers let the pupil go, and no paper that's set aside might stop them.
+pub spec fn is_cleared(trip: Trip, pile: Pile, activity: Activity, today: Date) -> Bool {
+  meaning.may_go(trip, pile, activity) and every no in pile.set_aside {
+    not mending_spec.might_stand(trip, pile, no, activity, today)
+  }
+}
+
+// A no that's set aside leaves the pupil refused, unless it's a former carer's and someone can be
+// asked for a slip.
+pub spec fn is_refused(trip: Trip, pile: Pile, activity: Activity, today: Date) -> Bool {
+  meaning.has_closed_no(trip, pile, activity, today) or any no in pile.set_aside {
+    mending_spec.might_stand(trip, pile, no, activity, today)
+      and not (mending_spec.is_on_record(pile.pupil, no.signer)
+        and not meaning.is_still_a_signer(pile.pupil, no.signer, today)
+        and meaning.may_anyone_consent(pile.pupil, today, activity))
   }
 }
 
@@ -72,47 +88,29 @@ pub spec fn cites_former_carers(
     }
 }
 
-// Whether these are the conditions of each valid yes that has any, and nothing else.
-pub spec fn are_the_agreed_terms(
-  trip: Trip,
-  pile: Pile,
-  activity: Activity,
-  listed: [Terms],
-) -> Bool {
+// Whether these are the conditions of each of these yeses that has any, and nothing else.
+pub spec fn are_the_agreed_terms(yeses: [Paper], activity: Activity, listed: [Terms]) -> Bool {
   (every terms in listed {
-    any paper in pile.sound {
-      cites(terms.source, paper)
-        and meaning.is_valid_yes(trip, pile, paper, activity)
-        and reason_spec.lists_conditions(paper, activity, terms.only_if)
+    any paper in yeses {
+      cites(terms.source, paper) and reason_spec.lists_conditions(paper, activity, terms.only_if)
     }
   })
-    and every paper in pile.sound {
-      if meaning.is_valid_yes(trip, pile, paper, activity) {
-        not meaning.has_conditions(paper, activity)
-          or any terms in listed { cites(terms.source, paper) }
-      }
+    and every paper in yeses {
+      not meaning.has_conditions(paper, activity)
+        or any terms in listed { cites(terms.source, paper) }
     }
 }
 
-// Whether these are the unmet conditions of each no that stands and has any, and nothing else.
-pub spec fn are_the_unmet_terms(
-  trip: Trip,
-  pile: Pile,
-  activity: Activity,
-  listed: [Terms],
-) -> Bool {
+// Whether these are the unmet conditions of each of these noes that has any, and nothing else.
+pub spec fn are_the_unmet_terms(noes: [Paper], activity: Activity, listed: [Terms]) -> Bool {
   (every terms in listed {
-    any paper in pile.sound {
-      cites(terms.source, paper)
-        and meaning.is_standing_no(trip, pile, paper, activity)
-        and reason_spec.lists_unmet(paper, activity, terms.only_if)
+    any paper in noes {
+      cites(terms.source, paper) and reason_spec.lists_unmet(paper, activity, terms.only_if)
     }
   })
-    and every paper in pile.sound {
-      if meaning.is_standing_no(trip, pile, paper, activity) {
-        meaning.meets_conditions(paper, activity)
-          or any terms in listed { cites(terms.source, paper) }
-      }
+    and every paper in noes {
+      meaning.meets_conditions(paper, activity)
+        or any terms in listed { cites(terms.source, paper) }
     }
 }
 

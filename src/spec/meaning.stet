@@ -345,7 +345,8 @@ pub spec fn is_open(trip: Trip, pile: Pile, no: Paper, activity: Activity, today
       or any later in pile.sound { reopens(trip, pile.pupil, later, no, activity) })
 }
 
-pub spec fn is_refused(trip: Trip, pile: Pile, activity: Activity, today: Date) -> Bool {
+// Whether a no stands that nobody can be asked about.
+pub spec fn has_closed_no(trip: Trip, pile: Pile, activity: Activity, today: Date) -> Bool {
   any paper in pile.sound {
     is_standing_no(trip, pile, paper, activity)
       and if is_still_a_signer(pile.pupil, paper.signer, today) {

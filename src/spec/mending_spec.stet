@@ -1,17 +1,12 @@
-// What a paper that's set aside could mean, and what the outcome then has to hold. This follows
-// NOTES.md.
+// Which papers are set aside, and what each could mean. This follows NOTES.md.
 import time { Date }
-import ../clearance { Outcome, Records }
-import ../decision { Status }
+import ../clearance { Records }
 import ../mending { ToMend }
 import ../piles { Pile }
 import ../plans { Activity, Trip }
 import ../pupils { Paper, Pupil, Refusal, Slip }
-import ../rosters { Entry }
-import ./entry_spec
 import ./meaning
 import ./mistake_spec
-import ./outcome_spec
 
 pub spec fn pile_of(trip: Trip, pupil: Pupil, today: Date) -> Pile {
   Pile {
@@ -19,6 +14,10 @@ pub spec fn pile_of(trip: Trip, pupil: Pupil, today: Date) -> Pile {
     sound: sound_among(trip, pupil, pupil.papers, today),
     set_aside: mistyped_among(trip, pupil, pupil.papers, today),
   }
+}
+
+pub spec fn with_every_paper(pupil: Pupil) -> Pile {
+  Pile { pupil, sound: pupil.papers, set_aside: [] }
 }
 
 pub spec fn sound_among(trip: Trip, pupil: Pupil, papers: [Paper], today: Date) -> [Paper] {
@@ -119,74 +118,6 @@ pub spec fn could_name(trip: Trip, slip: Slip, id: Str, activity: Activity) -> B
 
 pub spec fn is_in_no_plan(trip: Trip, id: Str) -> Bool {
   every plan in mistake_spec.every_plan(trip) { not mistake_spec.offers(plan, id) }
-}
-
-// Whether each roster gives each pupil in turn the entry that's due.
-pub spec fn has_the_rosters(records: Records, today: Date, outcome: Outcome) -> Bool {
-  outcome.rosters.size == records.trip.current.activities.size
-    and every listed, activity in records.trip.current.activities {
-      identical(outcome.rosters[listed].activity, activity)
-        and outcome.rosters[listed].entries.size == records.pupils.size
-        and every at, pupil in records.pupils {
-          is_entry(
-            records.trip,
-            pile_of(records.trip, pupil, today),
-            activity,
-            today,
-            outcome.rosters[listed].entries[at],
-          )
-        }
-    }
-}
-
-// The sound papers decide the entry, less any consent that's narrowed, unless a no that's set aside
-// might stand.
-pub spec fn is_entry(
-  trip: Trip,
-  pile: Pile,
-  activity: Activity,
-  today: Date,
-  entry: Entry,
-) -> Bool {
-  held_by = pile.set_aside.filter(paper => might_stand(trip, pile, paper, activity, today))
-  entry.pupil == pile.pupil.id
-    and if held_by.is_empty() {
-      entry_spec.is_status(trip, pile, activity, today, entry.status)
-        and outcome_spec.gives_its_conditions(trip, pile, activity, entry)
-    } else {
-      is_held(trip, pile, held_by, activity, today, entry.status)
-    }
-}
-
-// The pupil is refused, unless these noes are all former carers' and a slip could still clear them.
-// Either way the entry cites each one.
-pub spec fn is_held(
-  trip: Trip,
-  pile: Pile,
-  held_by: [Paper],
-  activity: Activity,
-  today: Date,
-  status: Status,
-) -> Bool {
-  is_open = meaning.may_anyone_consent(pile.pupil, today, activity)
-    and not meaning.is_refused(trip, pile, activity, today)
-    and every no in held_by {
-      is_on_record(pile.pupil, no.signer)
-        and not meaning.is_still_a_signer(pile.pupil, no.signer, today)
-    }
-
-  match status {
-    :cleared(_) => false
-    :refused(refused) => not is_open and every no in held_by {
-      any source in refused.by { entry_spec.cites(source, no) }
-    }
-    :awaiting(waiting) => is_open
-      and entry_spec.is_ask(trip, pile, activity, today, waiting.ask)
-      and entry_spec.explains_all(trip, pile, activity, waiting.not_enough)
-      and every no in held_by {
-        any source in waiting.earlier_refusals { entry_spec.cites(source, no) }
-      }
-  }
 }
 
 // Whether every paper that has a mistake is listed, and no other paper is.

@@ -8,14 +8,14 @@ import ../piles { Pile }
 import ../plans { Activity, Trip }
 import ../pupils { Paper, Pupil }
 import ../requests { FellShort, Question, Request }
-import ../rosters { Entry, Roster }
+import ../rosters { Roster }
 import ./entry_spec
 import ./mending_spec
 import ./notice_spec
 
 pub spec fn is_outcome(records: Records, today: Date, outcome: Outcome) -> Bool {
   piles = records.pupils.map(pupil => mending_spec.pile_of(records.trip, pupil, today))
-  mending_spec.has_the_rosters(records, today, outcome)
+  are_rosters(outcome.rosters, records.trip, piles, today)
     and (every roster in outcome.rosters { roster.entries.all_distinct(entry => entry.pupil) })
     and are_alternatives(outcome.alternatives, records.pupils, outcome.rosters)
     and are_requests(outcome.requests, piles, outcome.rosters)
@@ -26,12 +26,16 @@ pub spec fn is_outcome(records: Records, today: Date, outcome: Outcome) -> Bool 
     and mending_spec.lists_the_mistyped(records, today, outcome.to_mend)
 }
 
-pub spec fn gives_its_conditions(trip: Trip, pile: Pile, activity: Activity, entry: Entry) -> Bool {
-  if entry.status is :cleared(_) {
-    entry_spec.are_the_agreed_terms(trip, pile, activity, entry.conditions)
-  } else {
-    entry_spec.are_the_unmet_terms(trip, pile, activity, entry.conditions)
-  }
+// Whether each activity has a roster, which gives each pupil in turn the entry that's due.
+spec fn are_rosters(rosters: [Roster], trip: Trip, piles: [Pile], today: Date) -> Bool {
+  rosters.size == trip.current.activities.size
+    and every listed, activity in trip.current.activities {
+      identical(rosters[listed].activity, activity)
+        and rosters[listed].entries.size == piles.size
+        and every at, pile in piles {
+          entry_spec.is_entry(trip, pile, activity, today, rosters[listed].entries[at])
+        }
+    }
 }
 
 // Each pupil who needs an alternative is listed once, for all that they need one for and no more.

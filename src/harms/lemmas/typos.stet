@@ -10,23 +10,8 @@ proof fn who_goes(records: Records, today: Date, child: Size, listed: Size) {
 
   claim if clear(records, today, keep_going: true) returns outcome {
     (outcome.rosters[listed].entries[child].status is :cleared(_))
-      == (meaning.may_go(trip, pile, activity) and every paper in pile.set_aside {
-        not mending_spec.might_stand(trip, pile, paper, activity, today)
-      })
+      == entry_spec.is_cleared(trip, pile, activity, today)
   }
-
-  if clear(records, today, keep_going: true) returns decided {
-    entry = decided.rosters[listed].entries[child]
-    who_is_cleared(trip, pile, activity, today, entry)
-  }
-}
-
-proof fn who_is_cleared(trip: Trip, pile: Pile, activity: Activity, today: Date, entry: Entry) {
-  require mending_spec.is_entry(trip, pile, activity, today, entry)
-  claim (entry.status is :cleared(_))
-    == (meaning.may_go(trip, pile, activity) and every paper in pile.set_aside {
-      not mending_spec.might_stand(trip, pile, paper, activity, today)
-    })
 }
 
 proof fn a_mistyped_no_might_stand(
