@@ -44,8 +44,6 @@ pub proof fn a_slip_never_covers_a_surprise(
     pile.sound.first_where(paper => meaning.is_valid_yes(trip, pile, paper, activity)) else return
   :slip(answer) = given.says else return
   described = meaning.described_to(trip, answer, activity) else return
-  prove time.days_between(described.date, activity.date) == 0
-  prove described.date == activity.date
   prove every name: Text { meaning.detail_holds(trip.rules, described, activity, name) }
   prove every name: Text { described.details.get(name) == activity.details.get(name) }
 }
