@@ -46,6 +46,7 @@ pub data Terms { source: Source, only_if: List<Condition> }
 pub fn decide(trip: Trip, pile: Pile, activity: Activity, today: Date) -> Entry {
   claim entry_spec.is_entry(trip, pile, activity, today, result)
 
+  // Only a sound paper can say yes, but a no counts from either list.
   consents = pile.sound.filter(paper => consent.weigh(trip, pile, paper, activity) is :valid)
   standing = refusals.standing(trip, pile, activity)
   held_by = pile.set_aside.filter(paper => mending.holds_back(trip, pile, paper, activity, today))

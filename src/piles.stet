@@ -24,6 +24,7 @@ pub fn sort_all(trip: Trip, roll: [Pupil], found: [Mistake], today: Date) -> Lis
   roll.map(pupil => if found.is_empty() { all_sound(pupil) } else { sort(trip, pupil, today) })
 }
 
+// Takes every paper as sound, without checking it.
 pub fn all_sound(pupil: Pupil) -> Pile {
   Pile { pupil, sound: pupil.papers.map(paper => paper), set_aside: [] }
 }

@@ -100,6 +100,7 @@ fn questions(rosters: [Roster], at: Size, pile: Pile) -> List<Question> {
   })
 }
 
+// An entry also cites a former carer's no that's set aside, which the family isn't told of.
 fn is_sound(pile: Pile, id: Str) -> Bool { pile.sound.any(paper => paper.id == id) }
 
 // Leaves out the paper's signer, and any condition that names a signer who isn't asked.

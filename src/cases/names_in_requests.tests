@@ -66,7 +66,8 @@ test "only a whole name is found, and only an ASCII letter makes it part of a lo
   expect kims_line(only_if_taught_by(each(withheld, given)).with_former_carer(carer))
     == awaiting_either
   expect reasons(only_if_taught_by(withheld).with_former_carer(carer))[0]
-    == "The paper signed on 2026-09-01 says yes only if a condition is met that isn't repeated here."
+    == "The paper signed on 2026-09-01 says yes only if "
+      + "a condition is met that isn't repeated here."
   expect reasons(only_if_taught_by(given).with_former_carer(carer))[0]
     == "The paper signed on 2026-09-01 says yes only if teacher is \"{given}\" (now \"Mr Shah\")."
 }

@@ -45,6 +45,7 @@ test "leeway is measured within one day, so it spans 06:00 and not midnight" {
   past_midnight = within_half_an_hour("23:50", "00:10")
   expect kims_line(past_midnight) == awaiting_either
   expect reasons(past_midnight)[0]
-    == `The paper signed on 2027-03-03 was for an earlier plan: back was "23:50" and is now "00:10".`
+    == `The paper signed on 2027-03-03 was for an earlier plan: `
+      + `back was "23:50" and is now "00:10".`
   expect kims_line(within_half_an_hour("05:50", "06:10")) == "cleared   Kim: s1 (Ann, 2027-03-03)"
 }

@@ -96,7 +96,7 @@ spec fn was_an_exception(
 }
 
 // If we send back the slips that the request asks for, my child goes. `answered` is the same
-// pupil, once those slips are on file.
+// pile, once those slips are on file.
 pub proof fn answering_as_asked_clears_the_child(
   trip: Trip,
   pile: Pile,

@@ -81,7 +81,7 @@ pub proof fn a_late_return_never_meets_my_limit(latest: TimeOfDay, back: Int, st
   claim Limit.by(latest).allows(stated) == (back <= latest.ms_since_midnight())
 }
 
-// `stricter` is the same pupil, once any of the papers have been given more conditions.
+// `stricter` is the same pile, once any of the papers have been given more conditions.
 pub proof fn a_condition_never_clears_a_child(
   trip: Trip,
   pile: Pile,

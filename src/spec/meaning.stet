@@ -1,6 +1,6 @@
 // What a valid yes and a standing no mean. This folder is the specification: it has the terms that
 // the claims use, and none of it runs. It's written apart from the code that it judges, so that one
-// slip can't change both. The only code that it calls is `read_amount` and `Condition.mentions`.
+// slip can't change both. Of the program, it calls only `read_amount` and `Condition.mentions`.
 import time { Date, TimeOfDay }
 import ../conditions { Limit, Limits }
 import ../piles { Pile }

@@ -1,4 +1,4 @@
-// What the rosters, the alternatives and the requests have to hold.
+// What an outcome has to hold.
 import time { Date }
 import ../alternatives { Alternative }
 import ../clearance { Outcome, Records }
